@@ -1,0 +1,119 @@
+// The raw file format. Numbers are little-endian.
+//
+//     8 bytes  "WINGRAW1"
+//     2        width
+//     4        height
+//     2, 2     the black and white readings
+//     2, 2, 2  the gains for red, green and blue
+//     4        checksum
+//
+// The rows follow, from the top. Each packs two readings into three bytes, with the left one in the
+// low 12 bits, and ends with a checksum. If the width is odd, a reading of zero fills the last
+// pair.
+//
+// A checksum is the CRC-32 of all that comes before it, apart from earlier checksums. So a row can
+// be trusted as soon as it's read, and rows that have changed places are noticed.
+import crc
+import ./sensor { Calibration, Frame, Gain, Height, Reading, Width }
+
+must not panic
+
+const signature = "WINGRAW1"
+const checksum_size = 4
+pub const header_size = 28
+
+pub data Header { frame: Frame, calibration: Calibration }
+
+pub table Damage    | message: Str {
+  not_raw           | "it isn't a wing raw file"
+  truncated         | "it's truncated"
+  header_checksum   | "its header is damaged"
+  impossible_size   | "its width or height is below 2"
+  impossible_levels | "its black and white levels are impossible"
+  impossible_gain   | "it has a white-balance gain that's out of range"
+  row_checksum      | "one of its rows is damaged"
+  padding           | "one of its rows isn't padded with zeros"
+  trailing_bytes    | "there's more data after its last row"
+}
+
+// The number of bytes in a row, with its checksum.
+pub fn row_size(width: Width) -> Size { packed_size(width) + checksum_size }
+
+fn packed_size(width: Width) -> Size { (width + 1) / 2 * 3 }
+
+pub type Encoder { checksum: u32 }
+
+// Appends the header to `out`, and returns the encoder for the rows that follow it.
+pub fn Encoder.start(header: Header, edit out: List<u8>) -> Encoder {
+  start = out.size
+  calibration = header.calibration
+  out.extend(signature)
+  out.put_le16(u16(header.frame.width))
+  out.put_le32(u32(header.frame.height))
+  for level in [calibration.black, calibration.white] { out.put_le16(u16(level)) }
+  for gain in [calibration.red, calibration.green, calibration.blue] { out.put_le16(u16(gain)) }
+
+  checksum = crc.crc32(0, out[start..])
+  out.put_le32(checksum)
+  Encoder { checksum }
+}
+
+pub fn Encoder.add_row(edit self, readings: [Reading], edit out: List<u8>) {
+  start = out.size
+  for x in 0..readings.size by 2 {
+    right = if x + 1 < readings.size { u32(readings[x + 1]) } else { 0 }
+    out.extend((u32(readings[x]) | (right << 12)).le_bytes()[..3])
+  }
+
+  @checksum = crc.crc32(@checksum, out[start..])
+  out.put_le32(@checksum)
+}
+
+pub type Decoder { pub readonly header: Header, checksum: u32 }
+
+// Reads the header at the start of `bytes`, which are only fewer than a header if the file is.
+pub fn Decoder.start(bytes: [u8]) -> Decoder fails Damage {
+  claim if bytes.size < header_size { fails }
+
+  if not signature.bytes.starts_with(bytes.first_items(signature.size)) { fail :not_raw }
+  if bytes.size < header_size { fail :truncated }
+  checksum = crc.crc32(0, bytes[..header_size - checksum_size])
+  if checksum != bytes.load_le32(header_size - checksum_size) { fail :header_checksum }
+
+  width = Width.of(bytes.load_le16(8)) else fail :impossible_size
+  height = Height.of(bytes.load_le32(10)) else fail :impossible_size
+  black = bytes.load_le16(14)
+  white = bytes.load_le16(16)
+  if black >= white or white > sensor.full_scale { fail :impossible_levels }
+  red = Gain.of(bytes.load_le16(18)) else fail :impossible_gain
+  green = Gain.of(bytes.load_le16(20)) else fail :impossible_gain
+  blue = Gain.of(bytes.load_le16(22)) else fail :impossible_gain
+
+  calibration = Calibration { black: i16(black), white: i16(white), red, green, blue }
+  Decoder { header: Header { frame: Frame { width, height }, calibration }, checksum }
+}
+
+// Reads the row at the start of `bytes`, which are only fewer than a row if the file ends there.
+pub fn Decoder.read_row(edit self, bytes: [u8], edit readings: [Reading]) fails Damage {
+  require readings.size == @header.frame.width
+  claim if bytes.size < row_size(@header.frame.width) { fails }
+
+  width = @header.frame.width
+  size = packed_size(width)
+  if bytes.size < size + checksum_size { fail :truncated }
+  @checksum = crc.crc32(@checksum, bytes[..size])
+  if @checksum != bytes.load_le32(size) { fail :row_checksum }
+
+  // Each load takes a byte more than its pair, which the checksum leaves room for.
+  for pair in 0..width / 2 {
+    both = bytes.load_le32(3 * pair)
+    readings[2 * pair] = i16(both & 0xfff)
+    readings[2 * pair + 1] = i16((both >> 12) & 0xfff)
+  }
+
+  if width % 2 == 1 {
+    last = bytes.load_le32(size - 3) & 0xff_ffff
+    if last > sensor.full_scale { fail :padding }
+    readings[width - 1] = i16(last)
+  }
+}
