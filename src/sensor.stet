@@ -44,3 +44,12 @@ pub fn Calibration.gain(self, colour: Colour) -> Gain {
     :blue => @blue
   }
 }
+
+// One row of a picture that has all three colours at every pixel.
+pub data ColourRow { red: List<Light>, green: List<Light>, blue: List<Light> }
+  where green.size == red.size, blue.size == red.size
+
+pub fn ColourRow.new(width: Width) -> ColourRow {
+  black: List<Light> = List.filled(width, 0)
+  ColourRow { red: black, green: black, blue: black }
+}

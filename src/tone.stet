@@ -1,5 +1,5 @@
 // Tone curves, which turn linear light into the 8-bit codes of a picture.
-import ./sensor { Light, full_scale }
+import ./sensor { ColourRow, Light, full_scale }
 
 pub type Curve = natural | vivid | linear
 
@@ -35,6 +35,17 @@ fn natural_table() -> Table {
 fn with_contrast(code: u8) -> u8 {
   t = Int(code)
   u8((255 * 255 * (t + 1) + t * t * (3 * 255 - 2 * t)) / (2 * 255 * 255))
+}
+
+// Writes three bytes for each pixel.
+pub fn encode_row(codes: Table, colours: ColourRow, edit pixels: [u8]) {
+  require pixels.size == 3 * colours.red.size
+
+  for x in 0..colours.red.size {
+    pixels[3 * x] = codes[colours.red[x]]
+    pixels[3 * x + 1] = codes[colours.green[x]]
+    pixels[3 * x + 2] = codes[colours.blue[x]]
+  }
 }
 
 test "every curve runs from black to white, and more light is never darker" {

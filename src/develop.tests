@@ -1,0 +1,89 @@
+import random
+import /test/whole_image
+import ./sensor { Calibration, Frame, colour_at, is_odd }
+
+// Some sides are shorter than a stage's reach, and some are longer than the deepest buffer.
+type Side = Int where 2 <= it <= 16
+
+// Readings that are all over the range, that are close enough to tie, or that are only extremes.
+type Texture = wild | faint | harsh
+
+const usual = Calibration { black: 64, white: 4032, red: 512, green: 256, blue: 384 }
+
+fn noise(frame: Frame, texture: Texture, seed: u32) -> List<Reading> {
+  var rng = random.new(seed)
+  List.filled_by(frame.width * frame.height, _ => Reading(i16(match texture {
+    :wild => rng.below(4096)
+    :faint => 60 + rng.below(40)
+    :harsh => 4095 * rng.below(2)
+  })))
+}
+
+fn mosaic_of(frame: Frame, reading: fn(Int, Int) -> Reading) -> List<Reading> {
+  List.filled_by(frame.width * frame.height, i => reading(i % frame.width, i / frame.width))
+}
+
+fn streamed(header: raw.Header, readings: [Reading], curve: tone.Curve = :natural) -> List<u8> {
+  var developer = Developer(header, curve), pixels = List<u8>()
+  for row in readings.chunks(header.frame.width) {
+    developer.add_row(row, finished => pixels.extend(finished))
+  }
+
+  pixels
+}
+
+fn whole(header: raw.Header, readings: [Reading], curve: tone.Curve) -> List<u8> {
+  calibration = header.calibration
+  shot = whole_image.Shot {
+    width: header.frame.width,
+    height: header.frame.height,
+    readings: readings.map(reading => Int(reading)),
+    black: calibration.black,
+    white: calibration.white,
+    gains: [calibration.red, calibration.green, calibration.blue],
+  }
+
+  whole_image.bilinear(shot, curve.table())
+}
+
+test "the streamed picture matches the whole-image stages" (
+  width: Side,
+  height: Side,
+  calibration: Calibration?,
+  texture: Texture,
+  curve: tone.Curve,
+  seed: u32,
+) {
+  header = raw.Header { frame: Frame { width, height }, calibration: calibration else usual }
+  readings = noise(header.frame, texture, seed)
+  expect streamed(header, readings, curve) == whole(header, readings, curve)
+}
+
+test "they match at every small size, where the borders overlap" {
+  header = raw.Header {
+    frame: Frame { width: each(2..=6), height: each(2..=6) },
+    calibration: usual,
+  }
+
+  readings = noise(header.frame, each(Texture.all), 1)
+  expect streamed(header, readings) == whole(header, readings, :natural)
+}
+
+test "a flat patch of any colour stays flat" (
+  width: Side,
+  height: Side,
+  calibration: Calibration?,
+  patch: [Reading; 3],
+) {
+  header = raw.Header { frame: Frame { width, height }, calibration: calibration else usual }
+  readings = mosaic_of(header.frame, (x, y) => patch[Int(colour_at(is_odd(x), is_odd(y)))])
+  pixels = streamed(header, readings)
+  expect pixels.size == 3 * width * height
+  for pixel in pixels.chunks(3) { expect pixel == pixels[..3] }
+}
+
+test "a blown picture is white, whatever the gains" (calibration: Calibration, over: Reading) {
+  header = raw.Header { frame: Frame { width: 5, height: 4 }, calibration }
+  readings = mosaic_of(header.frame, (_, _) => max(over, calibration.white))
+  expect streamed(header, readings) == List.filled(60, u8(255))
+}

@@ -1,0 +1,71 @@
+// The darkroom's stages, each run on a whole image in the slow and obvious way. The tests compare
+// the streamed pipeline with this, so it mustn't share any code with src/.
+
+import arrays
+
+pub data Shot {
+  width: Int,
+  height: Int,
+  readings: List<Int>,
+  black: Int,
+  white: Int,
+  gains: [Int; 3],
+}
+
+const red = 0
+const green = 1
+const blue = 2
+
+type Plane<T> { width: Int, height: Int, cells: List<T> }
+
+// Makes a plane of the same size as this one.
+fn Plane.each_pixel<T, U>(self, value: fn(Int, Int) -> U) -> Plane<U> {
+  cells = List.filled_by(@width * @height, i => value(i % @width, i / @width))
+  Plane { width: @width, height: @height, cells }
+}
+
+fn Plane.at<T: Plain>(self, x: Int, y: Int) -> T {
+  @cells[mirror(y, @height) * @width + mirror(x, @width)]
+}
+
+fn mirror(position: Int, size: Int) -> Int {
+  period = 2 * (size - 1)
+  phase = position.floor_mod(period)
+  min(phase, period - phase)
+}
+
+fn colour_of(x: Int, y: Int) -> Int {
+  [[green, blue], [red, green]][y.floor_mod(2)][x.floor_mod(2)]
+}
+
+// The nine positions of the square around a pixel.
+fn square(x: Int, y: Int) -> List<(Int, Int)> {
+  List.filled_by(9, i => (x + i % 3 - 1, y + i / 3 - 1))
+}
+
+// The mean of the values at one colour's photosites in the square around a pixel, rounded half up.
+fn mean_near(plane: Plane<Int>, x: Int, y: Int, colour: Int) -> Int {
+  if colour_of(x, y) == colour { return plane.at(x, y) }
+  sites = square(x, y).filter(((i, j)) => colour_of(i, j) == colour)
+  (sites.sum(((i, j)) => plane.at(i, j)) + sites.size / 2).floor_div(sites.size)
+}
+
+fn balanced(shot: Shot) -> Plane<Int> {
+  readings = Plane { width: shot.width, height: shot.height, cells: shot.readings }
+  range = shot.white - shot.black
+  readings.each_pixel((x, y) => {
+    scale = (shot.gains[colour_of(x, y)] * 4095 * 4096).ceil_div(256 * range)
+    ((readings.at(x, y) - shot.black) * scale / 4096).clamp(0, 4095)
+  })
+}
+
+fn toned(picture: Plane<[Int; 3]>, curve: [u8]) -> List<u8> {
+  picture.cells.flat_map(pixel => pixel.map(light => curve[light]))
+}
+
+pub fn bilinear(shot: Shot, curve: [u8]) -> List<u8> {
+  mosaic = balanced(shot)
+  picture =
+    mosaic.each_pixel((x, y) => arrays.map([red, green, blue], c => mean_near(mosaic, x, y, c)))
+  toned(picture, curve)
+}
