@@ -2,8 +2,9 @@
 // it, so a file that's refused never yields a complete picture, even down a pipe.
 import io
 import system
+import ./ppm
 import ./raw
-import ./sensor { Reading }
+import ./sensor { Frame, Reading }
 
 // A file that can be read, but can't be used.
 pub data Refused { name: Text, reason: Text }
@@ -44,4 +45,42 @@ pub fn RawFile.each_row<E>(edit self, visit: fn([Reading]) fails E) {
 
     visit(readings)
   }
+}
+
+pub type PictureFile {
+  reader: io.Reader,
+  pub readonly frame: Frame,
+  pub readonly rows_read: Size = 0,
+}
+
+// Reads standard input if there's no path.
+pub fn PictureFile.open(path: Path?) -> PictureFile {
+  var reader = io.reader_or_stdin(path)
+  frame = ppm.read_header(() => next_byte(edit reader)) catch ppm.Damage(damage) {
+    fail refusal(reader, damage.message)
+  }
+
+  PictureFile { reader, frame }
+}
+
+fn next_byte(edit reader: io.Reader) -> u8? {
+  if reader.fill(1) == 0 { return none }
+  byte = reader.buffered()[0]
+  reader.skip(1)
+  byte
+}
+
+pub fn PictureFile.next_row(edit self) -> List<u8> {
+  require @rows_read < @frame.height
+
+  size = ppm.row_size(@frame.width)
+  if @reader.fill(size) < size { fail refusal(@reader, ppm.Damage.truncated.message) }
+  pixels = copy @reader.buffered()[..size]
+  @reader.skip(size)
+  @rows_read += 1
+  if @rows_read == @frame.height and @reader.fill(1) > 0 {
+    fail refusal(@reader, ppm.Damage.trailing_bytes.message)
+  }
+
+  pixels
 }

@@ -2,20 +2,31 @@
 // argument or a file that can't be read or written.
 import cli
 import io
+import ./camera { Camera }
 import ./develop { Developer }
-import ./input { RawFile, Refused }
+import ./input { PictureFile, RawFile, Refused }
 import ./ppm
+import ./raw
+import ./sensor { Reading }
 import ./tone
 
 // Develops raw photographs of butterfly wings. Any file can be -, for standard input or output.
 type Command =
+  | shoot(scene: cli.FileOrDash, raw: cli.FileOrDash, Shoot)  // sample a PPM through the sensor
   | develop(raw: cli.FileOrDash, picture: cli.FileOrDash, Develop)  // turn a raw file into a PPM
+
+data Shoot {
+  exposure: camera.Percent = 100,  // the light that's let in. Above 100, highlights blow
+  stuck: camera.PerMillion = 100,  // how many photosites in a million are stuck
+  seed: u32 = 1,                   // chooses the stuck photosites
+}
 
 data Develop {
   curve: tone.Curve = :natural,  // the tone curve
 }
 
 Command is cli.Cli
+Shoot is cli.Cli { exposure as "--exposure PERCENT" }
 Develop is cli.Cli { curve as "--curve" }
 
 type WouldOverwrite {}
@@ -30,6 +41,23 @@ fn require_distinct(source: Path?, target: Path?) {
   }
 }
 
+fn shoot_file(source: Path?, target: Path?, options: Shoot) {
+  require_distinct(source, target)
+  var scene = PictureFile.open(source)
+  frame = scene.frame
+  body = Camera(options.exposure, options.stuck, options.seed)
+  var readings: List<Reading> = List.filled(frame.width, 0), bytes = List<u8>()
+  var encoder = raw.Encoder.start(raw.Header { frame, calibration: camera.calibration }, edit bytes)
+  io.save_or_print(target, write => {
+    for y in 0..frame.height {
+      body.expose_row(y, scene.next_row(), edit readings)
+      encoder.add_row(readings, edit bytes)
+      write(bytes)
+      bytes.clear()
+    }
+  })
+}
+
 fn develop_file(source: Path?, target: Path?, options: Develop) {
   require_distinct(source, target)
   var file = RawFile.open(source)
@@ -42,7 +70,8 @@ fn develop_file(source: Path?, target: Path?, options: Develop) {
 
 fn run(command: Command) {
   match command {
-    :develop(raw, picture, options) => develop_file(raw.path(), picture.path(), options)
+    :shoot(source, target, options) => shoot_file(source.path(), target.path(), options)
+    :develop(source, target, options) => develop_file(source.path(), target.path(), options)
   }
 }
 

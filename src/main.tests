@@ -2,7 +2,6 @@
 import server/scenarios {
   CommandResult, check_all_or_nothing, read_file, read_file_bytes, run_command, write_file,
 }
-import ./raw
 import ./sensor { Calibration, Frame }
 
 // A flat orange picture of 3 by 4 pixels.
@@ -86,5 +85,40 @@ test "whatever fails, the picture is the old one or the new one" with scenarios 
   with_tool(() => {
     write_file("out.ppm", "old")
     check_all_or_nothing("develop orange.raw out.ppm")
+  })
+}
+
+test "a flat colour comes back from the sensor" with scenarios {
+  with_tool(() => {
+    write_file("flat.ppm", flat_ppm(5, 3, [250, 120, 40]))
+    expect run_command("shoot flat.ppm flat.raw --stuck 0") == CommandResult {}
+    expect run_command("develop flat.raw out.ppm") == CommandResult {}
+    expect read_file_bytes("out.ppm") == flat_ppm(5, 3, [250, 120, 40])
+  })
+}
+
+test "an overexposed colour clips to white" with scenarios {
+  with_tool(() => {
+    write_file("flat.ppm", flat_ppm(5, 3, [250, 120, 40]))
+    exposure = each(10_000, 4_294_967_295)
+    expect run_command("shoot flat.ppm flat.raw --stuck 0 --exposure {exposure}")
+      == CommandResult {}
+    expect run_command("develop flat.raw out.ppm") == CommandResult {}
+    expect read_file_bytes("out.ppm") == flat_ppm(5, 3, [255, 255, 255])
+  })
+}
+
+test "shoot refuses a damaged picture" with scenarios {
+  flat = flat_ppm(2, 2, [1, 2, 3])
+  (contents, reason) = each(
+    (copy flat[..flat.size - 1], "it's truncated"),
+    (flat + [0], "there's more data after its last row"),
+    (orange_raw(), "it isn't a binary PPM picture"),
+  )
+
+  with_tool(() => {
+    write_file("bad.ppm", contents)
+    expect run_command("shoot bad.ppm out.raw") == refused("bad.ppm", reason)
+    expect read_file("out.raw") is none
   })
 }
