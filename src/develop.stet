@@ -4,6 +4,7 @@ import ./balance
 import ./bilinear
 import ./ppm
 import ./raw
+import ./repair
 import ./rolling { Rows }
 import ./sensor { ColourRow, Light, Reading }
 import ./tone
@@ -11,6 +12,8 @@ import ./tone
 pub type Developer {
   header: raw.Header,
   codes: tone.Table,
+  readings: Rows<Reading>,
+  repaired: List<Reading>,
   mosaic: Rows<Light>,
   colours: ColourRow,
   pixels: List<u8>,
@@ -22,6 +25,8 @@ pub fn Developer.new(header: raw.Header, curve: tone.Curve) -> Developer {
   Developer {
     header,
     codes: curve.table(),
+    readings: Rows.new<Reading>(frame, 2 * repair.reach + 1, 0, border: :tiles),
+    repaired: List.filled(frame.width, Reading(0)),
     mosaic: Rows.new<Light>(frame, 3, 0),
     colours: ColourRow(frame.width),
     pixels: List.filled(ppm.row_size(frame.width), u8(0)),
@@ -30,14 +35,26 @@ pub fn Developer.new(header: raw.Header, curve: tone.Curve) -> Developer {
 
 // Passes `emit` any rows that this one lets it finish. The last row finishes all that are left.
 pub fn Developer.add_row<E>(edit self, readings: [Reading], emit: fn([u8]) fails E) fails E {
-  y = @mosaic.added
-  calibration = @header.calibration
-  @mosaic.add((edit out) => balance.balance_row(calibration, y, readings, edit out))
+  @readings.add((edit out) => out.copy_from(readings))
+  loop {
+    @advance_mosaic()
+    if @mosaic.is_ready(@finished, 1) {
+      bilinear.interpolate_row(@mosaic.window(@finished), @finished, edit @colours)
+      tone.encode_row(@codes, @colours, edit @pixels)
+      @finished += 1
+      emit(@pixels)
+    }
 
-  while @mosaic.is_ready(@finished, 1) {
-    bilinear.interpolate_row(@mosaic.window(@finished), @finished, edit @colours)
-    tone.encode_row(@codes, @colours, edit @pixels)
-    @finished += 1
-    emit(@pixels)
+    // Each pass moves every stage on by at most a row, even at the bottom of the picture, so that
+    // no stage can overwrite a row that a later one still needs.
+    if @readings.added < @header.frame.height or @finished == @header.frame.height { return }
   }
+}
+
+fn Developer.advance_mosaic(edit self) {
+  y = @mosaic.added
+  if not @readings.is_ready(y, repair.reach) { return }
+  calibration = @header.calibration
+  repair.repair_row(calibration, @readings.window(y, repair.reach), edit @repaired)
+  @mosaic.add((edit out) => balance.balance_row(calibration, y, @repaired, edit out))
 }

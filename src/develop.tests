@@ -23,6 +23,10 @@ fn mosaic_of(frame: Frame, reading: fn(Int, Int) -> Reading) -> List<Reading> {
   List.filled_by(frame.width * frame.height, i => reading(i % frame.width, i / frame.width))
 }
 
+fn flat(frame: Frame, patch: [Reading; 3]) -> List<Reading> {
+  mosaic_of(frame, (x, y) => patch[Int(colour_at(is_odd(x), is_odd(y)))])
+}
+
 fn streamed(header: raw.Header, readings: [Reading], curve: tone.Curve = :natural) -> List<u8> {
   var developer = Developer(header, curve), pixels = List<u8>()
   for row in readings.chunks(header.frame.width) {
@@ -76,7 +80,7 @@ test "a flat patch of any colour stays flat" (
   patch: [Reading; 3],
 ) {
   header = raw.Header { frame: Frame { width, height }, calibration: calibration else usual }
-  readings = mosaic_of(header.frame, (x, y) => patch[Int(colour_at(is_odd(x), is_odd(y)))])
+  readings = flat(header.frame, patch)
   pixels = streamed(header, readings)
   expect pixels.size == 3 * width * height
   for pixel in pixels.chunks(3) { expect pixel == pixels[..3] }
@@ -86,4 +90,28 @@ test "a blown picture is white, whatever the gains" (calibration: Calibration, o
   header = raw.Header { frame: Frame { width: 5, height: 4 }, calibration }
   readings = mosaic_of(header.frame, (_, _) => max(over, calibration.white))
   expect streamed(header, readings) == List.filled(60, u8(255))
+}
+
+const ten_by_nine = raw.Header { frame: Frame { width: 10, height: 9 }, calibration: usual }
+
+test "a stuck photosite vanishes from a flat patch, even at a border" {
+  healthy = flat(ten_by_nine.frame, [1500, 900, 400])
+  var readings = copy healthy
+  readings[each(0..90)] = each(usual.black, usual.white)
+  expect streamed(ten_by_nine, readings) == streamed(ten_by_nine, healthy)
+}
+
+test "two neighbouring stuck photosites vanish, without blurring the edge that they're on" {
+  healthy = mosaic_of(ten_by_nine.frame, (_, y) => if y < 5 { 1800 } else { 300 })
+  var readings = copy healthy
+  for at in [44, each(45, 46, 64, 66)] { readings[at] = usual.white }
+  expect streamed(ten_by_nine, readings) == streamed(ten_by_nine, healthy)
+}
+
+test "a blown line that's one pixel wide isn't taken for stuck photosites" {
+  readings = mosaic_of(ten_by_nine.frame, (x, _) => if x == 4 { usual.white } else { 300 })
+  pixels = streamed(ten_by_nine, readings)
+  for y in 0..9 {
+    expect pixels[3 * (10 * y + 4) + Int(colour_at(false, is_odd(y)))] == 255
+  }
 }

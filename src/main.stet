@@ -7,13 +7,24 @@ import ./develop { Developer }
 import ./input { PictureFile, RawFile, Refused }
 import ./ppm
 import ./raw
-import ./sensor { Reading }
+import ./scene { Scene }
+import ./sensor { Frame, Height, Reading, Width }
 import ./tone
+
+// A scene is painted this many rows at a time, which the cores share.
+const rows_per_band = 32
 
 // Develops raw photographs of butterfly wings. Any file can be -, for standard input or output.
 type Command =
+  | scene(picture: cli.FileOrDash, Paint)  // paint a butterfly, as a PPM
   | shoot(scene: cli.FileOrDash, raw: cli.FileOrDash, Shoot)  // sample a PPM through the sensor
   | develop(raw: cli.FileOrDash, picture: cli.FileOrDash, Develop)  // turn a raw file into a PPM
+
+data Paint {
+  width: Width = 1500,
+  height: Height = 1000,
+  seed: u32 = 1,  // chooses the species and its markings
+}
 
 data Shoot {
   exposure: camera.Percent = 100,  // the light that's let in. Above 100, highlights blow
@@ -26,6 +37,7 @@ data Develop {
 }
 
 Command is cli.Cli
+Paint is cli.Cli
 Shoot is cli.Cli { exposure as "--exposure PERCENT" }
 Develop is cli.Cli { curve as "--curve" }
 
@@ -41,16 +53,34 @@ fn require_distinct(source: Path?, target: Path?) {
   }
 }
 
+fn paint_file(target: Path?, options: Paint) {
+  frame = Frame { width: options.width, height: options.height }
+  butterfly = Scene(frame, options.seed)
+  row_size = ppm.row_size(frame.width)
+  var band = List.filled(rows_per_band * row_size, u8(0))
+  io.save_or_print(target, write => {
+    write(ppm.header(frame))
+    for top in 0..frame.height by rows_per_band {
+      band.truncate((frame.height - top) * row_size)
+      band.parallel_chunks(
+        row_size,
+        (at, edit row) => butterfly.paint_row(top + at / row_size, edit row),
+      )
+      write(band)
+    }
+  })
+}
+
 fn shoot_file(source: Path?, target: Path?, options: Shoot) {
   require_distinct(source, target)
-  var scene = PictureFile.open(source)
-  frame = scene.frame
+  var picture = PictureFile.open(source)
+  frame = picture.frame
   body = Camera(options.exposure, options.stuck, options.seed)
   var readings: List<Reading> = List.filled(frame.width, 0), bytes = List<u8>()
   var encoder = raw.Encoder.start(raw.Header { frame, calibration: camera.calibration }, edit bytes)
   io.save_or_print(target, write => {
     for y in 0..frame.height {
-      body.expose_row(y, scene.next_row(), edit readings)
+      body.expose_row(y, picture.next_row(), edit readings)
       encoder.add_row(readings, edit bytes)
       write(bytes)
       bytes.clear()
@@ -70,6 +100,7 @@ fn develop_file(source: Path?, target: Path?, options: Develop) {
 
 fn run(command: Command) {
   match command {
+    :scene(target, options) => paint_file(target.path(), options)
     :shoot(source, target, options) => shoot_file(source.path(), target.path(), options)
     :develop(source, target, options) => develop_file(source.path(), target.path(), options)
   }

@@ -122,3 +122,19 @@ test "shoot refuses a damaged picture" with scenarios {
     expect read_file("out.raw") is none
   })
 }
+
+test "scene writes every row in order, across the bands that it's painted in" with scenarios {
+  frame = Frame { width: 7, height: each(2, 32, 33, 70) }
+  butterfly = Scene(frame, 3)
+  var expected = copy ppm.header(frame).bytes, row = List.filled(21, u8(0))
+  for y in 0..frame.height {
+    butterfly.paint_row(y, edit row)
+    expected.extend(row)
+  }
+
+  with_tool(() => {
+    expect run_command("scene out.ppm --width 7 --height {frame.height} --seed 3")
+      == CommandResult {}
+    expect read_file_bytes("out.ppm") == expected
+  })
+}

@@ -50,6 +50,7 @@ pub inline fn cover(distance: Int, radius: Int, blur: Int) -> Share {
 pub fn length(x: Int, y: Int) -> Int { (x * x + y * y).isqrt() }
 
 pub const degree = 10_000
+pub const radian = 572_958
 
 // The angle from straight up to a point on the right, to within a quarter of a degree.
 pub fn bearing(right: Size, down: Int) -> Int {

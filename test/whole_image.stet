@@ -50,8 +50,29 @@ fn mean_near(plane: Plane<Int>, x: Int, y: Int, colour: Int) -> Int {
   (sites.sum(((i, j)) => plane.at(i, j)) + sites.size / 2).floor_div(sites.size)
 }
 
-fn balanced(shot: Shot) -> Plane<Int> {
+// The next position of the same colour in a direction, or in the opposite one if that's outside.
+fn next_of_colour(position: Int, direction: Int, size: Int) -> Int {
+  [position + 2 * direction, position - 2 * direction].first_where(p => 0 <= p < size) else position
+}
+
+fn repaired(shot: Shot) -> Plane<Int> {
   readings = Plane { width: shot.width, height: shot.height, cells: shot.readings }
+  readings.each_pixel((x, y) => {
+    own = readings.at(x, y)
+    if shot.black < own < shot.white { return own }
+    pairs = [(1, 0), (0, 1), (1, 1), (1, -1)].map(((i, j)) => [1, -1].map(side => {
+      readings.at(next_of_colour(x, side * i, shot.width), next_of_colour(y, side * j, shot.height))
+    }))
+
+    if pairs.sum(pair => pair.count(other => (other - own).abs() <= 16)) >= 2 { return own }
+    trusted = pairs.map(pair => pair.filter(other => (other - own).abs() > 16))
+    best = trusted.sorted_by(pair => (pair[0] - pair[pair.size - 1]).abs())[0]
+    best.sum() / best.size
+  })
+}
+
+fn balanced(shot: Shot) -> Plane<Int> {
+  readings = repaired(shot)
   range = shot.white - shot.black
   readings.each_pixel((x, y) => {
     scale = (shot.gains[colour_of(x, y)] * 4095 * 4096).ceil_div(256 * range)
