@@ -2,6 +2,7 @@
 // it has seen enough of the rows below them.
 import ./balance
 import ./bilinear
+import ./directed
 import ./ppm
 import ./raw
 import ./repair
@@ -9,25 +10,32 @@ import ./rolling { Rows }
 import ./sensor { ColourRow, Light, Reading }
 import ./tone
 
+pub type Method = homogeneity | bilinear
+
 pub type Developer {
   header: raw.Header,
   codes: tone.Table,
   readings: Rows<Reading>,
   repaired: List<Reading>,
   mosaic: Rows<Light>,
+  demosaic: directed.Demosaic?,  // Bilinear interpolation keeps no rows of its own.
   colours: ColourRow,
   pixels: List<u8>,
   finished: Size = 0,
 }
 
-pub fn Developer.new(header: raw.Header, curve: tone.Curve) -> Developer {
+pub fn Developer.new(header: raw.Header, method: Method, curve: tone.Curve) -> Developer {
   frame = header.frame
   Developer {
     header,
     codes: curve.table(),
     readings: Rows.new<Reading>(frame, 2 * repair.reach + 1, 0, border: :tiles),
     repaired: List.filled(frame.width, Reading(0)),
-    mosaic: Rows.new<Light>(frame, 3, 0),
+    mosaic: Rows.new<Light>(frame, directed.lag + 1, 0),
+    demosaic: match method {
+      :homogeneity => directed.Demosaic(frame)
+      :bilinear => none
+    },
     colours: ColourRow(frame.width),
     pixels: List.filled(ppm.row_size(frame.width), u8(0)),
   }
@@ -38,8 +46,7 @@ pub fn Developer.add_row<E>(edit self, readings: [Reading], emit: fn([u8]) fails
   @readings.add((edit out) => out.copy_from(readings))
   loop {
     @advance_mosaic()
-    if @mosaic.is_ready(@finished, 1) {
-      bilinear.interpolate_row(@mosaic.window(@finished), @finished, edit @colours)
+    if @advance_colours() {
       tone.encode_row(@codes, @colours, edit @pixels)
       @finished += 1
       emit(@pixels)
@@ -57,4 +64,12 @@ fn Developer.advance_mosaic(edit self) {
   calibration = @header.calibration
   repair.repair_row(calibration, @readings.window(y, repair.reach), edit @repaired)
   @mosaic.add((edit out) => balance.balance_row(calibration, y, @repaired, edit out))
+}
+
+// Returns true if the next row's colours are ready.
+fn Developer.advance_colours(edit self) -> Bool {
+  if edit @demosaic is some(stages) { return stages.advance(@mosaic, @finished, edit @colours) }
+  if not @mosaic.is_ready(@finished, 1) { return false }
+  bilinear.interpolate_row(@mosaic.window(@finished), @finished, edit @colours)
+  true
 }

@@ -27,8 +27,13 @@ fn flat(frame: Frame, patch: [Reading; 3]) -> List<Reading> {
   mosaic_of(frame, (x, y) => patch[Int(colour_at(is_odd(x), is_odd(y)))])
 }
 
-fn streamed(header: raw.Header, readings: [Reading], curve: tone.Curve = :natural) -> List<u8> {
-  var developer = Developer(header, curve), pixels = List<u8>()
+fn streamed(
+  header: raw.Header,
+  readings: [Reading],
+  method: Method = :homogeneity,
+  curve: tone.Curve = :natural,
+) -> List<u8> {
+  var developer = Developer(header, method, curve), pixels = List<u8>()
   for row in readings.chunks(header.frame.width) {
     developer.add_row(row, finished => pixels.extend(finished))
   }
@@ -36,7 +41,7 @@ fn streamed(header: raw.Header, readings: [Reading], curve: tone.Curve = :natura
   pixels
 }
 
-fn whole(header: raw.Header, readings: [Reading], curve: tone.Curve) -> List<u8> {
+fn whole(header: raw.Header, readings: [Reading], method: Method, curve: tone.Curve) -> List<u8> {
   calibration = header.calibration
   shot = whole_image.Shot {
     width: header.frame.width,
@@ -47,7 +52,10 @@ fn whole(header: raw.Header, readings: [Reading], curve: tone.Curve) -> List<u8>
     gains: [calibration.red, calibration.green, calibration.blue],
   }
 
-  whole_image.bilinear(shot, curve.table())
+  match method {
+    :homogeneity => whole_image.homogeneity_directed(shot, curve.table())
+    :bilinear => whole_image.bilinear(shot, curve.table())
+  }
 }
 
 test "the streamed picture matches the whole-image stages" (
@@ -55,12 +63,13 @@ test "the streamed picture matches the whole-image stages" (
   height: Side,
   calibration: Calibration?,
   texture: Texture,
+  method: Method,
   curve: tone.Curve,
   seed: u32,
 ) {
   header = raw.Header { frame: Frame { width, height }, calibration: calibration else usual }
   readings = noise(header.frame, texture, seed)
-  expect streamed(header, readings, curve) == whole(header, readings, curve)
+  expect streamed(header, readings, method, curve) == whole(header, readings, method, curve)
 }
 
 test "they match at every small size, where the borders overlap" {
@@ -70,7 +79,8 @@ test "they match at every small size, where the borders overlap" {
   }
 
   readings = noise(header.frame, each(Texture.all), 1)
-  expect streamed(header, readings) == whole(header, readings, :natural)
+  method = each(Method.all)
+  expect streamed(header, readings, method) == whole(header, readings, method, :natural)
 }
 
 test "a flat patch of any colour stays flat" (
@@ -78,10 +88,11 @@ test "a flat patch of any colour stays flat" (
   height: Side,
   calibration: Calibration?,
   patch: [Reading; 3],
+  method: Method,
 ) {
   header = raw.Header { frame: Frame { width, height }, calibration: calibration else usual }
   readings = flat(header.frame, patch)
-  pixels = streamed(header, readings)
+  pixels = streamed(header, readings, method)
   expect pixels.size == 3 * width * height
   for pixel in pixels.chunks(3) { expect pixel == pixels[..3] }
 }
@@ -89,7 +100,7 @@ test "a flat patch of any colour stays flat" (
 test "a blown picture is white, whatever the gains" (calibration: Calibration, over: Reading) {
   header = raw.Header { frame: Frame { width: 5, height: 4 }, calibration }
   readings = mosaic_of(header.frame, (_, _) => max(over, calibration.white))
-  expect streamed(header, readings) == List.filled(60, u8(255))
+  expect streamed(header, readings, each(Method.all)) == List.filled(60, u8(255))
 }
 
 const ten_by_nine = raw.Header { frame: Frame { width: 10, height: 9 }, calibration: usual }
@@ -114,4 +125,22 @@ test "a blown line that's one pixel wide isn't taken for stuck photosites" {
   for y in 0..9 {
     expect pixels[3 * (10 * y + 4) + Int(colour_at(false, is_odd(y)))] == 255
   }
+}
+
+const neutral = Calibration { black: 0, white: 4095, red: 256, green: 256, blue: 256 }
+
+fn is_grey(pixels: [u8]) -> Bool {
+  pixels.chunks(3).all(pixel => pixel[0] == pixel[1] == pixel[2])
+}
+
+test "fine grey stripes stay grey in either direction, where bilinear makes a rainbow" {
+  header = raw.Header { frame: Frame { width: 14, height: 14 }, calibration: neutral }
+  is_upright = each(true, false)
+  period = each(3, 4, 5)
+  readings = mosaic_of(header.frame, (x, y) => {
+    if (if is_upright { x } else { y }) % period == 0 { 3000 } else { 400 }
+  })
+
+  expect is_grey(streamed(header, readings, :homogeneity))
+  expect not is_grey(streamed(header, readings, :bilinear))
 }

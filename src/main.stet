@@ -3,7 +3,7 @@
 import cli
 import io
 import ./camera { Camera }
-import ./develop { Developer }
+import ./develop { Developer, Method }
 import ./input { PictureFile, RawFile, Refused }
 import ./ppm
 import ./raw
@@ -33,13 +33,14 @@ data Shoot {
 }
 
 data Develop {
-  curve: tone.Curve = :natural,  // the tone curve
+  method: Method = :homogeneity,  // how to demosaic
+  curve: tone.Curve = :natural,   // the tone curve
 }
 
 Command is cli.Cli
 Paint is cli.Cli
 Shoot is cli.Cli { exposure as "--exposure PERCENT" }
-Develop is cli.Cli { curve as "--curve" }
+Develop is cli.Cli { method as "--method", curve as "--curve" }
 
 type WouldOverwrite {}
 
@@ -91,7 +92,7 @@ fn shoot_file(source: Path?, target: Path?, options: Shoot) {
 fn develop_file(source: Path?, target: Path?, options: Develop) {
   require_distinct(source, target)
   var file = RawFile.open(source)
-  var developer = Developer(file.header(), options.curve)
+  var developer = Developer(file.header(), options.method, options.curve)
   io.save_or_print(target, write => {
     write(ppm.header(file.header().frame))
     file.each_row(readings => developer.add_row(readings, write))

@@ -4,7 +4,7 @@ import ./sensor { Frame, Width }
 // No stage looks further than this from the pixel that it's working on.
 const margin = 2
 
-type Offset = Int where -margin <= it <= margin
+pub type Offset = Int where -margin <= it <= margin
 pub type Reach = Int where 0 <= it <= margin
 
 // What a stage sees beyond the edge of the picture:

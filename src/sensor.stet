@@ -53,3 +53,11 @@ pub fn ColourRow.new(width: Width) -> ColourRow {
   black: List<Light> = List.filled(width, 0)
   ColourRow { red: black, green: black, blue: black }
 }
+
+pub fn ColourRow.plane(self, colour: Colour) -> [Light] {
+  match colour {
+    :red => @red
+    :green => @green
+    :blue => @blue
+  }
+}

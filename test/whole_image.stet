@@ -90,3 +90,74 @@ pub fn bilinear(shot: Shot, curve: [u8]) -> List<u8> {
     mosaic.each_pixel((x, y) => arrays.map([red, green, blue], c => mean_near(mosaic, x, y, c)))
   toned(picture, curve)
 }
+
+// Red minus green, and blue minus green, at each pixel.
+type Differences = Plane<[Int; 2]>
+
+fn interpolated(mosaic: Plane<Int>, i: Int, j: Int) -> Differences {
+  sites = mosaic.each_pixel((x, y) => {
+    neighbours = mosaic.at(x - i, y - j) + mosaic.at(x + i, y + j)
+    curvature =
+      2 * mosaic.at(x, y) - mosaic.at(x - 2 * i, y - 2 * j) - mosaic.at(x + 2 * i, y + 2 * j)
+    mosaic.at(x, y) - (2 * neighbours + curvature + 2).floor_div(4).clamp(0, 4095)
+  })
+
+  sites.each_pixel((x, y) => [mean_near(sites, x, y, red), mean_near(sites, x, y, blue)])
+}
+
+fn composed(mosaic: Plane<Int>, differences: Differences) -> Plane<[Int; 3]> {
+  mosaic.each_pixel((x, y) => {
+    above_green = [differences.at(x, y)[0], 0, differences.at(x, y)[1]]
+    base = mosaic.at(x, y) - above_green[colour_of(x, y)]
+    arrays.map(above_green, difference => (base + difference).clamp(0, 4095))
+  })
+}
+
+fn lightness(light: Int) -> Int {
+  match light {
+    0..=63 => 4 * light
+    64..=255 => 256 + 2 * (light - 64)
+    256..=1023 => 640 + (light - 256)
+    else => 1408 + (light - 1024) / 2
+  }
+}
+
+// For each pixel, how far its left, right, upper and lower neighbours are in brightness and colour.
+fn distances(picture: Plane<[Int; 3]>) -> Plane<[[Int; 2]; 4]> {
+  space = picture.each_pixel((x, y) => {
+    [r, g, b] = arrays.map(picture.at(x, y), lightness)
+    [r + 2 * g + b, r - g, b - g]
+  })
+
+  space.each_pixel((x, y) => arrays.map([(-1, 0), (1, 0), (0, -1), (0, 1)], ((i, j)) => {
+    (p, q) = (space.at(x, y), space.at(x + i, y + j))
+    [(p[0] - q[0]).abs(), (p[1] - q[1]).abs() + (p[2] - q[2]).abs()]
+  }))
+}
+
+fn chosen(mosaic: Plane<Int>) -> Differences {
+  horizontal = interpolated(mosaic, 1, 0)
+  vertical = interpolated(mosaic, 0, 1)
+  horizontal_distances = distances(composed(mosaic, horizontal))
+  vertical_distances = distances(composed(mosaic, vertical))
+  homogeneity = mosaic.each_pixel((x, y) => {
+    (h, v) = (horizontal_distances.at(x, y), vertical_distances.at(x, y))
+    limit = arrays.map([0, 1], k => min(max(h[0][k], h[1][k]), max(v[2][k], v[3][k])))
+    arrays.map(
+      [h, v],
+      sides => Int(sides.count(side => side[0] <= limit[0] and side[1] <= limit[1])),
+    )
+  })
+
+  mosaic.each_pixel((x, y) => {
+    scores = arrays.map([0, 1], k => square(x, y).sum(((i, j)) => homogeneity.at(i, j)[k]))
+    (h, v) = (horizontal.at(x, y), vertical.at(x, y))
+    if scores[0] == scores[1] { return arrays.map([0, 1], k => (h[k] + v[k]).floor_div(2)) }
+    if scores[0] > scores[1] { h } else { v }
+  })
+}
+
+pub fn homogeneity_directed(shot: Shot, curve: [u8]) -> List<u8> {
+  mosaic = balanced(shot)
+  toned(composed(mosaic, chosen(mosaic)), curve)
+}

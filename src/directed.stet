@@ -1,0 +1,121 @@
+// Homogeneity-directed demosaicing, as a chain of stages over rolling rows. A stage trails the one
+// before it by as many rows as it looks down:
+//
+//     stage                               rows behind the mosaic
+//     differences at the photosites       2
+//     each direction's whole picture      3
+//     votes                               4
+//     the chosen differences              5
+//
+// A buffer keeps the rows from the newest that's written to the oldest that's still read.
+import ./difference { Difference, Differences }
+import ./homogeneity { Lightness, View, Vote }
+import ./rolling { Rows }
+import ./sensor { Colour, ColourRow, Frame, Light }
+
+// How far the finished rows trail the mosaic.
+pub const lag = 5
+
+type Direction = horizontal | vertical
+
+// The picture that one direction gives. `lightness` has a plane for each colour.
+type Candidate {
+  direction: Direction,
+  sites: Rows<Difference>,
+  differences: Differences,
+  colours: ColourRow,
+  lightness: [Rows<Lightness>; 3],
+}
+
+fn Candidate.new(frame: Frame, direction: Direction) -> Candidate {
+  plane = Rows.new<Lightness>(frame, 3, 0)
+  Candidate {
+    direction,
+    sites: Rows.new<Difference>(frame, 3, 0),
+    differences: Differences(frame, 3),
+    colours: ColourRow(frame.width),
+    lightness: [plane, plane, plane],
+  }
+}
+
+fn Candidate.advance_sites(edit self, mosaic: Rows<Light>) {
+  y = @sites.added
+  if not mosaic.is_ready(y, 2) { return }
+  match @direction {
+    :horizontal => @sites.add((edit out) => difference.horizontal_row(mosaic.window(y), edit out))
+    :vertical => @sites.add(
+      (edit out) => difference.vertical_row(mosaic.window(y), mosaic.window(y, 2), edit out)
+    )
+  }
+}
+
+fn Candidate.advance_picture(edit self, mosaic: Rows<Light>) {
+  y = @differences.red.added
+  if not @sites.is_ready(y, 1) { return }
+  @differences.red.add((edit out) => difference.spread_row(@sites.window(y), y, :red, edit out))
+  @differences.blue.add((edit out) => difference.spread_row(@sites.window(y), y, :blue, edit out))
+  @differences.compose(mosaic, y, edit @colours)
+  for colour in Colour.all {
+    @lightness[Int(colour)].add(
+      (edit out) => homogeneity.lightness_row(@colours.plane(colour), edit out)
+    )
+  }
+}
+
+fn Candidate.view(self, y: Size) -> View {
+  View {
+    red: @lightness[0].window(y),
+    green: @lightness[1].window(y),
+    blue: @lightness[2].window(y),
+  }
+}
+
+pub type Demosaic {
+  horizontal: Candidate,
+  vertical: Candidate,
+  votes: Rows<Vote>,
+  chosen: Differences,
+}
+
+pub fn Demosaic.new(frame: Frame) -> Demosaic {
+  Demosaic {
+    horizontal: Candidate(frame, :horizontal),
+    vertical: Candidate(frame, :vertical),
+    votes: Rows.new<Vote>(frame, 3, 0),
+    chosen: Differences(frame, 1),
+  }
+}
+
+// Moves each stage on by a row if it can. Returns true if that finished row `y`, which is in `out`.
+pub fn Demosaic.advance(edit self, mosaic: Rows<Light>, y: Size, edit out: ColourRow) -> Bool {
+  @horizontal.advance_sites(mosaic)
+  @vertical.advance_sites(mosaic)
+  @horizontal.advance_picture(mosaic)
+  @vertical.advance_picture(mosaic)
+  @advance_votes()
+  @advance_choice()
+
+  if not @chosen.red.is_ready(y) { return false }
+  @chosen.compose(mosaic, y, edit out)
+  true
+}
+
+fn Demosaic.advance_votes(edit self) {
+  y = @votes.added
+  if not @horizontal.lightness[0].is_ready(y, 1) { return }
+  @votes.add((edit out) => homogeneity.vote_row(@horizontal.view(y), @vertical.view(y), edit out))
+}
+
+fn Demosaic.advance_choice(edit self) {
+  y = @chosen.red.added
+  if not @votes.is_ready(y, 1) { return }
+  votes = @votes.window(y)
+  across = @horizontal.differences
+  down = @vertical.differences
+  @chosen.red.add(
+    (edit out) => homogeneity.choose_row(votes, across.red.row(y), down.red.row(y), edit out)
+  )
+  @chosen.blue.add(
+    (edit out) => homogeneity.choose_row(votes, across.blue.row(y), down.blue.row(y), edit out)
+  )
+}
