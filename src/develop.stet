@@ -2,6 +2,7 @@
 // it has seen enough of the rows below them.
 import ./balance
 import ./bilinear
+import ./density
 import ./directed
 import ./ppm
 import ./raw
@@ -28,16 +29,25 @@ pub fn Developer.new(header: raw.Header, method: Method, curve: tone.Curve) -> D
   frame = header.frame
   Developer {
     header,
-    codes: curve.table(),
+    codes: codes_for(method, curve.table()),
     readings: Rows.new<Reading>(frame, 2 * repair.reach + 1, 0, border: :tiles),
     repaired: List.filled(frame.width, Reading(0)),
-    mosaic: Rows.new<Light>(frame, directed.lag + 1, 0),
+    mosaic: Rows.new<Light>(frame, 3, 0),
     demosaic: match method {
       :homogeneity => directed.Demosaic(frame)
       :bilinear => none
     },
     colours: ColourRow(frame.width),
     pixels: List.filled(ppm.row_size(frame.width), u8(0)),
+  }
+}
+
+// Directed demosaicing gives densities. Its way back to light is folded into the tone curve, which
+// saves three lookups for each pixel.
+fn codes_for(method: Method, curve: tone.Table) -> tone.Table {
+  match method {
+    :homogeneity => density.lights.map(light => curve[light])
+    :bilinear => curve
   }
 }
 

@@ -144,3 +144,15 @@ test "fine grey stripes stay grey in either direction, where bilinear makes a ra
   expect is_grey(streamed(header, readings, :homogeneity))
   expect not is_grey(streamed(header, readings, :bilinear))
 }
+
+test "fine stripes of shading on a strong colour keep that colour" {
+  header = raw.Header { frame: Frame { width: 14, height: 14 }, calibration: neutral }
+  (lit, shaded) = (flat(header.frame, [3992, 792, 72]), flat(header.frame, [992, 192, 12]))
+  readings =
+    mosaic_of(header.frame, (x, y) => if x % 3 == 0 { lit[14 * y + x] } else { shaded[14 * y + x] })
+  pixels = streamed(header, readings)
+  (light, dark) = (streamed(header, lit), streamed(header, shaded))
+  for i in 0..14 * 14 {
+    expect pixels[3 * i..3 * i + 3] == if i % 14 % 3 == 0 { light[..3] } else { dark[..3] }
+  }
+}

@@ -1,8 +1,9 @@
 // Demosaicing works on colour differences: red minus green, and blue minus green. Fine detail is
 // mostly in brightness, so they change slowly and interpolate well. The mosaic and the two
-// differences together make a full picture, in which each photosite keeps the light that it saw.
+// differences together make a full picture, in which each photosite keeps what it saw.
+import ./density { Density }
 import ./rolling { Rows, Window }
-import ./sensor { Colour, ColourRow, Frame, Light, colour_at, full_scale, is_odd }
+import ./sensor { Colour, ColourRow, Frame, colour_at, full_scale, is_odd }
 
 pub type Difference = i16 where -full_scale <= it <= full_scale
 
@@ -15,11 +16,11 @@ pub fn Differences.new(frame: Frame, depth: Size) -> Differences {
 }
 
 // Interpolation overshoots beside a highlight or a shadow, and that has to clip.
-inline fn clip(light: i16) -> Light { light.clamp(0, full_scale) }
+inline fn clip(value: i16) -> Density { value.clamp(0, full_scale) }
 
 // The difference at a red or blue photosite, from five photosites in a line through it. Green is
 // the mean of its neighbours, corrected by how the photosite's own colour curves.
-inline fn difference_along(line: [Light; 5]) -> Difference {
+inline fn difference_along(line: [Density; 5]) -> Difference {
   claim never panics
 
   // A flat patch gets its exact difference.
@@ -30,7 +31,7 @@ inline fn difference_along(line: [Light; 5]) -> Difference {
 }
 
 // What this and `vertical_row` write at a green photosite means nothing, and is never used.
-pub simd fn horizontal_row(mosaic: Window<Light>, edit out: [Difference]) {
+pub simd fn horizontal_row(mosaic: Window<Density>, edit out: [Difference]) {
   require out.size == mosaic.width
 
   for x in 0..mosaic.width {
@@ -45,7 +46,7 @@ pub simd fn horizontal_row(mosaic: Window<Light>, edit out: [Difference]) {
 }
 
 // `near` reaches one row each way, and `far` reaches two.
-pub simd fn vertical_row(near: Window<Light>, far: Window<Light>, edit out: [Difference]) {
+pub simd fn vertical_row(near: Window<Density>, far: Window<Density>, edit out: [Difference]) {
   require out.size == near.width, far.width == near.width
 
   for x in 0..near.width {
@@ -73,8 +74,8 @@ pub simd fn spread_row(sites: Window<Difference>, y: Size, colour: Colour, edit 
   }
 }
 
-// The red, green and blue of a pixel whose photosite saw `own` light of the given colour.
-inline fn compose(colour: Colour, own: Light, red: Difference, blue: Difference) -> [Light; 3] {
+// The red, green and blue of a pixel whose photosite saw `own` of the given colour.
+inline fn compose(colour: Colour, own: Density, red: Difference, blue: Difference) -> [Density; 3] {
   claim never panics
   claim result[Int(colour)] == own
 
@@ -86,12 +87,12 @@ inline fn compose(colour: Colour, own: Light, red: Difference, blue: Difference)
   [clip(green + red), clip(green), clip(green + blue)]
 }
 
-pub fn Differences.compose(self, mosaic: Rows<Light>, y: Size, edit out: ColourRow) {
+pub fn Differences.compose(self, mosaic: Rows<Density>, y: Size, edit out: ColourRow) {
   compose_row(mosaic.row(y), y, @red.row(y), @blue.row(y), edit out)
 }
 
 simd fn compose_row(
-  own: [Light],
+  own: [Density],
   y: Size,
   red: [Difference],
   blue: [Difference],

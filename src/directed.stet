@@ -8,37 +8,38 @@
 //     the chosen differences              5
 //
 // A buffer keeps the rows from the newest that's written to the oldest that's still read.
+import ./density { Density }
 import ./difference { Difference, Differences }
-import ./homogeneity { Lightness, View, Vote }
+import ./homogeneity { View, Vote }
 import ./rolling { Rows }
 import ./sensor { Colour, ColourRow, Frame, Light }
 
 // How far the finished rows trail the mosaic.
-pub const lag = 5
+const lag = 5
 
 type Direction = horizontal | vertical
 
-// The picture that one direction gives. `lightness` has a plane for each colour.
+// The picture that one direction gives. `planes` keeps the latest rows of `colours`.
 type Candidate {
   direction: Direction,
   sites: Rows<Difference>,
   differences: Differences,
   colours: ColourRow,
-  lightness: [Rows<Lightness>; 3],
+  planes: [Rows<Density>; 3],
 }
 
 fn Candidate.new(frame: Frame, direction: Direction) -> Candidate {
-  plane = Rows.new<Lightness>(frame, 3, 0)
+  plane = Rows.new<Density>(frame, 3, 0)
   Candidate {
     direction,
     sites: Rows.new<Difference>(frame, 3, 0),
     differences: Differences(frame, 3),
     colours: ColourRow(frame.width),
-    lightness: [plane, plane, plane],
+    planes: [plane, plane, plane],
   }
 }
 
-fn Candidate.advance_sites(edit self, mosaic: Rows<Light>) {
+fn Candidate.advance_sites(edit self, mosaic: Rows<Density>) {
   y = @sites.added
   if not mosaic.is_ready(y, 2) { return }
   match @direction {
@@ -49,28 +50,23 @@ fn Candidate.advance_sites(edit self, mosaic: Rows<Light>) {
   }
 }
 
-fn Candidate.advance_picture(edit self, mosaic: Rows<Light>) {
+fn Candidate.advance_picture(edit self, mosaic: Rows<Density>) {
   y = @differences.red.added
   if not @sites.is_ready(y, 1) { return }
   @differences.red.add((edit out) => difference.spread_row(@sites.window(y), y, :red, edit out))
   @differences.blue.add((edit out) => difference.spread_row(@sites.window(y), y, :blue, edit out))
   @differences.compose(mosaic, y, edit @colours)
   for colour in Colour.all {
-    @lightness[Int(colour)].add(
-      (edit out) => homogeneity.lightness_row(@colours.plane(colour), edit out)
-    )
+    @planes[Int(colour)].add((edit out) => out.copy_from(@colours.plane(colour)))
   }
 }
 
 fn Candidate.view(self, y: Size) -> View {
-  View {
-    red: @lightness[0].window(y),
-    green: @lightness[1].window(y),
-    blue: @lightness[2].window(y),
-  }
+  View { red: @planes[0].window(y), green: @planes[1].window(y), blue: @planes[2].window(y) }
 }
 
 pub type Demosaic {
+  mosaic: Rows<Density>,
   horizontal: Candidate,
   vertical: Candidate,
   votes: Rows<Vote>,
@@ -79,6 +75,7 @@ pub type Demosaic {
 
 pub fn Demosaic.new(frame: Frame) -> Demosaic {
   Demosaic {
+    mosaic: Rows.new<Density>(frame, lag + 1, 0),
     horizontal: Candidate(frame, :horizontal),
     vertical: Candidate(frame, :vertical),
     votes: Rows.new<Vote>(frame, 3, 0),
@@ -86,23 +83,32 @@ pub fn Demosaic.new(frame: Frame) -> Demosaic {
   }
 }
 
-// Moves each stage on by a row if it can. Returns true if that finished row `y`, which is in `out`.
-pub fn Demosaic.advance(edit self, mosaic: Rows<Light>, y: Size, edit out: ColourRow) -> Bool {
-  @horizontal.advance_sites(mosaic)
-  @vertical.advance_sites(mosaic)
-  @horizontal.advance_picture(mosaic)
-  @vertical.advance_picture(mosaic)
+// Moves each stage on by a row if it can. Returns true if that finished row `y`, whose densities
+// are in `out`.
+pub fn Demosaic.advance(edit self, lights: Rows<Light>, y: Size, edit out: ColourRow) -> Bool {
+  @advance_mosaic(lights)
+  @horizontal.advance_sites(@mosaic)
+  @vertical.advance_sites(@mosaic)
+  @horizontal.advance_picture(@mosaic)
+  @vertical.advance_picture(@mosaic)
   @advance_votes()
   @advance_choice()
 
   if not @chosen.red.is_ready(y) { return false }
-  @chosen.compose(mosaic, y, edit out)
+  @chosen.compose(@mosaic, y, edit out)
   true
+}
+
+fn Demosaic.advance_mosaic(edit self, lights: Rows<Light>) {
+  y = @mosaic.added
+  if lights.is_ready(y) {
+    @mosaic.add((edit out) => density.convert_row(lights.row(y), edit out))
+  }
 }
 
 fn Demosaic.advance_votes(edit self) {
   y = @votes.added
-  if not @horizontal.lightness[0].is_ready(y, 1) { return }
+  if not @horizontal.planes[0].is_ready(y, 1) { return }
   @votes.add((edit out) => homogeneity.vote_row(@horizontal.view(y), @vertical.view(y), edit out))
 }
 

@@ -1,37 +1,23 @@
 // Judges which direction of interpolation suits each pixel. The wrong direction makes zips and
 // false colour, so the right one is where more of a pixel's neighbours look like it.
+import ./density { Density }
 import ./difference { Difference }
 import ./rolling { Offset, Window }
-import ./sensor { Light }
-
-// Light on a scale where equal steps look about equal.
-pub type Lightness = i16 where 0 <= it < 4096
 
 // How many more neighbours look like a pixel in the horizontal picture than in the vertical one.
 pub type Vote = i16 where -4 <= it <= 4
 
-// Roughly a square root, made of straight lines so that it needs no table.
-inline fn lightness(light: Light) -> Lightness {
-  min(min(4 * light, 2 * light + 128), min(light + 384, (light >> 1) + 896))
-}
-
-pub simd fn lightness_row(lights: [Light], edit out: [Lightness]) {
-  require out.size == lights.size
-
-  for x, light in lights { out[x] = lightness(light) }
-}
-
 // Three rows of the picture that one direction gives.
-pub data View { red: Window<Lightness>, green: Window<Lightness>, blue: Window<Lightness> }
+pub data View { red: Window<Density>, green: Window<Density>, blue: Window<Density> }
   where red.width == green.width, blue.width == green.width
 
-// How unlike two pixels are. The colour space has a brightness, R + 2G + B, and two axes of colour,
-// R - G and B - G.
+// How unlike two pixels are. The colour space is made of densities, with a brightness, R + 2G + B,
+// and two axes of colour, R - G and B - G.
 data Contrast { brightness: u16, colour: u16 }
 
 type Side = left | right | up | down
 
-inline fn step(plane: Window<Lightness>, x: Size, side: Side) -> Difference {
+inline fn step(plane: Window<Density>, x: Size, side: Side) -> Difference {
   require x < plane.width
 
   neighbour = match side {

@@ -5,8 +5,9 @@ pub const full_scale = 4095
 // What one photosite reports, in 12 bits.
 pub type Reading = i16 where 0 <= it <= full_scale
 
-// An amount of one colour of light after white balance, from black to white on a linear scale.
-pub type Light = i16 where 0 <= it <= full_scale
+// An amount of one colour after white balance, from black to white. Light is on a linear scale.
+pub type Level = i16 where 0 <= it <= full_scale
+pub type Light = Level
 
 // A picture needs one whole tile to have every colour. The upper limits are the raw header's.
 pub type Width = Int where 2 <= it <= 0xffff
@@ -46,15 +47,15 @@ pub fn Calibration.gain(self, colour: Colour) -> Gain {
 }
 
 // One row of a picture that has all three colours at every pixel.
-pub data ColourRow { red: List<Light>, green: List<Light>, blue: List<Light> }
+pub data ColourRow { red: List<Level>, green: List<Level>, blue: List<Level> }
   where green.size == red.size, blue.size == red.size
 
 pub fn ColourRow.new(width: Width) -> ColourRow {
-  black: List<Light> = List.filled(width, 0)
+  black: List<Level> = List.filled(width, 0)
   ColourRow { red: black, green: black, blue: black }
 }
 
-pub fn ColourRow.plane(self, colour: Colour) -> [Light] {
+pub fn ColourRow.plane(self, colour: Colour) -> [Level] {
   match colour {
     :red => @red
     :green => @green

@@ -3,7 +3,7 @@ import ./sensor { ColourRow, Light, full_scale }
 
 pub type Curve = natural | vivid | linear
 
-// A curve's code for each amount of light.
+// A curve's code for each level.
 pub type Table = List<u8> where it.size == full_scale + 1
 
 // The light that a code stands for: (t + 9t² + 6t³) / 16, which is close to sRGB.

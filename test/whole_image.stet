@@ -91,6 +91,18 @@ pub fn bilinear(shot: Shot, curve: [u8]) -> List<u8> {
   toned(picture, curve)
 }
 
+fn density_per_stop() -> F64 { 4095.0 / (1.0 + 4095.0 / 8.0).log2() }
+
+fn rounded(value: F64) -> Int { value.round().to_int() else panic("it's from 0 to 4095") }
+
+pub fn density_of(light: Int) -> Int {
+  rounded(density_per_stop() * (1.0 + F64(light) / 8.0).log2())
+}
+
+pub fn light_of(density: Int) -> Int {
+  rounded(8.0 * (F64(2).pow(F64(density) / density_per_stop()) - 1.0))
+}
+
 // Red minus green, and blue minus green, at each pixel.
 type Differences = Plane<[Int; 2]>
 
@@ -113,19 +125,10 @@ fn composed(mosaic: Plane<Int>, differences: Differences) -> Plane<[Int; 3]> {
   })
 }
 
-fn lightness(light: Int) -> Int {
-  match light {
-    0..=63 => 4 * light
-    64..=255 => 256 + 2 * (light - 64)
-    256..=1023 => 640 + (light - 256)
-    else => 1408 + (light - 1024) / 2
-  }
-}
-
 // For each pixel, how far its left, right, upper and lower neighbours are in brightness and colour.
 fn distances(picture: Plane<[Int; 3]>) -> Plane<[[Int; 2]; 4]> {
   space = picture.each_pixel((x, y) => {
-    [r, g, b] = arrays.map(picture.at(x, y), lightness)
+    [r, g, b] = picture.at(x, y)
     [r + 2 * g + b, r - g, b - g]
   })
 
@@ -158,6 +161,8 @@ fn chosen(mosaic: Plane<Int>) -> Differences {
 }
 
 pub fn homogeneity_directed(shot: Shot, curve: [u8]) -> List<u8> {
-  mosaic = balanced(shot)
-  toned(composed(mosaic, chosen(mosaic)), curve)
+  lights = balanced(shot)
+  mosaic = lights.each_pixel((x, y) => density_of(lights.at(x, y)))
+  picture = composed(mosaic, chosen(mosaic))
+  toned(picture.each_pixel((x, y) => arrays.map(picture.at(x, y), light_of)), curve)
 }
