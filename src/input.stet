@@ -63,6 +63,8 @@ pub fn PictureFile.open(path: Path?) -> PictureFile {
   PictureFile { reader, frame }
 }
 
+pub fn PictureFile.refusal(self, reason: Str) -> Refused { refusal(@reader, reason) }
+
 fn next_byte(edit reader: io.Reader) -> u8? {
   if reader.fill(1) == 0 { return none }
   byte = reader.buffered()[0]
@@ -74,12 +76,12 @@ pub fn PictureFile.next_row(edit self) -> List<u8> {
   require @rows_read < @frame.height
 
   size = ppm.row_size(@frame.width)
-  if @reader.fill(size) < size { fail refusal(@reader, ppm.Damage.truncated.message) }
+  if @reader.fill(size) < size { fail @refusal(ppm.Damage.truncated.message) }
   pixels = copy @reader.buffered()[..size]
   @reader.skip(size)
   @rows_read += 1
   if @rows_read == @frame.height and @reader.fill(1) > 0 {
-    fail refusal(@reader, ppm.Damage.trailing_bytes.message)
+    fail @refusal(ppm.Damage.trailing_bytes.message)
   }
 
   pixels

@@ -1,10 +1,12 @@
 // The command line. A run exits with 1 if it refuses a file's contents, and with 2 for a wrong
 // argument or a file that can't be read or written.
 import cli
+import error
 import io
 import ./camera { Camera }
 import ./develop { Developer, Method }
 import ./input { PictureFile, RawFile, Refused }
+import ./measure { Comparison }
 import ./ppm
 import ./raw
 import ./scene { Scene }
@@ -19,6 +21,7 @@ type Command =
   | scene(picture: cli.FileOrDash, Paint)  // paint a butterfly, as a PPM
   | shoot(scene: cli.FileOrDash, raw: cli.FileOrDash, Shoot)  // sample a PPM through the sensor
   | develop(raw: cli.FileOrDash, picture: cli.FileOrDash, Develop)  // turn a raw file into a PPM
+  | measure(scene: cli.FileOrDash, raw: cli.FileOrDash)  // compare both methods with the scene
 
 data Paint {
   width: Width = 1500,
@@ -42,15 +45,9 @@ Paint is cli.Cli
 Shoot is cli.Cli { exposure as "--exposure PERCENT" }
 Develop is cli.Cli { method as "--method", curve as "--curve" }
 
-type WouldOverwrite {}
-
-WouldOverwrite is Shown {
-  fn text(self) -> LogLine { "the output would overwrite the input" }
-}
-
 fn require_distinct(source: Path?, target: Path?) {
   if source is some(from) and target is some(to) and io.is_same_file(from, to) {
-    fail WouldOverwrite {}
+    fail error.other("the output would overwrite the input")
   }
 }
 
@@ -99,11 +96,24 @@ fn develop_file(source: Path?, target: Path?, options: Develop) {
   })
 }
 
+fn measure_files(original: Path?, shot: Path?) {
+  if original is none and shot is none { fail error.other("only one file can be standard input") }
+  var picture = PictureFile.open(original), file = RawFile.open(shot)
+  if picture.frame != file.header().frame {
+    fail picture.refusal("it isn't the same size as the raw file")
+  }
+
+  var comparison = Comparison(file.header())
+  file.each_row(readings => comparison.add_row(picture.next_row(), readings))
+  io.write_stdout(comparison.report())
+}
+
 fn run(command: Command) {
   match command {
     :scene(target, options) => paint_file(target.path(), options)
     :shoot(source, target, options) => shoot_file(source.path(), target.path(), options)
     :develop(source, target, options) => develop_file(source.path(), target.path(), options)
+    :measure(original, shot) => measure_files(original.path(), shot.path())
   }
 }
 

@@ -138,3 +138,34 @@ test "scene writes every row in order, across the bands that it's painted in" wi
     expect read_file_bytes("out.ppm") == expected
   })
 }
+
+test "measure reports both methods" with scenarios {
+  report = """
+    method          RMS error          PSNR  false colour
+    homogeneity         11.55      26.88 dB       100.00%
+    bilinear            11.55      26.88 dB       100.00%
+
+    """
+
+  with_tool(() => {
+    write_file("redder.ppm", flat_ppm(3, 4, [212, 128, 64]))
+    expect run_command("measure redder.ppm orange.raw") == CommandResult { stdout: report }
+    expect run_command("measure redder.ppm -", input: orange_raw())
+      == CommandResult { stdout: report }
+  })
+}
+
+test "measure reports nothing unless both files are whole, and of one size" with scenarios {
+  with_tool(() => {
+    write_file("turned.ppm", flat_ppm(4, 3, [1, 2, 3]))
+    write_file("whole.ppm", flat_ppm(3, 4, [1, 2, 3]))
+    write_file("cut.ppm", flat_ppm(3, 4, [1, 2, 3])[..40])
+    write_file("cut.raw", orange_raw()[..60])
+    expect run_command("measure turned.ppm orange.raw")
+      == refused("turned.ppm", "it isn't the same size as the raw file")
+    expect run_command("measure cut.ppm orange.raw") == refused("cut.ppm", "it's truncated")
+    expect run_command("measure whole.ppm cut.raw") == refused("cut.raw", "it's truncated")
+    expect run_command("measure - -")
+      == CommandResult { exit_code: 2, stderr: "darkroom: only one file can be standard input\n" }
+  })
+}
