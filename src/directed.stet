@@ -6,16 +6,20 @@
 //     each direction's whole picture      3
 //     votes                               4
 //     the chosen differences              5
+//     each pass of the median filter      6, 7 and 8
 //
 // A buffer keeps the rows from the newest that's written to the oldest that's still read.
 import ./density { Density }
 import ./difference { Difference, Differences }
 import ./homogeneity { View, Vote }
+import ./median
 import ./rolling { Rows }
 import ./sensor { Colour, ColourRow, Frame, Light }
 
+const median_passes = 3
+
 // How far the finished rows trail the mosaic.
-const lag = 5
+const lag = 5 + median_passes
 
 type Direction = horizontal | vertical
 
@@ -71,6 +75,7 @@ pub type Demosaic {
   vertical: Candidate,
   votes: Rows<Vote>,
   chosen: Differences,
+  filtered: [Differences; median_passes],
 }
 
 pub fn Demosaic.new(frame: Frame) -> Demosaic {
@@ -79,7 +84,8 @@ pub fn Demosaic.new(frame: Frame) -> Demosaic {
     horizontal: Candidate(frame, :horizontal),
     vertical: Candidate(frame, :vertical),
     votes: Rows.new<Vote>(frame, 3, 0),
-    chosen: Differences(frame, 1),
+    chosen: Differences(frame, 3),
+    filtered: [Differences(frame, 3); median_passes],
   }
 }
 
@@ -93,9 +99,12 @@ pub fn Demosaic.advance(edit self, lights: Rows<Light>, y: Size, edit out: Colou
   @vertical.advance_picture(@mosaic)
   @advance_votes()
   @advance_choice()
+  advance_median(@chosen, edit @filtered[0])
+  for pass in 1..median_passes { advance_median(@filtered[pass - 1], edit @filtered[pass]) }
 
-  if not @chosen.red.is_ready(y) { return false }
-  @chosen.compose(@mosaic, y, edit out)
+  last = @filtered[median_passes - 1]
+  if not last.red.is_ready(y) { return false }
+  last.compose(@mosaic, y, edit out)
   true
 }
 
@@ -124,4 +133,11 @@ fn Demosaic.advance_choice(edit self) {
   @chosen.blue.add(
     (edit out) => homogeneity.choose_row(votes, across.blue.row(y), down.blue.row(y), edit out)
   )
+}
+
+fn advance_median(source: Differences, edit filtered: Differences) {
+  y = filtered.red.added
+  if not source.red.is_ready(y, 1) { return }
+  filtered.red.add((edit out) => median.filter_row(source.red.window(y), edit out))
+  filtered.blue.add((edit out) => median.filter_row(source.blue.window(y), edit out))
 }

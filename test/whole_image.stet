@@ -160,9 +160,15 @@ fn chosen(mosaic: Plane<Int>) -> Differences {
   })
 }
 
+fn median_filtered(differences: Differences) -> Differences {
+  differences.each_pixel((x, y) => arrays.map([0, 1], k => {
+    square(x, y).map(((i, j)) => differences.at(i, j)[k]).sorted()[4]
+  }))
+}
+
 pub fn homogeneity_directed(shot: Shot, curve: [u8]) -> List<u8> {
   lights = balanced(shot)
   mosaic = lights.each_pixel((x, y) => density_of(lights.at(x, y)))
-  picture = composed(mosaic, chosen(mosaic))
+  picture = composed(mosaic, median_filtered(median_filtered(median_filtered(chosen(mosaic)))))
   toned(picture.each_pixel((x, y) => arrays.map(picture.at(x, y), light_of)), curve)
 }
