@@ -156,3 +156,9 @@ test "fine stripes of shading on a strong colour keep that colour" {
     expect pixels[3 * i..3 * i + 3] == if i % 14 % 3 == 0 { light[..3] } else { dark[..3] }
   }
 }
+
+test "a healthy photosite that's just full, on a white scale beside a vein, is left alone" {
+  var readings = mosaic_of(ten_by_nine.frame, (_, y) => if y < 5 { 3000 } else { 100 })
+  readings[44] = usual.white
+  expect streamed(ten_by_nine, readings, each(Method.all))[3 * 44 + 1] == 255
+}

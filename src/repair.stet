@@ -5,8 +5,8 @@ import ./sensor { Calibration, Reading }
 // The nearest photosites of the same colour are this far away.
 pub const reach = 2
 
-// Readings that differ by no more than this are alike.
-const tolerance = 16
+// Readings that differ by no more than this are always alike.
+const least_tolerance = 16
 
 // A photosite is stuck if it reads as dark or as full, and no more than one of its eight neighbours
 // of the same colour is like it. So a thin line and the corner of a highlight are left alone, while
@@ -21,26 +21,44 @@ pub simd fn repair_row(calibration: Calibration, readings: Window<Reading>, edit
     falling = Pair { a: readings.above(x, -reach), b: readings.below(x, reach) }
     rising = Pair { a: readings.below(x, -reach), b: readings.above(x, reach) }
 
-    alike = across.like(own) + down.like(own) + falling.like(own) + rising.like(own)
-    is_extreme = (own <= calibration.black) | (own >= calibration.white)
-    best = across.without(own)
-      .or_closer(down.without(own))
-      .or_closer(falling.without(own))
-      .or_closer(rising.without(own))
-    out[x] = if is_extreme & (alike <= 1) { (best.a + best.b) >> 1 } else { own }
+    // White scales often fill a single healthy photosite. So where the neighbours vary, the bright
+    // ones count as like it from further away.
+    is_full = own >= calibration.white
+    highest = max(max(across.high(), down.high()), max(falling.high(), rising.high()))
+    lowest = min(min(across.low(), down.low()), min(falling.low(), rising.low()))
+    tolerance = least_tolerance + if is_full { (highest - lowest) >> 1 } else { 0 }
+    suspect = Suspect { reading: own, tolerance }
+
+    alike = across.like(suspect) + down.like(suspect) + falling.like(suspect) + rising.like(suspect)
+    is_stuck = (is_full | (own <= calibration.black)) & (alike <= 1)
+    best = across.without(suspect)
+      .or_closer(down.without(suspect))
+      .or_closer(falling.without(suspect))
+      .or_closer(rising.without(suspect))
+    out[x] = if is_stuck { (best.a + best.b) >> 1 } else { own }
   }
+}
+
+data Suspect { reading: Reading, tolerance: i16 }
+
+inline fn Suspect.is_like(self, other: Reading) -> Bool {
+  i16((other - @reading).abs()) <= @tolerance
 }
 
 // The neighbours on opposite sides of a photosite.
 data Pair { a: Reading, b: Reading }
 
-inline fn is_like(a: Reading, b: Reading) -> Bool { (a - b).abs() <= tolerance }
+inline fn Pair.high(self) -> Reading { max(@a, @b) }
 
-inline fn Pair.like(self, own: Reading) -> i16 { i16(is_like(@a, own)) + i16(is_like(@b, own)) }
+inline fn Pair.low(self) -> Reading { min(@a, @b) }
 
-// A neighbour that's like a stuck photosite is probably stuck too, so the opposite one stands in.
-inline fn Pair.without(self, stuck: Reading) -> Pair {
-  Pair { a: if is_like(@a, stuck) { @b } else { @a }, b: if is_like(@b, stuck) { @a } else { @b } }
+inline fn Pair.like(self, suspect: Suspect) -> i16 {
+  i16(suspect.is_like(@a)) + i16(suspect.is_like(@b))
+}
+
+// A neighbour that's like a stuck photosite may be stuck too, so the opposite one stands in.
+inline fn Pair.without(self, stuck: Suspect) -> Pair {
+  Pair { a: if stuck.is_like(@a) { @b } else { @a }, b: if stuck.is_like(@b) { @a } else { @b } }
 }
 
 // The pair that agrees best lies along any edge.

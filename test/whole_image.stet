@@ -64,8 +64,10 @@ fn repaired(shot: Shot) -> Plane<Int> {
       readings.at(next_of_colour(x, side * i, shot.width), next_of_colour(y, side * j, shot.height))
     }))
 
-    if pairs.sum(pair => pair.count(other => (other - own).abs() <= 16)) >= 2 { return own }
-    trusted = pairs.map(pair => pair.filter(other => (other - own).abs() > 16))
+    neighbours = pairs.flat_map(pair => copy pair).sorted()
+    tolerance = if own >= shot.white { 16 + (neighbours[7] - neighbours[0]) / 2 } else { 16 }
+    if neighbours.count(other => (other - own).abs() <= tolerance) >= 2 { return own }
+    trusted = pairs.map(pair => pair.filter(other => (other - own).abs() > tolerance))
     best = trusted.sorted_by(pair => (pair[0] - pair[pair.size - 1]).abs())[0]
     best.sum() / best.size
   })
