@@ -1,0 +1,37 @@
+#!/bin/sh
+# Runs the built program, $PROGRAM, on twenty megapixels, and on the widest and on a very tall picture.
+set -eu
+
+fail() {
+  echo "$1"
+  exit 1
+}
+
+# 20 megapixels take a fraction of a second, so this limit only catches a gross slowdown.
+"$PROGRAM" scene scene.ppm --width 5472 --height 3656
+"$PROGRAM" shoot scene.ppm shot.raw
+timeout 10 "$PROGRAM" develop shot.raw picture.ppm
+[ "$(wc -c < picture.ppm)" = "$(wc -c < scene.ppm)" ] || fail "the picture has the wrong size"
+
+# A pipe gives the same picture, and one whose writer died is refused.
+cat shot.raw | "$PROGRAM" develop - - | cmp - picture.ppm
+code=0
+head -c 29000000 shot.raw | "$PROGRAM" develop - cut.ppm 2> err || code=$?
+[ "$code" = 1 ] && [ ! -e cut.ppm ] || fail "a truncated stream wasn't refused: $(cat err)"
+
+# On every species, the directed picture has under half of bilinear's error and false colour.
+for seed in 0 1 2 3 4; do
+  "$PROGRAM" scene scene.ppm --seed "$seed"
+  "$PROGRAM" shoot scene.ppm - | "$PROGRAM" measure scene.ppm - > report
+  awk '$1 == "homogeneity" { error = $2; cast = $5 + 0 }
+    $1 == "bilinear" { better = error > 0 && 2 * error < $2 && 2 * cast < $5 + 0 }
+    END { exit !better }' report || fail "seed $seed: $(cat report)"
+done
+
+for size in "--width 65535 --height 41" "--width 3 --height 500001"; do
+  "$PROGRAM" scene scene.ppm $size
+  "$PROGRAM" shoot scene.ppm shot.raw
+  "$PROGRAM" develop shot.raw picture.ppm
+  "$PROGRAM" measure scene.ppm shot.raw > report
+  [ "$(wc -c < picture.ppm)" = "$(wc -c < scene.ppm)" ] || fail "$size: the picture has the wrong size"
+done
