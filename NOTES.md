@@ -13,4 +13,18 @@
 4. A truncated or malformed raw file is refused, and never leaves me half a picture in a file.
 5. Twenty megapixels develop in seconds, in memory that depends only on the width.
 6. Fine scales show less false colour than they do with bilinear interpolation.
-7. Stuck pixels don't show in my picture.
+7. Stuck pixels are repaired, and real detail isn't taken for them.
+
+## Other rules
+- A picture is 2 to 65,535 pixels wide and 2 to 4,294,967,295 high. It needs one whole tile of the
+  mosaic, and the upper limits are the raw header's.
+- If a file is refused while the output is a pipe, earlier rows may have gone out, but never the last.
+- An output that's the same file as the input is rejected.
+- `measure` refuses a scene of another size than the raw file. It uses the natural curve, and doesn't
+  undo `--exposure`, so a change of exposure counts as error.
+- Both methods get the same repair, white balance and tone curve. Bilinear works on linear light.
+- Repair can't tell a lone blown or black pixel on a plain ground from a stuck one, and removes it.
+- Repair can miss three or more neighbouring photosites of one colour that are stuck the same way, two
+  at a border, one among bright and varied detail, and any in a picture under four pixels wide or high.
+- Colours clip one at a time, so an overexposed colour shifts in hue on its way to white.
+- Scales are about three pixels wide at any picture size, so a larger scene has more of them.
