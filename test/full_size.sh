@@ -19,6 +19,11 @@ code=0
 head -c 29000000 shot.raw | "$PROGRAM" develop - cut.ppm 2> err || code=$?
 [ "$code" = 1 ] && [ ! -e cut.ppm ] || fail "a truncated stream wasn't refused: $(cat err)"
 
+# A file that's refused at its very end doesn't send a whole picture down a pipe.
+sent=$({ cat shot.raw; echo; } | "$PROGRAM" develop - - 2> err | wc -c)
+grep -q 'more data after its last row' err || fail "extra bytes weren't refused: $(cat err)"
+[ "$sent" -lt "$(wc -c < picture.ppm)" ] || fail "a refused file gave a whole picture"
+
 # On every species, the directed picture has under half of bilinear's error and false colour.
 for seed in 0 1 2 3 4; do
   "$PROGRAM" scene scene.ppm --seed "$seed"
