@@ -5,8 +5,9 @@ import ./sensor { Calibration, Frame, colour_at, is_odd }
 // Some sides are shorter than a stage's reach, and some are longer than the deepest buffer.
 type Side = Int where 2 <= it <= 16
 
-// Readings that are all over the range, that are close enough to tie, or that are only extremes.
-type Texture = wild | faint | harsh
+// Readings that are all over the range, that are close enough to tie, that are only extremes, that
+// are nearly all full, or that are seldom extreme.
+type Texture = wild | faint | harsh | blown | speckled
 
 const usual = Calibration { black: 64, white: 4032, red: 512, green: 256, blue: 384 }
 
@@ -16,6 +17,8 @@ fn noise(frame: Frame, texture: Texture, seed: u32) -> List<Reading> {
     :wild => rng.below(4096)
     :faint => 60 + rng.below(40)
     :harsh => 4095 * rng.below(2)
+    :blown => if rng.below(12) == 0 { rng.below(4096) } else { 4095 }
+    :speckled => if rng.below(50) == 0 { 4095 * rng.below(2) } else { 1000 + rng.below(500) }
   })))
 }
 
@@ -81,6 +84,16 @@ test "they match at every small size, where the borders overlap" {
   readings = noise(header.frame, each(Texture.all), 1)
   method = each(Method.all)
   expect streamed(header, readings, method) == whole(header, readings, method, :natural)
+}
+
+test "they match on rows that are a few vectors wide" {
+  header = raw.Header {
+    frame: Frame { width: each(31, 32, 33, 75), height: 5 },
+    calibration: usual,
+  }
+
+  readings = noise(header.frame, each(Texture.all), 2)
+  expect streamed(header, readings, :bilinear) == whole(header, readings, :bilinear, :natural)
 }
 
 test "a flat patch of any colour stays flat" (

@@ -105,7 +105,7 @@ pub fn Decoder.read_row(edit self, bytes: [u8], edit readings: [Reading]) fails 
   if @checksum != bytes.load_le32(size) { fail :row_checksum }
 
   // Each load takes a byte more than its pair, which the checksum leaves room for.
-  for pair in 0..width / 2 {
+  for pair in unpack_blocks(bytes, edit readings) / 2..width / 2 {
     both = bytes.load_le32(3 * pair)
     readings[2 * pair] = i16(both & 0xfff)
     readings[2 * pair + 1] = i16((both >> 12) & 0xfff)
@@ -116,4 +116,22 @@ pub fn Decoder.read_row(edit self, bytes: [u8], edit readings: [Reading]) fails 
     if last > sensor.full_scale { fail :padding }
     readings[width - 1] = i16(last)
   }
+}
+
+// Unpacks 32 readings at a time, for as long as a vector of bytes is left. Returns how many it did.
+simd fn unpack_blocks(bytes: [u8], edit readings: [Reading]) -> Size {
+  blocks = min(readings.size / 32, (bytes.size - 16) / 48)
+  for block in 0..blocks {
+    var packed = [u8(0); 64], spread = [u8(0); 64], words = [u16(0); 32]
+    for k in 0..64 { packed[k] = bytes[48 * block + k] }
+
+    // Both readings of a pair get a copy of its middle byte.
+    for k in 0..64 { spread[k] = packed[k / 4 * 3 + (k % 4 + 1) / 2] }
+    for k in 0..32 { words[k] = spread.load_le16(2 * k) }
+    for k in 0..32 {
+      readings[32 * block + k] = i16(if k % 2 == 0 { words[k] & 0xfff } else { words[k] >> 4 })
+    }
+  }
+
+  32 * blocks
 }

@@ -57,6 +57,12 @@ test "rows of any width read back" (pairs: List<(Reading, Reading)>, calibration
   expect decode(encode(header, readings)) == (header, readings)
 }
 
+test "rows read back wherever their last whole vector ends" {
+  header = Header { ..sample_header, frame: Frame { width: each(30..110), height: 2 } }
+  readings = List.filled_by(2 * header.frame.width, i => Reading(i16(i * 2531 % 4096)))
+  expect decode(encode(header, readings)) == (header, readings)
+}
+
 test "a file that's cut short anywhere is refused" {
   file = encode(sample_header, sample_readings)
   for size in 0..file.size { expect decode(file[..size]) fails :truncated }

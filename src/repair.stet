@@ -1,4 +1,5 @@
 // Finds stuck photosites, and replaces their readings.
+import cpu/simd512
 import ./rolling { Window }
 import ./sensor { Calibration, Reading }
 
@@ -8,35 +9,80 @@ pub const reach = 2
 // Readings that differ by no more than this are always alike.
 const least_tolerance = 16
 
-// A photosite is stuck if it reads as dark or as full, and no more than one of its eight neighbours
-// of the same colour is like it. So a thin line and the corner of a highlight are left alone, while
-// a pair of stuck photosites can't vouch for each other.
+// Stuck photosites are rare, so two quick tests clear most blocks of this many.
+const block = 32
+
 pub simd fn repair_row(calibration: Calibration, readings: Window<Reading>, edit out: [Reading]) {
   require out.size == readings.width
 
-  for x in 0..readings.width {
-    own = readings.here(x)
-    across = Pair { a: readings.here(x, -reach), b: readings.here(x, reach) }
-    down = Pair { a: readings.above(x), b: readings.below(x) }
-    falling = Pair { a: readings.above(x, -reach), b: readings.below(x, reach) }
-    rising = Pair { a: readings.below(x, -reach), b: readings.above(x, reach) }
-
-    // White scales often fill a single healthy photosite. So where the neighbours vary, the bright
-    // ones count as like it from further away.
-    is_full = own >= calibration.white
-    highest = max(max(across.high(), down.high()), max(falling.high(), rising.high()))
-    lowest = min(min(across.low(), down.low()), min(falling.low(), rising.low()))
-    tolerance = least_tolerance + if is_full { (highest - lowest) >> 1 } else { 0 }
-    suspect = Suspect { reading: own, tolerance }
-
-    alike = across.like(suspect) + down.like(suspect) + falling.like(suspect) + rising.like(suspect)
-    is_stuck = (is_full | (own <= calibration.black)) & (alike <= 1)
-    best = across.without(suspect)
-      .or_closer(down.without(suspect))
-      .or_closer(falling.without(suspect))
-      .or_closer(rising.without(suspect))
-    out[x] = if is_stuck { (best.a + best.b) >> 1 } else { own }
+  simd512.enable()
+  if out.size < block {
+    for x in 0..out.size { out[x] = repaired(calibration, readings, x) }
+    return
   }
+
+  for next in 0..out.size by block {
+    start = min(next, out.size - block)
+    var own: [Reading; block] = [0; block], extremes = u32(0), suspects = u32(0)
+    for k in 0..block { own[k] = readings.here(start + k) }
+    for k in 0..block { out[start + k] = own[k] }
+    for k in 0..block {
+      extremes |= if is_extreme(calibration, own[k]) { u32(1) << k } else { 0 }
+    }
+
+    if extremes == 0 { continue }
+
+    for k in 0..block {
+      suspects |= if has_twins(readings, start + k) { 0 } else { u32(1) << k }
+    }
+
+    if extremes & suspects == 0 { continue }
+
+    for k in 0..block { own[k] = repaired(calibration, readings, start + k) }
+    for k in 0..block { out[start + k] = own[k] }
+  }
+}
+
+inline fn is_extreme(calibration: Calibration, reading: Reading) -> Bool {
+  (reading >= calibration.white) | (reading <= calibration.black)
+}
+
+// If this is true, two neighbours read just the same as the photosite, as in a blown highlight.
+inline fn has_twins(readings: Window<Reading>, x: Size) -> Bool {
+  require x < readings.width
+
+  own = readings.here(x)
+  ((readings.here(x, -reach) == own) | (readings.above(x) == own))
+    & ((readings.here(x, reach) == own) | (readings.below(x) == own))
+}
+
+// A photosite is stuck if it reads as dark or as full, and no more than one of its eight neighbours
+// of the same colour is like it. So a thin line and the corner of a highlight are left alone, while
+// a pair of stuck photosites can't vouch for each other.
+inline fn repaired(calibration: Calibration, readings: Window<Reading>, x: Size) -> Reading {
+  require x < readings.width
+
+  own = readings.here(x)
+  across = Pair { a: readings.here(x, -reach), b: readings.here(x, reach) }
+  down = Pair { a: readings.above(x), b: readings.below(x) }
+  falling = Pair { a: readings.above(x, -reach), b: readings.below(x, reach) }
+  rising = Pair { a: readings.below(x, -reach), b: readings.above(x, reach) }
+
+  // White scales often fill a single healthy photosite. So where the neighbours vary, the bright
+  // ones count as like it from further away.
+  is_full = own >= calibration.white
+  highest = max(max(across.high(), down.high()), max(falling.high(), rising.high()))
+  lowest = min(min(across.low(), down.low()), min(falling.low(), rising.low()))
+  tolerance = least_tolerance + if is_full { (highest - lowest) >> 1 } else { 0 }
+  suspect = Suspect { reading: own, tolerance }
+
+  alike = across.like(suspect) + down.like(suspect) + falling.like(suspect) + rising.like(suspect)
+  is_stuck = is_extreme(calibration, own) & (alike <= 1)
+  best = across.without(suspect)
+    .or_closer(down.without(suspect))
+    .or_closer(falling.without(suspect))
+    .or_closer(rising.without(suspect))
+  if is_stuck { (best.a + best.b) >> 1 } else { own }
 }
 
 data Suspect { reading: Reading, tolerance: i16 }
