@@ -2,7 +2,6 @@
 // it has seen enough of the rows below them.
 import ./balance
 import ./bilinear
-import ./density
 import ./directed
 import ./ppm
 import ./raw
@@ -15,7 +14,7 @@ pub type Method = homogeneity | bilinear
 
 pub type Developer {
   header: raw.Header,
-  codes: tone.Table,
+  toner: tone.Toner,
   readings: Rows<Reading>,
   repaired: List<Reading>,
   mosaic: Rows<Light>,
@@ -29,7 +28,7 @@ pub fn Developer.new(header: raw.Header, method: Method, curve: tone.Curve) -> D
   frame = header.frame
   Developer {
     header,
-    codes: codes_for(method, curve.table()),
+    toner: tone.Toner { curve, scale: if method == :bilinear { :light } else { :density } },
     readings: Rows.new<Reading>(frame, 2 * repair.reach + 1, 0, border: :tiles),
     repaired: List.filled(frame.width, Reading(0)),
     mosaic: Rows.new<Light>(frame, 3, 0),
@@ -42,22 +41,13 @@ pub fn Developer.new(header: raw.Header, method: Method, curve: tone.Curve) -> D
   }
 }
 
-// Directed demosaicing gives densities. Its way back to light is folded into the tone curve, which
-// saves three lookups for each pixel.
-fn codes_for(method: Method, curve: tone.Table) -> tone.Table {
-  match method {
-    :homogeneity => density.lights.map(light => curve[light])
-    :bilinear => curve
-  }
-}
-
 // Passes `emit` any rows that this one lets it finish. The last row finishes all that are left.
 pub fn Developer.add_row<E>(edit self, readings: [Reading], emit: fn([u8]) fails E) fails E {
   @readings.add((edit out) => out.copy_from(readings))
   loop {
     @advance_mosaic()
     if @advance_colours() {
-      tone.encode_row(@codes, @colours, edit @pixels)
+      @toner.encode_row(@colours, edit @pixels)
       @finished += 1
       emit(@pixels)
     }

@@ -1,5 +1,9 @@
 // Tone curves, which turn linear light into the 8-bit codes of a picture.
-import ./sensor { ColourRow, Light, full_scale }
+import cpu/simd512
+import ./density
+import ./sensor { Colour, ColourRow, Level, Light, full_scale }
+import ./staircase { ByteTable, Staircase, look_up }
+import ./strip { Bytes, Row }
 
 pub type Curve = natural | vivid | linear
 
@@ -37,14 +41,81 @@ fn with_contrast(code: u8) -> u8 {
   u8((255 * 255 * (t + 1) + t * t * (3 * 255 - 2 * t)) / (2 * 255 * 255))
 }
 
+// What a level stands for. Directed demosaicing gives densities, and their way back to light is
+// folded into the curve.
+pub type Scale = light | density
+
+fn staircase_for(curve: Curve, scale: Scale) -> Staircase {
+  codes = curve.table()
+  fitted = match scale {
+    :light => Staircase.fit(codes, :crowded)
+    :density => Staircase.fit(density.lights.map(light => codes[light]), :even)
+  }
+
+  fitted else panic("the curve doesn't fit a staircase")
+}
+
+const natural_stairs = [staircase_for(:natural, :light), staircase_for(:natural, :density)]
+const linear_stairs = [staircase_for(:linear, :light), staircase_for(:linear, :density)]
+const contrasts = contrast_table()
+
+fn contrast_table() -> ByteTable {
+  var codes: ByteTable = [[0; 64]; 4]
+  for code in 0..256 { codes[code / 64][code % 64] = with_contrast(u8(code)) }
+  codes
+}
+
+// Turns levels into codes.
+pub data Toner { curve: Curve, scale: Scale }
+
+pub fn Toner.encode(self, levels: Row<Level>, edit out: Bytes) {
+  stairs = if @curve == :linear { linear_stairs } else { natural_stairs }
+  stairs[Int(@scale)].codes(levels, edit out)
+
+  // The vivid curve skips codes, so it isn't a staircase itself.
+  if @curve == :vivid { add_contrast(edit out) }
+}
+
+simd fn add_contrast(edit codes: Bytes) {
+  for pair in 0..codes.size {
+    var vivid = [u8(0); 64]
+    for k in 0..64 { vivid[k] = look_up(contrasts, codes[pair][k]) }
+    codes[pair] = vivid
+  }
+}
+
 // Writes three bytes for each pixel.
-pub fn encode_row(codes: Table, colours: ColourRow, edit pixels: [u8]) {
+pub simd fn Toner.encode_row(self, colours: ColourRow, edit pixels: [u8]) {
   require pixels.size == 3 * colours.red.size
 
-  for x in 0..colours.red.size {
-    pixels[3 * x] = codes[colours.red[x]]
-    pixels[3 * x + 1] = codes[colours.green[x]]
-    pixels[3 * x + 2] = codes[colours.blue[x]]
+  simd512.enable()
+  var levels: [Level; strip.span] = [0; strip.span], bytes = [u8(0); 3 * strip.span]
+  var row: Row<Level> = [[0; 32]; 8], codes: strip.Rgb = [[[0; 64]; 4]; 3]
+  for left in 0..colours.red.size by strip.span {
+    count = min(strip.span, colours.red.size - left)
+    for colour in Colour.all {
+      levels[..count].copy_from(colours.plane(colour)[left..left + count])
+      strip.deal(levels, edit row)
+      @encode(row, edit codes[Int(colour)])
+    }
+
+    strip.write_pixels(codes, edit bytes)
+    pixels[3 * left..3 * (left + count)].copy_from(bytes[..3 * count])
+  }
+}
+
+test "a toner gives its curve's code for every level" {
+  toner = Toner { curve: each(Curve.all), scale: each(Scale.all) }
+  codes = toner.curve.table()
+  levels = List.filled_by(full_scale + 1, level => Level(i16(level)))
+  var row: Row<Level> = [[0; 32]; 8], out: Bytes = [[0; 64]; 4]
+  for chunk in levels.chunks(strip.span) {
+    strip.deal(chunk, edit row)
+    toner.encode(row, edit out)
+    for x, level in chunk {
+      light = if toner.scale == :density { density.lights[level] } else { level }
+      expect out[x % 8 / 2][x / 8 * 2 + x % 2] == codes[light]
+    }
   }
 }
 
