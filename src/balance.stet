@@ -1,27 +1,35 @@
 // White balance, which turns readings into light.
 import ./sensor { Calibration, Colour, Light, Reading, colour_at, full_scale, is_odd, unit_gain }
+import ./strip { Row, lanes, phases }
 
 must not panic
 
 const fraction_bits = 12
 
-// The balance for one colour. A reading above black is multiplied by `scale`, which has 12 bits of
-// fraction, and is as much as the colour's gain makes of the sensor's range.
-type Channel { black: Reading, white: Reading, scale: i32 }
-  where black < white, 0 <= scale, Int(white - black) * scale < 1 << 30
+// The balance for one colour. A reading above black is multiplied by a scale, which is as much as
+// the colour's gain makes of the sensor's range. It's split into a `whole` part and a `fraction` in
+// 65,536ths, so that both products fit in narrow lanes.
+type Channel { black: Reading, white: Reading, whole: u16, fraction: u16 }
+  where black < white, Int(white - black) * whole < 1 << 16
 
 fn Channel.new(calibration: Calibration, colour: Colour) -> Channel {
   range = Int(calibration.white - calibration.black)
   brightest = calibration.gain(colour) * (full_scale << fraction_bits) / unit_gain
 
   // Rounding up means that a full photosite can't fall short of white.
-  scale = i32(brightest.ceil_div(range))
-  Channel { black: calibration.black, white: calibration.white, scale }
+  scale = brightest.ceil_div(range)
+  Channel {
+    black: calibration.black,
+    white: calibration.white,
+    whole: u16(scale / (1 << fraction_bits)),
+    fraction: u16(scale % (1 << fraction_bits) * (1 << (16 - fraction_bits))),
+  }
 }
 
 inline fn Channel.light(self, reading: Reading) -> Light {
-  signal = i32(reading.clamp(@black, @white) - @black)
-  i16(min((signal * @scale) >> fraction_bits, full_scale))
+  signal = u16(reading.clamp(@black, @white) - @black)
+  part = u16((u32(signal) * u32(@fraction)) >> 16)
+  i16(min((signal * @whole).saturating_add(part), full_scale))
 }
 
 // Highlights clip and never wrap: more light on a photosite never comes out darker, and one that's
@@ -45,6 +53,27 @@ pub simd fn balance_row(calibration: Calibration, y: Size, readings: [Reading], 
   odd = Channel(calibration, colour_at(true, is_odd(y)))
   for x, reading in readings {
     out[x] = if is_odd(x) { odd.light(reading) } else { even.light(reading) }
+  }
+}
+
+// Takes row `y` with its halo, and deals it out to the strips.
+pub simd fn balance_strips(
+  calibration: Calibration,
+  y: Size,
+  readings: [Reading],
+  edit out: [Row<Light>],
+) {
+  require readings.size == out.size * strip.width + 2 * strip.halo
+
+  even = Channel(calibration, colour_at(false, is_odd(y)))
+  odd = Channel(calibration, colour_at(true, is_odd(y)))
+  for number in 0..out.size {
+    var dealt = strip.filled(Reading(0))
+    strip.deal(readings[number * strip.width..number * strip.width + strip.span], edit dealt)
+    for phase in 0..phases {
+      channel = if phase % 2 == 0 { even } else { odd }
+      for k in 0..lanes { out[number][phase][k] = channel.light(dealt[phase][k]) }
+    }
   }
 }
 

@@ -1,26 +1,8 @@
-import random
-import /test/whole_image
+import ./samples { Texture, noise, usual, whole }
 import ./sensor { Calibration, Frame, colour_at, is_odd }
 
 // Some sides are shorter than a stage's reach, and some are longer than the deepest buffer.
 type Side = Int where 2 <= it <= 16
-
-// Readings that are all over the range, that are close enough to tie, that are only extremes, that
-// are nearly all full, or that are seldom extreme.
-type Texture = wild | faint | harsh | blown | speckled
-
-const usual = Calibration { black: 64, white: 4032, red: 512, green: 256, blue: 384 }
-
-fn noise(frame: Frame, texture: Texture, seed: u32) -> List<Reading> {
-  var rng = random.new(seed)
-  List.filled_by(frame.width * frame.height, _ => Reading(i16(match texture {
-    :wild => rng.below(4096)
-    :faint => 60 + rng.below(40)
-    :harsh => 4095 * rng.below(2)
-    :blown => if rng.below(12) == 0 { rng.below(4096) } else { 4095 }
-    :speckled => if rng.below(50) == 0 { 4095 * rng.below(2) } else { 1000 + rng.below(500) }
-  })))
-}
 
 fn mosaic_of(frame: Frame, reading: fn(Int, Int) -> Reading) -> List<Reading> {
   List.filled_by(frame.width * frame.height, i => reading(i % frame.width, i / frame.width))
@@ -42,23 +24,6 @@ fn streamed(
   }
 
   pixels
-}
-
-fn whole(header: raw.Header, readings: [Reading], method: Method, curve: tone.Curve) -> List<u8> {
-  calibration = header.calibration
-  shot = whole_image.Shot {
-    width: header.frame.width,
-    height: header.frame.height,
-    readings: readings.map(reading => Int(reading)),
-    black: calibration.black,
-    white: calibration.white,
-    gains: [calibration.red, calibration.green, calibration.blue],
-  }
-
-  match method {
-    :homogeneity => whole_image.homogeneity_directed(shot, curve.table())
-    :bilinear => whole_image.bilinear(shot, curve.table())
-  }
 }
 
 test "the streamed picture matches the whole-image stages" (

@@ -15,7 +15,7 @@ Refused is Shown {
 
 fn refusal(reader: io.Reader, reason: Str) -> Refused { Refused { name: reader.name, reason } }
 
-pub type RawFile { reader: io.Reader, decoder: raw.Decoder }
+pub type RawFile { reader: io.Reader, decoder: raw.Decoder, pub readonly rows_read: Size = 0 }
 
 // Reads standard input if there's no path.
 pub fn RawFile.open(path: Path?) -> RawFile {
@@ -28,23 +28,17 @@ pub fn RawFile.open(path: Path?) -> RawFile {
 
 pub fn RawFile.header(self) -> raw.Header { @decoder.header }
 
-pub fn RawFile.each_row<E>(edit self, visit: fn([Reading]) fails E) {
+pub fn RawFile.read_row(edit self, edit readings: [Reading]) {
   frame = @decoder.header.frame
   size = raw.row_size(frame.width)
-  var readings: List<Reading> = List.filled(frame.width, 0)
-  for y in 0..frame.height {
-    _ = @reader.fill(size)
-    @decoder.read_row(@reader.buffered(), edit readings) catch e {
-      fail refusal(@reader, e.message)
-    }
-
-    @reader.skip(size)
-    if y == frame.height - 1 and @reader.fill(1) > 0 {
-      fail refusal(@reader, raw.Damage.trailing_bytes.message)
-    }
-
-    visit(readings)
+  _ = @reader.fill(size)
+  @decoder.read_row(@reader.buffered(), edit readings) catch e { fail refusal(@reader, e.message) }
+  @reader.skip(size)
+  if @rows_read == frame.height - 1 and @reader.fill(1) > 0 {
+    fail refusal(@reader, raw.Damage.trailing_bytes.message)
   }
+
+  @rows_read += 1
 }
 
 pub type PictureFile {
@@ -63,6 +57,8 @@ pub fn PictureFile.open(path: Path?) -> PictureFile {
   PictureFile { reader, frame }
 }
 
+pub fn PictureFile.name(self) -> Str { @reader.name }
+
 pub fn PictureFile.refusal(self, reason: Str) -> Refused { refusal(@reader, reason) }
 
 fn next_byte(edit reader: io.Reader) -> u8? {
@@ -72,17 +68,22 @@ fn next_byte(edit reader: io.Reader) -> u8? {
   byte
 }
 
-pub fn PictureFile.next_row(edit self) -> List<u8> {
-  require @rows_read < @frame.height
-
+// Fills `pixels`, which has to have room for a whole number of rows.
+pub fn PictureFile.read_rows(edit self, edit pixels: [u8]) {
   size = ppm.row_size(@frame.width)
-  if @reader.fill(size) < size { fail @refusal(ppm.Damage.truncated.message) }
-  pixels = copy @reader.buffered()[..size]
-  @reader.skip(size)
-  @rows_read += 1
-  if @rows_read == @frame.height and @reader.fill(1) > 0 {
-    fail @refusal(ppm.Damage.trailing_bytes.message)
+  for row in 0..pixels.size / size {
+    if @reader.fill(size) < size { fail @refusal(ppm.Damage.truncated.message) }
+    pixels.chunk(row, size).copy_from(@reader.buffered()[..size])
+    @reader.skip(size)
+    @rows_read += 1
+    if @rows_read == @frame.height and @reader.fill(1) > 0 {
+      fail @refusal(ppm.Damage.trailing_bytes.message)
+    }
   }
+}
 
-  pixels
+// Reads on until `count` rows have been read, in case the file is refused on the way.
+pub fn PictureFile.check_rows(edit self, count: Size) {
+  var pixels = List.filled(ppm.row_size(@frame.width), u8(0))
+  while @rows_read < count { @read_rows(edit pixels) }
 }

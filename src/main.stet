@@ -6,7 +6,7 @@ import io
 import ./camera { Camera }
 import ./develop { Developer, Method }
 import ./input { PictureFile, RawFile, Refused }
-import ./measure { Comparison }
+import ./measure
 import ./ppm
 import ./raw
 import ./scene { Scene }
@@ -75,10 +75,12 @@ fn shoot_file(source: Path?, target: Path?, options: Shoot) {
   frame = picture.frame
   body = Camera(options.exposure, options.stuck, options.seed)
   var readings: List<Reading> = List.filled(frame.width, 0), bytes = List<u8>()
+  var pixels = List.filled(ppm.row_size(frame.width), u8(0))
   var encoder = raw.Encoder.start(raw.Header { frame, calibration: camera.calibration }, edit bytes)
   io.save_or_print(target, write => {
     for y in 0..frame.height {
-      body.expose_row(y, picture.next_row(), edit readings)
+      picture.read_rows(edit pixels)
+      body.expose_row(y, pixels, edit readings)
       encoder.add_row(readings, edit bytes)
       write(bytes)
       bytes.clear()
@@ -92,7 +94,11 @@ fn develop_file(source: Path?, target: Path?, options: Develop) {
   var developer = Developer(file.header(), options.method, options.curve)
   io.save_or_print(target, write => {
     write(ppm.header(file.header().frame))
-    file.each_row(readings => developer.add_row(readings, write))
+    var readings: List<Reading> = List.filled(file.header().frame.width, 0)
+    for _ in 0..file.header().frame.height {
+      file.read_row(edit readings)
+      developer.add_row(readings, write)
+    }
   })
 }
 
@@ -103,9 +109,19 @@ fn measure_files(original: Path?, shot: Path?) {
     fail picture.refusal("it isn't the same size as the raw file")
   }
 
-  var comparison = Comparison(file.header())
-  file.each_row(readings => comparison.add_row(picture.next_row(), readings))
-  io.write_stdout(comparison.report())
+  header = file.header()
+  score = measure.compare(
+    header,
+    (_, edit readings) => file.read_row(edit readings),
+    (_, edit pixels) => picture.read_rows(edit pixels),
+  ) catch Refused(refusal) {
+    // The raw file is read a little ahead. If both files are bad, blame the one that goes bad
+    // first.
+    if refusal.name != picture.name() { picture.check_rows(file.rows_read) }
+    fail refusal
+  }
+
+  io.write_stdout(score.report())
 }
 
 fn run(command: Command) {

@@ -169,3 +169,16 @@ test "measure reports nothing unless both files are whole, and of one size" with
       == CommandResult { exit_code: 2, stderr: "darkroom: only one file can be standard input\n" }
   })
 }
+
+test "if both files are bad, measure blames the one that goes bad first" with scenarios {
+  scene = flat_ppm(3, 4, [1, 2, 3])
+  with_tool(() => {
+    write_file("two_rows.raw", orange_raw()[..48])
+    write_file("one_row.ppm", scene[..20])
+    write_file("two_rows.ppm", scene[..29])
+    expect run_command("measure one_row.ppm two_rows.raw")
+      == refused("one_row.ppm", "it's truncated")
+    expect run_command("measure two_rows.ppm two_rows.raw")
+      == refused("two_rows.raw", "it's truncated")
+  })
+}

@@ -1,13 +1,70 @@
+import random
 import ./camera { Camera }
+import ./samples { Texture, noise, usual, whole }
 import ./scene { Scene }
-import ./sensor { Frame }
+import ./sensor { Calibration, Frame }
+
+// The plain version of the tally.
+fn plain_tally(original: [u8], developed: [u8]) -> Tally {
+  var tally = Tally { pixels: original.size / 3 }
+  for x in 0..original.size / 3 {
+    red = Int(developed[3 * x]) - original[3 * x]
+    green = Int(developed[3 * x + 1]) - original[3 * x + 1]
+    blue = Int(developed[3 * x + 2]) - original[3 * x + 2]
+    tally.squared_error += red * red + green * green + blue * blue
+    tally.false_coloured += Int(max((red - green).abs(), (blue - green).abs()) > 12)
+  }
+
+  tally
+}
 
 fn columns_of(original: [u8], developed: [u8]) -> List<Text> {
-  require developed.size == original.size
+  var rows: [Rgb; 2] = [[[[0; 64]; 4]; 3]; 2], errors = Errors {}, tally = Tally {}
+  for i, pixels in [original, developed] {
+    strip.read_pixels(pixels + List.filled(3 * strip.span - pixels.size, u8(99 * i)), edit rows[i])
+  }
 
-  var tally = Tally {}
-  tally.add_row(original, developed)
+  errors.add_row(rows[0], rows[1], u8(original.size / 3))
+  tally.add(errors, original.size / 3)
+  expect tally == plain_tally(original, developed)
   tally.columns()
+}
+
+fn score_of(header: raw.Header, scene: [u8], readings: [Reading]) -> Score {
+  width = header.frame.width
+  compare(
+    header,
+    (y, edit row) => row.copy_from(readings.chunk(y, width)),
+    (y, edit rows) => rows.copy_from(scene[3 * width * y..3 * width * y + rows.size]),
+  )
+}
+
+// The scene is near one method's picture, so that some pixels have false colour and some don't.
+fn expect_plain_score(header: raw.Header, texture: Texture, seed: u32) {
+  readings = noise(header.frame, texture, seed)
+  pictures = Method.all.map(method => whole(header, readings, method, :natural))
+  var rng = random.new(seed)
+  scene = pictures[seed % 2].map(code => code ^ u8(rng.below(16)))
+  expect score_of(header, scene, readings).tallies[..]
+    == pictures.map(picture => plain_tally(scene, picture))
+}
+
+type Side = Int where 2 <= it <= 20
+
+test "the score is that of the whole-image stages" (
+  width: Side,
+  height: Side,
+  calibration: Calibration?,
+  texture: Texture,
+  seed: u32,
+) {
+  header = raw.Header { frame: Frame { width, height }, calibration: calibration else usual }
+  expect_plain_score(header, texture, seed)
+}
+
+test "each pixel counts once, where strips meet" {
+  frame = Frame { width: each(239, 240, 241, 487), height: 3 }
+  expect_plain_score(raw.Header { frame, calibration: usual }, :wild, 1)
 }
 
 test "the figures, worked by hand" {
@@ -35,16 +92,14 @@ test "on every species, homogeneity has less error and false colour than bilinea
   frame = Frame { width: 120, height: 80 }
   butterfly = Scene(frame, each(0, 1, 2, 3, 4))
   body = Camera(100, 100, 1)
-  var comparison = Comparison(raw.Header { frame, calibration: camera.calibration })
-  var pixels = List.filled(3 * frame.width, u8(0)), readings = List.filled(frame.width, Reading(0))
+  var pixels = List.filled(3 * 9600, u8(0)), readings = List.filled(9600, Reading(0))
   for y in 0..frame.height {
-    butterfly.paint_row(y, edit pixels)
-    body.expose_row(y, pixels, edit readings)
-    comparison.add_row(pixels, readings)
-    expect comparison.trials.all(trial => trial.waiting.size < 16)
+    butterfly.paint_row(y, edit pixels.chunk(y, 3 * frame.width))
+    body.expose_row(y, pixels.chunk(y, 3 * frame.width), edit readings.chunk(y, frame.width))
   }
 
-  (directed, plain) = (comparison.trials[0].tally, comparison.trials[1].tally)
+  header = raw.Header { frame, calibration: camera.calibration }
+  [directed, plain] = score_of(header, pixels, readings).tallies
   expect directed.pixels == 9600 and plain.pixels == 9600
   expect directed.squared_error < plain.squared_error
   expect directed.false_coloured < plain.false_coloured

@@ -1,5 +1,5 @@
 // Rolling row buffers, which are all that a stage keeps of its output, and the picture's borders.
-import ./sensor { Frame, Width }
+import ./sensor { Frame, Height, Width }
 
 // No stage looks further than this from the pixel that it's working on.
 const margin = 2
@@ -32,6 +32,21 @@ fn Border.reflect(self, at: Int, size: Size) -> Size {
 
   // In a picture that's under four pixels across, there may be only one of this colour.
   if 0 <= reflected < size { reflected } else { at.floor_mod(2) }
+}
+
+// Returns the position that stands in for `at`, in a row or a column of `size` pixels that's
+// reflected about its outermost pixels, as often as it takes:  2 1 | 0 1 2 3 | 2 1 0 1
+pub fn mirror(at: Int, size: Height) -> Size {
+  claim result < size
+  claim if 0 <= at < size { result == at }
+
+  // A border never puts a photosite of the wrong colour in the mosaic.
+  claim (result - at) % 2 == 0
+
+  if 0 <= at < size { return at }
+  period = 2 * (size - 1)
+  phase = at.floor_mod(period)
+  min(phase, period - phase)
 }
 
 // The latest few rows of one plane of a picture, each with a margin on both sides.

@@ -10,11 +10,18 @@
 // So a vector has photosites of only one colour, and their neighbours are in the same lanes of the
 // phases beside it.
 import hint
+import ./sensor { Level }
 
 pub const lanes = 32
 pub const phases = 8
 pub const span = lanes * phases
 
+// Together, the stages look this far from a pixel. So a strip's first and last lanes are copies of
+// its neighbours' pixels, and what's worked out there is thrown away.
+pub const halo = 8
+pub const width = span - 2 * halo
+
+pub type Phase = Int where 0 <= it < phases
 pub type Lanes<T> = [T; lanes]
 pub type Row<T> = [Lanes<T>; phases]
 
@@ -23,6 +30,27 @@ pub type Bytes = [[u8; 2 * lanes]; phases / 2]
 
 // A row of a finished picture: its red, its green and its blue.
 pub type Rgb = [Bytes; 3]
+
+// A row before its tone curve: its red, its green and its blue.
+pub type Colours = [Row<Level>; 3]
+
+pub inline fn filled<T: Plain>(value: T) -> Row<T> { [[value; lanes]; phases] }
+
+pub inline fn left<T: Plain>(row: Row<T>, phase: Phase) -> Lanes<T> {
+  if phase > 0 { row[phase - 1] } else { rotate(row[phases - 1], lanes - 1) }
+}
+
+pub inline fn right<T: Plain>(row: Row<T>, phase: Phase) -> Lanes<T> {
+  if phase < phases - 1 { row[phase + 1] } else { rotate(row[0], 1) }
+}
+
+// Gives each lane the value of the one that's `count` further on. What comes round from the other
+// end lands in the halo.
+pub inline fn rotate<T: Plain>(vector: Lanes<T>, count: u8) -> Lanes<T> {
+  var rotated = copy vector
+  for k in 0..lanes { rotated[k] = vector[(k + count) % lanes] }
+  rotated
+}
 
 pub inline fn deal<T: Plain>(pixels: [T], edit row: Row<T>) {
   require pixels.size == span
@@ -82,4 +110,63 @@ inline fn zip<run>(a: [u8; 64], b: [u8; 64], half: Size) -> [u8; 64] {
   }
 
   zipped
+}
+
+// Reads three bytes for each pixel, from the first one after the halo.
+pub simd fn read_pixels(pixels: [u8], edit row: Rgb) {
+  require pixels.size == 3 * span
+
+  hint.no_inline()
+  var planes: Rgb = [[[0; 64]; 4]; 3]
+  for part in 0..4 {
+    var thirds = [[u8(0); 64]; 3]
+    for third in 0..3 {
+      for k in 0..64 { thirds[third][k] = pixels[192 * part + 64 * third + k] }
+    }
+
+    for colour in 0..3 {
+      var two = [u8(0); 64]
+      for k in 0..64 {
+        at = 3 * k + colour
+        two[k] = if at < 64 { thirds[0][at % 64] } else { thirds[1][at % 64] }
+      }
+
+      for k in 0..64 {
+        at = 3 * k + colour
+        planes[colour][part][k] = if at < 128 { two[k] } else { thirds[2][at % 64] }
+      }
+    }
+  }
+
+  for colour in 0..3 { row[colour] = woven(planes[colour]) }
+}
+
+// Deals out a row of bytes that are in the order of its pixels, and moves them past the halo.
+inline fn woven(eights: Bytes) -> Bytes {
+  var fours: Bytes = [[0; 64]; 4], row: Bytes = [[0; 64]; 4]
+  for side in 0..2 {
+    for half in 0..2 {
+      fours[2 * side + half] = unzip<4>(eights[2 * half], eights[2 * half + 1], side)
+    }
+  }
+
+  for pair in 0..4 {
+    unzipped = unzip<2>(fours[pair / 2 * 2], fours[pair / 2 * 2 + 1], pair % 2)
+    for k in 0..64 { row[pair][k] = unzipped[(k + 62) % 64] }
+  }
+
+  row
+}
+
+// Undoes `zip`, and returns the first or the second of the vectors that it was given.
+inline fn unzip<run>(low: [u8; 64], high: [u8; 64], side: Size) -> [u8; 64] {
+  require side < 2
+
+  var unzipped = [u8(0); 64]
+  for k in 0..64 {
+    at = (k % 32 / run * 2 + side) * run + k % run
+    unzipped[k] = if k < 32 { low[at] } else { high[at] }
+  }
+
+  unzipped
 }

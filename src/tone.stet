@@ -76,6 +76,10 @@ pub fn Toner.encode(self, levels: Row<Level>, edit out: Bytes) {
   if @curve == :vivid { add_contrast(edit out) }
 }
 
+pub fn Toner.finish(self, colours: strip.Colours, edit out: strip.Rgb) {
+  for colour in 0..3 { @encode(colours[colour], edit out[colour]) }
+}
+
 simd fn add_contrast(edit codes: Bytes) {
   for pair in 0..codes.size {
     var vivid = [u8(0); 64]

@@ -1,0 +1,46 @@
+// Readings for the tests to develop, and what the plain version makes of them.
+import random
+import /test/whole_image
+import ./develop { Method }
+import ./raw
+import ./sensor { Calibration, Frame, Reading }
+import ./tone
+
+// Readings that are all over the range, that are close enough to tie, that are only extremes, that
+// are nearly all full, or that are seldom extreme.
+pub type Texture = wild | faint | harsh | blown | speckled
+
+pub const usual = Calibration { black: 64, white: 4032, red: 512, green: 256, blue: 384 }
+
+pub fn noise(frame: Frame, texture: Texture, seed: u32) -> List<Reading> {
+  var rng = random.new(seed)
+  List.filled_by(frame.width * frame.height, _ => Reading(i16(match texture {
+    :wild => rng.below(4096)
+    :faint => 60 + rng.below(40)
+    :harsh => 4095 * rng.below(2)
+    :blown => if rng.below(12) == 0 { rng.below(4096) } else { 4095 }
+    :speckled => if rng.below(50) == 0 { 4095 * rng.below(2) } else { 1000 + rng.below(500) }
+  })))
+}
+
+pub fn whole(
+  header: raw.Header,
+  readings: [Reading],
+  method: Method,
+  curve: tone.Curve,
+) -> List<u8> {
+  calibration = header.calibration
+  shot = whole_image.Shot {
+    width: header.frame.width,
+    height: header.frame.height,
+    readings: readings.map(reading => Int(reading)),
+    black: calibration.black,
+    white: calibration.white,
+    gains: [calibration.red, calibration.green, calibration.blue],
+  }
+
+  match method {
+    :homogeneity => whole_image.homogeneity_directed(shot, curve.table())
+    :bilinear => whole_image.bilinear(shot, curve.table())
+  }
+}
