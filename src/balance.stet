@@ -46,18 +46,8 @@ pub proof fn highlights_clip(
   claim if dim <= calibration.black { Channel(calibration, colour).light(dim) == 0 }
 }
 
-pub simd fn balance_row(calibration: Calibration, y: Size, readings: [Reading], edit out: [Light]) {
-  require out.size == readings.size
-
-  even = Channel(calibration, colour_at(false, is_odd(y)))
-  odd = Channel(calibration, colour_at(true, is_odd(y)))
-  for x, reading in readings {
-    out[x] = if is_odd(x) { odd.light(reading) } else { even.light(reading) }
-  }
-}
-
 // Takes row `y` with its halo, and deals it out to the strips.
-pub simd fn balance_strips(
+pub simd fn balance_row(
   calibration: Calibration,
   y: Size,
   readings: [Reading],
@@ -79,9 +69,11 @@ pub simd fn balance_strips(
 
 test "each colour gets its own gain, worked by hand" {
   calibration = Calibration { black: 100, white: 1465, red: 512, green: 256, blue: 384 }
-  var out: List<Light> = [0, 0, 0, 0]
-  balance_row(calibration, 0, [200, 200, 99, 1465], edit out)
-  expect out == [300, 450, 0, 4095]
-  balance_row(calibration, 1, [200, 200, 783, 4095], edit out)
-  expect out == [600, 300, 4095, 4095]
+  var readings = List.filled(strip.span, Reading(0)), out = [strip.filled(Light(0))]
+  readings[..4].copy_from([200, 200, 99, 1465])
+  balance_row(calibration, 0, readings, edit out)
+  expect out[0][..4].map(phase => phase[0]) == [300, 450, 0, 4095]
+  readings[..4].copy_from([200, 200, 783, 4095])
+  balance_row(calibration, 1, readings, edit out)
+  expect out[0][..4].map(phase => phase[0]) == [600, 300, 4095, 4095]
 }

@@ -1,8 +1,13 @@
 // Density is light on a logarithmic scale, as on a film negative, and directed demosaicing works
 // in it. A scale's shading multiplies all three colours by the same amount. That leaves differences
 // of density alone, where differences of light would carry the texture of any strong colour.
+import arrays
+import hint
+import cpu/simd
+import cpu/simd512
 import ./logarithm { log2 }
 import ./sensor { Level, Light, full_scale }
+import ./strip { Row, lanes, phases }
 
 // It's in proportion to log(1 + light / toe).
 pub type Density = Level
@@ -12,8 +17,11 @@ const toe = 8
 
 const fine_bits = 16
 
-const densities: List<Density> = List.filled_by(full_scale + 1, light => {
-  Density(i16((fine_density(2 * light) + (1 << (fine_bits - 1))) >> fine_bits))
+// A gather instruction reads 32 bits for each lane.
+type WideDensity = i32 where 0 <= it <= full_scale
+
+const densities: [WideDensity; full_scale + 1] = arrays.filled_by(light => {
+  WideDensity(i32((fine_density(2 * light) + (1 << (fine_bits - 1))) >> fine_bits))
 })
 
 // The nearest amount of light to each density.
@@ -38,10 +46,13 @@ fn nearest_lights() -> List<Light> {
   nearest
 }
 
-pub fn convert_row(row: [Light], edit out: [Density]) {
-  require out.size == row.size
-
-  for x, light in row { out[x] = densities[light] }
+pub simd fn convert(row: Row<Light>, edit out: Row<Density>) {
+  hint.no_inline()
+  simd512.enable()
+  simd.enable_gathers()
+  for phase in 0..phases {
+    for k in 0..lanes { out[phase][k] = i16(densities[row[phase][k]]) }
+  }
 }
 
 test "black and white are kept, and more light is never less dense" {

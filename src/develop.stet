@@ -1,75 +1,112 @@
-// The pipeline, which takes a sensor's readings a row at a time, and gives finished rows as soon as
-// it has seen enough of the rows below them.
-import ./balance
+// The pipeline, which reads a sensor's rows as it needs them, and finishes a batch of rows at a
+// time.
 import ./bilinear
-import ./directed
+import ./directed { Demosaic, Scratch, warm_up }
+import ./mosaic { Mosaic, batch }
 import ./ppm
 import ./raw
-import ./repair
-import ./rolling { Rows }
-import ./sensor { ColourRow, Light, Reading }
-import ./tone
+import ./sensor { Reading }
+import ./strip { Rgb, halo }
+import ./tone { Curve, Toner }
 
 pub type Method = homogeneity | bilinear
 
+// `demosaics` has one for each strip. It's empty until the directed method is first asked for.
 pub type Developer {
-  header: raw.Header,
-  toner: tone.Toner,
-  readings: Rows<Reading>,
-  repaired: List<Reading>,
-  mosaic: Rows<Light>,
-  demosaic: directed.Demosaic?,  // Bilinear interpolation keeps no rows of its own.
-  colours: ColourRow,
-  pixels: List<u8>,
-  finished: Size = 0,
+  pub readonly mosaic: Mosaic,
+  curve: Curve,
+  demosaics: List<Demosaic>,
+  scratch: Box<Scratch>,
+  top: Size = 0,
 }
 
-pub fn Developer.new(header: raw.Header, method: Method, curve: tone.Curve) -> Developer {
-  frame = header.frame
+// `methods` has those that will be asked for.
+pub fn Developer.new(header: raw.Header, methods: [Method], curve: Curve) -> Developer {
+  lights = Mosaic(header)
+  count = if methods.has(:homogeneity) { lights.strips } else { 0 }
   Developer {
-    header,
-    toner: tone.Toner { curve, scale: if method == :bilinear { :light } else { :density } },
-    readings: Rows.new<Reading>(frame, 2 * repair.reach + 1, 0, border: :tiles),
-    repaired: List.filled(frame.width, Reading(0)),
-    mosaic: Rows.new<Light>(frame, 3, 0),
-    demosaic: match method {
-      :homogeneity => directed.Demosaic(frame)
-      :bilinear => none
-    },
-    colours: ColourRow(frame.width),
-    pixels: List.filled(ppm.row_size(frame.width), u8(0)),
+    mosaic: lights,
+    curve,
+    demosaics: List.filled(count, Demosaic()),
+    scratch: Box.of(Scratch()),
   }
 }
 
-// Passes `emit` any rows that this one lets it finish. The last row finishes all that are left.
-pub fn Developer.add_row<E>(edit self, readings: [Reading], emit: fn([u8]) fails E) fails E {
-  @readings.add((edit out) => out.copy_from(readings))
-  loop {
-    @advance_mosaic()
-    if @advance_colours() {
-      @toner.encode_row(@colours, edit @pixels)
-      @finished += 1
-      emit(@pixels)
+// Gets ready for the batch of rows from `y` to `end`. `read` has to write the readings of the row
+// whose number it's given, and is asked for rows in order.
+pub fn Developer.prepare<E>(edit self, y: Size, end: Size, read: fn(Size, edit [Reading]) fails E)
+    fails E {
+  require y % 2 == 0, y < end <= y + batch
+
+  if y == @top {
+    for first in 0..warm_up by batch / 2 {
+      last = min(first + batch / 2, warm_up)
+      @mosaic.prepare(@top + 2 * (last - warm_up), read)
+      for number in 0..@demosaics.size {
+        for step in first..last { @advance(number, step) }
+      }
     }
+  }
 
-    // Each pass moves every stage on by at most a row, even at the bottom of the picture, so that
-    // no stage can overwrite a row that a later one still needs.
-    if @readings.added < @header.frame.height or @finished == @header.frame.height { return }
+  @mosaic.prepare(end.round_up(2), read)
+}
+
+fn Developer.advance(edit self, number: Size, step: Size) {
+  y = @top - halo + 2 * step
+  @demosaics[number].advance(
+    step,
+    @mosaic.row(number, y),
+    @mosaic.row(number, y + 1),
+    edit @scratch,
+  )
+}
+
+// Finishes rows `y` and `y + 1` of one strip. Each pair of a batch has to be asked for, in order.
+pub fn Developer.finish_pair(edit self, method: Method, number: Size, y: Size, edit out: [Rgb; 2]) {
+  match method {
+    :homogeneity => @advance(number, warm_up + (y - @top) / 2)
+    :bilinear => bilinear.interpolate(@mosaic, number, y, edit @scratch.colours)
+  }
+
+  toner = Toner { curve: @curve, scale: if method == :bilinear { :light } else { :density } }
+  for row in 0..2 { toner.finish(@scratch.colours[row], edit out[row]) }
+}
+
+// Fills `pixels` with whole rows of the picture, starting at `top`, which is where the last call
+// ended.
+pub fn Developer.develop<E>(
+  edit self,
+  method: Method,
+  top: Size,
+  edit pixels: [u8],
+  read: fn(Size, edit [Reading]) fails E,
+) fails E {
+  row_size = ppm.row_size(@mosaic.header.frame.width)
+  bottom = top + pixels.size / row_size
+  for y in top..bottom by batch {
+    end = min(y + batch, bottom)
+    @prepare(y, end, read)
+    @write_batch(method, y, edit pixels[(y - top) * row_size..(end - top) * row_size])
   }
 }
 
-fn Developer.advance_mosaic(edit self) {
-  y = @mosaic.added
-  if not @readings.is_ready(y, repair.reach) { return }
-  calibration = @header.calibration
-  repair.repair_row(calibration, @readings.window(y, repair.reach), edit @repaired)
-  @mosaic.add((edit out) => balance.balance_row(calibration, y, @repaired, edit out))
-}
+simd fn Developer.write_batch(edit self, method: Method, top: Size, edit pixels: [u8]) {
+  row_size = ppm.row_size(@mosaic.header.frame.width)
+  rows = pixels.size / row_size
+  var pair: [Rgb; 2] = [[[[0; 64]; 4]; 3]; 2], spare = [u8(0); 3 * strip.span]
+  for number in 0..@mosaic.strips {
+    left = 3 * number * strip.width
+    for row in 0..rows {
+      if row % 2 == 0 { @finish_pair(method, number, top + row, edit pair) }
+      edit rest = pixels[row * row_size + left..(row + 1) * row_size]
 
-// Returns true if the next row's colours are ready.
-fn Developer.advance_colours(edit self) -> Bool {
-  if edit @demosaic is some(stages) { return stages.advance(@mosaic, @finished, edit @colours) }
-  if not @mosaic.is_ready(@finished, 1) { return false }
-  bilinear.interpolate_row(@mosaic.window(@finished), @finished, edit @colours)
-  true
+      // What a strip writes beyond its own pixels, the next one overwrites.
+      if rest.size >= spare.size {
+        strip.write_pixels(pair[row % 2], edit rest[..spare.size])
+      } else {
+        strip.write_pixels(pair[row % 2], edit spare)
+        rest.copy_from(spare[..rest.size])
+      }
+    }
+  }
 }

@@ -2,7 +2,7 @@ import ./samples { Texture, noise, usual, whole }
 import ./sensor { Calibration, Frame, colour_at, is_odd }
 
 // Some sides are shorter than a stage's reach, and some are longer than the deepest buffer.
-type Side = Int where 2 <= it <= 16
+type Side = Int where 2 <= it <= 24
 
 fn mosaic_of(frame: Frame, reading: fn(Int, Int) -> Reading) -> List<Reading> {
   List.filled_by(frame.width * frame.height, i => reading(i % frame.width, i / frame.width))
@@ -18,11 +18,13 @@ fn streamed(
   method: Method = :homogeneity,
   curve: tone.Curve = :natural,
 ) -> List<u8> {
-  var developer = Developer(header, method, curve), pixels = List<u8>()
-  for row in readings.chunks(header.frame.width) {
-    developer.add_row(row, finished => pixels.extend(finished))
-  }
-
+  var developer = Developer(header, [method], curve), pixels = List.filled(3 * readings.size, u8(0))
+  developer.develop(
+    method,
+    0,
+    edit pixels,
+    (y, edit row) => row.copy_from(readings.chunk(y, row.size)),
+  )
   pixels
 }
 
@@ -59,6 +61,24 @@ test "they match on rows that are a few vectors wide" {
 
   readings = noise(header.frame, each(Texture.all), 2)
   expect streamed(header, readings, :bilinear) == whole(header, readings, :bilinear, :natural)
+}
+
+test "they match where strips meet, and where the last one is narrower than its halo" {
+  header = raw.Header {
+    frame: Frame { width: each(240, 243, 252, 500), height: 4 },
+    calibration: usual,
+  }
+
+  readings = noise(header.frame, :wild, 3)
+  method = each(Method.all)
+  expect streamed(header, readings, method) == whole(header, readings, method, :natural)
+}
+
+test "they match wherever the last batch of rows ends" {
+  header = raw.Header { frame: Frame { width: 5, height: each(7..=44) }, calibration: usual }
+  readings = noise(header.frame, :wild, 4)
+  method = each(Method.all)
+  expect streamed(header, readings, method) == whole(header, readings, method, :natural)
 }
 
 test "a flat patch of any colour stays flat" (

@@ -1,17 +1,20 @@
 // Demosaicing works on colour differences: red minus green, and blue minus green. Fine detail is
 // mostly in brightness, so they change slowly and interpolate well. The mosaic and the two
 // differences together make a full picture, in which each photosite keeps what it saw.
+import hint
 import ./density { Density }
-import ./rolling { Rows, Window }
-import ./sensor { Colour, ColourRow, Frame, colour_at, full_scale, is_odd }
+import ./sensor { Colour, colour_at, full_scale }
+import ./strip { Colours, Lanes, Pair, Row, beside, lanes, phases }
 
-pub type Difference = i16 where -full_scale <= it <= full_scale
+// A difference is kept with `neutral` added, so that it's never negative.
+pub type Difference = u16 where it < 2 * neutral
+pub const neutral = 4096
 
-// Both planes always have the same rows.
-pub data Differences { red: Rows<Difference>, blue: Rows<Difference> }
+// Two rows of red's differences, and the same two of blue's.
+pub data Differences { red: Pair<Difference>, blue: Pair<Difference> }
 
-pub fn Differences.new(frame: Frame, depth: Size) -> Differences {
-  rows = Rows.new<Difference>(frame, depth, 0)
+pub fn Differences.new() -> Differences {
+  rows = [strip.filled(Difference(neutral)); 2]
   Differences { red: rows, blue: rows }
 }
 
@@ -24,52 +27,78 @@ inline fn difference_along(line: [Density; 5]) -> Difference {
   claim never panics
 
   // A flat patch gets its exact difference.
-  claim if line[0] == line[2] == line[4] and line[1] == line[3] { result == line[2] - line[1] }
+  claim if line[0] == line[2] == line[4] and line[1] == line[3] {
+    result == neutral + line[2] - line[1]
+  }
 
   green = (2 * (line[1] + line[2] + line[3]) - line[0] - line[4] + 2) >> 2
-  line[2] - clip(green)
+  u16(neutral + line[2] - clip(green))
 }
 
-// What this and `vertical_row` write at a green photosite means nothing, and is never used.
-pub simd fn horizontal_row(mosaic: Window<Density>, edit out: [Difference]) {
-  require out.size == mosaic.width
+// The differences at the red and blue photosites of a row of tiles. They fit in one row, since
+// red's are in the even phases and blue's are in the odd ones.
+pub type Sites = Row<Difference>
 
-  for x in 0..mosaic.width {
-    out[x] = difference_along([
-      mosaic.here(x, -2),
-      mosaic.here(x, -1),
-      mosaic.here(x),
-      mosaic.here(x, 1),
-      mosaic.here(x, 2),
-    ])
+// Each pair is a row of tiles. `out` gets the middle one's horizontal and vertical differences.
+pub simd fn find_sites(
+  above: Pair<Density>,
+  here: Pair<Density>,
+  below: Pair<Density>,
+  edit out: [Sites; 2],
+) {
+  hint.no_inline()
+  for phase in 0..phases {
+    is_red = phase % 2 == 0
+    row = if is_red { here[1] } else { here[0] }
+    across = [
+      beside(row, phase, -2),
+      beside(row, phase, -1),
+      row[phase],
+      beside(row, phase, 1),
+      beside(row, phase, 2),
+    ]
+    for k in 0..lanes {
+      out[0][phase][k] =
+        difference_along([across[0][k], across[1][k], across[2][k], across[3][k], across[4][k]])
+    }
+
+    for k in 0..lanes {
+      (a, b, c, d) = (above[1][phase][k], here[0][phase][k], here[1][phase][k], below[0][phase][k])
+      out[1][phase][k] = difference_along(
+        if is_red { [a, b, c, d, below[1][phase][k]] } else { [above[0][phase][k], a, b, c, d] }
+      )
+    }
   }
 }
 
-// `near` reaches one row each way, and `far` reaches two.
-pub simd fn vertical_row(near: Window<Density>, far: Window<Density>, edit out: [Difference]) {
-  require out.size == near.width, far.width == near.width
+type Sum = u16 where it <= 2 * (2 * neutral - 1)
 
-  for x in 0..near.width {
-    out[x] =
-      difference_along([far.above(x), near.above(x), near.here(x), near.below(x), far.below(x)])
+fn mean(a: Difference, b: Difference) -> Difference { u16((u32(a) + u32(b) + 1) >> 1) }
+
+// Spreads each colour's difference from its own photosites to every pixel of the two rows where
+// `above` and `below` meet. The first has red photosites, and the second has blue ones.
+pub simd fn spread(above: Sites, below: Sites, edit out: Differences) {
+  hint.no_inline()
+  var columns = strip.filled(Sum(0))
+  for phase in 0..phases {
+    for k in 0..lanes { columns[phase][k] = above[phase][k] + below[phase][k] }
   }
-}
 
-// Spreads red's or blue's difference from its own photosites to every pixel.
-pub simd fn spread_row(sites: Window<Difference>, y: Size, colour: Colour, edit out: [Difference]) {
-  require out.size == sites.width, colour != :green
+  for phase in 0..phases {
+    is_red = phase % 2 == 0
 
-  is_red = colour == :red
-  has_sites = is_odd(y) == is_red
-  for x in 0..sites.width {
-    beside = sites.here(x, -1) + sites.here(x, 1)
-    over = sites.above(x) + sites.below(x)
-    corners = sites.above(x, -1) + sites.above(x, 1) + sites.below(x, -1) + sites.below(x, 1)
-    is_in_column = is_odd(x) != is_red
-    out[x] = if has_sites {
-      if is_in_column { sites.here(x) } else { (beside + 1) >> 1 }
-    } else {
-      if is_in_column { (over + 1) >> 1 } else { (corners + 2) >> 2 }
+    // The other colour's photosites are in the columns on both sides.
+    others = if is_red { below } else { above }
+    (left, right) = (beside(others, phase, -1), beside(others, phase, 1))
+    (left_column, right_column) = (beside(columns, phase, -1), beside(columns, phase, 1))
+    for k in 0..lanes {
+      over = mean(above[phase][k], below[phase][k])
+      across = mean(left[k], right[k])
+      corners = (left_column[k] + right_column[k] + 2) >> 2
+      out.red[0][phase][k] = if is_red { above[phase][k] } else { across }
+      out.red[1][phase][k] = if is_red { over } else { corners }
+      out.blue[0][phase][k] = if is_red { corners } else { over }
+      out.blue[1][phase][k] = if is_red { across } else { below[phase][k] }
     }
   }
 }
@@ -80,39 +109,38 @@ inline fn compose(colour: Colour, own: Density, red: Difference, blue: Differenc
   claim result[Int(colour)] == own
 
   // A colour that's out of range clips, and never wraps: it stays on its own side of green.
-  claim if red >= 0 { result[0] >= result[1] } else { result[0] <= result[1] }
-  claim if blue >= 0 { result[2] >= result[1] } else { result[2] <= result[1] }
+  claim if red >= neutral { result[0] >= result[1] } else { result[0] <= result[1] }
+  claim if blue >= neutral { result[2] >= result[1] } else { result[2] <= result[1] }
 
-  green = own - if colour == :red { red } else if colour == :blue { blue } else { 0 }
-  [clip(green + red), clip(green), clip(green + blue)]
+  match colour {
+    :red => [own, clip(own + neutral - i16(red)), clip(own - i16(red) + i16(blue))]
+    :green => [clip(own - neutral + i16(red)), own, clip(own - neutral + i16(blue))]
+    :blue => [clip(own - i16(blue) + i16(red)), clip(own + neutral - i16(blue)), own]
+  }
 }
 
-pub fn Differences.compose(self, mosaic: Rows<Density>, y: Size, edit out: ColourRow) {
-  compose_row(mosaic.row(y), y, @red.row(y), @blue.row(y), edit out)
-}
+// Puts together the two rows of a row of tiles.
+pub simd fn Differences.compose(self, mosaic: Pair<Density>, edit out: [Colours; 2]) {
+  hint.no_inline()
+  for row in 0..2 {
+    for phase in 0..phases {
+      colour = colour_at(phase % 2 == 1, row == 1)
+      var pixels: [Lanes<Density>; 3] = [[0; lanes]; 3]
+      for k in 0..lanes {
+        pixel = compose(colour, mosaic[row][phase][k], @red[row][phase][k], @blue[row][phase][k])
+        (pixels[0][k], pixels[1][k], pixels[2][k]) = (pixel[0], pixel[1], pixel[2])
+      }
 
-simd fn compose_row(
-  own: [Density],
-  y: Size,
-  red: [Difference],
-  blue: [Difference],
-  edit out: ColourRow,
-) {
-  require red.size == own.size, blue.size == own.size, out.red.size == own.size
-
-  for x in 0..own.size {
-    pixel = compose(colour_at(is_odd(x), is_odd(y)), own[x], red[x], blue[x])
-    out.red[x] = pixel[0]
-    out.green[x] = pixel[1]
-    out.blue[x] = pixel[2]
+      for plane in 0..3 { out[row][plane][phase] = pixels[plane] }
+    }
   }
 }
 
 // On a grey ramp or a grey ridge, there's no colour.
-expect difference_along([100, 200, 300, 400, 500]) == 0
-expect difference_along([100, 500, 900, 500, 100]) == 0
+expect difference_along([100, 200, 300, 400, 500]) == neutral
+expect difference_along([100, 500, 900, 500, 100]) == neutral
 
 // An overshoot clips.
-expect difference_along([0, 4095, 4000, 4095, 0]) == -95
-expect compose(:green, 4000, 500, -4050) == [4095, 4000, 0]
-expect compose(:red, 300, 100, 50) == [300, 200, 250]
+expect difference_along([0, 4095, 4000, 4095, 0]) == neutral - 95
+expect compose(:green, 4000, neutral + 500, neutral - 4050) == [4095, 4000, 0]
+expect compose(:red, 300, neutral + 100, neutral + 50) == [300, 200, 250]

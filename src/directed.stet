@@ -1,5 +1,6 @@
-// Homogeneity-directed demosaicing, as a chain of stages over rolling rows. A stage trails the one
-// before it by as many rows as it looks down:
+// Homogeneity-directed demosaicing of one strip, as a chain of stages over rolling rows. Each step
+// takes two rows of the mosaic, and a stage trails the one before it by as many rows as it looks
+// down:
 //
 //     stage                               rows behind the mosaic
 //     differences at the photosites       2
@@ -7,137 +8,109 @@
 //     votes                               4
 //     the chosen differences              5
 //     each pass of the median filter      6, 7 and 8
-//
-// A buffer keeps the rows from the newest that's written to the oldest that's still read.
 import ./density { Density }
-import ./difference { Difference, Differences }
-import ./homogeneity { View, Vote }
+import ./difference { Differences, Sites }
+import ./homogeneity { Judge, View, Vote }
 import ./median
-import ./rolling { Rows }
-import ./sensor { Colour, ColourRow, Frame, Light }
+import ./mosaic { Mosaic }
+import ./sensor { Level }
+import ./strip { Colours, Pair, halo }
 
 const median_passes = 3
 
-// How far the finished rows trail the mosaic.
-const lag = 5 + median_passes
+// The steps that it takes to fill the buffers, with the halo above a row and the halo below it.
+pub const warm_up = halo
 
-type Direction = horizontal | vertical
+// A row of densities is kept until its differences have been through every stage.
+const depth = halo / 2 + 1
 
-// The picture that one direction gives. `planes` keeps the latest rows of `colours`.
-type Candidate {
-  direction: Direction,
-  sites: Rows<Difference>,
-  differences: Differences,
-  colours: ColourRow,
-  planes: [Rows<Density>; 3],
+// The rows that the stages keep from one step to the next. `sites` and `candidates` have two steps'
+// rows for both directions, and each of `filters` has the last input to a pass of the filter.
+pub type Demosaic {
+  densities: [Pair<Density>; depth],
+  sites: [[Sites; 2]; 2],
+  candidates: [[Differences; 2]; 2],
+  judge: Judge,
+  votes: Pair<Vote>,
+  filters: [Differences; median_passes],
 }
 
-fn Candidate.new(frame: Frame, direction: Direction) -> Candidate {
-  plane = Rows.new<Density>(frame, 3, 0)
-  Candidate {
-    direction,
-    sites: Rows.new<Difference>(frame, 3, 0),
-    differences: Differences(frame, 3),
-    colours: ColourRow(frame.width),
-    planes: [plane, plane, plane],
+pub fn Demosaic.new() -> Demosaic {
+  Demosaic {
+    densities: [[strip.filled(Density(0)); 2]; depth],
+    sites: [Differences().red; 2],
+    candidates: [[Differences(); 2]; 2],
+    judge: Judge(),
+    votes: [strip.filled(Vote(0)); 2],
+    filters: [Differences(); median_passes],
   }
 }
 
-fn Candidate.advance_sites(edit self, mosaic: Rows<Density>) {
-  y = @sites.added
-  if not mosaic.is_ready(y, 2) { return }
-  match @direction {
-    :horizontal => @sites.add((edit out) => difference.horizontal_row(mosaic.window(y), edit out))
-    :vertical => @sites.add(
-      (edit out) => difference.vertical_row(mosaic.window(y), mosaic.window(y, 2), edit out)
+// The rows that only last for a step, which all strips share.
+pub type Scratch {
+  views: [[View; 2]; 2],
+  votes: Pair<Vote>,
+  passes: [Differences; 2],
+  pub colours: [Colours; 2],
+}
+
+pub fn Scratch.new() -> Scratch {
+  Scratch {
+    views: [[View(); 2]; 2],
+    votes: [strip.filled(Vote(0)); 2],
+    passes: [Differences(); 2],
+    colours: [[strip.filled(Level(0)); 3]; 2],
+  }
+}
+
+// Takes the next two rows of the mosaic, of which the first is even. Once `step` has reached
+// `warm_up`, `scratch.colours` gets the densities of the two rows that are a halo above them.
+pub simd fn Demosaic.advance(
+  edit self,
+  step: Size,
+  upper: strip.Row<Level>,
+  lower: strip.Row<Level>,
+  edit scratch: Scratch,
+) {
+  density.convert(upper, edit @densities[step % depth][0])
+  density.convert(lower, edit @densities[step % depth][1])
+  if step < 2 { return }
+
+  (now, before) = (step % 2, 1 - step % 2)
+  (above, here) = (@densities[(step - 2) % depth], @densities[(step - 1) % depth])
+  difference.find_sites(above, here, @densities[step % depth], edit @sites[now])
+  if step < 3 { return }
+
+  for direction in 0..2 {
+    difference.spread(
+      @sites[before][direction],
+      @sites[now][direction],
+      edit @candidates[now][direction],
     )
   }
-}
 
-fn Candidate.advance_picture(edit self, mosaic: Rows<Density>) {
-  y = @differences.red.added
-  if not @sites.is_ready(y, 1) { return }
-  @differences.red.add((edit out) => difference.spread_row(@sites.window(y), y, :red, edit out))
-  @differences.blue.add((edit out) => difference.spread_row(@sites.window(y), y, :blue, edit out))
-  @differences.compose(mosaic, y, edit @colours)
-  for colour in Colour.all {
-    @planes[Int(colour)].add((edit out) => out.copy_from(@colours.plane(colour)))
+  homogeneity.look(above[1], here[0], @candidates[now], edit scratch.views)
+  for row in 0..2 { @judge.vote(scratch.views[row], edit scratch.votes[row]) }
+  if step < 5 {
+    @votes = scratch.votes
+    return
   }
-}
 
-fn Candidate.view(self, y: Size) -> View {
-  View { red: @planes[0].window(y), green: @planes[1].window(y), blue: @planes[2].window(y) }
-}
+  homogeneity.choose(edit @votes, scratch.votes, @candidates[before], edit scratch.passes[0])
+  for pass in 0..median_passes {
+    if step < 6 + pass {
+      @filters[pass] = scratch.passes[pass % 2]
+      return
+    }
 
-pub type Demosaic {
-  mosaic: Rows<Density>,
-  horizontal: Candidate,
-  vertical: Candidate,
-  votes: Rows<Vote>,
-  chosen: Differences,
-  filtered: [Differences; median_passes],
-}
-
-pub fn Demosaic.new(frame: Frame) -> Demosaic {
-  Demosaic {
-    mosaic: Rows.new<Density>(frame, lag + 1, 0),
-    horizontal: Candidate(frame, :horizontal),
-    vertical: Candidate(frame, :vertical),
-    votes: Rows.new<Vote>(frame, 3, 0),
-    chosen: Differences(frame, 3),
-    filtered: [Differences(frame, 3); median_passes],
+    scratch.passes.edit_two(pass % 2, 1 - pass % 2, (edit fresh, edit out) => {
+      median.filter(edit @filters[pass].red, fresh.red, edit out.red)
+      median.filter(edit @filters[pass].blue, fresh.blue, edit out.blue)
+    })
   }
-}
 
-// Moves each stage on by a row if it can. Returns true if that finished row `y`, whose densities
-// are in `out`.
-pub fn Demosaic.advance(edit self, lights: Rows<Light>, y: Size, edit out: ColourRow) -> Bool {
-  @advance_mosaic(lights)
-  @horizontal.advance_sites(@mosaic)
-  @vertical.advance_sites(@mosaic)
-  @horizontal.advance_picture(@mosaic)
-  @vertical.advance_picture(@mosaic)
-  @advance_votes()
-  @advance_choice()
-  advance_median(@chosen, edit @filtered[0])
-  for pass in 1..median_passes { advance_median(@filtered[pass - 1], edit @filtered[pass]) }
-
-  last = @filtered[median_passes - 1]
-  if not last.red.is_ready(y) { return false }
-  last.compose(@mosaic, y, edit out)
-  true
-}
-
-fn Demosaic.advance_mosaic(edit self, lights: Rows<Light>) {
-  y = @mosaic.added
-  if lights.is_ready(y) {
-    @mosaic.add((edit out) => density.convert_row(lights.row(y), edit out))
-  }
-}
-
-fn Demosaic.advance_votes(edit self) {
-  y = @votes.added
-  if not @horizontal.planes[0].is_ready(y, 1) { return }
-  @votes.add((edit out) => homogeneity.vote_row(@horizontal.view(y), @vertical.view(y), edit out))
-}
-
-fn Demosaic.advance_choice(edit self) {
-  y = @chosen.red.added
-  if not @votes.is_ready(y, 1) { return }
-  votes = @votes.window(y)
-  across = @horizontal.differences
-  down = @vertical.differences
-  @chosen.red.add(
-    (edit out) => homogeneity.choose_row(votes, across.red.row(y), down.red.row(y), edit out)
+  scratch.passes[median_passes % 2].compose(
+    @densities[(step - halo / 2) % depth],
+    edit scratch.colours,
   )
-  @chosen.blue.add(
-    (edit out) => homogeneity.choose_row(votes, across.blue.row(y), down.blue.row(y), edit out)
-  )
-}
-
-fn advance_median(source: Differences, edit filtered: Differences) {
-  y = filtered.red.added
-  if not source.red.is_ready(y, 1) { return }
-  filtered.red.add((edit out) => median.filter_row(source.red.window(y), edit out))
-  filtered.blue.add((edit out) => median.filter_row(source.blue.window(y), edit out))
 }

@@ -7,6 +7,7 @@ import ./camera { Camera }
 import ./develop { Developer, Method }
 import ./input { PictureFile, RawFile, Refused }
 import ./measure
+import ./mosaic
 import ./ppm
 import ./raw
 import ./scene { Scene }
@@ -91,13 +92,16 @@ fn shoot_file(source: Path?, target: Path?, options: Shoot) {
 fn develop_file(source: Path?, target: Path?, options: Develop) {
   require_distinct(source, target)
   var file = RawFile.open(source)
-  var developer = Developer(file.header(), options.method, options.curve)
+  frame = file.header().frame
+  row_size = ppm.row_size(frame.width)
+  var developer = Developer(file.header(), [options.method], options.curve)
+  var pixels = List.filled(mosaic.batch * row_size, u8(0))
   io.save_or_print(target, write => {
-    write(ppm.header(file.header().frame))
-    var readings: List<Reading> = List.filled(file.header().frame.width, 0)
-    for _ in 0..file.header().frame.height {
-      file.read_row(edit readings)
-      developer.add_row(readings, write)
+    write(ppm.header(frame))
+    for top in 0..frame.height by mosaic.batch {
+      pixels.truncate((frame.height - top) * row_size)
+      developer.develop(options.method, top, edit pixels, (_, edit row) => file.read_row(edit row))
+      write(pixels)
     }
   })
 }

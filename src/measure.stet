@@ -1,13 +1,12 @@
 // Measures the error of each method against the original scene, while the rows stream past.
+import hint
 import ./develop { Developer, Method }
 import ./logarithm { fraction_bits, log2 }
-import ./bilinear
-import ./mosaic { Mosaic, batch }
+import ./mosaic { batch }
 import ./ppm
 import ./raw
-import ./sensor { Level, Reading }
+import ./sensor { Reading }
 import ./strip { Lanes, Rgb, lanes, phases }
-import ./tone
 
 // A pixel has false colour if its red or blue, relative to its green, is off by more than this many
 // codes. An error that's the same in all three is only one of brightness.
@@ -16,23 +15,6 @@ const visible_cast = 12
 // The largest picture has more squared error than an Int can hold.
 type Tally { pixels: Size = 0, squared_error: i128 = 0, false_coloured: Size = 0 }
 
-fn Tally.add_row(edit self, original: [u8], developed: [u8]) {
-  require developed.size == original.size
-
-  var squared_error = 0, false_coloured = 0
-  for x in 0..original.size / 3 {
-    red = Int(developed[3 * x]) - original[3 * x]
-    green = Int(developed[3 * x + 1]) - original[3 * x + 1]
-    blue = Int(developed[3 * x + 2]) - original[3 * x + 2]
-    squared_error += red * red + green * green + blue * blue
-    false_coloured += Int(max((red - green).abs(), (blue - green).abs()) > visible_cast)
-  }
-
-  @pixels += original.size / 3
-  @squared_error += squared_error
-  @false_coloured += false_coloured
-}
-
 // The error in a few rows of one strip, lane by lane.
 type Errors { squares: [u32; lanes / 2] = [0; lanes / 2], false_coloured: Size = 0 }
 
@@ -40,6 +22,8 @@ type Error = i16 where -255 <= it <= 255
 
 // Only counts the first `count` pixels after the halo.
 simd fn Errors.add_row(edit self, original: Rgb, developed: Rgb, count: u8) {
+  hint.no_inline()
+
   // How many phases of each lane count.
   var counted = [i16(0); lanes]
   for k in 0..lanes {
@@ -133,52 +117,46 @@ pub fn compare<E>(
 ) -> Score fails E {
   (width, height) = (header.frame.width, header.frame.height)
   row_size = ppm.row_size(width)
-  var lights = Mosaic(header), directed = Tally {}, plain = Tally {}
-  var developer = Developer(header, :homogeneity, :natural), finished = Deque<List<u8>>()
+  var score = Score { tallies: [Tally {}; 2] }
+
+  // The natural curve is the one that a scene is encoded with.
+  var developer = Developer(header, Method.all, :natural)
 
   // The last strip reads past the end of its row.
   var scene = List.filled(batch * row_size + 3 * strip.span, u8(0))
   for top in 0..height by batch {
     rows = min(batch, height - top)
-    lights.prepare(top + rows, (y, edit readings) => {
-      read_raw(y, edit readings)
-      developer.add_row(readings, row => finished.push_back(row))
-    })
-
+    developer.prepare(top, top + rows, read_raw)
     read_scene(top, edit scene[..rows * row_size])
-    for row in scene[..rows * row_size].chunks(row_size) {
-      directed.add_row(row, finished.pop_front() else panic("the mosaic is as far ahead"))
-    }
-
-    for number in 0..lights.strips { compare_strip(lights, number, top, rows, scene, edit plain) }
+    score.add_batch(edit developer, top, rows, scene)
   }
 
-  Score { tallies: [directed, plain] }
+  score
 }
 
-simd fn compare_strip(
-  lights: Mosaic,
-  number: Size,
-  top: Size,
-  rows: Size,
-  scene: [u8],
-  edit plain: Tally,
-) {
-  width = lights.header.frame.width
-  count = u8(min(strip.width, width - number * strip.width))
-  var errors = Errors {}, colours = [strip.filled(Level(0)); 3]
-  var original: Rgb = [[[0; 64]; 4]; 3], developed: Rgb = [[[0; 64]; 4]; 3]
-  for row in 0..rows {
-    at = 3 * (row * width + number * strip.width)
-    strip.read_pixels(scene[at..at + 3 * strip.span], edit original)
-    bilinear.interpolate(lights, number, top + row, edit colours)
+simd fn Score.add_batch(edit self, edit developer: Developer, top: Size, rows: Size, scene: [u8]) {
+  width = developer.mosaic.header.frame.width
+  var original: [Rgb; 2] = [[[[0; 64]; 4]; 3]; 2], developed: [Rgb; 2] = [[[[0; 64]; 4]; 3]; 2]
+  for number in 0..developer.mosaic.strips {
+    count = u8(min(strip.width, width - number * strip.width))
+    var errors = [Errors {}; 2]
+    for first in 0..rows by 2 {
+      pair = min(2, rows - first)
+      for row in 0..pair {
+        at = 3 * ((first + row) * width + number * strip.width)
+        strip.read_pixels(scene[at..at + 3 * strip.span], edit original[row])
+      }
 
-    // The natural curve is the one that a scene is encoded with.
-    tone.Toner { curve: :natural, scale: :light }.finish(colours, edit developed)
-    errors.add_row(original, developed, count)
+      for method in Method.all {
+        developer.finish_pair(method, number, top + first, edit developed)
+        for row in 0..pair {
+          errors[Int(method)].add_row(original[row], developed[row], count)
+        }
+      }
+    }
+
+    for method in 0..2 { @tallies[method].add(errors[method], rows * count) }
   }
-
-  plain.add(errors, rows * count)
 }
 
 pub fn Score.report(self) -> Text {

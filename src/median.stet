@@ -1,45 +1,97 @@
 // The median filter, which removes specks of false colour from a plane of colour differences.
+//
+// Each column of three is sorted once, and serves three pixels. The median of a square is then the
+// middle one of: the greatest of its columns' lows, the middle of their middles, and the least of
+// their highs.
+import hint
 import ./difference { Difference }
-import ./rolling { Window }
+import ./strip { Lanes, Pair, lanes, phases, rotate }
 
-inline fn least(a: Difference, b: Difference, c: Difference) -> Difference { min(min(a, b), c) }
-
-inline fn greatest(a: Difference, b: Difference, c: Difference) -> Difference { max(max(a, b), c) }
-
-inline fn middle(a: Difference, b: Difference, c: Difference) -> Difference {
-  max(min(a, b), min(max(a, b), c))
+// The larger is found without a maximum, since fewer of a processor's units can take one.
+fn ordered(a: Difference, b: Difference) -> (Difference, Difference) {
+  low = min(a, b)
+  (low, a ^ b ^ low)
 }
 
-// This only takes minimums and maximums, so it runs in vectors.
-inline fn median(square: [Difference; 9]) -> Difference {
-  claim square.count(value => value < result) <= 4 and square.count(value => value > result) <= 4
+// Here and below, neighbouring calls have the same `a` and `b`, and the compiler shares that work.
+fn sorted(a: Difference, b: Difference, c: Difference) -> (Difference, Difference, Difference) {
+  (low, high) = ordered(a, b)
+  (least, rest) = ordered(low, c)
+  (between, greatest) = ordered(rest, high)
+  (least, between, greatest)
+}
+
+fn middle(a: Difference, b: Difference, c: Difference) -> Difference {
+  (low, high) = ordered(a, b)
+  max(low, min(high, c))
+}
+
+type Column = (Difference, Difference, Difference)
+
+inline fn median(a: Column, b: Column, c: Column) -> Difference {
+  middle(max(max(a.0, b.0), c.0), middle(a.1, b.1, c.1), min(min(a.2, b.2), c.2))
+}
+
+// What `filter` works out for one pixel.
+fn median_of_square(square: [Difference; 9]) -> Difference {
+  tested claim square.count(value => value < result) <= 4
+    and square.count(value => value > result) <= 4
 
   [a, b, c, d, e, f, g, h, i] = square
-  middle(
-    greatest(least(a, b, c), least(d, e, f), least(g, h, i)),
-    middle(middle(a, b, c), middle(d, e, f), middle(g, h, i)),
-    least(greatest(a, b, c), greatest(d, e, f), greatest(g, h, i)),
-  )
+  median(sorted(a, b, c), sorted(d, e, f), sorted(g, h, i))
 }
 
-pub simd fn filter_row(plane: Window<Difference>, edit out: [Difference]) {
-  require out.size == plane.width
+// Sorted columns, one in each lane.
+data Columns { lows: Lanes<Difference>, middles: Lanes<Difference>, highs: Lanes<Difference> }
 
-  for x in 0..plane.width {
-    out[x] = median([
-      plane.above(x, -1),
-      plane.above(x),
-      plane.above(x, 1),
-      plane.here(x, -1),
-      plane.here(x),
-      plane.here(x, 1),
-      plane.below(x, -1),
-      plane.below(x),
-      plane.below(x, 1),
-    ])
+inline fn Columns.new(a: Lanes<Difference>, b: Lanes<Difference>, c: Lanes<Difference>) -> Columns {
+  var lows = copy a, middles = copy a, highs = copy a
+  for k in 0..lanes { (lows[k], middles[k], highs[k]) = sorted(a[k], b[k], c[k]) }
+  Columns { lows, middles, highs }
+}
+
+inline fn Columns.rotated(self, count: u8) -> Columns {
+  Columns {
+    lows: rotate(@lows, count),
+    middles: rotate(@middles, count),
+    highs: rotate(@highs, count),
   }
 }
 
+inline fn Columns.at(self, k: strip.Lane) -> Column { (@lows[k], @middles[k], @highs[k]) }
+
+// Filters the last row of `kept` and the first of `fresh`, and then keeps `fresh`.
+pub simd fn filter(
+  edit kept: Pair<Difference>,
+  fresh: Pair<Difference>,
+  edit out: Pair<Difference>,
+) {
+  hint.no_inline()
+  for row in 0..2 {
+    (a, b) = (kept[1], fresh[0])
+    c = if row == 0 { kept[0] } else { fresh[1] }
+    first = Columns(a[0], b[0], c[0])
+    last = Columns(a[phases - 1], b[phases - 1], c[phases - 1])
+    var before = last.rotated(lanes - 1), even = first
+    for pair in 0..phases / 2 {
+      (second, third) = (2 * pair + 1, 2 * pair + 2)
+      odd = Columns(a[second], b[second], c[second])
+      after = if third == phases { first.rotated(1) } else { Columns(a[third], b[third], c[third]) }
+      for k in 0..lanes {
+        out[row][2 * pair][k] = median(even.at(k), odd.at(k), before.at(k))
+      }
+
+      for k in 0..lanes {
+        out[row][second][k] = median(even.at(k), odd.at(k), after.at(k))
+      }
+
+      (before, even) = (odd, after)
+    }
+  }
+
+  kept = fresh
+}
+
 test "it's the fifth of the nine in order" (square: [Difference; 9]) {
-  expect median(square) == square.sorted()[4]
+  expect median_of_square(square) == square.sorted()[4]
 }

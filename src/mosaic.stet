@@ -20,7 +20,7 @@ const depth = 1 + batch + halo
 pub type Mosaic {
   pub readonly header: raw.Header,
   pub readonly strips: Size,
-  readings: Rows<Reading>,
+  readings: Rows,
   repaired: List<Reading>,
   lights: List<Row<Light>>,
   top: Size = 0,
@@ -32,7 +32,7 @@ pub fn Mosaic.new(header: raw.Header) -> Mosaic {
   Mosaic {
     header,
     strips,
-    readings: Rows.new<Reading>(header.frame, 2 * repair.reach + 1, 0, border: :tiles),
+    readings: Rows(header.frame),
     repaired: List.filled(strips * strip.width + 2 * halo, Reading(0)),
     lights: List.filled(depth * strips, strip.filled(Light(0))),
   }
@@ -44,7 +44,7 @@ pub fn Mosaic.prepare<E>(edit self, end: Int, read: fn(Size, edit [Reading]) fai
   // The halo above the picture mirrors the rows below the first.
   needed = min(max(end + halo, halo + 1), @header.frame.height)
   while @added < needed {
-    while not @readings.is_ready(@added, repair.reach) {
+    while not @readings.is_ready(@added) {
       y = @readings.added
       @readings.add((edit out) => read(y, edit out))
     }
@@ -55,21 +55,12 @@ pub fn Mosaic.prepare<E>(edit self, end: Int, read: fn(Size, edit [Reading]) fai
 
 fn Mosaic.add_row(edit self) {
   (calibration, width) = (@header.calibration, @header.frame.width)
-  repair.repair_row(
-    calibration,
-    @readings.window(@added, repair.reach),
-    edit @repaired[halo..halo + width],
-  )
+  repair.repair_row(calibration, @readings.window(@added), edit @repaired[halo..halo + width])
   for step in 0..halo {
     for x in [-1 - step, width + step] { @repaired[halo + x] = @repaired[halo + mirror(x, width)] }
   }
 
-  balance.balance_strips(
-    calibration,
-    @added,
-    @repaired,
-    edit @lights.chunk(@added % depth, @strips),
-  )
+  balance.balance_row(calibration, @added, @repaired, edit @lights.chunk(@added % depth, @strips))
   @added += 1
 }
 

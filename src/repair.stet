@@ -1,10 +1,7 @@
 // Finds stuck photosites, and replaces their readings.
 import cpu/simd512
-import ./rolling { Window }
+import ./rolling { Window, reach }
 import ./sensor { Calibration, Reading }
-
-// The nearest photosites of the same colour are this far away.
-pub const reach = 2
 
 // Readings that differ by no more than this are always alike.
 const least_tolerance = 16
@@ -12,7 +9,7 @@ const least_tolerance = 16
 // Stuck photosites are rare, so two quick tests clear most blocks of this many.
 const block = 32
 
-pub simd fn repair_row(calibration: Calibration, readings: Window<Reading>, edit out: [Reading]) {
+pub simd fn repair_row(calibration: Calibration, readings: Window, edit out: [Reading]) {
   require out.size == readings.width
 
   simd512.enable()
@@ -48,7 +45,7 @@ inline fn is_extreme(calibration: Calibration, reading: Reading) -> Bool {
 }
 
 // If this is true, two neighbours read just the same as the photosite, as in a blown highlight.
-inline fn has_twins(readings: Window<Reading>, x: Size) -> Bool {
+inline fn has_twins(readings: Window, x: Size) -> Bool {
   require x < readings.width
 
   own = readings.here(x)
@@ -59,7 +56,7 @@ inline fn has_twins(readings: Window<Reading>, x: Size) -> Bool {
 // A photosite is stuck if it reads as dark or as full, and no more than one of its eight neighbours
 // of the same colour is like it. So a thin line and the corner of a highlight are left alone, while
 // a pair of stuck photosites can't vouch for each other.
-inline fn repaired(calibration: Calibration, readings: Window<Reading>, x: Size) -> Reading {
+inline fn repaired(calibration: Calibration, readings: Window, x: Size) -> Reading {
   require x < readings.width
 
   own = readings.here(x)

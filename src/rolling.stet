@@ -1,38 +1,15 @@
-// Rolling row buffers, which are all that a stage keeps of its output, and the picture's borders.
-import ./sensor { Frame, Height, Width }
+// The rolling buffer of readings that repair looks at, and the picture's borders.
+import ./sensor { Frame, Height, Reading, Width }
 
-// No stage looks further than this from the pixel that it's working on.
-const margin = 2
+// The nearest photosites of the same colour are this far away.
+pub const reach = 2
 
-pub type Offset = Int where -margin <= it <= margin
-pub type Reach = Int where 0 <= it <= margin
+// A row starts this far into its slot, which keeps its vectors aligned.
+const margin = 32
 
-// What a stage sees beyond the edge of the picture:
-//
-//     pixels   2 1 | 0 1 2 3   a reflection about the outermost pixel
-//     tiles    2 3 | 0 1 2 3   a reflection about the outermost tile of the mosaic
-//
-// Reflecting by pixels stays nearer, but makes pixel 1 its own neighbour of the same colour.
-pub type Border = pixels | tiles
+const depth = 2 * reach + 1
 
-// Returns the position that stands in for `at`, in a row or a column of `size` pixels.
-fn Border.reflect(self, at: Int, size: Size) -> Size {
-  require size >= 2, -margin <= at < size + margin
-  claim result < size
-  claim if 0 <= at < size { result == at }
-
-  // A border never puts a photosite of the wrong colour in the mosaic.
-  claim (result - at) % 2 == 0
-
-  if 0 <= at < size { return at }
-  reflected = match self {
-    :pixels => if at < 0 { -at } else { 2 * (size - 1) - at }
-    :tiles => if at < 0 { at + 4 } else { at - 4 }
-  }
-
-  // In a picture that's under four pixels across, there may be only one of this colour.
-  if 0 <= reflected < size { reflected } else { at.floor_mod(2) }
-}
+pub type Offset = Int where -reach <= it <= reach
 
 // Returns the position that stands in for `at`, in a row or a column of `size` pixels that's
 // reflected about its outermost pixels, as often as it takes:  2 1 | 0 1 2 3 | 2 1 0 1
@@ -49,74 +26,79 @@ pub fn mirror(at: Int, size: Height) -> Size {
   min(phase, period - phase)
 }
 
-// The latest few rows of one plane of a picture, each with a margin on both sides.
-pub type Rows<T> { frame: Frame, border: Border, slots: List<List<T>>, pub readonly added: Size }
+// Like `mirror`, but about the outermost tile of the mosaic:  2 3 | 0 1 2 3. That's for repair,
+// where pixel 1 mustn't be its own neighbour of the same colour.
+fn reflect(at: Int, size: Size) -> Size {
+  require size >= 2, -reach <= at < size + reach
+  claim result < size
+  claim if 0 <= at < size { result == at }
+  claim (result - at) % 2 == 0
 
-// `depth` is the number of rows to keep.
-pub fn Rows.new<T: Plain>(
-  frame: Frame,
-  depth: Size,
-  blank: T,
-  border: Border = :pixels,
-) -> Rows<T> {
-  slots = List.filled(depth, List.filled(frame.width + 2 * margin, blank))
-  Rows { frame, border, slots, added: 0 }
+  if 0 <= at < size { return at }
+  reflected = if at < 0 { at + 4 } else { at - 4 }
+
+  // In a picture that's under four pixels across, there may be only one of this colour.
+  if 0 <= reflected < size { reflected } else { at.floor_mod(2) }
+}
+
+// The latest few rows of readings, each with a border on both sides.
+pub type Rows { frame: Frame, slots: [List<Reading>; depth], pub readonly added: Size = 0 }
+
+pub fn Rows.new(frame: Frame) -> Rows {
+  slot = List.filled(margin + frame.width + reach, Reading(0))
+  Rows { frame, slots: [slot; depth] }
 }
 
 // Adds the row that `fill` writes, in place of the oldest.
-pub fn Rows.add<T: Plain, E>(edit self, fill: fn(edit [T]) fails E) fails E {
+pub fn Rows.add<E>(edit self, fill: fn(edit [Reading]) fails E) fails E {
   require @added < @frame.height
 
   width = @frame.width
-  edit row = @slots[@added % @slots.size]
+  edit row = @slots[@added % depth]
   fill(edit row[margin..margin + width])
-  for step in 0..margin {
-    for x in [-1 - step, width + step] { row[margin + x] = row[margin + @border.reflect(x, width)] }
+  for step in 0..reach {
+    for x in [-1 - step, width + step] { row[margin + x] = row[margin + reflect(x, width)] }
   }
 
   @added += 1
 }
 
-// Whether a stage that looks `reach` rows up and down has all that it needs to make row `y`.
-pub fn Rows.is_ready(self, y: Size, reach: Reach = 0) -> Bool {
-  y < @frame.height and @added >= min(y + reach + 1, @frame.height)
-}
+// Whether there's all that row `y`'s window needs.
+pub fn Rows.is_ready(self, y: Size) -> Bool { @added >= min(y + reach + 1, @frame.height) }
 
-pub fn Rows.row(self, y: Size) -> [T] { @with_margins(y)[margin..margin + @frame.width] }
-
-// Row `y`, with the rows that are `reach` above and below it.
-pub fn Rows.window(self, y: Size, reach: Reach = 1) -> Window<T> {
+// Row `y`, with the nearest rows of the same colours above and below it.
+pub fn Rows.window(self, y: Size) -> Window {
   Window {
     width: @frame.width,
-    upper: @with_margins(y - reach),
-    middle: @with_margins(y),
-    lower: @with_margins(y + reach),
+    upper: @with_borders(y - reach),
+    middle: @with_borders(y),
+    lower: @with_borders(y + reach),
   }
 }
 
-fn Rows.with_margins(self, y: Int) -> [T] {
-  source = @border.reflect(y, @frame.height)
-  if not (@added - @slots.size <= source < @added) { panic("the row isn't in its buffer") }
-  @slots[source % @slots.size]
+fn Rows.with_borders(self, y: Int) -> [Reading] {
+  source = reflect(y, @frame.height)
+  if not (@added - depth <= source < @added) { panic("the row isn't in its buffer") }
+  @slots[source % depth]
 }
 
 // Three rows, which can be read a little to the left or right of any pixel with no test for edges.
-pub type Window<T> { pub readonly width: Width, upper: [T], middle: [T], lower: [T] }
-  where middle.size == width + 2 * margin, upper.size == middle.size, lower.size == middle.size
+pub type Window { pub readonly width: Width, upper: [Reading], middle: [Reading], lower: [Reading] }
+  where middle.size == margin + width + reach, upper.size == middle.size, lower.size == middle.size
 
-pub inline fn Window.above<T: Plain>(self, x: Size, offset: Offset = 0) -> T {
+pub inline fn Window.above(self, x: Size, offset: Offset = 0) -> Reading {
   require x < @width
 
   @upper[margin + x + offset]
 }
 
-pub inline fn Window.here<T: Plain>(self, x: Size, offset: Offset = 0) -> T {
+pub inline fn Window.here(self, x: Size, offset: Offset = 0) -> Reading {
   require x < @width
 
   @middle[margin + x + offset]
 }
 
-pub inline fn Window.below<T: Plain>(self, x: Size, offset: Offset = 0) -> T {
+pub inline fn Window.below(self, x: Size, offset: Offset = 0) -> Reading {
   require x < @width
 
   @lower[margin + x + offset]

@@ -45,20 +45,3 @@ pub fn Calibration.gain(self, colour: Colour) -> Gain {
     :blue => @blue
   }
 }
-
-// One row of a picture that has all three colours at every pixel.
-pub data ColourRow { red: List<Level>, green: List<Level>, blue: List<Level> }
-  where green.size == red.size, blue.size == red.size
-
-pub fn ColourRow.new(width: Width) -> ColourRow {
-  black: List<Level> = List.filled(width, 0)
-  ColourRow { red: black, green: black, blue: black }
-}
-
-pub fn ColourRow.plane(self, colour: Colour) -> [Level] {
-  match colour {
-    :red => @red
-    :green => @green
-    :blue => @blue
-  }
-}

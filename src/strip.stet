@@ -22,8 +22,11 @@ pub const halo = 8
 pub const width = span - 2 * halo
 
 pub type Phase = Int where 0 <= it < phases
+pub type Lane = Int where 0 <= it < lanes
+pub type Offset = Int where -2 <= it <= 2
 pub type Lanes<T> = [T; lanes]
 pub type Row<T> = [Lanes<T>; phases]
+pub type Pair<T> = [Row<T>; 2]
 
 // A row of bytes, with two phases woven into each vector.
 pub type Bytes = [[u8; 2 * lanes]; phases / 2]
@@ -36,12 +39,12 @@ pub type Colours = [Row<Level>; 3]
 
 pub inline fn filled<T: Plain>(value: T) -> Row<T> { [[value; lanes]; phases] }
 
-pub inline fn left<T: Plain>(row: Row<T>, phase: Phase) -> Lanes<T> {
-  if phase > 0 { row[phase - 1] } else { rotate(row[phases - 1], lanes - 1) }
-}
-
-pub inline fn right<T: Plain>(row: Row<T>, phase: Phase) -> Lanes<T> {
-  if phase < phases - 1 { row[phase + 1] } else { rotate(row[0], 1) }
+// The pixels that are `offset` to the right of one phase's.
+pub inline fn beside<T: Plain>(row: Row<T>, phase: Phase, offset: Offset) -> Lanes<T> {
+  other = phase + offset
+  if other < 0 { return rotate(row[other + phases], lanes - 1) }
+  if other >= phases { return rotate(row[other - phases], 1) }
+  row[other]
 }
 
 // Gives each lane the value of the one that's `count` further on. What comes round from the other
@@ -60,7 +63,7 @@ pub inline fn deal<T: Plain>(pixels: [T], edit row: Row<T>) {
   }
 }
 
-// Writes three bytes for each pixel.
+// Writes three bytes for each pixel, from the first one after the halo.
 pub simd fn write_pixels(row: Rgb, edit pixels: [u8]) {
   require pixels.size == 3 * span
 
@@ -88,8 +91,8 @@ pub simd fn write_pixels(row: Rgb, edit pixels: [u8]) {
 inline fn in_order(row: Bytes) -> Bytes {
   var fours: Bytes = [[0; 64]; 4], eights: Bytes = [[0; 64]; 4]
   for half in 0..2 {
-    fours[half] = zip<2>(row[0], row[1], half)
-    fours[2 + half] = zip<2>(row[2], row[3], half)
+    fours[half] = zip<2>(past_halo(row[0]), past_halo(row[1]), half)
+    fours[2 + half] = zip<2>(past_halo(row[2]), past_halo(row[3]), half)
   }
 
   for part in 0..4 {
@@ -97,6 +100,12 @@ inline fn in_order(row: Bytes) -> Bytes {
   }
 
   eights
+}
+
+inline fn past_halo(vector: [u8; 64]) -> [u8; 64] {
+  var moved = [u8(0); 64]
+  for k in 0..64 { moved[k] = vector[(k + 2) % 64] }
+  moved
 }
 
 // Takes `run` bytes from each vector in turn, and returns one half of the result.

@@ -1,7 +1,6 @@
 // Tone curves, which turn linear light into the 8-bit codes of a picture.
-import cpu/simd512
 import ./density
-import ./sensor { Colour, ColourRow, Level, Light, full_scale }
+import ./sensor { Level, Light, full_scale }
 import ./staircase { ByteTable, Staircase, look_up }
 import ./strip { Bytes, Row }
 
@@ -85,26 +84,6 @@ simd fn add_contrast(edit codes: Bytes) {
     var vivid = [u8(0); 64]
     for k in 0..64 { vivid[k] = look_up(contrasts, codes[pair][k]) }
     codes[pair] = vivid
-  }
-}
-
-// Writes three bytes for each pixel.
-pub simd fn Toner.encode_row(self, colours: ColourRow, edit pixels: [u8]) {
-  require pixels.size == 3 * colours.red.size
-
-  simd512.enable()
-  var levels: [Level; strip.span] = [0; strip.span], bytes = [u8(0); 3 * strip.span]
-  var row: Row<Level> = [[0; 32]; 8], codes: strip.Rgb = [[[0; 64]; 4]; 3]
-  for left in 0..colours.red.size by strip.span {
-    count = min(strip.span, colours.red.size - left)
-    for colour in Colour.all {
-      levels[..count].copy_from(colours.plane(colour)[left..left + count])
-      strip.deal(levels, edit row)
-      @encode(row, edit codes[Int(colour)])
-    }
-
-    strip.write_pixels(codes, edit bytes)
-    pixels[3 * left..3 * (left + count)].copy_from(bytes[..3 * count])
   }
 }
 
