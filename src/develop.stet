@@ -32,6 +32,14 @@ pub fn Developer.new(header: raw.Header, methods: [Method], curve: Curve) -> Dev
   }
 }
 
+// Starts again at row `top`. The rows from there on are just as if it had begun at the first.
+pub fn Developer.start_at(edit self, top: Size) {
+  require top % 2 == 0
+
+  @top = top
+  @mosaic.start_at(top)
+}
+
 // Gets ready for the batch of rows from `y` to `end`. `read` has to write the readings of the row
 // whose number it's given, and is asked for rows in order.
 pub fn Developer.prepare<E>(edit self, y: Size, end: Size, read: fn(Size, edit [Reading]) fails E)

@@ -61,7 +61,7 @@ pub fn PictureFile.name(self) -> Str { @reader.name }
 
 pub fn PictureFile.refusal(self, reason: Str) -> Refused { refusal(@reader, reason) }
 
-fn next_byte(edit reader: io.Reader) -> u8? {
+pub fn next_byte(edit reader: io.Reader) -> u8? {
   if reader.fill(1) == 0 { return none }
   byte = reader.buffered()[0]
   reader.skip(1)

@@ -1,17 +1,20 @@
 // The command line. A run exits with 1 if it refuses a file's contents, and with 2 for a wrong
 // argument or a file that can't be read or written.
 import cli
+import cores
 import error
 import io
+import ./bands { Band }
 import ./camera { Camera }
 import ./develop { Developer, Method }
 import ./input { PictureFile, RawFile, Refused }
-import ./measure
+import ./measure { Score }
 import ./mosaic
 import ./ppm
 import ./raw
 import ./scene { Scene }
 import ./sensor { Frame, Height, Reading, Width }
+import ./stored { StoredPicture, StoredRaw }
 import ./tone
 
 // A scene is painted this many rows at a time, which the cores share.
@@ -108,14 +111,44 @@ fn develop_file(source: Path?, target: Path?, options: Develop) {
 
 fn measure_files(original: Path?, shot: Path?) {
   if original is none and shot is none { fail error.other("only one file can be standard input") }
+  score = measure_stored(original, shot) else measure_streams(original, shot)
+  io.write_stdout(score.report())
+}
+
+// Shares the picture among the cores. Returns none unless both files can be read at any row, and
+// are good.
+fn measure_stored(original: Path?, shot: Path?) -> Score? {
+  picture = try StoredPicture.open(original)
+  file = try StoredRaw.open(shot)
+  if picture.frame != file.header().frame { return none }
+
+  scores = cores.map(bands.tapering(picture.frame, cores.count()), band => {
+    var rows = file.rows()
+    measure.compare(
+      file.header(),
+      band,
+      (y, edit readings) => rows.read(file, y, edit readings),
+      (y, edit pixels) => picture.read_rows(y, edit pixels),
+    )
+  }) catch raw.Damage(_) {
+    return none
+  }
+
+  var total = Score()
+  for score in scores { total.add(score) }
+  total
+}
+
+fn measure_streams(original: Path?, shot: Path?) -> Score {
   var picture = PictureFile.open(original), file = RawFile.open(shot)
   if picture.frame != file.header().frame {
     fail picture.refusal("it isn't the same size as the raw file")
   }
 
   header = file.header()
-  score = measure.compare(
+  measure.compare(
     header,
+    Band { top: 0, bottom: header.frame.height },
     (_, edit readings) => file.read_row(edit readings),
     (_, edit pixels) => picture.read_rows(edit pixels),
   ) catch Refused(refusal) {
@@ -124,8 +157,6 @@ fn measure_files(original: Path?, shot: Path?) {
     if refusal.name != picture.name() { picture.check_rows(file.rows_read) }
     fail refusal
   }
-
-  io.write_stdout(score.report())
 }
 
 fn run(command: Command) {

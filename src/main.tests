@@ -2,6 +2,7 @@
 import server/scenarios {
   CommandResult, check_all_or_nothing, read_file, read_file_bytes, run_command, write_file,
 }
+import ./samples { noise, usual }
 import ./sensor { Calibration, Frame }
 
 // A flat orange picture of 3 by 4 pixels.
@@ -180,5 +181,34 @@ test "if both files are bad, measure blames the one that goes bad first" with sc
       == refused("one_row.ppm", "it's truncated")
     expect run_command("measure two_rows.ppm two_rows.raw")
       == refused("two_rows.raw", "it's truncated")
+  })
+}
+
+// It's tall enough to be cut into bands.
+fn tall_raw() -> List<u8> {
+  header = raw.Header { frame: Frame { width: 3, height: 1201 }, calibration: usual }
+  var file = List<u8>()
+  var encoder = raw.Encoder.start(header, edit file)
+  for row in noise(header.frame, :wild, 1).chunks(3) { encoder.add_row(row, edit file) }
+  file
+}
+
+test "measure gives the same report from bands as from a stream" with scenarios {
+  with_tool(() => {
+    write_file("tall.raw", tall_raw())
+    write_file("tall.ppm", flat_ppm(3, 1201, [90, 100, 110]))
+    streamed = run_command("measure tall.ppm -", input: tall_raw())
+    expect streamed.exit_code == 0 and run_command("measure tall.ppm tall.raw") == streamed
+  })
+}
+
+test "a damaged row is found in any band" with scenarios {
+  var damaged = tall_raw()
+  damaged[raw.row_offset(3, each(1, 542, 1201)) - 1] ^= 1
+  with_tool(() => {
+    write_file("bad.raw", damaged)
+    write_file("tall.ppm", flat_ppm(3, 1201, [90, 100, 110]))
+    expect run_command("measure tall.ppm bad.raw")
+      == refused("bad.raw", "one of its rows is damaged")
   })
 }

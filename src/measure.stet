@@ -1,5 +1,6 @@
 // Measures the error of each method against the original scene, while the rows stream past.
 import hint
+import ./bands { Band }
 import ./develop { Developer, Method }
 import ./logarithm { fraction_bits, log2 }
 import ./mosaic { batch }
@@ -77,10 +78,15 @@ type Squares = i32 where 0 <= it <= 2 * 255 * 255
 
 fn squares_of(a: Error, b: Error) -> Squares { i32(a) * i32(a) + i32(b) * i32(b) }
 
-fn Tally.add(edit self, errors: Errors, pixels: Size) {
-  @pixels += pixels
-  @squared_error += errors.squares.sum(square => Int(square))
-  @false_coloured += errors.false_coloured
+fn Errors.tally(self, pixels: Size) -> Tally {
+  squared_error = @squares.sum(square => Int(square))
+  Tally { pixels, squared_error, false_coloured: @false_coloured }
+}
+
+fn Tally.add(edit self, other: Tally) {
+  @pixels += other.pixels
+  @squared_error += other.squared_error
+  @false_coloured += other.false_coloured
 }
 
 fn Tally.columns(self) -> List<Text> {
@@ -108,24 +114,31 @@ fn decibels(signal: i128, noise: i128) -> Int {
 // Both methods' tallies, in the order of `Method.all`.
 pub type Score { tallies: [Tally; 2] }
 
-// `read_raw` and `read_scene` have to write what their files have for the row whose number they're
-// given. Each is asked for rows in order.
+pub fn Score.new() -> Score { Score { tallies: [Tally {}; 2] } }
+
+pub fn Score.add(edit self, other: Score) {
+  for method, tally in other.tallies { @tallies[method].add(tally) }
+}
+
+// Scores one band of rows. `read_raw` and `read_scene` have to write what their files have, from
+// the row whose number they're given. Each is asked for rows in order.
 pub fn compare<E>(
   header: raw.Header,
+  band: Band,
   read_raw: fn(Size, edit [Reading]) fails E,
   read_scene: fn(Size, edit [u8]) fails E,
 ) -> Score fails E {
-  (width, height) = (header.frame.width, header.frame.height)
-  row_size = ppm.row_size(width)
-  var score = Score { tallies: [Tally {}; 2] }
+  row_size = ppm.row_size(header.frame.width)
+  var score = Score()
 
   // The natural curve is the one that a scene is encoded with.
   var developer = Developer(header, Method.all, :natural)
+  developer.start_at(band.top)
 
   // The last strip reads past the end of its row.
   var scene = List.filled(batch * row_size + 3 * strip.span, u8(0))
-  for top in 0..height by batch {
-    rows = min(batch, height - top)
+  for top in band.top..band.bottom by batch {
+    rows = min(batch, band.bottom - top)
     developer.prepare(top, top + rows, read_raw)
     read_scene(top, edit scene[..rows * row_size])
     score.add_batch(edit developer, top, rows, scene)
@@ -155,7 +168,7 @@ simd fn Score.add_batch(edit self, edit developer: Developer, top: Size, rows: S
       }
     }
 
-    for method in 0..2 { @tallies[method].add(errors[method], rows * count) }
+    for method in 0..2 { @tallies[method].add(errors[method].tally(rows * count)) }
   }
 }
 

@@ -19,24 +19,33 @@ fn plain_tally(original: [u8], developed: [u8]) -> Tally {
 }
 
 fn columns_of(original: [u8], developed: [u8]) -> List<Text> {
-  var rows: [Rgb; 2] = [[[[0; 64]; 4]; 3]; 2], errors = Errors {}, tally = Tally {}
+  var rows: [Rgb; 2] = [[[[0; 64]; 4]; 3]; 2], errors = Errors {}
   for i, pixels in [original, developed] {
     strip.read_pixels(pixels + List.filled(3 * strip.span - pixels.size, u8(99 * i)), edit rows[i])
   }
 
   errors.add_row(rows[0], rows[1], u8(original.size / 3))
-  tally.add(errors, original.size / 3)
+  tally = errors.tally(original.size / 3)
   expect tally == plain_tally(original, developed)
   tally.columns()
 }
 
-fn score_of(header: raw.Header, scene: [u8], readings: [Reading]) -> Score {
-  width = header.frame.width
-  compare(
-    header,
-    (y, edit row) => row.copy_from(readings.chunk(y, width)),
-    (y, edit rows) => rows.copy_from(scene[3 * width * y..3 * width * y + rows.size]),
-  )
+// Adds up the scores of bands of the given height.
+fn score_of(header: raw.Header, scene: [u8], readings: [Reading], rows: Size = 1000) -> Score {
+  (width, height) = (header.frame.width, header.frame.height)
+  var total = Score()
+  for top in 0..height by rows {
+    total.add(
+      compare(
+        header,
+        Band { top, bottom: min(top + rows, height) },
+        (y, edit row) => row.copy_from(readings.chunk(y, width)),
+        (y, edit pixels) => pixels.copy_from(scene[3 * width * y..3 * width * y + pixels.size]),
+      )
+    )
+  }
+
+  total
 }
 
 // The scene is near one method's picture, so that some pixels have false colour and some don't.
@@ -60,6 +69,13 @@ test "the score is that of the whole-image stages" (
 ) {
   header = raw.Header { frame: Frame { width, height }, calibration: calibration else usual }
   expect_plain_score(header, texture, seed)
+}
+
+test "the score is the same however the picture is cut into bands" {
+  header = raw.Header { frame: Frame { width: 6, height: each(3, 17, 36, 37) }, calibration: usual }
+  readings = noise(header.frame, :wild, 1)
+  scene = whole(header, readings, :bilinear, :vivid)
+  expect score_of(header, scene, readings, each(2, 8, 10, 16)) == score_of(header, scene, readings)
 }
 
 test "each pixel counts once, where strips meet" {

@@ -16,14 +16,14 @@ pub const batch = 8
 const depth = 1 + batch + halo
 
 // `repaired` is the latest row, with a halo on both sides. `lights` has the latest `depth` rows,
-// each as a run of strips, and those before `top` are never made.
+// each as a run of strips, and those before `first` are never made.
 pub type Mosaic {
   pub readonly header: raw.Header,
   pub readonly strips: Size,
   readings: Rows,
   repaired: List<Reading>,
   lights: List<Row<Light>>,
-  top: Size = 0,
+  first: Size = 0,
   added: Size = 0,
 }
 
@@ -36,6 +36,14 @@ pub fn Mosaic.new(header: raw.Header) -> Mosaic {
     repaired: List.filled(strips * strip.width + 2 * halo, Reading(0)),
     lights: List.filled(depth * strips, strip.filled(Light(0))),
   }
+}
+
+// Starts again, with the first row that's needed to finish the rows from `top` on.
+pub fn Mosaic.start_at(edit self, top: Size) {
+  // Rows are finished in pairs. If the last is alone, its partner mirrors the one above it.
+  @first = max(min(top, @header.frame.height - 2) - halo, 0)
+  @added = @first
+  @readings.start_at(@first)
 }
 
 // Makes all that's needed to finish the rows before `end`. `read` has to write the readings of the
@@ -67,6 +75,6 @@ fn Mosaic.add_row(edit self) {
 // Row `y` of one strip, which may be above or below the picture.
 pub fn Mosaic.row(self, strip_number: Size, y: Int) -> read Row<Light> {
   source = mirror(y, @header.frame.height)
-  if not (max(@added - depth, @top) <= source < @added) { panic("the row isn't in its buffer") }
+  if not (max(@added - depth, @first) <= source < @added) { panic("the row isn't in its buffer") }
   @lights[source % depth * @strips + strip_number]
 }

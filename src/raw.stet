@@ -19,7 +19,7 @@ import ./sensor { Calibration, Frame, Gain, Height, Reading, Width }
 must not panic
 
 const signature = "WINGRAW1"
-const checksum_size = 4
+pub const checksum_size = 4
 pub const header_size = 28
 
 pub data Header { frame: Frame, calibration: Calibration }
@@ -92,6 +92,13 @@ pub fn Decoder.start(bytes: [u8]) -> Decoder fails Damage {
   calibration = Calibration { black: i16(black), white: i16(white), red, green, blue }
   Decoder { header: Header { frame: Frame { width, height }, calibration }, checksum }
 }
+
+// Where row `y` starts in the file. For the height, that's the file's size.
+pub fn row_offset(width: Width, y: u32) -> Size { header_size + y * row_size(width) }
+
+// Goes on from any row, given the bytes that come just before it. They're the last checksum, which
+// is only known to be right if the rows above are read too.
+pub fn Decoder.resume(edit self, before: [u8; checksum_size]) { @checksum = before.load_le32(0) }
 
 // Reads the row at the start of `bytes`, which are only fewer than a row if the file ends there.
 pub fn Decoder.read_row(edit self, bytes: [u8], edit readings: [Reading]) fails Damage {

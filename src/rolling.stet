@@ -41,12 +41,24 @@ fn reflect(at: Int, size: Size) -> Size {
   if 0 <= reflected < size { reflected } else { at.floor_mod(2) }
 }
 
-// The latest few rows of readings, each with a border on both sides.
-pub type Rows { frame: Frame, slots: [List<Reading>; depth], pub readonly added: Size = 0 }
+// The latest few rows of readings, each with a border on both sides. Those before `first` are
+// skipped.
+pub type Rows {
+  frame: Frame,
+  slots: [List<Reading>; depth],
+  first: Size = 0,
+  pub readonly added: Size = 0,
+}
 
 pub fn Rows.new(frame: Frame) -> Rows {
   slot = List.filled(margin + frame.width + reach, Reading(0))
   Rows { frame, slots: [slot; depth] }
+}
+
+// Starts again, with the first row that row `y`'s window needs.
+pub fn Rows.start_at(edit self, y: Size) {
+  @first = max(y - reach, 0)
+  @added = @first
 }
 
 // Adds the row that `fill` writes, in place of the oldest.
@@ -78,7 +90,7 @@ pub fn Rows.window(self, y: Size) -> Window {
 
 fn Rows.with_borders(self, y: Int) -> [Reading] {
   source = reflect(y, @frame.height)
-  if not (@added - depth <= source < @added) { panic("the row isn't in its buffer") }
+  if not (max(@added - depth, @first) <= source < @added) { panic("the row isn't in its buffer") }
   @slots[source % depth]
 }
 
