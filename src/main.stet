@@ -12,6 +12,7 @@ import ./measure { Score }
 import ./mosaic
 import ./ppm
 import ./raw
+import ./relay
 import ./scene { Scene }
 import ./sensor { Frame, Height, Reading, Width }
 import ./stored { StoredPicture, StoredRaw }
@@ -94,6 +95,23 @@ fn shoot_file(source: Path?, target: Path?, options: Shoot) {
 
 fn develop_file(source: Path?, target: Path?, options: Develop) {
   require_distinct(source, target)
+  if not develop_stored(source, target, options) { develop_stream(source, target, options) }
+}
+
+// Shares the picture among the cores. Returns false, and writes nothing, unless it's large enough
+// for that, the raw file can be read at any row and is good, and the output is an ordinary file.
+fn develop_stored(source: Path?, target: Path?, options: Develop) -> Bool {
+  (some(file), some(path)) = (StoredRaw.open(source), target) else return false
+  frame = file.header().frame
+  if frame.height <= bands.least_height(frame) or not stored.is_file_or_missing(path) {
+    return false
+  }
+
+  relay.develop(file, options.method, options.curve, path) catch raw.Damage(_) { return false }
+  true
+}
+
+fn develop_stream(source: Path?, target: Path?, options: Develop) {
   var file = RawFile.open(source)
   frame = file.header().frame
   row_size = ppm.row_size(frame.width)

@@ -207,8 +207,32 @@ test "a damaged row is found in any band" with scenarios {
   damaged[raw.row_offset(3, each(1, 542, 1201)) - 1] ^= 1
   with_tool(() => {
     write_file("bad.raw", damaged)
+    write_file("out.ppm", "old")
+    expect run_command("develop bad.raw out.ppm")
+      == refused("bad.raw", "one of its rows is damaged")
+    expect read_file("out.ppm") == "old"
     write_file("tall.ppm", flat_ppm(3, 1201, [90, 100, 110]))
     expect run_command("measure tall.ppm bad.raw")
       == refused("bad.raw", "one of its rows is damaged")
+  })
+}
+
+test "develop gives the same picture from bands as from a stream" with scenarios {
+  method = each("homogeneity", "bilinear")
+  with_tool(() => {
+    write_file("tall.raw", tall_raw())
+    expect run_command("develop tall.raw bands.ppm --method {method}") == CommandResult {}
+    expect run_command("develop - stream.ppm --method {method}", input: tall_raw())
+      == CommandResult {}
+    expect read_file_bytes("bands.ppm") == read_file_bytes("stream.ppm")
+  })
+}
+
+test "whatever fails while cores share a picture, it's the old one or the new one" with scenarios {
+  set_time_limit(120s)
+  with_tool(() => {
+    write_file("tall.raw", tall_raw())
+    write_file("out.ppm", "old")
+    check_all_or_nothing("develop tall.raw out.ppm --method bilinear")
   })
 }

@@ -1,6 +1,7 @@
 // Reads files on a disk at any row, so that each core can read its own band. Only a file with a
 // good header and just the right size opens this way. Any other is left to src/input.stet, which
 // reads it in order and says what's wrong with it.
+import file_details
 import io
 import ./input
 import ./ppm
@@ -14,6 +15,12 @@ fn open_regular(path: Path?) -> io.File? {
   name = try path
   stat = try io.stat(name)
   if stat.kind is :file { io.open(name) } else { none }
+}
+
+// It's false for a pipe, a device or a link, and for a name that can't be looked up.
+pub fn is_file_or_missing(path: Path) -> Bool {
+  found = file_details.metadata(path, false) catch _ { return false }
+  (found?.kind else :file) == :file
 }
 
 // The file had the right size when it was opened, so if it's too short now, someone is changing it.

@@ -1,0 +1,120 @@
+// Develops a stored raw file's bands on all cores, and saves them in order.
+//
+// Each core takes whatever chore is waiting: writing the next band if that's finished, or else
+// developing another. Only a few buffers go round, so a slow disk can't fill the memory.
+import cores
+import file_changes { Writer }
+import io
+import tasks
+import ./bands
+import ./develop { Developer, Method }
+import ./ppm
+import ./stored { StoredRaw }
+import ./tone { Curve }
+
+// What's been written is sent on to the disk after about this many bytes.
+const bytes_per_sync = 8 << 20
+
+type Chore = write(Writer, pixels: List<u8>) | develop(band: Size, pixels: List<u8>) | leave
+
+// Bands are known by their numbers. `writer` is none while a core is using it.
+type Board {
+  count: Size,
+  started: Size = 0,
+  written: Size = 0,
+  finished: Map<Size, List<u8>> = Map(),
+  spare: List<List<u8>>,
+  writer: Writer?,
+  changed: tasks.Notify,
+}
+
+// Returns none if the core has to wait for a buffer.
+fn Board.next_chore(edit self) -> Chore? {
+  if @finished.has(@written) and @take_writer() is some(writer) {
+    return :write(writer, @finished.swap_remove(@written) else panic("it was just found"))
+  }
+
+  // Any core that's still busy comes back for the rest of the writing.
+  if @started == @count { return :leave }
+  pixels = try @spare.pop()
+  @started += 1
+  :develop(@started - 1, pixels)
+}
+
+fn Board.add_developed(edit self, band: Size, take pixels: List<u8>) { @finished[band] = pixels }
+
+fn Board.add_written(edit self, take writer: Writer, take pixels: List<u8>) {
+  @writer = writer
+  @written += 1
+  @spare.push(pixels)
+  @changed.wake_all()
+}
+
+fn Board.take_writer(edit self) -> Writer? { @writer.take() }
+
+locked port Chores = Board { next_chore, add_developed, add_written, take_writer }
+
+pub fn develop(file: StoredRaw, method: Method, curve: Curve, target: Path) {
+  frame = file.header().frame
+  band_height = bands.least_height(frame)
+  count = frame.height.ceil_div(band_height)
+  workers = min(cores.count(), count)
+  changed = tasks.Notify.new()
+  file_changes.save_by_writer(target, true, (edit out) => {
+    out.add(ppm.header(frame))
+    spare = List.filled(workers + 1, List<u8>())
+    with Chores = Board { count, spare, writer: out.take(), changed } {
+      cores.each(workers, _ => do_chores(file, method, curve, band_height, changed))
+      out = Chores.take_writer() else panic("every core has put the writer back")
+    }
+  })
+}
+
+fn do_chores(
+  file: StoredRaw,
+  method: Method,
+  curve: Curve,
+  band_height: Size,
+  changed: tasks.Notify,
+) {
+  frame = file.header().frame
+  var developer = Developer(file.header(), [method], curve), rows = file.rows()
+  loop {
+    match take changed.wait_for_item(() => Chores.next_chore()) {
+      :ok(:develop(band, buffer)) => {
+        top = band * band_height
+        size = min(band_height, frame.height - top) * ppm.row_size(frame.width)
+        var pixels = buffer
+        pixels.truncate(size)
+        pixels.grow_to(size, 0)
+        developer.start_at(top)
+        developer.develop(method, top, edit pixels, (y, edit row) => rows.read(file, y, edit row))
+        Chores.add_developed(band, pixels)
+      }
+      :ok(:write(writer, pixels)) => Chores.add_written(write(writer, pixels), pixels)
+      :ok(:leave) => return
+      :not_yet | :done => fail NoAnswer {}
+    }
+  }
+}
+
+fn write(take writer: Writer, pixels: [u8]) -> Writer {
+  before = writer.position()
+  writer.add(pixels)
+  if writer.position() / bytes_per_sync > before / bytes_per_sync { start_sync(edit writer) }
+  writer
+}
+
+// A sync keeps running when its wait is canceled. If it fails later on, so does the save.
+fn start_sync(edit writer: Writer) {
+  (failure, _) = tasks.race(() => sync_failure(edit writer), () => tasks.yield_now())
+  if failure is some(error) { fail error }
+}
+
+fn sync_failure(edit writer: Writer) -> io.Error? {
+  writer.sync() catch e {
+    return if e.reason is :canceled | :busy { none } else { e }
+  }
+
+  none
+}
