@@ -4,7 +4,7 @@
 import hint
 import ./density { Density }
 import ./sensor { Colour, colour_at, full_scale }
-import ./strip { Colours, Lanes, Pair, Row, beside, lanes, phases }
+import ./strip { Colours, Lanes, Pair, Phase, Row, beside, lanes, phases }
 
 // A difference is kept with `neutral` added, so that it's never negative.
 pub type Difference = u16 where it < 2 * neutral
@@ -71,35 +71,39 @@ pub simd fn find_sites(
   }
 }
 
-type Sum = u16 where it <= 2 * (2 * neutral - 1)
-
 fn mean(a: Difference, b: Difference) -> Difference { u16((u32(a) + u32(b) + 1) >> 1) }
 
-// Spreads each colour's difference from its own photosites to every pixel of the two rows where
-// `above` and `below` meet. The first has red photosites, and the second has blue ones.
-pub simd fn spread(above: Sites, below: Sites, edit out: Differences) {
-  hint.no_inline()
-  var columns = strip.filled(Sum(0))
-  for phase in 0..phases {
-    for k in 0..lanes { columns[phase][k] = above[phase][k] + below[phase][k] }
+// The differences of one phase of a row.
+pub data Spread { red: Lanes<Difference>, blue: Lanes<Difference> }
+
+// Spreads each colour's difference from its own photosites, for one of the two rows where `above`
+// and `below` meet. The first has red photosites, and the second has blue ones. This is quicker to
+// do again than to keep.
+pub inline fn spread(above: Sites, below: Sites, is_red_row: Bool, phase: Phase) -> Spread {
+  (above_left, above_right) = (beside(above, phase, -1), beside(above, phase, 1))
+  (below_left, below_right) = (beside(below, phase, -1), beside(below, phase, 1))
+  is_green = colour_at(phase % 2 == 1, is_red_row) == :green
+  var of_this_row = if is_red_row { copy above[phase] } else { copy below[phase] }
+  var of_next_row: Lanes<Difference> = [0; lanes]
+  for k in 0..lanes {
+    if is_green {
+      of_this_row[k] = if is_red_row {
+        mean(above_left[k], above_right[k])
+      } else {
+        mean(below_left[k], below_right[k])
+      }
+
+      of_next_row[k] = mean(above[phase][k], below[phase][k])
+    } else {
+      of_next_row[k] =
+        ((above_left[k] + below_left[k]) + (above_right[k] + below_right[k]) + 2) >> 2
+    }
   }
 
-  for phase in 0..phases {
-    is_red = phase % 2 == 0
-
-    // The other colour's photosites are in the columns on both sides.
-    others = if is_red { below } else { above }
-    (left, right) = (beside(others, phase, -1), beside(others, phase, 1))
-    (left_column, right_column) = (beside(columns, phase, -1), beside(columns, phase, 1))
-    for k in 0..lanes {
-      over = mean(above[phase][k], below[phase][k])
-      across = mean(left[k], right[k])
-      corners = (left_column[k] + right_column[k] + 2) >> 2
-      out.red[0][phase][k] = if is_red { above[phase][k] } else { across }
-      out.red[1][phase][k] = if is_red { over } else { corners }
-      out.blue[0][phase][k] = if is_red { corners } else { over }
-      out.blue[1][phase][k] = if is_red { across } else { below[phase][k] }
-    }
+  if is_red_row {
+    Spread { red: of_this_row, blue: of_next_row }
+  } else {
+    Spread { red: of_next_row, blue: of_this_row }
   }
 }
 

@@ -10,7 +10,7 @@
 //     each pass of the median filter      6, 7 and 8
 import ./density { Density }
 import ./difference { Differences, Sites }
-import ./homogeneity { Judge, View, Vote }
+import ./homogeneity { Judge, Vote }
 import ./median
 import ./mosaic { Mosaic }
 import ./sensor { Level }
@@ -24,12 +24,11 @@ pub const warm_up = halo
 // A row of densities is kept until its differences have been through every stage.
 const depth = halo / 2 + 1
 
-// The rows that the stages keep from one step to the next. `sites` and `candidates` have two steps'
+// The rows that the stages keep from one step to the next. `sites` has three steps'
 // rows for both directions, and each of `filters` has the last input to a pass of the filter.
 pub type Demosaic {
   densities: [Pair<Density>; depth],
-  sites: [[Sites; 2]; 2],
-  candidates: [[Differences; 2]; 2],
+  sites: [[Sites; 2]; 3],
   judge: Judge,
   votes: Pair<Vote>,
   filters: [Differences; median_passes],
@@ -38,8 +37,7 @@ pub type Demosaic {
 pub fn Demosaic.new() -> Demosaic {
   Demosaic {
     densities: [[strip.filled(Density(0)); 2]; depth],
-    sites: [Differences().red; 2],
-    candidates: [[Differences(); 2]; 2],
+    sites: [Differences().red; 3],
     judge: Judge(),
     votes: [strip.filled(Vote(0)); 2],
     filters: [Differences(); median_passes],
@@ -47,16 +45,10 @@ pub fn Demosaic.new() -> Demosaic {
 }
 
 // The rows that only last for a step, which all strips share.
-pub type Scratch {
-  views: [[View; 2]; 2],
-  votes: Pair<Vote>,
-  passes: [Differences; 2],
-  pub colours: [Colours; 2],
-}
+pub type Scratch { votes: Pair<Vote>, passes: [Differences; 2], pub colours: [Colours; 2] }
 
 pub fn Scratch.new() -> Scratch {
   Scratch {
-    views: [[View(); 2]; 2],
     votes: [strip.filled(Vote(0)); 2],
     passes: [Differences(); 2],
     colours: [[strip.filled(Level(0)); 3]; 2],
@@ -76,27 +68,25 @@ pub simd fn Demosaic.advance(
   density.convert(lower, edit @densities[step % depth][1])
   if step < 2 { return }
 
-  (now, before) = (step % 2, 1 - step % 2)
   (above, here) = (@densities[(step - 2) % depth], @densities[(step - 1) % depth])
-  difference.find_sites(above, here, @densities[step % depth], edit @sites[now])
+  difference.find_sites(above, here, @densities[step % depth], edit @sites[step % 3])
   if step < 3 { return }
 
-  for direction in 0..2 {
-    difference.spread(
-      @sites[before][direction],
-      @sites[now][direction],
-      edit @candidates[now][direction],
-    )
-  }
-
-  homogeneity.look(above[1], here[0], @candidates[now], edit scratch.views)
-  for row in 0..2 { @judge.vote(scratch.views[row], edit scratch.votes[row]) }
+  (upper_sites, lower_sites) = (@sites[(step - 1) % 3], @sites[step % 3])
+  @judge.add_red_row(above[1], upper_sites, lower_sites, edit scratch.votes[0])
+  @judge.add_blue_row(here[0], upper_sites, lower_sites, edit scratch.votes[1])
   if step < 5 {
     @votes = scratch.votes
     return
   }
 
-  homogeneity.choose(edit @votes, scratch.votes, @candidates[before], edit scratch.passes[0])
+  homogeneity.choose(
+    edit @votes,
+    scratch.votes,
+    @sites[(step - 2) % 3],
+    @sites[(step - 1) % 3],
+    edit scratch.passes[0],
+  )
   for pass in 0..median_passes {
     if step < 6 + pass {
       @filters[pass] = scratch.passes[pass % 2]

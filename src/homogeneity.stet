@@ -2,9 +2,9 @@
 // false colour, so the right one is where more of a pixel's neighbours look like it.
 import hint
 import ./density { Density }
-import ./difference { Difference, Differences, neutral }
+import ./difference { Difference, Differences, Sites, Spread, neutral, spread }
 import ./sensor { Colour, colour_at, full_scale }
-import ./strip { Lane, Lanes, Pair, Phase, Row, beside, lanes, phases, rotate }
+import ./strip { Lane, Lanes, Offset, Pair, Phase, Row, beside, lanes, phases, rotate }
 
 // How many more neighbours look like a pixel in the horizontal picture than in the vertical one.
 pub type Vote = i16 where -4 <= it <= 4
@@ -13,12 +13,15 @@ pub type Vote = i16 where -4 <= it <= 4
 // R - G and B - G. All three have a constant added, which no contrast sees.
 type Brightness = i16 where 0 <= it
 
-// A row of the picture that one direction gives.
-pub type View { brightness: Row<Brightness>, red: Row<Difference>, blue: Row<Difference> }
+// How the pixels of one phase look, in the picture that one direction gives.
+data Looks { brightness: Lanes<Brightness>, red: Lanes<Difference>, blue: Lanes<Difference> }
 
-pub fn View.new() -> View {
-  grey = strip.filled(Difference(neutral))
-  View { brightness: strip.filled(Brightness(0)), red: grey, blue: grey }
+inline fn Looks.rotated(self, count: u8) -> Looks {
+  Looks {
+    brightness: rotate(@brightness, count),
+    red: rotate(@red, count),
+    blue: rotate(@blue, count),
+  }
 }
 
 // What's left of a difference once the colour that it stands for has clipped.
@@ -26,59 +29,29 @@ fn clipped(difference: Difference, green: Density) -> Difference {
   difference.clamp(u16(neutral - green), u16(neutral + full_scale - green))
 }
 
-// A red or blue photosite's green, and its own difference once that green has clipped.
-fn green_at(own: Density, difference: Difference) -> (Density, Difference) {
-  green = i16(min(u16(neutral + own).saturating_sub(difference), full_scale))
-  (green, u16(neutral + own - green))
+fn green_at(own: Density, difference: Difference) -> Density {
+  i16(min(u16(neutral + own).saturating_sub(difference), full_scale))
 }
 
-inline fn View.set(
-  edit self,
-  phase: Phase,
-  k: Lane,
-  green: Density,
-  red: Difference,
-  blue: Difference,
-) {
-  @brightness[phase][k] = 4 * green + i16(red) + i16(blue)
-  @red[phase][k] = red
-  @blue[phase][k] = blue
-}
-
-// Makes both directions' views of a row with red photosites, and of the row with blue ones below
-// it.
-pub simd fn look(
-  red_row: Row<Density>,
-  blue_row: Row<Density>,
-  candidates: [Differences; 2],
-  edit out: [[View; 2]; 2],
-) {
-  hint.no_inline()
-  for row in 0..2 {
-    for phase in 0..phases {
-      own = if row == 0 { red_row[phase] } else { blue_row[phase] }
-      colour = colour_at(phase % 2 == 1, row == 0)
-      for direction in 0..2 {
-        for k in 0..lanes {
-          red = candidates[direction].red[row][phase][k]
-          blue = candidates[direction].blue[row][phase][k]
-          (green, site) = if colour == :green {
-            (own[k], red)
-          } else {
-            green_at(own[k], if colour == :red { red } else { blue })
-          }
-
-          out[row][direction].set(
-            phase,
-            k,
-            green,
-            if colour == :red { site } else { clipped(red, green) },
-            if colour == :blue { site } else { clipped(blue, green) },
-          )
-        }
-      }
+// Takes photosites of the given colour.
+inline fn Looks.new(colour: Colour, own: Lanes<Density>, differences: Spread) -> Looks {
+  var brightness: Lanes<Brightness> = [0; lanes]
+  var red = copy differences.red
+  var blue = copy differences.blue
+  for k in 0..lanes {
+    green = match colour {
+      :red => green_at(own[k], red[k])
+      :green => own[k]
+      :blue => green_at(own[k], blue[k])
     }
+
+    kept = u16(neutral + own[k] - green)
+    red[k] = if colour == :red { kept } else { clipped(red[k], green) }
+    blue[k] = if colour == :blue { kept } else { clipped(blue[k], green) }
+    brightness[k] = 4 * green + i16(red[k]) + i16(blue[k])
   }
+
+  Looks { brightness, red, blue }
 }
 
 // How unlike two pixels are, lane by lane.
@@ -86,17 +59,14 @@ data Contrasts { brightness: Lanes<u16>, colour: Lanes<u16> }
 
 const no_contrasts = Contrasts { brightness: [0; lanes], colour: [0; lanes] }
 
-// Between one phase of `view`, and the pixels that are `offset` to the right of it in `other`.
-inline fn contrasts(view: View, phase: Phase, other: View, offset: strip.Offset) -> Contrasts {
-  brightness = beside(other.brightness, phase, offset)
-  (red, blue) = (beside(other.red, phase, offset), beside(other.blue, phase, offset))
-  var bright = [u16(0); lanes], colour = [u16(0); lanes]
+inline fn Contrasts.new(a: Looks, b: Looks) -> Contrasts {
+  var brightness = [u16(0); lanes], colour = [u16(0); lanes]
   for k in 0..lanes {
-    bright[k] = (brightness[k] - view.brightness[phase][k]).abs()
-    colour[k] = distance(red[k], view.red[phase][k]) + distance(blue[k], view.blue[phase][k])
+    brightness[k] = (a.brightness[k] - b.brightness[k]).abs()
+    colour[k] = distance(a.red[k], b.red[k]) + distance(a.blue[k], b.blue[k])
   }
 
-  Contrasts { brightness: bright, colour }
+  Contrasts { brightness, colour }
 }
 
 fn distance(a: Difference, b: Difference) -> Difference { (i16(a) - i16(b)).abs() }
@@ -106,37 +76,71 @@ inline fn Contrasts.rotated(self, count: u8) -> Contrasts {
 }
 
 // Keeps the latest row of each direction's picture, and its contrasts with the row above it.
-pub type Judge { views: [View; 2], up: [[Contrasts; 2]; phases] }
+pub type Judge { looks: [[Looks; 2]; phases], up: [[Contrasts; 2]; phases] }
 
 pub fn Judge.new() -> Judge {
-  Judge { views: [View(); 2], up: [[no_contrasts; 2]; phases] }
+  black = Looks { brightness: [0; lanes], red: [0; lanes], blue: [0; lanes] }
+  Judge { looks: [[black; 2]; phases], up: [[no_contrasts; 2]; phases] }
 }
 
-// Takes the next row of both pictures, and votes on the one before it.
-pub simd fn Judge.vote(edit self, below: [View; 2], edit out: Row<Vote>) {
+// Takes the first of the two rows where `above` and `below` meet, and votes on the row before it.
+pub simd fn Judge.add_red_row(
+  edit self,
+  mosaic: Row<Density>,
+  above: [Sites; 2],
+  below: [Sites; 2],
+  edit out: Row<Vote>,
+) {
   hint.no_inline()
-  last = [
-    contrasts(@views[0], phases - 1, @views[0], 1),
-    contrasts(@views[1], phases - 1, @views[1], 1),
-  ]
+  @add_row(true, mosaic, above, below, edit out)
+}
+
+// Takes the second of them.
+pub simd fn Judge.add_blue_row(
+  edit self,
+  mosaic: Row<Density>,
+  above: [Sites; 2],
+  below: [Sites; 2],
+  edit out: Row<Vote>,
+) {
+  hint.no_inline()
+  @add_row(false, mosaic, above, below, edit out)
+}
+
+inline fn Judge.add_row(
+  edit self,
+  is_red_row: Bool,
+  mosaic: Row<Density>,
+  above: [Sites; 2],
+  below: [Sites; 2],
+  edit out: Row<Vote>,
+) {
+  last = both_contrasts(@looks[phases - 1], [@looks[0][0].rotated(1), @looks[0][1].rotated(1)])
   var left = [last[0].rotated(lanes - 1), last[1].rotated(lanes - 1)]
   for phase in 0..phases {
+    colour = colour_at(phase % 2 == 1, is_red_row)
+    next = [
+      Looks(colour, mosaic[phase], spread(above[0], below[0], is_red_row, phase)),
+      Looks(colour, mosaic[phase], spread(above[1], below[1], is_red_row, phase)),
+    ]
+
+    down = both_contrasts(@looks[phase], next)
     right = if phase == phases - 1 {
       last
     } else {
-      [contrasts(@views[0], phase, @views[0], 1), contrasts(@views[1], phase, @views[1], 1)]
+      both_contrasts(@looks[phase], @looks[phase + 1])
     }
 
-    down = [contrasts(@views[0], phase, below[0], 0), contrasts(@views[1], phase, below[1], 0)]
-    out[phase] = votes(
-      [left[0], right[0], @up[phase][0], down[0]],
-      [left[1], right[1], @up[phase][1], down[1]],
-    )
+    @looks[phase] = next
+    up = copy @up[phase]
     @up[phase] = down
+    out[phase] = votes([left[0], right[0], up[0], down[0]], [left[1], right[1], up[1], down[1]])
     left = right
   }
+}
 
-  @views = below
+inline fn both_contrasts(a: [Looks; 2], b: [Looks; 2]) -> [Contrasts; 2] {
+  [Contrasts(a[0], b[0]), Contrasts(a[1], b[1])]
 }
 
 // Takes each picture's contrasts with the left, right, upper and lower neighbours.
@@ -172,35 +176,48 @@ type ColumnTotal = i16 where -12 <= it <= 12
 
 // Takes each pixel from the direction that wins the vote of its 3 by 3 square, or the mean for a
 // tie. The rows are the last of `kept` and the first of `fresh`, which is then kept.
+// They're where `above` and `below` meet.
 pub simd fn choose(
   edit kept: Pair<Vote>,
   fresh: Pair<Vote>,
-  candidates: [Differences; 2],
+  above: [Sites; 2],
+  below: [Sites; 2],
   edit out: Differences,
 ) {
   hint.no_inline()
-  for row in 0..2 {
-    outer = if row == 0 { kept[0] } else { fresh[1] }
-    var columns = strip.filled(ColumnTotal(0))
-    for phase in 0..phases {
+  for phase in 0..phases {
+    for row in 0..2 {
+      // Two phases share two columns of their squares.
+      (even, odd) = (
+        column_totals(kept, fresh, row, phase / 2 * 2, 0),
+        column_totals(kept, fresh, row, phase / 2 * 2, 1),
+      )
+      far = column_totals(kept, fresh, row, phase, if phase % 2 == 0 { -1 } else { 1 })
+      across = spread(above[0], below[0], row == 0, phase)
+      down = spread(above[1], below[1], row == 0, phase)
       for k in 0..lanes {
-        columns[phase][k] = kept[1][phase][k] + fresh[0][phase][k] + outer[phase][k]
-      }
-    }
-
-    for phase in 0..phases {
-      far = beside(columns, phase, if phase % 2 == 0 { -1 } else { 1 })
-      for k in 0..lanes {
-        total = columns[phase / 2 * 2][k] + columns[phase / 2 * 2 + 1][k] + far[k]
-        out.red[row][phase][k] =
-          winner(total, candidates[0].red[row][phase][k], candidates[1].red[row][phase][k])
-        out.blue[row][phase][k] =
-          winner(total, candidates[0].blue[row][phase][k], candidates[1].blue[row][phase][k])
+        total = even[k] + odd[k] + far[k]
+        out.red[row][phase][k] = winner(total, across.red[k], down.red[k])
+        out.blue[row][phase][k] = winner(total, across.blue[k], down.blue[k])
       }
     }
   }
 
-  kept = fresh
+  for row in 0..2 { strip.copy_row(fresh[row], edit kept[row]) }
+}
+
+inline fn column_totals(
+  kept: Pair<Vote>,
+  fresh: Pair<Vote>,
+  row: Size,
+  phase: Phase,
+  offset: Offset,
+) -> Lanes<ColumnTotal> {
+  (upper, lower) = (beside(kept[1], phase, offset), beside(fresh[0], phase, offset))
+  outer = if row == 0 { beside(kept[0], phase, offset) } else { beside(fresh[1], phase, offset) }
+  var totals: Lanes<ColumnTotal> = [0; lanes]
+  for k in 0..lanes { totals[k] = upper[k] + lower[k] + outer[k] }
+  totals
 }
 
 fn winner(total: i16, across: Difference, down: Difference) -> Difference {

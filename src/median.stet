@@ -5,7 +5,7 @@
 // their highs.
 import hint
 import ./difference { Difference }
-import ./strip { Lanes, Pair, lanes, phases, rotate }
+import ./strip { Lanes, Pair, Phase, lanes, phases, rotate }
 
 // The larger is found without a maximum, since fewer of a processor's units can take one.
 fn ordered(a: Difference, b: Difference) -> (Difference, Difference) {
@@ -68,15 +68,18 @@ pub simd fn filter(
 ) {
   hint.no_inline()
   for row in 0..2 {
-    (a, b) = (kept[1], fresh[0])
-    c = if row == 0 { kept[0] } else { fresh[1] }
-    first = Columns(a[0], b[0], c[0])
-    last = Columns(a[phases - 1], b[phases - 1], c[phases - 1])
+    first = columns_at(edit kept, fresh, row, 0)
+    last = columns_at(edit kept, fresh, row, phases - 1)
     var before = last.rotated(lanes - 1), even = first
     for pair in 0..phases / 2 {
       (second, third) = (2 * pair + 1, 2 * pair + 2)
-      odd = Columns(a[second], b[second], c[second])
-      after = if third == phases { first.rotated(1) } else { Columns(a[third], b[third], c[third]) }
+      odd = if third == phases { last } else { columns_at(edit kept, fresh, row, second) }
+      after = if third == phases {
+        first.rotated(1)
+      } else {
+        columns_at(edit kept, fresh, row, third)
+      }
+
       for k in 0..lanes {
         out[row][2 * pair][k] = median(even.at(k), odd.at(k), before.at(k))
       }
@@ -88,8 +91,20 @@ pub simd fn filter(
       (before, even) = (odd, after)
     }
   }
+}
 
-  kept = fresh
+// Sorts one phase's columns for the first or the second row. That's the last use of that row of
+// `kept`, so the fresh one takes its place.
+inline fn columns_at(
+  edit kept: Pair<Difference>,
+  fresh: Pair<Difference>,
+  row: Size,
+  phase: Phase,
+) -> Columns {
+  outer = if row == 0 { kept[0][phase] } else { fresh[1][phase] }
+  columns = Columns(kept[1][phase], fresh[0][phase], outer)
+  kept[row][phase] = fresh[row][phase]
+  columns
 }
 
 test "it's the fifth of the nine in order" (square: [Difference; 9]) {

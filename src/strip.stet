@@ -39,6 +39,13 @@ pub type Colours = [Row<Level>; 3]
 
 pub inline fn filled<T: Plain>(value: T) -> Row<T> { [[value; lanes]; phases] }
 
+// An assignment would call the runtime's copy, which can't overlap with the work around it.
+pub inline fn copy_row<T: Plain>(from: Row<T>, edit to: Row<T>) {
+  for phase in 0..phases {
+    for k in 0..lanes { to[phase][k] = from[phase][k] }
+  }
+}
+
 // The pixels that are `offset` to the right of one phase's.
 pub inline fn beside<T: Plain>(row: Row<T>, phase: Phase, offset: Offset) -> Lanes<T> {
   other = phase + offset
