@@ -15,6 +15,7 @@ pub type Method = homogeneity | bilinear
 pub type Developer {
   pub readonly mosaic: Mosaic,
   curve: Curve,
+  has_wide_vectors: Bool,
   demosaics: List<Demosaic>,
   scratch: Box<Scratch>,
   top: Size = 0,
@@ -27,6 +28,7 @@ pub fn Developer.new(header: raw.Header, methods: [Method], curve: Curve) -> Dev
   Developer {
     mosaic: lights,
     curve,
+    has_wide_vectors: Chip.vector_width() is :bytes64,
     demosaics: List.filled(count, Demosaic()),
     scratch: Box.of(Scratch()),
   }
@@ -76,8 +78,9 @@ pub fn Developer.finish_pair(edit self, method: Method, number: Size, y: Size, e
     :bilinear => bilinear.interpolate(@mosaic, number, y, edit @scratch.colours)
   }
 
-  toner = Toner { curve: @curve, scale: if method == :bilinear { :light } else { :density } }
-  for row in 0..2 { toner.finish(@scratch.colours[row], edit out[row]) }
+  scale: tone.Scale = if method == :bilinear { :light } else { :density }
+  toner = Toner { curve: @curve, scale, has_wide_vectors: @has_wide_vectors }
+  for row in 0..2 { toner.encode(@scratch.colours[row], edit out[row]) }
 }
 
 // Fills `pixels` with whole rows of the picture, starting at `top`, which is where the last call

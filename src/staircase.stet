@@ -4,21 +4,26 @@
 // One of 32 straight lines takes a level to an *estimate*, in 256ths of a code. The lines are
 // fitted so that its whole part is the right code or the one before. A table of 256 edges then
 // says, for each whole part, how large a fraction still belongs to it.
+import hint
 import ./sensor { Level, full_scale }
 import ./strip { Bytes, Lanes, Row, lanes, phases }
-
-// A level's *position* has the number of its line in its top five bits.
-const line_bits = 11
 
 // Whether the lines are spread evenly over the levels, or crowded into the shadows, where a curve
 // of linear light bends most.
 pub type Spacing = even | crowded
 
-inline fn Spacing.position(self, level: Level) -> u16 {
-  match self {
-    :even => 16 * u16(level)
-    :crowded => 9 * u16(level) + 87 * min(u16(level), 320)
+type Line = u16 where it < lanes
+
+// The line that a level is on, and how far along it, in 65,536ths.
+data Position { line: Line, along: u16 }
+
+inline fn Spacing.position(self, level: Level) -> Position {
+  (stretched, bits) = match self {
+    :even => (u16(level), 7)
+    :crowded => (u16(level) + 12 * min(u16(level), 335), 8)
   }
+
+  Position { line: stretched >> bits, along: stretched <<% (16 - bits) }
 }
 
 // A table with a byte for each byte, in the pieces that a shuffle can read.
@@ -37,32 +42,32 @@ pub inline fn look_up(table: ByteTable, index: u8) -> u8 {
 type Lines { starts: Lanes<u16>, rises: Lanes<u16> }
 
 // An estimate that's beyond white clips.
-inline fn Lines.estimate(self, position: u16) -> u16 {
-  line = Int(position >> line_bits)
-  along = position <<% (16 - line_bits)
-  @starts[line].saturating_add(u16((u32(along) * u32(@rises[line])) >> 16))
+inline fn Lines.estimate(self, at: Position) -> u16 {
+  @starts[at.line].saturating_add(u16((u32(at.along) * u32(@rises[at.line])) >> 16))
 }
 
 pub type Staircase { lines: Lines, edges: ByteTable, spacing: Spacing }
 
-pub simd fn Staircase.codes(self, levels: Row<Level>, edit out: Bytes) {
+pub simd fn Staircase.codes(self, rows: [Row<Level>], edit out: [Bytes]) {
+  require out.size == rows.size
+
+  hint.no_inline()
   match @spacing {
-    :even => @codes_spaced(:even, levels, edit out)
-    :crowded => @codes_spaced(:crowded, levels, edit out)
+    :even => for i, row in rows { @codes_spaced(:even, row, edit out[i]) }
+    :crowded => for i, row in rows { @codes_spaced(:crowded, row, edit out[i]) }
   }
 }
 
 inline fn Staircase.codes_spaced(self, spacing: Spacing, levels: Row<Level>, edit out: Bytes) {
+  var estimates = strip.filled(u16(0))
+  for phase in 0..phases {
+    for k in 0..lanes {
+      estimates[phase][k] = @lines.estimate(spacing.position(levels[phase][k]))
+    }
+  }
+
   for pair in 0..phases / 2 {
-    var even = [u16(0); lanes], odd = [u16(0); lanes]
-    for k in 0..lanes {
-      even[k] = @lines.estimate(spacing.position(levels[2 * pair][k]))
-    }
-
-    for k in 0..lanes {
-      odd[k] = @lines.estimate(spacing.position(levels[2 * pair + 1][k]))
-    }
-
+    (even, odd) = (estimates[2 * pair], estimates[2 * pair + 1])
     var wholes = [u8(0); 64], fractions = [u8(0); 64], edges = [u8(0); 64]
     for k in 0..64 {
       wholes[k] = u8((if k % 2 == 0 { even[k / 2] } else { odd[k / 2] }) >> 8)
@@ -90,11 +95,11 @@ pub fn Staircase.fit(codes: [u8], spacing: Spacing) -> Staircase? {
   })
 
   var lines = Lines { starts: [0; lanes], rises: [0; lanes] }, last_estimate = -1
-  for run in points.chunks_by(point => point.position >> line_bits) {
-    line = Int(run[0].position >> line_bits)
+  for run in points.chunks_by(point => point.position.line) {
+    line = run[0].position.line
     rise = best_rise(run)
     (least, most) =
-      gaps(run, point => 256 * Int(point.code) - ((point.along() * rise) >> line_bits))
+      gaps(run, point => 256 * Int(point.code) - ((Int(point.position.along) * rise) >> 16))
 
     // Estimates should keep climbing from one line to the next, as far as the codes allow.
     start = max(max(most - 255, 0), min(least + 255, last_estimate + 1))
@@ -117,9 +122,7 @@ pub fn Staircase.fit(codes: [u8], spacing: Spacing) -> Staircase? {
   Staircase { lines, edges, spacing }
 }
 
-data Point { position: u16, code: u8 }
-
-fn Point.along(self) -> Int { @position % (1 << line_bits) }
+data Point { position: Position, code: u8 }
 
 // The least and the most of the gaps between some points and a line.
 fn gaps(points: [Point], gap: fn(Point) -> Int) -> (Int, Int) {
@@ -144,7 +147,7 @@ fn best_rise(points: [Point]) -> Int {
 
 fn band_width(points: [Point], rise: Int) -> Int {
   (least, most) =
-    gaps(points, point => ((256 * Int(point.code)) << line_bits) - point.along() * rise)
+    gaps(points, point => ((256 * Int(point.code)) << 16) - Int(point.position.along) * rise)
   most - least
 }
 

@@ -1,8 +1,8 @@
 // Tone curves, which turn linear light into the 8-bit codes of a picture.
 import ./density
 import ./sensor { Level, Light, full_scale }
-import ./staircase { ByteTable, Staircase, look_up }
-import ./strip { Bytes, Row }
+import ./staircase { ByteTable, Spacing, Staircase, look_up }
+import ./strip { Bytes, Row, lanes, phases }
 
 pub type Curve = natural | vivid | linear
 
@@ -44,14 +44,19 @@ fn with_contrast(code: u8) -> u8 {
 // folded into the curve.
 pub type Scale = light | density
 
-fn staircase_for(curve: Curve, scale: Scale) -> Staircase {
+fn codes_for(curve: Curve, scale: Scale) -> Table {
   codes = curve.table()
-  fitted = match scale {
-    :light => Staircase.fit(codes, :crowded)
-    :density => Staircase.fit(density.lights.map(light => codes[light]), :even)
+  match scale {
+    :light => codes
+    :density => density.lights.map(light => codes[light])
   }
+}
 
-  fitted else panic("the curve doesn't fit a staircase")
+const tables = Curve.all.map(curve => Scale.all.map(scale => codes_for(curve, scale)))
+
+fn staircase_for(curve: Curve, scale: Scale) -> Staircase {
+  spacing: Spacing = if scale == :light { :crowded } else { :even }
+  Staircase.fit(codes_for(curve, scale), spacing) else panic("the curve doesn't fit a staircase")
 }
 
 const natural_stairs = [staircase_for(:natural, :light), staircase_for(:natural, :density)]
@@ -64,19 +69,33 @@ fn contrast_table() -> ByteTable {
   codes
 }
 
-// Turns levels into codes.
-pub data Toner { curve: Curve, scale: Scale }
+// Turns levels into codes. A staircase only pays with the shuffles that wide vectors have.
+pub data Toner { curve: Curve, scale: Scale, has_wide_vectors: Bool }
 
-pub fn Toner.encode(self, levels: Row<Level>, edit out: Bytes) {
+pub fn Toner.encode(self, rows: [Row<Level>], edit out: [Bytes]) {
+  require out.size == rows.size
+
+  if not @has_wide_vectors {
+    for i, row in rows {
+      look_up_singly(tables[Int(@curve)][Int(@scale)], row, edit out[i])
+    }
+
+    return
+  }
+
   stairs = if @curve == :linear { linear_stairs } else { natural_stairs }
-  stairs[Int(@scale)].codes(levels, edit out)
+  stairs[Int(@scale)].codes(rows, edit out)
 
   // The vivid curve skips codes, so it isn't a staircase itself.
-  if @curve == :vivid { add_contrast(edit out) }
+  if @curve == :vivid {
+    for edit codes in out { add_contrast(edit codes) }
+  }
 }
 
-pub fn Toner.finish(self, colours: strip.Colours, edit out: strip.Rgb) {
-  for colour in 0..3 { @encode(colours[colour], edit out[colour]) }
+fn look_up_singly(codes: Table, levels: Row<Level>, edit out: Bytes) {
+  for k in 0..lanes {
+    for phase in 0..phases { out[phase / 2][2 * k + phase % 2] = codes[levels[phase][k]] }
+  }
 }
 
 simd fn add_contrast(edit codes: Bytes) {
@@ -88,16 +107,21 @@ simd fn add_contrast(edit codes: Bytes) {
 }
 
 test "a toner gives its curve's code for every level" {
-  toner = Toner { curve: each(Curve.all), scale: each(Scale.all) }
+  toner = Toner {
+    curve: each(Curve.all),
+    scale: each(Scale.all),
+    has_wide_vectors: each(true, false),
+  }
+
   codes = toner.curve.table()
   levels = List.filled_by(full_scale + 1, level => Level(i16(level)))
-  var row: Row<Level> = [[0; 32]; 8], out: Bytes = [[0; 64]; 4]
+  var rows = [strip.filled(Level(0))], out: [Bytes; 1] = [[[0; 64]; 4]]
   for chunk in levels.chunks(strip.span) {
-    strip.deal(chunk, edit row)
-    toner.encode(row, edit out)
+    strip.deal(chunk, edit rows[0])
+    toner.encode(rows, edit out)
     for x, level in chunk {
       light = if toner.scale == :density { density.lights[level] } else { level }
-      expect out[x % 8 / 2][x / 8 * 2 + x % 2] == codes[light]
+      expect out[0][x % 8 / 2][x / 8 * 2 + x % 2] == codes[light]
     }
   }
 }
