@@ -13,7 +13,7 @@ import ./stored { StoredRaw }
 import ./tone { Curve }
 
 // What's been written is sent on to the disk after about this many bytes.
-const bytes_per_sync = 8 << 20
+const bytes_per_sync = 4 << 20
 
 type Chore = write(Writer, pixels: List<u8>) | develop(band: Size, pixels: List<u8>) | leave
 
