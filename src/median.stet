@@ -13,11 +13,18 @@ fn ordered(a: Difference, b: Difference) -> (Difference, Difference) {
   (low, a ^ b ^ low)
 }
 
+// The same again with no minimum either, but one more instruction. Using it for some of the work
+// keeps all of the units busy. Without the conversions, the compiler would make it a minimum.
+fn compared(a: Difference, b: Difference) -> (Difference, Difference) {
+  low = if i16(a) < i16(b) { a } else { b }
+  (low, a ^ b ^ low)
+}
+
 // Here and below, neighbouring calls have the same `a` and `b`, and the compiler shares that work.
 fn sorted(a: Difference, b: Difference, c: Difference) -> (Difference, Difference, Difference) {
-  (low, high) = ordered(a, b)
+  (low, high) = compared(a, b)
   (least, rest) = ordered(low, c)
-  (between, greatest) = ordered(rest, high)
+  (between, greatest) = compared(rest, high)
   (least, between, greatest)
 }
 
