@@ -9,6 +9,8 @@ import ./strip { Lanes, Pair, Phase, lanes, phases, rotate }
 
 // The larger is found without a maximum, since fewer of a processor's units can take one.
 fn ordered(a: Difference, b: Difference) -> (Difference, Difference) {
+  claim result.0 == min(a, b) and result.1 == max(a, b)
+
   low = min(a, b)
   (low, a ^ b ^ low)
 }
@@ -16,6 +18,8 @@ fn ordered(a: Difference, b: Difference) -> (Difference, Difference) {
 // The same again with no minimum either, but one more instruction. Using it for some of the work
 // keeps all of the units busy. Without the conversions, the compiler would make it a minimum.
 fn compared(a: Difference, b: Difference) -> (Difference, Difference) {
+  claim result.0 == min(a, b) and result.1 == max(a, b)
+
   low = if i16(a) < i16(b) { a } else { b }
   (low, a ^ b ^ low)
 }
@@ -41,7 +45,7 @@ inline fn median(a: Column, b: Column, c: Column) -> Difference {
 
 // What `filter` works out for one pixel.
 fn median_of_square(square: [Difference; 9]) -> Difference {
-  tested claim square.count(value => value < result) <= 4
+  claim square.count(value => value < result) <= 4
     and square.count(value => value > result) <= 4
 
   [a, b, c, d, e, f, g, h, i] = square
