@@ -12,7 +12,6 @@ import ./density { Density }
 import ./difference { Differences, Sites }
 import ./homogeneity { Judge, Vote }
 import ./median
-import ./mosaic { Mosaic }
 import ./sensor { Level }
 import ./strip { Colours, Pair, halo }
 
@@ -24,8 +23,8 @@ pub const warm_up = halo
 // A row of densities is kept until its differences have been through every stage.
 const depth = halo / 2 + 1
 
-// The rows that the stages keep from one step to the next. `sites` has three steps'
-// rows for both directions, and each of `filters` has the last input to a pass of the filter.
+// The rows that the stages keep from one step to the next. `sites` has three steps' rows for both
+// directions, and each of `filters` has the last input to a pass of the filter.
 pub type Demosaic {
   densities: [Pair<Density>; depth],
   sites: [[Sites; 2]; 3],
@@ -66,6 +65,8 @@ pub simd fn Demosaic.advance(
 ) {
   density.convert(upper, edit @densities[step % depth][0])
   density.convert(lower, edit @densities[step % depth][1])
+
+  // Each stage starts a step after the one before it, when it has rows above as well as below.
   if step < 2 { return }
 
   (above, here) = (@densities[(step - 2) % depth], @densities[(step - 1) % depth])

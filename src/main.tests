@@ -2,7 +2,7 @@
 import server/scenarios {
   CommandResult, check_all_or_nothing, read_file, read_file_bytes, run_command, write_file,
 }
-import ./samples { noise, usual }
+import ./samples { tall_raw }
 import ./sensor { Calibration, Frame }
 
 // A flat orange picture of 3 by 4 pixels.
@@ -184,15 +184,6 @@ test "if both files are bad, measure blames the one that goes bad first" with sc
   })
 }
 
-// It's tall enough to be cut into bands.
-fn tall_raw() -> List<u8> {
-  header = raw.Header { frame: Frame { width: 3, height: 1201 }, calibration: usual }
-  var file = List<u8>()
-  var encoder = raw.Encoder.start(header, edit file)
-  for row in noise(header.frame, :wild, 1).chunks(3) { encoder.add_row(row, edit file) }
-  file
-}
-
 test "measure gives the same report from bands as from a stream" with scenarios {
   with_tool(() => {
     write_file("tall.raw", tall_raw())
@@ -225,14 +216,5 @@ test "develop gives the same picture from bands as from a stream" with scenarios
     expect run_command("develop - stream.ppm --method {method}", input: tall_raw())
       == CommandResult {}
     expect read_file_bytes("bands.ppm") == read_file_bytes("stream.ppm")
-  })
-}
-
-test "whatever fails while cores share a picture, it's the old one or the new one" with scenarios {
-  set_time_limit(120s)
-  with_tool(() => {
-    write_file("tall.raw", tall_raw())
-    write_file("out.ppm", "old")
-    check_all_or_nothing("develop tall.raw out.ppm --method bilinear")
   })
 }

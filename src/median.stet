@@ -45,8 +45,7 @@ inline fn median(a: Column, b: Column, c: Column) -> Difference {
 
 // What `filter` works out for one pixel.
 fn median_of_square(square: [Difference; 9]) -> Difference {
-  claim square.count(value => value < result) <= 4
-    and square.count(value => value > result) <= 4
+  claim square.count(value => value < result) <= 4 and square.count(value => value > result) <= 4
 
   [a, b, c, d, e, f, g, h, i] = square
   median(sorted(a, b, c), sorted(d, e, f), sorted(g, h, i))

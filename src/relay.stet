@@ -12,8 +12,8 @@ import ./ppm
 import ./stored { StoredRaw }
 import ./tone { Curve }
 
-// What's been written is sent on to the disk after about this many bytes.
-const bytes_per_sync = 4 << 20
+// More cores than this would only wait for the one that's writing.
+const most_workers = 8
 
 type Chore = write(Writer, pixels: List<u8>) | develop(band: Size, pixels: List<u8>) | leave
 
@@ -54,17 +54,25 @@ fn Board.take_writer(edit self) -> Writer? { @writer.take() }
 
 locked port Chores = Board { next_chore, add_developed, add_written, take_writer }
 
-pub fn develop(file: StoredRaw, method: Method, curve: Curve, target: Path) {
+// What's been written is sent on to the disk after every `bytes_per_sync`, so that the save's own
+// sync has little left to wait for.
+pub fn develop(
+  file: StoredRaw,
+  method: Method,
+  curve: Curve,
+  target: Path,
+  bytes_per_sync: Size = 4 << 20,
+) {
   frame = file.header().frame
   band_height = bands.least_height(frame)
   count = frame.height.ceil_div(band_height)
-  workers = min(cores.count(), count)
+  workers = min(min(cores.count(), most_workers), count)
   changed = tasks.Notify.new()
   file_changes.save_by_writer(target, true, (edit out) => {
     out.add(ppm.header(frame))
     spare = List.filled(workers + 1, List<u8>())
     with Chores = Board { count, spare, writer: out.take(), changed } {
-      cores.each(workers, _ => do_chores(file, method, curve, band_height, changed))
+      cores.each(workers, _ => do_chores(file, method, curve, band_height, bytes_per_sync, changed))
       out = Chores.take_writer() else panic("every core has put the writer back")
     }
   })
@@ -75,6 +83,7 @@ fn do_chores(
   method: Method,
   curve: Curve,
   band_height: Size,
+  bytes_per_sync: Size,
   changed: tasks.Notify,
 ) {
   frame = file.header().frame
@@ -91,14 +100,15 @@ fn do_chores(
         developer.develop(method, top, edit pixels, (y, edit row) => rows.read(file, y, edit row))
         Chores.add_developed(band, pixels)
       }
-      :ok(:write(writer, pixels)) => Chores.add_written(write(writer, pixels), pixels)
+      :ok(:write(writer, pixels)) =>
+        Chores.add_written(write(writer, pixels, bytes_per_sync), pixels)
       :ok(:leave) => return
       :not_yet | :done => fail NoAnswer {}
     }
   }
 }
 
-fn write(take writer: Writer, pixels: [u8]) -> Writer {
+fn write(take writer: Writer, pixels: [u8], bytes_per_sync: Size) -> Writer {
   before = writer.position()
   writer.add(pixels)
   if writer.position() / bytes_per_sync > before / bytes_per_sync { start_sync(edit writer) }

@@ -30,7 +30,10 @@ fn run(command: Command) { _ = exec.output(command, timeout: 1m) }
 fn main() -> u8 {
   program = Env.get("PROGRAM") else panic("PROGRAM names the built program")
   curve = tone.Curve.natural.table()
-  for seed, (width, height) in [(301, 203), (128, 96), (47, 33), (2, 50), (70, 3), (1031, 20)] {
+
+  // The last two are cut into bands, for the cores to share.
+  sizes = [(301, 203), (128, 96), (47, 33), (2, 50), (70, 3), (1031, 20), (9, 1700), (4100, 65)]
+  for seed, (width, height) in sizes {
     run("{program} scene scene.ppm --width {width} --height {height} --seed {seed}")
     run("{program} shoot scene.ppm shot.raw --exposure {100 + 40 * seed} --stuck 30000")
     run("{program} develop shot.raw directed.ppm")

@@ -19,6 +19,12 @@ code=0
 head -c 29000000 shot.raw | "$PROGRAM" develop - cut.ppm 2> err || code=$?
 [ "$code" = 1 ] && [ ! -e cut.ppm ] || fail "a truncated stream wasn't refused: $(cat err)"
 
+# One core gives the same results as several, and so does a scene from a pipe.
+STET_CORES=1 "$PROGRAM" develop shot.raw alone.ppm
+cmp alone.ppm picture.ppm
+"$PROGRAM" measure scene.ppm shot.raw > report
+cat scene.ppm | "$PROGRAM" measure - shot.raw | cmp - report
+
 # A file that's refused at its very end doesn't send a whole picture down a pipe.
 sent=$({ cat shot.raw; echo; } | "$PROGRAM" develop - - 2> err | wc -c)
 grep -q 'more data after its last row' err || fail "extra bytes weren't refused: $(cat err)"
