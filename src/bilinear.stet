@@ -1,5 +1,4 @@
 // Plain bilinear interpolation: each missing colour is the mean of its nearest photosites.
-import hint
 import ./sensor { Light, colour_at }
 import ./strip { Colours, Row, beside, lanes, phases }
 import ./mosaic { Mosaic }
@@ -8,7 +7,6 @@ import ./mosaic { Mosaic }
 pub simd fn interpolate(mosaic: Mosaic, strip_number: Size, y: Size, edit out: [Colours; 2]) {
   require y % 2 == 0
 
-  hint.no_inline()
   (above, below) = (mosaic.row(strip_number, y - 1), mosaic.row(strip_number, y + 2))
   (blue_row, red_row) = (mosaic.row(strip_number, y), mosaic.row(strip_number, y + 1))
   interpolate_row(false, above, blue_row, red_row, edit out[0])

@@ -1,28 +1,24 @@
 // Density is light on a logarithmic scale, as on a film negative, and directed demosaicing works
 // in it. A scale's shading multiplies all three colours by the same amount. That leaves differences
 // of density alone, where differences of light would carry the texture of any strong colour.
-import arrays
-import hint
-import cpu/simd
-import cpu/simd512
 import ./logarithm { log2 }
+import ./parabolas { Parabolas, toe }
 import ./sensor { Level, Light, full_scale }
 import ./strip { Row, lanes, phases }
 
 // It's in proportion to log(1 + light / toe).
 pub type Density = Level
 
-// Below this much light, the scale is nearly linear, so that black has a density.
-const toe = 8
-
 const fine_bits = 16
 
-// A gather instruction reads 32 bits for each lane.
-type WideDensity = i32 where 0 <= it <= full_scale
-
-const densities: [WideDensity; full_scale + 1] = arrays.filled_by(light => {
-  WideDensity(i32((fine_density(2 * light) + (1 << (fine_bits - 1))) >> fine_bits))
+const densities: List<Density> = List.filled_by(full_scale + 1, light => {
+  Density(i16((fine_density(2 * light) + (1 << (fine_bits - 1))) >> fine_bits))
 })
+
+const fitted = Parabolas.fit(
+  sum => (fine_density(2 * (sum - toe)) >> (fine_bits - parabolas.fine_bits)),
+  densities,
+) else panic("the densities don't fit parabolas")
 
 // The nearest amount of light to each density.
 pub const lights: List<Light> = nearest_lights()
@@ -46,12 +42,21 @@ fn nearest_lights() -> List<Light> {
   nearest
 }
 
-pub simd fn convert(row: Row<Light>, edit out: Row<Density>) {
-  hint.no_inline()
-  simd512.enable()
-  simd.enable_gathers()
-  for phase in 0..phases {
-    for k in 0..lanes { out[phase][k] = i16(densities[row[phase][k]]) }
+// Parabolas only pay with the shuffles that wide vectors have.
+pub fn convert(row: Row<Light>, has_wide_vectors: Bool, edit out: Row<Density>) {
+  if has_wide_vectors { return fitted.convert(row, edit out) }
+  for k in 0..lanes {
+    for phase in 0..phases { out[phase][k] = densities[row[phase][k]] }
+  }
+}
+
+test "every light is converted to its density" {
+  has_wide_vectors = each(true, false)
+  var row = strip.filled(Light(0)), out = strip.filled(Density(0))
+  for chunk in List.filled_by(full_scale + 1, light => Light(i16(light))).chunks(strip.span) {
+    strip.deal(chunk, edit row)
+    convert(row, has_wide_vectors, edit out)
+    for x, light in chunk { expect out[x % phases][x / phases] == densities[light] }
   }
 }
 

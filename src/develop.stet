@@ -67,6 +67,7 @@ fn Developer.advance(edit self, number: Size, step: Size) {
     step,
     @mosaic.row(number, y),
     @mosaic.row(number, y + 1),
+    @has_wide_vectors,
     edit @scratch,
   )
 }
@@ -101,7 +102,7 @@ pub fn Developer.develop<E>(
   }
 }
 
-simd fn Developer.write_batch(edit self, method: Method, top: Size, edit pixels: [u8]) {
+fn Developer.write_batch(edit self, method: Method, top: Size, edit pixels: [u8]) {
   row_size = ppm.row_size(@mosaic.header.frame.width)
   rows = pixels.size / row_size
   var pair: [Rgb; 2] = [[[[0; 64]; 4]; 3]; 2], spare = [u8(0); 3 * strip.span]

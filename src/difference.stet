@@ -1,7 +1,6 @@
 // Demosaicing works on colour differences: red minus green, and blue minus green. Fine detail is
 // mostly in brightness, so they change slowly and interpolate well. The mosaic and the two
 // differences together make a full picture, in which each photosite keeps what it saw.
-import hint
 import ./density { Density }
 import ./sensor { Colour, colour_at, full_scale }
 import ./strip { Colours, Lanes, Pair, Phase, Row, beside, lanes, phases }
@@ -46,7 +45,6 @@ pub simd fn find_sites(
   below: Pair<Density>,
   edit out: [Sites; 2],
 ) {
-  hint.no_inline()
   for phase in 0..phases {
     is_red = phase % 2 == 0
     row = if is_red { here[1] } else { here[0] }
@@ -125,7 +123,6 @@ inline fn compose(colour: Colour, own: Density, red: Difference, blue: Differenc
 
 // Puts together the two rows of a row of tiles.
 pub simd fn Differences.compose(self, mosaic: Pair<Density>, edit out: [Colours; 2]) {
-  hint.no_inline()
   for row in 0..2 {
     for phase in 0..phases {
       colour = colour_at(phase % 2 == 1, row == 1)

@@ -56,15 +56,16 @@ pub fn Scratch.new() -> Scratch {
 
 // Takes the next two rows of the mosaic, of which the first is even. Once `step` has reached
 // `warm_up`, `scratch.colours` gets the densities of the two rows that are a halo above them.
-pub simd fn Demosaic.advance(
+pub fn Demosaic.advance(
   edit self,
   step: Size,
   upper: strip.Row<Level>,
   lower: strip.Row<Level>,
+  has_wide_vectors: Bool,
   edit scratch: Scratch,
 ) {
-  density.convert(upper, edit @densities[step % depth][0])
-  density.convert(lower, edit @densities[step % depth][1])
+  density.convert(upper, has_wide_vectors, edit @densities[step % depth][0])
+  density.convert(lower, has_wide_vectors, edit @densities[step % depth][1])
 
   // Each stage starts a step after the one before it, when it has rows above as well as below.
   if step < 2 { return }

@@ -1,6 +1,5 @@
 // Judges which direction of interpolation suits each pixel. The wrong direction makes zips and
 // false colour, so the right one is where more of a pixel's neighbours look like it.
-import hint
 import ./density { Density }
 import ./difference { Difference, Differences, Sites, Spread, neutral, spread }
 import ./sensor { Colour, colour_at, full_scale }
@@ -91,7 +90,6 @@ pub simd fn Judge.add_red_row(
   below: [Sites; 2],
   edit out: Row<Vote>,
 ) {
-  hint.no_inline()
   @add_row(true, mosaic, above, below, edit out)
 }
 
@@ -103,7 +101,6 @@ pub simd fn Judge.add_blue_row(
   below: [Sites; 2],
   edit out: Row<Vote>,
 ) {
-  hint.no_inline()
   @add_row(false, mosaic, above, below, edit out)
 }
 
@@ -184,7 +181,6 @@ pub simd fn choose(
   below: [Sites; 2],
   edit out: Differences,
 ) {
-  hint.no_inline()
   for phase in 0..phases {
     for row in 0..2 {
       // Two phases share two columns of their squares.

@@ -1,5 +1,4 @@
 // Measures the error of each method against the original scene, while the rows stream past.
-import hint
 import ./bands { Band }
 import ./develop { Developer, Method }
 import ./logarithm { fraction_bits, log2 }
@@ -23,8 +22,6 @@ type Error = i16 where -255 <= it <= 255
 
 // Only counts the first `count` pixels after the halo.
 simd fn Errors.add_row(edit self, original: Rgb, developed: Rgb, count: u8) {
-  hint.no_inline()
-
   // How many phases of each lane count.
   var counted = [i16(0); lanes]
   for k in 0..lanes {
@@ -147,7 +144,7 @@ pub fn compare<E>(
   score
 }
 
-simd fn Score.add_batch(edit self, edit developer: Developer, top: Size, rows: Size, scene: [u8]) {
+fn Score.add_batch(edit self, edit developer: Developer, top: Size, rows: Size, scene: [u8]) {
   width = developer.mosaic.header.frame.width
   var original: [Rgb; 2] = [[[[0; 64]; 4]; 3]; 2], developed: [Rgb; 2] = [[[[0; 64]; 4]; 3]; 2]
   for number in 0..developer.mosaic.strips {

@@ -3,7 +3,6 @@
 // Each column of three is sorted once, and serves three pixels. The median of a square is then the
 // middle one of: the greatest of its columns' lows, the middle of their middles, and the least of
 // their highs.
-import hint
 import ./difference { Difference }
 import ./strip { Lanes, Pair, Phase, lanes, phases, rotate }
 
@@ -76,7 +75,6 @@ pub simd fn filter(
   fresh: Pair<Difference>,
   edit out: Pair<Difference>,
 ) {
-  hint.no_inline()
   for row in 0..2 {
     first = columns_at(edit kept, fresh, row, 0)
     last = columns_at(edit kept, fresh, row, phases - 1)

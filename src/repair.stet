@@ -1,5 +1,4 @@
 // Finds stuck photosites, and replaces their readings.
-import cpu/simd512
 import ./rolling { Window, reach }
 import ./sensor { Calibration, Reading }
 
@@ -12,7 +11,6 @@ const block = 32
 pub simd fn repair_row(calibration: Calibration, readings: Window, edit out: [Reading]) {
   require out.size == readings.width
 
-  simd512.enable()
   if out.size < block {
     for x in 0..out.size { out[x] = repaired(calibration, readings, x) }
     return

@@ -4,7 +4,6 @@
 // One of 32 straight lines takes a level to an *estimate*, in 256ths of a code. The lines are
 // fitted so that its whole part is the right code or the one before. A table of 256 edges then
 // says, for each whole part, how large a fraction still belongs to it.
-import hint
 import ./sensor { Level, full_scale }
 import ./strip { Bytes, Lanes, Row, lanes, phases }
 
@@ -51,7 +50,6 @@ pub type Staircase { lines: Lines, edges: ByteTable, spacing: Spacing }
 pub simd fn Staircase.codes(self, rows: [Row<Level>], edit out: [Bytes]) {
   require out.size == rows.size
 
-  hint.no_inline()
   match @spacing {
     :even => for i, row in rows { @codes_spaced(:even, row, edit out[i]) }
     :crowded => for i, row in rows { @codes_spaced(:crowded, row, edit out[i]) }

@@ -9,7 +9,6 @@
 //
 // So a vector has photosites of only one colour, and their neighbours are in the same lanes of the
 // phases beside it.
-import hint
 import ./sensor { Level }
 
 pub const lanes = 32
@@ -74,7 +73,6 @@ pub inline fn deal<T: Plain>(pixels: [T], edit row: Row<T>) {
 pub simd fn write_pixels(row: Rgb, edit pixels: [u8]) {
   require pixels.size == 3 * span
 
-  hint.no_inline()
   (red, green, blue) = (in_order(row[0]), in_order(row[1]), in_order(row[2]))
   for part in 0..4 {
     for third in 0..3 {
@@ -132,7 +130,6 @@ inline fn zip<run>(a: [u8; 64], b: [u8; 64], half: Size) -> [u8; 64] {
 pub simd fn read_pixels(pixels: [u8], edit row: Rgb) {
   require pixels.size == 3 * span
 
-  hint.no_inline()
   var planes: Rgb = [[[0; 64]; 4]; 3]
   for part in 0..4 {
     var thirds = [[u8(0); 64]; 3]
