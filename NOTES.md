@@ -20,6 +20,8 @@
   mosaic, and the upper limits are the raw header's.
 - If a file is refused while the output is a pipe, earlier rows may have gone out, but never the last.
 - An output that's the same file as the input is rejected.
+- If both of `measure`'s files are bad, it names the one that goes bad at the earlier row, or the raw
+  file in a tie.
 - `measure` refuses a scene of another size than the raw file. It uses the natural curve, and doesn't
   undo `--exposure`, so a change of exposure counts as error.
 - Both methods get the same repair, white balance and tone curve. Bilinear works on linear light.
