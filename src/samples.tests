@@ -40,9 +40,13 @@ pub fn whole(
   }
 
   match method {
-    :homogeneity => whole_image.homogeneity_directed(shot, curve.table())
-    :bilinear => whole_image.bilinear(shot, curve.table())
+    :homogeneity => whole_image.homogeneity_directed(shot, plain_curve(curve))
+    :bilinear => whole_image.bilinear(shot, plain_curve(curve))
   }
+}
+
+pub fn plain_curve(curve: tone.Curve) -> whole_image.Curve {
+  whole_image.Curve.from_name(curve.name) else panic("the plain version has every curve")
 }
 
 // A raw file that's tall enough to be cut into bands.

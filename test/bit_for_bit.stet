@@ -2,7 +2,6 @@
 // a time, so this is what checks the real instructions, and the odd pixels at the end of each row.
 import exec
 import io
-import /src/tone
 import ./whole_image
 
 // Reads a raw file that's known to be good, from the description of the format alone.
@@ -29,7 +28,7 @@ fn run(command: Command) { _ = exec.output(command, timeout: 1m) }
 
 fn main() -> u8 {
   program = Env.get("PROGRAM") else panic("PROGRAM names the built program")
-  curve = tone.Curve.natural.table()
+  curve = whole_image.Curve.natural
 
   // The last two are cut into bands, for the cores to share.
   sizes = [(301, 203), (128, 96), (47, 33), (2, 50), (70, 3), (1031, 20), (9, 1700), (4100, 65)]

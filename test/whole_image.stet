@@ -82,11 +82,33 @@ fn balanced(shot: Shot) -> Plane<Int> {
   })
 }
 
-fn toned(picture: Plane<[Int; 3]>, curve: [u8]) -> List<u8> {
-  picture.cells.flat_map(pixel => pixel.map(light => curve[light]))
+pub type Curve = natural | vivid | linear
+
+// The light that each code of the natural curve stands for. The small addition keeps a whole number
+// from being rounded down.
+const natural_lights = List.filled_by(256, code => {
+  t = F64(code) / 255.0
+  rounded((4095.0 * (t + 9.0 * t * t + 6.0 * t * t * t) / 16.0 + 1e-10).floor())
+})
+
+pub fn code_of(light: Int, curve: Curve) -> u8 {
+  // The nearest code wins, or the darker of two that are as near.
+  above = natural_lights.partition_point(other => other < light)
+  is_nearer_below = above > 0 and light - natural_lights[above - 1] <= natural_lights[above] - light
+  natural = if is_nearer_below { above - 1 } else { above }
+  t = F64(natural) / 255.0
+  u8(match curve {
+    :natural => natural
+    :vivid => rounded(255.0 * (t + 3.0 * t * t - 2.0 * t * t * t) / 2.0)
+    :linear => rounded(255.0 * F64(light) / 4095.0)
+  })
 }
 
-pub fn bilinear(shot: Shot, curve: [u8]) -> List<u8> {
+fn toned(picture: Plane<[Int; 3]>, curve: Curve) -> List<u8> {
+  picture.cells.flat_map(pixel => pixel.map(light => code_of(light, curve)))
+}
+
+pub fn bilinear(shot: Shot, curve: Curve) -> List<u8> {
   mosaic = balanced(shot)
   picture =
     mosaic.each_pixel((x, y) => arrays.map([red, green, blue], c => mean_near(mosaic, x, y, c)))
@@ -168,7 +190,7 @@ fn median_filtered(differences: Differences) -> Differences {
   }))
 }
 
-pub fn homogeneity_directed(shot: Shot, curve: [u8]) -> List<u8> {
+pub fn homogeneity_directed(shot: Shot, curve: Curve) -> List<u8> {
   lights = balanced(shot)
   mosaic = lights.each_pixel((x, y) => density_of(lights.at(x, y)))
   picture = composed(mosaic, median_filtered(median_filtered(median_filtered(chosen(mosaic)))))
