@@ -57,6 +57,7 @@ bilinear method replaces stages 3 to 6.
   so that each vector has one colour (src/strip.stet).
 - With AVX-512, densities and tone curves are worked out by arithmetic that's fitted to their tables
   as the program is built (src/parabolas.stet, src/staircase.stet). Other processors use the tables.
+  `DARKROOM_WIDE_VECTORS=true` or `false` overrules that choice, which never changes the picture.
 - The cores share ordinary files in bands of rows (src/bands.stet, src/stored.stet), and `develop`
   syncs its picture while it's still writing it (src/relay.stet). One core does the work if a file is
   a pipe, or if the output is a link or a device.

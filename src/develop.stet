@@ -11,6 +11,9 @@ import ./tone { Curve, Toner }
 
 pub type Method = homogeneity | bilinear
 
+// `has_wide_vectors` chooses fitted arithmetic over tables. The picture is the same either way.
+pub data Recipe { method: Method, curve: Curve, has_wide_vectors: Bool }
+
 // `demosaics` has one for each strip. It's empty until the directed method is first asked for.
 pub type Developer {
   pub readonly mosaic: Mosaic,
@@ -22,13 +25,18 @@ pub type Developer {
 }
 
 // `methods` has those that will be asked for.
-pub fn Developer.new(header: raw.Header, methods: [Method], curve: Curve) -> Developer {
+pub fn Developer.new(
+  header: raw.Header,
+  methods: [Method],
+  curve: Curve,
+  has_wide_vectors: Bool,
+) -> Developer {
   lights = Mosaic(header)
   count = if methods.has(:homogeneity) { lights.strips } else { 0 }
   Developer {
     mosaic: lights,
     curve,
-    has_wide_vectors: Chip.vector_width() is :bytes64,
+    has_wide_vectors,
     demosaics: List.filled(count, Demosaic()),
     scratch: Box.of(Scratch()),
   }

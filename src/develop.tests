@@ -17,8 +17,10 @@ fn streamed(
   readings: [Reading],
   method: Method = :homogeneity,
   curve: tone.Curve = :natural,
+  has_wide_vectors: Bool = true,
 ) -> List<u8> {
-  var developer = Developer(header, [method], curve), pixels = List.filled(3 * readings.size, u8(0))
+  var developer = Developer(header, [method], curve, has_wide_vectors)
+  var pixels = List.filled(3 * readings.size, u8(0))
   developer.develop(
     method,
     0,
@@ -35,11 +37,13 @@ test "the streamed picture matches the whole-image stages" (
   texture: Texture,
   method: Method,
   curve: tone.Curve,
+  has_wide_vectors: Bool,
   seed: u32,
 ) {
   header = raw.Header { frame: Frame { width, height }, calibration: calibration else usual }
   readings = noise(header.frame, texture, seed)
-  expect streamed(header, readings, method, curve) == whole(header, readings, method, curve)
+  expect streamed(header, readings, method, curve, has_wide_vectors)
+    == whole(header, readings, method, curve)
 }
 
 test "they match at every small size, where the borders overlap" {

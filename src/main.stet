@@ -4,9 +4,10 @@ import cli
 import cores
 import error
 import io
+import settings
 import ./bands { Band }
 import ./camera { Camera }
-import ./develop { Developer, Method }
+import ./develop { Developer, Method, Recipe }
 import ./input { PictureFile, RawFile, Refused }
 import ./measure { Score }
 import ./mosaic
@@ -49,6 +50,11 @@ Command is cli.Cli
 Paint is cli.Cli
 Shoot is cli.Cli { exposure as "--exposure PERCENT" }
 Develop is cli.Cli { method as "--method", curve as "--curve" }
+
+// The variable overrules the processor, so that any machine can try both ways of working.
+fn wants_wide_vectors() -> Bool {
+  settings.bool("DARKROOM_WIDE_VECTORS") else (Chip.vector_width() is :bytes64)
+}
 
 fn require_distinct(source: Path?, target: Path?) {
   if source is some(from) and target is some(to) and io.is_same_file(from, to) {
@@ -95,33 +101,39 @@ fn shoot_file(source: Path?, target: Path?, options: Shoot) {
 
 fn develop_file(source: Path?, target: Path?, options: Develop) {
   require_distinct(source, target)
-  if not develop_stored(source, target, options) { develop_stream(source, target, options) }
+  recipe = Recipe {
+    method: options.method,
+    curve: options.curve,
+    has_wide_vectors: wants_wide_vectors(),
+  }
+
+  if not develop_stored(source, target, recipe) { develop_stream(source, target, recipe) }
 }
 
 // Shares the picture among the cores. Returns false, and writes nothing, unless it's large enough
 // for that, the raw file can be read at any row and is good, and the output is an ordinary file.
-fn develop_stored(source: Path?, target: Path?, options: Develop) -> Bool {
+fn develop_stored(source: Path?, target: Path?, recipe: Recipe) -> Bool {
   (some(file), some(path)) = (StoredRaw.open(source), target) else return false
   frame = file.header().frame
   if frame.height <= bands.least_height(frame) or not stored.is_file_or_missing(path) {
     return false
   }
 
-  relay.develop(file, options.method, options.curve, path) catch raw.Damage(_) { return false }
+  relay.develop(file, recipe, path) catch raw.Damage(_) { return false }
   true
 }
 
-fn develop_stream(source: Path?, target: Path?, options: Develop) {
+fn develop_stream(source: Path?, target: Path?, recipe: Recipe) {
   var file = RawFile.open(source)
   frame = file.header().frame
   row_size = ppm.row_size(frame.width)
-  var developer = Developer(file.header(), [options.method], options.curve)
+  var developer = Developer(file.header(), [recipe.method], recipe.curve, recipe.has_wide_vectors)
   var pixels = List.filled(mosaic.batch * row_size, u8(0))
   io.save_or_print(target, write => {
     write(ppm.header(frame))
     for top in 0..frame.height by mosaic.batch {
       pixels.truncate((frame.height - top) * row_size)
-      developer.develop(options.method, top, edit pixels, (_, edit row) => file.read_row(edit row))
+      developer.develop(recipe.method, top, edit pixels, (_, edit row) => file.read_row(edit row))
       write(pixels)
     }
   })
@@ -129,13 +141,15 @@ fn develop_stream(source: Path?, target: Path?, options: Develop) {
 
 fn measure_files(original: Path?, shot: Path?) {
   if original is none and shot is none { fail error.other("only one file can be standard input") }
-  score = measure_stored(original, shot) else measure_streams(original, shot)
+  has_wide_vectors = wants_wide_vectors()
+  score = measure_stored(original, shot, has_wide_vectors)
+    else measure_streams(original, shot, has_wide_vectors)
   io.write_stdout(score.report())
 }
 
 // Shares the picture among the cores. Returns none unless both files can be read at any row, and
 // are good.
-fn measure_stored(original: Path?, shot: Path?) -> Score? {
+fn measure_stored(original: Path?, shot: Path?, has_wide_vectors: Bool) -> Score? {
   picture = try StoredPicture.open(original)
   file = try StoredRaw.open(shot)
   if picture.frame != file.header().frame { return none }
@@ -145,6 +159,7 @@ fn measure_stored(original: Path?, shot: Path?) -> Score? {
     measure.compare(
       file.header(),
       band,
+      has_wide_vectors,
       (y, edit readings) => rows.read(file, y, edit readings),
       (y, edit pixels) => picture.read_rows(y, edit pixels),
     )
@@ -157,7 +172,7 @@ fn measure_stored(original: Path?, shot: Path?) -> Score? {
   total
 }
 
-fn measure_streams(original: Path?, shot: Path?) -> Score {
+fn measure_streams(original: Path?, shot: Path?, has_wide_vectors: Bool) -> Score {
   var picture = PictureFile.open(original), file = RawFile.open(shot)
   if picture.frame != file.header().frame {
     fail picture.refusal("it isn't the same size as the raw file")
@@ -167,6 +182,7 @@ fn measure_streams(original: Path?, shot: Path?) -> Score {
   measure.compare(
     header,
     Band { top: 0, bottom: header.frame.height },
+    has_wide_vectors,
     (_, edit readings) => file.read_row(edit readings),
     (_, edit pixels) => picture.read_rows(edit pixels),
   ) catch Refused(refusal) {

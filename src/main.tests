@@ -218,3 +218,13 @@ test "develop gives the same picture from bands as from a stream" with scenarios
     expect read_file_bytes("bands.ppm") == read_file_bytes("stream.ppm")
   })
 }
+
+test "the variable that overrules the processor has to be true or false" with scenarios {
+  with_tool(() => {
+    setting = "DARKROOM_WIDE_VECTORS={each(true, false)}"
+    expect run_command("{setting} develop orange.raw out.ppm") == CommandResult {}
+    expect read_file_bytes("out.ppm") == flat_ppm(3, 4, [192, 128, 64])
+    expect run_command("DARKROOM_WIDE_VECTORS=maybe develop orange.raw other.ppm").exit_code == 2
+    expect read_file("other.ppm") is none
+  })
+}

@@ -122,6 +122,7 @@ pub fn Score.add(edit self, other: Score) {
 pub fn compare<E>(
   header: raw.Header,
   band: Band,
+  has_wide_vectors: Bool,
   read_raw: fn(Size, edit [Reading]) fails E,
   read_scene: fn(Size, edit [u8]) fails E,
 ) -> Score fails E {
@@ -129,7 +130,7 @@ pub fn compare<E>(
   var score = Score()
 
   // The natural curve is the one that a scene is encoded with.
-  var developer = Developer(header, Method.all, :natural)
+  var developer = Developer(header, Method.all, :natural, has_wide_vectors)
   developer.start_at(band.top)
 
   // The last strip reads past the end of its row.

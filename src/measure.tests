@@ -39,6 +39,7 @@ fn score_of(header: raw.Header, scene: [u8], readings: [Reading], rows: Size = 1
       compare(
         header,
         Band { top, bottom: min(top + rows, height) },
+        true,
         (y, edit row) => row.copy_from(readings.chunk(y, width)),
         (y, edit pixels) => pixels.copy_from(scene[3 * width * y..3 * width * y + pixels.size]),
       )

@@ -7,10 +7,9 @@ import file_changes { Writer }
 import io
 import tasks
 import ./bands
-import ./develop { Developer, Method }
+import ./develop { Developer, Recipe }
 import ./ppm
 import ./stored { StoredRaw }
-import ./tone { Curve }
 
 // More cores than this would only wait for the one that's writing.
 const most_workers = 8
@@ -56,13 +55,7 @@ locked port Chores = Board { next_chore, add_developed, add_written, take_writer
 
 // What's been written is sent on to the disk after every `bytes_per_sync`, so that the save's own
 // sync has little left to wait for.
-pub fn develop(
-  file: StoredRaw,
-  method: Method,
-  curve: Curve,
-  target: Path,
-  bytes_per_sync: Size = 4 << 20,
-) {
+pub fn develop(file: StoredRaw, recipe: Recipe, target: Path, bytes_per_sync: Size = 4 << 20) {
   frame = file.header().frame
   band_height = bands.least_height(frame)
   count = frame.height.ceil_div(band_height)
@@ -72,7 +65,7 @@ pub fn develop(
     out.add(ppm.header(frame))
     spare = List.filled(workers + 1, List<u8>())
     with Chores = Board { count, spare, writer: out.take(), changed } {
-      cores.each(workers, _ => do_chores(file, method, curve, band_height, bytes_per_sync, changed))
+      cores.each(workers, _ => do_chores(file, recipe, band_height, bytes_per_sync, changed))
       out = Chores.take_writer() else panic("every core has put the writer back")
     }
   })
@@ -80,14 +73,14 @@ pub fn develop(
 
 fn do_chores(
   file: StoredRaw,
-  method: Method,
-  curve: Curve,
+  recipe: Recipe,
   band_height: Size,
   bytes_per_sync: Size,
   changed: tasks.Notify,
 ) {
   frame = file.header().frame
-  var developer = Developer(file.header(), [method], curve), rows = file.rows()
+  Recipe { method, curve, has_wide_vectors } = recipe
+  var developer = Developer(file.header(), [method], curve, has_wide_vectors), rows = file.rows()
   loop {
     match take changed.wait_for_item(() => Chores.next_chore()) {
       :ok(:develop(band, buffer)) => {

@@ -4,7 +4,8 @@ import ./samples { tall_raw }
 // It starts a sync after every band.
 fn develop_tall() -> u8 {
   file = StoredRaw.open("tall.raw") else return 2
-  develop(file, :bilinear, :natural, "out.ppm", bytes_per_sync: 100) catch _ { return 2 }
+  recipe = Recipe { method: :bilinear, curve: :natural, has_wide_vectors: false }
+  develop(file, recipe, "out.ppm", bytes_per_sync: 100) catch _ { return 2 }
   0
 }
 
