@@ -39,10 +39,12 @@ pub fn whole(
     gains: [calibration.red, calibration.green, calibration.blue],
   }
 
-  match method {
-    :homogeneity => whole_image.homogeneity_directed(shot, plain_curve(curve))
-    :bilinear => whole_image.bilinear(shot, plain_curve(curve))
+  picture = match method {
+    :homogeneity => whole_image.homogeneity_directed(shot)
+    :bilinear => whole_image.bilinear(shot)
   }
+
+  whole_image.toned(picture, plain_curve(curve))
 }
 
 pub fn plain_curve(curve: tone.Curve) -> whole_image.Curve {

@@ -104,15 +104,16 @@ pub fn code_of(light: Int, curve: Curve) -> u8 {
   })
 }
 
-fn toned(picture: Plane<[Int; 3]>, curve: Curve) -> List<u8> {
-  picture.cells.flat_map(pixel => pixel.map(light => code_of(light, curve)))
+// The red, green and blue light of each pixel, before the tone curve.
+pub type Picture = List<[Int; 3]>
+
+pub fn toned(picture: Picture, curve: Curve) -> List<u8> {
+  picture.flat_map(pixel => pixel.map(light => code_of(light, curve)))
 }
 
-pub fn bilinear(shot: Shot, curve: Curve) -> List<u8> {
+pub fn bilinear(shot: Shot) -> Picture {
   mosaic = balanced(shot)
-  picture =
-    mosaic.each_pixel((x, y) => arrays.map([red, green, blue], c => mean_near(mosaic, x, y, c)))
-  toned(picture, curve)
+  mosaic.each_pixel((x, y) => arrays.map([red, green, blue], c => mean_near(mosaic, x, y, c))).cells
 }
 
 fn density_per_stop() -> F64 { 4095.0 / (1.0 + 4095.0 / 8.0).log2() }
@@ -190,9 +191,9 @@ fn median_filtered(differences: Differences) -> Differences {
   }))
 }
 
-pub fn homogeneity_directed(shot: Shot, curve: Curve) -> List<u8> {
+pub fn homogeneity_directed(shot: Shot) -> Picture {
   lights = balanced(shot)
   mosaic = lights.each_pixel((x, y) => density_of(lights.at(x, y)))
   picture = composed(mosaic, median_filtered(median_filtered(median_filtered(chosen(mosaic)))))
-  toned(picture.each_pixel((x, y) => arrays.map(picture.at(x, y), light_of)), curve)
+  picture.cells.map(pixel => arrays.map(pixel, light_of))
 }
