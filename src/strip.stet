@@ -40,13 +40,37 @@ pub inline fn filled<T: Plain>(value: T) -> Row<T> { [[value; lanes]; phases] }
 
 // An assignment would call the runtime's copy, which can't overlap with the work around it.
 pub inline fn copy_row<T: Plain>(from: Row<T>, edit to: Row<T>) {
+  claim identical(to, from)
+
   for phase in 0..phases {
     for k in 0..lanes { to[phase][k] = from[phase][k] }
   }
 }
 
+// The three rows around the last of `upper`, for row 0, or around the first of `lower`.
+pub spec fn around<T: Plain>(upper: Pair<T>, lower: Pair<T>, row: Int) -> [Row<T>; 3] {
+  if row == 0 { [upper[0], upper[1], lower[0]] } else { [upper[1], lower[0], lower[1]] }
+}
+
+// The pixel that's `offset` to the right of the one in lane `k` of a phase. A row's ends are
+// joined.
+pub spec fn near<T: Plain>(row: Row<T>, phase: Phase, k: Lane, offset: Offset) -> T {
+  other = phase + offset
+  if other < 0 {
+    return row[other + phases][if k == 0 { lanes - 1 } else { k - 1 }]
+  }
+
+  if other >= phases {
+    return row[other - phases][if k == lanes - 1 { 0 } else { k + 1 }]
+  }
+
+  row[other][k]
+}
+
 // The pixels that are `offset` to the right of one phase's.
 pub inline fn beside<T: Plain>(row: Row<T>, phase: Phase, offset: Offset) -> Lanes<T> {
+  claim every k in 0..lanes { identical(result[k], near(row, phase, k, offset)) }
+
   other = phase + offset
   if other < 0 { return rotate(row[other + phases], lanes - 1) }
   if other >= phases { return rotate(row[other - phases], 1) }
@@ -56,6 +80,8 @@ pub inline fn beside<T: Plain>(row: Row<T>, phase: Phase, offset: Offset) -> Lan
 // Gives each lane the value of the one that's `count` further on. What comes round from the other
 // end lands in the halo.
 pub inline fn rotate<T: Plain>(vector: Lanes<T>, count: u8) -> Lanes<T> {
+  claim every k in 0..lanes { identical(result[k], vector[(k + count) % lanes]) }
+
   var rotated = copy vector
   for k in 0..lanes { rotated[k] = vector[(k + count) % lanes] }
   rotated
