@@ -2,8 +2,9 @@
 // mostly in brightness, so they change slowly and interpolate well. The mosaic and the two
 // differences together make a full picture, in which each photosite keeps what it saw.
 import ./density { Density }
+import ./model { Tint }
 import ./sensor { Colour, colour_at, full_scale }
-import ./strip { Colours, Lanes, Pair, Phase, Row, beside, lanes, phases }
+import ./strip { Colours, Lane, Lanes, Pair, Phase, Row, beside, lanes, near, phases }
 
 // A difference is kept with `neutral` added, so that it's never negative.
 pub type Difference = u16 where it < 2 * neutral
@@ -24,6 +25,7 @@ inline fn clip(value: i16) -> Density { value.clamp(0, full_scale) }
 // the mean of its neighbours, corrected by how the photosite's own colour curves.
 inline fn difference_along(line: [Density; 5]) -> Difference {
   claim never panics
+  claim result == model.difference_along(line[0], line[1], line[2], line[3], line[4])
 
   // A flat patch gets its exact difference.
   claim if line[0] == line[2] == line[4] and line[1] == line[3] {
@@ -38,6 +40,50 @@ inline fn difference_along(line: [Density; 5]) -> Difference {
 // red's are in the even phases and blue's are in the odd ones.
 pub type Sites = Row<Difference>
 
+pub spec fn across_at(here: Pair<Density>, phase: Phase, k: Lane) -> Int {
+  opaque
+  row = here[1 - phase % 2]
+  model.difference_along(
+    near(row, phase, k, -2),
+    near(row, phase, k, -1),
+    row[phase][k],
+    near(row, phase, k, 1),
+    near(row, phase, k, 2),
+  )
+}
+
+pub spec fn down_at(
+  above: Pair<Density>,
+  here: Pair<Density>,
+  below: Pair<Density>,
+  phase: Phase,
+  k: Lane,
+) -> Int {
+  opaque
+  (a, b, c, d) = (above[1][phase][k], here[0][phase][k], here[1][phase][k], below[0][phase][k])
+  if phase % 2 == 0 {
+    model.difference_along(a, b, c, d, below[1][phase][k])
+  } else {
+    model.difference_along(above[0][phase][k], a, b, c, d)
+  }
+}
+
+// The first `count` phases of `out` are done.
+pub spec fn are_sites(
+  out: [Sites; 2],
+  above: Pair<Density>,
+  here: Pair<Density>,
+  below: Pair<Density>,
+  count: Int,
+) -> Bool {
+  every phase in 0..min(count, phases) {
+    every k in 0..lanes {
+      out[0][phase][k] == across_at(here, phase, k)
+        and out[1][phase][k] == down_at(above, here, below, phase, k)
+    }
+  }
+}
+
 // Each pair is a row of tiles. `out` gets the middle one's horizontal and vertical differences.
 pub simd fn find_sites(
   above: Pair<Density>,
@@ -45,7 +91,11 @@ pub simd fn find_sites(
   below: Pair<Density>,
   edit out: [Sites; 2],
 ) {
+  claim are_sites(out, above, here, below, phases)
+
   for phase in 0..phases {
+    invariant are_sites(out, above, here, below, phase)
+
     is_red = phase % 2 == 0
     row = if is_red { here[1] } else { here[0] }
     across = [
@@ -56,11 +106,18 @@ pub simd fn find_sites(
       beside(row, phase, 2),
     ]
     for k in 0..lanes {
+      invariant are_sites(out, above, here, below, phase)
+      invariant every j in 0..k { out[0][phase][j] == across_at(here, phase, j) }
+
       out[0][phase][k] =
         difference_along([across[0][k], across[1][k], across[2][k], across[3][k], across[4][k]])
     }
 
     for k in 0..lanes {
+      invariant are_sites(out, above, here, below, phase)
+      invariant every j in 0..lanes { out[0][phase][j] == across_at(here, phase, j) }
+      invariant every j in 0..k { out[1][phase][j] == down_at(above, here, below, phase, j) }
+
       (a, b, c, d) = (above[1][phase][k], here[0][phase][k], here[1][phase][k], below[0][phase][k])
       out[1][phase][k] = difference_along(
         if is_red { [a, b, c, d, below[1][phase][k]] } else { [above[0][phase][k], a, b, c, d] }
@@ -74,10 +131,43 @@ fn mean(a: Difference, b: Difference) -> Difference { u16((u32(a) + u32(b) + 1) 
 // The differences of one phase of a row.
 pub data Spread { red: Lanes<Difference>, blue: Lanes<Difference> }
 
+pub spec fn Spread.at(self, k: Lane) -> Tint { Tint { red: @red[k], blue: @blue[k] } }
+
+pub spec fn spread_at(above: Sites, below: Sites, is_red_row: Bool, phase: Phase, k: Lane) -> Tint {
+  opaque
+  own = if is_red_row { above } else { below }
+  (of_this_row, of_next_row) = if (phase % 2 == 1) == is_red_row {
+    (
+      model.mean(near(own, phase, k, -1), near(own, phase, k, 1)),
+      model.mean(above[phase][k], below[phase][k]),
+    )
+  } else {
+    (
+      Int(own[phase][k]),
+      model.mean_of_four(
+        near(above, phase, k, -1),
+        near(above, phase, k, 1),
+        near(below, phase, k, -1),
+        near(below, phase, k, 1),
+      ),
+    )
+  }
+
+  if is_red_row {
+    Tint { red: of_this_row, blue: of_next_row }
+  } else {
+    Tint { red: of_next_row, blue: of_this_row }
+  }
+}
+
 // Spreads each colour's difference from its own photosites, for one of the two rows where `above`
 // and `below` meet. The first has red photosites, and the second has blue ones. This is quicker to
 // do again than to keep.
 pub inline fn spread(above: Sites, below: Sites, is_red_row: Bool, phase: Phase) -> Spread {
+  claim every k in 0..lanes {
+    result.at(k) == spread_at(above, below, is_red_row, phase, k)
+  }
+
   (above_left, above_right) = (beside(above, phase, -1), beside(above, phase, 1))
   (below_left, below_right) = (beside(below, phase, -1), beside(below, phase, 1))
   is_green = colour_at(phase % 2 == 1, is_red_row) == :green
@@ -108,6 +198,10 @@ pub inline fn spread(above: Sites, below: Sites, is_red_row: Bool, phase: Phase)
 // The red, green and blue of a pixel whose photosite saw `own` of the given colour.
 inline fn compose(colour: Colour, own: Density, red: Difference, blue: Difference) -> [Density; 3] {
   claim never panics
+  claim every plane in 0..3 {
+    result[plane] == model.composed(plane, colour, own, Tint { red, blue })
+  }
+
   claim result[Int(colour)] == own
 
   // A colour that's out of range clips, and never wraps: it stays on its own side of green.
@@ -121,18 +215,81 @@ inline fn compose(colour: Colour, own: Density, red: Difference, blue: Differenc
   }
 }
 
+pub spec fn Differences.at(self, row: Int, phase: Phase, k: Lane) -> Tint {
+  require 0 <= row < 2
+
+  Tint { red: @red[row][phase][k], blue: @blue[row][phase][k] }
+}
+
+pub spec fn Differences.composed_at(
+  self,
+  mosaic: Pair<Density>,
+  row: Int,
+  plane: Int,
+  phase: Phase,
+  k: Lane,
+) -> Int {
+  opaque
+
+  require 0 <= row < 2
+
+  model.composed(
+    plane,
+    colour_at(phase % 2 == 1, row == 1),
+    mosaic[row][phase][k],
+    @at(row, phase, k),
+  )
+}
+
+// The first `count` phases of both rows are done, counting on from the first row to the second.
+pub spec fn Differences.compose_to(
+  self,
+  out: [Colours; 2],
+  mosaic: Pair<Density>,
+  count: Int,
+) -> Bool {
+  every row in 0..2 {
+    every plane in 0..3 {
+      every phase in 0..phases {
+        every k in 0..lanes {
+          if phases * row + phase < count {
+            out[row][plane][phase][k] == @composed_at(mosaic, row, plane, phase, k)
+          }
+        }
+      }
+    }
+  }
+}
+
 // Puts together the two rows of a row of tiles.
 pub simd fn Differences.compose(self, mosaic: Pair<Density>, edit out: [Colours; 2]) {
+  claim @compose_to(out, mosaic, 2 * phases)
+
   for row in 0..2 {
+    invariant @compose_to(out, mosaic, phases * row)
+
     for phase in 0..phases {
+      invariant @compose_to(out, mosaic, phases * row + phase)
+
       colour = colour_at(phase % 2 == 1, row == 1)
       var pixels: [Lanes<Density>; 3] = [[0; lanes]; 3]
       for k in 0..lanes {
+        invariant every plane in 0..3 {
+          every j in 0..k {
+            pixels[plane][j] == @composed_at(mosaic, row, plane, phase, j)
+          }
+        }
+
         pixel = compose(colour, mosaic[row][phase][k], @red[row][phase][k], @blue[row][phase][k])
         (pixels[0][k], pixels[1][k], pixels[2][k]) = (pixel[0], pixel[1], pixel[2])
       }
 
-      for plane in 0..3 { out[row][plane][phase] = pixels[plane] }
+      for plane in 0..3 {
+        invariant @compose_to(out, mosaic, phases * row + phase)
+        invariant every done in 0..plane { out[row][done][phase] == pixels[done] }
+
+        out[row][plane][phase] = pixels[plane]
+      }
     }
   }
 }

@@ -1,5 +1,36 @@
 // What each stage has to work out for one pixel, in exact arithmetic that can't wrap. None of this
 // is built. The stages' claims are stated in these terms, so it mustn't call their code.
+import ./sensor { Colour }
+
+pub spec fn clip(level: Int) -> Int { min(max(level, 0), 4095) }
+
+pub spec fn mean(a: Int, b: Int) -> Int { (a + b + 1) / 2 }
+
+pub spec fn mean_of_four(a: Int, b: Int, c: Int, d: Int) -> Int { (a + b + c + d + 2) / 4 }
+
+// A colour difference has this added, so that it's never negative.
+const neutral = 4096
+
+// The difference at a red or blue photosite `c`, from the line of five densities through it.
+pub spec fn difference_along(a: Int, b: Int, c: Int, d: Int, e: Int) -> Int {
+  opaque
+  neutral + c - clip((2 * (b + d) + (2 * c - a - e) + 2).floor_div(4))
+}
+
+// Red minus green, and blue minus green.
+pub spec data Tint { red: Int, blue: Int }
+
+// Plane 0 is red, 1 is green and 2 is blue. The pixel's photosite saw `own` of the given colour.
+pub spec fn composed(plane: Int, colour: Colour, own: Int, tint: Tint) -> Int {
+  opaque
+  seen = match colour {
+    :red => tint.red
+    :green => neutral
+    :blue => tint.blue
+  }
+
+  clip(own - seen + if plane == 0 { tint.red } else if plane == 1 { neutral } else { tint.blue })
+}
 
 // Three values, of which the order doesn't matter.
 pub spec data Sorted { low: Int, middle: Int, high: Int }
