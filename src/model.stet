@@ -32,6 +32,61 @@ pub spec fn composed(plane: Int, colour: Colour, own: Int, tint: Tint) -> Int {
   clip(own - seen + if plane == 0 { tint.red } else if plane == 1 { neutral } else { tint.blue })
 }
 
+// How a pixel looks, in the colour space where homogeneity is judged.
+pub spec data Look { brightness: Int, red: Int, blue: Int }
+
+pub spec fn look(colour: Colour, own: Int, tint: Tint) -> Look {
+  opaque
+  green = composed(1, colour, own, tint)
+  red = if colour == :red { own } else { clip(green + tint.red - neutral) }
+  blue = if colour == :blue { own } else { clip(green + tint.blue - neutral) }
+  Look {
+    brightness: 2 * neutral + red + 2 * green + blue,
+    red: neutral + red - green,
+    blue: neutral + blue - green,
+  }
+}
+
+pub spec data Contrast { brightness: Int, colour: Int }
+
+spec fn distance(a: Int, b: Int) -> Int { max(a - b, b - a) }
+
+pub spec fn contrast(a: Look, b: Look) -> Contrast {
+  opaque
+  Contrast {
+    brightness: distance(a.brightness, b.brightness),
+    colour: distance(a.red, b.red) + distance(a.blue, b.blue),
+  }
+}
+
+// A pixel's contrasts with its neighbours.
+pub spec data Sides { left: Contrast, right: Contrast, up: Contrast, down: Contrast }
+
+spec fn Contrast.within(self, limit: Contrast) -> Int {
+  if @brightness <= limit.brightness and @colour <= limit.colour { 1 } else { 0 }
+}
+
+spec fn Sides.within(self, limit: Contrast) -> Int {
+  @left.within(limit) + @right.within(limit) + @up.within(limit) + @down.within(limit)
+}
+
+// How many more neighbours look like a pixel in the horizontal picture than in the vertical one.
+pub spec fn vote(across: Sides, down: Sides) -> Int {
+  opaque
+  limit = Contrast {
+    brightness: min(
+      max(across.left.brightness, across.right.brightness),
+      max(down.up.brightness, down.down.brightness),
+    ),
+    colour: min(
+      max(across.left.colour, across.right.colour),
+      max(down.up.colour, down.down.colour),
+    ),
+  }
+
+  across.within(limit) - down.within(limit)
+}
+
 // Three values, of which the order doesn't matter.
 pub spec data Sorted { low: Int, middle: Int, high: Int }
 
