@@ -2,9 +2,11 @@
 // false colour, so the right one is where more of a pixel's neighbours look like it.
 import ./density { Density }
 import ./difference { Difference, Differences, Sites, Spread, neutral, spread, spread_at }
-import ./model { Contrast, Look, Sides }
+import ./model { Contrast, Look, Sides, Tint }
 import ./sensor { Colour, colour_at, full_scale }
-import ./strip { Lane, Lanes, Offset, Pair, Phase, Row, beside, lanes, phases, rotate }
+import ./strip {
+  Lane, Lanes, Offset, Pair, Phase, Row, around, beside, lanes, near, phases, rotate,
+}
 
 // How many more neighbours look like a pixel in the horizontal picture than in the vertical one.
 pub type Vote = i16 where -4 <= it <= 4
@@ -304,6 +306,38 @@ inline fn count_within(sides: [Contrasts; 4], k: Lane, brightness: u16, colour: 
 
 type ColumnTotal = i16 where -12 <= it <= 12
 
+pub spec fn column_total(rows: [Row<Vote>; 3], phase: Phase, k: Lane, offset: Offset) -> Int {
+  near(rows[0], phase, k, offset)
+    + near(rows[1], phase, k, offset)
+    + near(rows[2], phase, k, offset)
+}
+
+// What `choose` is given.
+pub spec data Ballot { kept: Pair<Vote>, fresh: Pair<Vote>, above: [Sites; 2], below: [Sites; 2] }
+
+pub spec fn Ballot.winner(self, row: Int, phase: Phase, k: Lane) -> Tint {
+  opaque
+  rows = around(@kept, @fresh, row)
+  model.winner(
+    column_total(rows, phase, k, -1)
+      + column_total(rows, phase, k, 0)
+      + column_total(rows, phase, k, 1),
+    spread_at(@above[0], @below[0], row == 0, phase, k),
+    spread_at(@above[1], @below[1], row == 0, phase, k),
+  )
+}
+
+// The first `count` vectors of `out` are done, taking both rows of each phase in turn.
+pub spec fn Ballot.gives(self, out: Differences, count: Int) -> Bool {
+  every row in 0..2 {
+    every phase in 0..phases {
+      every k in 0..lanes {
+        if 2 * phase + row < count { out.at(row, phase, k) == @winner(row, phase, k) }
+      }
+    }
+  }
+}
+
 // Takes each pixel from the direction that wins the vote of its 3 by 3 square, or the mean for a
 // tie. The rows are the last of `kept` and the first of `fresh`, which is then kept.
 // They're where `above` and `below` meet.
@@ -314,8 +348,16 @@ pub simd fn choose(
   below: [Sites; 2],
   edit out: Differences,
 ) {
+  spec ballot = Ballot { kept: old kept, fresh, above, below }
+  claim ballot.gives(out, 2 * phases)
+  claim kept == fresh
+
   for phase in 0..phases {
+    invariant ballot.gives(out, 2 * phase)
+
     for row in 0..2 {
+      invariant ballot.gives(out, 2 * phase + row)
+
       // Two phases share two columns of their squares.
       (even, odd) = (
         column_totals(kept, fresh, row, phase / 2 * 2, 0),
@@ -325,7 +367,17 @@ pub simd fn choose(
       across = spread(above[0], below[0], row == 0, phase)
       down = spread(above[1], below[1], row == 0, phase)
       for k in 0..lanes {
+        invariant ballot.gives(out, 2 * phase + row)
+        invariant every j in 0..k { out.at(row, phase, j) == ballot.winner(row, phase, j) }
+
         total = even[k] + odd[k] + far[k]
+        prove Tint {
+          red: winner(total, across.red[k], down.red[k]),
+          blue: winner(total, across.blue[k], down.blue[k]),
+        } == ballot.winner(row, phase, k) by {
+          cases phase
+        }
+
         out.red[row][phase][k] = winner(total, across.red[k], down.red[k])
         out.blue[row][phase][k] = winner(total, across.blue[k], down.blue[k])
       }
@@ -342,6 +394,10 @@ inline fn column_totals(
   phase: Phase,
   offset: Offset,
 ) -> Lanes<ColumnTotal> {
+  claim every k in 0..lanes {
+    result[k] == column_total(around(kept, fresh, row), phase, k, offset)
+  }
+
   (upper, lower) = (beside(kept[1], phase, offset), beside(fresh[0], phase, offset))
   outer = if row == 0 { beside(kept[0], phase, offset) } else { beside(fresh[1], phase, offset) }
   var totals: Lanes<ColumnTotal> = [0; lanes]

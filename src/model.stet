@@ -87,6 +87,14 @@ pub spec fn vote(across: Sides, down: Sides) -> Int {
   across.within(limit) - down.within(limit)
 }
 
+// `total` is the sum of the votes in the square around a pixel.
+pub spec fn winner(total: Int, across: Tint, down: Tint) -> Tint {
+  opaque
+  if total > 0 { return across }
+  if total < 0 { return down }
+  Tint { red: (across.red + down.red) / 2, blue: (across.blue + down.blue) / 2 }
+}
+
 // Three values, of which the order doesn't matter.
 pub spec data Sorted { low: Int, middle: Int, high: Int }
 
