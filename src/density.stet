@@ -15,10 +15,27 @@ const densities: List<Density> = List.filled_by(full_scale + 1, light => {
   Density(i16((fine_density(2 * light) + (1 << (fine_bits - 1))) >> fine_bits))
 })
 
-const fitted = Parabolas.fit(
-  sum => (fine_density(2 * (sum - toe)) >> (fine_bits - parabolas.fine_bits)),
-  densities,
-) else panic("the densities don't fit parabolas")
+// Two ways to find a density. The build checks that they agree for every light.
+type Conversion { table: List<Density>, fitted: Parabolas }
+  where table.size == full_scale + 1,
+    table[full_scale] == full_scale,
+    every light in 0..full_scale + 1 { fitted.density_of(i16(light)) == table[light] }
+
+const conversion = Conversion {
+  table: densities,
+  fitted: Parabolas.fit(
+    sum => (fine_density(2 * (sum - toe)) >> (fine_bits - parabolas.fine_bits)),
+    densities,
+  ) else panic("the densities don't fit parabolas"),
+}
+
+pub spec fn density_of(light: Light) -> Density {
+  opaque
+
+  claim if light == full_scale { result == full_scale }
+
+  conversion.table[light]
+}
 
 // The nearest amount of light to each density.
 pub const lights: List<Light> = nearest_lights()
@@ -44,9 +61,13 @@ fn nearest_lights() -> List<Light> {
 
 // Parabolas only pay with the shuffles that wide vectors have.
 pub fn convert(row: Row<Light>, has_wide_vectors: Bool, edit out: Row<Density>) {
-  if has_wide_vectors { return fitted.convert(row, edit out) }
+  claim every phase in 0..phases {
+    every k in 0..lanes { out[phase][k] == density_of(row[phase][k]) }
+  }
+
+  if has_wide_vectors { return conversion.fitted.convert(row, edit out) }
   for k in 0..lanes {
-    for phase in 0..phases { out[phase][k] = densities[row[phase][k]] }
+    for phase in 0..phases { out[phase][k] = conversion.table[row[phase][k]] }
   }
 }
 

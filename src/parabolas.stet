@@ -62,17 +62,52 @@ inline fn Parabolas.density(self, at: Place) -> u16 {
   @octave_wholes[at.octave] + @wholes[at.piece] + (fine >> fine_bits)
 }
 
+pub fn Parabolas.density_of(self, light: Light) -> u16 { @density(Place(light)) }
+
+pub spec fn Parabolas.density_for(self, light: Light) -> Int {
+  opaque
+  @density_of(light)
+}
+
+// The first `count` phases of `out` are done.
+spec fn Parabolas.converts(self, row: Row<Light>, out: Row<Level>, count: Int) -> Bool {
+  every phase in 0..min(count, phases) {
+    every k in 0..lanes { out[phase][k] == @density_for(row[phase][k]) }
+  }
+}
+
 pub simd fn Parabolas.convert(self, row: Row<Light>, edit out: Row<Level>) {
+  claim @converts(row, out, phases)
+
   var densities = strip.filled(u16(0))
   for phase in 0..phases {
-    for k in 0..lanes { densities[phase][k] = @density(Place(row[phase][k])) }
+    invariant every p in 0..phase {
+      every k in 0..lanes { densities[p][k] == @density_for(row[p][k]) }
+    }
+
+    for k in 0..lanes {
+      invariant every p in 0..phase {
+        every j in 0..lanes { densities[p][j] == @density_for(row[p][j]) }
+      }
+
+      invariant every j in 0..k { densities[phase][j] == @density_for(row[phase][j]) }
+
+      densities[phase][k] = @density(Place(row[phase][k]))
+    }
   }
 
   // The range is checked in a loop of its own, which keeps the others in vectors.
   for phase in 0..phases {
+    invariant @converts(row, out, phase)
+
     var checked: Lanes<Whole> = [0; lanes]
     for k in 0..lanes { checked[k] = densities[phase][k] }
-    for k in 0..lanes { out[phase][k] = i16(checked[k]) }
+    for k in 0..lanes {
+      invariant @converts(row, out, phase)
+      invariant every j in 0..k { out[phase][j] == densities[phase][j] }
+
+      out[phase][k] = i16(checked[k])
+    }
   }
 }
 

@@ -5,7 +5,7 @@
 // fitted so that its whole part is the right code or the one before. A table of 256 edges then
 // says, for each whole part, how large a fraction still belongs to it.
 import ./sensor { Level, full_scale }
-import ./strip { Bytes, Lanes, Row, lanes, phases }
+import ./strip { Bytes, Lanes, Row, byte_at, lanes, phases }
 
 // Whether the lines are spread evenly over the levels, or crowded into the shadows, where a curve
 // of linear light bends most.
@@ -47,8 +47,31 @@ inline fn Lines.estimate(self, at: Position) -> u16 {
 
 pub type Staircase { lines: Lines, edges: ByteTable, spacing: Spacing }
 
+pub fn Staircase.code_of(self, level: Level) -> u8 {
+  estimate = @lines.estimate(@spacing.position(level))
+  @code_near(estimate)
+}
+
+fn Staircase.code_near(self, estimate: u16) -> u8 {
+  whole = u8(estimate >> 8)
+  code_of(whole, u8.wrap(estimate), look_up(@edges, whole))
+}
+
+pub spec fn Staircase.code_for(self, level: Level) -> u8 {
+  opaque
+  @code_of(level)
+}
+
+// The first `count` phases of `out` are done.
+pub spec fn Staircase.encodes(self, levels: Row<Level>, out: Bytes, count: Int) -> Bool {
+  every phase in 0..min(count, phases) {
+    every k in 0..lanes { byte_at(out, phase, k) == @code_for(levels[phase][k]) }
+  }
+}
+
 pub simd fn Staircase.codes(self, rows: [Row<Level>], edit out: [Bytes]) {
   require out.size == rows.size
+  claim every i in 0..rows.size { @encodes(rows[i], out[i], phases) }
 
   match @spacing {
     :even => for i, row in rows { @codes_spaced(:even, row, edit out[i]) }
@@ -57,6 +80,9 @@ pub simd fn Staircase.codes(self, rows: [Row<Level>], edit out: [Bytes]) {
 }
 
 inline fn Staircase.codes_spaced(self, spacing: Spacing, levels: Row<Level>, edit out: Bytes) {
+  proved require spacing == @spacing
+  claim @encodes(levels, out, phases)
+
   var estimates = strip.filled(u16(0))
   for phase in 0..phases {
     for k in 0..lanes {
@@ -64,7 +90,15 @@ inline fn Staircase.codes_spaced(self, spacing: Spacing, levels: Row<Level>, edi
     }
   }
 
+  prove every phase in 0..phases {
+    every k in 0..lanes {
+      @code_near(estimates[phase][k]) == @code_for(levels[phase][k])
+    }
+  }
+
   for pair in 0..phases / 2 {
+    invariant @encodes(levels, out, 2 * pair)
+
     (even, odd) = (estimates[2 * pair], estimates[2 * pair + 1])
     var wholes = [u8(0); 64], fractions = [u8(0); 64], edges = [u8(0); 64]
     for k in 0..64 {
@@ -76,7 +110,15 @@ inline fn Staircase.codes_spaced(self, spacing: Spacing, levels: Row<Level>, edi
     }
 
     for k in 0..64 { edges[k] = look_up(@edges, wholes[k]) }
-    for k in 0..64 { out[pair][k] = code_of(wholes[k], fractions[k], edges[k]) }
+    for k in 0..64 {
+      invariant @encodes(levels, out, 2 * pair)
+      invariant every j in 0..k { out[pair][j] == @code_for(levels[2 * pair + j % 2][j / 2]) }
+
+      spec estimate = estimates[2 * pair + k % 2][k / 2]
+      prove wholes[k] == estimate >> 8 and fractions[k] == u8.wrap(estimate)
+      prove edges[k] == look_up(@edges, wholes[k])
+      out[pair][k] = code_of(wholes[k], fractions[k], edges[k])
+    }
   }
 }
 
@@ -112,12 +154,12 @@ pub fn Staircase.fit(codes: [u8], spacing: Spacing) -> Staircase? {
     if whole == point.code { edge = max(edge, fraction) }
   }
 
-  for point in points {
-    [whole, fraction] = lines.estimate(point.position).be_bytes()
-    if code_of(whole, fraction, look_up(edges, whole)) != point.code { return none }
+  stairs = Staircase { lines, edges, spacing }
+  for level, code in codes {
+    if stairs.code_of(Level(i16(level))) != code { return none }
   }
 
-  Staircase { lines, edges, spacing }
+  stairs
 }
 
 data Point { position: Position, code: u8 }

@@ -30,6 +30,8 @@ pub type Pair<T> = [Row<T>; 2]
 // A row of bytes, with two phases woven into each vector.
 pub type Bytes = [[u8; 2 * lanes]; phases / 2]
 
+pub spec fn byte_at(row: Bytes, phase: Phase, k: Lane) -> u8 { row[phase / 2][2 * k + phase % 2] }
+
 // A row of a finished picture: its red, its green and its blue.
 pub type Rgb = [Bytes; 3]
 

@@ -2,7 +2,7 @@
 import ./density
 import ./sensor { Level, Light, full_scale }
 import ./staircase { ByteTable, Spacing, Staircase, look_up }
-import ./strip { Bytes, Row, lanes, phases }
+import ./strip { Bytes, Row, byte_at, lanes, phases }
 
 pub type Curve = natural | vivid | linear
 
@@ -52,15 +52,6 @@ fn codes_for(curve: Curve, scale: Scale) -> Table {
   }
 }
 
-const tables = Curve.all.map(curve => Scale.all.map(scale => codes_for(curve, scale)))
-
-fn staircase_for(curve: Curve, scale: Scale) -> Staircase {
-  spacing: Spacing = if scale == :light { :crowded } else { :even }
-  Staircase.fit(codes_for(curve, scale), spacing) else panic("the curve doesn't fit a staircase")
-}
-
-const natural_stairs = [staircase_for(:natural, :light), staircase_for(:natural, :density)]
-const linear_stairs = [staircase_for(:linear, :light), staircase_for(:linear, :density)]
 const contrasts = contrast_table()
 
 fn contrast_table() -> ByteTable {
@@ -69,36 +60,118 @@ fn contrast_table() -> ByteTable {
   codes
 }
 
+// Two ways to find a level's code. The vivid curve skips codes, so it isn't a staircase itself, but
+// the natural one with contrast added. The build checks all of this for every level.
+type Encoding { table: Table, stairs: Staircase, has_contrast: Bool }
+  where table[0] == 0,
+    table[full_scale] == 255,
+    every level in 1..full_scale + 1 { table[level - 1] <= table[level] },
+    every level in 0..full_scale + 1 {
+      table[level] == finished(stairs.code_of(i16(level)), has_contrast)
+    }
+
+fn finished(code: u8, has_contrast: Bool) -> u8 {
+  if has_contrast { look_up(contrasts, code) } else { code }
+}
+
+fn Encoding.new(curve: Curve, scale: Scale) -> Encoding {
+  has_contrast = curve == :vivid
+  spacing: Spacing = if scale == :light { :crowded } else { :even }
+  stairs = Staircase.fit(codes_for(if has_contrast { :natural } else { curve }, scale), spacing)
+    else panic("the curve doesn't fit a staircase")
+  Encoding { table: codes_for(curve, scale), stairs, has_contrast }
+}
+
+const encodings = [
+  [Encoding(:natural, :light), Encoding(:natural, :density)],
+  [Encoding(:vivid, :light), Encoding(:vivid, :density)],
+  [Encoding(:linear, :light), Encoding(:linear, :density)],
+]
+
+pub spec fn code_of(curve: Curve, scale: Scale, level: Level) -> u8 {
+  opaque
+  encodings[Int(curve)][Int(scale)].table[level]
+}
+
+// A tone curve never wraps: it runs from black to white, and a higher level is never darker.
+pub proof fn curves_climb(curve: Curve, scale: Scale, dim: Level, bright: Level) {
+  require dim <= bright
+  claim code_of(curve, scale, dim) <= code_of(curve, scale, bright)
+  claim code_of(curve, scale, 0) == 0 and code_of(curve, scale, full_scale) == 255
+
+  table = encodings[Int(curve)][Int(scale)].table
+  prove every level in Int(dim)..full_scale + 1 { table[dim] <= table[level] }
+}
+
 // Turns levels into codes. A staircase only pays with the shuffles that wide vectors have.
 pub data Toner { curve: Curve, scale: Scale, has_wide_vectors: Bool }
 
+pub spec fn Toner.encodes(self, levels: Row<Level>, out: Bytes) -> Bool {
+  every phase in 0..phases {
+    every k in 0..lanes {
+      byte_at(out, phase, k) == code_of(@curve, @scale, levels[phase][k])
+    }
+  }
+}
+
 pub fn Toner.encode(self, rows: [Row<Level>], edit out: [Bytes]) {
   require out.size == rows.size
+  claim every i in 0..rows.size { @encodes(rows[i], out[i]) }
 
-  if not @has_wide_vectors {
-    for i, row in rows {
-      look_up_singly(tables[Int(@curve)][Int(@scale)], row, edit out[i])
-    }
+  encodings[Int(@curve)][Int(@scale)].encode(rows, @has_wide_vectors, edit out)
+}
 
+spec fn looks_up(table: Table, levels: Row<Level>, out: Bytes) -> Bool {
+  every phase in 0..phases {
+    every k in 0..lanes { byte_at(out, phase, k) == table[levels[phase][k]] }
+  }
+}
+
+fn Encoding.encode(self, rows: [Row<Level>], has_wide_vectors: Bool, edit out: [Bytes]) {
+  require out.size == rows.size
+  claim every i in 0..rows.size { looks_up(@table, rows[i], out[i]) }
+
+  if not has_wide_vectors {
+    for i, row in rows { look_up_singly(@table, row, edit out[i]) }
     return
   }
 
-  stairs = if @curve == :linear { linear_stairs } else { natural_stairs }
-  stairs[Int(@scale)].codes(rows, edit out)
+  @stairs.codes(rows, edit out)
+  if @has_contrast {
+    for i in 0..out.size {
+      invariant every done in 0..i { looks_up(@table, rows[done], out[done]) }
+      invariant every next in i..out.size { @stairs.encodes(rows[next], out[next], phases) }
 
-  // The vivid curve skips codes, so it isn't a staircase itself.
-  if @curve == :vivid {
-    for edit codes in out { add_contrast(edit codes) }
+      add_contrast(edit out[i])
+    }
   }
 }
 
 fn look_up_singly(codes: Table, levels: Row<Level>, edit out: Bytes) {
+  claim looks_up(codes, levels, out)
+
   for k in 0..lanes {
-    for phase in 0..phases { out[phase / 2][2 * k + phase % 2] = codes[levels[phase][k]] }
+    invariant every p in 0..phases {
+      every j in 0..k { byte_at(out, p, j) == codes[levels[p][j]] }
+    }
+
+    for phase in 0..phases {
+      invariant every p in 0..phases {
+        every j in 0..k { byte_at(out, p, j) == codes[levels[p][j]] }
+      }
+
+      invariant every p in 0..phase { byte_at(out, p, k) == codes[levels[p][k]] }
+
+      out[phase / 2][2 * k + phase % 2] = codes[levels[phase][k]]
+    }
   }
 }
 
 simd fn add_contrast(edit codes: Bytes) {
+  claim every pair in 0..phases / 2 {
+    every k in 0..64 { codes[pair][k] == look_up(contrasts, (old codes)[pair][k]) }
+  }
+
   for pair in 0..codes.size {
     var vivid = [u8(0); 64]
     for k in 0..64 { vivid[k] = look_up(contrasts, codes[pair][k]) }
