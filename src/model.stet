@@ -1,6 +1,69 @@
 // What each stage has to work out for one pixel, in exact arithmetic that can't wrap. None of this
 // is built. The stages' claims are stated in these terms, so it mustn't call their code.
-import ./sensor { Colour }
+import ./sensor { Calibration, Colour }
+
+spec fn distance(a: Int, b: Int) -> Int { max(a - b, b - a) }
+
+// The nearest photosites of the same colour, on opposite sides of one.
+pub spec data Opposites { a: Int, b: Int }
+
+pub spec data Neighbours {
+  across: Opposites,
+  down: Opposites,
+  falling: Opposites,
+  rising: Opposites,
+}
+
+spec fn Opposites.count_near(self, reading: Int, tolerance: Int) -> Int {
+  Int(distance(@a, reading) <= tolerance) + Int(distance(@b, reading) <= tolerance)
+}
+
+// How many of the eight are within `tolerance` of a reading.
+pub spec fn Neighbours.count_near(self, reading: Int, tolerance: Int) -> Int {
+  @across.count_near(reading, tolerance)
+    + @down.count_near(reading, tolerance)
+    + @falling.count_near(reading, tolerance)
+    + @rising.count_near(reading, tolerance)
+}
+
+pub spec fn Neighbours.lowest(self) -> Int {
+  min(
+    min(min(@across.a, @across.b), min(@down.a, @down.b)),
+    min(min(@falling.a, @falling.b), min(@rising.a, @rising.b)),
+  )
+}
+
+pub spec fn Neighbours.highest(self) -> Int {
+  max(
+    max(max(@across.a, @across.b), max(@down.a, @down.b)),
+    max(max(@falling.a, @falling.b), max(@rising.a, @rising.b)),
+  )
+}
+
+spec fn Opposites.trusted(self, stuck: Int, tolerance: Int) -> Opposites {
+  Opposites {
+    a: if distance(@a, stuck) > tolerance { @a } else { @b },
+    b: if distance(@b, stuck) > tolerance { @b } else { @a },
+  }
+}
+
+spec fn closer(first: Opposites, second: Opposites) -> Opposites {
+  if distance(first.a, first.b) <= distance(second.a, second.b) { first } else { second }
+}
+
+pub spec fn repaired(calibration: Calibration, own: Int, around: Neighbours) -> Int {
+  opaque
+  if calibration.black < own < calibration.white { return own }
+  tolerance = 16
+    + if own >= calibration.white { (around.highest() - around.lowest()) / 2 } else { 0 }
+  if around.count_near(own, tolerance) >= 2 { return own }
+  straight = closer(around.across.trusted(own, tolerance), around.down.trusted(own, tolerance))
+  best = closer(
+    closer(straight, around.falling.trusted(own, tolerance)),
+    around.rising.trusted(own, tolerance),
+  )
+  (best.a + best.b) / 2
+}
 
 pub spec fn clip(level: Int) -> Int { min(max(level, 0), 4095) }
 
@@ -48,8 +111,6 @@ pub spec fn look(colour: Colour, own: Int, tint: Tint) -> Look {
 }
 
 pub spec data Contrast { brightness: Int, colour: Int }
-
-spec fn distance(a: Int, b: Int) -> Int { max(a - b, b - a) }
 
 pub spec fn contrast(a: Look, b: Look) -> Contrast {
   opaque

@@ -1,4 +1,5 @@
 // Finds stuck photosites, and replaces their readings.
+import ./model { Neighbours, Opposites }
 import ./rolling { Window, reach }
 import ./sensor { Calibration, Reading }
 
@@ -8,8 +9,51 @@ const least_tolerance = 16
 // Stuck photosites are rare, so two quick tests clear most blocks of this many.
 const block = 32
 
+pub spec fn neighbours(readings: Window, x: Size) -> Neighbours {
+  require x < readings.width
+
+  Neighbours {
+    across: Opposites { a: readings.here(x, -2), b: readings.here(x, 2) },
+    down: Opposites { a: readings.above(x), b: readings.below(x) },
+    falling: Opposites { a: readings.above(x, -2), b: readings.below(x, 2) },
+    rising: Opposites { a: readings.below(x, -2), b: readings.above(x, 2) },
+  }
+}
+
+pub spec fn repaired_at(calibration: Calibration, readings: Window, x: Size) -> Int {
+  opaque
+
+  require x < readings.width
+
+  model.repaired(calibration, readings.here(x), neighbours(readings, x))
+}
+
+// Repair never takes real detail for a stuck photosite, unless it's as dark or as bright as can be
+// and all but alone. Nor does it invent a reading that's beyond all of its neighbours'.
+pub proof fn detail_survives(calibration: Calibration, own: Reading, around: Neighbours) {
+  mended = model.repaired(calibration, own, around)
+  claim if calibration.black < own < calibration.white { mended == own }
+  claim if around.count_near(own, 16) >= 2 { mended == own }
+  claim mended == own or around.lowest() <= mended <= around.highest()
+}
+
+// A stuck photosite that stands out from a flat patch gets the patch's reading, even if one of its
+// neighbours is stuck the same way.
+pub proof fn stuck_photosites_vanish(
+  calibration: Calibration,
+  stuck: Reading,
+  patch: Reading,
+  around: Neighbours,
+) {
+  require stuck <= calibration.black or stuck >= calibration.white, (stuck - patch).abs() > 32
+  require around.count_near(stuck, 0) <= 1,
+    around.count_near(stuck, 0) + around.count_near(patch, 0) == 8
+  claim model.repaired(calibration, stuck, around) == patch
+}
+
 pub simd fn repair_row(calibration: Calibration, readings: Window, edit out: [Reading]) {
   require out.size == readings.width
+  claim every x in 0..out.size { out[x] == repaired_at(calibration, readings, x) }
 
   if out.size < block {
     for x in 0..out.size { out[x] = repaired(calibration, readings, x) }
@@ -17,17 +61,31 @@ pub simd fn repair_row(calibration: Calibration, readings: Window, edit out: [Re
   }
 
   for next in 0..out.size by block {
+    invariant every x in 0..min(next, out.size) { out[x] == repaired_at(calibration, readings, x) }
+
     start = min(next, out.size - block)
     var own: [Reading; block] = [0; block], extremes = u32(0), suspects = u32(0)
     for k in 0..block { own[k] = readings.here(start + k) }
     for k in 0..block { out[start + k] = own[k] }
     for k in 0..block {
+      invariant every j in 0..k { is_extreme(calibration, own[j]) == has_bit32(extremes, j) }
+      invariant every j in k..block { not has_bit32(extremes, j) }
+
       extremes |= if is_extreme(calibration, own[k]) { u32(1) << k } else { 0 }
     }
 
+    prove every j in 0..block {
+      has_bit32(extremes, j) or own[j] == repaired_at(calibration, readings, start + j)
+    }
+
+    prove every x in start..start + block { out[x] == own[x - start] }
     if extremes == 0 { continue }
 
     for k in 0..block {
+      invariant every j in 0..k {
+        has_bit32(suspects, j) or own[j] == repaired_at(calibration, readings, start + j)
+      }
+
       suspects |= if has_twins(readings, start + k) { 0 } else { u32(1) << k }
     }
 
@@ -45,6 +103,9 @@ inline fn is_extreme(calibration: Calibration, reading: Reading) -> Bool {
 // If this is true, two neighbours read just the same as the photosite, as in a blown highlight.
 inline fn has_twins(readings: Window, x: Size) -> Bool {
   require x < readings.width
+  claim if result {
+    neighbours(readings, x).count_near(readings.here(x), 16) >= 2
+  }
 
   own = readings.here(x)
   ((readings.here(x, -reach) == own) | (readings.above(x) == own))
@@ -56,6 +117,7 @@ inline fn has_twins(readings: Window, x: Size) -> Bool {
 // a pair of stuck photosites can't vouch for each other.
 inline fn repaired(calibration: Calibration, readings: Window, x: Size) -> Reading {
   require x < readings.width
+  claim result == repaired_at(calibration, readings, x)
 
   own = readings.here(x)
   across = Pair { a: readings.here(x, -reach), b: readings.here(x, reach) }
