@@ -1,4 +1,5 @@
 // White balance, which turns readings into light.
+import ./model
 import ./sensor { Calibration, Colour, Light, Reading, colour_at, full_scale, is_odd, unit_gain }
 import ./strip { Row, lanes, phases }
 
@@ -12,7 +13,24 @@ const fraction_bits = 12
 type Channel { black: Reading, white: Reading, whole: u16, fraction: u16 }
   where black < white, Int(white - black) * whole < 1 << 16
 
+spec fn Channel.is_for(self, calibration: Calibration, colour: Colour) -> Bool {
+  @black == calibration.black
+    and @white == calibration.white
+    and 65_536 * @whole + @fraction == 16 * model.scale(calibration, colour)
+}
+
+proof fn Channel.balances(self, calibration: Calibration, colour: Colour, reading: Reading) {
+  require @is_for(calibration, colour)
+  claim @light(reading) == model.balanced(calibration, colour, reading)
+
+  signal = min(max(Int(reading), @black), @white) - @black
+  prove 65_536 * (signal * @whole) + signal * @fraction
+    == 16 * (signal * model.scale(calibration, colour))
+}
+
 fn Channel.new(calibration: Calibration, colour: Colour) -> Channel {
+  claim result.is_for(calibration, colour)
+
   range = Int(calibration.white - calibration.black)
   brightest = calibration.gain(colour) * (full_scale << fraction_bits) / unit_gain
 
@@ -46,6 +64,28 @@ pub proof fn highlights_clip(
   claim if dim <= calibration.black { Channel(calibration, colour).light(dim) == 0 }
 }
 
+// The first `count` phases of one strip's row are done.
+pub spec fn is_balanced(
+  out: Row<Light>,
+  calibration: Calibration,
+  y: Int,
+  readings: [Reading],
+  number: Int,
+  count: Int,
+) -> Bool {
+  0 <= number
+    and number * strip.width + strip.span <= readings.size
+    and every phase in 0..min(count, phases) {
+      every k in 0..lanes {
+        out[phase][k] == model.balanced(
+          calibration,
+          model.colour_of(phase, y),
+          readings[number * strip.width + phases * k + phase],
+        )
+      }
+    }
+}
+
 // Takes row `y` with its halo, and deals it out to the strips.
 pub simd fn balance_row(
   calibration: Calibration,
@@ -54,15 +94,34 @@ pub simd fn balance_row(
   edit out: [Row<Light>],
 ) {
   require readings.size == out.size * strip.width + 2 * strip.halo
+  claim every number in 0..out.size {
+    is_balanced(out[number], calibration, y, readings, number, phases)
+  }
 
   even = Channel(calibration, colour_at(false, is_odd(y)))
   odd = Channel(calibration, colour_at(true, is_odd(y)))
   for number in 0..out.size {
+    invariant every n in 0..number { is_balanced(out[n], calibration, y, readings, n, phases) }
+
     var dealt = strip.filled(Reading(0))
     strip.deal(readings[number * strip.width..number * strip.width + strip.span], edit dealt)
     for phase in 0..phases {
+      invariant every n in 0..number { is_balanced(out[n], calibration, y, readings, n, phases) }
+      invariant is_balanced(out[number], calibration, y, readings, number, phase)
+
       channel = if phase % 2 == 0 { even } else { odd }
-      for k in 0..lanes { out[number][phase][k] = channel.light(dealt[phase][k]) }
+      spec colour = model.colour_of(phase, y)
+      prove channel.is_for(calibration, colour)
+      for k in 0..lanes {
+        invariant every n in 0..number { is_balanced(out[n], calibration, y, readings, n, phases) }
+        invariant is_balanced(out[number], calibration, y, readings, number, phase)
+        invariant every j in 0..k {
+          out[number][phase][j] == model.balanced(calibration, colour, dealt[phase][j])
+        }
+
+        proof channel.balances(calibration, colour, dealt[phase][k])
+        out[number][phase][k] = channel.light(dealt[phase][k])
+      }
     }
   }
 }

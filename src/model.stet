@@ -65,6 +65,35 @@ pub spec fn repaired(calibration: Calibration, own: Int, around: Neighbours) -> 
   (best.a + best.b) / 2
 }
 
+// A colour's gain over the sensor's range, in 4,096ths and rounded up.
+pub spec fn scale(calibration: Calibration, colour: Colour) -> Int {
+  opaque
+
+  claim result >= 4096
+
+  gain = match colour {
+    :red => calibration.red
+    :green => calibration.green
+    :blue => calibration.blue
+  }
+
+  (gain * 4095 * 16).ceil_div(calibration.white - calibration.black)
+}
+
+pub spec fn balanced(calibration: Calibration, colour: Colour, reading: Int) -> Int {
+  opaque
+
+  claim 0 <= result <= 4095
+  claim if reading >= calibration.white { result == 4095 }
+
+  signal = min(max(reading, calibration.black), calibration.white) - calibration.black
+  min(signal * scale(calibration, colour) / 4096, 4095)
+}
+
+pub spec fn colour_of(x: Int, y: Int) -> Colour {
+  if x.floor_mod(2) == y.floor_mod(2) { :green } else if y.floor_mod(2) == 1 { :red } else { :blue }
+}
+
 pub spec fn clip(level: Int) -> Int { min(max(level, 0), 4095) }
 
 pub spec fn mean(a: Int, b: Int) -> Int { (a + b + 1) / 2 }

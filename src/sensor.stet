@@ -28,7 +28,11 @@ pub table colour_at(is_odd_column: Bool, is_odd_row: Bool) -> Colour {
   _     | _     => :green
 }
 
-pub inline fn is_odd(position: Int) -> Bool { u16.wrap(position) & 1 == 1 }
+pub inline fn is_odd(position: Int) -> Bool {
+  claim result == (position.floor_mod(2) == 1)
+
+  u16.wrap(position) & 1 == 1
+}
 
 // A white-balance gain, in 256ths. It's never below 1, so a blown photosite always becomes white.
 pub const unit_gain = 256

@@ -91,6 +91,9 @@ pub inline fn rotate<T: Plain>(vector: Lanes<T>, count: u8) -> Lanes<T> {
 
 pub inline fn deal<T: Plain>(pixels: [T], edit row: Row<T>) {
   require pixels.size == span
+  claim every phase in 0..phases {
+    every k in 0..lanes { identical(row[phase][k], pixels[phases * k + phase]) }
+  }
 
   for phase in 0..phases {
     for k in 0..lanes { row[phase][k] = pixels[phases * k + phase] }
