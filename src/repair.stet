@@ -1,5 +1,5 @@
 // Finds stuck photosites, and replaces their readings.
-import ./model { Neighbours, Opposites }
+import ./model { Neighbours }
 import ./rolling { Window, reach }
 import ./sensor { Calibration, Reading }
 
@@ -9,23 +9,12 @@ const least_tolerance = 16
 // Stuck photosites are rare, so two quick tests clear most blocks of this many.
 const block = 32
 
-pub spec fn neighbours(readings: Window, x: Size) -> Neighbours {
-  require x < readings.width
-
-  Neighbours {
-    across: Opposites { a: readings.here(x, -2), b: readings.here(x, 2) },
-    down: Opposites { a: readings.above(x), b: readings.below(x) },
-    falling: Opposites { a: readings.above(x, -2), b: readings.below(x, 2) },
-    rising: Opposites { a: readings.below(x, -2), b: readings.above(x, 2) },
-  }
-}
-
 pub spec fn repaired_at(calibration: Calibration, readings: Window, x: Size) -> Int {
   opaque
 
   require x < readings.width
 
-  model.repaired(calibration, readings.here(x), neighbours(readings, x))
+  model.repaired(calibration, readings.here(x), readings.neighbours(x))
 }
 
 // Repair never takes real detail for a stuck photosite, unless it's as dark or as bright as can be
@@ -103,9 +92,7 @@ inline fn is_extreme(calibration: Calibration, reading: Reading) -> Bool {
 // If this is true, two neighbours read just the same as the photosite, as in a blown highlight.
 inline fn has_twins(readings: Window, x: Size) -> Bool {
   require x < readings.width
-  claim if result {
-    neighbours(readings, x).count_near(readings.here(x), 16) >= 2
-  }
+  claim if result { readings.neighbours(x).count_near(readings.here(x), 16) >= 2 }
 
   own = readings.here(x)
   ((readings.here(x, -reach) == own) | (readings.above(x) == own))

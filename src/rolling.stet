@@ -1,5 +1,7 @@
 // The rolling buffer of readings that repair looks at, and the picture's borders.
+import ./model { Neighbours, Opposites }
 import ./sensor { Frame, Height, Reading, Width }
+import ./shot { Shot, mirrored, next_of_colour }
 
 // The nearest photosites of the same colour are this far away.
 pub const reach = 2
@@ -14,6 +16,7 @@ pub type Offset = Int where -reach <= it <= reach
 // Returns the position that stands in for `at`, in a row or a column of `size` pixels that's
 // reflected about its outermost pixels, as often as it takes:  2 1 | 0 1 2 3 | 2 1 0 1
 pub fn mirror(at: Int, size: Height) -> Size {
+  claim result == mirrored(at, size)
   claim result < size
   claim if 0 <= at < size { result == at }
 
@@ -33,21 +36,64 @@ fn reflect(at: Int, size: Size) -> Size {
   claim result < size
   claim if 0 <= at < size { result == at }
   claim (result - at) % 2 == 0
+  claim result == reflected(at, size)
 
   if 0 <= at < size { return at }
-  reflected = if at < 0 { at + 4 } else { at - 4 }
+  inside = if at < 0 { at + 4 } else { at - 4 }
 
   // In a picture that's under four pixels across, there may be only one of this colour.
-  if 0 <= reflected < size { reflected } else { at.floor_mod(2) }
+  if 0 <= inside < size { inside } else { at.floor_mod(2) }
 }
 
-// The latest few rows of readings, each with a border on both sides. Those before `first` are
-// skipped.
+spec fn reflected(at: Int, size: Int) -> Int {
+  if at < 0 {
+    next_of_colour(at + 2, -2, size)
+  } else if at >= size {
+    next_of_colour(at - 2, 2, size)
+  } else {
+    at
+  }
+}
+
+// A row of readings, as it was handed over.
+pub spec data Given { y: Int, readings: List<Reading> }
+
+pub spec fn Given.is_from(self, shot: Shot) -> Bool {
+  opaque
+  @readings.size == shot.frame.width
+    and every x, reading in @readings { reading == shot.reading(x, @y) }
+}
+
+// A slot has row `y` of the shot, and `border` more readings on each side.
+spec fn has_row(slot: [Reading], shot: Shot, y: Int, border: Int) -> Bool {
+  width = shot.frame.width
+  0 <= border <= reach
+    and slot.size == margin + width + reach
+    and every at in margin - border..margin + width + border {
+      slot[at] == shot.reading(reflected(at - margin, width), y)
+    }
+}
+
+// The rows of readings from `first` up to `added`, each with a border on both sides. `given` has
+// every row that was ever added, for the proofs alone.
 pub type Rows {
-  frame: Frame,
+  pub readonly frame: Frame,
   slots: [List<Reading>; depth],
-  first: Size = 0,
+  pub readonly first: Size = 0,
   pub readonly added: Size = 0,
+  pub readonly given: ProofOnly<List<Given>> = proof_only([]),
+}
+  claim @added - depth <= @first <= @added
+  claim every slot in @slots { slot.size == margin + @frame.width + reach }
+  claim every shot: Shot {
+    if @were_given(shot) {
+      every y in @first..@added { has_row(@slots[y % depth], shot, y, reach) }
+    }
+  }
+
+// Each row so far was the shot's.
+pub spec fn Rows.were_given(self, shot: Shot) -> Bool {
+  shot.frame == @frame and every row in @given { row.is_from(shot) }
 }
 
 pub fn Rows.new(frame: Frame) -> Rows {
@@ -64,15 +110,39 @@ pub fn Rows.start_at(edit self, y: Size) {
 // Adds the row that `fill` writes, in place of the oldest.
 pub fn Rows.add<E>(edit self, fill: fn(edit [Reading]) fails E) fails E {
   require @added < @frame.height
+  claim every shot: Shot {
+    if @were_given(shot) { (old self).were_given(shot) }
+  }
 
+  // The oldest row is lost even if `fill` fails.
+  @first = max(@first, @added + 1 - depth)
   width = @frame.width
   edit row = @slots[@added % depth]
   fill(edit row[margin..margin + width])
-  for step in 0..reach {
-    for x in [-1 - step, width + step] { row[margin + x] = row[margin + reflect(x, width)] }
+  spec latest = Given { y: @added, readings: row[margin..margin + width] }
+  add_borders(edit row, width)
+  prove every shot: Shot {
+    if shot.frame == @frame and latest.is_from(shot) { has_row(row, shot, @added, reach) }
   }
 
+  @given = proof_only(@given + [latest])
   @added += 1
+}
+
+fn add_borders(edit row: [Reading], width: Width) {
+  require row.size == margin + width + reach
+  claim every at in margin - reach..row.size {
+    row[at] == (old row)[margin + reflected(at - margin, width)]
+  }
+
+  for step in 0..reach {
+    invariant every at in margin - step..margin + width + step {
+      row[at] == (old row)[margin + reflected(at - margin, width)]
+    }
+
+    row[margin - 1 - step] = row[margin + reflect(-1 - step, width)]
+    row[margin + width + step] = row[margin + reflect(width + step, width)]
+  }
 }
 
 // Whether there's all that row `y`'s window needs.
@@ -80,6 +150,12 @@ pub fn Rows.is_ready(self, y: Size) -> Bool { @added >= min(y + reach + 1, @fram
 
 // Row `y`, with the nearest rows of the same colours above and below it.
 pub fn Rows.window(self, y: Size) -> Window {
+  require y < @frame.height
+  claim result.width == @frame.width
+  claim every shot: Shot {
+    if @were_given(shot) { result.shows(shot, y) }
+  }
+
   Window {
     width: @frame.width,
     upper: @with_borders(y - reach),
@@ -89,8 +165,12 @@ pub fn Rows.window(self, y: Size) -> Window {
 }
 
 fn Rows.with_borders(self, y: Int) -> [Reading] {
+  claim every shot: Shot {
+    if @were_given(shot) { has_row(result, shot, reflected(y, @frame.height), reach) }
+  }
+
   source = reflect(y, @frame.height)
-  if not (max(@added - depth, @first) <= source < @added) { panic("the row isn't in its buffer") }
+  if not (@first <= source < @added) { panic("the row isn't in its buffer") }
   @slots[source % depth]
 }
 
@@ -114,4 +194,21 @@ pub inline fn Window.below(self, x: Size, offset: Offset = 0) -> Reading {
   require x < @width
 
   @lower[margin + x + offset]
+}
+
+pub spec fn Window.neighbours(self, x: Size) -> Neighbours {
+  require x < @width
+
+  Neighbours {
+    across: Opposites { a: @here(x, -2), b: @here(x, 2) },
+    down: Opposites { a: @above(x), b: @below(x) },
+    falling: Opposites { a: @above(x, -2), b: @below(x, 2) },
+    rising: Opposites { a: @below(x, -2), b: @above(x, 2) },
+  }
+}
+
+pub spec fn Window.shows(self, shot: Shot, y: Int) -> Bool {
+  every x in 0..@width {
+    @here(x) == shot.reading(x, y) and @neighbours(x) == shot.neighbours(x, y)
+  }
 }
