@@ -76,9 +76,9 @@ inline fn Columns.rotated(self, count: u8) -> Columns {
 
 inline fn Columns.at(self, k: Lane) -> Column { (@lows[k], @middles[k], @highs[k]) }
 
-type Rows = [Row<Difference>; 3]
+pub type Rows = [Row<Difference>; 3]
 
-spec fn column(rows: Rows, phase: Phase, k: Lane, offset: Offset) -> Sorted {
+pub spec fn column(rows: Rows, phase: Phase, k: Lane, offset: Offset) -> Sorted {
   opaque
   model.sorted(
     near(rows[0], phase, k, offset),

@@ -1,7 +1,8 @@
 // The picture that a whole shot has to give, with src/model.stet's steps taken at every position.
 // None of this is built, and it knows nothing of strips, buffers or the order of the work.
-import ./model { Neighbours, Opposites, colour_of }
-import ./sensor { Calibration, Frame, Light, Reading }
+import ./density { density_of }
+import ./model { Look, Neighbours, Opposites, Sides, Sorted, Tint, colour_of, contrast }
+import ./sensor { Calibration, Colour, Frame, Light, Reading }
 
 pub spec data Shot { frame: Frame, calibration: Calibration, rows: List<List<Reading>> }
 
@@ -47,4 +48,119 @@ pub spec fn Shot.light(self, x: Int, y: Int) -> Light {
   opaque
   reading = @repaired(mirrored(x, @frame.width), mirrored(y, @frame.height))
   i16(model.balanced(@calibration, colour_of(x, y), reading))
+}
+
+pub spec fn Shot.density(self, x: Int, y: Int) -> Int {
+  opaque
+  density_of(@light(x, y))
+}
+
+// The difference at a red or blue photosite. Direction 0 is horizontal, and 1 is vertical.
+pub spec fn Shot.site(self, direction: Int, x: Int, y: Int) -> Int {
+  opaque
+  if direction == 0 {
+    model.difference_along(
+      @density(x - 2, y),
+      @density(x - 1, y),
+      @density(x, y),
+      @density(x + 1, y),
+      @density(x + 2, y),
+    )
+  } else {
+    model.difference_along(
+      @density(x, y - 2),
+      @density(x, y - 1),
+      @density(x, y),
+      @density(x, y + 1),
+      @density(x, y + 2),
+    )
+  }
+}
+
+// The mean of the differences at the nearest photosites of one colour.
+pub spec fn Shot.spread(self, direction: Int, colour: Colour, x: Int, y: Int) -> Int {
+  if colour_of(x, y) == colour { return @site(direction, x, y) }
+  if colour_of(x + 1, y) == colour {
+    return model.mean(@site(direction, x - 1, y), @site(direction, x + 1, y))
+  }
+
+  if colour_of(x, y + 1) == colour {
+    return model.mean(@site(direction, x, y - 1), @site(direction, x, y + 1))
+  }
+
+  model.mean_of_four(
+    @site(direction, x - 1, y - 1),
+    @site(direction, x + 1, y - 1),
+    @site(direction, x - 1, y + 1),
+    @site(direction, x + 1, y + 1),
+  )
+}
+
+pub spec fn Shot.tint(self, direction: Int, x: Int, y: Int) -> Tint {
+  opaque
+  Tint { red: @spread(direction, :red, x, y), blue: @spread(direction, :blue, x, y) }
+}
+
+pub spec fn Shot.look(self, direction: Int, x: Int, y: Int) -> Look {
+  opaque
+  model.look(colour_of(x, y), @density(x, y), @tint(direction, x, y))
+}
+
+pub spec fn Shot.sides(self, direction: Int, x: Int, y: Int) -> Sides {
+  own = @look(direction, x, y)
+  Sides {
+    left: contrast(@look(direction, x - 1, y), own),
+    right: contrast(own, @look(direction, x + 1, y)),
+    up: contrast(@look(direction, x, y - 1), own),
+    down: contrast(own, @look(direction, x, y + 1)),
+  }
+}
+
+pub spec fn Shot.vote(self, x: Int, y: Int) -> Int {
+  opaque
+  model.vote(@sides(0, x, y), @sides(1, x, y))
+}
+
+pub spec fn Shot.column_total(self, x: Int, y: Int) -> Int {
+  @vote(x, y - 1) + @vote(x, y) + @vote(x, y + 1)
+}
+
+pub spec fn Shot.chosen(self, x: Int, y: Int) -> Tint {
+  opaque
+  total = @column_total(x - 1, y) + @column_total(x, y) + @column_total(x + 1, y)
+  model.winner(total, @tint(0, x, y), @tint(1, x, y))
+}
+
+// Red's or blue's chosen difference, after some passes of the median filter.
+pub spec fn Shot.filtered(self, colour: Colour, passes: Int, x: Int, y: Int) -> Int {
+  opaque
+
+  decreases (max(passes, 0), 0)
+
+  if passes <= 0 {
+    return if colour == :red { @chosen(x, y).red } else { @chosen(x, y).blue }
+  }
+
+  model.median(
+    @column(colour, passes - 1, x - 1, y),
+    @column(colour, passes - 1, x, y),
+    @column(colour, passes - 1, x + 1, y),
+  )
+}
+
+pub spec fn Shot.column(self, colour: Colour, passes: Int, x: Int, y: Int) -> Sorted {
+  decreases (max(passes, 0), 1)
+
+  model.sorted(
+    @filtered(colour, passes, x, y - 1),
+    @filtered(colour, passes, x, y),
+    @filtered(colour, passes, x, y + 1),
+  )
+}
+
+// A density of the directed method's picture. Plane 0 is red, 1 is green and 2 is blue.
+pub spec fn Shot.directed(self, plane: Int, x: Int, y: Int) -> Int {
+  opaque
+  tint = Tint { red: @filtered(:red, 3, x, y), blue: @filtered(:blue, 3, x, y) }
+  model.composed(plane, colour_of(x, y), @density(x, y), tint)
 }
