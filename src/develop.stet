@@ -48,6 +48,7 @@ pub fn Developer.start_at(edit self, top: Size) {
 
   @top = top
   @mosaic.start_at(top)
+  for edit demosaic in @demosaics { demosaic.restart() }
 }
 
 // Gets ready for the batch of rows from `y` to `end`. `read` has to write the readings of the row

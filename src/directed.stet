@@ -10,9 +10,11 @@
 //     each pass of the median filter      6, 7 and 8
 import ./density { Density }
 import ./difference { Differences, Sites }
-import ./homogeneity { Judge, Vote }
+import ./homogeneity { Ballot, Judge, NextRow, Vote }
 import ./median
+import ./place { Place }
 import ./sensor { Level }
+import ./stages
 import ./strip { Colours, Pair, halo }
 
 const median_passes = 3
@@ -26,6 +28,7 @@ const depth = halo / 2 + 1
 // The rows that the stages keep from one step to the next. `sites` has three steps' rows for both
 // directions, and each of `filters` has the last input to a pass of the filter.
 pub type Demosaic {
+  pub readonly steps: Size = 0,
   densities: [Pair<Density>; depth],
   sites: [[Sites; 2]; 3],
   judge: Judge,
@@ -54,6 +57,54 @@ pub fn Scratch.new() -> Scratch {
   }
 }
 
+// A way down one strip of a shot, from row `2 * first_tile`.
+pub spec data Descent { place: Place, first_tile: Int }
+
+// The first of the two rows that a step takes.
+pub spec fn Descent.row(self, step: Int) -> Int { 2 * (@first_tile + step) }
+
+spec fn Descent.has_densities(self, densities: [Pair<Density>; depth], steps: Int) -> Bool {
+  every step in max(steps - depth, 0)..steps {
+    @place.has_densities(densities[step % depth], @row(step))
+  }
+}
+
+spec fn Descent.has_sites(self, sites: [[Sites; 2]; 3], steps: Int) -> Bool {
+  every step in max(steps - 3, 2)..steps { @place.has_sites(sites[step % 3], @row(step - 1)) }
+}
+
+spec fn Descent.has_judge(self, judge: Judge, steps: Int) -> Bool {
+  steps <= 3
+    or (@place.has_looks(judge, @row(steps - 2)) and @place.has_contrasts(judge, @row(steps - 2)))
+}
+
+spec fn Descent.has_votes(self, votes: Pair<Vote>, steps: Int) -> Bool {
+  steps <= 4
+    or (@place.has_votes(votes[0], @row(steps - 3))
+      and @place.has_votes(votes[1], @row(steps - 3) + 1))
+}
+
+// The latest input to a pass of the filter.
+spec fn Descent.has_input(self, differences: Differences, pass: Int, steps: Int) -> Bool {
+  steps <= 5 + pass or @place.has_differences(differences, pass, @row(steps - 1) - 5 - pass)
+}
+
+// Every buffer holds the rows of the shot's picture that the next step will read it for.
+pub spec fn Demosaic.is_on(self, descent: Descent) -> Bool {
+  descent.has_densities(@densities, @steps)
+    and descent.has_sites(@sites, @steps)
+    and descent.has_judge(@judge, @steps)
+    and descent.has_votes(@votes, @steps)
+    and every pass in 0..median_passes { descent.has_input(@filters[pass], pass, @steps) }
+}
+
+// Forgets all of its rows.
+pub fn Demosaic.restart(edit self) {
+  claim @steps == 0
+
+  @steps = 0
+}
+
 // Takes the next two rows of the mosaic, of which the first is even. Once `step` has reached
 // `warm_up`, `scratch.colours` gets the densities of the two rows that are a halo above them.
 pub fn Demosaic.advance(
@@ -64,45 +115,247 @@ pub fn Demosaic.advance(
   has_wide_vectors: Bool,
   edit scratch: Scratch,
 ) {
-  density.convert(upper, has_wide_vectors, edit @densities[step % depth][0])
-  density.convert(lower, has_wide_vectors, edit @densities[step % depth][1])
+  // A step that was skipped or repeated would leave the wrong rows in every buffer.
+  require step == @steps
+  claim @steps == step + 1
+  claim every descent: Descent {
+    if (old self).is_on(descent)
+        and descent.place.has_lights(upper, descent.row(step))
+        and descent.place.has_lights(lower, descent.row(step) + 1) {
+      @is_on(descent)
+        and (step < warm_up
+          or descent.place.has_directed(scratch.colours, descent.row(step) - halo))
+    }
+  }
+
+  @steps += 1
+  add_densities(edit @densities, step, upper, lower, has_wide_vectors)
 
   // Each stage starts a step after the one before it, when it has rows above as well as below.
   if step < 2 { return }
 
-  (above, here) = (@densities[(step - 2) % depth], @densities[(step - 1) % depth])
-  difference.find_sites(above, here, @densities[step % depth], edit @sites[step % 3])
+  add_sites(edit @sites, step, @densities)
   if step < 3 { return }
 
-  (upper_sites, lower_sites) = (@sites[(step - 1) % 3], @sites[step % 3])
-  @judge.add_red_row(above[1], upper_sites, lower_sites, edit scratch.votes[0])
-  @judge.add_blue_row(here[0], upper_sites, lower_sites, edit scratch.votes[1])
+  vote(edit @judge, step, @densities, @sites, edit scratch.votes)
   if step < 5 {
     @votes = scratch.votes
     return
   }
 
-  homogeneity.choose(
-    edit @votes,
-    scratch.votes,
-    @sites[(step - 2) % 3],
-    @sites[(step - 1) % 3],
-    edit scratch.passes[0],
-  )
+  choose(edit @votes, step, scratch.votes, @sites, edit scratch.passes[0])
+  filter(edit @filters, step, edit scratch.passes)
+  if step < warm_up { return }
+
+  compose(scratch.passes[median_passes % 2], step, @densities, edit scratch.colours)
+}
+
+inline fn add_densities(
+  edit densities: [Pair<Density>; depth],
+  step: Size,
+  upper: strip.Row<Level>,
+  lower: strip.Row<Level>,
+  has_wide_vectors: Bool,
+) {
+  claim every descent: Descent {
+    if descent.has_densities(old densities, step)
+        and descent.place.has_lights(upper, descent.row(step))
+        and descent.place.has_lights(lower, descent.row(step) + 1) {
+      descent.has_densities(densities, step + 1)
+    }
+  } by {
+    stages.convert(descent.place, descent.row(step), upper, lower, densities[step % depth])
+  }
+
+  density.convert(upper, has_wide_vectors, edit densities[step % depth][0])
+  density.convert(lower, has_wide_vectors, edit densities[step % depth][1])
+}
+
+inline fn add_sites(edit sites: [[Sites; 2]; 3], step: Size, densities: [Pair<Density>; depth]) {
+  require step >= 2
+  claim every descent: Descent {
+    if descent.has_sites(old sites, step) and descent.has_densities(densities, step + 1) {
+      descent.has_sites(sites, step + 1)
+    }
+  } by {
+    stages.find_sites(
+      descent.place,
+      descent.row(step - 1),
+      densities[(step - 2) % depth],
+      densities[(step - 1) % depth],
+      densities[step % depth],
+      sites[step % 3],
+    )
+  }
+
+  (above, here) = (densities[(step - 2) % depth], densities[(step - 1) % depth])
+  difference.find_sites(above, here, densities[step % depth], edit sites[step % 3])
+}
+
+inline fn vote(
+  edit judge: Judge,
+  step: Size,
+  densities: [Pair<Density>; depth],
+  sites: [[Sites; 2]; 3],
+  edit out: Pair<Vote>,
+) {
+  require step >= 3
+  claim every descent: Descent {
+    if descent.has_judge(old judge, step)
+        and descent.has_densities(densities, step + 1)
+        and descent.has_sites(sites, step + 1) {
+      descent.has_judge(judge, step + 1) and descent.has_votes(out, step + 1)
+    }
+  }
+
+  (upper, lower) = (densities[(step - 2) % depth], densities[(step - 1) % depth])
+  (above, below) = (sites[(step - 1) % 3], sites[step % 3])
+  judge.add_red_row(upper[1], above, below, edit out[0])
+  spec between = judge
+  judge.add_blue_row(lower[0], above, below, edit out[1])
+  prove every descent: Descent {
+    if descent.has_judge(old judge, step)
+        and descent.has_densities(densities, step + 1)
+        and descent.has_sites(sites, step + 1) {
+      descent.has_judge(judge, step + 1) and descent.has_votes(out, step + 1)
+    }
+  } by {
+    y = descent.row(step - 1)
+    stages.add_row(
+      descent.place,
+      y - 1,
+      old judge,
+      NextRow { is_red: true, mosaic: upper[1], above, below },
+      between,
+      out[0],
+      upper,
+    )
+    stages.add_row(
+      descent.place,
+      y,
+      between,
+      NextRow { is_red: false, mosaic: lower[0], above, below },
+      judge,
+      out[1],
+      lower,
+    )
+  }
+}
+
+inline fn choose(
+  edit kept: Pair<Vote>,
+  step: Size,
+  fresh: Pair<Vote>,
+  sites: [[Sites; 2]; 3],
+  edit out: Differences,
+) {
+  require step >= 5
+  claim kept == fresh
+  claim every descent: Descent {
+    if descent.has_votes(old kept, step)
+        and descent.has_votes(fresh, step + 1)
+        and descent.has_sites(sites, step + 1) {
+      descent.has_input(out, 0, step + 1)
+    }
+  } by {
+    ballot = Ballot {
+      kept: old kept,
+      fresh,
+      above: sites[(step - 2) % 3],
+      below: sites[(step - 1) % 3],
+    }
+
+    stages.choose(descent.place, descent.row(step) - 5, ballot, out)
+  }
+
+  homogeneity.choose(edit kept, fresh, sites[(step - 2) % 3], sites[(step - 1) % 3], edit out)
+}
+
+// The first pass's input is `passes[0]`, and each pass writes to the one that it doesn't read.
+inline fn filter(
+  edit filters: [Differences; median_passes],
+  step: Size,
+  edit passes: [Differences; 2],
+) {
+  require step >= 5
+  claim every descent: Descent {
+    if descent.has_input((old passes)[0], 0, step + 1)
+        and (every pass in 0..median_passes {
+          descent.has_input((old filters)[pass], pass, step)
+        }) {
+      descent.has_input(passes[median_passes % 2], median_passes, step + 1)
+        and every pass in 0..median_passes { descent.has_input(filters[pass], pass, step + 1) }
+    }
+  }
+
   for pass in 0..median_passes {
+    invariant step >= 5 + pass
+      and every later in pass..median_passes { filters[later] == (old filters)[later] }
+    invariant every descent: Descent {
+      if descent.has_input((old passes)[0], 0, step + 1)
+          and (every p in 0..median_passes { descent.has_input((old filters)[p], p, step) }) {
+        descent.has_input(passes[pass % 2], pass, step + 1)
+          and every done in 0..pass { descent.has_input(filters[done], done, step + 1) }
+      }
+    }
+
     if step < 6 + pass {
-      @filters[pass] = scratch.passes[pass % 2]
+      filters[pass] = passes[pass % 2]
       return
     }
 
-    scratch.passes.edit_two(pass % 2, 1 - pass % 2, (edit fresh, edit out) => {
-      median.filter(edit @filters[pass].red, fresh.red, edit out.red)
-      median.filter(edit @filters[pass].blue, fresh.blue, edit out.blue)
-    })
+    passes.edit_two(
+      pass % 2,
+      1 - pass % 2,
+      (edit fresh, edit out) => filter_once(edit filters[pass], step, pass, fresh, edit out),
+    )
+  }
+}
+
+inline fn filter_once(
+  edit kept: Differences,
+  step: Size,
+  pass: Size,
+  fresh: Differences,
+  edit out: Differences,
+) {
+  proved require step >= 6 + pass
+  claim kept == fresh
+  claim every descent: Descent {
+    if descent.has_input(old kept, pass, step) and descent.has_input(fresh, pass, step + 1) {
+      descent.has_input(out, pass + 1, step + 1)
+    }
+  } by {
+    y = descent.row(step) - 6 - pass
+    stages.filter(descent.place, y, :red, pass, old kept.red, fresh.red, out.red)
+    stages.filter(descent.place, y, :blue, pass, old kept.blue, fresh.blue, out.blue)
   }
 
-  scratch.passes[median_passes % 2].compose(
-    @densities[(step - halo / 2) % depth],
-    edit scratch.colours,
-  )
+  median.filter(edit kept.red, fresh.red, edit out.red)
+  median.filter(edit kept.blue, fresh.blue, edit out.blue)
+}
+
+inline fn compose(
+  differences: Differences,
+  step: Size,
+  densities: [Pair<Density>; depth],
+  edit out: [Colours; 2],
+) {
+  require step >= warm_up
+  claim every descent: Descent {
+    if descent.has_input(differences, median_passes, step + 1)
+        and descent.has_densities(densities, step + 1) {
+      descent.place.has_directed(out, descent.row(step) - halo)
+    }
+  } by {
+    stages.compose(
+      descent.place,
+      descent.row(step) - halo,
+      differences,
+      densities[(step - halo / 2) % depth],
+      out,
+    )
+  }
+
+  differences.compose(densities[(step - halo / 2) % depth], edit out)
 }
