@@ -127,3 +127,16 @@ pub spec fn Place.has_directed(self, pair: [Colours; 2], y: Int) -> Bool {
     }
   }
 }
+
+pub spec fn Place.has_bilinear(self, row: Colours, y: Int) -> Bool {
+  opaque
+  every plane in 0..3 {
+    every phase in 0..phases {
+      every k in 0..lanes {
+        if @is_good(phase, k, halo) {
+          row[plane][phase][k] == @shot.bilinear(plane, @x(phase, k), y)
+        }
+      }
+    }
+  }
+}

@@ -50,6 +50,26 @@ pub spec fn Shot.light(self, x: Int, y: Int) -> Light {
   i16(model.balanced(@calibration, colour_of(x, y), reading))
 }
 
+// The mean of the light at the nearest photosites of one colour.
+pub spec fn Shot.bilinear(self, plane: Int, x: Int, y: Int) -> Int {
+  opaque
+
+  claim 0 <= result <= 4095
+
+  colour: Colour = if plane == 0 { :red } else if plane == 1 { :green } else { :blue }
+  if colour_of(x, y) == colour { return @light(x, y) }
+  (left, right, up, down) = (@light(x - 1, y), @light(x + 1, y), @light(x, y - 1), @light(x, y + 1))
+  if colour == :green { return model.mean_of_four(left, right, up, down) }
+  if colour_of(x + 1, y) == colour { return model.mean(left, right) }
+  if colour_of(x, y + 1) == colour { return model.mean(up, down) }
+  model.mean_of_four(
+    @light(x - 1, y - 1),
+    @light(x + 1, y - 1),
+    @light(x - 1, y + 1),
+    @light(x + 1, y + 1),
+  )
+}
+
 pub spec fn Shot.density(self, x: Int, y: Int) -> Int {
   opaque
   density_of(@light(x, y))
