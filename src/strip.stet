@@ -100,13 +100,29 @@ pub inline fn deal<T: Plain>(pixels: [T], edit row: Row<T>) {
   }
 }
 
+// The byte for pixel `x`, counting from the first one after the halo.
+pub spec fn byte_past_halo(row: Bytes, x: Int) -> u8 {
+  opaque
+  byte_at(row, x.floor_mod(phases), (x.floor_div(phases) + 1).floor_mod(lanes))
+}
+
+// The first `count` bytes of `pixels` are done.
+pub spec fn has_pixels(pixels: [u8], row: Rgb, count: Int) -> Bool {
+  every at in 0..min(count, pixels.size) { pixels[at] == byte_past_halo(row[at % 3], at / 3) }
+}
+
 // Writes three bytes for each pixel, from the first one after the halo.
 pub simd fn write_pixels(row: Rgb, edit pixels: [u8]) {
   require pixels.size == 3 * span
+  claim has_pixels(pixels, row, 3 * span)
 
   (red, green, blue) = (in_order(row[0]), in_order(row[1]), in_order(row[2]))
   for part in 0..4 {
+    invariant has_pixels(pixels, row, 192 * part)
+
     for third in 0..3 {
+      invariant has_pixels(pixels, row, 192 * part + 64 * third)
+
       var two = [u8(0); 64], three = [u8(0); 64]
       for k in 0..64 {
         at = 64 * third + k
@@ -118,27 +134,54 @@ pub simd fn write_pixels(row: Rgb, edit pixels: [u8]) {
         three[k] = if at % 3 == 2 { blue[part][at / 3] } else { two[k] }
       }
 
-      for k in 0..64 { pixels[192 * part + 64 * third + k] = three[k] }
+      for k in 0..64 {
+        invariant has_pixels(pixels, row, 192 * part + 64 * third + k)
+
+        spec at = 64 * third + k
+        prove three[k] == byte_past_halo(row[at % 3], 64 * part + at / 3) by { cases at % 3 }
+        pixels[192 * part + 64 * third + k] = three[k]
+      }
     }
   }
 }
 
 // Gathers a row of bytes into the order of its pixels.
 inline fn in_order(row: Bytes) -> Bytes {
+  claim every part in 0..4 {
+    every k in 0..64 { result[part][k] == byte_past_halo(row, 64 * part + k) }
+  }
+
   var fours: Bytes = [[0; 64]; 4], eights: Bytes = [[0; 64]; 4]
   for half in 0..2 {
     fours[half] = zip<2>(past_halo(row[0]), past_halo(row[1]), half)
     fours[2 + half] = zip<2>(past_halo(row[2]), past_halo(row[3]), half)
   }
 
+  prove every i in 0..4 {
+    every k in 0..64 {
+      fours[i][k] == row[i / 2 * 2 + k / 2 % 2][(32 * (i % 2) + k / 4 * 2 + k % 2 + 2) % 64]
+    }
+  } by {
+    cases i
+  }
+
   for part in 0..4 {
+    invariant every done in 0..part {
+      every k in 0..64 { eights[done][k] == byte_past_halo(row, 64 * done + k) }
+    }
+
     eights[part] = zip<4>(fours[part / 2], fours[2 + part / 2], part % 2)
+    prove every k in 0..64 { eights[part][k] == byte_past_halo(row, 64 * part + k) } by {
+      cases part, k % 8
+    }
   }
 
   eights
 }
 
 inline fn past_halo(vector: [u8; 64]) -> [u8; 64] {
+  claim every k in 0..64 { result[k] == vector[(k + 2) % 64] }
+
   var moved = [u8(0); 64]
   for k in 0..64 { moved[k] = vector[(k + 2) % 64] }
   moved
