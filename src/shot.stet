@@ -1,8 +1,10 @@
 // The picture that a whole shot has to give, with src/model.stet's steps taken at every position.
 // None of this is built, and it knows nothing of strips, buffers or the order of the work.
 import ./density { density_of }
+import ./develop { Method }
 import ./model { Look, Neighbours, Opposites, Sides, Sorted, Tint, colour_of, contrast }
 import ./sensor { Calibration, Colour, Frame, Light, Reading }
+import ./tone { Curve, code_of }
 
 pub spec data Shot { frame: Frame, calibration: Calibration, rows: List<List<Reading>> }
 
@@ -181,6 +183,18 @@ pub spec fn Shot.column(self, colour: Colour, passes: Int, x: Int, y: Int) -> So
 // A density of the directed method's picture. Plane 0 is red, 1 is green and 2 is blue.
 pub spec fn Shot.directed(self, plane: Int, x: Int, y: Int) -> Int {
   opaque
+
+  claim 0 <= result <= 4095
+
   tint = Tint { red: @filtered(:red, 3, x, y), blue: @filtered(:blue, 3, x, y) }
   model.composed(plane, colour_of(x, y), @density(x, y), tint)
+}
+
+// A byte of the finished picture.
+pub spec fn Shot.code(self, method: Method, curve: Curve, plane: Int, x: Int, y: Int) -> u8 {
+  opaque
+  match method {
+    :homogeneity => code_of(curve, :density, i16(@directed(plane, x, y)))
+    :bilinear => code_of(curve, :light, i16(@bilinear(plane, x, y)))
+  }
 }
