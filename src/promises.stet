@@ -1,0 +1,291 @@
+// What a collector can count on in any picture. These are about src/shot.stet's picture, which
+// `Developer.develop` is proved to give. A patch may be at a border, and anything may surround it.
+import ./density { density_of }
+import ./develop { Method }
+import ./model { colour_of }
+import ./repair
+import ./sensor { Colour, Level, Light, Reading }
+import ./shot { Shot, mirrored }
+import ./tone { Curve, code_of, curves_climb }
+
+// One pixel of a shot.
+pub spec data Pixel { shot: Shot, x: Int, y: Int }
+
+spec fn Pixel.is_inside(self) -> Bool {
+  0 <= @x < @shot.frame.width and 0 <= @y < @shot.frame.height
+}
+
+// A position is no more than `reach` away, both across and down.
+spec fn Pixel.reaches(self, x: Int, y: Int, reach: Int) -> Bool {
+  @x - reach <= x <= @x + reach and @y - reach <= y <= @y + reach
+}
+
+// The photosites that can affect this pixel.
+spec fn Pixel.depends_on(self, x: Int, y: Int) -> Bool {
+  @reaches(x, y, 10) and 0 <= x < @shot.frame.width and 0 <= y < @shot.frame.height
+}
+
+spec fn Pixel.code(self, method: Method, curve: Curve, colour: Colour) -> u8 {
+  @shot.code(method, curve, Int(colour), @x, @y)
+}
+
+// The code that an amount of light gets, if demosaicing leaves it alone.
+spec fn plain_code(method: Method, curve: Curve, light: Light) -> u8 {
+  match method {
+    :homogeneity => code_of(curve, :density, density_of(light))
+    :bilinear => code_of(curve, :light, light)
+  }
+}
+
+spec fn Pixel.balanced(self, colour: Colour, reading: Int) -> Light {
+  i16(model.balanced(@shot.calibration, colour, reading))
+}
+
+// Inside a flat patch, each pixel's red, green and blue depend only on the patch's.
+pub proof fn flat_patches_stay_flat(
+  pixel: Pixel,
+  patch: [Reading; 3],
+  method: Method,
+  curve: Curve,
+  colour: Colour,
+) {
+  require pixel.is_inside()
+  require every x in pixel.x - 10..pixel.x + 11 {
+    every y in pixel.y - 10..pixel.y + 11 {
+      if pixel.depends_on(x, y) { pixel.shot.reading(x, y) == patch[Int(colour_of(x, y))] }
+    }
+  }
+
+  claim pixel.code(method, curve, colour)
+    == plain_code(method, curve, pixel.balanced(colour, patch[Int(colour)]))
+
+  lights = [
+    pixel.balanced(:red, patch[0]),
+    pixel.balanced(:green, patch[1]),
+    pixel.balanced(:blue, patch[2]),
+  ]
+  prove every x in pixel.x - 8..pixel.x + 9 {
+    every y in pixel.y - 8..pixel.y + 9 { pixel.shot.light(x, y) == lights[Int(colour_of(x, y))] }
+  } by {
+    (i, j) = (mirrored(x, pixel.shot.frame.width), mirrored(y, pixel.shot.frame.height))
+    mirrors_stay_near(pixel, x, y)
+    prove pixel.shot.neighbours(i, j).count_near(pixel.shot.reading(i, j), 16) == 8
+    prove pixel.shot.repaired(i, j) == patch[Int(colour_of(x, y))]
+  }
+
+  flat_light_stays_flat(pixel, lights, method, curve, colour)
+}
+
+// Inside a blown patch, every pixel is white, whatever the gains and however far the readings go.
+pub proof fn blown_patches_are_white(pixel: Pixel, method: Method, curve: Curve, colour: Colour) {
+  require pixel.is_inside()
+  require every x in pixel.x - 10..pixel.x + 11 {
+    every y in pixel.y - 10..pixel.y + 11 {
+      if pixel.depends_on(x, y) { pixel.shot.reading(x, y) >= pixel.shot.calibration.white }
+    }
+  }
+
+  claim pixel.code(method, curve, colour) == 255
+
+  prove every x in pixel.x - 8..pixel.x + 9 {
+    every y in pixel.y - 8..pixel.y + 9 { pixel.shot.light(x, y) == 4095 }
+  } by {
+    (i, j) = (mirrored(x, pixel.shot.frame.width), mirrored(y, pixel.shot.frame.height))
+    mirrors_stay_near(pixel, x, y)
+    prove pixel.shot.neighbours(i, j).lowest() >= pixel.shot.calibration.white
+    repair.detail_survives(
+      pixel.shot.calibration,
+      pixel.shot.reading(i, j),
+      pixel.shot.neighbours(i, j),
+    )
+  }
+
+  flat_light_stays_flat(pixel, [4095, 4095, 4095], method, curve, colour)
+  curves_climb(curve, :density, 0, 0)
+  curves_climb(curve, :light, 0, 0)
+}
+
+// Whatever is beside it, a pixel keeps what its own photosite saw. So if that's still full after
+// repair, that colour is at its brightest, even at the edge of a highlight.
+pub proof fn photosites_keep_their_light(pixel: Pixel, method: Method, curve: Curve) {
+  code = pixel.code(method, curve, colour_of(pixel.x, pixel.y))
+
+  require pixel.is_inside()
+
+  claim code == plain_code(method, curve, pixel.shot.light(pixel.x, pixel.y))
+  claim if pixel.shot.repaired(pixel.x, pixel.y) >= pixel.shot.calibration.white { code == 255 }
+
+  curves_climb(curve, :density, 0, 0)
+  curves_climb(curve, :light, 0, 0)
+}
+
+// Nothing wraps round to dark in a highlight that's uneven, or only partly blown. If all the
+// densities near a pixel are within `slack` of white, its own are within seven times that.
+pub proof fn directed_highlights_stay_bright(
+  pixel: Pixel,
+  slack: Level,
+  curve: Curve,
+  colour: Colour,
+) {
+  require every x in pixel.x - 8..pixel.x + 9 {
+    every y in pixel.y - 8..pixel.y + 9 { pixel.shot.density(x, y) >= 4095 - slack }
+  }
+
+  least = i16(max(4095 - 7 * slack, 0))
+  claim pixel.code(:homogeneity, curve, colour) >= code_of(curve, :density, least)
+
+  Patch { pixel, densities: [4095, 4095, 4095], slack }.bounds_picture(colour)
+  curves_climb(curve, :density, least, i16(pixel.shot.directed(Int(colour), pixel.x, pixel.y)))
+}
+
+// A bilinear pixel's colour is never darker than all of the nearest photosites of that colour.
+pub proof fn bilinear_highlights_stay_bright(
+  pixel: Pixel,
+  least: Light,
+  curve: Curve,
+  colour: Colour,
+) {
+  require every x in pixel.x - 1..pixel.x + 2 {
+    every y in pixel.y - 1..pixel.y + 2 {
+      if colour_of(x, y) == colour { pixel.shot.light(x, y) >= least }
+    }
+  }
+
+  claim pixel.code(:bilinear, curve, colour) >= code_of(curve, :light, least)
+
+  prove pixel.shot.bilinear(Int(colour), pixel.x, pixel.y) >= least by {
+    cases colour, pixel.x.floor_mod(2), pixel.y.floor_mod(2)
+  }
+
+  curves_climb(curve, :light, least, i16(pixel.shot.bilinear(Int(colour), pixel.x, pixel.y)))
+}
+
+proof fn mirrors_stay_near(pixel: Pixel, x: Int, y: Int) {
+  (i, j) = (mirrored(x, pixel.shot.frame.width), mirrored(y, pixel.shot.frame.height))
+
+  require pixel.is_inside(), pixel.reaches(x, y, 8)
+
+  claim pixel.reaches(i, j, 8) and colour_of(i, j) == colour_of(x, y)
+
+  mirror_is_nearer(pixel.x, x, pixel.shot.frame.width)
+  mirror_is_nearer(pixel.y, y, pixel.shot.frame.height)
+}
+
+proof fn mirror_is_nearer(from: Int, at: Int, size: Int) {
+  require size >= 2, 0 <= from < size, from - 8 <= at <= from + 8
+  claim from - 8 <= mirrored(at, size) <= from + 8
+
+  if size > 9 {
+    prove at.floor_mod(2 * (size - 1)) == if at < 0 { at + 2 * (size - 1) } else { at }
+  }
+}
+
+proof fn flat_light_stays_flat(
+  pixel: Pixel,
+  lights: [Light; 3],
+  method: Method,
+  curve: Curve,
+  colour: Colour,
+) {
+  require every x in pixel.x - 8..pixel.x + 9 {
+    every y in pixel.y - 8..pixel.y + 9 { pixel.shot.light(x, y) == lights[Int(colour_of(x, y))] }
+  }
+
+  claim pixel.code(method, curve, colour) == plain_code(method, curve, lights[Int(colour)])
+
+  densities = [density_of(lights[0]), density_of(lights[1]), density_of(lights[2])]
+  Patch { pixel, densities, slack: 0 }.bounds_picture(colour)
+  prove pixel.shot.bilinear(Int(colour), pixel.x, pixel.y) == lights[Int(colour)] by {
+    cases colour, pixel.x.floor_mod(2), pixel.y.floor_mod(2)
+  }
+}
+
+// A pixel, around which each colour's densities are within `slack` of some level.
+spec data Patch { pixel: Pixel, densities: [Level; 3], slack: Int }
+
+spec fn Patch.is_even(self) -> Bool {
+  opaque
+  @slack >= 0 and every x in @pixel.x - 8..@pixel.x + 9 {
+    every y in @pixel.y - 8..@pixel.y + 9 { @has_density(x, y) }
+  }
+}
+
+spec fn Patch.has_density(self, x: Int, y: Int) -> Bool {
+  -@slack <= @pixel.shot.density(x, y) - @densities[Int(colour_of(x, y))] <= @slack
+}
+
+// A difference is within three times the slack of the patch's own.
+spec fn Patch.allows(self, colour: Colour, difference: Int) -> Bool {
+  difference >= 0
+    and -3 * @slack <= difference - (4096 + @densities[Int(colour)] - @densities[1]) <= 3 * @slack
+}
+
+proof fn Patch.bounds_site(self, direction: Int, x: Int, y: Int) {
+  require @is_even(), @pixel.reaches(x, y, 6), colour_of(x, y) != :green
+  claim @allows(colour_of(x, y), @pixel.shot.site(direction, x, y))
+
+  prove every i in x - 2..x + 3 { @has_density(i, y) }
+  prove every j in y - 2..y + 3 { @has_density(x, j) }
+  prove colour_of(x - 2, y)
+    == colour_of(x + 2, y)
+    == colour_of(x, y)
+    == colour_of(x, y - 2)
+    == colour_of(x, y + 2)
+  prove colour_of(x - 1, y)
+    == colour_of(x + 1, y)
+    == Colour.green
+    == colour_of(x, y - 1)
+    == colour_of(x, y + 1)
+}
+
+proof fn Patch.bounds_spread(self, direction: Int, colour: Colour, x: Int, y: Int) {
+  require @is_even(), @pixel.reaches(x, y, 5), colour != :green
+  claim @allows(colour, @pixel.shot.spread(direction, colour, x, y)) by {
+    cases colour, x.floor_mod(2), y.floor_mod(2)
+  }
+
+  prove every i in x - 1..x + 2 {
+    every j in y - 1..y + 2 {
+      if colour_of(i, j) == colour { @allows(colour, @pixel.shot.site(direction, i, j)) }
+    }
+  } by {
+    @bounds_site(direction, i, j)
+  }
+}
+
+proof fn Patch.bounds_filtered(self, colour: Colour, passes: Int, x: Int, y: Int) {
+  require @is_even(), passes >= 0, @pixel.reaches(x, y, 5 - passes), colour != :green
+  decreases passes
+  claim @allows(colour, @pixel.shot.filtered(colour, passes, x, y))
+
+  unfold @pixel.shot.filtered(colour, passes, x, y)
+  if passes == 0 {
+    @bounds_spread(0, colour, x, y)
+    @bounds_spread(1, colour, x, y)
+  } else {
+    prove every i in x - 1..x + 2 {
+      every j in y - 1..y + 2 {
+        @allows(colour, @pixel.shot.filtered(colour, passes - 1, i, j))
+      }
+    } by {
+      @bounds_filtered(colour, passes - 1, i, j)
+    }
+
+    prove every i in x - 1..x + 2 {
+      @allows(colour, @pixel.shot.column(colour, passes - 1, i, y).middle)
+        and @allows(colour, @pixel.shot.column(colour, passes - 1, i, y).low)
+        and @allows(colour, @pixel.shot.column(colour, passes - 1, i, y).high)
+    }
+  }
+}
+
+proof fn Patch.bounds_picture(self, colour: Colour) {
+  require @is_even()
+  claim -7 * @slack
+    <= @pixel.shot.directed(Int(colour), @pixel.x, @pixel.y) - @densities[Int(colour)]
+    <= 7 * @slack
+
+  @bounds_filtered(:red, 3, @pixel.x, @pixel.y)
+  @bounds_filtered(:blue, 3, @pixel.x, @pixel.y)
+  prove @has_density(@pixel.x, @pixel.y)
+}
