@@ -15,6 +15,7 @@
 // be trusted as soon as it's read, and rows that have changed places are noticed.
 import crc
 import ./sensor { Calibration, Frame, Gain, Height, Reading, Width }
+import ./well_formed { has_good_header, is_good_row, long_at, reading_at, short_at }
 
 must not panic
 
@@ -69,11 +70,25 @@ pub fn Encoder.add_row(edit self, readings: [Reading], edit out: List<u8>) {
   out.put_le32(@checksum)
 }
 
-pub type Decoder { pub readonly header: Header, checksum: u32 }
+pub spec fn Header.is_at_start_of(self, file: [u8]) -> Bool {
+  @frame.width == well_formed.width_of(file)
+    and @frame.height == well_formed.height_of(file)
+    and @calibration.black == short_at(file, 14)
+    and @calibration.white == short_at(file, 16)
+    and @calibration.red == short_at(file, 18)
+    and @calibration.green == short_at(file, 20)
+    and @calibration.blue == short_at(file, 22)
+}
+
+pub type Decoder { pub readonly header: Header, pub readonly checksum: u32 }
 
 // Reads the header at the start of `bytes`, which are only fewer than a header if the file is.
 pub fn Decoder.start(bytes: [u8]) -> Decoder fails Damage {
   claim if bytes.size < header_size { fails }
+  claim succeeds == has_good_header(bytes)
+  claim if succeeds {
+    result.header.is_at_start_of(bytes) and result.checksum == long_at(bytes, 24)
+  }
 
   if not signature.bytes.starts_with(bytes.first_items(signature.size)) { fail :not_raw }
   if bytes.size < header_size { fail :truncated }
@@ -98,12 +113,30 @@ pub fn row_offset(width: Width, y: u32) -> Size { header_size + y * row_size(wid
 
 // Goes on from any row, given the bytes that come just before it. They're the last checksum, which
 // is only known to be right if the rows above are read too.
-pub fn Decoder.resume(edit self, before: [u8; checksum_size]) { @checksum = before.load_le32(0) }
+pub fn Decoder.resume(edit self, before: [u8; checksum_size]) {
+  claim @checksum == long_at(before, 0) and @header == old @header
+
+  @checksum = before.load_le32(0)
+}
 
 // Reads the row at the start of `bytes`, which are only fewer than a row if the file ends there.
 pub fn Decoder.read_row(edit self, bytes: [u8], edit readings: [Reading]) fails Damage {
   require readings.size == @header.frame.width
   claim if bytes.size < row_size(@header.frame.width) { fails }
+  claim succeeds == is_good_row(
+    bytes.first_items(row_size(@header.frame.width)),
+    @header.frame.width,
+    old @checksum,
+  )
+  claim if succeeds {
+    @checksum == long_at(bytes, packed_size(@header.frame.width))
+  }
+
+  claim if succeeds {
+    every x, reading in readings { reading == reading_at(bytes, x) }
+  }
+
+  claim @header == old @header
 
   width = @header.frame.width
   size = packed_size(width)
@@ -113,6 +146,8 @@ pub fn Decoder.read_row(edit self, bytes: [u8], edit readings: [Reading]) fails 
 
   // Each load takes a byte more than its pair, which the checksum leaves room for.
   for pair in unpack_blocks(bytes, edit readings) / 2..width / 2 {
+    invariant every x in 0..2 * pair { readings[x] == reading_at(bytes, x) }
+
     both = bytes.load_le32(3 * pair)
     readings[2 * pair] = i16(both & 0xfff)
     readings[2 * pair + 1] = i16((both >> 12) & 0xfff)
@@ -127,8 +162,13 @@ pub fn Decoder.read_row(edit self, bytes: [u8], edit readings: [Reading]) fails 
 
 // Unpacks 32 readings at a time, for as long as a vector of bytes is left. Returns how many it did.
 simd fn unpack_blocks(bytes: [u8], edit readings: [Reading]) -> Size {
+  claim result <= readings.size and result % 2 == 0
+  claim every x in 0..result { readings[x] == reading_at(bytes, x) }
+
   blocks = min(readings.size / 32, (bytes.size - 16) / 48)
   for block in 0..blocks {
+    invariant every x in 0..32 * block { readings[x] == reading_at(bytes, x) }
+
     var packed = [u8(0); 64], spread = [u8(0); 64], words = [u16(0); 32]
     for k in 0..64 { packed[k] = bytes[48 * block + k] }
 
@@ -136,6 +176,9 @@ simd fn unpack_blocks(bytes: [u8], edit readings: [Reading]) -> Size {
     for k in 0..64 { spread[k] = packed[k / 4 * 3 + (k % 4 + 1) / 2] }
     for k in 0..32 { words[k] = spread.load_le16(2 * k) }
     for k in 0..32 {
+      invariant every x in 0..32 * block + k { readings[x] == reading_at(bytes, x) }
+
+      prove words[k] == short_at(bytes, 48 * block + k / 2 * 3 + k % 2) by { cases k % 2 }
       readings[32 * block + k] = i16(if k % 2 == 0 { words[k] & 0xfff } else { words[k] >> 4 })
     }
   }
