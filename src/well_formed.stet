@@ -1,6 +1,6 @@
 // What makes a raw file well formed, from the description at the top of src/raw.stet. None of this
 // is built. The decoder's claims are stated in these terms, so it mustn't call its code.
-import crc { crc32_of }
+import crc { crc32_of, crc32_of_concatenation, crc32_shows_change }
 
 // The little-endian number of two bytes at a position.
 pub spec fn short_at(bytes: [u8], at: Int) -> Int {
@@ -43,4 +43,94 @@ pub spec fn is_good_row(row: [u8], width: Int, before: u32) -> Bool {
     and row.size == size + 4
     and long_at(row, size) == crc32_of(before, row[..size])
     and (width % 2 == 0 or reading_at(row, width) == 0)
+}
+
+// Where row `y` starts. For the height, that's where the file ends.
+pub spec fn start_of(file: [u8], y: Int) -> Int { 28 + y * (packed_size(width_of(file)) + 4) }
+
+pub spec fn row_of(file: [u8], y: Int) -> [u8] {
+  (start, end) = (start_of(file, y), start_of(file, y + 1))
+  if 0 <= start <= end <= file.size { file[start..end] } else { [] }
+}
+
+// This only looks at the row and at the checksum just before it, so it's all that a band can know.
+pub spec fn has_good_row(file: [u8], y: Int) -> Bool {
+  opaque
+  is_good_row(row_of(file, y), width_of(file), long_at(file, start_of(file, y) - 4))
+}
+
+pub spec fn has_right_size(file: [u8]) -> Bool { file.size == start_of(file, height_of(file)) }
+
+pub spec fn is_well_formed(file: [u8]) -> Bool {
+  has_good_header(file)
+    and has_right_size(file)
+    and every y in 0..height_of(file) { has_good_row(file, y) }
+}
+
+// The header and the first rows, without their checksums.
+spec fn contents_of(file: [u8], rows: Int) -> [u8] {
+  if rows <= 0 { return file.first_items(24) }
+  contents_of(file, rows - 1) + row_of(file, rows - 1).first_items(packed_size(width_of(file)))
+}
+
+// If each row agrees with the checksum before it, in whatever order they were tried, then each
+// checksum is the CRC-32 of everything up to it. So bands check the whole file between them.
+pub proof fn checksums_chain(file: [u8], rows: Int) {
+  require has_good_header(file), rows >= 0, every y in 0..rows { has_good_row(file, y) }
+  decreases rows
+  claim long_at(file, start_of(file, rows) - 4) == crc32_of(0, contents_of(file, rows))
+
+  if rows > 0 {
+    checksums_chain(file, rows - 1)
+    size = packed_size(width_of(file))
+    prove has_good_row(file, rows - 1)
+    prove long_at(file, start_of(file, rows) - 4) == long_at(row_of(file, rows - 1), size)
+    crc32_of_concatenation(0, contents_of(file, rows - 1), row_of(file, rows - 1)[..size])
+  }
+}
+
+// A well-formed file is no longer so if it's cut short, or has anything added.
+pub proof fn other_lengths_show(file: [u8], longer: [u8]) {
+  require file.is_prefix_of(longer), file.size < longer.size
+  claim not (is_well_formed(file) and is_well_formed(longer))
+}
+
+// Nor is it if any one byte is changed.
+pub proof fn a_changed_byte_shows(file: [u8], at: Int, byte: u8) {
+  changed = file.with_item_at(at, byte)
+
+  require is_well_formed(file), 0 <= at < file.size, byte != file[at]
+
+  claim not is_well_formed(changed)
+
+  if at < 24 {
+    crc32_shows_change(0, file[..24], at, byte)
+    prove changed[..24] == file[..24].with_item_at(at, byte)
+  } else if at < 28 {
+    prove changed[..24] == file[..24]
+  } else {
+    size = packed_size(width_of(file))
+    y = (at - 28) / (size + 4)
+    start = start_of(file, y)
+    prove 0 <= y < height_of(file) and start <= at < start_of(file, y + 1) <= file.size
+    prove width_of(changed) == width_of(file) and height_of(changed) == height_of(file)
+    prove row_of(changed, y) == row_of(file, y).with_item_at(at - start, byte)
+    prove long_at(changed, start - 4) == long_at(file, start - 4)
+    prove has_good_row(file, y)
+    a_changed_row_shows(row_of(file, y), width_of(file), long_at(file, start - 4), at - start, byte)
+    prove not has_good_row(changed, y)
+  }
+}
+
+proof fn a_changed_row_shows(row: [u8], width: Int, before: u32, at: Int, byte: u8) {
+  require is_good_row(row, width, before), 0 <= at < row.size, byte != row[at]
+  claim not is_good_row(row.with_item_at(at, byte), width, before)
+
+  size = packed_size(width)
+  if at < size {
+    crc32_shows_change(before, row[..size], at, byte)
+    prove row.with_item_at(at, byte)[..size] == row[..size].with_item_at(at, byte)
+  } else {
+    prove row.with_item_at(at, byte)[..size] == row[..size]
+  }
 }
