@@ -5,6 +5,9 @@ import system
 import ./ppm
 import ./raw
 import ./sensor { Frame, Reading }
+import ./well_formed {
+  has_good_header, has_good_row, is_well_formed, long_at, reading_at, row_of, start_of,
+}
 
 // A file that can be read, but can't be used.
 pub data Refused { name: Text, reason: Text }
@@ -17,8 +20,26 @@ fn refusal(reader: io.Reader, reason: Str) -> Refused { Refused { name: reader.n
 
 pub type RawFile { reader: io.Reader, decoder: raw.Decoder, pub readonly rows_read: Size = 0 }
 
+// It has read this file's header and its first rows, and they're all good.
+spec fn RawFile.is_reading(self, contents: [u8]) -> Bool {
+  at = start_of(contents, @rows_read)
+  has_good_header(contents)
+    and @decoder.header.is_at_start_of(contents)
+    and @reader.end == system.no_limit
+    and @reader.position() == at
+    and @decoder.checksum == long_at(contents, at - 4)
+    and every y in 0..@rows_read { has_good_row(contents, y) }
+}
+
 // Reads standard input if there's no path.
 pub fn RawFile.open(path: Path?) -> RawFile {
+  claim never uses files except [files.read]
+  claim every contents: List<u8> {
+    if succeeds and io.holds(result.reader.name, contents) {
+      result.is_reading(contents) and result.rows_read == 0
+    }
+  }
+
   var reader = io.reader_or_stdin(path)
   _ = reader.fill(raw.header_size)
   decoder = raw.Decoder.start(reader.buffered()) catch e { fail refusal(reader, e.message) }
@@ -28,11 +49,33 @@ pub fn RawFile.open(path: Path?) -> RawFile {
 
 pub fn RawFile.header(self) -> raw.Header { @decoder.header }
 
+// The last row is only given out if the whole file is well formed.
 pub fn RawFile.read_row(edit self, edit readings: [Reading]) {
+  claim never uses files except [files.read]
+  claim every contents: List<u8> {
+    if succeeds and io.holds(@reader.name, contents) and (old self).is_reading(contents) {
+      @is_reading(contents)
+        and (every x, reading in readings {
+          reading == reading_at(row_of(contents, old @rows_read), x)
+        })
+        and (@rows_read != @decoder.header.frame.height or is_well_formed(contents))
+    }
+  }
+
+  claim if succeeds { @rows_read == old @rows_read + 1 }
+
   frame = @decoder.header.frame
   size = raw.row_size(frame.width)
   _ = @reader.fill(size)
   @decoder.read_row(@reader.buffered(), edit readings) catch e { fail refusal(@reader, e.message) }
+  prove every contents: List<u8> {
+    if io.holds(@reader.name, contents) and (old self).is_reading(contents) {
+      start_of(contents, @rows_read + 1) == @reader.position() + size <= contents.size
+        and row_of(contents, @rows_read) == @reader.buffered()[..size]
+        and has_good_row(contents, @rows_read)
+    }
+  }
+
   @reader.skip(size)
   if @rows_read == frame.height - 1 and @reader.fill(1) > 0 {
     fail refusal(@reader, raw.Damage.trailing_bytes.message)
