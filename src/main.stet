@@ -156,13 +156,15 @@ fn measure_stored(original: Path?, shot: Path?, has_wide_vectors: Bool) -> Score
 
   scores = cores.map(bands.tapering(picture.frame, cores.count()), band => {
     var rows = file.rows()
-    measure.compare(
+    score = measure.compare(
       file.header(),
       band,
       has_wide_vectors,
       (y, edit readings) => rows.read(file, y, edit readings),
       (y, edit pixels) => picture.read_rows(y, edit pixels),
     )
+    rows.finish(band)
+    score
   }) catch raw.Damage(_) {
     return none
   }

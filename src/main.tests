@@ -208,6 +208,34 @@ test "a damaged row is found in any band" with scenarios {
   })
 }
 
+// The lower part brings the checksum before it, so only the one row above the join can show it. The
+// bands meet at rows 544 and 1,088, and each also reads the ten rows beyond its own.
+test "two good files that are joined at any row near a band's edge are refused" with scenarios {
+  join = raw.row_offset(3, each(533, 534, 535, 544, 545, 554, 555, 1078, 1088)) - raw.checksum_size
+  with_tool(() => {
+    write_file("joined.raw", tall_raw(1)[..join] + tall_raw(2)[join..])
+    write_file("tall.ppm", flat_ppm(3, 1201, [90, 100, 110]))
+    damaged = refused("joined.raw", "one of its rows is damaged")
+    expect run_command("develop joined.raw out.ppm --method bilinear") == damaged
+    expect read_file("out.ppm") is none
+    expect run_command("measure tall.ppm joined.raw") == damaged
+  })
+}
+
+test "a file with bands is refused if it's a byte too short or too long" with scenarios {
+  whole = tall_raw()
+  (contents, reason) = each(
+    (copy whole[..whole.size - 1], "it's truncated"),
+    (whole + [0], "there's more data after its last row"),
+  )
+
+  with_tool(() => {
+    write_file("bad.raw", contents)
+    expect run_command("develop bad.raw out.ppm --method bilinear") == refused("bad.raw", reason)
+    expect read_file("out.ppm") is none
+  })
+}
+
 test "develop gives the same picture from bands as from a stream" with scenarios {
   method = each("homogeneity", "bilinear")
   with_tool(() => {

@@ -29,6 +29,17 @@ type Board {
 
 // Returns none if the core has to wait for a buffer.
 fn Board.next_chore(edit self) -> Chore? {
+  // The bands are handed out in order, each once, and only the next one is ever written.
+  claim if result is some(:develop(band, _)) {
+    band == old @started and @started == band + 1
+  } else {
+    @started == old @started
+  }
+
+  claim if result is some(:write(_, pixels)) {
+    (old @finished).get(@written) == pixels and @writer is none
+  }
+
   if @finished.has(@written) and @take_writer() is some(writer) {
     return :write(writer, @finished.swap_remove(@written) else panic("it was just found"))
   }
@@ -51,47 +62,51 @@ fn Board.add_written(edit self, take writer: Writer, take pixels: List<u8>) {
 
 fn Board.take_writer(edit self) -> Writer? { @writer.take() }
 
-locked port Chores = Board { next_chore, add_developed, add_written, take_writer }
+// Gives the writer back, but only if every band has been written.
+fn Board.finish(edit self) -> Writer? {
+  if @written == @count { @take_writer() } else { none }
+}
+
+locked port Chores = Board { next_chore, add_developed, add_written, finish }
 
 // What's been written is sent on to the disk after every `bytes_per_sync`, so that the save's own
 // sync has little left to wait for.
 pub fn develop(file: StoredRaw, recipe: Recipe, target: Path, bytes_per_sync: Size = 4 << 20) {
   frame = file.header().frame
-  band_height = bands.least_height(frame)
-  count = frame.height.ceil_div(band_height)
+  count = bands.count(frame)
   workers = min(min(cores.count(), most_workers), count)
   changed = tasks.Notify.new()
   file_changes.save_by_writer(target, true, (edit out) => {
     out.add(ppm.header(frame))
     spare = List.filled(workers + 1, List<u8>())
     with Chores = Board { count, spare, writer: out.take(), changed } {
-      cores.each(workers, _ => do_chores(file, recipe, band_height, bytes_per_sync, changed))
-      out = Chores.take_writer() else panic("every core has put the writer back")
+      cores.each(workers, _ => do_chores(file, recipe, bytes_per_sync, changed))
+      out = Chores.finish() else panic("every band has been written")
     }
   })
 }
 
-fn do_chores(
-  file: StoredRaw,
-  recipe: Recipe,
-  band_height: Size,
-  bytes_per_sync: Size,
-  changed: tasks.Notify,
-) {
+fn do_chores(file: StoredRaw, recipe: Recipe, bytes_per_sync: Size, changed: tasks.Notify) {
   frame = file.header().frame
   Recipe { method, curve, has_wide_vectors } = recipe
   var developer = Developer(file.header(), [method], curve, has_wide_vectors), rows = file.rows()
   loop {
     match take changed.wait_for_item(() => Chores.next_chore()) {
-      :ok(:develop(band, buffer)) => {
-        top = band * band_height
-        size = min(band_height, frame.height - top) * ppm.row_size(frame.width)
+      :ok(:develop(number, buffer)) => {
+        band = bands.numbered(frame, number)
+        size = (band.bottom - band.top) * ppm.row_size(frame.width)
         var pixels = buffer
         pixels.truncate(size)
         pixels.grow_to(size, 0)
-        developer.start_at(top)
-        developer.develop(method, top, edit pixels, (y, edit row) => rows.read(file, y, edit row))
-        Chores.add_developed(band, pixels)
+        developer.start_at(band.top)
+        developer.develop(
+          method,
+          band.top,
+          edit pixels,
+          (y, edit row) => rows.read(file, y, edit row),
+        )
+        rows.finish(band)
+        Chores.add_developed(number, pixels)
       }
       :ok(:write(writer, pixels)) =>
         Chores.add_written(write(writer, pixels, bytes_per_sync), pixels)

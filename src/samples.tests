@@ -52,10 +52,10 @@ pub fn plain_curve(curve: tone.Curve) -> whole_image.Curve {
 }
 
 // A raw file that's tall enough to be cut into bands.
-pub fn tall_raw() -> List<u8> {
+pub fn tall_raw(seed: u32 = 1) -> List<u8> {
   header = raw.Header { frame: Frame { width: 3, height: 1201 }, calibration: usual }
   var file = List<u8>()
   var encoder = raw.Encoder.start(header, edit file)
-  for row in noise(header.frame, :wild, 1).chunks(3) { encoder.add_row(row, edit file) }
+  for row in noise(header.frame, :wild, seed).chunks(3) { encoder.add_row(row, edit file) }
   file
 }
