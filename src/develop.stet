@@ -96,6 +96,12 @@ pub fn Developer.new(
   curve: Curve,
   has_wide_vectors: Bool,
 ) -> Developer {
+  claim result.curve == curve
+  claim every shot: Shot {
+    result.was_given(shot)
+      == (shot.frame == header.frame and shot.calibration == header.calibration)
+  }
+
   lights = Mosaic(header)
   count = if methods.has(:homogeneity) { lights.strips } else { 0 }
   Developer {
@@ -110,6 +116,7 @@ pub fn Developer.new(
 // Starts again at row `top`. The rows from there on are just as if it had begun at the first.
 pub fn Developer.start_at(edit self, top: Size) {
   require top % 2 == 0
+  claim never allocates
 
   @top = top
   @mosaic.start_at(top)
@@ -263,6 +270,7 @@ pub fn Developer.develop<E>(
 }
 
 fn Developer.write_batch(edit self, method: Method, top: Size, edit pixels: [u8]) {
+  claim never allocates
   claim @mosaic == old @mosaic and @curve == old @curve
   claim every shot: Shot {
     if @was_given(shot) {

@@ -86,8 +86,7 @@ pub fn Mosaic.prepare<E>(edit self, end: Int, read: fn(Size, edit [Reading]) fai
         if @was_given(shot) { (old self).was_given(shot) }
       }
 
-      y = @readings.added
-      @readings.add((edit out) => read(y, edit out))
+      @readings.add(read)
     }
 
     @add_row()
@@ -95,6 +94,7 @@ pub fn Mosaic.prepare<E>(edit self, end: Int, read: fn(Size, edit [Reading]) fai
 }
 
 fn Mosaic.add_row(edit self) {
+  claim never allocates
   claim @readings == old @readings
 
   (calibration, width, y) = (@header.calibration, @header.frame.width, @added)

@@ -97,6 +97,8 @@ pub spec fn Rows.were_given(self, shot: Shot) -> Bool {
 }
 
 pub fn Rows.new(frame: Frame) -> Rows {
+  claim result.frame == frame and result.given.is_empty()
+
   slot = List.filled(margin + frame.width + reach, Reading(0))
   Rows { frame, slots: [slot; depth] }
 }
@@ -107,9 +109,13 @@ pub fn Rows.start_at(edit self, y: Size) {
   @added = @first
 }
 
-// Adds the row that `fill` writes, in place of the oldest.
-pub fn Rows.add<E>(edit self, fill: fn(edit [Reading]) fails E) fails E {
+// Asks `fill` to write the next row, in place of the oldest.
+pub fn Rows.add<E>(edit self, fill: fn(Size, edit [Reading]) fails E) fails E {
   require @added < @frame.height
+  claim if succeeds {
+    @given.size == (old @given).size + 1 and @given[@given.size - 1].y == old @added
+  }
+
   claim every shot: Shot {
     if @were_given(shot) { (old self).were_given(shot) }
   }
@@ -118,7 +124,7 @@ pub fn Rows.add<E>(edit self, fill: fn(edit [Reading]) fails E) fails E {
   @first = max(@first, @added + 1 - depth)
   width = @frame.width
   edit row = @slots[@added % depth]
-  fill(edit row[margin..margin + width])
+  fill(@added, edit row[margin..margin + width])
   spec latest = Given { y: @added, readings: row[margin..margin + width] }
   add_borders(edit row, width)
   prove every shot: Shot {

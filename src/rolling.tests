@@ -11,7 +11,8 @@ test "a window sees the whole picture through a buffer of five rows" {
   frame = Frame { width: 3, height: each(4..12) }
   var rows = Rows(frame), y = 0
   for next in 0..frame.height {
-    rows.add((edit row) => {
+    rows.add((asked, edit row) => {
+      expect asked == next
       for x in 0..3 { row[x] = i16(10 * next + x) }
     })
 
