@@ -22,10 +22,6 @@ spec fn Channel.is_for(self, calibration: Calibration, colour: Colour) -> Bool {
 proof fn Channel.balances(self, calibration: Calibration, colour: Colour, reading: Reading) {
   require @is_for(calibration, colour)
   claim @light(reading) == model.balanced(calibration, colour, reading)
-
-  signal = min(max(Int(reading), @black), @white) - @black
-  prove 65_536 * (signal * @whole) + signal * @fraction
-    == 16 * (signal * model.scale(calibration, colour))
 }
 
 fn Channel.new(calibration: Calibration, colour: Colour) -> Channel {
@@ -101,17 +97,11 @@ pub simd fn balance_row(
   even = Channel(calibration, colour_at(false, is_odd(y)))
   odd = Channel(calibration, colour_at(true, is_odd(y)))
   for number in 0..out.size {
-    invariant every n in 0..number { is_balanced(out[n], calibration, y, readings, n, phases) }
-
     var dealt = strip.filled(Reading(0))
     strip.deal(readings[number * strip.width..number * strip.width + strip.span], edit dealt)
     for phase in 0..phases {
-      invariant every n in 0..number { is_balanced(out[n], calibration, y, readings, n, phases) }
-      invariant is_balanced(out[number], calibration, y, readings, number, phase)
-
       channel = if phase % 2 == 0 { even } else { odd }
       spec colour = model.colour_of(phase, y)
-      prove channel.is_for(calibration, colour)
       for k in 0..lanes {
         invariant every n in 0..number { is_balanced(out[n], calibration, y, readings, n, phases) }
         invariant is_balanced(out[number], calibration, y, readings, number, phase)

@@ -57,8 +57,6 @@ pub fn tapering(frame: Frame, cores: Size) -> List<Band> {
 
   var bands = List<Band>(), top = 0
   while top < frame.height {
-    invariant cover(bands, top) and (top == frame.height or (top < frame.height and top % 2 == 0))
-
     share = (frame.height - top) / (2 * cores - 1)
     bottom = min(top + max(share, least_height(frame)).round_up(batch), frame.height)
     bands.push(Band { top, bottom })

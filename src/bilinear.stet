@@ -29,6 +29,8 @@ pub simd fn interpolate(mosaic: Mosaic, strip_number: Size, y: Size, edit out: [
     }
   } by {
     place = Place { shot, number: strip_number }
+
+    // One for each row.
     is_bilinear(place, y, Rows { is_red: false, above, here: blue_row, below: red_row }, out[0])
     is_bilinear(place, y + 1, Rows { is_red: true, above: blue_row, here: red_row, below }, out[1])
   }
@@ -116,15 +118,12 @@ inline fn interpolate_row(
     (over_before, over_after) = (beside(over, phase, -1), beside(over, phase, 1))
     is_green = colour_at(phase % 2 == 1, is_red_row) == :green
     for k in 0..lanes {
-      invariant rows.give(out, phase)
       invariant every plane in 0..3 {
         every j in 0..k { out[plane][phase][j] == rows.mean(plane, phase, j) }
       }
 
       (own, across) = (here[phase][k], before[k] + after[k])
       corners = over_before[k] + over_after[k]
-      prove over_before[k] == near(above, phase, k, -1) + near(below, phase, k, -1)
-      prove over_after[k] == near(above, phase, k, 1) + near(below, phase, k, 1)
       out[of_this_row][phase][k] = if is_green { (across + 1) >> 1 } else { own }
       out[1][phase][k] = if is_green { own } else { (across + over[phase][k] + 2) >> 2 }
       out[of_next_row][phase][k] = if is_green {

@@ -37,10 +37,6 @@ proof fn mirrored_is_symmetric(at: Int, size: Int) {
   require size >= 2
 
   claim mirrored(-at, size) == mirrored(at, size) == mirrored(period - at, size)
-
-  rest = if at.floor_mod(period) == 0 { 0 } else { period - at.floor_mod(period) }
-  prove (-at).floor_mod(period) == rest
-  prove (period - at).floor_mod(period) == rest
 }
 
 pub proof fn Mirror.keeps_light(self, x: Int, y: Int) {
@@ -48,13 +44,15 @@ pub proof fn Mirror.keeps_light(self, x: Int, y: Int) {
   claim @shot.light(@x(x), @y(y)) == @shot.light(x, y)
   claim @shot.density(@x(x), @y(y)) == @shot.density(x, y)
 
+  // The picture is mirrored both ways.
   mirrored_is_symmetric(x, @shot.frame.width)
   mirrored_is_symmetric(y, @shot.frame.height)
 }
 
 pub proof fn Mirror.keeps_site(self, direction: Int, x: Int, y: Int) {
-  claim @shot.site(direction, @x(x), @y(y)) == @shot.site(direction, x, y) by { cases @border }
+  claim @shot.site(direction, @x(x), @y(y)) == @shot.site(direction, x, y)
 
+  // A mirror at most reverses the line through the photosite.
   prove every i in x - 2..x + 3 { @shot.density(@x(i), @y(y)) == @shot.density(i, y) } by {
     @keeps_light(i, y)
   }
@@ -65,10 +63,9 @@ pub proof fn Mirror.keeps_site(self, direction: Int, x: Int, y: Int) {
 }
 
 proof fn Mirror.keeps_spread(self, direction: Int, colour: Colour, x: Int, y: Int) {
-  claim @shot.spread(direction, colour, @x(x), @y(y)) == @shot.spread(direction, colour, x, y) by {
-    cases @border
-  }
+  claim @shot.spread(direction, colour, @x(x), @y(y)) == @shot.spread(direction, colour, x, y)
 
+  // It may read any photosite of the square around the pixel.
   @keeps_site(direction, x, y)
   @keeps_site(direction, x - 1, y)
   @keeps_site(direction, x + 1, y)
@@ -84,6 +81,7 @@ pub proof fn Mirror.keeps_look(self, direction: Int, x: Int, y: Int) {
   claim @shot.tint(direction, @x(x), @y(y)) == @shot.tint(direction, x, y)
   claim @shot.look(direction, @x(x), @y(y)) == @shot.look(direction, x, y)
 
+  // A look is made of the pixel's own density and its two differences.
   @keeps_light(x, y)
   @keeps_spread(direction, :red, x, y)
   @keeps_spread(direction, :blue, x, y)
@@ -98,13 +96,7 @@ spec fn Mirror.sides(self, sides: model.Sides) -> model.Sides {
 }
 
 proof fn Mirror.swaps_sides(self, direction: Int, x: Int, y: Int) {
-  claim @shot.sides(direction, @x(x), @y(y)) == @sides(@shot.sides(direction, x, y)) by {
-    cases @border
-  }
-
-  prove every a: model.Look {
-    every b: model.Look { contrast(a, b) == contrast(b, a) }
-  }
+  claim @shot.sides(direction, @x(x), @y(y)) == @sides(@shot.sides(direction, x, y))
 
   @keeps_look(direction, x, y)
   @keeps_look(direction, x - 1, y)
@@ -114,15 +106,16 @@ proof fn Mirror.swaps_sides(self, direction: Int, x: Int, y: Int) {
 }
 
 pub proof fn Mirror.keeps_vote(self, x: Int, y: Int) {
-  claim @shot.vote(@x(x), @y(y)) == @shot.vote(x, y) by { cases @is_upright() }
+  claim @shot.vote(@x(x), @y(y)) == @shot.vote(x, y)
 
   @swaps_sides(0, x, y)
   @swaps_sides(1, x, y)
 }
 
 proof fn Mirror.keeps_total(self, x: Int, y: Int) {
-  claim @shot.column_total(@x(x), @y(y)) == @shot.column_total(x, y) by { cases @border }
+  claim @shot.column_total(@x(x), @y(y)) == @shot.column_total(x, y)
 
+  // A mirror at most reverses the column.
   @keeps_vote(x, y - 1)
   @keeps_vote(x, y)
   @keeps_vote(x, y + 1)
@@ -130,9 +123,7 @@ proof fn Mirror.keeps_total(self, x: Int, y: Int) {
 
 pub proof fn Mirror.keeps_filtered(self, colour: Colour, passes: Int, x: Int, y: Int) {
   decreases (max(passes, 0), 0)
-  claim @shot.filtered(colour, passes, @x(x), @y(y)) == @shot.filtered(colour, passes, x, y) by {
-    cases @border
-  }
+  claim @shot.filtered(colour, passes, @x(x), @y(y)) == @shot.filtered(colour, passes, x, y)
 
   unfold @shot.filtered(colour, passes, x, y)
   unfold @shot.filtered(colour, passes, @x(x), @y(y))
@@ -142,29 +133,19 @@ pub proof fn Mirror.keeps_filtered(self, colour: Colour, passes: Int, x: Int, y:
     @keeps_total(x + 1, y)
     @keeps_look(0, x, y)
     @keeps_look(1, x, y)
-    prove @shot.chosen(@x(x), @y(y)) == @shot.chosen(x, y) by { cases @border }
   } else {
+    // The order of the three columns doesn't matter to their median.
     @keeps_column(colour, passes - 1, x - 1, y)
     @keeps_column(colour, passes - 1, x, y)
     @keeps_column(colour, passes - 1, x + 1, y)
-    median_is_symmetric(
-      @shot.column(colour, passes - 1, x - 1, y),
-      @shot.column(colour, passes - 1, x, y),
-      @shot.column(colour, passes - 1, x + 1, y),
-    )
   }
-}
-
-proof fn median_is_symmetric(a: model.Sorted, b: model.Sorted, c: model.Sorted) {
-  claim model.median(a, b, c) == model.median(c, b, a)
 }
 
 proof fn Mirror.keeps_column(self, colour: Colour, passes: Int, x: Int, y: Int) {
   decreases (max(passes, 0), 1)
-  claim @shot.column(colour, passes, @x(x), @y(y)) == @shot.column(colour, passes, x, y) by {
-    cases @border
-  }
+  claim @shot.column(colour, passes, @x(x), @y(y)) == @shot.column(colour, passes, x, y)
 
+  // A mirror at most reverses the column, which is then sorted.
   @keeps_filtered(colour, passes, x, y - 1)
   @keeps_filtered(colour, passes, x, y)
   @keeps_filtered(colour, passes, x, y + 1)

@@ -120,11 +120,7 @@ pub fn Developer.start_at(edit self, top: Size) {
 
   @top = top
   @mosaic.start_at(top)
-  for number in 0..@demosaics.size {
-    invariant every done in 0..number { @demosaics[done].steps == 0 }
-
-    @demosaics[number].restart()
-  }
+  for number in 0..@demosaics.size { @demosaics[number].restart() }
 }
 
 // Gets ready for the batch of rows from `y` to `end`. `read` has to write the readings of the row
@@ -136,8 +132,6 @@ pub fn Developer.prepare<E>(edit self, y: Size, end: Size, read: fn(Size, edit [
 
   if y == @top {
     for first in 0..warm_up by batch / 2 {
-      invariant @continues(old self)
-
       last = min(first + batch / 2, warm_up)
       @mosaic.prepare(@top + 2 * (last - warm_up), read)
       for number in 0..@demosaics.size {
@@ -234,7 +228,7 @@ proof fn tones_strip(
     :bilinear => toner.scale == :light and place.has_bilinear(colours[row], y + row)
   }
 
-  claim print.is_in_strip(out, number, y + row) by { cases print.method }
+  claim print.is_in_strip(out, number, y + row)
 }
 
 // Fills `pixels` with whole rows of the picture, starting at `top`, which is where the last call
@@ -362,7 +356,6 @@ proof fn adds_strip(print: Print, y: Int, rgb: Rgb, number: Size, before: [u8], 
     line[at] == print.shot.code(print.method, print.curve, at % 3, at / 3, y)
   } by {
     x = at / 3 - number * strip.width
-    prove line[at] == strip.byte_past_halo(rgb[at % 3], x)
     prove line[at] == byte_at(rgb[at % 3], x % phases, x / phases + 1)
   }
 }

@@ -94,8 +94,6 @@ pub simd fn find_sites(
   claim are_sites(out, above, here, below, phases)
 
   for phase in 0..phases {
-    invariant are_sites(out, above, here, below, phase)
-
     is_red = phase % 2 == 0
     row = if is_red { here[1] } else { here[0] }
     across = [
@@ -106,7 +104,6 @@ pub simd fn find_sites(
       beside(row, phase, 2),
     ]
     for k in 0..lanes {
-      invariant are_sites(out, above, here, below, phase)
       invariant every j in 0..k { out[0][phase][j] == across_at(here, phase, j) }
 
       out[0][phase][k] =
@@ -115,7 +112,6 @@ pub simd fn find_sites(
 
     for k in 0..lanes {
       invariant are_sites(out, above, here, below, phase)
-      invariant every j in 0..lanes { out[0][phase][j] == across_at(here, phase, j) }
       invariant every j in 0..k { out[1][phase][j] == down_at(above, here, below, phase, j) }
 
       (a, b, c, d) = (above[1][phase][k], here[0][phase][k], here[1][phase][k], below[0][phase][k])
@@ -266,11 +262,7 @@ pub simd fn Differences.compose(self, mosaic: Pair<Density>, edit out: [Colours;
   claim @compose_to(out, mosaic, 2 * phases)
 
   for row in 0..2 {
-    invariant @compose_to(out, mosaic, phases * row)
-
     for phase in 0..phases {
-      invariant @compose_to(out, mosaic, phases * row + phase)
-
       colour = colour_at(phase % 2 == 1, row == 1)
       var pixels: [Lanes<Density>; 3] = [[0; lanes]; 3]
       for k in 0..lanes {

@@ -56,10 +56,6 @@ inline fn Looks.new(colour: Colour, own: Lanes<Density>, differences: Spread) ->
         == model.look(colour, own[j], differences.at(j))
     }
 
-    invariant every j in k..lanes {
-      red[j] == differences.red[j] and blue[j] == differences.blue[j]
-    }
-
     green = match colour {
       :red => green_at(own[k], red[k])
       :green => own[k]
@@ -218,7 +214,6 @@ inline fn Judge.add_row(
   var left = [last[0].rotated(lanes - 1), last[1].rotated(lanes - 1)]
   for phase in 0..phases {
     invariant @has_added(old self, given, out, phase)
-    invariant every p in phase..phases { @looks[p] == (old @looks)[p] and @up[p] == (old @up)[p] }
     invariant if phase < phases {
       every d in 0..2 {
         every k in 0..lanes { left[d].at(k) == (old self).sides(given, d, phase, k).left }
@@ -353,11 +348,7 @@ pub simd fn choose(
   claim kept == fresh
 
   for phase in 0..phases {
-    invariant ballot.gives(out, 2 * phase)
-
     for row in 0..2 {
-      invariant ballot.gives(out, 2 * phase + row)
-
       // Two phases share two columns of their squares.
       (even, odd) = (
         column_totals(kept, fresh, row, phase / 2 * 2, 0),
@@ -374,9 +365,7 @@ pub simd fn choose(
         prove Tint {
           red: winner(total, across.red[k], down.red[k]),
           blue: winner(total, across.blue[k], down.blue[k]),
-        } == ballot.winner(row, phase, k) by {
-          cases phase
-        }
+        } == ballot.winner(row, phase, k)
 
         out.red[row][phase][k] = winner(total, across.red[k], down.red[k])
         out.blue[row][phase][k] = winner(total, across.blue[k], down.blue[k])

@@ -114,10 +114,6 @@ pub simd fn filter(
   claim kept == fresh
 
   for row in 0..2 {
-    invariant every done in 0..row {
-      are_medians(out[done], around(old kept, fresh, done), phases)
-    }
-
     invariant every r in 0..2 {
       kept[r] == if r < row { fresh[r] } else { (old kept)[r] }
     }
@@ -127,11 +123,6 @@ pub simd fn filter(
     last = columns_at(edit kept, fresh, row, phases - 1)
     var before = last.rotated(lanes - 1), even = first
     for pair in 0..phases / 2 {
-      invariant every done in 0..row {
-        are_medians(out[done], around(old kept, fresh, done), phases)
-      }
-
-      invariant are_medians(out[row], rows, 2 * pair)
       invariant kept[1 - row] == if row == 1 { fresh[0] } else { (old kept)[1] }
       invariant every p in 0..phases {
         kept[row][p] == if 2 * pair < p < phases - 1 { (old kept)[row][p] } else { fresh[row][p] }

@@ -77,17 +77,7 @@ pub fn Mosaic.prepare<E>(edit self, end: Int, read: fn(Size, edit [Reading]) fai
   // The halo above the picture mirrors the rows below the first.
   needed = min(max(end + halo, halo + 1), @header.frame.height)
   while @added < needed {
-    invariant every shot: Shot {
-      if @was_given(shot) { (old self).was_given(shot) }
-    }
-
-    while not @readings.is_ready(@added) {
-      invariant every shot: Shot {
-        if @was_given(shot) { (old self).was_given(shot) }
-      }
-
-      @readings.add(read)
-    }
+    while not @readings.is_ready(@added) { @readings.add(read) }
 
     @add_row()
   }

@@ -86,10 +86,6 @@ pub simd fn Parabolas.convert(self, row: Row<Light>, edit out: Row<Level>) {
     }
 
     for k in 0..lanes {
-      invariant every p in 0..phase {
-        every j in 0..lanes { densities[p][j] == @density_for(row[p][j]) }
-      }
-
       invariant every j in 0..k { densities[phase][j] == @density_for(row[phase][j]) }
 
       densities[phase][k] = @density(Place(row[phase][k]))
@@ -98,12 +94,9 @@ pub simd fn Parabolas.convert(self, row: Row<Light>, edit out: Row<Level>) {
 
   // The range is checked in a loop of its own, which keeps the others in vectors.
   for phase in 0..phases {
-    invariant @converts(row, out, phase)
-
     var checked: Lanes<Whole> = [0; lanes]
     for k in 0..lanes { checked[k] = densities[phase][k] }
     for k in 0..lanes {
-      invariant @converts(row, out, phase)
       invariant every j in 0..k { out[phase][j] == densities[phase][j] }
 
       out[phase][k] = i16(checked[k])

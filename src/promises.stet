@@ -101,8 +101,6 @@ pub proof fn blown_patches_are_white(pixel: Pixel, method: Method, curve: Curve,
   }
 
   flat_light_stays_flat(pixel, [4095, 4095, 4095], method, curve, colour)
-  curves_climb(curve, :density, 0, 0)
-  curves_climb(curve, :light, 0, 0)
 }
 
 // Whatever is beside it, a pixel keeps what its own photosite saw. So if that's still full after
@@ -114,9 +112,6 @@ pub proof fn photosites_keep_their_light(pixel: Pixel, method: Method, curve: Cu
 
   claim code == plain_code(method, curve, pixel.shot.light(pixel.x, pixel.y))
   claim if pixel.shot.repaired(pixel.x, pixel.y) >= pixel.shot.calibration.white { code == 255 }
-
-  curves_climb(curve, :density, 0, 0)
-  curves_climb(curve, :light, 0, 0)
 }
 
 // Nothing wraps round to dark in a highlight that's uneven, or only partly blown. If all the
@@ -153,10 +148,6 @@ pub proof fn bilinear_highlights_stay_bright(
 
   claim pixel.code(:bilinear, curve, colour) >= code_of(curve, :light, least)
 
-  prove pixel.shot.bilinear(Int(colour), pixel.x, pixel.y) >= least by {
-    cases colour, pixel.x.floor_mod(2), pixel.y.floor_mod(2)
-  }
-
   curves_climb(curve, :light, least, i16(pixel.shot.bilinear(Int(colour), pixel.x, pixel.y)))
 }
 
@@ -166,18 +157,6 @@ proof fn mirrors_stay_near(pixel: Pixel, x: Int, y: Int) {
   require pixel.is_inside(), pixel.reaches(x, y, 8)
 
   claim pixel.reaches(i, j, 8) and colour_of(i, j) == colour_of(x, y)
-
-  mirror_is_nearer(pixel.x, x, pixel.shot.frame.width)
-  mirror_is_nearer(pixel.y, y, pixel.shot.frame.height)
-}
-
-proof fn mirror_is_nearer(from: Int, at: Int, size: Int) {
-  require size >= 2, 0 <= from < size, from - 8 <= at <= from + 8
-  claim from - 8 <= mirrored(at, size) <= from + 8
-
-  if size > 9 {
-    prove at.floor_mod(2 * (size - 1)) == if at < 0 { at + 2 * (size - 1) } else { at }
-  }
 }
 
 proof fn flat_light_stays_flat(
@@ -224,25 +203,12 @@ proof fn Patch.bounds_site(self, direction: Int, x: Int, y: Int) {
   require @is_even(), @pixel.reaches(x, y, 6), colour_of(x, y) != :green
   claim @allows(colour_of(x, y), @pixel.shot.site(direction, x, y))
 
-  prove every i in x - 2..x + 3 { @has_density(i, y) }
   prove every j in y - 2..y + 3 { @has_density(x, j) }
-  prove colour_of(x - 2, y)
-    == colour_of(x + 2, y)
-    == colour_of(x, y)
-    == colour_of(x, y - 2)
-    == colour_of(x, y + 2)
-  prove colour_of(x - 1, y)
-    == colour_of(x + 1, y)
-    == Colour.green
-    == colour_of(x, y - 1)
-    == colour_of(x, y + 1)
 }
 
 proof fn Patch.bounds_spread(self, direction: Int, colour: Colour, x: Int, y: Int) {
   require @is_even(), @pixel.reaches(x, y, 5), colour != :green
-  claim @allows(colour, @pixel.shot.spread(direction, colour, x, y)) by {
-    cases colour, x.floor_mod(2), y.floor_mod(2)
-  }
+  claim @allows(colour, @pixel.shot.spread(direction, colour, x, y))
 
   prove every i in x - 1..x + 2 {
     every j in y - 1..y + 2 {
@@ -258,7 +224,6 @@ proof fn Patch.bounds_filtered(self, colour: Colour, passes: Int, x: Int, y: Int
   decreases passes
   claim @allows(colour, @pixel.shot.filtered(colour, passes, x, y))
 
-  unfold @pixel.shot.filtered(colour, passes, x, y)
   if passes == 0 {
     @bounds_spread(0, colour, x, y)
     @bounds_spread(1, colour, x, y)
@@ -269,12 +234,6 @@ proof fn Patch.bounds_filtered(self, colour: Colour, passes: Int, x: Int, y: Int
       }
     } by {
       @bounds_filtered(colour, passes - 1, i, j)
-    }
-
-    prove every i in x - 1..x + 2 {
-      @allows(colour, @pixel.shot.column(colour, passes - 1, i, y).middle)
-        and @allows(colour, @pixel.shot.column(colour, passes - 1, i, y).low)
-        and @allows(colour, @pixel.shot.column(colour, passes - 1, i, y).high)
     }
   }
 }

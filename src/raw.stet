@@ -167,8 +167,6 @@ simd fn unpack_blocks(bytes: [u8], edit readings: [Reading]) -> Size {
 
   blocks = min(readings.size / 32, (bytes.size - 16) / 48)
   for block in 0..blocks {
-    invariant every x in 0..32 * block { readings[x] == reading_at(bytes, x) }
-
     var packed = [u8(0); 64], spread = [u8(0); 64], words = [u16(0); 32]
     for k in 0..64 { packed[k] = bytes[48 * block + k] }
 
@@ -178,7 +176,7 @@ simd fn unpack_blocks(bytes: [u8], edit readings: [Reading]) -> Size {
     for k in 0..32 {
       invariant every x in 0..32 * block + k { readings[x] == reading_at(bytes, x) }
 
-      prove words[k] == short_at(bytes, 48 * block + k / 2 * 3 + k % 2) by { cases k % 2 }
+      prove words[k] == short_at(bytes, 48 * block + k / 2 * 3 + k % 2)
       readings[32 * block + k] = i16(if k % 2 == 0 { words[k] & 0xfff } else { words[k] >> 4 })
     }
   }

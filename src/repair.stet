@@ -50,24 +50,19 @@ pub simd fn repair_row(calibration: Calibration, readings: Window, edit out: [Re
   }
 
   for next in 0..out.size by block {
-    invariant every x in 0..min(next, out.size) { out[x] == repaired_at(calibration, readings, x) }
-
     start = min(next, out.size - block)
     var own: [Reading; block] = [0; block], extremes = u32(0), suspects = u32(0)
     for k in 0..block { own[k] = readings.here(start + k) }
     for k in 0..block { out[start + k] = own[k] }
     for k in 0..block {
-      invariant every j in 0..k { is_extreme(calibration, own[j]) == has_bit32(extremes, j) }
-      invariant every j in k..block { not has_bit32(extremes, j) }
-
       extremes |= if is_extreme(calibration, own[k]) { u32(1) << k } else { 0 }
     }
 
+    // Each quick test only clears photosites that repair would leave alone.
     prove every j in 0..block {
       has_bit32(extremes, j) or own[j] == repaired_at(calibration, readings, start + j)
     }
 
-    prove every x in start..start + block { out[x] == own[x - start] }
     if extremes == 0 { continue }
 
     for k in 0..block {

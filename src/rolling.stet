@@ -127,9 +127,6 @@ pub fn Rows.add<E>(edit self, fill: fn(Size, edit [Reading]) fails E) fails E {
   fill(@added, edit row[margin..margin + width])
   spec latest = Given { y: @added, readings: row[margin..margin + width] }
   add_borders(edit row, width)
-  prove every shot: Shot {
-    if shot.frame == @frame and latest.is_from(shot) { has_row(row, shot, @added, reach) }
-  }
 
   @given = proof_only(@given + [latest])
   @added += 1
@@ -142,10 +139,6 @@ fn add_borders(edit row: [Reading], width: Width) {
   }
 
   for step in 0..reach {
-    invariant every at in margin - step..margin + width + step {
-      row[at] == (old row)[margin + reflected(at - margin, width)]
-    }
-
     row[margin - 1 - step] = row[margin + reflect(-1 - step, width)]
     row[margin + width + step] = row[margin + reflect(width + step, width)]
   }

@@ -47,8 +47,6 @@ pub proof fn find_sites(
         out[0][phase][k] == place.shot.site(0, place.x(phase, k), y + 1 - phase % 2)
       }
     }
-  } by {
-    cases phase
   }
 
   prove every phase in 0..phases {
@@ -57,8 +55,6 @@ pub proof fn find_sites(
         out[1][phase][k] == place.shot.site(1, place.x(phase, k), y + 1 - phase % 2)
       }
     }
-  } by {
-    cases phase
   }
 }
 
@@ -76,9 +72,7 @@ proof fn spread(
   require y.floor_mod(2) == 1, place.has_sites(above, y - 1), place.has_sites(below, y + 1)
   require place.is_good(phase, k, 3)
   claim spread_at(above[direction], below[direction], is_red, phase, k)
-      == place.shot.tint(direction, place.x(phase, k), if is_red { y } else { y + 1 }) by {
-    cases phase, is_red
-  }
+    == place.shot.tint(direction, place.x(phase, k), if is_red { y } else { y + 1 })
 }
 
 // `y` is the row that the judge is given.
@@ -144,10 +138,6 @@ proof fn looks_beside(
   require place.has_looks(judge, y), place.is_good(phase, k, 4), -1 <= offset <= 1
   claim judge.look(direction, phase, k, offset)
     == place.shot.look(direction, place.x(phase, k) + offset, y)
-
-  at = phases * k + phase + offset
-  prove judge.look(direction, phase, k, offset)
-    == judge.look(direction, at % phases, at / phases, 0)
 }
 
 // `y` is the first row that's chosen.
@@ -218,8 +208,6 @@ pub proof fn filter(
         }
       }
     }
-  } by {
-    cases row
   }
 
   prove every row in 0..2 {
@@ -231,8 +219,6 @@ pub proof fn filter(
         }
       }
     }
-  } by {
-    unfold place.shot.filtered(colour, passes + 1, place.x(phase, k), y + row)
   }
 }
 

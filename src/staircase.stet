@@ -116,7 +116,6 @@ inline fn Staircase.codes_spaced(self, spacing: Spacing, levels: Row<Level>, edi
 
       spec estimate = estimates[2 * pair + k % 2][k / 2]
       prove wholes[k] == estimate >> 8 and fractions[k] == u8.wrap(estimate)
-      prove edges[k] == look_up(@edges, wholes[k])
       out[pair][k] = code_of(wholes[k], fractions[k], edges[k])
     }
   }

@@ -118,11 +118,7 @@ pub simd fn write_pixels(row: Rgb, edit pixels: [u8]) {
 
   (red, green, blue) = (in_order(row[0]), in_order(row[1]), in_order(row[2]))
   for part in 0..4 {
-    invariant has_pixels(pixels, row, 192 * part)
-
     for third in 0..3 {
-      invariant has_pixels(pixels, row, 192 * part + 64 * third)
-
       var two = [u8(0); 64], three = [u8(0); 64]
       for k in 0..64 {
         at = 64 * third + k
@@ -134,13 +130,7 @@ pub simd fn write_pixels(row: Rgb, edit pixels: [u8]) {
         three[k] = if at % 3 == 2 { blue[part][at / 3] } else { two[k] }
       }
 
-      for k in 0..64 {
-        invariant has_pixels(pixels, row, 192 * part + 64 * third + k)
-
-        spec at = 64 * third + k
-        prove three[k] == byte_past_halo(row[at % 3], 64 * part + at / 3) by { cases at % 3 }
-        pixels[192 * part + 64 * third + k] = three[k]
-      }
+      for k in 0..64 { pixels[192 * part + 64 * third + k] = three[k] }
     }
   }
 }
@@ -161,19 +151,11 @@ inline fn in_order(row: Bytes) -> Bytes {
     every k in 0..64 {
       fours[i][k] == row[i / 2 * 2 + k / 2 % 2][(32 * (i % 2) + k / 4 * 2 + k % 2 + 2) % 64]
     }
-  } by {
-    cases i
   }
 
   for part in 0..4 {
-    invariant every done in 0..part {
-      every k in 0..64 { eights[done][k] == byte_past_halo(row, 64 * done + k) }
-    }
-
     eights[part] = zip<4>(fours[part / 2], fours[2 + part / 2], part % 2)
-    prove every k in 0..64 { eights[part][k] == byte_past_halo(row, 64 * part + k) } by {
-      cases part, k % 8
-    }
+    prove every k in 0..64 { eights[part][k] == byte_past_halo(row, 64 * part + k) }
   }
 
   eights

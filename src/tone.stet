@@ -151,19 +151,7 @@ fn look_up_singly(codes: Table, levels: Row<Level>, edit out: Bytes) {
   claim looks_up(codes, levels, out)
 
   for k in 0..lanes {
-    invariant every p in 0..phases {
-      every j in 0..k { byte_at(out, p, j) == codes[levels[p][j]] }
-    }
-
-    for phase in 0..phases {
-      invariant every p in 0..phases {
-        every j in 0..k { byte_at(out, p, j) == codes[levels[p][j]] }
-      }
-
-      invariant every p in 0..phase { byte_at(out, p, k) == codes[levels[p][k]] }
-
-      out[phase / 2][2 * k + phase % 2] = codes[levels[phase][k]]
-    }
+    for phase in 0..phases { out[phase / 2][2 * k + phase % 2] = codes[levels[phase][k]] }
   }
 }
 

@@ -82,10 +82,11 @@ pub proof fn checksums_chain(file: [u8], rows: Int) {
 
   if rows > 0 {
     checksums_chain(file, rows - 1)
-    size = packed_size(width_of(file))
     prove has_good_row(file, rows - 1)
-    prove long_at(file, start_of(file, rows) - 4) == long_at(row_of(file, rows - 1), size)
-    crc32_of_concatenation(0, contents_of(file, rows - 1), row_of(file, rows - 1)[..size])
+
+    // Going on from the CRC of some bytes gives the CRC of them all.
+    packed = row_of(file, rows - 1)[..packed_size(width_of(file))]
+    crc32_of_concatenation(0, contents_of(file, rows - 1), packed)
   }
 }
 
@@ -105,20 +106,16 @@ pub proof fn a_changed_byte_shows(file: [u8], at: Int, byte: u8) {
 
   if at < 24 {
     crc32_shows_change(0, file[..24], at, byte)
-    prove changed[..24] == file[..24].with_item_at(at, byte)
-  } else if at < 28 {
-    prove changed[..24] == file[..24]
-  } else {
+  } else if at >= 28 {
+    // The row that has the byte fails, since the checksum before it is as it was.
     size = packed_size(width_of(file))
     y = (at - 28) / (size + 4)
     start = start_of(file, y)
     prove 0 <= y < height_of(file) and start <= at < start_of(file, y + 1) <= file.size
     prove width_of(changed) == width_of(file) and height_of(changed) == height_of(file)
     prove row_of(changed, y) == row_of(file, y).with_item_at(at - start, byte)
-    prove long_at(changed, start - 4) == long_at(file, start - 4)
     prove has_good_row(file, y)
     a_changed_row_shows(row_of(file, y), width_of(file), long_at(file, start - 4), at - start, byte)
-    prove not has_good_row(changed, y)
   }
 }
 
@@ -127,10 +124,5 @@ proof fn a_changed_row_shows(row: [u8], width: Int, before: u32, at: Int, byte: 
   claim not is_good_row(row.with_item_at(at, byte), width, before)
 
   size = packed_size(width)
-  if at < size {
-    crc32_shows_change(before, row[..size], at, byte)
-    prove row.with_item_at(at, byte)[..size] == row[..size].with_item_at(at, byte)
-  } else {
-    prove row.with_item_at(at, byte)[..size] == row[..size]
-  }
+  if at < size { crc32_shows_change(before, row[..size], at, byte) }
 }
