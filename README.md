@@ -66,30 +66,69 @@ slow/batch.sh times twenty photographs of 5,472 by 3,648. They take about 0.9 s 
 which is the disk's, and 0.5 s to measure. With AVX2 alone, that's 1.3 s and 1.2 s.
 
 ## What's proved
-These hold for every input, but each is about one step, and not the whole pipeline.
-- No bytes can crash the decoding of a raw header, a raw row or a PPM header. A raw header or row
-  that's too short is refused.
-- In balancing one photosite, a higher reading never comes out darker, a full one comes out white and
-  a dark one black, whatever levels and gains the header has.
-- When a finished pixel is put together from its colour differences, it keeps its photosite's own
-  value, and its red and blue can't wrap round to the other side of its green.
-- Along a flat line of photosites, the interpolated colour difference is exact.
-- A position beyond a border reflects to one that's inside the picture and has the same mosaic colour.
-- The median filter's steps, given nine values, pick one that has at most four of them on either
-  side. That the vector code gives those steps the right nine is only tested.
+src/model.stet says what each stage has to work out for one pixel, in arithmetic that can't wrap, and
+src/shot.stet applies that at every position of a whole picture. The proofs hold for every input.
+Except where they rule out a crash, they're about runs that finish.
+
+**The picture**
+- Every byte that the pipeline streams out is the one that src/shot.stet gives for the rows that it
+  was handed (`Developer.develop`). That holds for both methods and every curve, with the tables or
+  the fitted arithmetic, at any size and calibration, and from whichever row a band starts.
+- So every rolling buffer holds the row that it's read for, and the row and strip functions give each
+  pixel's step the right neighbours.
+- src/shot.stet mirrors just the mosaic at the borders. Each later stage up to the median filter then
+  has the mirrored borders that it would give itself (src/borders.stet).
+- The median filter picks a value that has at most four of its square's nine on either side.
+- No stage allocates memory, from repair to the finished pixels.
+
+**Flat patches and highlights** (src/promises.stet). These are about the finished picture.
+- If the readings of each colour are flat for ten pixels around a pixel, its colour depends on those
+  three readings alone, and not on where it is. If they're all full, it's white.
+- A photosite that's still full after repair gives 255 in its own colour, whatever is beside it.
+- If all the densities for eight pixels around are within some amount of white, a directed pixel's are
+  within seven times that. A bilinear colour is never darker than all of its nearest photosites.
+- In white balance and in each tone curve, a higher level never comes out darker, and the top one
+  comes out white.
+
+**Repair** (src/repair.stet)
+- A reading between black and white is never changed, nor is one that has two neighbours of its colour
+  within 16 of it. A new reading is never beyond all of those neighbours'.
+- A stuck photosite that's more than 32 from a flat patch around it gets the patch's reading, even if
+  one of its eight neighbours is stuck the same way. At a border, some neighbours count more than once.
+
+**Raw files** (src/well_formed.stet). The claims about files suppose that nobody changes one meanwhile.
+- The decoder accepts a header or a row just if it's well formed, checksum included, and gives the
+  fields and readings that it has. No bytes can crash that, or the reading of a PPM header.
+- A well-formed file is no longer so if it's cut, lengthened, or has any one byte changed.
+- A stream's last row is only given out if the whole file is well formed.
+- A file only opens for bands if its header and its size are right. A band only gets a row that agrees
+  with the checksum before it, and if all rows do, each checksum is that of everything up to it. The
+  bands have every row once.
+
+## What's checked as it runs
+- The build checks the fitted arithmetic against the tables at every level, and that each curve climbs.
+- Each read of the buffers of readings and of light checks that the row is there, and each step of a
+  strip checks that it's the next one. The proofs rest on those checks.
+- Each band checks that all of its own rows have passed, and a shared save checks that as many bands
+  were written as there are.
 
 ## What's only tested
-- The streamed picture matches the same stages on whole images (test/whole_image.stet), bit for bit,
-  borders included. That's tried on generated readings, at every size up to 6 by 6, where strips and
-  bands meet, and on the built program.
-- The fitted arithmetic gives just what the tables have, at every level.
+- That a good file gets a picture, and never trips one of those checks or another guard.
+- The code around the pipeline, in src/main.stet and src/relay.stet: that it hands over the file's
+  header and rows and the chosen options, runs every band, and writes the pixels where they belong.
+- The values in the tables of densities and tone curves, which the proofs share with the code. Each is
+  compared with floating point at every level.
+- The streamed picture also matches a second version of the stages on whole images
+  (test/whole_image.stet), which shares nothing with src/. That's tried on generated readings, at
+  every size up to 6 by 6, and where strips and bands meet. The built program is tried with every
+  method and curve, seven calibrations, and both the tables and the fitted arithmetic.
+  slow/without_avx512.sh does the same for the AVX2 instructions, outside the gate.
 - `measure` agrees with a plain tally of the whole-image pictures, however the rows are cut into bands.
-- A flat patch stays flat through the whole pipeline, and a blown one comes out white.
-- A raw file is refused if it's cut anywhere, has any one bit flipped, has impossible fields or has extra
-  bytes. An output file is either finished or left as it was, also when the cores share it.
-- Stuck photosites vanish from flat patches and straight edges, and thin highlights survive.
+  `scene`, `shoot` and the rows of a PPM file are only tested too.
+- A refused file exits with 1. An output file is either finished or left as it was, also when the cores
+  share it.
+- Stuck photosites vanish from straight edges and at borders, and thin highlights survive.
 - At the default size, each species has under half of bilinear's error and false colour.
-- Twenty megapixels develop in under ten seconds. Memory was measured by hand, up to 200 megapixels.
-
-That the buffers of readings and of balanced light still hold a row is checked on every read. The
-later stages' buffers are only tested.
+- Twenty megapixels develop in under ten seconds.
+- No command takes 2 MB more for a picture that's 10 or 50 times as tall, with pipes or with shared
+  files (test/memory.sh, which needs GNU time).
