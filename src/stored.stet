@@ -105,6 +105,7 @@ pub fn RawRows.read(edit self, stored: StoredRaw, y: Size, edit readings: [Readi
         and stored.is_for(contents)
         and (old self).is_reading(contents) {
       @is_reading(contents)
+        and has_good_row(contents, y)
         and every x, reading in readings { reading == reading_at(row_of(contents, y), x) }
     }
   }
