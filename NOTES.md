@@ -19,7 +19,8 @@
 - A picture is 2 to 65,535 pixels wide and 2 to 4,294,967,295 high. It needs one whole tile of the
   mosaic, and the upper limits are the raw header's.
 - If a file is refused while the output is a pipe, earlier rows may have gone out, but never the last.
-- An output that's the same file as the input is rejected.
+- An output that's the same file as an input is rejected, also if either is a redirected `-`. It can't
+  see through a pipe, as in `cat a | darkroom develop - a`, and the shell's `>` empties a file first.
 - If both of `measure`'s files are bad, it names the one that goes bad at the earlier row, or the raw
   file in a tie.
 - `measure` refuses a scene of another size than the raw file. It uses the natural curve, and doesn't

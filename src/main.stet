@@ -56,8 +56,12 @@ fn wants_wide_vectors() -> Bool {
   settings.bool("DARKROOM_WIDE_VECTORS") else (Chip.vector_width() is :bytes64)
 }
 
+// With no path, it's whatever the standard stream is redirected to. A terminal or a socket can be
+// both streams, since what's written to one isn't what's read from it.
 fn require_distinct(source: Path?, target: Path?) {
-  if source is some(from) and target is some(to) and io.is_same_file(from, to) {
+  from = io.stat(source else "/dev/stdin") else return
+  to = io.stat(target else "/dev/stdout") else return
+  if from.is_same_file(to) and from.kind is not :char_device | :socket {
     fail error.other("the output would overwrite the input")
   }
 }
@@ -141,6 +145,8 @@ fn develop_stream(source: Path?, target: Path?, recipe: Recipe) {
 
 fn measure_files(original: Path?, shot: Path?) {
   if original is none and shot is none { fail error.other("only one file can be standard input") }
+  require_distinct(original, none)
+  require_distinct(shot, none)
   has_wide_vectors = wants_wide_vectors()
   score = measure_stored(original, shot, has_wide_vectors)
     else measure_streams(original, shot, has_wide_vectors)
