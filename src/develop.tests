@@ -129,6 +129,19 @@ test "a blown line that's one pixel wide isn't taken for stuck photosites" {
   }
 }
 
+test "a blown line that slants isn't taken for stuck photosites" {
+  readings = mosaic_of(ten_by_nine.frame, (x, y) => if x == 3 + y / 2 { usual.white } else { 300 })
+  expect streamed(ten_by_nine, readings) != streamed(ten_by_nine, flat(ten_by_nine.frame, [300; 3]))
+}
+
+test "a glint of three pixels by three has no hole in its middle" {
+  readings = mosaic_of(ten_by_nine.frame, (x, y) => {
+    if 3 <= x <= 5 and 3 <= y <= 5 { usual.white } else { 300 }
+  })
+
+  expect streamed(ten_by_nine, readings)[3 * 44 + 1] == 255
+}
+
 const neutral = Calibration { black: 0, white: 4095, red: 256, green: 256, blue: 256 }
 
 fn is_grey(pixels: [u8]) -> Bool {
