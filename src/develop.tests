@@ -142,6 +142,57 @@ test "a glint of three pixels by three has no hole in its middle" {
   expect streamed(ten_by_nine, readings)[3 * 44 + 1] == 255
 }
 
+type Slant = Int where -6 <= it <= 6
+type Extent = Int where 0 <= it <= 6
+
+// A line has any direction, and is at least a pixel thick. The others have at least four pixels.
+type Mark = line(Slant, Slant, Extent) | box(Extent, Extent) | disc(Extent, Bool, Bool)
+
+fn Mark.covers(self, x: Int, y: Int) -> Bool {
+  match self {
+    :line(a, b, extra) => 0 <= a * x + b * y < max(a.abs(), b.abs()) + 2 * extra
+    :box(wider, taller) => 0 <= x < 2 + wider and 0 <= y < 2 + taller
+    :disc(size, is_between_columns, is_between_rows) => {
+      (right, down) = (2 * x - Int(is_between_columns), 2 * y - Int(is_between_rows))
+      right * right + down * down <= 5 + size * size
+    }
+  }
+}
+
+// A white that just fills the green photosites doesn't fill the less sensitive ones.
+table Ink | patch: [Reading; 3] | code: u8 {
+  blown   | [4095, 4095, 4095]  | 255
+  white   | [2048, 4032, 2709]  | 255
+  black   | [64, 64, 64]        | 0
+}
+
+type Ground = Int where 70 <= it <= 1900
+type Middle = Int where 4 <= it <= 7
+
+test "a white or black mark of any shape isn't taken for stuck photosites" (
+  mark: Mark,
+  ink: Ink,
+  ground: [Ground; 3],
+  left: Middle,
+  top: Middle,
+  method: Method,
+) {
+  header = raw.Header { frame: Frame { width: 16, height: 16 }, calibration: usual }
+  readings = mosaic_of(header.frame, (x, y) => {
+    colour = Int(colour_at(is_odd(x), is_odd(y)))
+    if mark.covers(x - left, y - top) { ink.patch[colour] } else { i16(ground[colour]) }
+  })
+
+  // A line may lose its ends, which are at the borders.
+  pixels = streamed(header, readings, method)
+  for y in 1..15 {
+    for x in 1..15 {
+      own = pixels[3 * (16 * y + x) + Int(colour_at(is_odd(x), is_odd(y)))]
+      if mark.covers(x - left, y - top) { expect own == ink.code }
+    }
+  }
+}
+
 const neutral = Calibration { black: 0, white: 4095, red: 256, green: 256, blue: 256 }
 
 fn is_grey(pixels: [u8]) -> Bool {

@@ -114,6 +114,59 @@ pub proof fn photosites_keep_their_light(pixel: Pixel, method: Method, curve: Cu
   claim if pixel.shot.repaired(pixel.x, pixel.y) >= pixel.shot.calibration.white { code == 255 }
 }
 
+// Some photosites that are all full, or all dark, with this reading.
+pub spec data Mark { pixel: Pixel, reading: Reading }
+
+// A position is in the mark, or else it's ground, which may be anything that doesn't come out as
+// white as the mark, or as black.
+spec fn Mark.is_drawn(self, x: Int, y: Int, is_covered: Bool) -> Bool {
+  shot = @pixel.shot
+  colour = colour_of(x, y)
+  (@reading >= shot.calibration.white or @reading <= shot.calibration.black)
+    and 0 <= x < shot.frame.width
+    and 0 <= y < shot.frame.height
+    and if is_covered {
+      shot.reading(x, y) == @reading
+    } else {
+      @pixel.balanced(colour, shot.reading(x, y)) != @pixel.balanced(colour, @reading)
+    }
+}
+
+// Repair spares a line that's one pixel thick, in any direction. From this pixel, it goes on to a
+// row above and one below, `before` and `after` to the side. A shallow line has columns for rows.
+pub proof fn thin_lines_survive(mark: Mark, is_steep: Bool, before: Int, after: Int) {
+  (shot, x, y) = (mark.pixel.shot, mark.pixel.x, mark.pixel.y)
+
+  require -1 <= before <= 1, -1 <= after <= 1, before * after <= 0
+  require every along in -1..2 {
+    every side in -2..3 {
+      is_covered = side == if along < 0 { before } else if along > 0 { after } else { 0 }
+      if is_steep {
+        mark.is_drawn(x + side, y + along, is_covered)
+      } else {
+        mark.is_drawn(x + along, y + side, is_covered)
+      }
+    }
+  }
+
+  claim shot.repaired(x, y) == mark.reading
+}
+
+// It spares every pixel of a rectangle that's at least two by two. `right` and `bottom` are its
+// last column and row.
+pub proof fn glints_survive(mark: Mark, left: Int, top: Int, right: Int, bottom: Int) {
+  (shot, x, y) = (mark.pixel.shot, mark.pixel.x, mark.pixel.y)
+
+  require left <= x <= right, left < right, top <= y <= bottom, top < bottom
+  require every i in x - 2..x + 3 {
+    every j in y - 2..y + 3 {
+      mark.is_drawn(i, j, left <= i <= right and top <= j <= bottom)
+    }
+  }
+
+  claim shot.repaired(x, y) == mark.reading
+}
+
 // Nothing wraps round to dark in a highlight that's uneven, or only partly blown. If all the
 // densities near a pixel are within `slack` of white, its own are within seven times that.
 pub proof fn directed_highlights_stay_bright(
