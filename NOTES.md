@@ -5,6 +5,9 @@
   a checkerboard. So the sensor has a Bayer-style tile, and the invention is in the rest.
 - The spec doesn't say how error is measured. It's measured on the finished 8-bit picture, since
   that's what a collector sees.
+- Repair can't always tell detail from stuck photosites (see the lines on it below). It keeps a cluster
+  of three or more, which suits a sensor with under about 1% stuck. With more, removing small clusters
+  gives less error, but erases glints and slanting lines. A map of the sensor's defects would settle it.
 
 ## Rules that must always hold
 1. My streamed picture is, bit for bit, what the same stages give on the whole image, borders included.
@@ -26,8 +29,10 @@
 - `measure` refuses a scene of another size than the raw file. It uses the natural curve, and doesn't
   undo `--exposure`, so a change of exposure counts as error.
 - Both methods get the same repair, white balance and tone curve. Bilinear works on linear light.
-- Repair can't tell a lone blown or black pixel on a plain ground from a stuck one, and removes it.
-- Repair can miss three or more neighbouring photosites of one colour that are stuck the same way, two
-  at a border, one among bright and varied detail, and any in a picture under four pixels wide or high.
+- Repair takes some blown or black detail for stuck photosites: a speck of one or two pixels, the tip
+  of a line, a pixel that juts out from one, and a thin slanting line that's only so in one colour.
+- Repair can miss three or more nearby photosites that are stuck the same way, two at a border or an
+  edge, one that touches a line or is among bright and varied detail, and any in a picture under four
+  pixels wide or high.
 - Colours clip one at a time, so an overexposed colour shifts in hue on its way to white.
 - Scales are about three pixels wide at any picture size, so a larger scene has more of them.

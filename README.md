@@ -14,8 +14,8 @@ grow with the height. One core takes about 0.1 s and 4 MB, and `STET_CORES=1` as
 The last command develops the raw file both ways, and compares each picture with the scene:
 
     method          RMS error          PSNR  false colour
-    homogeneity          3.96      36.17 dB         4.68%
-    bilinear             9.69      28.40 dB        15.63%
+    homogeneity          3.82      36.48 dB         4.67%
+    bilinear             9.67      28.42 dB        15.63%
 
 RMS error is in 8-bit codes. False colour is the share of pixels whose red or blue, relative to their
 green, is off by more than 12 codes.
@@ -39,7 +39,8 @@ The sensor has 12-bit photosites, in a mosaic of green and blue over red and gre
 is at the top of src/raw.stet.
 
 1. **Repair** (src/repair.stet). A photosite that reads as dark or full, unlike its neighbours of the
-   same colour, gets the mean of the two opposite ones that agree best.
+   same colour, gets the mean of the two opposite ones that agree best. It's left alone if the
+   photosites that touch it stand out too, as they do in a thin line or a glint.
 2. **White balance** (src/balance.stet), with the levels and gains in the raw file's header.
 3. **Density** (src/density.stet). Light goes on a logarithmic scale, where shading doesn't change
    the differences between colours.
@@ -90,11 +91,15 @@ Except where they rule out a crash, they're about runs that finish.
 - In white balance and in each tone curve, a higher level never comes out darker, and the top one
   comes out white.
 
-**Repair** (src/repair.stet)
+**Repair** (src/repair.stet, src/promises.stet)
 - A reading between black and white is never changed, nor is one that has two neighbours of its colour
   within 16 of it. A new reading is never beyond all of those neighbours'.
-- A stuck photosite that's more than 32 from a flat patch around it gets the patch's reading, even if
-  one of its eight neighbours is stuck the same way. At a border, some neighbours count more than once.
+- A stuck photosite that's more than 32 from a flat patch around it gets the patch's reading, in a
+  picture of at least 4 by 4. Two pixels or more from the borders, that's so even if one other
+  photosite near it is stuck the same way.
+- That far from the borders, repair leaves a mark alone whose photosites all have one full or dark
+  reading, on any ground that doesn't come out as white, or as black, in any colour. The mark can be
+  a rectangle of at least 2 by 2, or a one-pixel line in any direction, apart from its ends.
 
 **Raw files** (src/well_formed.stet). The claims about files suppose that nobody changes one meanwhile.
 - The decoder accepts a header or a row just if it's well formed, checksum included, and gives the
@@ -127,7 +132,9 @@ Except where they rule out a crash, they're about runs that finish.
   `scene`, `shoot` and the rows of a PPM file are only tested too.
 - A refused file exits with 1. An output file is either finished or left as it was, also when the cores
   share it.
-- Stuck photosites vanish from straight edges and at borders, and thin highlights survive.
+- A single stuck photosite is repaired beside a straight edge. Thicker lines and discs survive repair,
+  and so do marks of a white that only fills the green photosites.
+- An output that's also an input is rejected, however the two are reached (test/same_file.sh).
 - At the default size, each species has under half of bilinear's error and false colour.
 - Twenty megapixels develop in under ten seconds.
 - No command takes 2 MB more for a picture that's 10 or 50 times as tall, with pipes or with shared

@@ -46,6 +46,12 @@ inline fn Channel.light(self, reading: Reading) -> Light {
   i16(min((signal * @whole).saturating_add(part), full_scale))
 }
 
+pub fn light_of(calibration: Calibration, colour: Colour, reading: Reading) -> Light {
+  claim result == model.balanced(calibration, colour, reading)
+
+  Channel(calibration, colour).light(reading)
+}
+
 // Highlights clip and never wrap: more light on a photosite never comes out darker, and one that's
 // full comes out white.
 pub proof fn highlights_clip(

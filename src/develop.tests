@@ -183,14 +183,39 @@ test "a white or black mark of any shape isn't taken for stuck photosites" (
     if mark.covers(x - left, y - top) { ink.patch[colour] } else { i16(ground[colour]) }
   })
 
-  // A line may lose its ends, which are at the borders.
+  // A line may lose its ends, which are at the borders. Where a border cuts a step of a line that's
+  // under two pixels thick, what's left of the step juts out, and may be lost too.
+  margin = if mark is :line(a, b, extra) and 0 < 2 * extra < max(a.abs(), b.abs()) { 2 } else { 1 }
   pixels = streamed(header, readings, method)
-  for y in 1..15 {
-    for x in 1..15 {
+  for y in margin..16 - margin {
+    for x in margin..16 - margin {
       own = pixels[3 * (16 * y + x) + Int(colour_at(is_odd(x), is_odd(y)))]
       if mark.covers(x - left, y - top) { expect own == ink.code }
     }
   }
+}
+
+type Midtone = Int where 500 <= it <= 1500
+
+test "a stuck photosite isn't taken for detail beside a straight edge between any colours" (
+  across: Slant,
+  down: Slant,
+  offset: Slant,
+  patches: [[Reading; 3]; 2],
+  healthy: [Midtone; 2],
+  left: Middle,
+  top: Middle,
+) {
+  header = raw.Header { frame: Frame { width: 12, height: 12 }, calibration: usual }
+  own = Int(colour_at(is_odd(left), is_odd(top)))
+  var readings = mosaic_of(header.frame, (x, y) => {
+    side = Int(across * (x - left) + down * (y - top) > offset)
+    colour = Int(colour_at(is_odd(x), is_odd(y)))
+    if colour == own { i16(healthy[side]) } else { patches[side][colour] }
+  })
+
+  readings[12 * top + left] = each(usual.black, usual.white)
+  expect 0 < streamed(header, readings, :bilinear)[3 * (12 * top + left) + own] < 255
 }
 
 const neutral = Calibration { black: 0, white: 4095, red: 256, green: 256, blue: 256 }

@@ -51,12 +51,31 @@ spec fn closer(first: Opposites, second: Opposites) -> Opposites {
   if distance(first.a, first.b) <= distance(second.a, second.b) { first } else { second }
 }
 
-pub spec fn repaired(calibration: Calibration, own: Int, around: Neighbours) -> Int {
+// On how many of its two sides a photosite stands out. Each argument is how far one comes out from
+// white, or each from black, and is none outside the picture.
+pub spec fn sides_standing_out(own: Int?, first: Int?, second: Int?) -> Int {
+  claim 0 <= result <= 2
+
+  match (own, first, second) {
+    (some(gap), some(a), some(b)) => Int(4 * gap < a) + Int(4 * gap < b)
+    (some(gap), some(a), none) | (some(gap), none, some(a)) => 2 * Int(4 * gap < a)
+    else => 0
+  }
+}
+
+// `sides` has that number for each of the eight photosites that touch one.
+pub spec fn backing(sides: [Int; 8]) -> Int {
+  claim 0 <= result <= 2
+
+  if sides.count(n => n == 2) >= 2 { 2 } else if sides.any(n => n > 0) { 1 } else { 0 }
+}
+
+pub spec fn repaired(calibration: Calibration, own: Int, around: Neighbours, backing: Int) -> Int {
   opaque
   if calibration.black < own < calibration.white { return own }
   tolerance = 16
     + if own >= calibration.white { (around.highest() - around.lowest()) / 2 } else { 0 }
-  if around.count_near(own, tolerance) >= 2 { return own }
+  if around.count_near(own, tolerance) + backing >= 2 { return own }
   straight = closer(around.across.trusted(own, tolerance), around.down.trusted(own, tolerance))
   best = closer(
     closer(straight, around.falling.trusted(own, tolerance)),

@@ -88,7 +88,7 @@ fn Mosaic.add_row(edit self) {
   claim @readings == old @readings
 
   (calibration, width, y) = (@header.calibration, @header.frame.width, @added)
-  repair.repair_row(calibration, @readings.window(y), edit @repaired[halo..halo + width])
+  repair.repair_row(calibration, @readings, y, edit @repaired[halo..halo + width])
   prove every shot: Shot {
     if @was_given(shot) {
       every x in 0..width { @repaired[halo + x] == shot.repaired(x, y) }

@@ -97,6 +97,7 @@ pub proof fn blown_patches_are_white(pixel: Pixel, method: Method, curve: Curve,
       pixel.shot.calibration,
       pixel.shot.reading(i, j),
       pixel.shot.neighbours(i, j),
+      pixel.shot.backing(i, j),
     )
   }
 
@@ -150,6 +151,17 @@ pub proof fn thin_lines_survive(mark: Mark, is_steep: Bool, before: Int, after: 
   }
 
   claim shot.repaired(x, y) == mark.reading
+
+  // The line's pixels on both sides of this one stand out.
+  if is_steep {
+    mark.stands_out(before, -1)
+    mark.stands_out(after, 1)
+  } else {
+    mark.stands_out(-1, before)
+    mark.stands_out(1, after)
+  }
+
+  prove shot.backing(x, y) == 2 by { cases is_steep, before, after }
 }
 
 // It spares every pixel of a rectangle that's at least two by two. `right` and `bottom` are its
@@ -165,6 +177,35 @@ pub proof fn glints_survive(mark: Mark, left: Int, top: Int, right: Int, bottom:
   }
 
   claim shot.repaired(x, y) == mark.reading
+
+  // Each way, the rectangle either reaches a neighbour of this colour, or is thin enough to stand
+  // out.
+  (is_wide, is_tall) = (left <= x - 2 or x + 2 <= right, top <= y - 2 or y + 2 <= bottom)
+  if not is_tall {
+    mark.stands_out(if x < right { 1 } else { -1 }, 0)
+  }
+
+  if not is_wide {
+    mark.stands_out(0, if y < bottom { 1 } else { -1 })
+  }
+
+  prove shot.backing(x, y) >= Int(not is_wide) + Int(not is_tall)
+  prove shot.neighbours(x, y).count_near(mark.reading, 0) >= Int(is_wide) + Int(is_tall)
+}
+
+proof fn Mark.stands_out(self, i: Int, j: Int) {
+  (x, y) = (@pixel.x, @pixel.y)
+
+  require @is_drawn(x, y, true), @is_drawn(x + i, y + j, true)
+  require if i == 0 {
+    @is_drawn(x - 2, y + j, false) and @is_drawn(x + 2, y + j, false)
+  } else if j == 0 {
+    @is_drawn(x + i, y - 2, false) and @is_drawn(x + i, y + 2, false)
+  } else {
+    @is_drawn(x - i, y + j, false) and @is_drawn(x + i, y - j, false)
+  }
+
+  claim @pixel.shot.standing(x, y, i, j) == 2
 }
 
 // Nothing wraps round to dark in a highlight that's uneven, or only partly blown. If all the

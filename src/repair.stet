@@ -1,59 +1,115 @@
 // Finds stuck photosites, and replaces their readings.
-import ./model { Neighbours }
-import ./rolling { Window, reach }
-import ./sensor { Calibration, Reading }
+import arrays
+import ./balance
+import ./model { Neighbours, colour_of }
+import ./rolling { Rows, Window, reach }
+import ./sensor { Calibration, Reading, colour_at, full_scale, is_odd }
+import ./shot { Shot }
 
 // Readings that differ by no more than this are always alike.
 const least_tolerance = 16
 
+// A photosite stands out if it's this many times nearer to white or black than those beside it.
+const contrast = 4
+
 // Stuck photosites are rare, so two quick tests clear most blocks of this many.
 const block = 32
 
-pub spec fn repaired_at(calibration: Calibration, readings: Window, x: Size) -> Int {
+// How many like neighbours the photosites that touch one are worth.
+type Backing = i16 where 0 <= it <= 2
+
+spec fn is_given(shot: Shot, calibration: Calibration, rows: Rows) -> Bool {
+  shot.calibration == calibration and rows.were_given(shot)
+}
+
+// What a photosite would get if it had no backing.
+spec fn repaired_at(calibration: Calibration, readings: Window, x: Size) -> Int {
   opaque
 
   require x < readings.width
 
-  model.repaired(calibration, readings.here(x), readings.neighbours(x))
+  model.repaired(calibration, readings.here(x), readings.neighbours(x), 0)
 }
 
 // Repair never takes real detail for a stuck photosite, unless it's as dark or as bright as can be
 // and all but alone. Nor does it invent a reading that's beyond all of its neighbours'.
-pub proof fn detail_survives(calibration: Calibration, own: Reading, around: Neighbours) {
-  mended = model.repaired(calibration, own, around)
+pub proof fn detail_survives(
+  calibration: Calibration,
+  own: Reading,
+  around: Neighbours,
+  backing: Size,
+) {
+  mended = model.repaired(calibration, own, around, backing)
   claim if calibration.black < own < calibration.white { mended == own }
   claim if around.count_near(own, 16) >= 2 { mended == own }
   claim mended == own or around.lowest() <= mended <= around.highest()
 }
 
-// A stuck photosite that stands out from a flat patch gets the patch's reading, even if one of its
-// neighbours is stuck the same way.
+// A stuck photosite that stands out from a flat patch gets the patch's reading. Away from the
+// borders, that's so even if any one other photosite near it is stuck the same way.
 pub proof fn stuck_photosites_vanish(
-  calibration: Calibration,
-  stuck: Reading,
-  patch: Reading,
-  around: Neighbours,
+  shot: Shot,
+  x: Int,
+  y: Int,
+  patch: [Reading; 3],
+  other: (Int, Int),
 ) {
-  require stuck <= calibration.black or stuck >= calibration.white, (stuck - patch).abs() > 32
-  require around.count_near(stuck, 0) <= 1,
-    around.count_near(stuck, 0) + around.count_near(patch, 0) == 8
-  claim model.repaired(calibration, stuck, around) == patch
-}
+  (stuck, healthy) = (shot.reading(x, y), patch[Int(colour_of(x, y))])
+  is_inland = shot.has(x - 2, y - 2) and shot.has(x + 2, y + 2)
 
-pub simd fn repair_row(calibration: Calibration, readings: Window, edit out: [Reading]) {
-  require out.size == readings.width
-  claim every x in 0..out.size { out[x] == repaired_at(calibration, readings, x) }
-
-  if out.size < block {
-    for x in 0..out.size { out[x] = repaired(calibration, readings, x) }
-    return
+  require shot.has(x, y), shot.frame.width >= 4, shot.frame.height >= 4
+  require stuck <= shot.calibration.black or stuck >= shot.calibration.white,
+    (stuck - healthy).abs() > 32
+  require every i in x - 2..x + 3 {
+    every j in y - 2..y + 3 {
+      not shot.has(i, j)
+        or (i == x and j == y)
+        or shot.reading(i, j) == patch[Int(colour_of(i, j))]
+        or (is_inland and i == other.0 and j == other.1 and shot.reading(i, j) == stuck)
+    }
   }
 
-  for next in 0..out.size by block {
-    start = min(next, out.size - block)
-    var own: [Reading; block] = [0; block], extremes = u32(0), suspects = u32(0)
+  claim shot.repaired(x, y) == healthy
+}
+
+pub fn repair_row(calibration: Calibration, rows: Rows, y: Size, edit out: [Reading]) {
+  require out.size == rows.frame.width
+  claim every shot: Shot {
+    if is_given(shot, calibration, rows) {
+      every x in 0..out.size { out[x] == shot.repaired(x, y) }
+    }
+  }
+
+  readings = rows.window(y)
+  out.copy_from(readings.row())
+  var x = next_suspect(calibration, readings, 0)
+  while x < out.size {
+    invariant every later in x..out.size { out[later] == readings.here(later) }
+    invariant every shot: Shot {
+      if is_given(shot, calibration, rows) {
+        every done in 0..min(x, out.size) { out[done] == shot.repaired(done, y) }
+      }
+    }
+
+    out[x] = mended(calibration, rows, x, y)
+    x = next_suspect(calibration, readings, x + 1)
+  }
+}
+
+// Backing is slow to work out, and can only save a photosite. So this skips those from `from` on
+// that are left alone without any.
+simd fn next_suspect(calibration: Calibration, readings: Window, from: Size) -> Size {
+  require from <= readings.width
+  claim from <= result <= readings.width
+  claim every x in from..result { readings.here(x) == repaired_at(calibration, readings, x) }
+
+  width = readings.width
+  if width < block { return from }
+
+  for next in from..width by block {
+    start = min(next, width - block)
+    var own: [Reading; block] = [0; block], extremes = u32(0), suspects = u32(0), changes = u32(0)
     for k in 0..block { own[k] = readings.here(start + k) }
-    for k in 0..block { out[start + k] = own[k] }
     for k in 0..block {
       extremes |= if is_extreme(calibration, own[k]) { u32(1) << k } else { 0 }
     }
@@ -75,9 +131,90 @@ pub simd fn repair_row(calibration: Calibration, readings: Window, edit out: [Re
 
     if extremes & suspects == 0 { continue }
 
-    for k in 0..block { own[k] = repaired(calibration, readings, start + k) }
-    for k in 0..block { out[start + k] = own[k] }
+    for k in 0..block {
+      invariant every j in 0..k {
+        has_bit32(changes, j) or own[j] == repaired_at(calibration, readings, start + j)
+      }
+
+      changes |= if repaired(calibration, readings, start + k, 0) == own[k] {
+        0
+      } else {
+        u32(1) << k
+      }
+    }
+
+    if changes == 0 { continue }
+
+    for x in next..start + block {
+      if (changes >> (x - start)) & 1 == 1 { return x }
+    }
   }
+
+  width
+}
+
+fn mended(calibration: Calibration, rows: Rows, x: Size, y: Size) -> Reading {
+  require x < rows.frame.width
+  claim every shot: Shot {
+    if is_given(shot, calibration, rows) { result == shot.repaired(x, y) }
+  }
+
+  readings = rows.window(y)
+  own = readings.here(x)
+  if not is_extreme(calibration, own) { return own }
+  site = Site { calibration, x, y, is_full: own >= calibration.white }
+  repaired(calibration, readings, x, site.backing(rows))
+}
+
+// A photosite that's full, or else dark.
+data Site { calibration: Calibration, x: Size, y: Size, is_full: Bool }
+
+spec fn Site.is_in(self, shot: Shot, rows: Rows) -> Bool {
+  is_given(shot, @calibration, rows) and @is_full == (shot.reading(@x, @y) >= @calibration.white)
+}
+
+// A line or a glint covers some of the photosites that touch this one too, so they stand out.
+// Beside an edge they also do, but no more than one of them does so on both of its sides.
+fn Site.backing(self, rows: Rows) -> Backing {
+  claim every shot: Shot {
+    if @is_in(shot, rows) { result == shot.backing(@x, @y) }
+  }
+
+  touching = [(-1, -1), (0, -1), (1, -1), (-1, 0), (1, 0), (-1, 1), (0, 1), (1, 1)]
+  sides = arrays.map(touching, ((i, j)) => @standing(rows, i, j))
+  if sides.count(n => n == 2) >= 2 { 2 } else { i16(sides.any(n => n > 0)) }
+}
+
+// Compares the photosite that's `i` across and `j` down with the next of its colour on each side of
+// the way there, and counts those that it stands out from.
+fn Site.standing(self, rows: Rows, i: Int, j: Int) -> Int {
+  claim every shot: Shot {
+    if @is_in(shot, rows) { result == shot.standing(@x, @y, i, j) }
+  }
+
+  (first, second) = if i == 0 {
+    (@gap(rows, -reach, j), @gap(rows, reach, j))
+  } else if j == 0 {
+    (@gap(rows, i, -reach), @gap(rows, i, reach))
+  } else {
+    (@gap(rows, -i, j), @gap(rows, i, -j))
+  }
+
+  // At a border, one side has to do for both.
+  (some(gap), some(a), some(b)) =
+    (@gap(rows, i, j), first else second, second else first) else return 0
+  Int(contrast * gap < a) + Int(contrast * gap < b)
+}
+
+// How far the photosite that's `i` across and `j` down comes out from this one's white or black.
+fn Site.gap(self, rows: Rows, i: Int, j: Int) -> Int? {
+  claim every shot: Shot {
+    if is_given(shot, @calibration, rows) { result == shot.gap(@is_full, @x + i, @y + j) }
+  }
+
+  (x, y) = (@x + i, @y + j)
+  light = balance.light_of(@calibration, colour_at(is_odd(x), is_odd(y)), try rows.reading(x, y))
+  Int(if @is_full { full_scale - light } else { light })
 }
 
 inline fn is_extreme(calibration: Calibration, reading: Reading) -> Bool {
@@ -95,11 +232,16 @@ inline fn has_twins(readings: Window, x: Size) -> Bool {
 }
 
 // A photosite is stuck if it reads as dark or as full, and no more than one of its eight neighbours
-// of the same colour is like it. So a thin line and the corner of a highlight are left alone, while
-// a pair of stuck photosites can't vouch for each other.
-inline fn repaired(calibration: Calibration, readings: Window, x: Size) -> Reading {
+// of the same colour is like it, counting its backing. So a thin line and a glint are left alone,
+// while a pair of stuck photosites can't vouch for each other.
+inline fn repaired(
+  calibration: Calibration,
+  readings: Window,
+  x: Size,
+  backing: Backing,
+) -> Reading {
   require x < readings.width
-  claim result == repaired_at(calibration, readings, x)
+  claim result == model.repaired(calibration, readings.here(x), readings.neighbours(x), backing)
 
   own = readings.here(x)
   across = Pair { a: readings.here(x, -reach), b: readings.here(x, reach) }
@@ -116,7 +258,7 @@ inline fn repaired(calibration: Calibration, readings: Window, x: Size) -> Readi
   suspect = Suspect { reading: own, tolerance }
 
   alike = across.like(suspect) + down.like(suspect) + falling.like(suspect) + rising.like(suspect)
-  is_stuck = is_extreme(calibration, own) & (alike <= 1)
+  is_stuck = is_extreme(calibration, own) & (alike + backing <= 1)
   best = across.without(suspect)
     .or_closer(down.without(suspect))
     .or_closer(falling.without(suspect))

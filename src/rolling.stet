@@ -163,6 +163,18 @@ pub fn Rows.window(self, y: Size) -> Window {
   }
 }
 
+// It's none outside the picture.
+pub fn Rows.reading(self, x: Int, y: Int) -> Reading? {
+  claim every shot: Shot {
+    if @were_given(shot) {
+      result == if shot.has(x, y) { shot.reading(x, y) } else { none }
+    }
+  }
+
+  if not (0 <= x < @frame.width and 0 <= y < @frame.height) { return none }
+  @with_borders(y)[margin + x]
+}
+
 fn Rows.with_borders(self, y: Int) -> [Reading] {
   claim every shot: Shot {
     if @were_given(shot) { has_row(result, shot, reflected(y, @frame.height), reach) }
@@ -176,6 +188,8 @@ fn Rows.with_borders(self, y: Int) -> [Reading] {
 // Three rows, which can be read a little to the left or right of any pixel with no test for edges.
 pub type Window { pub readonly width: Width, upper: [Reading], middle: [Reading], lower: [Reading] }
   where middle.size == margin + width + reach, upper.size == middle.size, lower.size == middle.size
+
+pub fn Window.row(self) -> [Reading] { @middle[margin..margin + @width] }
 
 pub inline fn Window.above(self, x: Size, offset: Offset = 0) -> Reading {
   require x < @width

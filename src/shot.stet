@@ -2,7 +2,9 @@
 // None of this is built, and it knows nothing of strips, buffers or the order of the work.
 import ./density { density_of }
 import ./develop { Method }
-import ./model { Look, Neighbours, Opposites, Sides, Sorted, Tint, colour_of, contrast }
+import ./model {
+  Look, Neighbours, Opposites, Sides, Sorted, Tint, colour_of, contrast, sides_standing_out,
+}
 import ./sensor { Calibration, Colour, Frame, Light, Reading }
 import ./tone { Curve, code_of }
 
@@ -29,9 +31,49 @@ pub spec fn Shot.neighbours(self, x: Int, y: Int) -> Neighbours {
   }
 }
 
+pub spec fn Shot.has(self, x: Int, y: Int) -> Bool {
+  0 <= x < @frame.width and 0 <= y < @frame.height
+}
+
+// How far a photosite comes out from white, or else from black.
+pub spec fn Shot.gap(self, is_from_white: Bool, x: Int, y: Int) -> Int? {
+  if not @has(x, y) { return none }
+  light = model.balanced(@calibration, colour_of(x, y), @reading(x, y))
+  if is_from_white { 4095 - light } else { light }
+}
+
+// On how many sides the photosite that's `i` across and `j` down from another stands out.
+pub spec fn Shot.standing(self, x: Int, y: Int, i: Int, j: Int) -> Int {
+  opaque
+  is_full = @reading(x, y) >= @calibration.white
+  touching = @gap(is_full, x + i, y + j)
+  if i == 0 {
+    sides_standing_out(touching, @gap(is_full, x - 2, y + j), @gap(is_full, x + 2, y + j))
+  } else if j == 0 {
+    sides_standing_out(touching, @gap(is_full, x + i, y - 2), @gap(is_full, x + i, y + 2))
+  } else {
+    sides_standing_out(touching, @gap(is_full, x - i, y + j), @gap(is_full, x + i, y - j))
+  }
+}
+
+pub spec fn Shot.backing(self, x: Int, y: Int) -> Int {
+  claim 0 <= result <= 2
+
+  model.backing([
+    @standing(x, y, -1, -1),
+    @standing(x, y, 0, -1),
+    @standing(x, y, 1, -1),
+    @standing(x, y, -1, 0),
+    @standing(x, y, 1, 0),
+    @standing(x, y, -1, 1),
+    @standing(x, y, 0, 1),
+    @standing(x, y, 1, 1),
+  ])
+}
+
 pub spec fn Shot.repaired(self, x: Int, y: Int) -> Int {
   opaque
-  model.repaired(@calibration, @reading(x, y), @neighbours(x, y))
+  model.repaired(@calibration, @reading(x, y), @neighbours(x, y), @backing(x, y))
 }
 
 // Beyond its borders, a picture is reflected about its outermost pixels, as often as it takes.

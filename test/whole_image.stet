@@ -55,6 +55,30 @@ fn next_of_colour(position: Int, direction: Int, size: Int) -> Int {
   [position + 2 * direction, position - 2 * direction].first_where(p => 0 <= p < size) else position
 }
 
+fn Shot.light(self, reading: Int, x: Int, y: Int) -> Int {
+  scale = (@gains[colour_of(x, y)] * 4095 * 4096).ceil_div(256 * (@white - @black))
+  ((reading - @black) * scale / 4096).clamp(0, 4095)
+}
+
+// For each photosite that touches one, whether it's four times nearer to the light `goal` than each
+// of its flanks. Those are two steps from it in a row or a column, near this photosite but not
+// straight past it.
+fn contrasts(shot: Shot, x: Int, y: Int, goal: Int) -> List<List<Bool>> {
+  square(x, y).filter(((i, j)) => (i, j) != (x, y) and shot.has(i, j)).map(((i, j)) => {
+    flanks = [(i - 2, j), (i + 2, j), (i, j - 2), (i, j + 2)].filter(((p, q)) => {
+      shot.has(p, q) and max((p - x).abs(), (q - y).abs()) <= 2 and (p + i, q + j) != (2 * x, 2 * y)
+    })
+
+    flanks.map(((p, q)) => 4 * shot.gap(i, j, goal) < shot.gap(p, q, goal))
+  })
+}
+
+fn Shot.has(self, x: Int, y: Int) -> Bool { 0 <= x < @width and 0 <= y < @height }
+
+fn Shot.gap(self, x: Int, y: Int, goal: Int) -> Int {
+  (@light(@readings[y * @width + x], x, y) - goal).abs()
+}
+
 fn repaired(shot: Shot) -> Plane<Int> {
   readings = Plane { width: shot.width, height: shot.height, cells: shot.readings }
   readings.each_pixel((x, y) => {
@@ -66,7 +90,11 @@ fn repaired(shot: Shot) -> Plane<Int> {
 
     neighbours = pairs.flat_map(pair => copy pair).sorted()
     tolerance = if own >= shot.white { 16 + (neighbours[7] - neighbours[0]) / 2 } else { 16 }
-    if neighbours.count(other => (other - own).abs() <= tolerance) >= 2 { return own }
+    alike = neighbours.count(other => (other - own).abs() <= tolerance)
+    if alike >= 2 { return own }
+    standing = contrasts(shot, x, y, shot.light(own, x, y)).filter(flanks => flanks.has(true))
+    if alike == 1 and standing.size > 0 { return own }
+    if standing.count(flanks => not flanks.has(false)) >= 2 { return own }
     trusted = pairs.map(pair => pair.filter(other => (other - own).abs() > tolerance))
     best = trusted.sorted_by(pair => (pair[0] - pair[pair.size - 1]).abs())[0]
     best.sum() / best.size
@@ -75,11 +103,7 @@ fn repaired(shot: Shot) -> Plane<Int> {
 
 fn balanced(shot: Shot) -> Plane<Int> {
   readings = repaired(shot)
-  range = shot.white - shot.black
-  readings.each_pixel((x, y) => {
-    scale = (shot.gains[colour_of(x, y)] * 4095 * 4096).ceil_div(256 * range)
-    ((readings.at(x, y) - shot.black) * scale / 4096).clamp(0, 4095)
-  })
+  readings.each_pixel((x, y) => shot.light(readings.at(x, y), x, y))
 }
 
 pub type Curve = natural | vivid | linear
