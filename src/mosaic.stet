@@ -89,12 +89,6 @@ fn Mosaic.add_row(edit self) {
 
   (calibration, width, y) = (@header.calibration, @header.frame.width, @added)
   repair.repair_row(calibration, @readings, y, edit @repaired[halo..halo + width])
-  prove every shot: Shot {
-    if @was_given(shot) {
-      every x in 0..width { @repaired[halo + x] == shot.repaired(x, y) }
-    }
-  }
-
   add_halos(edit @repaired, width)
   balance.balance_row(calibration, y, @repaired, edit @lights[y % depth])
   prove every shot: Shot {

@@ -93,6 +93,8 @@ pub proof fn blown_patches_are_white(pixel: Pixel, method: Method, curve: Curve,
     (i, j) = (mirrored(x, pixel.shot.frame.width), mirrored(y, pixel.shot.frame.height))
     mirrors_stay_near(pixel, x, y)
     prove pixel.shot.neighbours(i, j).lowest() >= pixel.shot.calibration.white
+
+    // Repair never goes beyond the neighbours, which are all full.
     repair.detail_survives(
       pixel.shot.calibration,
       pixel.shot.reading(i, j),
@@ -161,7 +163,7 @@ pub proof fn thin_lines_survive(mark: Mark, is_steep: Bool, before: Int, after: 
     mark.stands_out(1, after)
   }
 
-  prove shot.backing(x, y) == 2 by { cases is_steep, before, after }
+  prove shot.backing(x, y) == 2
 }
 
 // It spares every pixel of a rectangle that's at least two by two. `right` and `bottom` are its
