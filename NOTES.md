@@ -25,7 +25,8 @@
 - An output that's the same file as an input is rejected, also if either is a redirected `-`. It can't
   see through a pipe, as in `cat a | darkroom develop - a`, and the shell's `>` empties a file first.
 - If both of `measure`'s files are bad, it names the one that goes bad at the earlier row, or the raw
-  file in a tie.
+  file in a tie. If both headers are bad, it names the scene.
+- A run that's interrupted or killed leaves its unfinished output in a hidden file, beside the old one.
 - `measure` refuses a scene of another size than the raw file. It uses the natural curve, and doesn't
   undo `--exposure`, so a change of exposure counts as error.
 - Both methods get the same repair, white balance and tone curve. Bilinear works on linear light.
@@ -34,5 +35,7 @@
 - Repair can miss three or more nearby photosites that are stuck the same way, two at a border or an
   edge, one that touches a line or is among bright and varied detail, and any in a picture under four
   pixels wide or high.
+- Against a much darker ground, the outer pixels of a highlight can take on a strong colour, and a
+  one-pixel diagonal line that only lies on green photosites comes out green or magenta.
 - Colours clip one at a time, so an overexposed colour shifts in hue on its way to white.
 - Scales are about three pixels wide at any picture size, so a larger scene has more of them.

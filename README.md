@@ -87,7 +87,8 @@ Except where they rule out a crash, they're about runs that finish.
   three readings alone, and not on where it is. If they're all full, it's white.
 - A photosite that's still full after repair gives 255 in its own colour, whatever is beside it.
 - If all the densities for eight pixels around are within some amount of white, a directed pixel's are
-  within seven times that. A bilinear colour is never darker than all of its nearest photosites.
+  within seven times that, which says nothing at a highlight's rim. A bilinear colour is never darker
+  than all of its nearest photosites.
 - In white balance and in each tone curve, a higher level never comes out darker, and the top one
   comes out white.
 
