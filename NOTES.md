@@ -1,24 +1,34 @@
 # Notes
 
 ## Open questions
-- The spec leaves the mosaic open, but interpolating both horizontally and vertically needs green on
-  a checkerboard. So the sensor has a Bayer-style tile, and the invention is in the rest.
-- The spec doesn't say how error is measured. It's measured on the finished 8-bit picture, since
-  that's what a collector sees.
-- Repair can't always tell detail from stuck photosites (see the lines on it below). It keeps a cluster
-  of three or more, which suits a sensor with under about 1% stuck. With more, removing small clusters
-  gives less error, but erases glints and slanting lines. A map of the sensor's defects would settle it.
+- Repair's guarantee has to cover pairs of stuck photosites near a border again, and repair has to decide
+  as it did. So it covers every pair that repair mends. One kind never was mended: a photosite in the two
+  outermost rows or columns, whose partner is a neighbour of its colour two further in. Mending that too
+  would change pictures that are developed with no options.
 
 ## Rules that must always hold
-1. My streamed picture is, bit for bit, what the same stages give on the whole image, borders included.
-2. A flat patch of colour stays flat.
-3. Bright highlights clip. They never wrap round to dark.
+1. With any options, my streamed picture is, bit for bit, what the same stages give on the whole image,
+   borders included.
+2. A flat patch of colour stays flat. It never comes out darker for more light on the sensor, or for a
+   higher `--exposure`.
+3. Bright highlights clip. They never wrap round to dark. A flat patch that's blown in every colour comes
+   out exactly neutral, whatever the options.
 4. A truncated or malformed raw file is refused, and never leaves me half a picture in a file.
-5. Twenty megapixels develop in seconds, in memory that depends only on the width.
+5. Twenty megapixels develop in seconds, in memory that depends only on the width. So does `card`'s memory.
 6. Fine scales show less false colour than they do with bilinear interpolation.
-7. Stuck pixels are repaired, and real detail isn't taken for them.
+7. Stuck pixels are repaired, and real detail isn't taken for them. No option changes what repair decides.
 
 ## Other rules
+- A lamp is three whole percentages from 10 to 1000, in digits alone, with commas and no spaces.
+  `--exposure` has that range on `develop` and `measure`, but `shoot` takes any from 0 to 4,294,967,295.
+- White balance multiplies each colour's light by the exposure and divides it by the lamp's figure, before
+  anything clips, to within one level. A reading above the header's white counts as white.
+- A photosite that's still full after repair takes the highest corrected light among itself and those
+  that touch it, before any of them is raised.
+- `card` averages exact light, and only rounds the percentage. The grey code's light is the whole level
+  that `shoot` gives it, which is 737 for 116.
+- `card` checks the header, then the rectangle (exit 2), then every row, and only then whether the card
+  is blown or out of range. So a rectangle outside the picture is reported ahead of a damaged row.
 - A picture is 2 to 65,535 pixels wide and 2 to 4,294,967,295 high. It needs one whole tile of the
   mosaic, and the upper limits are the raw header's.
 - If a file is refused while the output is a pipe, earlier rows may have gone out, but never the last.
@@ -27,15 +37,17 @@
 - If both of `measure`'s files are bad, it names the one that goes bad at the earlier row, or the raw
   file in a tie. If both headers are bad, it names the scene.
 - A run that's interrupted or killed leaves its unfinished output in a hidden file, beside the old one.
-- `measure` refuses a scene of another size than the raw file. It uses the natural curve, and doesn't
-  undo `--exposure`, so a change of exposure counts as error.
+- `measure` refuses a scene of another size than the raw file. It measures the finished 8-bit picture,
+  on the natural curve. An exposure or a lamp that its own options don't undo counts as error.
 - Both methods get the same repair, white balance and tone curve. Bilinear works on linear light.
 - Repair takes some blown or black detail for stuck photosites: a speck of one or two pixels, the tip
   of a line, a pixel that juts out from one, and a thin slanting line that's only so in one colour.
-- Repair can miss three or more nearby photosites that are stuck the same way, two at a border or an
-  edge, one that touches a line or is among bright and varied detail, and any in a picture under four
-  pixels wide or high.
+- Repair prefers detail to removing clusters, so it can miss three or more nearby photosites that are
+  stuck the same way. It can also miss two at an edge, the outer one of the pair in the open question, one
+  that touches a line or is among bright and varied detail, and any in a picture under four pixels wide or
+  high.
 - Against a much darker ground, the outer pixels of a highlight can take on a strong colour, and a
   one-pixel diagonal line that only lies on green photosites comes out green or magenta.
-- Colours clip one at a time, so an overexposed colour shifts in hue on its way to white.
+- Colours clip one at a time, so an overexposed colour shifts in hue on its way to white. Darkening
+  undoes that only as far as its photosites weren't full.
 - Scales are about three pixels wide at any picture size, so a larger scene has more of them.
