@@ -96,9 +96,10 @@ Except where they rule out a crash, they're about runs that finish.
 - A reading between black and white is never changed, nor is one that has two neighbours of its colour
   within 16 of it. A new reading is never beyond all of those neighbours'.
 - A stuck photosite that's more than 32 from a flat patch around it gets the patch's reading, in a
-  picture of at least 4 by 4. Two pixels or more from the borders, that's so even if one other
-  photosite near it is stuck the same way.
-- That far from the borders, repair leaves a mark alone whose photosites all have one full or dark
+  picture of at least 4 by 4. That's so even if one other photosite near it is stuck the same way,
+  also at a border. The exception is a photosite in the two outermost rows or columns, if the other is
+  one of its eight neighbours of the same colour, and is two rows or columns further from that border.
+- Two pixels or more from the borders, repair leaves a mark alone whose photosites all have one full or dark
   reading, on any ground that doesn't come out as white, or as black, in any colour. The mark can be
   a rectangle of at least 2 by 2, or a one-pixel line in any direction, apart from its ends.
 

@@ -114,6 +114,24 @@ test "a stuck photosite vanishes from a flat patch, even at a border" {
   expect streamed(ten_by_nine, readings) == streamed(ten_by_nine, healthy)
 }
 
+test "any two stuck photosites vanish, unless one is at a border and the other is two further in" {
+  header = raw.Header { frame: Frame { width: 6, height: 5 }, calibration: usual }
+  healthy = flat(header.frame, [1500, 900, 400])
+  (first, stuck) = (each(0..30), each(usual.black, usual.white))
+  (x, y) = (first % 6, first / 6)
+  own = 3 * first + Int(colour_at(is_odd(x), is_odd(y)))
+  expected = streamed(header, healthy, :bilinear)[own]
+  for second in 0..30 {
+    var readings = copy healthy
+    (readings[first], readings[second]) = (stuck, stuck)
+    (i, j) = (second % 6 - x, second / 6 - y)
+    is_inward =
+      (i == 2 and x < 2) or (i == -2 and x >= 4) or (j == 2 and y < 2) or (j == -2 and y >= 3)
+    is_missed = is_inward and i is -2 | 0 | 2 and j is -2 | 0 | 2
+    expect (streamed(header, readings, :bilinear)[own] == expected) == not is_missed
+  }
+}
+
 test "two neighbouring stuck photosites vanish, without blurring the edge that they're on" {
   healthy = mosaic_of(ten_by_nine.frame, (_, y) => if y < 5 { 1800 } else { 300 })
   var readings = copy healthy

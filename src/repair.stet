@@ -45,8 +45,15 @@ pub proof fn detail_survives(
   claim mended == own or around.lowest() <= mended <= around.highest()
 }
 
-// A stuck photosite that stands out from a flat patch gets the patch's reading. Away from the
-// borders, that's so even if any one other photosite near it is stuck the same way.
+// `other` is a neighbour of the same colour, and the opposite one is outside the picture. So it
+// stands in for another, and counts twice.
+spec fn counts_twice(shot: Shot, x: Int, y: Int, other: (Int, Int)) -> Bool {
+  (i, j) = (other.0 - x, other.1 - y)
+  (i == -2 or i == 0 or i == 2) and (j == -2 or j == 0 or j == 2) and not shot.has(x - i, y - j)
+}
+
+// A stuck photosite that stands out from a flat patch gets the patch's reading. That's so even if
+// one other photosite near it is stuck the same way, unless a border makes that one count twice.
 pub proof fn stuck_photosites_vanish(
   shot: Shot,
   x: Int,
@@ -55,7 +62,6 @@ pub proof fn stuck_photosites_vanish(
   other: (Int, Int),
 ) {
   (stuck, healthy) = (shot.reading(x, y), patch[Int(colour_of(x, y))])
-  is_inland = shot.has(x - 2, y - 2) and shot.has(x + 2, y + 2)
 
   require shot.has(x, y), shot.frame.width >= 4, shot.frame.height >= 4
   require stuck <= shot.calibration.black or stuck >= shot.calibration.white,
@@ -65,7 +71,7 @@ pub proof fn stuck_photosites_vanish(
       not shot.has(i, j)
         or (i == x and j == y)
         or shot.reading(i, j) == patch[Int(colour_of(i, j))]
-        or (is_inland and i == other.0 and j == other.1 and shot.reading(i, j) == stuck)
+        or ((i, j) == other and shot.reading(i, j) == stuck and not counts_twice(shot, x, y, other))
     }
   }
 
