@@ -23,7 +23,7 @@ green, is off by more than 12 codes.
 | Command | Options |
 |-|-|
 | `scene PICTURE` | `--width`, `--height`, and `--seed`, which cycles through five species |
-| `shoot SCENE RAW` | `--exposure` in percent, `--stuck` photosites per million, and `--seed` for where they are |
+| `shoot SCENE RAW` | `--exposure` in percent, `--light R,G,B`, `--stuck` photosites per million, and `--seed` for where they are |
 | `develop RAW PICTURE` | `--method homogeneity` or `bilinear`, and `--curve natural`, `vivid` or `linear` |
 | `measure SCENE RAW` | |
 

@@ -1,4 +1,5 @@
 // Samples a picture through the sensor's mosaic.
+import ./correction { Lamp }
 import ./noise
 import ./sensor { Calibration, Colour, Reading, colour_at, full_scale, is_odd, unit_gain }
 import ./tone
@@ -14,25 +15,25 @@ pub type PerMillion = Int where 0 <= it <= million
 // `responses` has the reading for each code of each colour.
 pub type Camera { responses: [[Reading; 256]; 3], stuck: PerMillion, seed: u32 }
 
-// At an exposure of 100, white in the picture just fills a green photosite. The seed chooses which
-// photosites are stuck.
-pub fn Camera.new(exposure: Percent, stuck: PerMillion, seed: u32) -> Camera {
+// At an exposure of 100 under a white lamp, white in the picture just fills a green photosite. The
+// seed chooses which photosites are stuck.
+pub fn Camera.new(exposure: Percent, lamp: Lamp, stuck: PerMillion, seed: u32) -> Camera {
   var responses: [[Reading; 256]; 3] = [[0; 256]; 3]
   for colour in Colour.all {
     for code in 0..256 {
-      responses[Int(colour)][code] = response(colour, u8(code), exposure)
+      responses[Int(colour)][code] = response(colour, u8(code), exposure, lamp)
     }
   }
 
   Camera { responses, stuck, seed }
 }
 
-fn response(colour: Colour, code: u8, exposure: Percent) -> Reading {
+fn response(colour: Colour, code: u8, exposure: Percent, lamp: Lamp) -> Reading {
   claim never panics
 
   range = i128(calibration.white - calibration.black)
-  charge = i128(tone.light_of(code)) * i128(exposure) * range * unit_gain
-  per_count = i128(full_scale * 100 * calibration.gain(colour))
+  charge = i128(tone.light_of(code)) * i128(exposure) * lamp.strength(colour) * range * unit_gain
+  per_count = i128(full_scale * 100 * 100 * calibration.gain(colour))
   calibration.black + i16(min((charge + per_count / 2) / per_count, range))
 }
 

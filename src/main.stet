@@ -7,6 +7,7 @@ import io
 import settings
 import ./bands { Band }
 import ./camera { Camera }
+import ./correction { Lamp, white_lamp }
 import ./develop { Developer, Method, Recipe }
 import ./input { PictureFile, RawFile, Refused }
 import ./measure { Score }
@@ -37,6 +38,7 @@ data Paint {
 
 data Shoot {
   exposure: camera.Percent = 100,  // the light that's let in. Above 100, highlights blow
+  light: Lamp = white_lamp,        // the lamp's strength in each colour, in percent
   stuck: camera.PerMillion = 100,  // how many photosites in a million are stuck
   seed: u32 = 1,                   // chooses the stuck photosites
 }
@@ -48,7 +50,7 @@ data Develop {
 
 Command is cli.Cli
 Paint is cli.Cli
-Shoot is cli.Cli { exposure as "--exposure PERCENT" }
+Shoot is cli.Cli { exposure as "--exposure PERCENT", light as "--light R,G,B" }
 Develop is cli.Cli { method as "--method", curve as "--curve" }
 
 // The variable overrules the processor, so that any machine can try both ways of working.
@@ -88,7 +90,7 @@ fn shoot_file(source: Path?, target: Path?, options: Shoot) {
   require_distinct(source, target)
   var picture = PictureFile.open(source)
   frame = picture.frame
-  body = Camera(options.exposure, options.stuck, options.seed)
+  body = Camera(options.exposure, options.light, options.stuck, options.seed)
   var readings: List<Reading> = List.filled(frame.width, 0), bytes = List<u8>()
   var pixels = List.filled(ppm.row_size(frame.width), u8(0))
   var encoder = raw.Encoder.start(raw.Header { frame, calibration: camera.calibration }, edit bytes)

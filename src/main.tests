@@ -98,6 +98,20 @@ test "a flat colour comes back from the sensor" with scenarios {
   })
 }
 
+test "a coloured lamp tints the shot, and leaves its header alone" with scenarios {
+  with_tool(() => {
+    write_file("white.ppm", flat_ppm(5, 3, [255, 255, 255]))
+    expect run_command("shoot white.ppm plain.raw --stuck 0") == CommandResult {}
+    expect run_command("shoot white.ppm warm.raw --stuck 0 --light 100,50,25") == CommandResult {}
+    expect run_command("develop warm.raw out.ppm --curve linear") == CommandResult {}
+    expect read_file_bytes("out.ppm") == flat_ppm(5, 3, [255, 127, 64])
+    [some(plain), some(warm)] =
+      [read_file_bytes("plain.raw"), read_file_bytes("warm.raw")] else panic("both were shot")
+    expect plain[..raw.header_size] == warm[..raw.header_size]
+    expect run_command("shoot white.ppm bad.raw --light 100,50").exit_code == 2
+  })
+}
+
 test "an overexposed colour clips to white" with scenarios {
   with_tool(() => {
     write_file("flat.ppm", flat_ppm(5, 3, [250, 120, 40]))

@@ -1,5 +1,6 @@
 import random
 import ./camera { Camera }
+import ./correction { white_lamp }
 import ./samples { Texture, noise, usual, whole }
 import ./scene { Scene }
 import ./sensor { Calibration, Frame }
@@ -108,7 +109,7 @@ test "decibels agree with floating point" (signal: u64, noise: u64) {
 test "on every species, homogeneity has less error and false colour than bilinear" {
   frame = Frame { width: 120, height: 80 }
   butterfly = Scene(frame, each(0, 1, 2, 3, 4))
-  body = Camera(100, 100, 1)
+  body = Camera(100, white_lamp, 100, 1)
   var pixels = List.filled(3 * 9600, u8(0)), readings = List.filled(9600, Reading(0))
   for y in 0..frame.height {
     butterfly.paint_row(y, edit pixels.chunk(y, 3 * frame.width))
