@@ -24,8 +24,8 @@ green, is off by more than 12 codes.
 |-|-|
 | `scene PICTURE` | `--width`, `--height`, and `--seed`, which cycles through five species |
 | `shoot SCENE RAW` | `--exposure` in percent, `--light R,G,B`, `--stuck` photosites per million, and `--seed` for where they are |
-| `develop RAW PICTURE` | `--method homogeneity` or `bilinear`, and `--curve natural`, `vivid` or `linear` |
-| `measure SCENE RAW` | |
+| `develop RAW PICTURE` | `--method homogeneity` or `bilinear`, `--curve natural`, `vivid` or `linear`, `--exposure` and `--light` |
+| `measure SCENE RAW` | `--exposure` and `--light` |
 
 Pictures are 8-bit binary PPM files, and `shoot` takes your own too. Any file can be `-`:
 

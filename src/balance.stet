@@ -1,4 +1,5 @@
 // White balance, which turns readings into light.
+import ./correction { Correction, Lamp, uncorrected }
 import ./model
 import ./sensor { Calibration, Colour, Light, Reading, colour_at, full_scale, is_odd, unit_gain }
 import ./strip { Row, lanes, phases }
@@ -7,69 +8,101 @@ must not panic
 
 const fraction_bits = 12
 
+// At this scale, the least signal already makes white.
+const steepest = full_scale << fraction_bits
+
 // The balance for one colour. A reading above black is multiplied by a scale, which is as much as
-// the colour's gain makes of the sensor's range. It's split into a `whole` part and a `fraction` in
-// 65,536ths, so that both products fit in narrow lanes.
-type Channel { black: Reading, white: Reading, whole: u16, fraction: u16 }
-  where black < white, Int(white - black) * whole < 1 << 16
+// the colour's gain and the correction make of the sensor's range. It's split into a `whole` part
+// and a `fraction` in 65,536ths, so that both products fit in narrow lanes. Readings above `top`
+// give no more light.
+type Channel { black: Reading, top: Reading, whole: u16, fraction: u16 }
+  where black < top, Int(top - black) * whole < 1 << 16
 
-spec fn Channel.is_for(self, calibration: Calibration, colour: Colour) -> Bool {
+spec fn Channel.is_for(
+  self,
+  calibration: Calibration,
+  correction: Correction,
+  colour: Colour,
+) -> Bool {
   @black == calibration.black
-    and @white == calibration.white
-    and 65_536 * @whole + @fraction == 16 * model.scale(calibration, colour)
+    and (@top == calibration.white
+      or (@top < calibration.white and Int(@top - @black) * @whole >= full_scale))
+    and 65_536 * @whole + @fraction
+      == 16 * min(model.scale(calibration, correction, colour), steepest)
 }
 
-proof fn Channel.balances(self, calibration: Calibration, colour: Colour, reading: Reading) {
-  require @is_for(calibration, colour)
-  claim @light(reading) == model.balanced(calibration, colour, reading)
+proof fn Channel.balances(
+  self,
+  calibration: Calibration,
+  correction: Correction,
+  colour: Colour,
+  reading: Reading,
+) {
+  require @is_for(calibration, correction, colour)
+  claim @light(reading) == model.balanced(calibration, correction, colour, reading)
 }
 
-fn Channel.new(calibration: Calibration, colour: Colour) -> Channel {
-  claim result.is_for(calibration, colour)
+fn Channel.new(calibration: Calibration, correction: Correction, colour: Colour) -> Channel {
+  claim result.is_for(calibration, correction, colour)
 
   range = Int(calibration.white - calibration.black)
-  brightest = calibration.gain(colour) * (full_scale << fraction_bits) / unit_gain
+  brightest =
+    calibration.gain(colour) * correction.exposure * ((full_scale << fraction_bits) / unit_gain)
 
-  // Rounding up means that a full photosite can't fall short of white.
-  scale = brightest.ceil_div(range)
+  // Rounding up means that a full photosite can't fall short of white, unless it's darkened.
+  scale = min(brightest.ceil_div(range * correction.lamp.strength(colour)), steepest)
+  whole = scale / (1 << fraction_bits)
   Channel {
     black: calibration.black,
-    white: calibration.white,
-    whole: u16(scale / (1 << fraction_bits)),
+    top: if range * whole < 1 << 16 {
+      calibration.white
+    } else {
+      calibration.black + i16(0xffff / whole)
+    },
+    whole: u16(whole),
     fraction: u16(scale % (1 << fraction_bits) * (1 << (16 - fraction_bits))),
   }
 }
 
 inline fn Channel.light(self, reading: Reading) -> Light {
-  signal = u16(reading.clamp(@black, @white) - @black)
+  signal = u16(reading.clamp(@black, @top) - @black)
   part = u16((u32(signal) * u32(@fraction)) >> 16)
   i16(min((signal * @whole).saturating_add(part), full_scale))
 }
 
+// Repair goes by this, so it takes no correction.
 pub fn light_of(calibration: Calibration, colour: Colour, reading: Reading) -> Light {
-  claim result == model.balanced(calibration, colour, reading)
+  claim result == model.balanced(calibration, uncorrected, colour, reading)
 
-  Channel(calibration, colour).light(reading)
+  Channel(calibration, uncorrected, colour).light(reading)
 }
 
 // Highlights clip and never wrap: more light on a photosite never comes out darker, and one that's
-// full comes out white.
+// full comes out white, unless the correction dims it.
 pub proof fn highlights_clip(
   calibration: Calibration,
+  correction: Correction,
   colour: Colour,
   dim: Reading,
   bright: Reading,
 ) {
+  channel = Channel(calibration, correction, colour)
+
   require dim <= bright
-  claim Channel(calibration, colour).light(dim) <= Channel(calibration, colour).light(bright)
-  claim if bright >= calibration.white { Channel(calibration, colour).light(bright) == full_scale }
-  claim if dim <= calibration.black { Channel(calibration, colour).light(dim) == 0 }
+
+  claim channel.light(dim) <= channel.light(bright)
+  claim if bright >= calibration.white and not model.dims(calibration, correction, colour) {
+    channel.light(bright) == full_scale
+  }
+
+  claim if dim <= calibration.black { channel.light(dim) == 0 }
 }
 
 // The first `count` phases of one strip's row are done.
 pub spec fn is_balanced(
   out: Row<Light>,
   calibration: Calibration,
+  correction: Correction,
   y: Int,
   readings: [Reading],
   number: Int,
@@ -81,6 +114,7 @@ pub spec fn is_balanced(
       every k in 0..lanes {
         out[phase][k] == model.balanced(
           calibration,
+          correction,
           model.colour_of(phase, y),
           readings[number * strip.width + phases * k + phase],
         )
@@ -91,17 +125,18 @@ pub spec fn is_balanced(
 // Takes row `y` with its halo, and deals it out to the strips.
 pub simd fn balance_row(
   calibration: Calibration,
+  correction: Correction,
   y: Size,
   readings: [Reading],
   edit out: [Row<Light>],
 ) {
   require readings.size == out.size * strip.width + 2 * strip.halo
   claim every number in 0..out.size {
-    is_balanced(out[number], calibration, y, readings, number, phases)
+    is_balanced(out[number], calibration, correction, y, readings, number, phases)
   }
 
-  even = Channel(calibration, colour_at(false, is_odd(y)))
-  odd = Channel(calibration, colour_at(true, is_odd(y)))
+  even = Channel(calibration, correction, colour_at(false, is_odd(y)))
+  odd = Channel(calibration, correction, colour_at(true, is_odd(y)))
   for number in 0..out.size {
     var dealt = strip.filled(Reading(0))
     strip.deal(readings[number * strip.width..number * strip.width + strip.span], edit dealt)
@@ -109,13 +144,16 @@ pub simd fn balance_row(
       channel = if phase % 2 == 0 { even } else { odd }
       spec colour = model.colour_of(phase, y)
       for k in 0..lanes {
-        invariant every n in 0..number { is_balanced(out[n], calibration, y, readings, n, phases) }
-        invariant is_balanced(out[number], calibration, y, readings, number, phase)
-        invariant every j in 0..k {
-          out[number][phase][j] == model.balanced(calibration, colour, dealt[phase][j])
+        invariant every n in 0..number {
+          is_balanced(out[n], calibration, correction, y, readings, n, phases)
         }
 
-        proof channel.balances(calibration, colour, dealt[phase][k])
+        invariant is_balanced(out[number], calibration, correction, y, readings, number, phase)
+        invariant every j in 0..k {
+          out[number][phase][j] == model.balanced(calibration, correction, colour, dealt[phase][j])
+        }
+
+        proof channel.balances(calibration, correction, colour, dealt[phase][k])
         out[number][phase][k] = channel.light(dealt[phase][k])
       }
     }
@@ -126,9 +164,41 @@ test "each colour gets its own gain, worked by hand" {
   calibration = Calibration { black: 100, white: 1465, red: 512, green: 256, blue: 384 }
   var readings = List.filled(strip.span, Reading(0)), out = [strip.filled(Light(0))]
   readings[..4].copy_from([200, 200, 99, 1465])
-  balance_row(calibration, 0, readings, edit out)
+  balance_row(calibration, uncorrected, 0, readings, edit out)
   expect out[0][..4].map(phase => phase[0]) == [300, 450, 0, 4095]
   readings[..4].copy_from([200, 200, 783, 4095])
-  balance_row(calibration, 1, readings, edit out)
+  balance_row(calibration, uncorrected, 1, readings, edit out)
   expect out[0][..4].map(phase => phase[0]) == [600, 300, 4095, 4095]
+}
+
+test "a correction comes before anything clips, worked by hand" {
+  calibration = Calibration { black: 100, white: 1465, red: 512, green: 256, blue: 384 }
+  correction = Correction { exposure: 50, lamp: Lamp { red: 200, green: 25, blue: 100 } }
+  expect Colour.all.map(colour => Channel(calibration, correction, colour).light(200))
+    == [150, 600, 225]
+  expect Colour.all.map(colour => Channel(calibration, correction, colour).light(1400))
+    == [1950, 4095, 2925]
+}
+
+test "the strongest and the weakest corrections are within a level at every reading" {
+  (black, white) = each((0, 4095), (64, 4032), (1000, 1016), (4094, 4095))
+  (gain, exposure, strength) = (each(256, 4095), each(10, 999), each(10, 1000))
+  calibration = Calibration {
+    black: i16(black),
+    white: i16(white),
+    red: gain,
+    green: 256,
+    blue: 256,
+  }
+
+  channel = Channel(
+    calibration,
+    Correction { exposure, lamp: Lamp { ..uncorrected.lamp, red: strength } },
+    :red,
+  )
+  for reading in 0..=full_scale {
+    share = F64(reading.clamp(black, white) - black) / F64(white - black)
+    exact = 4095.0 * share * F64(gain) / 256.0 * F64(exposure) / F64(strength)
+    expect (F64(channel.light(i16(reading))) - min(exact, 4095.0)).abs() < 1.0
+  }
 }

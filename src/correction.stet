@@ -1,4 +1,4 @@
-// The lamp that a shot is taken under.
+// The lamp that a shot is taken under, and what's done to put that and its exposure right.
 import ./sensor { Colour }
 
 pub type Percent = Int where 10 <= it <= 1000
@@ -30,6 +30,11 @@ pub Lamp is FromText {
 }
 
 fn percent_of(digits: Str) -> Percent? { Percent.of(try digits.parse_digits(10)) }
+
+// Each colour's light is multiplied by the exposure, and divided by the lamp's strength in it.
+pub data Correction { exposure: Percent, lamp: Lamp }
+
+pub const uncorrected = Correction { exposure: 100, lamp: white_lamp }
 
 test "any lamp reads back" (lamp: Lamp) { expect Lamp.read("{lamp}") == lamp }
 

@@ -1,6 +1,7 @@
 // The pipeline, which reads a sensor's rows as it needs them, and finishes a batch of rows at a
 // time.
 import ./bilinear
+import ./correction { Correction }
 import ./directed { Demosaic, Descent, Scratch, warm_up }
 import ./mosaic { Mosaic, batch }
 import ./place { Place }
@@ -14,7 +15,7 @@ import ./tone { Curve, Toner }
 pub type Method = homogeneity | bilinear
 
 // `has_wide_vectors` chooses fitted arithmetic over tables. The picture is the same either way.
-pub data Recipe { method: Method, curve: Curve, has_wide_vectors: Bool }
+pub data Recipe { correction: Correction, method: Method, curve: Curve, has_wide_vectors: Bool }
 
 // `demosaics` has one for each strip. It's empty until the directed method is first asked for.
 pub type Developer {
@@ -36,7 +37,7 @@ spec fn descent(shot: Shot, number: Int, top: Int) -> Descent {
   Descent { place: Place { shot, number }, first_tile: top / 2 - halo / 2 }
 }
 
-// The header, and each row that it has read, were the shot's.
+// The header, the correction and each row that it has read, were the shot's.
 pub spec fn Developer.was_given(self, shot: Shot) -> Bool { @mosaic.was_given(shot) }
 
 // It has the same header and curve as it had, and hasn't forgotten any row that it was given.
@@ -92,6 +93,7 @@ pub spec fn Print.is_in(self, pixels: [u8], top: Int, rows: Int) -> Bool {
 // `methods` has those that will be asked for.
 pub fn Developer.new(
   header: raw.Header,
+  correction: Correction,
   methods: [Method],
   curve: Curve,
   has_wide_vectors: Bool,
@@ -99,10 +101,12 @@ pub fn Developer.new(
   claim result.curve == curve
   claim every shot: Shot {
     result.was_given(shot)
-      == (shot.frame == header.frame and shot.calibration == header.calibration)
+      == (shot.frame == header.frame
+        and shot.calibration == header.calibration
+        and shot.correction == correction)
   }
 
-  lights = Mosaic(header)
+  lights = Mosaic(header, correction)
   count = if methods.has(:homogeneity) { lights.strips } else { 0 }
   Developer {
     mosaic: lights,

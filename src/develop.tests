@@ -1,3 +1,4 @@
+import ./correction { uncorrected }
 import ./samples { Texture, noise, usual, whole }
 import ./sensor { Calibration, Frame, colour_at, is_odd }
 
@@ -18,8 +19,9 @@ fn streamed(
   method: Method = :homogeneity,
   curve: tone.Curve = :natural,
   has_wide_vectors: Bool = true,
+  correction: Correction = uncorrected,
 ) -> List<u8> {
-  var developer = Developer(header, [method], curve, has_wide_vectors)
+  var developer = Developer(header, correction, [method], curve, has_wide_vectors)
   var pixels = List.filled(3 * readings.size, u8(0))
   developer.develop(
     method,
@@ -34,6 +36,7 @@ test "the streamed picture matches the whole-image stages" (
   width: Side,
   height: Side,
   calibration: Calibration?,
+  correction: Correction?,
   texture: Texture,
   method: Method,
   curve: tone.Curve,
@@ -42,8 +45,8 @@ test "the streamed picture matches the whole-image stages" (
 ) {
   header = raw.Header { frame: Frame { width, height }, calibration: calibration else usual }
   readings = noise(header.frame, texture, seed)
-  expect streamed(header, readings, method, curve, has_wide_vectors)
-    == whole(header, readings, method, curve)
+  expect streamed(header, readings, method, curve, has_wide_vectors, correction else uncorrected)
+    == whole(header, readings, method, curve, correction else uncorrected)
 }
 
 test "they match at every small size, where the borders overlap" {
@@ -89,12 +92,13 @@ test "a flat patch of any colour stays flat" (
   width: Side,
   height: Side,
   calibration: Calibration?,
+  correction: Correction?,
   patch: [Reading; 3],
   method: Method,
 ) {
   header = raw.Header { frame: Frame { width, height }, calibration: calibration else usual }
   readings = flat(header.frame, patch)
-  pixels = streamed(header, readings, method)
+  pixels = streamed(header, readings, method, correction: correction else uncorrected)
   expect pixels.size == 3 * width * height
   for pixel in pixels.chunks(3) { expect pixel == pixels[..3] }
 }

@@ -7,7 +7,7 @@ import io
 import settings
 import ./bands { Band }
 import ./camera { Camera }
-import ./correction { Lamp, white_lamp }
+import ./correction { Correction, Lamp, Percent, white_lamp }
 import ./develop { Developer, Method, Recipe }
 import ./input { PictureFile, RawFile, Refused }
 import ./measure { Score }
@@ -28,7 +28,8 @@ type Command =
   | scene(picture: cli.FileOrDash, Paint)  // paint a butterfly, as a PPM
   | shoot(scene: cli.FileOrDash, raw: cli.FileOrDash, Shoot)  // sample a PPM through the sensor
   | develop(raw: cli.FileOrDash, picture: cli.FileOrDash, Develop)  // turn a raw file into a PPM
-  | measure(scene: cli.FileOrDash, raw: cli.FileOrDash)  // compare both methods with the scene
+  // compare both methods with the scene
+  | measure(scene: cli.FileOrDash, raw: cli.FileOrDash, Measure)
 
 data Paint {
   width: Width = 1500,
@@ -46,12 +47,27 @@ data Shoot {
 data Develop {
   method: Method = :homogeneity,  // how to demosaic
   curve: tone.Curve = :natural,   // the tone curve
+  exposure: Percent = 100,        // multiplies the light
+  light: Lamp = white_lamp,       // the lamp that the shot was taken under
+}
+
+data Measure {
+  exposure: Percent = 100,   // multiplies the light
+  light: Lamp = white_lamp,  // the lamp that the shot was taken under
 }
 
 Command is cli.Cli
 Paint is cli.Cli
 Shoot is cli.Cli { exposure as "--exposure PERCENT", light as "--light R,G,B" }
-Develop is cli.Cli { method as "--method", curve as "--curve" }
+
+Develop is cli.Cli {
+  method as "--method",
+  curve as "--curve",
+  exposure as "--exposure PERCENT",
+  light as "--light R,G,B"
+}
+
+Measure is cli.Cli { exposure as "--exposure PERCENT", light as "--light R,G,B" }
 
 // The variable overrules the processor, so that any machine can try both ways of working.
 fn wants_wide_vectors() -> Bool {
@@ -108,6 +124,7 @@ fn shoot_file(source: Path?, target: Path?, options: Shoot) {
 fn develop_file(source: Path?, target: Path?, options: Develop) {
   require_distinct(source, target)
   recipe = Recipe {
+    correction: Correction { exposure: options.exposure, lamp: options.light },
     method: options.method,
     curve: options.curve,
     has_wide_vectors: wants_wide_vectors(),
@@ -133,7 +150,13 @@ fn develop_stream(source: Path?, target: Path?, recipe: Recipe) {
   var file = RawFile.open(source)
   frame = file.header().frame
   row_size = ppm.row_size(frame.width)
-  var developer = Developer(file.header(), [recipe.method], recipe.curve, recipe.has_wide_vectors)
+  var developer = Developer(
+    file.header(),
+    recipe.correction,
+    [recipe.method],
+    recipe.curve,
+    recipe.has_wide_vectors,
+  )
   var pixels = List.filled(mosaic.batch * row_size, u8(0))
   io.save_or_print(target, write => {
     write(ppm.header(frame))
@@ -145,19 +168,25 @@ fn develop_stream(source: Path?, target: Path?, recipe: Recipe) {
   })
 }
 
-fn measure_files(original: Path?, shot: Path?) {
+fn measure_files(original: Path?, shot: Path?, options: Measure) {
   if original is none and shot is none { fail error.other("only one file can be standard input") }
   require_distinct(original, none)
   require_distinct(shot, none)
+  correction = Correction { exposure: options.exposure, lamp: options.light }
   has_wide_vectors = wants_wide_vectors()
-  score = measure_stored(original, shot, has_wide_vectors)
-    else measure_streams(original, shot, has_wide_vectors)
+  score = measure_stored(original, shot, correction, has_wide_vectors)
+    else measure_streams(original, shot, correction, has_wide_vectors)
   io.write_stdout(score.report())
 }
 
 // Shares the picture among the cores. Returns none unless both files can be read at any row, and
 // are good.
-fn measure_stored(original: Path?, shot: Path?, has_wide_vectors: Bool) -> Score? {
+fn measure_stored(
+  original: Path?,
+  shot: Path?,
+  correction: Correction,
+  has_wide_vectors: Bool,
+) -> Score? {
   picture = try StoredPicture.open(original)
   file = try StoredRaw.open(shot)
   if picture.frame != file.header().frame { return none }
@@ -166,6 +195,7 @@ fn measure_stored(original: Path?, shot: Path?, has_wide_vectors: Bool) -> Score
     var rows = file.rows()
     score = measure.compare(
       file.header(),
+      correction,
       band,
       has_wide_vectors,
       (y, edit readings) => rows.read(file, y, edit readings),
@@ -182,7 +212,12 @@ fn measure_stored(original: Path?, shot: Path?, has_wide_vectors: Bool) -> Score
   total
 }
 
-fn measure_streams(original: Path?, shot: Path?, has_wide_vectors: Bool) -> Score {
+fn measure_streams(
+  original: Path?,
+  shot: Path?,
+  correction: Correction,
+  has_wide_vectors: Bool,
+) -> Score {
   var picture = PictureFile.open(original), file = RawFile.open(shot)
   if picture.frame != file.header().frame {
     fail picture.refusal("it isn't the same size as the raw file")
@@ -191,6 +226,7 @@ fn measure_streams(original: Path?, shot: Path?, has_wide_vectors: Bool) -> Scor
   header = file.header()
   measure.compare(
     header,
+    correction,
     Band { top: 0, bottom: header.frame.height },
     has_wide_vectors,
     (_, edit readings) => file.read_row(edit readings),
@@ -208,7 +244,7 @@ fn run(command: Command) {
     :scene(target, options) => paint_file(target.path(), options)
     :shoot(source, target, options) => shoot_file(source.path(), target.path(), options)
     :develop(source, target, options) => develop_file(source.path(), target.path(), options)
-    :measure(original, shot) => measure_files(original.path(), shot.path())
+    :measure(original, shot, options) => measure_files(original.path(), shot.path(), options)
   }
 }
 

@@ -35,6 +35,13 @@ fn refused(name: Str, reason: Str) -> CommandResult {
   CommandResult { exit_code: 1, stderr: "darkroom: \"{name}\" is refused: {reason}\n" }
 }
 
+const exact_report = """
+  method          RMS error          PSNR  false colour
+  homogeneity          0.00         exact         0.00%
+  bilinear             0.00         exact         0.00%
+
+  """
+
 test "develop writes a picture with the chosen curve" with scenarios {
   with_tool(() => {
     expect run_command("develop orange.raw out.ppm") == CommandResult {}
@@ -109,6 +116,38 @@ test "a coloured lamp tints the shot, and leaves its header alone" with scenario
       [read_file_bytes("plain.raw"), read_file_bytes("warm.raw")] else panic("both were shot")
     expect plain[..raw.header_size] == warm[..raw.header_size]
     expect run_command("shoot white.ppm bad.raw --light 100,50").exit_code == 2
+  })
+}
+
+test "develop and measure undo an exposure and a lamp" with scenarios {
+  (shot_with, undone_by) = each(
+    ("--exposure 25", "--exposure 400"),
+    ("--exposure 25", "--light 25,25,25"),
+    ("--exposure 200", "--exposure 50"),
+    ("--exposure 50 --light 130,100,60", "--exposure 200 --light 130,100,60"),
+  )
+
+  // At 200%, the red is above white, but its photosites aren't full. No colour is so dark that at
+  // 25%, one step of the sensor is more than a code.
+  with_tool(() => {
+    write_file("flat.ppm", flat_ppm(5, 3, [250, 150, 100]))
+    expect run_command("shoot flat.ppm flat.raw --stuck 0 {shot_with}") == CommandResult {}
+    expect run_command("develop flat.raw out.ppm --method {each(Method.all)} {undone_by}")
+      == CommandResult {}
+    expect read_file_bytes("out.ppm") == flat_ppm(5, 3, [250, 150, 100])
+    expect run_command("measure flat.ppm flat.raw {undone_by}")
+      == CommandResult { stdout: exact_report }
+  })
+}
+
+test "a correction that's malformed or out of range exits with 2" with scenarios {
+  option =
+    each("--exposure 9", "--exposure 1001", "--exposure 1.5", "--light 50,50", "--light 50,9,50")
+  with_tool(() => {
+    write_file("flat.ppm", flat_ppm(3, 4, [192, 128, 64]))
+    expect run_command("develop orange.raw out.ppm {option}").exit_code == 2
+    expect read_file("out.ppm") is none
+    expect run_command("measure flat.ppm orange.raw {option}").exit_code == 2
   })
 }
 

@@ -1,5 +1,6 @@
 // Measures the error of each method against the original scene, while the rows stream past.
 import ./bands { Band }
+import ./correction { Correction }
 import ./develop { Developer, Method }
 import ./logarithm { fraction_bits, log2 }
 import ./mosaic { batch }
@@ -121,6 +122,7 @@ pub fn Score.add(edit self, other: Score) {
 // the row whose number they're given. Each is asked for rows in order.
 pub fn compare<E>(
   header: raw.Header,
+  correction: Correction,
   band: Band,
   has_wide_vectors: Bool,
   read_raw: fn(Size, edit [Reading]) fails E,
@@ -130,7 +132,7 @@ pub fn compare<E>(
   var score = Score()
 
   // The natural curve is the one that a scene is encoded with.
-  var developer = Developer(header, Method.all, :natural, has_wide_vectors)
+  var developer = Developer(header, correction, Method.all, :natural, has_wide_vectors)
   developer.start_at(band.top)
 
   // The last strip reads past the end of its row.

@@ -1,6 +1,6 @@
 import random
 import ./camera { Camera }
-import ./correction { white_lamp }
+import ./correction { uncorrected, white_lamp }
 import ./samples { Texture, noise, usual, whole }
 import ./scene { Scene }
 import ./sensor { Calibration, Frame }
@@ -32,13 +32,20 @@ fn columns_of(original: [u8], developed: [u8]) -> List<Text> {
 }
 
 // Adds up the scores of bands of the given height.
-fn score_of(header: raw.Header, scene: [u8], readings: [Reading], rows: Size = 1000) -> Score {
+fn score_of(
+  header: raw.Header,
+  scene: [u8],
+  readings: [Reading],
+  rows: Size = 1000,
+  correction: Correction = uncorrected,
+) -> Score {
   (width, height) = (header.frame.width, header.frame.height)
   var total = Score()
   for top in 0..height by rows {
     total.add(
       compare(
         header,
+        correction,
         Band { top, bottom: min(top + rows, height) },
         true,
         (y, edit row) => row.copy_from(readings.chunk(y, width)),
@@ -51,12 +58,17 @@ fn score_of(header: raw.Header, scene: [u8], readings: [Reading], rows: Size = 1
 }
 
 // The scene is near one method's picture, so that some pixels have false colour and some don't.
-fn expect_plain_score(header: raw.Header, texture: Texture, seed: u32) {
+fn expect_plain_score(
+  header: raw.Header,
+  texture: Texture,
+  seed: u32,
+  correction: Correction = uncorrected,
+) {
   readings = noise(header.frame, texture, seed)
-  pictures = Method.all.map(method => whole(header, readings, method, :natural))
+  pictures = Method.all.map(method => whole(header, readings, method, :natural, correction))
   var rng = random.new(seed)
   scene = pictures[seed % 2].map(code => code ^ u8(rng.below(16)))
-  expect score_of(header, scene, readings).tallies[..]
+  expect score_of(header, scene, readings, correction: correction).tallies[..]
     == pictures.map(picture => plain_tally(scene, picture))
 }
 
@@ -66,11 +78,12 @@ test "the score is that of the whole-image stages" (
   width: Side,
   height: Side,
   calibration: Calibration?,
+  correction: Correction?,
   texture: Texture,
   seed: u32,
 ) {
   header = raw.Header { frame: Frame { width, height }, calibration: calibration else usual }
-  expect_plain_score(header, texture, seed)
+  expect_plain_score(header, texture, seed, correction else uncorrected)
 }
 
 test "the score is the same however the picture is cut into bands" {

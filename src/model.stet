@@ -1,5 +1,6 @@
 // What each stage has to work out for one pixel, in exact arithmetic that can't wrap. None of this
 // is built. The stages' claims are stated in these terms, so it mustn't call their code.
+import ./correction { Correction }
 import ./sensor { Calibration, Colour }
 
 spec fn distance(a: Int, b: Int) -> Int { max(a - b, b - a) }
@@ -84,29 +85,55 @@ pub spec fn repaired(calibration: Calibration, own: Int, around: Neighbours, bac
   (best.a + best.b) / 2
 }
 
-// A colour's gain over the sensor's range, in 4,096ths and rounded up.
-pub spec fn scale(calibration: Calibration, colour: Colour) -> Int {
+// A colour's corrected gain over the sensor's range, in 4,096ths and rounded up.
+pub spec fn scale(calibration: Calibration, correction: Correction, colour: Colour) -> Int {
   opaque
 
-  claim result >= 4096
+  claim result > 0
 
-  gain = match colour {
-    :red => calibration.red
-    :green => calibration.green
-    :blue => calibration.blue
-  }
-
-  (gain * 4095 * 16).ceil_div(calibration.white - calibration.black)
+  (gain, strength) = factors(calibration, correction, colour)
+  (gain * correction.exposure * 4095 * 16).ceil_div(
+    (calibration.white - calibration.black) * strength
+  )
 }
 
-pub spec fn balanced(calibration: Calibration, colour: Colour, reading: Int) -> Int {
+// A colour's gain in the header, in 256ths, and the lamp's strength in it.
+pub spec fn factors(
+  calibration: Calibration,
+  correction: Correction,
+  colour: Colour,
+) -> (Int, Int) {
+  match colour {
+    :red => (calibration.red, correction.lamp.red)
+    :green => (calibration.green, correction.lamp.green)
+    :blue => (calibration.blue, correction.lamp.blue)
+  }
+}
+
+// The correction takes away more of a colour's light than its gain adds.
+pub spec fn dims(calibration: Calibration, correction: Correction, colour: Colour) -> Bool {
+  (gain, strength) = factors(calibration, correction, colour)
+  gain * correction.exposure < 256 * strength
+}
+
+pub spec fn signal(calibration: Calibration, reading: Int) -> Int {
+  min(max(reading, calibration.black), calibration.white) - calibration.black
+}
+
+pub spec fn balanced(
+  calibration: Calibration,
+  correction: Correction,
+  colour: Colour,
+  reading: Int,
+) -> Int {
   opaque
 
   claim 0 <= result <= 4095
-  claim if reading >= calibration.white { result == 4095 }
+  claim if reading >= calibration.white and not dims(calibration, correction, colour) {
+    result == 4095
+  }
 
-  signal = min(max(reading, calibration.black), calibration.white) - calibration.black
-  min(signal * scale(calibration, colour) / 4096, 4095)
+  min(signal(calibration, reading) * scale(calibration, correction, colour) / 4096, 4095)
 }
 
 pub spec fn colour_of(x: Int, y: Int) -> Colour {

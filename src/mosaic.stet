@@ -3,6 +3,7 @@
 // The later stages treat left like right and up like down. So the mosaic is mirrored about the
 // picture's borders here, and that gives each of them the mirrored borders of its own input.
 import ./balance
+import ./correction { Correction }
 import ./place { Place }
 import ./raw
 import ./repair
@@ -21,6 +22,7 @@ const depth = 1 + batch + halo
 // `added`, each as a run of strips.
 pub type Mosaic {
   pub readonly header: raw.Header,
+  pub readonly correction: Correction,
   pub readonly strips: Size,
   readings: Rows,
   repaired: List<Reading>,
@@ -37,21 +39,24 @@ pub type Mosaic {
     }
   }
 
-// The header and each row so far were the shot's.
+// The header, the correction and each row so far were the shot's.
 pub spec fn Mosaic.was_given(self, shot: Shot) -> Bool {
-  shot.calibration == @header.calibration and @readings.were_given(shot)
+  shot.calibration == @header.calibration
+    and shot.correction == @correction
+    and @readings.were_given(shot)
 }
 
 spec fn has_row(strips: [Row<Light>], shot: Shot, y: Int) -> Bool {
   every number, row in strips { Place { shot, number }.has_lights(row, y) }
 }
 
-pub fn Mosaic.new(header: raw.Header) -> Mosaic {
-  claim result.header == header
+pub fn Mosaic.new(header: raw.Header, correction: Correction) -> Mosaic {
+  claim result.header == header and result.correction == correction
 
   strips = header.frame.width.ceil_div(strip.width)
   Mosaic {
     header,
+    correction,
     strips,
     readings: Rows(header.frame),
     repaired: List.filled(strips * strip.width + 2 * halo, Reading(0)),
@@ -90,7 +95,7 @@ fn Mosaic.add_row(edit self) {
   (calibration, width, y) = (@header.calibration, @header.frame.width, @added)
   repair.repair_row(calibration, @readings, y, edit @repaired[halo..halo + width])
   add_halos(edit @repaired, width)
-  balance.balance_row(calibration, y, @repaired, edit @lights[y % depth])
+  balance.balance_row(calibration, @correction, y, @repaired, edit @lights[y % depth])
   prove every shot: Shot {
     if @was_given(shot) { has_row(@lights[y % depth], shot, y) }
   } by {
@@ -110,7 +115,7 @@ proof fn balanced_row_is_light(strips: [Row<Light>], repaired: [Reading], shot: 
   }
 
   require every number, row in strips {
-    balance.is_balanced(row, shot.calibration, y, repaired, number, strip.phases)
+    balance.is_balanced(row, shot.calibration, shot.correction, y, repaired, number, strip.phases)
   }
 
   claim has_row(strips, shot, y)

@@ -1,5 +1,6 @@
 // What a collector can count on in any picture. These are about src/shot.stet's picture, which
 // `Developer.develop` is proved to give. A patch may be at a border, and anything may surround it.
+import ./correction { uncorrected }
 import ./density { density_of }
 import ./develop { Method }
 import ./model { colour_of }
@@ -38,7 +39,11 @@ spec fn plain_code(method: Method, curve: Curve, light: Light) -> u8 {
 }
 
 spec fn Pixel.balanced(self, colour: Colour, reading: Int) -> Light {
-  i16(model.balanced(@shot.calibration, colour, reading))
+  i16(model.balanced(@shot.calibration, @shot.correction, colour, reading))
+}
+
+spec fn Pixel.dims(self, colour: Colour) -> Bool {
+  model.dims(@shot.calibration, @shot.correction, colour)
 }
 
 // Inside a flat patch, each pixel's red, green and blue depend only on the patch's.
@@ -76,7 +81,8 @@ pub proof fn flat_patches_stay_flat(
   flat_light_stays_flat(pixel, lights, method, curve, colour)
 }
 
-// Inside a blown patch, every pixel is white, whatever the gains and however far the readings go.
+// Inside a blown patch, every pixel is white, whatever the gains and however far the readings go,
+// unless the correction dims it.
 pub proof fn blown_patches_are_white(pixel: Pixel, method: Method, curve: Curve, colour: Colour) {
   require pixel.is_inside()
   require every x in pixel.x - 10..pixel.x + 11 {
@@ -85,6 +91,7 @@ pub proof fn blown_patches_are_white(pixel: Pixel, method: Method, curve: Curve,
     }
   }
 
+  require every c: Colour { not pixel.dims(c) }
   claim pixel.code(method, curve, colour) == 255
 
   prove every x in pixel.x - 8..pixel.x + 9 {
@@ -107,21 +114,25 @@ pub proof fn blown_patches_are_white(pixel: Pixel, method: Method, curve: Curve,
 }
 
 // Whatever is beside it, a pixel keeps what its own photosite saw. So if that's still full after
-// repair, that colour is at its brightest, even at the edge of a highlight.
+// repair, that colour is at its brightest, even at the edge of a highlight, unless the correction
+// dims it.
 pub proof fn photosites_keep_their_light(pixel: Pixel, method: Method, curve: Curve) {
   code = pixel.code(method, curve, colour_of(pixel.x, pixel.y))
 
   require pixel.is_inside()
 
   claim code == plain_code(method, curve, pixel.shot.light(pixel.x, pixel.y))
-  claim if pixel.shot.repaired(pixel.x, pixel.y) >= pixel.shot.calibration.white { code == 255 }
+  claim if pixel.shot.repaired(pixel.x, pixel.y) >= pixel.shot.calibration.white
+      and not pixel.dims(colour_of(pixel.x, pixel.y)) {
+    code == 255
+  }
 }
 
 // Some photosites that are all full, or all dark, with this reading.
 pub spec data Mark { pixel: Pixel, reading: Reading }
 
 // A position is in the mark, or else it's ground, which may be anything that doesn't come out as
-// white as the mark, or as black.
+// white as the mark, or as black, with no correction.
 spec fn Mark.is_drawn(self, x: Int, y: Int, is_covered: Bool) -> Bool {
   shot = @pixel.shot
   colour = colour_of(x, y)
@@ -131,7 +142,8 @@ spec fn Mark.is_drawn(self, x: Int, y: Int, is_covered: Bool) -> Bool {
     and if is_covered {
       shot.reading(x, y) == @reading
     } else {
-      @pixel.balanced(colour, shot.reading(x, y)) != @pixel.balanced(colour, @reading)
+      model.balanced(shot.calibration, uncorrected, colour, shot.reading(x, y))
+        != model.balanced(shot.calibration, uncorrected, colour, @reading)
     }
 }
 

@@ -88,8 +88,9 @@ pub fn develop(file: StoredRaw, recipe: Recipe, target: Path, bytes_per_sync: Si
 
 fn do_chores(file: StoredRaw, recipe: Recipe, bytes_per_sync: Size, changed: tasks.Notify) {
   frame = file.header().frame
-  Recipe { method, curve, has_wide_vectors } = recipe
-  var developer = Developer(file.header(), [method], curve, has_wide_vectors), rows = file.rows()
+  Recipe { correction, method, curve, has_wide_vectors } = recipe
+  var developer = Developer(file.header(), correction, [method], curve, has_wide_vectors)
+  var rows = file.rows()
   loop {
     match take changed.wait_for_item(() => Chores.next_chore()) {
       :ok(:develop(number, buffer)) => {

@@ -1,10 +1,17 @@
 import server/scenarios { CommandResult, check_all_or_nothing, run_command, write_file }
+import ./correction { uncorrected }
 import ./samples { tall_raw }
 
 // It starts a sync after every band.
 fn develop_tall() -> u8 {
   file = StoredRaw.open("tall.raw") else return 2
-  recipe = Recipe { method: :bilinear, curve: :natural, has_wide_vectors: false }
+  recipe = Recipe {
+    correction: uncorrected,
+    method: :bilinear,
+    curve: :natural,
+    has_wide_vectors: false,
+  }
+
   develop(file, recipe, "out.ppm", bytes_per_sync: 100) catch _ { return 2 }
   0
 }

@@ -1,6 +1,7 @@
 // Readings for the tests to develop, and what the plain version makes of them.
 import random
 import /test/whole_image
+import ./correction { Correction, uncorrected }
 import ./develop { Method }
 import ./raw
 import ./sensor { Calibration, Frame, Reading }
@@ -28,6 +29,7 @@ pub fn whole(
   readings: [Reading],
   method: Method,
   curve: tone.Curve,
+  correction: Correction = uncorrected,
 ) -> List<u8> {
   calibration = header.calibration
   shot = whole_image.Shot {
@@ -37,6 +39,8 @@ pub fn whole(
     black: calibration.black,
     white: calibration.white,
     gains: [calibration.red, calibration.green, calibration.blue],
+    exposure: correction.exposure,
+    lamp: [correction.lamp.red, correction.lamp.green, correction.lamp.blue],
   }
 
   picture = match method {

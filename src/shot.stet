@@ -1,5 +1,6 @@
 // The picture that a whole shot has to give, with src/model.stet's steps taken at every position.
 // None of this is built, and it knows nothing of strips, buffers or the order of the work.
+import ./correction { Correction, uncorrected }
 import ./density { density_of }
 import ./develop { Method }
 import ./model {
@@ -8,7 +9,12 @@ import ./model {
 import ./sensor { Calibration, Colour, Frame, Light, Reading }
 import ./tone { Curve, code_of }
 
-pub spec data Shot { frame: Frame, calibration: Calibration, rows: List<List<Reading>> }
+pub spec data Shot {
+  frame: Frame,
+  calibration: Calibration,
+  correction: Correction,
+  rows: List<List<Reading>>,
+}
 
 pub spec fn Shot.reading(self, x: Int, y: Int) -> Reading {
   opaque
@@ -35,10 +41,10 @@ pub spec fn Shot.has(self, x: Int, y: Int) -> Bool {
   0 <= x < @frame.width and 0 <= y < @frame.height
 }
 
-// How far a photosite comes out from white, or else from black.
+// How far a photosite comes out from white, or else from black, with no correction.
 pub spec fn Shot.gap(self, is_from_white: Bool, x: Int, y: Int) -> Int? {
   if not @has(x, y) { return none }
-  light = model.balanced(@calibration, colour_of(x, y), @reading(x, y))
+  light = model.balanced(@calibration, uncorrected, colour_of(x, y), @reading(x, y))
   if is_from_white { 4095 - light } else { light }
 }
 
@@ -91,7 +97,7 @@ pub spec fn mirrored(at: Int, size: Int) -> Int {
 pub spec fn Shot.light(self, x: Int, y: Int) -> Light {
   opaque
   reading = @repaired(mirrored(x, @frame.width), mirrored(y, @frame.height))
-  i16(model.balanced(@calibration, colour_of(x, y), reading))
+  i16(model.balanced(@calibration, @correction, colour_of(x, y), reading))
 }
 
 // The mean of the light at the nearest photosites of one colour.

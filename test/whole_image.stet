@@ -10,6 +10,8 @@ pub data Shot {
   black: Int,
   white: Int,
   gains: [Int; 3],
+  exposure: Int = 100,
+  lamp: [Int; 3] = [100, 100, 100],
 }
 
 const red = 0
@@ -55,9 +57,10 @@ fn next_of_colour(position: Int, direction: Int, size: Int) -> Int {
   [position + 2 * direction, position - 2 * direction].first_where(p => 0 <= p < size) else position
 }
 
-fn Shot.light(self, reading: Int, x: Int, y: Int) -> Int {
-  scale = (@gains[colour_of(x, y)] * 4095 * 4096).ceil_div(256 * (@white - @black))
-  ((reading - @black) * scale / 4096).clamp(0, 4095)
+// It's multiplied by `times` and divided by `over`, before it clips.
+fn Shot.light(self, reading: Int, x: Int, y: Int, times: Int = 1, over: Int = 1) -> Int {
+  scale = (@gains[colour_of(x, y)] * 4095 * 4096 * times).ceil_div(256 * (@white - @black) * over)
+  ((min(reading, @white) - @black) * scale / 4096).clamp(0, 4095)
 }
 
 // For each photosite that touches one, whether it's four times nearer to the light `goal` than each
@@ -103,7 +106,9 @@ fn repaired(shot: Shot) -> Plane<Int> {
 
 fn balanced(shot: Shot) -> Plane<Int> {
   readings = repaired(shot)
-  readings.each_pixel((x, y) => shot.light(readings.at(x, y), x, y))
+  readings.each_pixel(
+    (x, y) => shot.light(readings.at(x, y), x, y, shot.exposure, shot.lamp[colour_of(x, y)])
+  )
 }
 
 pub type Curve = natural | vivid | linear
