@@ -50,8 +50,8 @@ is at the top of src/raw.stet.
 6. **Median filtering** of the colour differences, three times (src/median.stet).
 7. **A tone curve** (src/tone.stet).
 
-src/mosaic.stet, src/directed.stet and src/develop.stet chain them through rolling buffers. The
-bilinear method replaces stages 3 to 6.
+src/repaired.stet, src/mosaic.stet, src/directed.stet and src/develop.stet chain them through rolling
+buffers. The bilinear method replaces stages 3 to 6.
 
 ## Speed
 - After repair, rows are cut into strips that stay in the processor's nearest cache, and are laid out
