@@ -160,6 +160,36 @@ pub simd fn balance_row(
   }
 }
 
+// Whether a full photosite can fall short of white. If not, there's nothing to raise.
+pub fn dims_any(calibration: Calibration, correction: Correction) -> Bool {
+  claim result == not model.dims_none(calibration, correction)
+
+  Colour.all.any(colour => {
+    calibration.gain(colour) * correction.exposure < unit_gain * correction.lamp.strength(colour)
+  })
+}
+
+// Takes row `y` with its halo, and leaves it in one piece.
+pub simd fn correct_row(
+  calibration: Calibration,
+  correction: Correction,
+  y: Int,
+  readings: [Reading],
+  edit out: [Light],
+) {
+  require readings.size == out.size
+  claim every at, light in out {
+    light == model.balanced(calibration, correction, model.colour_of(at, y), readings[at])
+  }
+
+  even = Channel(calibration, correction, colour_at(false, is_odd(y)))
+  odd = Channel(calibration, correction, colour_at(true, is_odd(y)))
+  for at in 0..out.size {
+    channel = if is_odd(at) { odd } else { even }
+    out[at] = channel.light(readings[at])
+  }
+}
+
 test "each colour gets its own gain, worked by hand" {
   calibration = Calibration { black: 100, white: 1465, red: 512, green: 256, blue: 384 }
   var readings = List.filled(strip.span, Reading(0)), out = [strip.filled(Light(0))]

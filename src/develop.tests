@@ -1,5 +1,6 @@
-import ./correction { uncorrected }
-import ./samples { Texture, noise, usual, whole }
+import arrays
+import ./correction { Lamp, uncorrected }
+import ./samples { Texture, darker, noise, usual, whole }
 import ./sensor { Calibration, Frame, colour_at, is_odd }
 
 // Some sides are shorter than a stage's reach, and some are longer than the deepest buffer.
@@ -49,6 +50,13 @@ test "the streamed picture matches the whole-image stages" (
     == whole(header, readings, method, curve, correction else uncorrected)
 }
 
+// Tries it both without and with full photosites to raise.
+fn expect_match(header: raw.Header, readings: [Reading], method: Method) {
+  correction = each(uncorrected, darker)
+  expect streamed(header, readings, method, correction: correction)
+    == whole(header, readings, method, :natural, correction)
+}
+
 test "they match at every small size, where the borders overlap" {
   header = raw.Header {
     frame: Frame { width: each(2..=6), height: each(2..=6) },
@@ -57,7 +65,7 @@ test "they match at every small size, where the borders overlap" {
 
   readings = noise(header.frame, each(Texture.all), 1)
   method = each(Method.all)
-  expect streamed(header, readings, method) == whole(header, readings, method, :natural)
+  expect_match(header, readings, method)
 }
 
 test "they match on rows that are a few vectors wide" {
@@ -67,7 +75,7 @@ test "they match on rows that are a few vectors wide" {
   }
 
   readings = noise(header.frame, each(Texture.all), 2)
-  expect streamed(header, readings, :bilinear) == whole(header, readings, :bilinear, :natural)
+  expect_match(header, readings, :bilinear)
 }
 
 test "they match where strips meet, and where the last one is narrower than its halo" {
@@ -78,14 +86,14 @@ test "they match where strips meet, and where the last one is narrower than its 
 
   readings = noise(header.frame, :wild, 3)
   method = each(Method.all)
-  expect streamed(header, readings, method) == whole(header, readings, method, :natural)
+  expect_match(header, readings, method)
 }
 
 test "they match wherever the last batch of rows ends" {
   header = raw.Header { frame: Frame { width: 5, height: each(7..=44) }, calibration: usual }
   readings = noise(header.frame, :wild, 4)
   method = each(Method.all)
-  expect streamed(header, readings, method) == whole(header, readings, method, :natural)
+  expect_match(header, readings, method)
 }
 
 test "a flat patch of any colour stays flat" (
@@ -109,13 +117,53 @@ test "a blown picture is white, whatever the gains" (calibration: Calibration, o
   expect streamed(header, readings, each(Method.all)) == List.filled(60, u8(255))
 }
 
+test "a blown picture is neutral, whatever the options" (
+  calibration: Calibration?,
+  correction: Correction,
+  over: [Reading; 3],
+  curve: tone.Curve,
+) {
+  header = raw.Header { frame: Frame { width: 5, height: 4 }, calibration: calibration else usual }
+  readings: List<Reading> =
+    flat(header.frame, over).map(reading => max(reading, header.calibration.white))
+  expect is_grey(streamed(header, readings, each(Method.all), curve, correction: correction))
+}
+
+// Half of these are full.
+type Strong = Int where 0 <= it < 8192
+
+test "a flat patch is never darker for more light or a higher exposure" (
+  patches: [[Strong; 2]; 3],
+  a: Correction,
+  b: Correction,
+  method: Method,
+  curve: tone.Curve,
+) {
+  header = raw.Header { frame: Frame { width: 3, height: 2 }, calibration: usual }
+  dim = flat(
+    header.frame,
+    arrays.map(patches, pair => Reading(i16(min(min(pair[0], pair[1]), 4095)))),
+  )
+  bright =
+    flat(header.frame, arrays.map(patches, pair => Reading(i16(min(max(pair[0], pair[1]), 4095)))))
+  lower = Correction { ..a, exposure: min(a.exposure, b.exposure) }
+  higher = Correction { ..a, exposure: max(a.exposure, b.exposure) }
+  (readings, correction) = each((bright, lower), (dim, higher))
+  before = streamed(header, dim, method, curve, correction: lower)
+  for i, code in streamed(header, readings, method, curve, correction: correction) {
+    expect code >= before[i]
+  }
+}
+
 const ten_by_nine = raw.Header { frame: Frame { width: 10, height: 9 }, calibration: usual }
 
 test "a stuck photosite vanishes from a flat patch, even at a border" {
   healthy = flat(ten_by_nine.frame, [1500, 900, 400])
   var readings = copy healthy
   readings[each(0..90)] = each(usual.black, usual.white)
-  expect streamed(ten_by_nine, readings) == streamed(ten_by_nine, healthy)
+  correction = each(uncorrected, darker)
+  expect streamed(ten_by_nine, readings, correction: correction)
+    == streamed(ten_by_nine, healthy, correction: correction)
 }
 
 test "any two stuck photosites vanish, unless one is at a border and the other is two further in" {
@@ -148,6 +196,23 @@ test "a blown line that's one pixel wide isn't taken for stuck photosites" {
   pixels = streamed(ten_by_nine, readings)
   for y in 0..9 {
     expect pixels[3 * (10 * y + 4) + Int(colour_at(false, is_odd(y)))] == 255
+  }
+}
+
+test "a full photosite takes the light of one that touches it, but doesn't pass that on" {
+  header = raw.Header { frame: Frame { width: 10, height: 9 }, calibration: neutral }
+  correction = Correction { exposure: 20, lamp: Lamp { red: 20, green: 100, blue: 100 } }
+
+  // Green and blue are full at a fifth of white. One red photosite is brighter, and the rest
+  // aren't.
+  var readings = flat(header.frame, [100, 4095, 4095])
+  readings[54] = 2154
+  pixels = streamed(header, readings, each(Method.all), :linear, correction: correction)
+  for at in 0..90 {
+    (x, y) = (at % 10, at / 10)
+    colour = colour_at(is_odd(x), is_odd(y))
+    expect pixels[3 * at + Int(colour)]
+      == if 3 <= x <= 5 and 4 <= y <= 6 { 134 } else if colour == :red { 6 } else { 51 }
   }
 }
 

@@ -140,6 +140,25 @@ test "develop and measure undo an exposure and a lamp" with scenarios {
   })
 }
 
+test "darkening keeps blown white neutral, and brings back what the other photosites saw"
+    with scenarios {
+  (colour, exposure, option, expected) = each(
+    ([255, 255, 255], 400, "--exposure 50", [255, 255, 255]),
+    ([255, 255, 255], 400, "--exposure 25", [188, 188, 188]),
+    ([120, 120, 120], 600, "--light 600,600,600", [120, 120, 120]),
+    ([120, 60, 40], 1000, "--exposure 10", [120, 60, 40]),
+  )
+
+  with_tool(() => {
+    write_file("flat.ppm", flat_ppm(4, 4, colour.map(code => u8(code))))
+    expect run_command("shoot flat.ppm flat.raw --exposure {exposure} --stuck 0")
+      == CommandResult {}
+    expect run_command("develop flat.raw out.ppm --method {each(Method.all)} {option}")
+      == CommandResult {}
+    expect read_file_bytes("out.ppm") == flat_ppm(4, 4, expected.map(code => u8(code)))
+  })
+}
+
 test "a correction that's malformed or out of range exits with 2" with scenarios {
   option =
     each("--exposure 9", "--exposure 1001", "--exposure 1.5", "--light 50,50", "--light 50,9,50")
@@ -238,11 +257,12 @@ test "if both files are bad, measure blames the one that goes bad first" with sc
 }
 
 test "measure gives the same report from bands as from a stream" with scenarios {
+  option = "--exposure {each(100, 40)}"
   with_tool(() => {
     write_file("tall.raw", tall_raw())
     write_file("tall.ppm", flat_ppm(3, 1201, [90, 100, 110]))
-    streamed = run_command("measure tall.ppm -", input: tall_raw())
-    expect streamed.exit_code == 0 and run_command("measure tall.ppm tall.raw") == streamed
+    streamed = run_command("measure tall.ppm - {option}", input: tall_raw())
+    expect streamed.exit_code == 0 and run_command("measure tall.ppm tall.raw {option}") == streamed
   })
 }
 
@@ -290,12 +310,11 @@ test "a file with bands is refused if it's a byte too short or too long" with sc
 }
 
 test "develop gives the same picture from bands as from a stream" with scenarios {
-  method = each("homogeneity", "bilinear")
+  options = "--method {each("homogeneity", "bilinear")} --exposure {each(100, 40)}"
   with_tool(() => {
     write_file("tall.raw", tall_raw())
-    expect run_command("develop tall.raw bands.ppm --method {method}") == CommandResult {}
-    expect run_command("develop - stream.ppm --method {method}", input: tall_raw())
-      == CommandResult {}
+    expect run_command("develop tall.raw bands.ppm {options}") == CommandResult {}
+    expect run_command("develop - stream.ppm {options}", input: tall_raw()) == CommandResult {}
     expect read_file_bytes("bands.ppm") == read_file_bytes("stream.ppm")
   })
 }

@@ -1,7 +1,7 @@
 import random
 import ./camera { Camera }
 import ./correction { uncorrected, white_lamp }
-import ./samples { Texture, noise, usual, whole }
+import ./samples { Texture, darker, noise, usual, whole }
 import ./scene { Scene }
 import ./sensor { Calibration, Frame }
 
@@ -90,7 +90,9 @@ test "the score is the same however the picture is cut into bands" {
   header = raw.Header { frame: Frame { width: 6, height: each(3, 17, 36, 37) }, calibration: usual }
   readings = noise(header.frame, :wild, 1)
   scene = whole(header, readings, :bilinear, :vivid)
-  expect score_of(header, scene, readings, each(2, 8, 10, 16)) == score_of(header, scene, readings)
+  correction = each(uncorrected, darker)
+  expect score_of(header, scene, readings, each(2, 8, 10, 16), correction)
+    == score_of(header, scene, readings, correction: correction)
 }
 
 test "each pixel counts once, where strips meet" {

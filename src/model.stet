@@ -116,6 +116,12 @@ pub spec fn dims(calibration: Calibration, correction: Correction, colour: Colou
   gain * correction.exposure < 256 * strength
 }
 
+pub spec fn dims_none(calibration: Calibration, correction: Correction) -> Bool {
+  not (dims(calibration, correction, :red)
+    or dims(calibration, correction, :green)
+    or dims(calibration, correction, :blue))
+}
+
 pub spec fn signal(calibration: Calibration, reading: Int) -> Int {
   min(max(reading, calibration.black), calibration.white) - calibration.black
 }

@@ -4,6 +4,8 @@
 // picture's borders here, and that gives each of them the mirrored borders of its own input.
 import ./balance
 import ./correction { Correction }
+import ./highlights { Raiser }
+import ./model
 import ./place { Place }
 import ./raw
 import ./repaired { RepairedRows }
@@ -18,17 +20,20 @@ pub const batch = 8
 // The rows of a batch, one above them, and the halo below.
 const depth = 1 + batch + halo
 
-// `lights` has the rows from `first` up to `added`, each as a run of strips.
+// `lights` has the rows from `first` up to `added`, each as a run of strips. There's only a
+// `raiser` if a full photosite can fall short of white.
 pub type Mosaic {
   pub readonly header: raw.Header,
   pub readonly correction: Correction,
   pub readonly strips: Size,
   readings: RepairedRows,
+  raiser: Raiser?,
   lights: [List<Row<Light>>; depth],
   first: Size = 0,
   added: Size = 0,
 }
   claim @readings.header == @header and @strips == @header.frame.width.ceil_div(strip.width)
+  claim @raiser is not none or model.dims_none(@header.calibration, @correction)
   claim @added - depth <= @first <= @added
   claim every slot in @lights { slot.size == @strips }
   claim every shot: Shot {
@@ -55,8 +60,18 @@ pub fn Mosaic.new(header: raw.Header, correction: Correction) -> Mosaic {
     correction,
     strips,
     readings: RepairedRows(header),
+    raiser: if balance.dims_any(header.calibration, correction) {
+      Raiser(header.frame.width)
+    } else {
+      none
+    },
     lights: [List.filled(strips, strip.filled(Light(0))); depth],
   }
+}
+
+// How many repaired rows a row of light needs on each side of its own.
+fn Mosaic.reach(self) -> Size {
+  if @raiser is none { 0 } else { 1 }
 }
 
 // Starts again, with the first row that's needed to finish the rows from `top` on.
@@ -64,7 +79,7 @@ pub fn Mosaic.start_at(edit self, top: Size) {
   // Rows are finished in pairs. If the last is alone, its partner mirrors the one above it.
   @first = max(min(top, @header.frame.height - 2) - halo, 0)
   @added = @first
-  @readings.start_at(@first)
+  @readings.start_at(max(@first - @reach(), 0))
 }
 
 // Makes all that's needed to finish the rows before `end`. `read` has to write the readings of the
@@ -77,7 +92,7 @@ pub fn Mosaic.prepare<E>(edit self, end: Int, read: fn(Size, edit [Reading]) fai
   // The halo above the picture mirrors the rows below the first.
   needed = min(max(end + halo, halo + 1), @header.frame.height)
   while @added < needed {
-    @readings.prepare(@added + 1, read)
+    @readings.prepare(@added + 1 + @reach(), read)
     @add_row()
   }
 }
@@ -87,12 +102,17 @@ fn Mosaic.add_row(edit self) {
   claim @readings == old @readings
 
   y = @added
-  readings = @readings.row(y)
-  balance.balance_row(@header.calibration, @correction, y, readings, edit @lights[y % depth])
-  prove every shot: Shot {
-    if @was_given(shot) { has_row(@lights[y % depth], shot, y) }
-  } by {
-    balanced_row_is_light(@lights[y % depth], readings, shot, y)
+  if edit @raiser is some(raiser) {
+    raiser.raise(@readings, @correction, y)
+    strip.deal_all(raiser.raised, edit @lights[y % depth])
+  } else {
+    readings = @readings.row(y)
+    balance.balance_row(@header.calibration, @correction, y, readings, edit @lights[y % depth])
+    prove every shot: Shot {
+      if @was_given(shot) { has_row(@lights[y % depth], shot, y) }
+    } by {
+      balanced_row_is_light(@lights[y % depth], readings, shot, y)
+    }
   }
 
   @first = max(@first, y + 1 - depth)
@@ -101,7 +121,7 @@ fn Mosaic.add_row(edit self) {
 
 proof fn balanced_row_is_light(strips: [Row<Light>], readings: [Reading], shot: Shot, y: Int) {
   require 0 <= y < shot.frame.height, repaired.has_row(readings, shot, y)
-
+  require model.dims_none(shot.calibration, shot.correction)
   require every number, row in strips {
     balance.is_balanced(row, shot.calibration, shot.correction, y, readings, number, strip.phases)
   }

@@ -78,13 +78,15 @@ fn RepairedRows.add_row(edit self) {
   @added += 1
 }
 
-fn add_halos(edit row: [Reading], width: Width) {
+pub fn add_halos<T: Plain>(edit row: [T], width: Width) {
   require row.size >= width + 2 * halo
-  claim every at in 0..width + 2 * halo { row[at] == (old row)[halo + mirrored(at - halo, width)] }
+  claim every at in 0..width + 2 * halo {
+    identical(row[at], (old row)[halo + mirrored(at - halo, width)])
+  }
 
   for step in 0..halo {
     invariant every at in halo - step..halo + width + step {
-      row[at] == (old row)[halo + mirrored(at - halo, width)]
+      identical(row[at], (old row)[halo + mirrored(at - halo, width)])
     }
 
     row[halo - 1 - step] = row[halo + mirror(-1 - step, width)]

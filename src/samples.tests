@@ -1,7 +1,7 @@
 // Readings for the tests to develop, and what the plain version makes of them.
 import random
 import /test/whole_image
-import ./correction { Correction, uncorrected }
+import ./correction { Correction, Lamp, uncorrected }
 import ./develop { Method }
 import ./raw
 import ./sensor { Calibration, Frame, Reading }
@@ -12,6 +12,9 @@ import ./tone
 pub type Texture = wild | faint | harsh | blown | speckled
 
 pub const usual = Calibration { black: 64, white: 4032, red: 512, green: 256, blue: 384 }
+
+// It leaves a full photosite of each colour at a different level below white.
+pub const darker = Correction { exposure: 40, lamp: Lamp { red: 130, green: 100, blue: 70 } }
 
 pub fn noise(frame: Frame, texture: Texture, seed: u32) -> List<Reading> {
   var rng = random.new(seed)

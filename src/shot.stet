@@ -94,10 +94,26 @@ pub spec fn mirrored(at: Int, size: Int) -> Int {
   min(at.floor_mod(period), period - at.floor_mod(period))
 }
 
-pub spec fn Shot.light(self, x: Int, y: Int) -> Light {
+pub spec fn Shot.corrected(self, x: Int, y: Int) -> Light {
   opaque
   reading = @repaired(mirrored(x, @frame.width), mirrored(y, @frame.height))
   i16(model.balanced(@calibration, @correction, colour_of(x, y), reading))
+}
+
+pub spec fn Shot.highest_of_three(self, x: Int, y: Int) -> Light {
+  max(max(@corrected(x - 1, y), @corrected(x, y)), @corrected(x + 1, y))
+}
+
+// A full photosite takes the highest light of the square around it.
+pub spec fn Shot.raised(self, x: Int, y: Int) -> Light {
+  opaque
+  if @repaired(x, y) < @calibration.white { return @corrected(x, y) }
+  max(max(@highest_of_three(x, y - 1), @highest_of_three(x, y)), @highest_of_three(x, y + 1))
+}
+
+pub spec fn Shot.light(self, x: Int, y: Int) -> Light {
+  opaque
+  @raised(mirrored(x, @frame.width), mirrored(y, @frame.height))
 }
 
 // The mean of the light at the nearest photosites of one colour.

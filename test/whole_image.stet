@@ -106,9 +106,16 @@ fn repaired(shot: Shot) -> Plane<Int> {
 
 fn balanced(shot: Shot) -> Plane<Int> {
   readings = repaired(shot)
-  readings.each_pixel(
-    (x, y) => shot.light(readings.at(x, y), x, y, shot.exposure, shot.lamp[colour_of(x, y)])
-  )
+  lights = readings.each_pixel((x, y) => {
+    shot.light(readings.at(x, y), x, y, shot.exposure, shot.lamp[colour_of(x, y)])
+  })
+
+  // A full photosite takes the highest light among itself and those that touch it.
+  lights.each_pixel((x, y) => {
+    if readings.at(x, y) < shot.white { return lights.at(x, y) }
+    near = square(x, y).filter(((i, j)) => shot.has(i, j)).map(((i, j)) => lights.at(i, j))
+    near.max() else panic("it's among them itself")
+  })
 }
 
 pub type Curve = natural | vivid | linear
