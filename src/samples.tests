@@ -27,15 +27,13 @@ pub fn noise(frame: Frame, texture: Texture, seed: u32) -> List<Reading> {
   })))
 }
 
-pub fn whole(
+pub fn plain_shot(
   header: raw.Header,
   readings: [Reading],
-  method: Method,
-  curve: tone.Curve,
   correction: Correction = uncorrected,
-) -> List<u8> {
+) -> whole_image.Shot {
   calibration = header.calibration
-  shot = whole_image.Shot {
+  whole_image.Shot {
     width: header.frame.width,
     height: header.frame.height,
     readings: readings.map(reading => Int(reading)),
@@ -45,7 +43,16 @@ pub fn whole(
     exposure: correction.exposure,
     lamp: [correction.lamp.red, correction.lamp.green, correction.lamp.blue],
   }
+}
 
+pub fn whole(
+  header: raw.Header,
+  readings: [Reading],
+  method: Method,
+  curve: tone.Curve,
+  correction: Correction = uncorrected,
+) -> List<u8> {
+  shot = plain_shot(header, readings, correction)
   picture = match method {
     :homogeneity => whole_image.homogeneity_directed(shot)
     :bilinear => whole_image.bilinear(shot)

@@ -127,6 +127,20 @@ const natural_lights = List.filled_by(256, code => {
   rounded((4095.0 * (t + 9.0 * t * t + 6.0 * t * t * t) / 16.0 + 1e-10).floor())
 })
 
+// Each colour's mean light in a rectangle, as a percentage of a code's. It's none if that's blown.
+pub fn card(shot: Shot, left: Int, top: Int, width: Int, height: Int, grey: Int) -> [Int; 3]? {
+  readings = repaired(shot)
+  sites = List.filled_by(width * height, i => (left + i % width, top + i / width))
+  if sites.any(((x, y)) => readings.at(x, y) >= shot.white) { return none }
+  arrays.map([red, green, blue], colour => {
+    own = sites.filter(((x, y)) => colour_of(x, y) == colour)
+    total = own.sum(((x, y)) => max(readings.at(x, y) - shot.black, 0) * shot.gains[colour] * 4095)
+    rounded(
+      F64(100 * total) / F64(own.size * 256 * (shot.white - shot.black) * natural_lights[grey])
+    )
+  })
+}
+
 pub fn code_of(light: Int, curve: Curve) -> u8 {
   // The nearest code wins, or the darker of two that are as near.
   above = natural_lights.partition_point(other => other < light)
@@ -154,7 +168,7 @@ pub fn bilinear(shot: Shot) -> Picture {
 
 fn density_per_stop() -> F64 { 4095.0 / (1.0 + 4095.0 / 8.0).log2() }
 
-fn rounded(value: F64) -> Int { value.round().to_int() else panic("it's from 0 to 4095") }
+fn rounded(value: F64) -> Int { value.round().to_int() else panic("it's finite and small") }
 
 pub fn density_of(light: Int) -> Int {
   rounded(density_per_stop() * (1.0 + F64(light) / 8.0).log2())
