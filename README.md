@@ -26,6 +26,7 @@ green, is off by more than 12 codes.
 | `shoot SCENE RAW` | `--exposure` in percent, `--light R,G,B`, `--stuck` photosites per million, and `--seed` for where they are |
 | `develop RAW PICTURE` | `--method homogeneity` or `bilinear`, `--curve natural`, `vivid` or `linear`, `--exposure` and `--light` |
 | `measure SCENE RAW` | `--exposure` and `--light` |
+| `card RAW X Y WIDTH HEIGHT` | `--grey`, the code that the card should have on the natural curve |
 
 Pictures are 8-bit binary PPM files, and `shoot` takes your own too. Any file can be `-`:
 

@@ -8,7 +8,7 @@ import ./strip { halo }
 import ./tone
 
 // How the card should look, on the natural curve.
-pub type Grey = u8 where it >= 1
+pub type Grey = u8 where 1 <= it <= 255
 
 // It's at least a tile in size, so it has every colour.
 pub data Rectangle { left: u32, top: u32, width: Width, height: Height }

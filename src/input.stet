@@ -49,6 +49,8 @@ pub fn RawFile.open(path: Path?) -> RawFile {
 
 pub fn RawFile.header(self) -> raw.Header { @decoder.header }
 
+pub fn RawFile.refusal(self, reason: Str) -> Refused { refusal(@reader, reason) }
+
 // The last row is only given out if the whole file is well formed.
 pub fn RawFile.read_row(edit self, edit readings: [Reading]) {
   claim never uses files except [files.read]
@@ -82,6 +84,12 @@ pub fn RawFile.read_row(edit self, edit readings: [Reading]) {
   }
 
   @rows_read += 1
+}
+
+// Reads on until `count` rows have been read, in case the file is refused on the way.
+pub fn RawFile.check_rows(edit self, count: Size) {
+  var readings = List.filled(@header().frame.width, Reading(0))
+  while @rows_read < count { @read_row(edit readings) }
 }
 
 pub type PictureFile {

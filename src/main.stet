@@ -7,6 +7,7 @@ import io
 import settings
 import ./bands { Band }
 import ./camera { Camera }
+import ./card { Grey, Rectangle }
 import ./correction { Correction, Lamp, Percent, white_lamp }
 import ./develop { Developer, Method, Recipe }
 import ./input { PictureFile, RawFile, Refused }
@@ -15,6 +16,7 @@ import ./mosaic
 import ./ppm
 import ./raw
 import ./relay
+import ./repaired { RepairedRows }
 import ./scene { Scene }
 import ./sensor { Frame, Height, Reading, Width }
 import ./stored { StoredPicture, StoredRaw }
@@ -30,6 +32,8 @@ type Command =
   | develop(raw: cli.FileOrDash, picture: cli.FileOrDash, Develop)  // turn a raw file into a PPM
   // compare both methods with the scene
   | measure(scene: cli.FileOrDash, raw: cli.FileOrDash, Measure)
+  // find the lamp from a grey card, whose top left pixel is X, Y
+  | card(raw: cli.FileOrDash, x: u32, y: u32, width: Width, height: Height, Card)
 
 data Paint {
   width: Width = 1500,
@@ -56,6 +60,10 @@ data Measure {
   light: Lamp = white_lamp,  // the lamp that the shot was taken under
 }
 
+data Card {
+  grey: Grey = 116,  // how the card should look, on the natural curve
+}
+
 Command is cli.Cli
 Paint is cli.Cli
 Shoot is cli.Cli { exposure as "--exposure PERCENT", light as "--light R,G,B" }
@@ -68,6 +76,7 @@ Develop is cli.Cli {
 }
 
 Measure is cli.Cli { exposure as "--exposure PERCENT", light as "--light R,G,B" }
+Card is cli.Cli { grey as "--grey CODE" }
 
 // The variable overrules the processor, so that any machine can try both ways of working.
 fn wants_wide_vectors() -> Bool {
@@ -239,12 +248,36 @@ fn measure_streams(
   }
 }
 
+fn find_lamp(source: Path?, rectangle: Rectangle, grey: Grey) {
+  require_distinct(source, none)
+  var file = RawFile.open(source)
+  frame = file.header().frame
+  if not rectangle.is_inside(frame) {
+    fail error.other(
+      "the rectangle isn't inside the picture, which is {frame.width} by {frame.height}"
+    )
+  }
+
+  var rows = RepairedRows(file.header())
+  found = card.survey(edit rows, rectangle, (y, edit row) => {
+    if file.rows_read < y { file.check_rows(y) }
+    file.read_row(edit row)
+  })
+
+  // Damage below the card comes ahead of anything that's wrong with the card.
+  file.check_rows(frame.height)
+  lamp = found.lamp(grey) catch problem { fail file.refusal(problem.message) }
+  io.write_stdout("--light {lamp}\n")
+}
+
 fn run(command: Command) {
   match command {
     :scene(target, options) => paint_file(target.path(), options)
     :shoot(source, target, options) => shoot_file(source.path(), target.path(), options)
     :develop(source, target, options) => develop_file(source.path(), target.path(), options)
     :measure(original, shot, options) => measure_files(original.path(), shot.path(), options)
+    :card(source, left, top, width, height, options) =>
+      find_lamp(source.path(), Rectangle { left, top, width, height }, options.grey)
   }
 }
 

@@ -47,6 +47,7 @@ for from in '@' '@.hard' '@.soft' '- < @' '- <> @' '/dev/stdin < @'; do
   for to in '>> @' '1<> @'; do
     try scene.ppm 'measure IN shot.raw OUT' "$from" "$to"
     try shot.raw 'measure scene.ppm IN OUT' "$from" "$to"
+    try shot.raw 'card IN 0 0 8 8 --grey 80 OUT' "$from" "$to"
   done
 done
 
