@@ -64,14 +64,31 @@ fn Way.options(self) -> exec.Start {
   exec.Start { settings: [exec.EnvVar { name: "DARKROOM_WIDE_VECTORS", value }] }
 }
 
-fn develop_command(program: system.Setting, method: Method, curve: Curve) -> Command {
+fn develop_command(program: system.Setting, shot: Shot, method: Method, curve: Curve) -> Command {
   (how, tone) = (exec.any_argument(method.name), exec.any_argument(curve.name))
-  "{program} develop shot.raw out.ppm --method {how} --curve {tone}"
+  lamp = exec.any_argument("{shot.lamp[0]},{shot.lamp[1]},{shot.lamp[2]}")
+  "{program} develop shot.raw out.ppm --method {how} --curve {tone} --exposure {shot.exposure} --light {lamp}"
+}
+
+// Some dim every colour, some dim one, and some dim none. The last two are the extremes.
+const corrections = [
+  (40, [130, 100, 70]),
+  (333, [65, 500, 30]),
+  (170, [100, 90, 80]),
+  (10, [1000, 1000, 1000]),
+  (1000, [10, 10, 10]),
+]
+
+// Tries shot.raw as it is, and with one of the corrections.
+fn compare_both(program: system.Setting, turn: Size) {
+  shot = parse(io.read("shot.raw"))
+  (exposure, lamp) = corrections[turn % corrections.size]
+  compare(program, shot)
+  compare(program, Shot { ..shot, exposure, lamp })
 }
 
 // Develops shot.raw in every way that there is.
-fn compare(program: system.Setting) {
-  shot = parse(io.read("shot.raw"))
+fn compare(program: system.Setting, shot: Shot) {
   size = "{shot.width} {shot.height}"
   for method in Method.all {
     picture = match method {
@@ -82,9 +99,11 @@ fn compare(program: system.Setting) {
     for curve in Curve.all {
       expected = concat(["P6\n{size}\n255\n", whole_image.toned(picture, curve)])
       for way in Way.all {
-        _ = run(develop_command(program, method, curve), way.options())
+        _ = run(develop_command(program, shot, method, curve), way.options())
         if io.read("out.ppm") != expected {
-          fail error.other("at {size}, the {curve} {method} picture differs with the {way}")
+          fail error.other(
+            "at {size}, the {curve} {method} picture differs with the {way}, at {shot.exposure}%"
+          )
         }
       }
     }
@@ -102,12 +121,12 @@ fn main() {
   for seed, (width, height) in sizes {
     _ = run("{program} scene scene.ppm --width {width} --height {height} --seed {seed}")
     _ = run("{program} shoot scene.ppm shot.raw --exposure {100 + 40 * seed} --stuck 30000")
-    compare(program)
+    compare_both(program, seed + 3)
   }
 
   // Other cameras, with the widest and the narrowest ranges, and the least and the most gain. The
   // first has enough pixels to meet every level, and the last is cut into bands.
-  for shot in [
+  for turn, shot in [
     noise(481, 160, 0, 4095, [256, 256, 256]),
     noise(250, 21, 0, 4095, [4095, 4095, 4095]),
     noise(241, 12, 0, 1, [4095, 256, 1000]),
@@ -116,6 +135,6 @@ fn main() {
     noise(35, 1113, 511, 3001, [300, 777, 256]),
   ] {
     io.save("shot.raw", encode(shot))
-    compare(program)
+    compare_both(program, turn)
   }
 }

@@ -29,6 +29,13 @@ run_every_command() {
   cat shot.raw | measured piped-bilinear develop - - --method bilinear | cmp - picture.ppm
   measured shared-measure measure scene.ppm shot.raw > report
   cat shot.raw | measured piped-measure measure scene.ppm - | cmp - report
+  measured shared-darker develop shot.raw picture.ppm --exposure 50
+  cat shot.raw | measured piped-darker develop - - --exposure 50 | cmp - picture.ppm
+
+  # The whole picture is the card, so no photosite may be full.
+  "$PROGRAM" shoot scene.ppm shot.raw --exposure 80 --stuck 0
+  measured card card shot.raw 0 0 "$1" "$2" > report
+  cat shot.raw | measured piped-card card - 0 0 "$1" "$2" | cmp - report
 }
 
 # The 2 MB of slack is for spare buffers, whose use depends on how the cores happen to take turns.
@@ -37,7 +44,7 @@ expect_no_growth() {
   run_every_command "$1" "$3" tall
   paste short tall | awk -v width="$1" '
     $4 > $2 + 2048 || $4 > 16384 { print "at width " width ", " $1 " went from " $2 " KB to " $4; bad = 1 }
-    END { exit bad || NR != 8 }'
+    END { exit bad || NR != 12 }'
 }
 
 # Keeping a tenth of a byte for each pixel would show in the first, and four for each row in the
