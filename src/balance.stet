@@ -42,15 +42,21 @@ proof fn Channel.balances(
   claim @light(reading) == model.balanced(calibration, correction, colour, reading)
 }
 
-fn Channel.new(calibration: Calibration, correction: Correction, colour: Colour) -> Channel {
-  claim result.is_for(calibration, correction, colour)
+// Rounding up means that a full photosite can't fall short of white, unless it's dimmed.
+inline fn scale_of(calibration: Calibration, correction: Correction, colour: Colour) -> Size {
+  claim result == model.scale(calibration, correction, colour)
 
   range = Int(calibration.white - calibration.black)
   brightest =
     calibration.gain(colour) * correction.exposure * ((full_scale << fraction_bits) / unit_gain)
+  brightest.ceil_div(range * correction.lamp.strength(colour))
+}
 
-  // Rounding up means that a full photosite can't fall short of white, unless it's darkened.
-  scale = min(brightest.ceil_div(range * correction.lamp.strength(colour)), steepest)
+fn Channel.new(calibration: Calibration, correction: Correction, colour: Colour) -> Channel {
+  claim result.is_for(calibration, correction, colour)
+
+  range = Int(calibration.white - calibration.black)
+  scale = min(scale_of(calibration, correction, colour), steepest)
   whole = scale / (1 << fraction_bits)
   Channel {
     black: calibration.black,
@@ -74,7 +80,8 @@ inline fn Channel.light(self, reading: Reading) -> Light {
 pub fn light_of(calibration: Calibration, colour: Colour, reading: Reading) -> Light {
   claim result == model.balanced(calibration, uncorrected, colour, reading)
 
-  Channel(calibration, uncorrected, colour).light(reading)
+  signal = Int(reading.clamp(calibration.black, calibration.white) - calibration.black)
+  i16(min(signal * scale_of(calibration, uncorrected, colour) / (1 << fraction_bits), full_scale))
 }
 
 // Highlights clip and never wrap: more light on a photosite never comes out darker, and one that's
