@@ -103,6 +103,8 @@ pub proof fn highlights_clip(
   }
 
   claim if dim <= calibration.black { channel.light(dim) == 0 }
+
+  channel.balances(calibration, correction, colour, bright)
 }
 
 // The first `count` phases of one strip's row are done.
@@ -192,7 +194,12 @@ pub simd fn correct_row(
   even = Channel(calibration, correction, colour_at(false, is_odd(y)))
   odd = Channel(calibration, correction, colour_at(true, is_odd(y)))
   for at in 0..out.size {
+    invariant every done in 0..at {
+      out[done] == model.balanced(calibration, correction, model.colour_of(done, y), readings[done])
+    }
+
     channel = if is_odd(at) { odd } else { even }
+    proof channel.balances(calibration, correction, model.colour_of(at, y), readings[at])
     out[at] = channel.light(readings[at])
   }
 }

@@ -2,6 +2,7 @@
 // colours, and turn white pink. So it's raised to the highest light of those that touch it.
 import ./balance
 import ./correction { Correction }
+import ./model
 import ./repaired { RepairedRows }
 import ./sensor { Light, Reading, Width }
 import ./shot { Shot, mirrored }
@@ -37,7 +38,48 @@ pub fn Raiser.raise(edit self, rows: RepairedRows, correction: Correction, y: Si
     @corrected[2],
     edit @raised,
   )
+  prove every shot: Shot {
+    every x in 0..width {
+      if rows.were_given(shot) and shot.correction == correction {
+        @raised[halo + x] == shot.raised(x, y)
+      }
+    }
+  } by {
+    is_corrected(shot, y - 1, rows.row(y - 1), @corrected[0])
+    is_corrected(shot, y, rows.row(y), @corrected[1])
+    is_corrected(shot, y + 1, rows.row(y + 1), @corrected[2])
+    is_raised(shot, x, y, @corrected[0], @corrected[1], @corrected[2])
+  }
+
   repaired.add_halos(edit @raised, width)
+}
+
+spec fn has_corrected(row: [Light], shot: Shot, y: Int) -> Bool {
+  row.size >= shot.frame.width + 2 * halo
+    and every at in 0..shot.frame.width + 2 * halo { row[at] == shot.corrected(at - halo, y) }
+}
+
+proof fn is_corrected(shot: Shot, y: Int, readings: [Reading], lights: [Light]) {
+  require repaired.has_row(readings, shot, mirrored(y, shot.frame.height)),
+    lights.size == readings.size
+  require every at, light in lights {
+    light == model.balanced(shot.calibration, shot.correction, model.colour_of(at, y), readings[at])
+  }
+
+  claim has_corrected(lights, shot, y)
+}
+
+proof fn is_raised(shot: Shot, x: Size, y: Int, above: [Light], here: [Light], below: [Light]) {
+  require x < shot.frame.width, above.size == here.size, below.size == here.size
+  require has_corrected(above, shot, y - 1),
+    has_corrected(here, shot, y),
+    has_corrected(below, shot, y + 1)
+  claim shot.raised(x, y)
+    == if shot.repaired(x, y) >= shot.calibration.white {
+      highest_around(above, here, below, halo + x)
+    } else {
+      here[halo + x]
+    }
 }
 
 // It leaves out the two ends, which are in the halos.

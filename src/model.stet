@@ -90,6 +90,8 @@ pub spec fn scale(calibration: Calibration, correction: Correction, colour: Colo
   opaque
 
   claim result > 0
+  claim dims(calibration, correction, colour)
+    or (calibration.white - calibration.black) * result >= 4095 * 4096
 
   (gain, strength) = factors(calibration, correction, colour)
   (gain * correction.exposure * 4095 * 16).ceil_div(

@@ -46,6 +46,20 @@ spec fn Pixel.dims(self, colour: Colour) -> Bool {
   model.dims(@shot.calibration, @shot.correction, colour)
 }
 
+spec fn Pixel.highest_light(self, patch: [Reading; 3]) -> Light {
+  max(max(@balanced(:red, patch[0]), @balanced(:green, patch[1])), @balanced(:blue, patch[2]))
+}
+
+// The light of one colour in a flat patch, where each photosite touches the other two colours.
+spec fn Pixel.patch_light(self, patch: [Reading; 3], colour: Colour) -> Light {
+  reading = patch[Int(colour)]
+  if reading >= @shot.calibration.white {
+    @highest_light(patch)
+  } else {
+    @balanced(colour, reading)
+  }
+}
+
 // Inside a flat patch, each pixel's red, green and blue depend only on the patch's.
 pub proof fn flat_patches_stay_flat(
   pixel: Pixel,
@@ -62,23 +76,65 @@ pub proof fn flat_patches_stay_flat(
   }
 
   claim pixel.code(method, curve, colour)
-    == plain_code(method, curve, pixel.balanced(colour, patch[Int(colour)]))
+    == plain_code(method, curve, pixel.patch_light(patch, colour))
+
+  // Even at the rim, a photosite has a neighbour in the patch both across and down.
+  prove every x in pixel.x - 9..pixel.x + 10 {
+    every y in pixel.y - 9..pixel.y + 10 {
+      pixel.shot.repaired(mirrored(x, pixel.shot.frame.width), mirrored(y, pixel.shot.frame.height))
+        == patch[Int(colour_of(x, y))]
+    }
+  } by {
+    (i, j) = (mirrored(x, pixel.shot.frame.width), mirrored(y, pixel.shot.frame.height))
+    mirrors_stay_near(pixel, x, y, 9)
+    prove pixel.shot.neighbours(i, j).count_near(pixel.shot.reading(i, j), 16) >= 2
+    repair.detail_survives(
+      pixel.shot.calibration,
+      pixel.shot.reading(i, j),
+      pixel.shot.neighbours(i, j),
+      pixel.shot.backing(i, j),
+    )
+  }
 
   lights = [
-    pixel.balanced(:red, patch[0]),
-    pixel.balanced(:green, patch[1]),
-    pixel.balanced(:blue, patch[2]),
+    pixel.patch_light(patch, :red),
+    pixel.patch_light(patch, :green),
+    pixel.patch_light(patch, :blue),
   ]
   prove every x in pixel.x - 8..pixel.x + 9 {
     every y in pixel.y - 8..pixel.y + 9 { pixel.shot.light(x, y) == lights[Int(colour_of(x, y))] }
   } by {
     (i, j) = (mirrored(x, pixel.shot.frame.width), mirrored(y, pixel.shot.frame.height))
-    mirrors_stay_near(pixel, x, y)
-    prove pixel.shot.neighbours(i, j).count_near(pixel.shot.reading(i, j), 16) == 8
-    prove pixel.shot.repaired(i, j) == patch[Int(colour_of(x, y))]
+    mirrors_stay_near(pixel, x, y, 8)
+    flat_square_is_raised(pixel, patch, i, j)
   }
 
   flat_light_stays_flat(pixel, lights, method, curve, colour)
+}
+
+proof fn flat_square_is_raised(pixel: Pixel, patch: [Reading; 3], x: Int, y: Int) {
+  shot = pixel.shot
+
+  require shot.has(x, y)
+  require every i in x - 1..x + 2 {
+    every j in y - 1..y + 2 {
+      shot.repaired(mirrored(i, shot.frame.width), mirrored(j, shot.frame.height))
+        == patch[Int(colour_of(i, j))]
+    }
+  }
+
+  claim shot.raised(x, y) == pixel.patch_light(patch, colour_of(x, y))
+
+  prove every i in x - 1..x + 2 {
+    every j in y - 1..y + 2 {
+      shot.corrected(i, j) == pixel.balanced(colour_of(i, j), patch[Int(colour_of(i, j))])
+    }
+  }
+
+  prove shot.repaired(x, y) == patch[Int(colour_of(x, y))]
+  prove shot.raised(x, y) == pixel.patch_light(patch, colour_of(x, y)) by {
+    cases x.floor_mod(2), y.floor_mod(2)
+  }
 }
 
 // Inside a blown patch, every pixel is white, whatever the gains and however far the readings go,
@@ -98,7 +154,7 @@ pub proof fn blown_patches_are_white(pixel: Pixel, method: Method, curve: Curve,
     every y in pixel.y - 8..pixel.y + 9 { pixel.shot.light(x, y) == 4095 }
   } by {
     (i, j) = (mirrored(x, pixel.shot.frame.width), mirrored(y, pixel.shot.frame.height))
-    mirrors_stay_near(pixel, x, y)
+    mirrors_stay_near(pixel, x, y, 8)
     prove pixel.shot.neighbours(i, j).lowest() >= pixel.shot.calibration.white
 
     // Repair never goes beyond the neighbours, which are all full.
@@ -259,12 +315,12 @@ pub proof fn bilinear_highlights_stay_bright(
   curves_climb(curve, :light, least, i16(pixel.shot.bilinear(Int(colour), pixel.x, pixel.y)))
 }
 
-proof fn mirrors_stay_near(pixel: Pixel, x: Int, y: Int) {
+proof fn mirrors_stay_near(pixel: Pixel, x: Int, y: Int, reach: Int) {
   (i, j) = (mirrored(x, pixel.shot.frame.width), mirrored(y, pixel.shot.frame.height))
 
-  require pixel.is_inside(), pixel.reaches(x, y, 8)
+  require pixel.is_inside(), pixel.reaches(x, y, reach)
 
-  claim pixel.reaches(i, j, 8) and colour_of(i, j) == colour_of(x, y)
+  claim pixel.reaches(i, j, reach) and colour_of(i, j) == colour_of(x, y)
 }
 
 proof fn flat_light_stays_flat(
