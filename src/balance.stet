@@ -107,6 +107,57 @@ pub proof fn highlights_clip(
   channel.balances(calibration, correction, colour, bright)
 }
 
+// Light is within one level of its exact value, which is `exact / per_level`. Only then does it
+// clip.
+pub proof fn rounding_is_within_a_level(
+  calibration: Calibration,
+  correction: Correction,
+  colour: Colour,
+  reading: Reading,
+) {
+  light = model.balanced(calibration, correction, colour, reading)
+  exact = 4095 * model.signal(calibration, reading) * calibration.gain(colour) * correction.exposure
+  per_level = Int(calibration.white - calibration.black) * 256 * correction.lamp.strength(colour)
+  claim (light - 1) * per_level < exact
+  claim exact < (light + 1) * per_level or light == 4095
+
+  (signal, scale) =
+    (model.signal(calibration, reading), model.scale(calibration, correction, colour))
+  over = Int(calibration.white - calibration.black) * correction.lamp.strength(colour)
+  times = calibration.gain(colour) * correction.exposure * 65_520
+  prove (scale - 1) * over < times <= scale * over
+  prove 16 * exact == signal * times and per_level == 256 * over
+  rounds_twice(signal, scale, times, over, light)
+}
+
+// The scale is `times / over`, rounded up. The light is rounded down.
+proof fn rounds_twice(signal: Int, scale: Int, times: Int, over: Int, light: Int) {
+  require 0 <= signal < 4096, over > 0, scale > 0, (scale - 1) * over < times <= scale * over
+  require light == min(signal * scale / 4096, 4095)
+  claim (light - 1) * 4096 * over < signal * times
+  claim signal * times < (light + 1) * 4096 * over or light == 4095
+
+  prove signal * (scale - 1) * over <= signal * times <= signal * scale * over
+  prove (light - 1) * 4096 < signal * (scale - 1)
+  prove signal * scale < (light + 1) * 4096 or light == 4095
+}
+
+// Neither a higher reading nor a higher exposure ever gives less light.
+pub proof fn light_climbs(
+  calibration: Calibration,
+  lower: Correction,
+  higher: Correction,
+  colour: Colour,
+  dim: Int,
+  bright: Int,
+) {
+  require dim <= bright, lower.exposure <= higher.exposure, lower.lamp == higher.lamp
+  claim model.balanced(calibration, lower, colour, dim)
+    <= model.balanced(calibration, higher, colour, bright)
+
+  prove model.scale(calibration, lower, colour) <= model.scale(calibration, higher, colour)
+}
+
 // The first `count` phases of one strip's row are done.
 pub spec fn is_balanced(
   out: Row<Light>,

@@ -19,6 +19,7 @@ const densities: List<Density> = List.filled_by(full_scale + 1, light => {
 type Conversion { table: List<Density>, fitted: Parabolas }
   where table.size == full_scale + 1,
     table[full_scale] == full_scale,
+    every light in 1..full_scale + 1 { table[light - 1] <= table[light] },
     every light in 0..full_scale + 1 { fitted.density_of(i16(light)) == table[light] }
 
 const conversion = Conversion {
@@ -35,6 +36,20 @@ pub spec fn density_of(light: Light) -> Density {
   claim if light == full_scale { result == full_scale }
 
   conversion.table[light]
+}
+
+pub proof fn densities_climb(dim: Light, bright: Light) {
+  require dim <= bright
+  claim density_of(dim) <= density_of(bright)
+
+  conversion.climbs(dim, bright)
+}
+
+proof fn Conversion.climbs(self, dim: Light, bright: Light) {
+  require dim <= bright
+  claim @table[dim] <= @table[bright]
+
+  prove every light in Int(dim)..full_scale + 1 { @table[dim] <= @table[light] }
 }
 
 // The nearest amount of light to each density.

@@ -1,5 +1,6 @@
 // What a collector can count on in any picture. These are about src/shot.stet's picture, which
 // `Developer.develop` is proved to give. A patch may be at a border, and anything may surround it.
+import ./balance
 import ./correction { uncorrected }
 import ./density { density_of }
 import ./develop { Method }
@@ -21,8 +22,8 @@ spec fn Pixel.reaches(self, x: Int, y: Int, reach: Int) -> Bool {
   @x - reach <= x <= @x + reach and @y - reach <= y <= @y + reach
 }
 
-// The photosites that can affect this pixel.
-spec fn Pixel.depends_on(self, x: Int, y: Int) -> Bool {
+// The photosites that have to be flat, or blown, for this pixel to be.
+spec fn Pixel.is_near(self, x: Int, y: Int) -> Bool {
   @reaches(x, y, 10) and 0 <= x < @shot.frame.width and 0 <= y < @shot.frame.height
 }
 
@@ -60,6 +61,14 @@ spec fn Pixel.patch_light(self, patch: [Reading; 3], colour: Colour) -> Light {
   }
 }
 
+spec fn Pixel.is_in_patch(self, patch: [Reading; 3]) -> Bool {
+  @is_inside() and every x in @x - 10..@x + 11 {
+    every y in @y - 10..@y + 11 {
+      if @is_near(x, y) { @shot.reading(x, y) == patch[Int(colour_of(x, y))] }
+    }
+  }
+}
+
 // Inside a flat patch, each pixel's red, green and blue depend only on the patch's.
 pub proof fn flat_patches_stay_flat(
   pixel: Pixel,
@@ -68,13 +77,7 @@ pub proof fn flat_patches_stay_flat(
   curve: Curve,
   colour: Colour,
 ) {
-  require pixel.is_inside()
-  require every x in pixel.x - 10..pixel.x + 11 {
-    every y in pixel.y - 10..pixel.y + 11 {
-      if pixel.depends_on(x, y) { pixel.shot.reading(x, y) == patch[Int(colour_of(x, y))] }
-    }
-  }
-
+  require pixel.is_in_patch(patch)
   claim pixel.code(method, curve, colour)
     == plain_code(method, curve, pixel.patch_light(patch, colour))
 
@@ -137,36 +140,134 @@ proof fn flat_square_is_raised(pixel: Pixel, patch: [Reading; 3], x: Int, y: Int
   }
 }
 
-// Inside a blown patch, every pixel is white, whatever the gains and however far the readings go,
-// unless the correction dims it.
-pub proof fn blown_patches_are_white(pixel: Pixel, method: Method, curve: Curve, colour: Colour) {
+// A flat patch never comes out darker in any colour, for more light in any or a higher exposure.
+pub proof fn flat_patches_never_darken(
+  before: Pixel,
+  after: Pixel,
+  dim: [Reading; 3],
+  bright: [Reading; 3],
+  method: Method,
+  curve: Curve,
+  colour: Colour,
+) {
+  (lower, higher) = (before.shot.correction, after.shot.correction)
+  calibration = before.shot.calibration
+
+  require before.is_in_patch(dim), after.is_in_patch(bright), after.shot.calibration == calibration
+  require every c in 0..3 { dim[c] <= bright[c] }
+  require lower.exposure <= higher.exposure, lower.lamp == higher.lamp
+
+  claim before.code(method, curve, colour) <= after.code(method, curve, colour)
+
+  flat_patches_stay_flat(before, dim, method, curve, colour)
+  flat_patches_stay_flat(after, bright, method, curve, colour)
+  balance.light_climbs(calibration, lower, higher, :red, dim[0], bright[0])
+  balance.light_climbs(calibration, lower, higher, :green, dim[1], bright[1])
+  balance.light_climbs(calibration, lower, higher, :blue, dim[2], bright[2])
+  (less, more) = (before.patch_light(dim, colour), after.patch_light(bright, colour))
+  density.densities_climb(less, more)
+  curves_climb(curve, :density, density_of(less), density_of(more))
+  curves_climb(curve, :light, less, more)
+}
+
+// Inside a blown patch, every pixel is exactly neutral, whatever the gains and the options and
+// however far the readings go. It's white, unless the correction dims all three colours.
+pub proof fn blown_patches_are_neutral(pixel: Pixel, method: Method, curve: Curve, colour: Colour) {
+  (shot, white) = (pixel.shot, pixel.shot.calibration.white)
+  highest = pixel.highest_light([white; 3])
+
   require pixel.is_inside()
   require every x in pixel.x - 10..pixel.x + 11 {
     every y in pixel.y - 10..pixel.y + 11 {
-      if pixel.depends_on(x, y) { pixel.shot.reading(x, y) >= pixel.shot.calibration.white }
+      if pixel.is_near(x, y) { shot.reading(x, y) >= white }
     }
   }
 
-  require every c: Colour { not pixel.dims(c) }
-  claim pixel.code(method, curve, colour) == 255
+  claim pixel.code(method, curve, colour) == plain_code(method, curve, highest)
+  claim (pixel.dims(:red) and pixel.dims(:green) and pixel.dims(:blue))
+    or pixel.code(method, curve, colour) == 255
 
   prove every x in pixel.x - 8..pixel.x + 9 {
-    every y in pixel.y - 8..pixel.y + 9 { pixel.shot.light(x, y) == 4095 }
+    every y in pixel.y - 8..pixel.y + 9 {
+      shot.repaired(mirrored(x, shot.frame.width), mirrored(y, shot.frame.height)) >= white
+    }
   } by {
-    (i, j) = (mirrored(x, pixel.shot.frame.width), mirrored(y, pixel.shot.frame.height))
+    (i, j) = (mirrored(x, shot.frame.width), mirrored(y, shot.frame.height))
     mirrors_stay_near(pixel, x, y, 8)
-    prove pixel.shot.neighbours(i, j).lowest() >= pixel.shot.calibration.white
+    prove shot.neighbours(i, j).lowest() >= white
 
     // Repair never goes beyond the neighbours, which are all full.
     repair.detail_survives(
-      pixel.shot.calibration,
-      pixel.shot.reading(i, j),
-      pixel.shot.neighbours(i, j),
-      pixel.shot.backing(i, j),
+      shot.calibration,
+      shot.reading(i, j),
+      shot.neighbours(i, j),
+      shot.backing(i, j),
     )
   }
 
-  flat_light_stays_flat(pixel, [4095, 4095, 4095], method, curve, colour)
+  prove every x in pixel.x - 8..pixel.x + 9 {
+    every y in pixel.y - 8..pixel.y + 9 { shot.light(x, y) == highest }
+  } by {
+    (i, j) = (mirrored(x, shot.frame.width), mirrored(y, shot.frame.height))
+    mirrors_stay_near(pixel, x, y, 8)
+    full_tile_is_raised(
+      pixel,
+      i,
+      j,
+      if i < pixel.x { 1 } else { -1 },
+      if j < pixel.y { 1 } else { -1 },
+    )
+  }
+
+  flat_light_stays_flat(pixel, [highest; 3], method, curve, colour)
+}
+
+// A photosite gets all the light there can be, if it's the corner of four that are full.
+proof fn full_tile_is_raised(pixel: Pixel, x: Int, y: Int, across: Int, down: Int) {
+  (shot, white) = (pixel.shot, pixel.shot.calibration.white)
+
+  require shot.has(x, y), across.abs() == 1, down.abs() == 1
+  require every i in min(x, x + across)..max(x, x + across) + 1 {
+    every j in min(y, y + down)..max(y, y + down) + 1 {
+      shot.repaired(mirrored(i, shot.frame.width), mirrored(j, shot.frame.height)) >= white
+    }
+  }
+
+  claim shot.raised(x, y) == pixel.highest_light([white; 3])
+
+  prove every i in x - 1..x + 2 {
+    every j in y - 1..y + 2 {
+      shot.corrected(i, j) <= pixel.balanced(colour_of(i, j), white)
+    }
+  } by {
+    reading = shot.repaired(mirrored(i, shot.frame.width), mirrored(j, shot.frame.height))
+    balance.light_climbs(
+      shot.calibration,
+      shot.correction,
+      shot.correction,
+      colour_of(i, j),
+      min(reading, white),
+      white,
+    )
+  }
+
+  prove every i in min(x, x + across)..max(x, x + across) + 1 {
+    every j in min(y, y + down)..max(y, y + down) + 1 {
+      shot.corrected(i, j) == pixel.balanced(colour_of(i, j), white)
+    }
+  }
+
+  prove shot.raised(x, y) == pixel.highest_light([white; 3]) by {
+    cases x.floor_mod(2), y.floor_mod(2)
+  }
+}
+
+// With the options left out, nothing is raised, and each photosite has the light that repair goes
+// by.
+pub proof fn defaults_change_nothing(shot: Shot, x: Int, y: Int) {
+  require shot.has(x, y), shot.correction == uncorrected
+  claim shot.light(x, y)
+    == model.balanced(shot.calibration, uncorrected, colour_of(x, y), shot.repaired(x, y))
 }
 
 // Whatever is beside it, a pixel keeps what its own photosite saw. So if that's still full after

@@ -1,6 +1,7 @@
 // Finds stuck photosites, and replaces their readings.
 import arrays
 import ./balance
+import ./correction { Correction }
 import ./model { Neighbours, colour_of }
 import ./rolling { Rows, Window, reach }
 import ./sensor { Calibration, Reading, colour_at, full_scale, is_odd }
@@ -76,6 +77,11 @@ pub proof fn stuck_photosites_vanish(
   }
 
   claim shot.repaired(x, y) == healthy
+}
+
+// No option changes what repair decides.
+pub proof fn corrections_are_ignored(shot: Shot, correction: Correction, x: Int, y: Int) {
+  claim Shot { ..shot, correction }.repaired(x, y) == shot.repaired(x, y)
 }
 
 pub fn repair_row(calibration: Calibration, rows: Rows, y: Size, edit out: [Reading]) {
