@@ -125,8 +125,6 @@ pub proof fn rounding_is_within_a_level(
     (model.signal(calibration, reading), model.scale(calibration, correction, colour))
   over = Int(calibration.white - calibration.black) * correction.lamp.strength(colour)
   times = calibration.gain(colour) * correction.exposure * 65_520
-  prove (scale - 1) * over < times <= scale * over
-  prove 16 * exact == signal * times and per_level == 256 * over
   rounds_twice(signal, scale, times, over, light)
 }
 
@@ -138,8 +136,6 @@ proof fn rounds_twice(signal: Int, scale: Int, times: Int, over: Int, light: Int
   claim signal * times < (light + 1) * 4096 * over or light == 4095
 
   prove signal * (scale - 1) * over <= signal * times <= signal * scale * over
-  prove (light - 1) * 4096 < signal * (scale - 1)
-  prove signal * scale < (light + 1) * 4096 or light == 4095
 }
 
 // Neither a higher reading nor a higher exposure ever gives less light.
@@ -245,10 +241,6 @@ pub simd fn correct_row(
   even = Channel(calibration, correction, colour_at(false, is_odd(y)))
   odd = Channel(calibration, correction, colour_at(true, is_odd(y)))
   for at in 0..out.size {
-    invariant every done in 0..at {
-      out[done] == model.balanced(calibration, correction, model.colour_of(done, y), readings[done])
-    }
-
     channel = if is_odd(at) { odd } else { even }
     proof channel.balances(calibration, correction, model.colour_of(at, y), readings[at])
     out[at] = channel.light(readings[at])

@@ -83,7 +83,7 @@ pub fn survey<E>(
   var found = Survey { calibration: rows.header.calibration }
   rows.start_at(card.top)
   for y in Int(card.top)..card.top + card.height {
-    invariant card.is_inside(rows.header.frame)
+    // The rows above this one have been tallied.
     invariant every shot: Shot {
       if rows.were_given(shot) { found.has_reached(shot, card, card.left, y) }
     }

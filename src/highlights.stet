@@ -48,7 +48,6 @@ pub fn Raiser.raise(edit self, rows: RepairedRows, correction: Correction, y: Si
     is_corrected(shot, y - 1, rows.row(y - 1), @corrected[0])
     is_corrected(shot, y, rows.row(y), @corrected[1])
     is_corrected(shot, y + 1, rows.row(y + 1), @corrected[2])
-    is_raised(shot, x, y, @corrected[0], @corrected[1], @corrected[2])
   }
 
   repaired.add_halos(edit @raised, width)
@@ -67,19 +66,6 @@ proof fn is_corrected(shot: Shot, y: Int, readings: [Reading], lights: [Light]) 
   }
 
   claim has_corrected(lights, shot, y)
-}
-
-proof fn is_raised(shot: Shot, x: Size, y: Int, above: [Light], here: [Light], below: [Light]) {
-  require x < shot.frame.width, above.size == here.size, below.size == here.size
-  require has_corrected(above, shot, y - 1),
-    has_corrected(here, shot, y),
-    has_corrected(below, shot, y + 1)
-  claim shot.raised(x, y)
-    == if shot.repaired(x, y) >= shot.calibration.white {
-      highest_around(above, here, below, halo + x)
-    } else {
-      here[halo + x]
-    }
 }
 
 // It leaves out the two ends, which are in the halos.

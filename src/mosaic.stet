@@ -119,6 +119,7 @@ fn Mosaic.add_row(edit self) {
   @added += 1
 }
 
+// If no colour is dimmed, a full photosite is already white, so raising it would change nothing.
 proof fn balanced_row_is_light(strips: [Row<Light>], readings: [Reading], shot: Shot, y: Int) {
   require 0 <= y < shot.frame.height, repaired.has_row(readings, shot, y)
   require model.dims_none(shot.calibration, shot.correction)

@@ -91,12 +91,6 @@ pub proof fn flat_patches_stay_flat(
     (i, j) = (mirrored(x, pixel.shot.frame.width), mirrored(y, pixel.shot.frame.height))
     mirrors_stay_near(pixel, x, y, 9)
     prove pixel.shot.neighbours(i, j).count_near(pixel.shot.reading(i, j), 16) >= 2
-    repair.detail_survives(
-      pixel.shot.calibration,
-      pixel.shot.reading(i, j),
-      pixel.shot.neighbours(i, j),
-      pixel.shot.backing(i, j),
-    )
   }
 
   lights = [
@@ -135,9 +129,6 @@ proof fn flat_square_is_raised(pixel: Pixel, patch: [Reading; 3], x: Int, y: Int
   }
 
   prove shot.repaired(x, y) == patch[Int(colour_of(x, y))]
-  prove shot.raised(x, y) == pixel.patch_light(patch, colour_of(x, y)) by {
-    cases x.floor_mod(2), y.floor_mod(2)
-  }
 }
 
 // A flat patch never comes out darker in any colour, for more light in any or a higher exposure.
@@ -159,6 +150,7 @@ pub proof fn flat_patches_never_darken(
 
   claim before.code(method, curve, colour) <= after.code(method, curve, colour)
 
+  // Each pixel has its patch's light, and every step from a reading to a code climbs.
   flat_patches_stay_flat(before, dim, method, curve, colour)
   flat_patches_stay_flat(after, bright, method, curve, colour)
   balance.light_climbs(calibration, lower, higher, :red, dim[0], bright[0])
@@ -239,26 +231,12 @@ proof fn full_tile_is_raised(pixel: Pixel, x: Int, y: Int, across: Int, down: In
     every j in y - 1..y + 2 {
       shot.corrected(i, j) <= pixel.balanced(colour_of(i, j), white)
     }
-  } by {
-    reading = shot.repaired(mirrored(i, shot.frame.width), mirrored(j, shot.frame.height))
-    balance.light_climbs(
-      shot.calibration,
-      shot.correction,
-      shot.correction,
-      colour_of(i, j),
-      min(reading, white),
-      white,
-    )
   }
 
   prove every i in min(x, x + across)..max(x, x + across) + 1 {
     every j in min(y, y + down)..max(y, y + down) + 1 {
       shot.corrected(i, j) == pixel.balanced(colour_of(i, j), white)
     }
-  }
-
-  prove shot.raised(x, y) == pixel.highest_light([white; 3]) by {
-    cases x.floor_mod(2), y.floor_mod(2)
   }
 }
 

@@ -77,6 +77,12 @@ pub proof fn stuck_photosites_vanish(
   }
 
   claim shot.repaired(x, y) == healthy
+
+  // The other one is a like neighbour or else some backing, but it can't be both.
+  around = shot.neighbours(x, y)
+  prove around.count_near(stuck, 0) <= 1
+    and around.count_near(stuck, 0) + around.count_near(healthy, 0) == 8
+  prove around.count_near(stuck, 0) + shot.backing(x, y) <= 1
 }
 
 // No option changes what repair decides.
