@@ -35,6 +35,32 @@ Pictures are 8-bit binary PPM files, and `shoot` takes your own too. Any file ca
 It exits with 1 if it refuses a file's contents, and with 2 for a wrong argument, or a file that it
 can't read or write.
 
+## From a grey card to a finished picture
+A lamp is its strength in red, green and blue, as three whole percentages from 10 to 1000. This shoots
+a grey card and the monarch under a warm lamp, at half the right exposure:
+
+    { printf 'P6\n100 100\n255\n'; head -c 30000 /dev/zero | tr '\0' t; } > card.ppm   # all code 116
+    ./darkroom shoot card.ppm card.raw --exposure 50 --light 130,100,60
+    ./darkroom shoot scene.ppm dim.raw --exposure 50 --light 130,100,60
+
+Give `card` the top left pixel and the size of a rectangle on the card. It prints a line that undoes both
+the lamp and the exposure, for every shot of the batch:
+
+    lamp=$(./darkroom card card.raw 20 20 60 60)    # --light 65,50,30
+    ./darkroom develop dim.raw picture.ppm $lamp
+    ./darkroom measure scene.ppm dim.raw $lamp      # the RMS error is 3.87, and 27.43 without it
+
+The default `--grey` is 116, an 18% card. `card` exits with 1 if the card is blown, or if a figure is out
+of range. The rectangle has to be at least 2 by 2, and inside the picture.
+
+`develop` and `measure` multiply each colour's light by `--exposure`, from 10 to 1000 percent, and
+divide it by the lamp's figure. That comes before anything clips, so `--exposure 50` brings back a
+monarch's orange from a shot at 200%.
+
+A photosite that's full has lost its true value. It takes the highest corrected light among itself and
+the photosites that touch it, so that darkened white doesn't turn pink. That's a guess, and a blown colour
+can still shift in hue.
+
 ## The stages
 The sensor has 12-bit photosites, in a mosaic of green and blue over red and green. Its file format
 is at the top of src/raw.stet.
@@ -42,7 +68,8 @@ is at the top of src/raw.stet.
 1. **Repair** (src/repair.stet). A photosite that reads as dark or full, unlike its neighbours of the
    same colour, gets the mean of the two opposite ones that agree best. It's left alone if the
    photosites that touch it stand out too, as they do in a thin line or a glint.
-2. **White balance** (src/balance.stet), with the levels and gains in the raw file's header.
+2. **White balance** (src/balance.stet), with the levels and gains in the raw file's header, and the
+   exposure and the lamp. Full photosites are then raised (src/highlights.stet).
 3. **Density** (src/density.stet). Light goes on a logarithmic scale, where shading doesn't change
    the differences between colours.
 4. **Interpolation** of those differences, once horizontally and once vertically (src/difference.stet).
@@ -60,6 +87,8 @@ buffers. The bilinear method replaces stages 3 to 6.
 - With AVX-512, densities and tone curves are worked out by arithmetic that's fitted to their tables
   as the program is built (src/parabolas.stet, src/staircase.stet). Other processors use the tables.
   `DARKROOM_WIDE_VECTORS=true` or `false` overrules that choice, which never changes the picture.
+- A correction is free, unless it takes a full photosite below white. Raising those adds about a
+  quarter to the processor's time.
 - The cores share ordinary files in bands of rows (src/bands.stet, src/stored.stet), and `develop`
   syncs its picture while it's still writing it (src/relay.stet). One core does the work if a file is
   a pipe, or if the output is a link or a device.
@@ -75,7 +104,8 @@ Except where they rule out a crash, they're about runs that finish.
 **The picture**
 - Every byte that the pipeline streams out is the one that src/shot.stet gives for the rows that it
   was handed (`Developer.develop`). That holds for both methods and every curve, with the tables or
-  the fitted arithmetic, at any size and calibration, and from whichever row a band starts.
+  the fitted arithmetic, at any size, calibration, exposure and lamp, and from whichever row a band
+  starts.
 - So every rolling buffer holds the row that it's read for, and the row and strip functions give each
   pixel's step the right neighbours.
 - src/shot.stet mirrors just the mosaic at the borders. Each later stage up to the median filter then
@@ -85,24 +115,38 @@ Except where they rule out a crash, they're about runs that finish.
 
 **Flat patches and highlights** (src/promises.stet). These are about the finished picture.
 - If the readings of each colour are flat for ten pixels around a pixel, its colour depends on those
-  three readings alone, and not on where it is. If they're all full, it's white.
-- A photosite that's still full after repair gives 255 in its own colour, whatever is beside it.
+  three readings and the options alone, and not on where it is. No colour of it is darker for higher
+  readings or a higher `--exposure`.
+- If they're all full, it's exactly neutral, whatever the options. It's white unless the correction
+  dims all three colours, which means that it takes away more than the header's gain adds.
+- A photosite that's still full after repair gives 255 in its own colour, whatever is beside it, unless
+  the correction dims that colour.
+- Before it's raised or clipped, corrected light is within one level of its exact value. With the options
+  left out, raising changes nothing.
 - If all the densities for eight pixels around are within some amount of white, a directed pixel's are
   within seven times that, which says nothing at a highlight's rim. A bilinear colour is never darker
   than all of its nearest photosites.
 - In white balance and in each tone curve, a higher level never comes out darker, and the top one
-  comes out white.
+  comes out white unless it's dimmed.
 
 **Repair** (src/repair.stet, src/promises.stet)
+- The exposure and the lamp never change what it decides.
 - A reading between black and white is never changed, nor is one that has two neighbours of its colour
   within 16 of it. A new reading is never beyond all of those neighbours'.
 - A stuck photosite that's more than 32 from a flat patch around it gets the patch's reading, in a
   picture of at least 4 by 4. That's so even if one other photosite near it is stuck the same way,
   also at a border. The exception is a photosite in the two outermost rows or columns, if the other is
   one of its eight neighbours of the same colour, and is two rows or columns further from that border.
-- Two pixels or more from the borders, repair leaves a mark alone whose photosites all have one full or dark
-  reading, on any ground that doesn't come out as white, or as black, in any colour. The mark can be
-  a rectangle of at least 2 by 2, or a one-pixel line in any direction, apart from its ends.
+- Two pixels or more from the borders, repair leaves a mark alone whose photosites all have one full or
+  dark reading, on any ground that doesn't come out as white, or as black, in any colour before it's
+  corrected. The mark can be a rectangle of at least 2 by 2, or a one-pixel line in any direction, apart
+  from its ends.
+
+**The grey card** (src/card.stet)
+- It tallies just the rectangle's photosites, after repair, from the rows that it was handed. Each figure
+  is their exact mean light as a percentage of the grey's, rounded to the nearest with halves up.
+- It's refused as blown just if one of them is still full, and otherwise as out of range just if a
+  figure is.
 
 **Raw files** (src/well_formed.stet). The claims about files suppose that nobody changes one meanwhile.
 - The decoder accepts a header or a row just if it's well formed, checksum included, and gives the
@@ -114,9 +158,10 @@ Except where they rule out a crash, they're about runs that finish.
   bands have every row once.
 
 ## What's checked as it runs
-- The build checks the fitted arithmetic against the tables at every level, and that each curve climbs.
-- Each read of the buffers of readings and of light checks that the row is there, and each step of a
-  strip checks that it's the next one. The proofs rest on those checks.
+- The build checks the fitted arithmetic against the tables at every level, and that the densities and
+  each curve climb.
+- Each read of the buffers of readings, of repaired rows and of light checks that the row is there, and
+  each step of a strip checks that it's the next one. The proofs rest on those checks.
 - Each band checks that all of its own rows have passed, and a shared save checks that as many bands
   were written as there are.
 
@@ -124,13 +169,15 @@ Except where they rule out a crash, they're about runs that finish.
 - That a good file gets a picture, and never trips one of those checks or another guard.
 - The code around the pipeline, in src/main.stet and src/relay.stet: that it hands over the file's
   header and rows and the chosen options, runs every band, and writes the pixels where they belong.
-- The values in the tables of densities and tone curves, which the proofs share with the code. Each is
-  compared with floating point at every level.
+  So is reading a lamp from the command line, and that `card` checks the whole file before it answers.
+- The values in the tables of densities and tone curves, and the light of a grey code, which the proofs
+  share with the code. Each table is compared with floating point at every level.
 - The streamed picture also matches a second version of the stages on whole images
   (test/whole_image.stet), which shares nothing with src/. That's tried on generated readings, at
   every size up to 6 by 6, and where strips and bands meet. The built program is tried with every
-  method and curve, seven calibrations, and both the tables and the fitted arithmetic.
+  method and curve, seven calibrations, five corrections, and both the tables and the fitted arithmetic.
   slow/without_avx512.sh does the same for the AVX2 instructions, outside the gate.
+- `card` agrees with a plain mean over the whole repaired image.
 - `measure` agrees with a plain tally of the whole-image pictures, however the rows are cut into bands.
   `scene`, `shoot` and the rows of a PPM file are only tested too.
 - A refused file exits with 1. An output file is either finished or left as it was, also when the cores
@@ -138,7 +185,8 @@ Except where they rule out a crash, they're about runs that finish.
 - A single stuck photosite is repaired beside a straight edge. Thicker lines and discs survive repair,
   and so do marks of a white that only fills the green photosites.
 - An output that's also an input is rejected, however the two are reached (test/same_file.sh).
-- At the default size, each species has under half of bilinear's error and false colour.
+- At the default size, each species has under half of bilinear's error and false colour, also under a
+  warm lamp that's undone.
 - Twenty megapixels develop in under ten seconds.
 - No command takes 2 MB more for a picture that's 10 or 50 times as tall, with pipes or with shared
   files (test/memory.sh, which needs GNU time).
