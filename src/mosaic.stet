@@ -105,6 +105,13 @@ fn Mosaic.add_row(edit self) {
   if edit @raiser is some(raiser) {
     raiser.raise(@readings, @correction, y)
     strip.deal_all(raiser.raised, edit @lights[y % depth])
+    prove every shot: Shot {
+      if @readings.were_given(shot) and shot.correction == @correction {
+        has_row(@lights[y % depth], shot, y)
+      }
+    } by {
+      dealt_row_is_light(@lights[y % depth], raiser.raised, shot, y)
+    }
   } else {
     readings = @readings.row(y)
     balance.balance_row(@header.calibration, @correction, y, readings, edit @lights[y % depth])
@@ -117,6 +124,13 @@ fn Mosaic.add_row(edit self) {
 
   @first = max(@first, y + 1 - depth)
   @added += 1
+}
+
+proof fn dealt_row_is_light(strips: [Row<Light>], lights: [Light], shot: Shot, y: Int) {
+  require lights.size >= shot.frame.width + 2 * halo
+  require every at in 0..shot.frame.width + 2 * halo { lights[at] == shot.light(at - halo, y) }
+  require strip.are_dealt(strips, lights)
+  claim has_row(strips, shot, y)
 }
 
 // If no colour is dimmed, a full photosite is already white, so raising it would change nothing.

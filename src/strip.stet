@@ -100,16 +100,20 @@ pub inline fn deal<T: Plain>(pixels: [T], edit row: Row<T>) {
   }
 }
 
-// Deals a whole row with its halos out to the strips.
-pub simd fn deal_all(pixels: [Level], edit rows: [Row<Level>]) {
-  require pixels.size == rows.size * width + 2 * halo
-  claim every number in 0..rows.size {
+pub spec fn are_dealt(rows: [Row<Level>], pixels: [Level]) -> Bool {
+  pixels.size == rows.size * width + 2 * halo and every number in 0..rows.size {
     every phase in 0..phases {
       every k in 0..lanes {
         rows[number][phase][k] == pixels[number * width + phases * k + phase]
       }
     }
   }
+}
+
+// Deals a whole row with its halos out to the strips.
+pub simd fn deal_all(pixels: [Level], edit rows: [Row<Level>]) {
+  require pixels.size == rows.size * width + 2 * halo
+  claim are_dealt(rows, pixels)
 
   for number in 0..rows.size {
     deal(pixels[number * width..number * width + span], edit rows[number])
