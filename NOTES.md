@@ -2,9 +2,9 @@
 
 ## Open questions
 - Repair's guarantee has to cover pairs of stuck photosites near a border again, and repair has to decide
-  as it did. So it covers every pair that repair mends. One kind never was mended: a photosite in the two
-  outermost rows or columns, whose partner is a neighbour of its colour two further in. Mending that too
-  would change pictures that are developed with no options.
+  as it did. So it covers every pair that repair mends on a flat patch. One kind never was mended: a
+  photosite in the two outermost rows or columns, whose partner is a neighbour of its colour two further
+  in. Mending that too would change pictures that are developed with no options.
 
 ## Rules that must always hold
 1. With any options, my streamed picture is, bit for bit, what the same stages give on the whole image,
@@ -14,7 +14,8 @@
 3. Bright highlights clip. They never wrap round to dark. A flat patch that's blown in every colour comes
    out exactly neutral, whatever the options.
 4. A truncated or malformed raw file is refused, and never leaves me half a picture in a file.
-5. Twenty megapixels develop in seconds, in memory that depends only on the width. So does `card`'s memory.
+5. Twenty megapixels develop in seconds, in memory that depends only on the width. That goes for
+   `card`'s memory too.
 6. Fine scales show less false colour than they do with bilinear interpolation.
 7. Stuck pixels are repaired, and real detail isn't taken for them. No option changes what repair decides.
 
