@@ -11,7 +11,7 @@ import ./raw
 import ./repaired { RepairedRows }
 import ./rolling { mirror }
 import ./sensor { Light, Reading }
-import ./shot { Shot }
+import ./shot { Shot, mirrored }
 import ./strip { Row, halo }
 
 // The later stages finish this many rows of one strip before they go on to the next.
@@ -135,7 +135,7 @@ proof fn dealt_row_is_light(strips: [Row<Light>], lights: [Light], shot: Shot, y
 
 // If no colour is dimmed, a full photosite is already white, so raising it would change nothing.
 proof fn balanced_row_is_light(strips: [Row<Light>], readings: [Reading], shot: Shot, y: Int) {
-  require 0 <= y < shot.frame.height, repaired.has_row(readings, shot, y)
+  require repaired.has_row(readings, shot, mirrored(y, shot.frame.height))
   require model.dims_none(shot.calibration, shot.correction)
   require every number, row in strips {
     balance.is_balanced(row, shot.calibration, shot.correction, y, readings, number, strip.phases)
