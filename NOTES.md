@@ -1,10 +1,7 @@
 # Notes
 
 ## Open questions
-- Repair's guarantee has to cover pairs of stuck photosites near a border again, and repair has to decide
-  as it did. So it covers every pair that repair mends on a flat patch. One kind never was mended: a
-  photosite in the two outermost rows or columns, whose partner is a neighbour of its colour two further
-  in. Mending that too would change pictures that are developed with no options.
+None.
 
 ## Rules that must always hold
 1. With any options, my streamed picture is, bit for bit, what the same stages give on the whole image,
@@ -13,11 +10,14 @@
    higher `--exposure`.
 3. Bright highlights clip. They never wrap round to dark. A flat patch that's blown in every colour comes
    out exactly neutral, whatever the options.
-4. A truncated or malformed raw file is refused, and never leaves me half a picture in a file.
+4. A truncated or malformed raw file is refused, and never leaves me half a picture in a file. That
+   goes for damage outside a crop too.
 5. Twenty megapixels develop in seconds, in memory that depends only on the width. That goes for
    `card`'s memory too.
 6. Fine scales show less false colour than they do with bilinear interpolation.
 7. Stuck pixels are repaired, and real detail isn't taken for them. No option changes what repair decides.
+8. A crop shows exactly the rectangle that I asked for, as it looks in the full picture with the same
+   options.
 
 ## Other rules
 - A lamp is three whole percentages from 10 to 1000, in digits alone, with commas and no spaces.
@@ -30,9 +30,15 @@
   that `shoot` gives it, which is 737 for 116.
 - `card` checks the header, then the rectangle (exit 2), then every row, and only then whether the card
   is blown or out of range. So a rectangle outside the picture is reported ahead of a damaged row.
+- A crop is four whole numbers, in digits alone, with commas and no spaces. One that's malformed, or has
+  a side of 0, exits with 2 before the file is opened. One that's outside the picture, however large its
+  numbers, exits with 2 and gives the picture's size, after the header is checked and before any row is.
+- A crop of 500 by 500, anywhere in 5,472 by 3,648, takes under half of the whole picture's processor time.
 - A picture is 2 to 65,535 pixels wide and 2 to 4,294,967,295 high. It needs one whole tile of the
-  mosaic, and the upper limits are the raw header's.
-- If a file is refused while the output is a pipe, earlier rows may have gone out, but never the last.
+  mosaic, and the upper limits are the raw header's. So `shoot` and `measure` refuse a crop's PPM if it's
+  one pixel wide or high.
+- If a file is refused while the output is a pipe, earlier rows may have gone out, but never the last of
+  the picture, or of the crop.
 - An output that's the same file as an input is rejected, also if either is a redirected `-`. It can't
   see through a pipe, as in `cat a | darkroom develop - a`, and the shell's `>` empties a file first.
 - If both of `measure`'s files are bad, it names the one that goes bad at the earlier row, or the raw
@@ -44,9 +50,10 @@
 - Repair takes some blown or black detail for stuck photosites: a speck of one or two pixels, the tip
   of a line, a pixel that juts out from one, and a thin slanting line that's only so in one colour.
 - Repair prefers detail to removing clusters, so it can miss three or more nearby photosites that are
-  stuck the same way. It can also miss two at an edge, the outer one of the pair in the open question, one
-  that touches a line or is among bright and varied detail, and any in a picture under four pixels wide or
-  high.
+  stuck the same way. It can also miss two at an edge, one that touches a line or is among bright and
+  varied detail, and any in a picture under four pixels wide or high.
+- Repair leaves a stuck photosite in the two outermost rows or columns, if a neighbour of its colour two
+  further in is stuck the same way. The owner has accepted that as a limit.
 - Against a much darker ground, the outer pixels of a highlight can take on a strong colour, and a
   one-pixel diagonal line that only lies on green photosites comes out green or magenta.
 - Colours clip one at a time, so an overexposed colour shifts in hue on its way to white. Darkening
