@@ -1,10 +1,9 @@
 // Finds the lamp that a shot was taken under, from a grey card in it.
 import ./correction { Lamp, Percent }
 import ./model { colour_of }
+import ./rectangle { Rectangle }
 import ./repaired { RepairedRows }
-import ./sensor {
-  Calibration, Colour, Frame, Height, Reading, Width, colour_at, full_scale, is_odd, unit_gain,
-}
+import ./sensor { Calibration, Colour, Reading, colour_at, full_scale, is_odd, unit_gain }
 import ./shot { Shot }
 import ./strip { halo }
 import ./tone
@@ -13,11 +12,7 @@ import ./tone
 pub type Grey = u8 where 1 <= it <= 255
 
 // It's at least a tile in size, so it has every colour.
-pub data Rectangle { left: u32, top: u32, width: Width, height: Height }
-
-pub fn Rectangle.is_inside(self, frame: Frame) -> Bool {
-  @left + @width <= frame.width and @top + @height <= frame.height
-}
+pub type Patch = Rectangle where it.width >= 2 and it.height >= 2
 
 pub table Problem | message: Str {
   blown           | "the card is blown, so it needs a shorter exposure"
@@ -39,7 +34,7 @@ spec fn Tally.totals(self) -> Totals {
 
 // The card's repaired photosites of one colour, in the rows above `y` and to the left of `x` in
 // that row.
-spec fn totals_before(shot: Shot, card: Rectangle, colour: Colour, x: Int, y: Int) -> Totals {
+spec fn totals_before(shot: Shot, card: Patch, colour: Colour, x: Int, y: Int) -> Totals {
   decreases (max(y - card.top, 0), max(x - card.left, 0))
 
   if x <= card.left {
@@ -60,7 +55,7 @@ spec fn totals_before(shot: Shot, card: Rectangle, colour: Colour, x: Int, y: In
 // The card's photosites of each colour, after repair.
 pub type Survey { calibration: Calibration, tallies: [Tally; 3] = [Tally {}; 3] }
 
-spec fn Survey.has_reached(self, shot: Shot, card: Rectangle, x: Int, y: Int) -> Bool {
+spec fn Survey.has_reached(self, shot: Shot, card: Patch, x: Int, y: Int) -> Bool {
   @calibration == shot.calibration and every colour: Colour {
     @tallies[Int(colour)].totals() == totals_before(shot, card, colour, x, y)
   }
@@ -70,7 +65,7 @@ spec fn Survey.has_reached(self, shot: Shot, card: Rectangle, x: Int, y: Int) ->
 // order, but only for those in and near the card.
 pub fn survey<E>(
   edit rows: RepairedRows,
-  card: Rectangle,
+  card: Patch,
   read: fn(Size, edit [Reading]) fails E,
 ) -> Survey fails E {
   require card.is_inside(rows.header.frame)
@@ -82,7 +77,7 @@ pub fn survey<E>(
 
   var found = Survey { calibration: rows.header.calibration }
   rows.start_at(card.top)
-  for y in Int(card.top)..card.top + card.height {
+  for y in card.top..card.top + card.height {
     // The rows above this one have been tallied.
     invariant every shot: Shot {
       if rows.were_given(shot) { found.has_reached(shot, card, card.left, y) }
@@ -95,7 +90,7 @@ pub fn survey<E>(
   found
 }
 
-spec fn Survey.is_at_row(self, shot: Shot, card: Rectangle, y: Int, readings: [Reading]) -> Bool {
+spec fn Survey.is_at_row(self, shot: Shot, card: Patch, y: Int, readings: [Reading]) -> Bool {
   card.is_inside(shot.frame)
     and y >= card.top
     and repaired.has_row(readings, shot, y)
@@ -103,12 +98,12 @@ spec fn Survey.is_at_row(self, shot: Shot, card: Rectangle, y: Int, readings: [R
 }
 
 // Takes row `y` with its halos.
-fn Survey.add_row(edit self, card: Rectangle, y: Size, readings: [Reading]) {
+fn Survey.add_row(edit self, card: Patch, y: Size, readings: [Reading]) {
   claim every shot: Shot {
     if (old self).is_at_row(shot, card, y, readings) { @has_reached(shot, card, card.left, y + 1) }
   }
 
-  for x in Int(card.left)..card.left + card.width {
+  for x in card.left..card.left + card.width {
     invariant every shot: Shot {
       if (old self).is_at_row(shot, card, y, readings) { @has_reached(shot, card, x, y) }
     }

@@ -1,6 +1,7 @@
 import /test/whole_image
 import ./raw
 import ./samples { Texture, noise, plain_shot, usual }
+import ./sensor { Frame }
 
 fn lamp_of(header: raw.Header, readings: [Reading], card: Rectangle, grey: Grey) -> Lamp {
   var rows = RepairedRows(header)
@@ -79,12 +80,7 @@ test "the lamp is that of the whole repaired image" (
 ) {
   frame = Frame { width: 2 + across.sum(), height: 2 + down.sum() }
   header = raw.Header { frame, calibration: calibration else usual }
-  card = Rectangle {
-    left: u32(across[0]),
-    top: u32(down[0]),
-    width: 2 + across[1],
-    height: 2 + down[1],
-  }
+  card = Rectangle { left: across[0], top: down[0], width: 2 + across[1], height: 2 + down[1] }
 
   readings = noise(frame, texture, seed)
   figures = whole_image.card(

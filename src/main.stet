@@ -7,7 +7,7 @@ import io
 import settings
 import ./bands { Band }
 import ./camera { Camera }
-import ./card { Grey, Rectangle }
+import ./card { Grey, Patch }
 import ./correction { Correction, Lamp, Percent, white_lamp }
 import ./develop { Developer, Method, Recipe }
 import ./input { PictureFile, RawFile, Refused }
@@ -15,6 +15,7 @@ import ./measure { Score }
 import ./mosaic
 import ./ppm
 import ./raw
+import ./rectangle { Rectangle }
 import ./relay
 import ./repaired { RepairedRows }
 import ./scene { Scene }
@@ -90,6 +91,14 @@ fn require_distinct(source: Path?, target: Path?) {
   to = io.stat(target else "/dev/stdout") else return
   if from.is_same_file(to) and from.kind is not :char_device | :socket {
     fail error.other("the output would overwrite the input")
+  }
+}
+
+fn require_inside(part: Rectangle, frame: Frame) {
+  if not part.is_inside(frame) {
+    fail error.other(
+      "the rectangle isn't inside the picture, which is {frame.width} by {frame.height}"
+    )
   }
 }
 
@@ -248,18 +257,14 @@ fn measure_streams(
   }
 }
 
-fn find_lamp(source: Path?, rectangle: Rectangle, grey: Grey) {
+fn find_lamp(source: Path?, patch: Patch, grey: Grey) {
   require_distinct(source, none)
   var file = RawFile.open(source)
   frame = file.header().frame
-  if not rectangle.is_inside(frame) {
-    fail error.other(
-      "the rectangle isn't inside the picture, which is {frame.width} by {frame.height}"
-    )
-  }
+  require_inside(patch, frame)
 
   var rows = RepairedRows(file.header())
-  found = card.survey(edit rows, rectangle, (y, edit row) => {
+  found = card.survey(edit rows, patch, (y, edit row) => {
     if file.rows_read < y { file.check_rows(y) }
     file.read_row(edit row)
   })
