@@ -7,7 +7,8 @@ import ./mosaic { Mosaic, batch }
 import ./place { Place }
 import ./ppm
 import ./raw
-import ./sensor { Reading }
+import ./rectangle { Length }
+import ./sensor { Frame, Reading }
 import ./shot { Shot }
 import ./strip { Colours, Rgb, byte_at, halo, lanes, phases }
 import ./tone { Curve, Toner }
@@ -17,19 +18,32 @@ pub type Method = homogeneity | bilinear
 // `has_wide_vectors` chooses fitted arithmetic over tables. The picture is the same either way.
 pub data Recipe { correction: Correction, method: Method, curve: Curve, has_wide_vectors: Bool }
 
-// `demosaics` has one for each strip. It's empty until the directed method is first asked for.
+// The part of each row that's wanted.
+pub data Columns { left: Size, width: Length }
+
+pub fn Columns.all(frame: Frame) -> Columns { Columns { left: 0, width: frame.width } }
+
+fn Columns.first_strip(self) -> Size { @left / strip.width }
+
+// The strip after their last.
+fn Columns.end_strip(self) -> Size { (@left + @width).ceil_div(strip.width) }
+
+// `demosaics` has one for each strip that has any of the columns, if the directed method is wanted.
 pub type Developer {
   pub readonly mosaic: Mosaic,
+  pub readonly columns: Columns,
   pub readonly curve: Curve,
   has_wide_vectors: Bool,
   demosaics: List<Demosaic>,
   scratch: Box<Scratch>,
   top: Size = 0,
 }
-  claim @top % 2 == 0
+  claim @top % 2 == 0 and @columns.left + @columns.width <= @mosaic.header.frame.width
   claim every shot: Shot {
     if @mosaic.was_given(shot) {
-      every number, demosaic in @demosaics { demosaic.is_on(descent(shot, number, @top)) }
+      every i, demosaic in @demosaics {
+        demosaic.is_on(descent(shot, @columns.first_strip() + i, @top))
+      }
     }
   }
 
@@ -40,11 +54,15 @@ spec fn descent(shot: Shot, number: Int, top: Int) -> Descent {
 // The header, the correction and each row that it has read, were the shot's.
 pub spec fn Developer.was_given(self, shot: Shot) -> Bool { @mosaic.was_given(shot) }
 
-// It has the same header and curve as it had, and hasn't forgotten any row that it was given.
+// It has the same header, columns and curve as it had, and hasn't forgotten any row that it was
+// given.
 spec fn Developer.continues(self, before: Developer) -> Bool {
-  @mosaic.header == before.mosaic.header and @curve == before.curve and every shot: Shot {
-    if @was_given(shot) { before.was_given(shot) }
-  }
+  @mosaic.header == before.mosaic.header
+    and @columns == before.columns
+    and @curve == before.curve
+    and every shot: Shot {
+      if @was_given(shot) { before.was_given(shot) }
+    }
 }
 
 // What has to be made of a shot.
@@ -65,11 +83,11 @@ pub spec fn Print.is_in_strip(self, rgb: Rgb, number: Int, y: Int) -> Bool {
   }
 }
 
-// `line` has the first `count` pixels of row `y`, or all that there's room for.
-pub spec fn Print.is_in_line(self, line: [u8], y: Int, count: Int) -> Bool {
+// `line` has the pixels of row `y` from `left` up to `end`, or all that there's room for.
+pub spec fn Print.is_in_line(self, line: [u8], y: Int, left: Int, end: Int) -> Bool {
   opaque
-  every at in 0..min(3 * count, line.size) {
-    line[at] == @shot.code(@method, @curve, at % 3, at / 3, y)
+  every at in 0..min(3 * (end - left), line.size) {
+    line[at] == @shot.code(@method, @curve, at % 3, left + at / 3, y)
   }
 }
 
@@ -82,23 +100,25 @@ pub spec fn line_of(pixels: [u8], size: Int, row: Int) -> [u8] {
   }
 }
 
-// `pixels` has the given number of whole rows, from row `top` on.
-pub spec fn Print.is_in(self, pixels: [u8], top: Int, rows: Int) -> Bool {
-  width = @shot.frame.width
+// `pixels` has those columns of the given number of rows, from row `top` on.
+pub spec fn Print.is_in(self, pixels: [u8], columns: Columns, top: Int, rows: Int) -> Bool {
+  Columns { left, width } = columns
   every row in 0..rows {
-    @is_in_line(line_of(pixels, 3 * width, row), top + row, width)
+    @is_in_line(line_of(pixels, 3 * width, row), top + row, left, left + width)
   }
 }
 
 // `methods` has those that will be asked for.
 pub fn Developer.new(
   header: raw.Header,
+  columns: Columns,
   correction: Correction,
   methods: [Method],
   curve: Curve,
   has_wide_vectors: Bool,
 ) -> Developer {
-  claim result.curve == curve
+  require columns.left + columns.width <= header.frame.width
+  claim result.columns == columns and result.curve == curve
   claim every shot: Shot {
     result.was_given(shot)
       == (shot.frame == header.frame
@@ -106,10 +126,10 @@ pub fn Developer.new(
         and shot.correction == correction)
   }
 
-  lights = Mosaic(header, correction)
-  count = if methods.has(:homogeneity) { lights.strips } else { 0 }
+  count = if methods.has(:homogeneity) { columns.end_strip() - columns.first_strip() } else { 0 }
   Developer {
-    mosaic: lights,
+    mosaic: Mosaic(header, correction),
+    columns,
     curve,
     has_wide_vectors,
     demosaics: List.filled(count, Demosaic()),
@@ -138,8 +158,8 @@ pub fn Developer.prepare<E>(edit self, y: Size, end: Size, read: fn(Size, edit [
     for first in 0..warm_up by batch / 2 {
       last = min(first + batch / 2, warm_up)
       @mosaic.prepare(@top + 2 * (last - warm_up), read)
-      for number in 0..@demosaics.size {
-        for step in first..last { @advance(number, step) }
+      for i in 0..@demosaics.size {
+        for step in first..last { @advance(@columns.first_strip() + i, step) }
       }
     }
   }
@@ -148,7 +168,10 @@ pub fn Developer.prepare<E>(edit self, y: Size, end: Size, read: fn(Size, edit [
 }
 
 fn Developer.advance(edit self, number: Size, step: Size) {
-  claim @mosaic == old @mosaic and @curve == old @curve and @top == old @top
+  claim @mosaic == old @mosaic
+    and @columns == old @columns
+    and @curve == old @curve
+    and @top == old @top
   claim every shot: Shot {
     if @was_given(shot) and step >= warm_up {
       Place { shot, number }.has_directed(@scratch.colours, @top + 2 * (step - warm_up))
@@ -156,7 +179,7 @@ fn Developer.advance(edit self, number: Size, step: Size) {
   }
 
   y = @top - halo + 2 * step
-  @demosaics[number].advance(
+  @demosaics[number - @columns.first_strip()].advance(
     step,
     @mosaic.row(number, y),
     @mosaic.row(number, y + 1),
@@ -168,7 +191,7 @@ fn Developer.advance(edit self, number: Size, step: Size) {
 // Finishes rows `y` and `y + 1` of one strip. Each pair of a batch has to be asked for, in order.
 pub fn Developer.finish_pair(edit self, method: Method, number: Size, y: Size, edit out: [Rgb; 2]) {
   require y % 2 == 0, y >= @top
-  claim @mosaic == old @mosaic and @curve == old @curve
+  claim @mosaic == old @mosaic and @columns == old @columns and @curve == old @curve
   claim every shot: Shot {
     if @was_given(shot) {
       every row in 0..2 {
@@ -235,8 +258,8 @@ proof fn tones_strip(
   claim print.is_in_strip(out, number, y + row)
 }
 
-// Fills `pixels` with whole rows of the picture, starting at `top`, which is where the last call
-// ended.
+// Fills `pixels` with its columns of the picture's rows, starting at `top`, which is where the last
+// call ended.
 pub fn Developer.develop<E>(
   edit self,
   method: Method,
@@ -247,17 +270,22 @@ pub fn Developer.develop<E>(
   claim @continues(old self)
   claim every shot: Shot {
     if succeeds and @was_given(shot) {
-      Print { shot, method, curve: @curve }.is_in(pixels, top, pixels.size / (3 * shot.frame.width))
+      Print { shot, method, curve: @curve }.is_in(
+        pixels,
+        @columns,
+        top,
+        pixels.size / (3 * @columns.width),
+      )
     }
   }
 
-  row_size = ppm.row_size(@mosaic.header.frame.width)
+  row_size = ppm.row_size(@columns.width)
   bottom = top + pixels.size / row_size
   for y in top..bottom by batch {
     invariant @continues(old self)
     invariant every shot: Shot {
       if @was_given(shot) {
-        Print { shot, method, curve: @curve }.is_in(pixels, top, y - top)
+        Print { shot, method, curve: @curve }.is_in(pixels, @columns, top, y - top)
       }
     }
 
@@ -269,24 +297,30 @@ pub fn Developer.develop<E>(
 
 fn Developer.write_batch(edit self, method: Method, top: Size, edit pixels: [u8]) {
   claim never allocates
-  claim @mosaic == old @mosaic and @curve == old @curve
+  claim @mosaic == old @mosaic and @columns == old @columns and @curve == old @curve
   claim every shot: Shot {
     if @was_given(shot) {
-      Print { shot, method, curve: @curve }.is_in(pixels, top, pixels.size / (3 * shot.frame.width))
+      Print { shot, method, curve: @curve }.is_in(
+        pixels,
+        @columns,
+        top,
+        pixels.size / (3 * @columns.width),
+      )
     }
   }
 
-  row_size = ppm.row_size(@mosaic.header.frame.width)
+  row_size = ppm.row_size(@columns.width)
   rows = pixels.size / row_size
   var pair: [Rgb; 2] = [[[[0; 64]; 4]; 3]; 2], spare = [u8(0); 3 * strip.span]
-  for number in 0..@mosaic.strips {
-    invariant @mosaic == old @mosaic and @curve == old @curve
+  for number in @columns.first_strip()..@columns.end_strip() {
+    invariant @mosaic == old @mosaic and @columns == old @columns and @curve == old @curve
     invariant every shot: Shot {
       if @was_given(shot) {
         every r in 0..rows {
           Print { shot, method, curve: @curve }.is_in_line(
             line_of(pixels, row_size, r),
             top + r,
+            @columns.left,
             strip.width * number,
           )
         }
@@ -294,7 +328,7 @@ fn Developer.write_batch(edit self, method: Method, top: Size, edit pixels: [u8]
     }
 
     for row in 0..rows {
-      invariant @mosaic == old @mosaic and @curve == old @curve
+      invariant @mosaic == old @mosaic and @columns == old @columns and @curve == old @curve
       invariant every shot: Shot {
         if @was_given(shot) {
           print = Print { shot, method, curve: @curve }
@@ -302,6 +336,7 @@ fn Developer.write_batch(edit self, method: Method, top: Size, edit pixels: [u8]
             print.is_in_line(
               line_of(pixels, row_size, r),
               top + r,
+              @columns.left,
               strip.width * if r < row { number + 1 } else { number },
             )
           }
@@ -313,6 +348,7 @@ fn Developer.write_batch(edit self, method: Method, top: Size, edit pixels: [u8]
       write_strip(
         pair[row % 2],
         number,
+        @columns.left,
         edit pixels[row * row_size..(row + 1) * row_size],
         edit spare,
       )
@@ -323,43 +359,68 @@ fn Developer.write_batch(edit self, method: Method, top: Size, edit pixels: [u8]
   }
 }
 
-inline fn write_strip(rgb: Rgb, number: Size, edit line: [u8], edit spare: [u8; 3 * strip.span]) {
+// `line` starts at column `left` of the picture.
+inline fn write_strip(
+  rgb: Rgb,
+  number: Size,
+  left: Size,
+  edit line: [u8],
+  edit spare: [u8; 3 * strip.span],
+) {
   claim every print: Print {
     every y: Int {
-      if line.size == 3 * print.shot.frame.width
+      if 3 * left + line.size <= 3 * print.shot.frame.width
           and print.is_in_strip(rgb, number, y)
-          and print.is_in_line(old line, y, strip.width * number) {
-        print.is_in_line(line, y, strip.width * (number + 1))
+          and print.is_in_line(old line, y, left, strip.width * number) {
+        print.is_in_line(line, y, left, strip.width * (number + 1))
       }
     }
   } by {
-    adds_strip(print, y, rgb, number, old line, line)
+    adds_strip(print, y, rgb, number, left, old line, line)
   }
 
-  edit rest = line[3 * number * strip.width..]
+  // The first strip can start before the line does.
+  start = 3 * (number * strip.width - left)
+  edit rest = line[max(start, 0)..]
 
   // What a strip writes beyond its own pixels, the next one overwrites.
-  if rest.size >= spare.size {
+  if start >= 0 and rest.size >= spare.size {
     strip.write_pixels(rgb, edit rest[..spare.size])
   } else {
     strip.write_pixels(rgb, edit spare)
-    rest.copy_from(spare[..rest.size])
+    wanted = spare[max(-start, 0)..].first_items(rest.size)
+    rest[..wanted.size].copy_from(wanted)
   }
 }
 
-proof fn adds_strip(print: Print, y: Int, rgb: Rgb, number: Size, before: [u8], line: [u8]) {
-  left = 3 * number * strip.width
+proof fn adds_strip(
+  print: Print,
+  y: Int,
+  rgb: Rgb,
+  number: Size,
+  left: Size,
+  before: [u8],
+  line: [u8],
+) {
+  start = 3 * (number * strip.width - left)
+  (from, to) = (max(start, 0), min(start + 3 * strip.width, line.size))
 
-  require left <= line.size, line.size == before.size == 3 * print.shot.frame.width
-  require line[..left] == before[..left], strip.has_pixels(line[left..], rgb, 3 * strip.width)
-  require print.is_in_strip(rgb, number, y), print.is_in_line(before, y, strip.width * number)
+  require from <= line.size,
+    line.size == before.size,
+    3 * left + line.size <= 3 * print.shot.frame.width
+  require line[..from] == before[..from]
+  require every at in from..to {
+    line[at] == strip.byte_past_halo(rgb[(at - start) % 3], (at - start) / 3)
+  }
 
-  claim print.is_in_line(line, y, strip.width * (number + 1))
+  require print.is_in_strip(rgb, number, y), print.is_in_line(before, y, left, strip.width * number)
 
-  prove every at in left..min(left + 3 * strip.width, line.size) {
-    line[at] == print.shot.code(print.method, print.curve, at % 3, at / 3, y)
+  claim print.is_in_line(line, y, left, strip.width * (number + 1))
+
+  prove every at in from..to {
+    line[at] == print.shot.code(print.method, print.curve, at % 3, left + at / 3, y)
   } by {
-    x = at / 3 - number * strip.width
+    x = left + at / 3 - number * strip.width
     prove line[at] == byte_at(rgb[at % 3], x % phases, x / phases + 1)
   }
 }

@@ -1,4 +1,5 @@
 import arrays
+import /test/whole_image
 import ./correction { Lamp, uncorrected }
 import ./samples { Texture, darker, noise, usual, whole }
 import ./sensor { Calibration, Frame, colour_at, is_odd }
@@ -22,7 +23,8 @@ fn streamed(
   has_wide_vectors: Bool = true,
   correction: Correction = uncorrected,
 ) -> List<u8> {
-  var developer = Developer(header, correction, [method], curve, has_wide_vectors)
+  var developer =
+    Developer(header, Columns.all(header.frame), correction, [method], curve, has_wide_vectors)
   var pixels = List.filled(3 * readings.size, u8(0))
   developer.develop(
     method,
@@ -94,6 +96,29 @@ test "they match wherever the last batch of rows ends" {
   readings = noise(header.frame, :wild, 4)
   method = each(Method.all)
   expect_match(header, readings, method)
+}
+
+test "any columns match the whole image's, on either side of where strips meet" {
+  header = raw.Header { frame: Frame { width: 735, height: 2 }, calibration: usual }
+  readings = noise(header.frame, :wild, 5)
+  method = each(Method.all)
+  full = whole(header, readings, method, :natural)
+  edges = [0, 1, 239, 240, 241, 256, 480, 497, 734, 735]
+  for i, left in edges {
+    for right in edges[i + 1..] {
+      width = right - left
+      var developer =
+        Developer(header, Columns { left, width }, uncorrected, [method], :natural, false)
+      var pixels = List.filled(3 * width * 2, u8(0))
+      developer.develop(
+        method,
+        0,
+        edit pixels,
+        (y, edit row) => row.copy_from(readings.chunk(y, row.size)),
+      )
+      expect pixels == whole_image.cropped(full, 735, left, 0, width, 2)
+    }
+  }
 }
 
 test "a flat patch of any colour stays flat" (

@@ -9,7 +9,7 @@ import ./bands { Band }
 import ./camera { Camera }
 import ./card { Grey, Patch }
 import ./correction { Correction, Lamp, Percent, white_lamp }
-import ./develop { Developer, Method, Recipe }
+import ./develop { Columns, Developer, Method, Recipe }
 import ./input { PictureFile, RawFile, Refused }
 import ./measure { Score }
 import ./mosaic
@@ -170,6 +170,7 @@ fn develop_stream(source: Path?, target: Path?, recipe: Recipe) {
   row_size = ppm.row_size(frame.width)
   var developer = Developer(
     file.header(),
+    Columns.all(frame),
     recipe.correction,
     [recipe.method],
     recipe.curve,

@@ -1,7 +1,7 @@
 // Measures the error of each method against the original scene, while the rows stream past.
 import ./bands { Band }
 import ./correction { Correction }
-import ./develop { Developer, Method }
+import ./develop { Columns, Developer, Method }
 import ./logarithm { fraction_bits, log2 }
 import ./mosaic { batch }
 import ./ppm
@@ -132,7 +132,8 @@ pub fn compare<E>(
   var score = Score()
 
   // The natural curve is the one that a scene is encoded with.
-  var developer = Developer(header, correction, Method.all, :natural, has_wide_vectors)
+  var developer =
+    Developer(header, Columns.all(header.frame), correction, Method.all, :natural, has_wide_vectors)
   developer.start_at(band.top)
 
   // The last strip reads past the end of its row.

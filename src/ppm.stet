@@ -14,7 +14,10 @@ pub table Damage   | message: Str {
 
 pub fn header(frame: Frame) -> Text { "P6\n{frame.width} {frame.height}\n255\n" }
 
-pub fn row_size(width: Width) -> Size { 3 * width }
+// A crop can be narrower than any picture that's read.
+type RowWidth = Int where 1 <= it <= 0xffff
+
+pub fn row_size(width: RowWidth) -> Size { 3 * width }
 
 // Takes the header a byte at a time from `next`, since comments can make it any length.
 pub fn read_header<E>(next: fn() -> u8? fails E) -> Frame fails E | Damage {

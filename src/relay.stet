@@ -7,7 +7,7 @@ import file_changes { Writer }
 import io
 import tasks
 import ./bands
-import ./develop { Developer, Recipe }
+import ./develop { Columns, Developer, Recipe }
 import ./ppm
 import ./stored { StoredRaw }
 
@@ -89,7 +89,8 @@ pub fn develop(file: StoredRaw, recipe: Recipe, target: Path, bytes_per_sync: Si
 fn do_chores(file: StoredRaw, recipe: Recipe, bytes_per_sync: Size, changed: tasks.Notify) {
   frame = file.header().frame
   Recipe { correction, method, curve, has_wide_vectors } = recipe
-  var developer = Developer(file.header(), correction, [method], curve, has_wide_vectors)
+  var developer =
+    Developer(file.header(), Columns.all(frame), correction, [method], curve, has_wide_vectors)
   var rows = file.rows()
   loop {
     match take changed.wait_for_item(() => Chores.next_chore()) {

@@ -161,6 +161,24 @@ pub fn toned(picture: Picture, curve: Curve) -> List<u8> {
   picture.flat_map(pixel => pixel.map(light => code_of(light, curve)))
 }
 
+// The bytes of the pixels that are in a rectangle of a finished picture.
+pub fn cropped(
+  bytes: [u8],
+  full_width: Int,
+  left: Int,
+  top: Int,
+  width: Int,
+  height: Int,
+) -> List<u8> {
+  var kept = List<u8>()
+  for at, byte in bytes {
+    (x, y) = (at / 3 % full_width, at / 3 / full_width)
+    if left <= x < left + width and top <= y < top + height { kept.push(byte) }
+  }
+
+  kept
+}
+
 pub fn bilinear(shot: Shot) -> Picture {
   mosaic = balanced(shot)
   mosaic.each_pixel((x, y) => arrays.map([red, green, blue], c => mean_near(mosaic, x, y, c))).cells
