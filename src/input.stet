@@ -92,6 +92,14 @@ pub fn RawFile.check_rows(edit self, count: Size) {
   while @rows_read < count { @read_row(edit readings) }
 }
 
+// Reads row `y`, after checking any that come before it and haven't been read.
+pub fn RawFile.read_row_at(edit self, y: Size, edit readings: [Reading]) {
+  require y >= @rows_read
+
+  if @rows_read < y { @check_rows(y) }
+  @read_row(edit readings)
+}
+
 pub type PictureFile {
   reader: io.Reader,
   pub readonly frame: Frame,

@@ -54,6 +54,7 @@ data Develop {
   curve: tone.Curve = :natural,   // the tone curve
   exposure: Percent = 100,        // multiplies the light
   light: Lamp = white_lamp,       // the lamp that the shot was taken under
+  crop: Rectangle?,               // develop just this part, whose top left pixel is X, Y
 }
 
 data Measure {
@@ -73,7 +74,8 @@ Develop is cli.Cli {
   method as "--method",
   curve as "--curve",
   exposure as "--exposure PERCENT",
-  light as "--light R,G,B"
+  light as "--light R,G,B",
+  crop as "--crop X,Y,WIDTH,HEIGHT"
 }
 
 Measure is cli.Cli { exposure as "--exposure PERCENT", light as "--light R,G,B" }
@@ -108,7 +110,7 @@ fn paint_file(target: Path?, options: Paint) {
   row_size = ppm.row_size(frame.width)
   var band = List.filled(rows_per_band * row_size, u8(0))
   io.save_or_print(target, write => {
-    write(ppm.header(frame))
+    write(ppm.header(frame.width, frame.height))
     for top in 0..frame.height by rows_per_band {
       band.truncate((frame.height - top) * row_size)
       band.parallel_chunks(
@@ -148,7 +150,8 @@ fn develop_file(source: Path?, target: Path?, options: Develop) {
     has_wide_vectors: wants_wide_vectors(),
   }
 
-  if not develop_stored(source, target, recipe) { develop_stream(source, target, recipe) }
+  if options.crop is none and develop_stored(source, target, recipe) { return }
+  develop_stream(source, target, recipe, options.crop)
 }
 
 // Shares the picture among the cores. Returns false, and writes nothing, unless it's large enough
@@ -164,25 +167,39 @@ fn develop_stored(source: Path?, target: Path?, recipe: Recipe) -> Bool {
   true
 }
 
-fn develop_stream(source: Path?, target: Path?, recipe: Recipe) {
+fn develop_stream(source: Path?, target: Path?, recipe: Recipe, crop: Rectangle?) {
   var file = RawFile.open(source)
   frame = file.header().frame
-  row_size = ppm.row_size(frame.width)
+  part = crop else Rectangle.all(frame)
+  require_inside(part, frame)
+  row_size = ppm.row_size(part.width)
   var developer = Developer(
     file.header(),
-    Columns.all(frame),
+    Columns { left: part.left, width: part.width },
     recipe.correction,
     [recipe.method],
     recipe.curve,
     recipe.has_wide_vectors,
   )
+
+  // Rows are finished in pairs, so above an odd top, there's one that isn't written.
+  (first, bottom) = (part.top - part.top % 2, part.top + part.height)
+  developer.start_at(first)
   var pixels = List.filled(mosaic.batch * row_size, u8(0))
   io.save_or_print(target, write => {
-    write(ppm.header(frame))
-    for top in 0..frame.height by mosaic.batch {
-      pixels.truncate((frame.height - top) * row_size)
-      developer.develop(recipe.method, top, edit pixels, (_, edit row) => file.read_row(edit row))
-      write(pixels)
+    write(ppm.header(part.width, part.height))
+    for top in first..bottom by mosaic.batch {
+      pixels.truncate((bottom - top) * row_size)
+      developer.develop(
+        recipe.method,
+        top,
+        edit pixels,
+        (y, edit row) => file.read_row_at(y, edit row),
+      )
+
+      // The last rows wait for the rest of the file, so a refused one never fills a pipe's picture.
+      if top + mosaic.batch >= bottom { file.check_rows(frame.height) }
+      write(pixels[max(part.top - top, 0) * row_size..])
     }
   })
 }
@@ -265,10 +282,7 @@ fn find_lamp(source: Path?, patch: Patch, grey: Grey) {
   require_inside(patch, frame)
 
   var rows = RepairedRows(file.header())
-  found = card.survey(edit rows, patch, (y, edit row) => {
-    if file.rows_read < y { file.check_rows(y) }
-    file.read_row(edit row)
-  })
+  found = card.survey(edit rows, patch, (y, edit row) => file.read_row_at(y, edit row))
 
   // Damage below the card comes ahead of anything that's wrong with the card.
   file.check_rows(frame.height)

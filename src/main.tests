@@ -2,7 +2,8 @@
 import server/scenarios {
   CommandResult, check_all_or_nothing, read_file, read_file_bytes, run_command, write_file,
 }
-import ./samples { tall_raw }
+import /test/whole_image
+import ./samples { Texture, noise, raw_file, tall_raw, usual }
 import ./sensor { Calibration, Frame }
 
 // A flat orange picture of 3 by 4 pixels.
@@ -199,7 +200,7 @@ test "shoot refuses a damaged picture" with scenarios {
 test "scene writes every row in order, across the bands that it's painted in" with scenarios {
   frame = Frame { width: 7, height: each(2, 32, 33, 70) }
   butterfly = Scene(frame, 3)
-  var expected = copy ppm.header(frame).bytes, row = List.filled(21, u8(0))
+  var expected = copy ppm.header(frame.width, frame.height).bytes, row = List.filled(21, u8(0))
   for y in 0..frame.height {
     butterfly.paint_row(y, edit row)
     expected.extend(row)
@@ -409,5 +410,138 @@ test "card finds its rows far down a file" with scenarios {
     expect run_command("shoot tall.ppm tall.raw --stuck 0") == CommandResult {}
     expect run_command("card tall.raw 1 {top} 2 2")
       == CommandResult { stdout: "--light 100,100,100\n" }
+  })
+}
+
+test "crops of a small wing, from one pixel to all of them" with scenarios {
+  wing = "P6\n9 7\n255\n"
+    + "iVLaYDbPBlZDmNJhKLgXEfWCcOJoOCaKDgPCjUDgPLgWEaVGfOEcUEaUBjVEpUCpZLfLEaVGaXFmKHbPJ"
+    + "gNDoVIlSHdVEbXBgUIlOFiMEkTCcOLjZCbMJmLDlSHnOAbZFgOLeXBfXFeLGjOHfYHkZEjZGeNGfZFfMH"
+    + "iVBlLElSHiTFfKHiUKiYElVElXF"
+  whole = "P6\n9 7\n255\n"
+    + "mVLeODgPChQDeNAmZLkXK`OC`OCoWK`K?gPCmUHgPCjWIaOD`OCcQElUHhQEmUHtZLbL?hUGkXKfTHaPD"
+    + "gPCoVIlTFoVGbK=hUFlYJ^MAkYLfOCfOCdM?lSDkSCcQAmZIn\\LiXHfNCcL@jQCtYHkRAnZHeTDhZIfYH"
+    + "oVIiQEmSEsXFcK;s^KgYHbUEeXG"
+  (options, expected) = each(
+    ("0,0,9,7", whole),
+    ("3,1,4,3", "P6\n4 3\n255\nmUHgPCjWIaODtZLbL?hUGkXKoVGbK=hUFlYJ"),
+    ("8,6,1,1", "P6\n1 1\n255\neXG"),
+    (
+      "2,3,7,2 --method bilinear --curve vivid --exposure 80 --light 110,100,70",
+      "P6\n7 2\n255\nT?@OABI>@OA>TAAS8ES=ES8>P@>N?=OB;PFAPBGPCG",
+    ),
+  )
+
+  with_tool(() => {
+    write_file("wing.ppm", wing)
+    expect run_command("shoot wing.ppm wing.raw --stuck 0") == CommandResult {}
+    expect run_command("develop wing.raw - --crop {options}") == CommandResult { stdout: expected }
+    expect run_command("develop wing.raw - --crop 6,2,4,3") == CommandResult {
+      exit_code: 2,
+      stderr: "darkroom: the rectangle isn't inside the picture, which is 9 by 7\n",
+    }
+  })
+}
+
+// The stages look up to eleven pixels away, so some borders are within their reach and some aren't.
+type Gap = Int where 0 <= it <= 14
+
+// Each array has the pixels before the crop, those after its first, and those beyond it.
+test "a crop is that rectangle of the whole-image picture" (
+  across: [Gap; 3],
+  down: [Gap; 3],
+  chosen: Correction?,
+  texture: Texture,
+  method: Method,
+  curve: tone.Curve,
+  seed: u32,
+) with scenarios {
+  frame = Frame { width: max(1 + across.sum(), 2), height: max(1 + down.sum(), 2) }
+  (left, top, width, height) = (across[0], down[0], 1 + across[1], 1 + down[1])
+  header = raw.Header { frame, calibration: usual }
+  readings = noise(frame, texture, seed)
+  applied = chosen else correction.uncorrected
+  full = samples.whole(header, readings, method, curve, applied)
+  pixels = whole_image.cropped(full, frame.width, left, top, width, height)
+  options = "--method {method} --curve {curve} --exposure {applied.exposure} --light {applied.lamp}"
+  with_tool(() => {
+    expect run_command(
+      "develop - out.ppm --crop {left},{top},{width},{height} {options}",
+      input: raw_file(header, readings),
+    ) == CommandResult {}
+    expect read_file_bytes("out.ppm") == concat(["P6\n{width} {height}\n255\n", pixels])
+  })
+}
+
+test "a crop that's malformed, empty or outside the picture exits with 2, and writes nothing"
+    with scenarios {
+  target = each("-", "out.ppm")
+  with_tool(() => {
+    for outside in [
+      "3,0,1,1", "0,4,1,1", "1,0,3,4", "0,1,3,4", "0,0,65536,1", "0,18446744073709551616,1,1",
+    ] {
+      expect run_command("develop orange.raw {target} --crop {outside}") == CommandResult {
+        exit_code: 2,
+        stderr: "darkroom: the rectangle isn't inside the picture, which is 3 by 4\n",
+      }
+    }
+
+    for wrong in ["2,2,0,3", "0,0,1,0", "2,2,3", "0,0,1,1,1", "+0,0,1,1"] {
+      result = run_command("develop orange.raw {target} --crop {wrong}")
+      expect result.exit_code == 2
+        and result.stdout == ""
+        and result.stderr.contains("four whole numbers")
+    }
+
+    expect read_file("out.ppm") is none
+  })
+}
+
+test "no other command takes a crop" with scenarios {
+  command = each(
+    "scene - --width 3 --height 4",
+    "shoot flat.ppm -",
+    "measure flat.ppm orange.raw",
+    "card orange.raw 0 0 2 2",
+  )
+
+  with_tool(() => {
+    write_file("flat.ppm", flat_ppm(3, 4, [192, 128, 64]))
+    result = run_command("{command} --crop 0,0,2,2")
+    expect result.exit_code == 2 and result.stdout == "" and result.stderr.contains("--crop")
+  })
+}
+
+test "damage above, in or below a crop is refused, and never gives the whole crop" with scenarios {
+  whole = tall_raw()
+  var flipped = copy whole
+  flipped[raw.row_offset(3, each(1, 601, 1201)) - 1] ^= 1
+
+  // These end inside a batch, at its end, and just after it.
+  height = each(1, 7, 8)
+  with_tool(() => {
+    write_file("out.ppm", "old")
+    for (contents, reason) in [
+      (flipped, "one of its rows is damaged"),
+      (copy whole[..whole.size - 1], "it's truncated"),
+      (whole + [0], "there's more data after its last row"),
+    ] {
+      write_file("bad.raw", contents)
+      expect run_command("develop bad.raw out.ppm --crop 1,599,1,{height}")
+        == refused("bad.raw", reason)
+      expect read_file("out.ppm") == "old"
+
+      // It's so dark that every byte is ASCII.
+      piped =
+        run_command("develop bad.raw - --crop 1,599,1,{height} --exposure 10 --light 900,900,900")
+      expect piped.exit_code == 1 and piped.stdout.size < flat_ppm(1, height, [0, 0, 0]).size
+    }
+  })
+}
+
+test "whatever fails, a crop's file is the old one or the new one" with scenarios {
+  with_tool(() => {
+    write_file("out.ppm", "old")
+    check_all_or_nothing("develop orange.raw out.ppm --crop 1,1,1,2")
   })
 }

@@ -12,7 +12,7 @@ pub table Damage   | message: Str {
   trailing_bytes   | "there's more data after its last row"
 }
 
-pub fn header(frame: Frame) -> Text { "P6\n{frame.width} {frame.height}\n255\n" }
+pub fn header(width: Size, height: Size) -> Text { "P6\n{width} {height}\n255\n" }
 
 // A crop can be narrower than any picture that's read.
 type RowWidth = Int where 1 <= it <= 0xffff

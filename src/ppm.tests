@@ -10,7 +10,8 @@ fn parse(bytes: [u8]) -> (Frame, Int) {
 }
 
 test "any header reads back, and no pixel is read with it" (frame: Frame) {
-  expect parse(header(frame) + "\n #") == (frame, header(frame).size)
+  text = header(frame.width, frame.height)
+  expect parse(text + "\n #") == (frame, text.size)
 }
 
 test "comments and extra spaces are skipped" {

@@ -6,6 +6,10 @@ pub type Length = Size where it >= 1
 // Its top left pixel is `left`, `top`, counted from 0.
 pub data Rectangle { left: Size, top: Size, width: Length, height: Length }
 
+pub fn Rectangle.all(frame: Frame) -> Rectangle {
+  Rectangle { left: 0, top: 0, width: frame.width, height: frame.height }
+}
+
 pub fn Rectangle.is_inside(self, frame: Frame) -> Bool {
   @left + @width <= frame.width and @top + @height <= frame.height
 }

@@ -77,7 +77,7 @@ pub fn develop(file: StoredRaw, recipe: Recipe, target: Path, bytes_per_sync: Si
   workers = min(min(cores.count(), most_workers), count)
   changed = tasks.Notify.new()
   file_changes.save_by_writer(target, true, (edit out) => {
-    out.add(ppm.header(frame))
+    out.add(ppm.header(frame.width, frame.height))
     spare = List.filled(workers + 1, List<u8>())
     with Chores = Board { count, spare, writer: out.take(), changed } {
       cores.each(workers, _ => do_chores(file, recipe, bytes_per_sync, changed))

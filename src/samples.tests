@@ -65,11 +65,15 @@ pub fn plain_curve(curve: tone.Curve) -> whole_image.Curve {
   whole_image.Curve.from_name(curve.name) else panic("the plain version has every curve")
 }
 
+pub fn raw_file(header: raw.Header, readings: [Reading]) -> List<u8> {
+  var file = List<u8>()
+  var encoder = raw.Encoder.start(header, edit file)
+  for row in readings.chunks(header.frame.width) { encoder.add_row(row, edit file) }
+  file
+}
+
 // A raw file that's tall enough to be cut into bands.
 pub fn tall_raw(seed: u32 = 1) -> List<u8> {
   header = raw.Header { frame: Frame { width: 3, height: 1201 }, calibration: usual }
-  var file = List<u8>()
-  var encoder = raw.Encoder.start(header, edit file)
-  for row in noise(header.frame, :wild, seed).chunks(3) { encoder.add_row(row, edit file) }
-  file
+  raw_file(header, noise(header.frame, :wild, seed))
 }
