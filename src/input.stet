@@ -51,7 +51,7 @@ pub fn RawFile.header(self) -> raw.Header { @decoder.header }
 
 pub fn RawFile.refusal(self, reason: Str) -> Refused { refusal(@reader, reason) }
 
-// The last row is only given out if the whole file is well formed.
+// Reads the next row. The last is only given out if the whole file is well formed.
 pub fn RawFile.read_row(edit self, edit readings: [Reading]) {
   claim never uses files except [files.read]
   claim every contents: List<u8> {
@@ -66,10 +66,15 @@ pub fn RawFile.read_row(edit self, edit readings: [Reading]) {
 
   claim if succeeds { @rows_read == old @rows_read + 1 }
 
+  @pass_row((edit decoder, bytes) => decoder.read_row(bytes, edit readings))
+}
+
+// Hands the next row's bytes to `decode`, and moves on.
+inline fn RawFile.pass_row(edit self, decode: fn(edit raw.Decoder, [u8]) fails raw.Damage) {
   frame = @decoder.header.frame
   size = raw.row_size(frame.width)
   _ = @reader.fill(size)
-  @decoder.read_row(@reader.buffered(), edit readings) catch e { fail refusal(@reader, e.message) }
+  decode(edit @decoder, @reader.buffered()) catch e { fail refusal(@reader, e.message) }
   prove every contents: List<u8> {
     if io.holds(@reader.name, contents) and (old self).is_reading(contents) {
       start_of(contents, @rows_read + 1) == @reader.position() + size <= contents.size
@@ -88,15 +93,14 @@ pub fn RawFile.read_row(edit self, edit readings: [Reading]) {
 
 // Reads on until `count` rows have been read, in case the file is refused on the way.
 pub fn RawFile.check_rows(edit self, count: Size) {
-  var readings = List.filled(@header().frame.width, Reading(0))
-  while @rows_read < count { @read_row(edit readings) }
+  while @rows_read < count { @pass_row((edit decoder, bytes) => decoder.check_row(bytes)) }
 }
 
 // Reads row `y`, after checking any that come before it and haven't been read.
 pub fn RawFile.read_row_at(edit self, y: Size, edit readings: [Reading]) {
   require y >= @rows_read
 
-  if @rows_read < y { @check_rows(y) }
+  @check_rows(y)
   @read_row(edit readings)
 }
 

@@ -545,3 +545,21 @@ test "whatever fails, a crop's file is the old one or the new one" with scenario
     check_all_or_nothing("develop orange.raw out.ppm --crop 1,1,1,2")
   })
 }
+
+test "bad padding is refused in a row that a crop only passes over" with scenarios {
+  bad = each(0, 59)
+  var file = List<u8>()
+  var encoder = raw.Encoder.start(
+    raw.Header { frame: Frame { width: 3, height: 60 }, calibration: usual },
+    edit file,
+  )
+  for y in 0..60 {
+    encoder.add_row([900, 900, 4095, if y == bad { 1 } else { 0 }], edit file)
+  }
+
+  with_tool(() => {
+    write_file("bad.raw", file)
+    expect run_command("develop bad.raw out.ppm --crop 0,30,1,1")
+      == refused("bad.raw", raw.Damage.padding.message)
+  })
+}

@@ -119,6 +119,28 @@ pub fn Decoder.resume(edit self, before: [u8; checksum_size]) {
   @checksum = before.load_le32(0)
 }
 
+// Checks the row at the start of `bytes`, and passes over it without unpacking it.
+pub fn Decoder.check_row(edit self, bytes: [u8]) fails Damage {
+  claim if bytes.size < row_size(@header.frame.width) { fails }
+  claim succeeds == is_good_row(
+    bytes.first_items(row_size(@header.frame.width)),
+    @header.frame.width,
+    old @checksum,
+  )
+  claim if succeeds {
+    @checksum == long_at(bytes, packed_size(@header.frame.width))
+  }
+
+  claim @header == old @header
+
+  width = @header.frame.width
+  size = packed_size(width)
+  if bytes.size < size + checksum_size { fail :truncated }
+  @checksum = crc.crc32(@checksum, bytes[..size])
+  if @checksum != bytes.load_le32(size) { fail :row_checksum }
+  if width % 2 == 1 and bytes.load_le16(size - 2) >> 4 != 0 { fail :padding }
+}
+
 // Reads the row at the start of `bytes`, which are only fewer than a row if the file ends there.
 pub fn Decoder.read_row(edit self, bytes: [u8], edit readings: [Reading]) fails Damage {
   require readings.size == @header.frame.width
@@ -139,10 +161,7 @@ pub fn Decoder.read_row(edit self, bytes: [u8], edit readings: [Reading]) fails 
   claim @header == old @header
 
   width = @header.frame.width
-  size = packed_size(width)
-  if bytes.size < size + checksum_size { fail :truncated }
-  @checksum = crc.crc32(@checksum, bytes[..size])
-  if @checksum != bytes.load_le32(size) { fail :row_checksum }
+  @check_row(bytes)
 
   // Each load takes a byte more than its pair, which the checksum leaves room for.
   for pair in unpack_blocks(bytes, edit readings) / 2..width / 2 {
@@ -154,9 +173,7 @@ pub fn Decoder.read_row(edit self, bytes: [u8], edit readings: [Reading]) fails 
   }
 
   if width % 2 == 1 {
-    last = bytes.load_le32(size - 3) & 0xff_ffff
-    if last > sensor.full_scale { fail :padding }
-    readings[width - 1] = i16(last)
+    readings[width - 1] = i16(bytes.load_le32(width / 2 * 3) & 0xfff)
   }
 }
 
