@@ -64,9 +64,20 @@ fn Way.options(self) -> exec.Start {
   exec.Start { settings: [exec.EnvVar { name: "DARKROOM_WIDE_VECTORS", value }] }
 }
 
-fn develop_command(program: system.Setting, shot: Shot, method: Method, curve: Curve) -> Command {
+fn develop_command(
+  program: system.Setting,
+  shot: Shot,
+  method: Method,
+  curve: Curve,
+  crop: Str? = none,
+) -> Command {
   (how, tone) = (exec.any_argument(method.name), exec.any_argument(curve.name))
   lamp = exec.any_argument("{shot.lamp[0]},{shot.lamp[1]},{shot.lamp[2]}")
+  if crop is some(text) {
+    part = exec.any_argument(text)
+    return "{program} develop shot.raw out.ppm --method {how} --curve {tone} --exposure {shot.exposure} --light {lamp} --crop {part}"
+  }
+
   "{program} develop shot.raw out.ppm --method {how} --curve {tone} --exposure {shot.exposure} --light {lamp}"
 }
 
@@ -96,6 +107,7 @@ fn compare(program: system.Setting, shot: Shot) {
       :bilinear => whole_image.bilinear(shot)
     }
 
+    compare_crops(program, shot, method, picture)
     for curve in Curve.all {
       expected = concat(["P6\n{size}\n255\n", whole_image.toned(picture, curve)])
       for way in Way.all {
@@ -111,6 +123,31 @@ fn compare(program: system.Setting, shot: Shot) {
 
   reports = Way.all.map(way => run("{program} measure out.ppm shot.raw", way.options()))
   if reports[0] != reports[1] { fail error.other("at {size}, the reports differ") }
+}
+
+// Tries a random rectangle with each curve, in each way.
+fn compare_crops(
+  program: system.Setting,
+  shot: Shot,
+  method: Method,
+  picture: whole_image.Picture,
+) {
+  var rng = random.new(u32(shot.width + shot.exposure + Int(method)))
+  for curve in Curve.all {
+    full = whole_image.toned(picture, curve)
+    for way in Way.all {
+      (left, top) = (rng.below(shot.width), rng.below(shot.height))
+      (width, height) = (1 + rng.below(shot.width - left), 1 + rng.below(shot.height - top))
+      crop = "{left},{top},{width},{height}"
+      _ = run(develop_command(program, shot, method, curve, crop), way.options())
+      pixels = whole_image.cropped(full, shot.width, left, top, width, height)
+      if io.read("out.ppm") != concat(["P6\n{width} {height}\n255\n", pixels]) {
+        fail error.other(
+          "at {shot.width} {shot.height}, the {curve} {method} crop {crop} differs with the {way}"
+        )
+      }
+    }
+  }
 }
 
 fn main() {

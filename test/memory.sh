@@ -31,6 +31,7 @@ run_every_command() {
   cat shot.raw | measured piped-measure measure scene.ppm - | cmp - report
   measured shared-darker develop shot.raw picture.ppm --exposure 50
   cat shot.raw | measured piped-darker develop - - --exposure 50 | cmp - picture.ppm
+  measured crop develop shot.raw picture.ppm --crop "1,1,$(($1 - 2)),$(($2 / 2))"
 
   # The whole picture is the card, so no photosite may be full.
   "$PROGRAM" shoot scene.ppm shot.raw --exposure 80 --stuck 0
@@ -44,7 +45,7 @@ expect_no_growth() {
   run_every_command "$1" "$3" tall
   paste short tall | awk -v width="$1" '
     $4 > $2 + 2048 || $4 > 16384 { print "at width " width ", " $1 " went from " $2 " KB to " $4; bad = 1 }
-    END { exit bad || NR != 12 }'
+    END { exit bad || NR != 13 }'
 }
 
 # Keeping a tenth of a byte for each pixel would show in the first, and four for each row in the
