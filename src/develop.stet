@@ -108,6 +108,35 @@ pub spec fn Print.is_in(self, pixels: [u8], columns: Columns, top: Int, rows: In
   }
 }
 
+// Each byte of a crop is the one at that place in the full picture.
+pub proof fn a_crop_is_part_of_the_picture(
+  print: Print,
+  full: [u8],
+  crop: [u8],
+  columns: Columns,
+  top: Size,
+  rows: Size,
+  row: Size,
+  at: Size,
+) {
+  frame = print.shot.frame
+
+  require columns.left + columns.width <= frame.width, top + rows <= frame.height
+  require full.size == 3 * frame.width * frame.height, crop.size == 3 * columns.width * rows
+  require print.is_in(full, Columns.all(frame), 0, frame.height),
+    print.is_in(crop, columns, top, rows)
+  require row < rows, at < 3 * columns.width
+
+  claim crop[3 * columns.width * row + at]
+    == full[3 * (frame.width * (top + row) + columns.left) + at]
+
+  (part, line) = (line_of(crop, 3 * columns.width, row), line_of(full, 3 * frame.width, top + row))
+  prove part.size == 3 * columns.width and line.size == 3 * frame.width
+  prove print.is_in_line(line, top + row, 0, frame.width)
+  prove print.is_in_line(part, top + row, columns.left, columns.left + columns.width)
+  prove part[at] == line[3 * columns.left + at]
+}
+
 // `methods` has those that will be asked for.
 pub fn Developer.new(
   header: raw.Header,

@@ -20,7 +20,8 @@ fn refusal(reader: io.Reader, reason: Str) -> Refused { Refused { name: reader.n
 
 pub type RawFile { reader: io.Reader, decoder: raw.Decoder, pub readonly rows_read: Size = 0 }
 
-// It has read this file's header and its first rows, and they're all good.
+// It has read this file's header and its first rows, and they're all good. If it has read the last
+// row, the whole file is well formed.
 spec fn RawFile.is_reading(self, contents: [u8]) -> Bool {
   at = start_of(contents, @rows_read)
   has_good_header(contents)
@@ -29,6 +30,7 @@ spec fn RawFile.is_reading(self, contents: [u8]) -> Bool {
     and @reader.position() == at
     and @decoder.checksum == long_at(contents, at - 4)
     and every y in 0..@rows_read { has_good_row(contents, y) }
+    and (@rows_read != @decoder.header.frame.height or is_well_formed(contents))
 }
 
 // Reads standard input if there's no path.
@@ -93,12 +95,27 @@ inline fn RawFile.pass_row(edit self, decode: fn(edit raw.Decoder, [u8]) fails r
 
 // Reads on until `count` rows have been read, in case the file is refused on the way.
 pub fn RawFile.check_rows(edit self, count: Size) {
+  claim never uses files except [files.read]
+  claim every contents: List<u8> {
+    if succeeds and io.holds(@reader.name, contents) and (old self).is_reading(contents) {
+      @is_reading(contents)
+    }
+  }
+
+  claim if succeeds { @rows_read == max(count, old @rows_read) }
+
   while @rows_read < count { @pass_row((edit decoder, bytes) => decoder.check_row(bytes)) }
 }
 
 // Reads row `y`, after checking any that come before it and haven't been read.
 pub fn RawFile.read_row_at(edit self, y: Size, edit readings: [Reading]) {
   require y >= @rows_read
+  claim every contents: List<u8> {
+    if succeeds and io.holds(@reader.name, contents) and (old self).is_reading(contents) {
+      @is_reading(contents)
+        and every x, reading in readings { reading == reading_at(row_of(contents, y), x) }
+    }
+  }
 
   @check_rows(y)
   @read_row(edit readings)
