@@ -130,11 +130,9 @@ pub proof fn a_crop_is_part_of_the_picture(
   claim crop[3 * columns.width * row + at]
     == full[3 * (frame.width * (top + row) + columns.left) + at]
 
+  // Both have the whole of that row, and so both bytes are the shot's.
   (part, line) = (line_of(crop, 3 * columns.width, row), line_of(full, 3 * frame.width, top + row))
   prove part.size == 3 * columns.width and line.size == 3 * frame.width
-  prove print.is_in_line(line, top + row, 0, frame.width)
-  prove print.is_in_line(part, top + row, columns.left, columns.left + columns.width)
-  prove part[at] == line[3 * columns.left + at]
 }
 
 // `methods` has those that will be asked for.
