@@ -34,6 +34,7 @@ None.
   a side of 0, exits with 2 before the file is opened. One that's outside the picture, however large its
   numbers, exits with 2 and gives the picture's size, after the header is checked and before any row is.
 - A crop of 500 by 500, anywhere in 5,472 by 3,648, takes under half of the whole picture's processor time.
+  Rule 4 comes first, so it never takes less than reading the whole file does.
 - A picture is 2 to 65,535 pixels wide and 2 to 4,294,967,295 high. It needs one whole tile of the
   mosaic, and the upper limits are the raw header's. So `shoot` and `measure` refuse a crop's PPM if it's
   one pixel wide or high.

@@ -24,7 +24,7 @@ green, is off by more than 12 codes.
 |-|-|
 | `scene PICTURE` | `--width`, `--height`, and `--seed`, which cycles through five species |
 | `shoot SCENE RAW` | `--exposure` in percent, `--light R,G,B`, `--stuck` photosites per million, and `--seed` for where they are |
-| `develop RAW PICTURE` | `--method homogeneity` or `bilinear`, `--curve natural`, `vivid` or `linear`, `--exposure` and `--light` |
+| `develop RAW PICTURE` | `--method homogeneity` or `bilinear`, `--curve natural`, `vivid` or `linear`, `--exposure`, `--light` and `--crop X,Y,WIDTH,HEIGHT` |
 | `measure SCENE RAW` | `--exposure` and `--light` |
 | `card RAW X Y WIDTH HEIGHT` | `--grey`, the code that the card should have on the natural curve |
 
@@ -34,6 +34,15 @@ Pictures are 8-bit binary PPM files, and `shoot` takes your own too. Any file ca
 
 It exits with 1 if it refuses a file's contents, and with 2 for a wrong argument, or a file that it
 can't read or write.
+
+## One part of a picture
+Give `--crop` the top left pixel of a rectangle, counted from 0, and its size:
+
+    ./darkroom develop shot.raw scales.ppm --crop 401,275,200,150
+
+That's a PPM of 200 by 150, with just the pixels that the full picture has there. A crop takes all of
+`develop`'s other options, and can be any size from 1 by 1, so long as it's inside the picture. The
+whole raw file is still checked, so it's refused for damage outside the crop too.
 
 ## From a grey card to a finished picture
 A lamp is its strength in red, green and blue, as three whole percentages from 10 to 1000. This shoots
@@ -91,7 +100,11 @@ buffers. The bilinear method replaces stages 3 to 6.
   quarter to the processor's time.
 - The cores share ordinary files in bands of rows (src/bands.stet, src/stored.stet), and `develop`
   syncs its picture while it's still writing it (src/relay.stet). One core does the work if a file is
-  a pipe, or if the output is a link or a device.
+  a pipe, if the output is a link or a device, or for a crop.
+- A crop only repairs and balances the rows in and near it, and only demosaics the strips that it's in.
+  For 500 by 500 out of twenty megapixels, most of the time goes on reading and checking the file. That's
+  about a tenth of the whole picture's processor time, or a sixth for bilinear. It's more from a pipe,
+  and about half at worst, against a bilinear picture that's sent to /dev/null.
 
 slow/batch.sh times twenty photographs of 5,472 by 3,648. They take about 0.9 s to develop, much of
 which is the disk's, and 0.5 s to measure. With AVX2 alone, that's 1.3 s and 1.2 s.
@@ -106,7 +119,9 @@ Except where they rule out a crash, they're about runs that finish.
   was handed (`Developer.develop`). That holds for both methods and every curve, with the tables or
   the fitted arithmetic, at any size, calibration, exposure and lamp, and from whichever row a band
   starts.
-- So every rolling buffer holds the row that it's read for, and the row and strip functions give each
+- It holds for any run of columns too, so each byte that the pipeline gives for a crop is the one at that
+  place in the full picture. Asking it for the crop's own rows and columns is only tested.
+ rolling buffer holds the row that it's read for, and the row and strip functions give each
   pixel's step the right neighbours.
 - src/shot.stet mirrors just the mosaic at the borders. Each later stage up to the median filter then
   has the mirrored borders that it would give itself (src/borders.stet).
@@ -152,7 +167,7 @@ Except where they rule out a crash, they're about runs that finish.
 - The decoder accepts a header or a row just if it's well formed, checksum included, and gives the
   fields and readings that it has. No bytes can crash that, or the reading of a PPM header.
 - A well-formed file is no longer so if it's cut, lengthened, or has any one byte changed.
-- A stream's last row is only given out if the whole file is well formed.
+- A stream's last row is only given out, or passed over, if the whole file is well formed.
 - A file only opens for bands if its header and its size are right. A band only gets a row that agrees
   with the checksum before it, and if all rows do, each checksum is that of everything up to it. The
   bands have every row once.
@@ -170,6 +185,8 @@ Except where they rule out a crash, they're about runs that finish.
 - The code around the pipeline, in src/main.stet and src/relay.stet: that it hands over the file's
   header and rows and the chosen options, runs every band, and writes the pixels where they belong.
   So is reading a lamp from the command line, and that `card` checks the whole file before it answers.
+- Reading `--crop`, rejecting one outside the picture, dropping the row above an odd top, and checking the
+  rest of the file before a crop's last row goes out. Generated crops match the whole-image pictures.
 - The values in the tables of densities and tone curves, and the light of a grey code, which the proofs
   share with the code. Each table is compared with floating point at every level.
 - The streamed picture also matches a second version of the stages on whole images
@@ -187,6 +204,7 @@ Except where they rule out a crash, they're about runs that finish.
 - An output that's also an input is rejected, however the two are reached (test/same_file.sh).
 - At the default size, each species has under half of bilinear's error and false colour, also under a
   warm lamp that's undone.
-- Twenty megapixels develop in under ten seconds.
+- Twenty megapixels develop in under ten seconds. From file to file, a crop of 500 by 500 takes under half
+  of their processor time (test/crop.sh, which needs GNU time for that).
 - No command takes 2 MB more for a picture that's 10 or 50 times as tall, with pipes or with shared
   files (test/memory.sh, which needs GNU time).
