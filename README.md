@@ -110,67 +110,70 @@ slow/batch.sh times twenty photographs of 5,472 by 3,648. They take about 0.9 s 
 which is the disk's, and 0.5 s to measure. With AVX2 alone, that's 1.3 s and 1.2 s.
 
 ## What's proved
-src/model.stet says what each stage has to work out for one pixel, in arithmetic that can't wrap, and
-src/shot.stet applies that at every position of a whole picture. The proofs hold for every input.
-Except where they rule out a crash, they're about runs that finish.
+src/shot.stet defines the picture that a whole shot has to give, from src/model.stet's exact arithmetic
+for each pixel. The pipeline is the code that turns rows of readings into rows of pixels. The proofs hold
+for every input, but they have three gaps:
+- They're about runs that finish, except where they rule out a crash.
+- The command around the pipeline, which hands it the rows and the options and saves its pixels, is only tested.
+- They don't say that the picture is like the scene, or that it has less false colour than bilinear's.
+  Where fine scales alternate between two colours, it can have more (REVIEWS.md).
 
 **The picture**
-- Every byte that the pipeline streams out is the one that src/shot.stet gives for the rows that it
-  was handed (`Developer.develop`). That holds for both methods and every curve, with the tables or
-  the fitted arithmetic, at any size, calibration, exposure and lamp, and from whichever row a band
-  starts.
-- It holds for any run of columns too, so each byte that the pipeline gives for a crop is the one at that
-  place in the full picture. Asking it for the crop's own rows and columns is only tested.
- rolling buffer holds the row that it's read for, and the row and strip functions give each
-  pixel's step the right neighbours.
-- src/shot.stet mirrors just the mosaic at the borders. Each later stage up to the median filter then
-  has the mirrored borders that it would give itself (src/borders.stet).
-- The median filter picks a value that has at most four of its square's nine on either side.
-- No stage allocates memory, from repair to the finished pixels.
+- The pipeline streams out that whole picture, byte for byte (`Developer.develop`). That holds for both
+  methods and every curve, size, calibration, exposure and lamp, with the tables or the fitted arithmetic.
+- It can start at any even row and take any run of columns, and each byte is still the one at that place
+  in the full picture. Asking it for the right rows and columns for `--crop` is only tested.
+- Mirroring just the mosaic at the borders gives the same result as mirroring at each later stage, up to
+  the median filter (src/borders.stet).
+- The median filter picks the true median of its nine values.
+- No stage allocates memory, from repair to the finished pixels. That the whole command's memory doesn't
+  grow with the height is only tested.
 
-**Flat patches and highlights** (src/promises.stet). These are about the finished picture.
-- If the readings of each colour are flat for ten pixels around a pixel, its colour depends on those
-  three readings and the options alone, and not on where it is. No colour of it is darker for higher
-  readings or a higher `--exposure`.
-- If they're all full, it's exactly neutral, whatever the options. It's white unless the correction
-  dims all three colours, which means that it takes away more than the header's gain adds.
+**Flat patches and highlights** (src/promises.stet). The options *dim* a colour if the exposure and the lamp
+take away more of its light than the header's gain adds, as `--exposure 50` does to green.
+- A flat patch stays flat, ten pixels or more inside its edge. No colour of it comes out darker for
+  higher readings or a higher `--exposure`.
+- If that patch is full in all three colours, it's exactly neutral, whatever the options. It's white unless
+  they dim all three.
 - A photosite that's still full after repair gives 255 in its own colour, whatever is beside it, unless
-  the correction dims that colour.
-- Before it's raised or clipped, corrected light is within one level of its exact value. With the options
-  left out, raising changes nothing.
-- If all the densities for eight pixels around are within some amount of white, a directed pixel's are
-  within seven times that, which says nothing at a highlight's rim. A bilinear colour is never darker
-  than all of its nearest photosites.
-- In white balance and in each tone curve, a higher level never comes out darker, and the top one
-  comes out white unless it's dimmed.
+  that colour is dimmed.
+- An uneven highlight stays bright inside. If the densities for eight pixels around are all within some
+  amount of white, homogeneity's pixel is within seven times that. That says nothing of a highlight's rim,
+  which can take on a strong colour. A bilinear colour is never darker than all of its nearest photosites.
+- White balance and the tone curves never wrap round. A higher level never comes out darker, and the top
+  one comes out white unless it's dimmed.
+- The exposure and the lamp are applied to within one level in 4,095, before light is clipped or a full
+  photosite is raised. With those options left out, raising changes nothing.
 
 **Repair** (src/repair.stet, src/promises.stet)
 - The exposure and the lamp never change what it decides.
-- A reading between black and white is never changed, nor is one that has two neighbours of its colour
-  within 16 of it. A new reading is never beyond all of those neighbours'.
-- A stuck photosite that's more than 32 from a flat patch around it gets the patch's reading, in a
-  picture of at least 4 by 4. That's so even if one other photosite near it is stuck the same way,
-  also at a border. The exception is a photosite in the two outermost rows or columns, if the other is
-  one of its eight neighbours of the same colour, and is two rows or columns further from that border.
-- Two pixels or more from the borders, repair leaves a mark alone whose photosites all have one full or
-  dark reading, on any ground that doesn't come out as white, or as black, in any colour before it's
-  corrected. The mark can be a rectangle of at least 2 by 2, or a one-pixel line in any direction, apart
-  from its ends.
+- It only changes a photosite that reads as dark or full, and never to a reading beyond all of its eight
+  neighbours of the same colour.
+- It leaves one alone if two of those neighbours read within 16 of it. So a dead photosite in deep shadow
+  stays, and can show if you brighten the picture.
+- A stuck photosite in a flat patch gets the patch's reading, if the two differ by more than 32 and the
+  picture is at least 4 by 4. That's so even if one other nearby is stuck at the same reading, with one
+  exception: a photosite in the two outermost rows or columns, when the other is a neighbour of its colour
+  two further in. Larger clusters, and stuck photosites among detail, can be missed.
+- It spares a mark whose photosites all have the same full or dark reading, if that's a rectangle of at
+  least 2 by 2, or a one-pixel line in any direction apart from its ends. That's proved two pixels or more
+  from the borders, where no colour of the ground is as white, or as black, as the mark with no options.
 
 **The grey card** (src/card.stet)
-- It tallies just the rectangle's photosites, after repair, from the rows that it was handed. Each figure
-  is their exact mean light as a percentage of the grey's, rounded to the nearest with halves up.
-- It's refused as blown just if one of them is still full, and otherwise as out of range just if a
-  figure is.
+- Each figure is the exact mean light of the rectangle's repaired photosites of that colour, as a percentage
+  of the grey's. It's rounded to the nearest, with halves up.
+- The card is refused as blown if any of them is still full, even a stuck one that repair missed. Otherwise
+  it's refused if a figure is out of range, and accepted if none is.
 
-**Raw files** (src/well_formed.stet). The claims about files suppose that nobody changes one meanwhile.
-- The decoder accepts a header or a row just if it's well formed, checksum included, and gives the
-  fields and readings that it has. No bytes can crash that, or the reading of a PPM header.
-- A well-formed file is no longer so if it's cut, lengthened, or has any one byte changed.
-- A stream's last row is only given out, or passed over, if the whole file is well formed.
-- A file only opens for bands if its header and its size are right. A band only gets a row that agrees
-  with the checksum before it, and if all rows do, each checksum is that of everything up to it. The
-  bands have every row once.
+**Raw files** (src/well_formed.stet). These suppose that nobody changes the file while it's read. If another
+shot is written over it in place, `develop` can give a mix of the two without a warning.
+- A header or a row is accepted if it's well formed, checksum included, and refused if it isn't. Its fields
+  and readings are decoded exactly. No bytes can crash that, or the reading of a PPM header.
+- A good file is no longer well formed if it's cut short, lengthened, or has any one byte changed.
+- When a file is read in order, its last row only passes if the whole file is well formed. That a crop or
+  a card reads on to that row is only tested.
+- When the cores share a file, its header and size are checked first, and their bands have every row once.
+  If every band's rows pass, the whole file is well formed.
 
 ## What's checked as it runs
 - The build checks the fitted arithmetic against the tables at every level, and that the densities and
@@ -197,11 +200,12 @@ Except where they rule out a crash, they're about runs that finish.
 - `card` agrees with a plain mean over the whole repaired image.
 - `measure` agrees with a plain tally of the whole-image pictures, however the rows are cut into bands.
   `scene`, `shoot` and the rows of a PPM file are only tested too.
-- A refused file exits with 1. An output file is either finished or left as it was, also when the cores
-  share it.
+- A refused file exits with 1. An output file that you name is either finished or left as it was, also when
+  the cores share it. Standard output can get part of a picture, even if it's redirected to a file.
 - A single stuck photosite is repaired beside a straight edge. Thicker lines and discs survive repair,
   and so do marks of a white that only fills the green photosites.
-- An output that's also an input is rejected, however the two are reached (test/same_file.sh).
+- An output that's also an input is rejected, also through a link or a redirection (test/same_file.sh).
+  One that's piped in isn't noticed, so `cat a | darkroom develop - a` replaces the raw file.
 - At the default size, each species has under half of bilinear's error and false colour, also under a
   warm lamp that's undone.
 - Twenty megapixels develop in under ten seconds. From file to file, a crop of 500 by 500 takes under half
