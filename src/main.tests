@@ -20,9 +20,13 @@ fn orange_raw() -> List<u8> {
   file
 }
 
-fn flat_ppm(width: Size, height: Size, pixel: [u8]) -> List<u8> {
-  pixels = List.filled_by(3 * width * height, i => pixel[i % 3])
+fn painted_ppm(width: Size, height: Size, pixel: fn(Int, Int) -> [u8; 3]) -> List<u8> {
+  pixels = List.filled_by(3 * width * height, i => pixel(i / 3 % width, i / 3 / width)[i % 3])
   concat(["P6\n{width} {height}\n255\n", pixels])
+}
+
+fn flat_ppm(width: Size, height: Size, pixel: [u8]) -> List<u8> {
+  painted_ppm(width, height, (_, _) => [pixel[0], pixel[1], pixel[2]])
 }
 
 fn with_tool(scene: fn()) {
@@ -561,5 +565,14 @@ test "bad padding is refused in a row that a crop only passes over" with scenari
     write_file("bad.raw", file)
     expect run_command("develop bad.raw out.ppm --crop 0,30,1,1")
       == refused("bad.raw", raw.Damage.padding.message)
+  })
+}
+
+test "the yellow beside a slanting white edge has no stitching" with scenarios {
+  with_tool(() => {
+    write_file("s.ppm", painted_ppm(60, 60, (x, y) => if x < y { [255; 3] } else { [255, 220, 0] }))
+    expect run_command("shoot s.ppm s.raw --stuck 0") == CommandResult {}
+    expect run_command("develop s.raw out.ppm --crop 31,30,1,1") == CommandResult {}
+    expect read_file_bytes("out.ppm") == flat_ppm(1, 1, [255, 220, 0])
   })
 }
