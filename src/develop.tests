@@ -1,7 +1,7 @@
 import arrays
 import /test/whole_image
 import ./correction { Lamp, uncorrected }
-import ./samples { Texture, darker, noise, usual, whole }
+import ./samples { Texture, darker, noise, shot_of, usual, whole }
 import ./sensor { Calibration, Frame, colour_at, is_odd }
 
 // Some sides are shorter than a stage's reach, and some are longer than the deepest buffer.
@@ -364,4 +364,110 @@ test "a healthy photosite that's just full, on a white scale beside a vein, is l
   var readings = mosaic_of(ten_by_nine.frame, (_, y) => if y < 5 { 3000 } else { 100 })
   readings[44] = usual.white
   expect streamed(ten_by_nine, readings, each(Method.all))[3 * 44 + 1] == 255
+}
+
+const white: [u8; 3] = [255, 255, 255]
+const twenty_square = raw.Header { frame: Frame { width: 20, height: 20 }, calibration: usual }
+
+// The brightest colour of each pixel, in the picture of a scene that has two colours.
+fn brightest_codes(inside: [u8; 3], outside: [u8; 3], is_inside: fn(Int, Int) -> Bool) -> List<u8> {
+  readings = shot_of(twenty_square.frame, (x, y) => if is_inside(x, y) { inside } else { outside })
+  streamed(twenty_square, readings).chunks(3).map(rgb => max(max(rgb[0], rgb[1]), rgb[2]))
+}
+
+type Offset = Int where -70 <= it <= 70
+type Central = Int where 8 <= it <= 11
+
+// An edge has any angle and place. A spot and a stripe are at least two pixels wide.
+type Shape =
+  | edge(Slant, Slant, Offset)
+  | box(Extent, Extent)
+  | disc(Extent, Bool, Bool)
+  | stripe(Slant, Slant, Extent)
+
+fn Shape.covers(self, x: Int, y: Int) -> Bool {
+  match self {
+    :edge(a, b, offset) => a * x + b * y > offset
+    :box(wider, taller) => Mark.box(wider, taller).covers(x, y)
+    :disc(size, is_between_columns, is_between_rows) => {
+      (right, down) = (2 * x - Int(is_between_columns), 2 * y - Int(is_between_rows))
+      right * right + down * down <= max(4 * size * size, 8)
+    }
+    :stripe(a, b, extra) => 0 <= a * x + b * y < 2 * max(a.abs(), b.abs()) + 2 * extra
+  }
+}
+
+table Pigment | colour: [u8; 3] | least: u8 {
+  yellow      | [255, 220, 0]   | 210
+  orange      | [232, 108, 16]  | 125
+}
+
+test "no pixel is dark where white meets yellow or orange, in any shape" (
+  shape: Shape,
+  left: Central,
+  top: Central,
+) {
+  pigment = each(Pigment.all)
+  (inside, outside) = each((white, pigment.colour), (pigment.colour, white))
+  for code in brightest_codes(inside, outside, (x, y) => shape.covers(x - left, y - top)) {
+    expect code >= pigment.least
+  }
+}
+
+type Bright = u8 where it >= 230
+type Channel = Int where 0 <= it < 3
+
+// It leaves out the borders, and thin slanting stripes of green or purple. There, a bright colour
+// can give just the readings that a thin dark line would.
+test "no pixel is dark where white meets any bright colour" (
+  shape: Shape,
+  left: Central,
+  top: Central,
+  others: [u8; 3],
+  bright: Bright,
+  channel: Channel,
+) {
+  var colour = others
+  colour[channel] = bright
+  (inside, outside) = each((white, colour), (colour, white))
+  is_thin = shape is :stripe(a, b, extra) and a * b != 0 and extra < max(a.abs(), b.abs())
+  is_green_or_purple =
+    inside[1] > max(inside[0], inside[2]) or inside[1] < min(inside[0], inside[2])
+  if is_thin and is_green_or_purple { return }
+  codes = brightest_codes(inside, outside, (x, y) => shape.covers(x - left, y - top))
+  for y in 5..15 {
+    for x in 5..15 { expect codes[20 * y + x] >= 180 }
+  }
+}
+
+test "a dark line that's one pixel wide stays dark on white, at any angle and length" (
+  across: Slant,
+  down: Slant,
+  longer: Extent,
+  left: Central,
+  top: Central,
+) {
+  // A diagonal that's only on green photosites gets a cast, which is most of the room in these.
+  (ink, most): ([u8; 3], u8) = each(([12; 3], 80), ([70, 40, 10], 130), ([100; 3], 170))
+  reach = each(1 + longer, 20)
+  covers = List.filled_by(400, at => {
+    (x, y) = (at % 20 - left, at / 20 - top)
+    Mark.line(across, down, 0).covers(x, y) and max(x.abs(), y.abs()) <= reach
+  })
+
+  for at, code in brightest_codes(ink, white, (x, y) => covers[20 * y + x]) {
+    if covers[at] { expect code <= most }
+  }
+}
+
+test "thin dark lines stay dark where they cross or turn a corner" {
+  (left, top, start) = (each(9, 10), each(9, 10), each(0, 1))
+  covers = List.filled_by(400, at => {
+    (x, y) = (at % 20 - left, at / 20 - top)
+    x * y == 0 and (start == 0 or x + y >= 0)
+  })
+
+  for at, code in brightest_codes([25, 20, 15], white, (x, y) => covers[20 * y + x]) {
+    if covers[at] { expect code <= 60 }
+  }
 }

@@ -1,7 +1,8 @@
 // Readings for the tests to develop, and what the plain version makes of them.
 import random
 import /test/whole_image
-import ./correction { Correction, Lamp, uncorrected }
+import ./camera { Camera }
+import ./correction { Correction, Lamp, uncorrected, white_lamp }
 import ./develop { Method }
 import ./raw
 import ./sensor { Calibration, Frame, Reading }
@@ -25,6 +26,18 @@ pub fn noise(frame: Frame, texture: Texture, seed: u32) -> List<Reading> {
     :blown => if rng.below(12) == 0 { rng.below(4096) } else { 4095 }
     :speckled => if rng.below(50) == 0 { 4095 * rng.below(2) } else { 1000 + rng.below(500) }
   })))
+}
+
+// What a healthy sensor reads of a scene.
+pub fn shot_of(frame: Frame, pixel: fn(Int, Int) -> [u8; 3]) -> List<Reading> {
+  body = Camera(100, white_lamp, 0, 1)
+  var readings: List<Reading> = List.filled(frame.width * frame.height, 0)
+  for y in 0..frame.height {
+    pixels = List.filled_by(3 * frame.width, i => pixel(i / 3, y)[i % 3])
+    body.expose_row(y, pixels, edit readings.chunk(y, frame.width))
+  }
+
+  readings
 }
 
 pub fn plain_shot(
