@@ -85,10 +85,22 @@ is at the top of src/raw.stet.
 5. **Homogeneity** (src/homogeneity.stet). Each pixel takes the direction in which its neighbourhood
    is more uniform in brightness and colour.
 6. **Median filtering** of the colour differences, three times (src/median.stet).
-7. **A tone curve** (src/tone.stet).
+7. **Rims** (src/rims.stet). Where white meets a bright colour, a pixel that's darker than all of the
+   nearby photosites of some colour is lifted to them. That takes away dark dots.
+8. **A tone curve** (src/tone.stet).
 
 src/repaired.stet, src/mosaic.stet, src/directed.stet and src/develop.stet chain them through rolling
-buffers. The bilinear method replaces stages 3 to 6.
+buffers. The bilinear method replaces stages 3 to 7.
+
+### A rim or a thin dark line?
+Blue photosites read as little in yellow as in black, so the readings can't always tell. The rule is that
+**three photosites in a straight row, all much darker than the other six in their square, are a dark line**.
+Much darker means by three stops, or by half of the contrast nearby. Such a line stays dark, and nothing
+within two or three pixels of it is lifted. So these are the limits:
+- A bright colour that gives such a row can keep a dot. That's a thin slanting stripe of green or purple,
+  the tip of red or blue where an edge runs into the picture's border, or a red or blue spot that's no
+  bigger than three by two.
+- A dark speck on white that has no such row, and is three pixels at most, can come out as a bright colour.
 
 ## Speed
 - After repair, rows are cut into strips that stay in the processor's nearest cache, and are laid out

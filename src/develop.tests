@@ -417,8 +417,9 @@ test "no pixel is dark where white meets yellow or orange, in any shape" (
 type Bright = u8 where it >= 230
 type Channel = Int where 0 <= it < 3
 
-// It leaves out the borders, and thin slanting stripes of green or purple. There, a bright colour
-// can give just the readings that a thin dark line would.
+// It leaves out the places where a bright colour can give just the readings of a thin dark line:
+// the borders, thin slanting stripes of green or purple, and a spot of three by two that has no
+// green, once repair has taken one of its photosites for a dead one.
 test "no pixel is dark where white meets any bright colour" (
   shape: Shape,
   left: Central,
@@ -433,7 +434,9 @@ test "no pixel is dark where white meets any bright colour" (
   is_thin = shape is :stripe(a, b, extra) and a * b != 0 and extra < max(a.abs(), b.abs())
   is_green_or_purple =
     inside[1] > max(inside[0], inside[2]) or inside[1] < min(inside[0], inside[2])
-  if is_thin and is_green_or_purple { return }
+  is_sliver =
+    List.filled_by(400, at => shape.covers(at % 20 - left, at / 20 - top)).count(b => b) == 6
+  if (is_thin and is_green_or_purple) or (is_sliver and tone.light_of(inside[1]) == 0) { return }
   codes = brightest_codes(inside, outside, (x, y) => shape.covers(x - left, y - top))
   for y in 5..15 {
     for x in 5..15 { expect codes[20 * y + x] >= 180 }
@@ -449,7 +452,10 @@ test "a dark line that's one pixel wide stays dark on white, at any angle and le
 ) {
   // A diagonal that's only on green photosites gets a cast, which is most of the room in these.
   (ink, most): ([u8; 3], u8) = each(([12; 3], 80), ([70, 40, 10], 130), ([100; 3], 170))
-  reach = each(1 + longer, 20)
+
+  // Three pixels that bend are only a speck.
+  is_straight = across * down == 0 or across.abs() == down.abs()
+  reach = each(max(1 + longer, if is_straight { 1 } else { 2 }), 20)
   covers = List.filled_by(400, at => {
     (x, y) = (at % 20 - left, at / 20 - top)
     Mark.line(across, down, 0).covers(x, y) and max(x.abs(), y.abs()) <= reach

@@ -8,11 +8,13 @@
 //     votes                               4
 //     the chosen differences              5
 //     each pass of the median filter      6, 7 and 8
+//     the pixels, with their rims lifted  8
 import ./density { Density }
 import ./difference { Differences, Sites }
 import ./homogeneity { Ballot, Judge, NextRow, Vote }
 import ./median
 import ./place { Place }
+import ./rims { Tiles }
 import ./sensor { Level }
 import ./stages
 import ./strip { Colours, Pair, halo }
@@ -22,11 +24,12 @@ const median_passes = 3
 // The steps that it takes to fill the buffers, with the halo above a row and the halo below it.
 pub const warm_up = halo
 
-// A row of densities is kept until its differences have been through every stage.
-const depth = halo / 2 + 1
+// A row of tiles is kept until it and the two below it have been through every stage.
+const depth = halo / 2 + 3
 
 // The rows that the stages keep from one step to the next. `sites` has three steps' rows for both
-// directions, and each of `filters` has the last input to a pass of the filter.
+// directions, and each of `filters` has the last input to a pass of the filter. `lines` is only
+// brought up to date when it's needed, and has the three steps before `lined`.
 pub type Demosaic {
   pub readonly steps: Size = 0,
   densities: [Pair<Density>; depth],
@@ -34,6 +37,8 @@ pub type Demosaic {
   judge: Judge,
   votes: Pair<Vote>,
   filters: [Differences; median_passes],
+  lines: [Tiles; 3],
+  lined: Size = 0,
 }
 
 pub fn Demosaic.new() -> Demosaic {
@@ -43,16 +48,25 @@ pub fn Demosaic.new() -> Demosaic {
     judge: Judge(),
     votes: [strip.filled(Vote(0)); 2],
     filters: [Differences(); median_passes],
+    lines: rims.blank,
   }
 }
 
 // The rows that only last for a step, which all strips share.
-pub type Scratch { votes: Pair<Vote>, passes: [Differences; 2], pub colours: [Colours; 2] }
+pub type Scratch {
+  votes: Pair<Vote>,
+  passes: [Differences; 2],
+  lows: [Tiles; 3],
+  highs: [Tiles; 3],
+  pub colours: [Colours; 2],
+}
 
 pub fn Scratch.new() -> Scratch {
   Scratch {
     votes: [strip.filled(Vote(0)); 2],
     passes: [Differences(); 2],
+    lows: rims.blank,
+    highs: rims.blank,
     colours: [[strip.filled(Level(0)); 3]; 2],
   }
 }
@@ -102,7 +116,7 @@ pub spec fn Demosaic.is_on(self, descent: Descent) -> Bool {
 pub fn Demosaic.restart(edit self) {
   claim @steps == 0
 
-  @steps = 0
+  (@steps, @lined) = (0, 0)
 }
 
 // Takes the next two rows of the mosaic, of which the first is even. Once `step` has reached
@@ -148,6 +162,13 @@ pub fn Demosaic.advance(
   if step < warm_up { return }
 
   compose(scratch.passes[median_passes % 2], step, @densities, edit scratch.colours)
+  rims.find_lows(rows_at(@densities, step), edit scratch.lows)
+  if not rims.has_dark(scratch.colours, scratch.lows) { return }
+
+  rims.find_highs(rows_at(@densities, step), edit scratch.highs)
+  add_lines(edit @lines, @lined, step, @densities)
+  @lined = step + 1
+  rims.lift(scratch.lows, scratch.highs, @lines, edit scratch.colours)
 }
 
 inline fn add_densities(
@@ -358,4 +379,33 @@ inline fn compose(
   }
 
   differences.compose(densities[(step - halo / 2) % depth], edit out)
+}
+
+// The rows of tiles around the one that a step finishes.
+inline fn rows_at(densities: [Pair<Density>; depth], step: Size) -> rims.Rows {
+  require step >= warm_up
+
+  middle = step - halo / 2
+  [
+    densities[(middle - 2) % depth],
+    densities[(middle - 1) % depth],
+    densities[middle % depth],
+    densities[(middle + 1) % depth],
+    densities[(middle + 2) % depth],
+  ]
+}
+
+// A step's lines are those in the row of tiles below the one that it finishes.
+inline fn add_lines(
+  edit lines: [Tiles; 3],
+  lined: Size,
+  step: Size,
+  densities: [Pair<Density>; depth],
+) {
+  require step >= warm_up
+
+  for due in max(lined, step - 2)..step + 1 {
+    (above, here) = (densities[(due - 4) % depth], densities[(due - 3) % depth])
+    rims.find_lines(above, here, densities[(due - 2) % depth], edit lines[due % 3])
+  }
 }

@@ -259,9 +259,60 @@ fn median_filtered(differences: Differences) -> Differences {
   }))
 }
 
+// By how much three photosites in a line through this one are darker than the rest of its square.
+fn line_depth(mosaic: Plane<Int>, x: Int, y: Int) -> Int {
+  var deepest = 0
+  for (i, j) in [(1, 0), (0, 1), (1, 1), (1, -1)] {
+    var line = 0, rest = 4095
+    for (p, q) in square(0, 0) {
+      density = mosaic.at(x + p, y + q)
+      if p * j == q * i { line = max(line, density) } else { rest = min(rest, density) }
+    }
+
+    deepest = max(deepest, rest - line)
+  }
+
+  deepest
+}
+
+// The values at one colour's photosites, in a pixel's tile and those up to two away, in order.
+fn tiles_near(plane: Plane<Int>, x: Int, y: Int, colour: Int) -> List<Int> {
+  var values = List<Int>()
+  for j in y / 2 * 2 - 4..y / 2 * 2 + 6 {
+    for i in x / 2 * 2 - 4..x / 2 * 2 + 6 {
+      if colour_of(i, j) == colour { values.push(plane.at(i, j)) }
+    }
+  }
+
+  values.sorted()
+}
+
+// Where white meets a bright colour, a dark pixel is lifted, unless a thin dark line may be near.
+fn without_dots(mosaic: Plane<Int>, picture: Plane<[Int; 3]>) -> Plane<[Int; 3]> {
+  colours = [red, green, blue]
+  picture.each_pixel((x, y) => {
+    pixel = picture.at(x, y)
+    near = colours.map(c => tiles_near(mosaic, x, y, c))
+    lows = near.map(values => values[0])
+    (darkest, steadiest) = (lows.sorted()[0], lows.sorted()[2])
+
+    // A stop is 455, and a dot is over a quarter of one too dark.
+    if pixel.any(density => 4 * (steadiest - density) <= 455) { return pixel }
+    highs = near.map(values => values[values.size - 1]).sorted()
+    contrast = highs[2] - darkest
+    if [steadiest, highs[0]].any(density => 3 * (highs[2] - density) >= contrast) { return pixel }
+    for at in 0..36 {
+      depth = line_depth(mosaic, x / 2 * 2 - 2 + at % 6, y / 2 * 2 - 2 + at / 6)
+      if 2 * depth >= contrast or depth >= 3 * 455 { return pixel }
+    }
+
+    arrays.map(colours, c => max(pixel[c], lows[c]))
+  })
+}
+
 pub fn homogeneity_directed(shot: Shot) -> Picture {
   lights = balanced(shot)
   mosaic = lights.each_pixel((x, y) => density_of(lights.at(x, y)))
   picture = composed(mosaic, median_filtered(median_filtered(median_filtered(chosen(mosaic)))))
-  picture.cells.map(pixel => arrays.map(pixel, light_of))
+  without_dots(mosaic, picture).cells.map(pixel => arrays.map(pixel, light_of))
 }
