@@ -86,7 +86,8 @@ is at the top of src/raw.stet.
    is more uniform in brightness and colour.
 6. **Median filtering** of the colour differences, three times (src/median.stet).
 7. **Rims** (src/rims.stet). Where white meets a bright colour, a pixel that's darker than all of the
-   nearby photosites of some colour is lifted to them. That takes away dark dots.
+   nearby photosites of some colour is lifted to them. That takes away dark dots. Beside dark detail,
+   a red or blue photosite that's far below all eight that touch it still gets their brightness.
 8. **A tone curve** (src/tone.stet).
 
 src/repaired.stet, src/mosaic.stet, src/directed.stet and src/develop.stet chain them through rolling
@@ -97,6 +98,8 @@ Blue photosites read as little in yellow as in black, so the readings can't alwa
 **three photosites in a straight row, all much darker than the other six in their square, are a dark line**.
 Much darker means by three stops, or by half of the contrast nearby. Such a line stays dark, and nothing
 within two or three pixels of it is lifted. So these are the limits:
+- Within five pixels of something dark, only the worst dots go, so a rim can be a little uneven there.
+  A pixel that touches a dark line can be as dark as the line.
 - A bright colour that gives such a row can keep a dot. That's a thin slanting stripe of green or purple,
   the tip of red or blue where an edge runs into the picture's border, or a red or blue spot that's no
   bigger than three by two.

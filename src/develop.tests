@@ -414,6 +414,32 @@ test "no pixel is dark where white meets yellow or orange, in any shape" (
   }
 }
 
+test "a vein that crosses a rim of white and yellow leaves no dark dots beside it" (
+  rim: (Slant, Slant),
+  across: Slant,
+  down: Slant,
+  left: Central,
+  top: Central,
+) {
+  in_vein = List.filled_by(400, at => {
+    Shape.stripe(across, down, 0).covers(at % 20 - left, at / 20 - top)
+  })
+
+  readings = shot_of(twenty_square.frame, (x, y) => {
+    if in_vein[20 * y + x] { return [25, 20, 15] }
+    if rim.0 * (x - left) + rim.1 * (y - top) > 0 { white } else { Pigment.yellow.colour }
+  })
+
+  pixels = streamed(twenty_square, readings)
+  for y in 3..17 {
+    for x in 3..17 {
+      touches_vein =
+        [-1, 0, 1].any(j => in_vein[20 * (y + j) + x - 1..20 * (y + j) + x + 2].has(true))
+      expect touches_vein or pixels.chunk(20 * y + x, 3).any(code => code >= 180)
+    }
+  }
+}
+
 type Bright = u8 where it >= 230
 type Channel = Int where 0 <= it < 3
 

@@ -161,11 +161,13 @@ pub fn Demosaic.advance(
   filter(edit @filters, step, edit scratch.passes)
   if step < warm_up { return }
 
+  rows = rows_at(@densities, step)
+  rims.hold(rows[1], rows[2], rows[3], edit scratch.passes[median_passes % 2])
   compose(scratch.passes[median_passes % 2], step, @densities, edit scratch.colours)
-  rims.find_lows(rows_at(@densities, step), edit scratch.lows)
+  rims.find_lows(rows, edit scratch.lows)
   if not rims.has_dark(scratch.colours, scratch.lows) { return }
 
-  rims.find_highs(rows_at(@densities, step), edit scratch.highs)
+  rims.find_highs(rows, edit scratch.highs)
   add_lines(edit @lines, @lined, step, @densities)
   @lined = step + 1
   rims.lift(scratch.lows, scratch.highs, @lines, edit scratch.colours)

@@ -7,6 +7,7 @@
 // A dark line that's one pixel wide can miss one colour's photosites too. So nothing is lifted near
 // readings that could be such a line.
 import ./density { Density }
+import ./difference { Difference, Differences, neutral }
 import ./strip { Colours, Lane, Lanes, Pair, Phase, Row, beside, lanes, phases, rotate }
 
 // Twice the light is about this much more density.
@@ -204,6 +205,41 @@ pub simd fn lift(
       }
 
       for plane in 0..3 { pixels[row][plane][phase] = lifted[plane] }
+    }
+  }
+}
+
+// A red or blue photosite that's three stops below all eight that touch it is in a strong colour,
+// and not in a dark line. So its green isn't left far below the darkest of those.
+inline fn held(
+  difference: Difference,
+  above: [Density; 3],
+  here: [Density; 3],
+  below: [Density; 3],
+) -> Difference {
+  floor = min(min(least(above), least(below)), min(here[0], here[2]))
+  most = u16(neutral + here[1] - floor)
+  if (here[1] + 3 * stop < floor) & (difference > most + stop / 2) { most } else { difference }
+}
+
+// Holds up the red and blue photosites of the middle row of tiles, before they're composed. That
+// takes away the worst dots, and looks just one pixel away, so it also works beside dark detail.
+pub simd fn hold(
+  above: Pair<Density>,
+  here: Pair<Density>,
+  below: Pair<Density>,
+  edit differences: Differences,
+) {
+  for tile in 0..tiles {
+    (even, odd) = (2 * tile, 2 * tile + 1)
+    (a, b, c) = (Threes(here[0], even), Threes(here[1], even), Threes(below[0], even))
+    for k in 0..lanes {
+      differences.red[1][even][k] = held(differences.red[1][even][k], a.at(k), b.at(k), c.at(k))
+    }
+
+    (d, e, f) = (Threes(above[1], odd), Threes(here[0], odd), Threes(here[1], odd))
+    for k in 0..lanes {
+      differences.blue[0][odd][k] = held(differences.blue[0][odd][k], d.at(k), e.at(k), f.at(k))
     }
   }
 }

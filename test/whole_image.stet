@@ -259,6 +259,19 @@ fn median_filtered(differences: Differences) -> Differences {
   }))
 }
 
+// A red or blue pixel whose photosite is three stops below all that touch it gets the darkest of
+// those as its green, if it had over half a stop less.
+fn held(mosaic: Plane<Int>, differences: Differences) -> Differences {
+  mosaic.each_pixel((x, y) => {
+    var tint = differences.at(x, y)
+    if colour_of(x, y) == green { return tint }
+    (own, slot) = (mosaic.at(x, y), colour_of(x, y) / 2)
+    floor = square(x, y).filter(at => at != (x, y)).map(((i, j)) => mosaic.at(i, j)).sorted()[0]
+    if floor - own > 3 * 455 and 2 * (floor - (own - tint[slot])) > 455 { tint[slot] = own - floor }
+    tint
+  })
+}
+
 // By how much three photosites in a line through this one are darker than the rest of its square.
 fn line_depth(mosaic: Plane<Int>, x: Int, y: Int) -> Int {
   var deepest = 0
@@ -313,6 +326,7 @@ fn without_dots(mosaic: Plane<Int>, picture: Plane<[Int; 3]>) -> Plane<[Int; 3]>
 pub fn homogeneity_directed(shot: Shot) -> Picture {
   lights = balanced(shot)
   mosaic = lights.each_pixel((x, y) => density_of(lights.at(x, y)))
-  picture = composed(mosaic, median_filtered(median_filtered(median_filtered(chosen(mosaic)))))
+  filtered = median_filtered(median_filtered(median_filtered(chosen(mosaic))))
+  picture = composed(mosaic, held(mosaic, filtered))
   without_dots(mosaic, picture).cells.map(pixel => arrays.map(pixel, light_of))
 }
