@@ -576,3 +576,18 @@ test "the yellow beside a slanting white edge has no stitching" with scenarios {
     expect read_file_bytes("out.ppm") == flat_ppm(1, 1, [255, 220, 0])
   })
 }
+
+const raw_output = CommandResult {
+  exit_code: 2,
+  stderr: "darkroom: the output is a raw file, which a picture mustn't replace\n",
+}
+
+test "a slip of the hand doesn't put a picture in a raw file's place" with scenarios {
+  with_tool(() => {
+    write_file("b.raw", tall_raw())
+    expect run_command("develop orange.raw b.raw") == raw_output
+    expect run_command("develop - b.raw", input: tall_raw()) == raw_output
+    expect run_command("scene b.raw --width 12 --height 8") == raw_output
+    expect read_file_bytes("b.raw") == tall_raw()
+  })
+}
