@@ -591,3 +591,56 @@ test "a slip of the hand doesn't put a picture in a raw file's place" with scena
     expect read_file_bytes("b.raw") == tall_raw()
   })
 }
+
+// Each of these saves its picture in a different way.
+table Painter | command: Str {
+  scene       | "scene out --width 4 --height 4"
+  stream      | "develop orange.raw out"
+  piped       | "develop - out"
+  cropped     | "develop orange.raw out --crop 1,1,1,1"
+  banded      | "develop tall.raw out --method bilinear"
+}
+
+type SignaturePart = Int where 0 <= it <= 8
+
+test "a picture replaces any file, unless that begins as a raw file does" (
+  painter: Painter,
+  kept: SignaturePart,
+  rest: List<u8>,
+) with scenarios {
+  before = concat(["WINGRAW1".bytes[..each(kept, 8)], rest])
+  with_tool(() => {
+    write_file("tall.raw", tall_raw())
+    write_file("out", before)
+    result = run_command(painter.command, input: orange_raw())
+    if before.starts_with("WINGRAW1") {
+      expect result == raw_output and read_file_bytes("out") == before
+    } else {
+      expect result == CommandResult {}
+      expect read_file_bytes("out") is some(picture) and picture.starts_with("P6\n")
+    }
+  })
+}
+
+test "a raw file that turns up while a picture is being made isn't replaced either" with scenarios {
+  with_tool(() => {
+    write_file("out", "old")
+    developing = scenarios.start_command("develop - out")
+    developing.type_bytes(orange_raw())
+
+    // It's waiting to see that nothing follows the last row.
+    scenarios.wait(1s)
+    write_file("out", tall_raw())
+    developing.close_input()
+    expect developing.wait_for_exit(10s) == 2 and developing.stderr() == raw_output.stderr
+    expect read_file_bytes("out") == tall_raw()
+  })
+}
+
+test "shoot may replace a raw file" with scenarios {
+  with_tool(() => {
+    write_file("flat.ppm", flat_ppm(5, 3, [250, 120, 40]))
+    expect run_command("shoot flat.ppm orange.raw --stuck 0") == CommandResult {}
+    expect run_command("measure flat.ppm orange.raw") == CommandResult { stdout: exact_report }
+  })
+}
