@@ -18,6 +18,7 @@ None.
 7. Stuck pixels are repaired, and real detail isn't taken for them. No option changes what repair decides.
 8. A crop shows exactly the rectangle that I asked for, as it looks in the full picture with the same
    options.
+9. A picture is never saved over a raw file that I name as the output.
 
 ## Other rules
 - A lamp is three whole percentages from 10 to 1000, in digits alone, with commas and no spaces.
@@ -40,8 +41,12 @@ None.
   one pixel wide or high.
 - If a file is refused while the output is a pipe, earlier rows may have gone out, but never the last of
   the picture, or of the crop.
-- An output that's the same file as an input is rejected, also if either is a redirected `-`. It can't
-  see through a pipe, as in `cat a | darkroom develop - a`, and the shell's `>` empties a file first.
+- An output that's the same file as an input is rejected, also if either is a redirected `-`. That can't
+  see through a pipe, as in `cat a | darkroom shoot - a`.
+- An output counts as a raw file if it's an ordinary file, or a link to one, that begins with all eight
+  bytes of the signature. That's reported ahead of anything that's wrong with the input, and is looked
+  at again just before the picture takes its place. An existing output that can't be read exits with 2 as
+  well. `-` isn't a name, and the shell's `>` empties a file before the program starts.
 - If both of `measure`'s files are bad, it names the one that goes bad at the earlier row, or the raw
   file in a tie. If both headers are bad, it names the scene.
 - A run that's interrupted or killed leaves its unfinished output in a hidden file, beside the old one.

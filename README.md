@@ -33,7 +33,8 @@ Pictures are 8-bit binary PPM files, and `shoot` takes your own too. Any file ca
     ./darkroom shoot scene.ppm - --exposure 300 | ./darkroom develop - bright.ppm --curve vivid
 
 It exits with 1 if it refuses a file's contents, and with 2 for a wrong argument, or a file that it
-can't read or write.
+can't read or write. `develop` and `scene` won't replace a raw file, even a damaged one, and exit with 2
+if you name one as the output. `shoot` will.
 
 ## One part of a picture
 Give `--crop` the top left pixel of a rectangle, counted from 0, and its size:
@@ -220,7 +221,8 @@ shot is written over it in place, `develop` can give a mix of the two without a 
 - A single stuck photosite is repaired beside a straight edge. Thicker lines and discs survive repair,
   and so do marks of a white that only fills the green photosites.
 - An output that's also an input is rejected, also through a link or a redirection (test/same_file.sh).
-  One that's piped in isn't noticed, so `cat a | darkroom develop - a` replaces the raw file.
+- An output that's a raw file is left alone, also through a link, or if it only turns up while the
+  picture is being made (test/raw_output.sh).
 - At the default size, each species has under half of bilinear's error and false colour, also under a
   warm lamp that's undone.
 - Twenty megapixels develop in under ten seconds. From file to file, a crop of 500 by 500 takes under half

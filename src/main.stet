@@ -3,6 +3,7 @@
 import cli
 import cores
 import error
+import file_changes { Writer }
 import io
 import settings
 import ./bands { Band }
@@ -13,6 +14,7 @@ import ./develop { Columns, Developer, Method, Recipe }
 import ./input { PictureFile, RawFile, Refused }
 import ./measure { Score }
 import ./mosaic
+import ./output
 import ./ppm
 import ./raw
 import ./rectangle { Rectangle }
@@ -22,6 +24,16 @@ import ./scene { Scene }
 import ./sensor { Frame, Height, Reading, Width }
 import ./stored { StoredPicture, StoredRaw }
 import ./tone
+
+// Only `shoot` writes a file without making sure that it isn't a raw one.
+claim never uses files except [
+  files.read,
+  output.save_or_print,
+  output.save_by_writer,
+  Writer.add,
+  Writer.sync,
+  shoot_file,
+]
 
 // A scene is painted this many rows at a time, which the cores share.
 const rows_per_band = 32
@@ -109,7 +121,7 @@ fn paint_file(target: Path?, options: Paint) {
   butterfly = Scene(frame, options.seed)
   row_size = ppm.row_size(frame.width)
   var band = List.filled(rows_per_band * row_size, u8(0))
-  io.save_or_print(target, write => {
+  output.save_or_print(target, write => {
     write(ppm.header(frame.width, frame.height))
     for top in 0..frame.height by rows_per_band {
       band.truncate((frame.height - top) * row_size)
@@ -143,6 +155,9 @@ fn shoot_file(source: Path?, target: Path?, options: Shoot) {
 
 fn develop_file(source: Path?, target: Path?, options: Develop) {
   require_distinct(source, target)
+
+  // The save looks too, but this comes ahead of anything that's wrong with the input.
+  output.require_not_raw(target)
   recipe = Recipe {
     correction: Correction { exposure: options.exposure, lamp: options.light },
     method: options.method,
@@ -186,7 +201,7 @@ fn develop_stream(source: Path?, target: Path?, recipe: Recipe, crop: Rectangle?
   (first, bottom) = (part.top - part.top % 2, part.top + part.height)
   developer.start_at(first)
   var pixels = List.filled(mosaic.batch * row_size, u8(0))
-  io.save_or_print(target, write => {
+  output.save_or_print(target, write => {
     write(ppm.header(part.width, part.height))
     for top in first..bottom by mosaic.batch {
       pixels.truncate((bottom - top) * row_size)

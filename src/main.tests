@@ -588,6 +588,8 @@ test "a slip of the hand doesn't put a picture in a raw file's place" with scena
     expect run_command("develop orange.raw b.raw") == raw_output
     expect run_command("develop - b.raw", input: tall_raw()) == raw_output
     expect run_command("scene b.raw --width 12 --height 8") == raw_output
+    write_file("a.ppm", flat_ppm(3, 4, [1, 2, 3]))
+    expect run_command("develop a.ppm b.raw") == raw_output
     expect read_file_bytes("b.raw") == tall_raw()
   })
 }

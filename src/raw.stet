@@ -19,7 +19,7 @@ import ./well_formed { has_good_header, is_good_row, long_at, reading_at, short_
 
 must not panic
 
-const signature = "WINGRAW1"
+pub const signature = "WINGRAW1"
 pub const checksum_size = 4
 pub const header_size = 28
 

@@ -8,6 +8,7 @@ import io
 import tasks
 import ./bands
 import ./develop { Columns, Developer, Recipe }
+import ./output
 import ./ppm
 import ./stored { StoredRaw }
 
@@ -76,7 +77,7 @@ pub fn develop(file: StoredRaw, recipe: Recipe, target: Path, bytes_per_sync: Si
   count = bands.count(frame)
   workers = min(min(cores.count(), most_workers), count)
   changed = tasks.Notify.new()
-  file_changes.save_by_writer(target, true, (edit out) => {
+  output.save_by_writer(target, (edit out) => {
     out.add(ppm.header(frame.width, frame.height))
     spare = List.filled(workers + 1, List<u8>())
     with Chores = Board { count, spare, writer: out.take(), changed } {
