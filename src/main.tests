@@ -646,3 +646,18 @@ test "shoot may replace a raw file" with scenarios {
     expect run_command("measure flat.ppm orange.raw") == CommandResult { stdout: exact_report }
   })
 }
+
+test "a dead photosite leaves no dot on flat orange, or in a brightened shadow" with scenarios {
+  with_tool(() => {
+    write_file("orange.ppm", flat_ppm(300, 90, [232, 108, 16]))
+    expect run_command("shoot orange.ppm orange.raw") == CommandResult {}
+    expect run_command("develop orange.raw out.ppm --crop 227,82,1,1") == CommandResult {}
+    expect read_file_bytes("out.ppm") == flat_ppm(1, 1, [232, 108, 15])
+
+    write_file("rust.ppm", flat_ppm(8, 8, [120, 60, 40]))
+    expect run_command("shoot rust.ppm rust.raw --exposure 20 --stuck 15000 --seed 174")
+      == CommandResult {}
+    expect run_command("develop rust.raw out.ppm --exposure 500") == CommandResult {}
+    expect read_file_bytes("out.ppm") == flat_ppm(8, 8, [120, 60, 39])
+  })
+}
