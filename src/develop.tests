@@ -191,6 +191,35 @@ test "a stuck photosite vanishes from a flat patch, even at a border" {
     == streamed(ten_by_nine, healthy, correction: correction)
 }
 
+// Most of these are at or near black or white, where a stuck photosite hardly stands out.
+type Level = low(Slant, Extent) | high(Slant, Extent) | other(Reading)
+
+fn Level.reading(self) -> Reading {
+  match self {
+    :low(offset, times) => i16(usual.black + offset * times)
+    :high(offset, times) => i16(usual.white + offset * times)
+    :other(reading) => reading
+  }
+}
+
+type Roomy = Int where 4 <= it <= 40
+
+test "a lone stuck photosite leaves no trace on any flat colour" (
+  width: Roomy,
+  height: Roomy,
+  patch: [Level; 3],
+  at: u16,
+  correction: Correction?,
+  method: Method,
+) {
+  header = raw.Header { frame: Frame { width, height }, calibration: usual }
+  healthy = flat(header.frame, arrays.map(patch, level => level.reading()))
+  var readings = copy healthy
+  readings[at % readings.size] = each(usual.black, usual.white)
+  expect streamed(header, readings, method, correction: correction else uncorrected)
+    == streamed(header, healthy, method, correction: correction else uncorrected)
+}
+
 test "any two stuck photosites vanish, unless one is at a border and the other is two further in" {
   header = raw.Header { frame: Frame { width: 6, height: 5 }, calibration: usual }
   healthy = flat(header.frame, [1500, 900, 400])

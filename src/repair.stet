@@ -85,6 +85,28 @@ pub proof fn stuck_photosites_vanish(
   prove around.count_near(stuck, 0) + shot.backing(x, y) <= 1
 }
 
+// However near a lone stuck photosite reads to a flat patch, it leaves no trace. Repair only looks
+// two pixels away, and every photosite that's so near comes out with the patch's reading.
+pub proof fn lone_photosites_vanish_from_patches(
+  shot: Shot,
+  stuck: (Int, Int),
+  patch: [Reading; 3],
+  x: Int,
+  y: Int,
+) {
+  reading = shot.reading(stuck.0, stuck.1)
+
+  require shot.has(x, y), shot.frame.width >= 4, shot.frame.height >= 4
+  require reading <= shot.calibration.black or reading >= shot.calibration.white
+  require every i in x - 2..x + 3 {
+    every j in y - 2..y + 3 {
+      not shot.has(i, j) or (i, j) == stuck or shot.reading(i, j) == patch[Int(colour_of(i, j))]
+    }
+  }
+
+  claim shot.repaired(x, y) == patch[Int(colour_of(x, y))]
+}
+
 // No option changes what repair decides.
 pub proof fn corrections_are_ignored(shot: Shot, correction: Correction, x: Int, y: Int) {
   claim Shot { ..shot, correction }.repaired(x, y) == shot.repaired(x, y)
