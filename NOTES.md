@@ -15,7 +15,8 @@ None.
 5. Twenty megapixels develop in seconds, in memory that depends only on the width. That goes for
    `card`'s memory too.
 6. Fine scales show less false colour than they do with bilinear interpolation.
-7. Stuck pixels are repaired, and real detail isn't taken for them. No option changes what repair decides.
+7. A lone stuck photosite on a flat colour leaves no trace, and lines and glints survive repair. No option
+   changes what repair decides.
 8. A crop shows exactly the rectangle that I asked for, as it looks in the full picture with the same
    options.
 9. A picture is never saved over a raw file that I name as the output.

@@ -77,7 +77,8 @@ is at the top of src/raw.stet.
 
 1. **Repair** (src/repair.stet). A photosite that reads as dark or full, unlike its neighbours of the
    same colour, gets the mean of the two opposite ones that agree best. It's left alone if the
-   photosites that touch it stand out too, as they do in a thin line or a glint.
+   photosites that touch it stand out too, as they do in a thin line or a glint. If everything within two
+   pixels of it is one flat colour, it gets that colour's reading, however little it differed.
 2. **White balance** (src/balance.stet), with the levels and gains in the raw file's header, and the
    exposure and the lamp. Full photosites are then raised (src/highlights.stet).
 3. **Density** (src/density.stet). Light goes on a logarithmic scale, where shading doesn't change
@@ -165,10 +166,12 @@ take away more of its light than the header's gain adds, as `--exposure 50` does
 - The exposure and the lamp never change what it decides.
 - It only changes a photosite that reads as dark or full, and never to a reading beyond all of its eight
   neighbours of the same colour.
-- It leaves one alone if two of those neighbours read within 16 of it. So a dead photosite in deep shadow
-  stays, and can show if you brighten the picture.
-- A stuck photosite in a flat patch gets the patch's reading, if the two differ by more than 32 and the
-  picture is at least 4 by 4. That's so even if one other nearby is stuck at the same reading, with one
+- A lone stuck photosite in a flat patch leaves no trace, in any picture that's at least 4 by 4: it and
+  the photosites around it all come out with the patch's readings. *Lone* means that no other is stuck nearby.
+- Anywhere else, it leaves one alone if two of those neighbours read within 16 of it. So a dead photosite in
+  deep and uneven shadow stays, and can show if you brighten the picture.
+- If a stuck photosite differs from a flat patch by more than 32, it gets the patch's reading
+  even if one other nearby is stuck at the same reading, with one
   exception: a photosite in the two outermost rows or columns, when the other is a neighbour of its colour
   two further in. Larger clusters, and stuck photosites among detail, can be missed.
 - It spares a mark whose photosites all have the same full or dark reading, if that's a rectangle of at

@@ -189,12 +189,7 @@ pub proof fn blown_patches_are_neutral(pixel: Pixel, method: Method, curve: Curv
     prove shot.neighbours(i, j).lowest() >= white
 
     // Repair never goes beyond the neighbours, which are all full.
-    repair.detail_survives(
-      shot.calibration,
-      shot.reading(i, j),
-      shot.neighbours(i, j),
-      shot.backing(i, j),
-    )
+    repair.detail_survives(shot, i, j)
   }
 
   prove every x in pixel.x - 8..pixel.x + 9 {

@@ -2,7 +2,7 @@
 import arrays
 import ./balance
 import ./correction { Correction }
-import ./model { Neighbours, colour_of }
+import ./model { colour_of }
 import ./rolling { Rows, Window, reach }
 import ./sensor { Calibration, Reading, colour_at, full_scale, is_odd }
 import ./shot { Shot }
@@ -23,26 +23,24 @@ spec fn is_given(shot: Shot, calibration: Calibration, rows: Rows) -> Bool {
   shot.calibration == calibration and rows.were_given(shot)
 }
 
-// What a photosite would get if it had no backing.
-spec fn repaired_at(calibration: Calibration, readings: Window, x: Size) -> Int {
+// Its neighbours of the same colour are enough to show that a photosite is left alone.
+spec fn is_cleared(calibration: Calibration, readings: Window, x: Size) -> Bool {
   opaque
 
   require x < readings.width
 
-  model.repaired(calibration, readings.here(x), readings.neighbours(x), 0)
+  own = readings.here(x)
+  model.repaired(calibration, own, readings.neighbours(x), 0) == own
+    and not (is_extreme(calibration, own) and may_be_lone(readings, x))
 }
 
 // Repair never takes real detail for a stuck photosite, unless it's as dark or as bright as can be
 // and all but alone. Nor does it invent a reading that's beyond all of its neighbours'.
-pub proof fn detail_survives(
-  calibration: Calibration,
-  own: Reading,
-  around: Neighbours,
-  backing: Size,
-) {
-  mended = model.repaired(calibration, own, around, backing)
-  claim if calibration.black < own < calibration.white { mended == own }
-  claim if around.count_near(own, 16) >= 2 { mended == own }
+pub proof fn detail_survives(shot: Shot, x: Int, y: Int) {
+  (own, around, mended) = (shot.reading(x, y), shot.neighbours(x, y), shot.repaired(x, y))
+
+  claim if shot.calibration.black < own < shot.calibration.white { mended == own }
+  claim if around.count_near(own, 16) >= 2 and shot.ground(x, y) is none { mended == own }
   claim mended == own or around.lowest() <= mended <= around.highest()
 }
 
@@ -136,12 +134,12 @@ pub fn repair_row(calibration: Calibration, rows: Rows, y: Size, edit out: [Read
   }
 }
 
-// Backing is slow to work out, and can only save a photosite. So this skips those from `from` on
-// that are left alone without any.
+// The other colours are slow to look at. So this skips the photosites from `from` on that are left
+// alone whatever those read.
 simd fn next_suspect(calibration: Calibration, readings: Window, from: Size) -> Size {
   require from <= readings.width
   claim from <= result <= readings.width
-  claim every x in from..result { readings.here(x) == repaired_at(calibration, readings, x) }
+  claim every x in from..result { is_cleared(calibration, readings, x) }
 
   width = readings.width
   if width < block { return from }
@@ -156,14 +154,14 @@ simd fn next_suspect(calibration: Calibration, readings: Window, from: Size) -> 
 
     // Each quick test only clears photosites that repair would leave alone.
     prove every j in 0..block {
-      has_bit32(extremes, j) or own[j] == repaired_at(calibration, readings, start + j)
+      has_bit32(extremes, j) or is_cleared(calibration, readings, start + j)
     }
 
     if extremes == 0 { continue }
 
     for k in 0..block {
       invariant every j in 0..k {
-        has_bit32(suspects, j) or own[j] == repaired_at(calibration, readings, start + j)
+        has_bit32(suspects, j) or is_cleared(calibration, readings, start + j)
       }
 
       suspects |= if has_twins(readings, start + k) { 0 } else { u32(1) << k }
@@ -173,14 +171,12 @@ simd fn next_suspect(calibration: Calibration, readings: Window, from: Size) -> 
 
     for k in 0..block {
       invariant every j in 0..k {
-        has_bit32(changes, j) or own[j] == repaired_at(calibration, readings, start + j)
+        has_bit32(changes, j) or is_cleared(calibration, readings, start + j)
       }
 
-      changes |= if repaired(calibration, readings, start + k, 0) == own[k] {
-        0
-      } else {
-        u32(1) << k
-      }
+      may_change = (repaired(calibration, readings, start + k, 0) != own[k])
+        | (is_extreme(calibration, own[k]) & may_be_lone(readings, start + k))
+      changes |= if may_change { u32(1) << k } else { 0 }
     }
 
     if changes == 0 { continue }
@@ -203,6 +199,10 @@ fn mended(calibration: Calibration, rows: Rows, x: Size, y: Size) -> Reading {
   own = readings.here(x)
   if not is_extreme(calibration, own) { return own }
   site = Site { calibration, x, y, is_full: own >= calibration.white }
+  if may_be_lone(readings, x) and site.ground(rows) is some(reading) { return reading }
+
+  // Backing can only save a photosite.
+  if repaired(calibration, readings, x, 0) == own { return own }
   repaired(calibration, readings, x, site.backing(rows))
 }
 
@@ -211,6 +211,44 @@ data Site { calibration: Calibration, x: Size, y: Size, is_full: Bool }
 
 spec fn Site.is_in(self, shot: Shot, rows: Rows) -> Bool {
   is_given(shot, @calibration, rows) and @is_full == (shot.reading(@x, @y) >= @calibration.white)
+}
+
+// If all that's around this photosite is one flat colour, it can't be part of a line or a glint. So
+// it should read as that colour does, however little it differs.
+fn Site.ground(self, rows: Rows) -> Reading? {
+  claim every shot: Shot {
+    if @is_in(shot, rows) { result == shot.ground(@x, @y) }
+  }
+
+  if @runs_straight(rows, 0, 1) and @runs_straight(rows, 1, 0) { @near(rows, 0, 2) } else { none }
+}
+
+// Apart from this photosite, the five by five around it don't change along a direction, which is
+// `i` across and `j` down.
+fn Site.runs_straight(self, rows: Rows, i: Int, j: Int) -> Bool {
+  proved require (i, j) == (0, 1) or (i, j) == (1, 0)
+  claim every shot: Shot {
+    if @is_in(shot, rows) { result == shot.runs_straight(@x, @y, i == 0) }
+  }
+
+  [-2, -1, 0, 1, 2].all(side => {
+    line = arrays.map([-2, -1, 0, 1, 2], at => @near(rows, at * i + side * j, at * j + side * i))
+    line[0] == line[4] and line[1] == line[3] and (side == 0 or line[2] == line[4])
+  })
+}
+
+// The reading that's `i` across and `j` down. At a border, the other side stands in.
+fn Site.near(self, rows: Rows, i: Int, j: Int) -> Reading {
+  claim every shot: Shot {
+    if @is_in(shot, rows) { result == shot.near(@x, @y, i, j) }
+  }
+
+  rows.reading(inward(@x, i, rows.frame.width), inward(@y, j, rows.frame.height))
+    else panic("it's inside the picture")
+}
+
+fn inward(at: Size, step: Int, size: Size) -> Int {
+  [at + step, at - step].first_where(other => 0 <= other < size) else at
 }
 
 // A line or a glint covers some of the photosites that touch this one too, so they stand out.
@@ -259,6 +297,22 @@ fn Site.gap(self, rows: Rows, i: Int, j: Int) -> Int? {
 
 inline fn is_extreme(calibration: Calibration, reading: Reading) -> Bool {
   (reading >= calibration.white) | (reading <= calibration.black)
+}
+
+// The eight neighbours of the same colour are all one, and this photosite isn't. That's a quick
+// test for whether it may have a ground that it differs from.
+inline fn may_be_lone(readings: Window, x: Size) -> Bool {
+  require x < readings.width
+
+  ground = readings.below(x)
+  (readings.here(x) != ground)
+    & (readings.above(x) == ground)
+    & (readings.here(x, -reach) == ground)
+    & (readings.here(x, reach) == ground)
+    & (readings.above(x, -reach) == ground)
+    & (readings.above(x, reach) == ground)
+    & (readings.below(x, -reach) == ground)
+    & (readings.below(x, reach) == ground)
 }
 
 // If this is true, two neighbours read just the same as the photosite, as in a blown highlight.

@@ -77,8 +77,37 @@ pub spec fn Shot.backing(self, x: Int, y: Int) -> Int {
   ])
 }
 
+// The reading that's `i` across and `j` down, or on the other side if that's outside the picture.
+pub spec fn Shot.near(self, x: Int, y: Int, i: Int, j: Int) -> Reading {
+  @reading(next_of_colour(x, i, @frame.width), next_of_colour(y, j, @frame.height))
+}
+
+// Two photosites that are two apart in a column, or else in a row, always read the same. That's in
+// the five by five around one, which is left out.
+pub spec fn Shot.runs_straight(self, x: Int, y: Int, is_upright: Bool) -> Bool {
+  opaque
+  every side in -2..3 {
+    if is_upright {
+      @near(x, y, side, -2) == @near(x, y, side, 2)
+        and @near(x, y, side, -1) == @near(x, y, side, 1)
+        and (side == 0 or @near(x, y, side, 0) == @near(x, y, side, 2))
+    } else {
+      @near(x, y, -2, side) == @near(x, y, 2, side)
+        and @near(x, y, -1, side) == @near(x, y, 1, side)
+        and (side == 0 or @near(x, y, 0, side) == @near(x, y, 2, side))
+    }
+  }
+}
+
+// What a photosite has to read, if all that's around it is one flat colour.
+pub spec fn Shot.ground(self, x: Int, y: Int) -> Reading? {
+  if @runs_straight(x, y, true) and @runs_straight(x, y, false) { @near(x, y, 0, 2) } else { none }
+}
+
 pub spec fn Shot.repaired(self, x: Int, y: Int) -> Int {
   opaque
+  is_extreme = not (@calibration.black < @reading(x, y) < @calibration.white)
+  if is_extreme and @ground(x, y) is some(reading) { return reading }
   model.repaired(@calibration, @reading(x, y), @neighbours(x, y), @backing(x, y))
 }
 

@@ -82,11 +82,29 @@ fn Shot.gap(self, x: Int, y: Int, goal: Int) -> Int {
   (@light(@readings[y * @width + x], x, y) - goal).abs()
 }
 
+// The one reading of this photosite's kind, if each of a tile's four kinds has just one within two
+// pixels of it. It needs a neighbour of its own kind both across and down.
+fn flat_ground(readings: Plane<Int>, x: Int, y: Int) -> Int? {
+  var kinds = [List<Int>(); 4]
+  for j in max(y - 2, 0)..min(y + 3, readings.height) {
+    for i in max(x - 2, 0)..min(x + 3, readings.width) {
+      if (i, j) != (x, y) {
+        kinds[(i - x).abs() % 2 + (j - y).abs() % 2 * 2].push_unique(readings.at(i, j))
+      }
+    }
+  }
+
+  is_cramped =
+    next_of_colour(x, 1, readings.width) == x or next_of_colour(y, 1, readings.height) == y
+  if is_cramped or kinds.any(kind => kind.size > 1) { none } else { kinds[0][0] }
+}
+
 fn repaired(shot: Shot) -> Plane<Int> {
   readings = Plane { width: shot.width, height: shot.height, cells: shot.readings }
   readings.each_pixel((x, y) => {
     own = readings.at(x, y)
     if shot.black < own < shot.white { return own }
+    if flat_ground(readings, x, y) is some(ground) { return ground }
     pairs = [(1, 0), (0, 1), (1, 1), (1, -1)].map(((i, j)) => [1, -1].map(side => {
       readings.at(next_of_colour(x, side * i, shot.width), next_of_colour(y, side * j, shot.height))
     }))
