@@ -661,3 +661,28 @@ test "a dead photosite leaves no dot on flat orange, or in a brightened shadow" 
     expect read_file_bytes("out.ppm") == flat_ppm(8, 8, [120, 60, 39])
   })
 }
+
+test "a stuck photosite leaves no dot beside the edge between brown and cream" with scenarios {
+  (brown, cream): ([u8; 3], [u8; 3]) = ([25, 20, 15], [240, 235, 220])
+  (seed, at, expected) = each((889, "28,18", brown), (1993, "31,8", cream))
+  with_tool(() => {
+    write_file("edge.ppm", painted_ppm(60, 60, (x, _) => if x < 30 { brown } else { cream }))
+    expect run_command("shoot edge.ppm edge.raw --seed {seed}") == CommandResult {}
+    expect run_command("develop edge.raw out.ppm --crop {at},1,1") == CommandResult {}
+    expect read_file_bytes("out.ppm") == flat_ppm(1, 1, expected)
+  })
+}
+
+test "a stuck photosite leaves no dot beside an overexposed edge between greys" with scenarios {
+  edge = painted_ppm(12, 8, (x, _) => [if x < 6 { 40 } else { 120 }; 3])
+  with_tool(() => {
+    write_file("edge.ppm", edge)
+    expect run_command(
+      "shoot edge.ppm edge.raw --exposure 450 --stuck 10000 --seed {each(51, 178)}"
+    ) == CommandResult {}
+    expect run_command("develop edge.raw out.ppm --light 450,450,450") == CommandResult {}
+    expect read_file_bytes("out.ppm") == edge
+    expect run_command("develop edge.raw - --light 450,450,450 --crop 4,4,4,3")
+      == CommandResult { stdout: "P6\n4 3\n255\n" + "((((((xxxxxx".repeat(3) }
+  })
+}
