@@ -220,6 +220,31 @@ test "a lone stuck photosite leaves no trace on any flat colour" (
     == streamed(header, healthy, method, correction: correction else uncorrected)
 }
 
+type Near = Int where -2 <= it <= 3
+type Room = Int where 0 <= it <= 18
+
+// `room` is how many pixels there are to the left, right, top and bottom, besides the first two.
+test "a lone stuck photosite leaves no trace beside an upright or level edge between any colours" (
+  room: [Room; 4],
+  patches: [[Level; 3]; 2],
+  edge: Near,
+  is_upright: Bool,
+  correction: Correction?,
+  method: Method,
+) {
+  frame = Frame { width: 5 + room[0] + room[1], height: 5 + room[2] + room[3] }
+  (header, left, top) = (raw.Header { frame, calibration: usual }, 2 + room[0], 2 + room[2])
+  healthy = mosaic_of(frame, (x, y) => {
+    side = Int((if is_upright { x - left } else { y - top }) >= edge)
+    patches[side][Int(colour_at(is_odd(x), is_odd(y)))].reading()
+  })
+
+  var readings = copy healthy
+  readings[top * frame.width + left] = each(usual.black, usual.white)
+  expect streamed(header, readings, method, correction: correction else uncorrected)
+    == streamed(header, healthy, method, correction: correction else uncorrected)
+}
+
 test "any two stuck photosites vanish, unless one is at a border and the other is two further in" {
   header = raw.Header { frame: Frame { width: 6, height: 5 }, calibration: usual }
   healthy = flat(header.frame, [1500, 900, 400])

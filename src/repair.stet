@@ -105,6 +105,34 @@ pub proof fn lone_photosites_vanish_from_patches(
   claim shot.repaired(x, y) == patch[Int(colour_of(x, y))]
 }
 
+// Two flat colours. The second starts at column `at`, or else at that row.
+pub spec data Edge { patches: [[Reading; 3]; 2], is_upright: Bool, at: Int }
+
+spec fn Edge.reading(self, x: Int, y: Int) -> Reading {
+  @patches[Int((if @is_upright { x } else { y }) >= @at)][Int(colour_of(x, y))]
+}
+
+// Nor does it beside such an edge, if it's two pixels or more from the borders.
+pub proof fn lone_photosites_vanish_from_edges(
+  shot: Shot,
+  stuck: (Int, Int),
+  edge: Edge,
+  x: Int,
+  y: Int,
+) {
+  reading = shot.reading(stuck.0, stuck.1)
+
+  require shot.has(x, y), shot.has(stuck.0 - 2, stuck.1 - 2), shot.has(stuck.0 + 2, stuck.1 + 2)
+  require reading <= shot.calibration.black or reading >= shot.calibration.white
+  require every i in x - 2..x + 3 {
+    every j in y - 2..y + 3 {
+      not shot.has(i, j) or (i, j) == stuck or shot.reading(i, j) == edge.reading(i, j)
+    }
+  }
+
+  claim shot.repaired(x, y) == edge.reading(x, y)
+}
+
 // No option changes what repair decides.
 pub proof fn corrections_are_ignored(shot: Shot, correction: Correction, x: Int, y: Int) {
   claim Shot { ..shot, correction }.repaired(x, y) == shot.repaired(x, y)
