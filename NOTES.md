@@ -15,8 +15,9 @@ None.
 5. Twenty megapixels develop in seconds, in memory that depends only on the width. That goes for
    `card`'s memory too.
 6. Fine scales show less false colour than they do with bilinear interpolation.
-7. A lone stuck photosite on a flat colour leaves no trace, and lines and glints survive repair. No option
-   changes what repair decides.
+7. A lone stuck photosite leaves no trace on a flat colour, or beside an upright or level edge between
+   two, if that's two pixels from the borders. Lines and glints survive repair, and no option changes
+   what it decides.
 8. A crop shows exactly the rectangle that I asked for, as it looks in the full picture with the same
    options.
 9. A picture is never saved over a raw file that I name as the output.
@@ -55,7 +56,8 @@ None.
   on the natural curve. An exposure or a lamp that its own options don't undo counts as error.
 - Both methods get the same repair, white balance and tone curve. Bilinear works on linear light.
 - Repair takes some blown or black detail for stuck photosites: a speck of one or two pixels, the tip
-  of a line, a pixel that juts out from one, and a thin slanting line that's only so in one colour.
+  of a line, a pixel that juts out from one or from an upright or level edge, and a thin slanting line
+  that's only so in one colour.
 - Repair prefers detail to removing clusters, so it can miss three or more nearby photosites that are
   stuck the same way. It can also miss two at an edge, one that touches a line or is among bright and
   varied detail, and any in a picture under four pixels wide or high.

@@ -78,7 +78,8 @@ is at the top of src/raw.stet.
 1. **Repair** (src/repair.stet). A photosite that reads as dark or full, unlike its neighbours of the
    same colour, gets the mean of the two opposite ones that agree best. It's left alone if the
    photosites that touch it stand out too, as they do in a thin line or a glint. If everything within two
-   pixels of it is one flat colour, it gets that colour's reading, however little it differed.
+   pixels of it is one flat colour, or two that meet at an upright or level edge, it gets its own side's
+   reading, however little it differed.
 2. **White balance** (src/balance.stet), with the levels and gains in the raw file's header, and the
    exposure and the lamp. Full photosites are then raised (src/highlights.stet).
 3. **Density** (src/density.stet). Light goes on a logarithmic scale, where shading doesn't change
@@ -167,7 +168,10 @@ take away more of its light than the header's gain adds, as `--exposure 50` does
 - It only changes a photosite that reads as dark or full, and never to a reading beyond all of its eight
   neighbours of the same colour.
 - A lone stuck photosite in a flat patch leaves no trace, in any picture that's at least 4 by 4: it and
-  the photosites around it all come out with the patch's readings. *Lone* means that no other is stuck nearby.
+  the photosites around it all come out with the patch's readings. *Lone* means that no other is stuck
+  within two pixels of any of those.
+- Nor does one beside an upright or level edge between any two flat colours, if it's two pixels or more
+  from the borders.
 - Anywhere else, it leaves one alone if two of those neighbours read within 16 of it. So a dead photosite in
   deep and uneven shadow stays, and can show if you brighten the picture.
 - If a stuck photosite differs from a flat patch by more than 32, it gets the patch's reading
@@ -221,7 +225,7 @@ shot is written over it in place, `develop` can give a mix of the two without a 
   `scene`, `shoot` and the rows of a PPM file are only tested too.
 - A refused file exits with 1. An output file that you name is either finished or left as it was, also when
   the cores share it. Standard output can get part of a picture, even if it's redirected to a file.
-- A single stuck photosite is repaired beside a straight edge. Thicker lines and discs survive repair,
+- A single stuck photosite is repaired beside a slanting edge, if both sides are midtones in its colour. Thicker lines and discs survive repair,
   and so do marks of a white that only fills the green photosites.
 - An output that's also an input is rejected, also through a link or a redirection (test/same_file.sh).
 - An output that's a raw file is left alone, also through a link, or if it only turns up while the

@@ -414,8 +414,8 @@ test "fine stripes of shading on a strong colour keep that colour" {
   }
 }
 
-test "a healthy photosite that's just full, on a white scale beside a vein, is left alone" {
-  var readings = mosaic_of(ten_by_nine.frame, (_, y) => if y < 5 { 3000 } else { 100 })
+test "a healthy photosite that's just full, on a shaded white scale beside a vein, is left alone" {
+  var readings = mosaic_of(ten_by_nine.frame, (x, y) => if y < 5 { i16(3000 + x) } else { 100 })
   readings[44] = usual.white
   expect streamed(ten_by_nine, readings, each(Method.all))[3 * 44 + 1] == 255
 }

@@ -41,6 +41,15 @@ pub spec fn Neighbours.highest(self) -> Int {
   )
 }
 
+// The eight are the same down each column, or else along each row, and the middle one of those and
+// one beside it read `ground`.
+pub spec fn Neighbours.runs_straight(self, ground: Int) -> Bool {
+  is_upright = @falling.a == @across.a == @rising.a and @rising.b == @across.b == @falling.b
+  is_level = @falling.a == @down.a == @rising.b and @rising.a == @down.b == @falling.b
+  (is_upright and @down.count_near(ground, 0) == 2 and @across.count_near(ground, 0) >= 1)
+    or (is_level and @across.count_near(ground, 0) == 2 and @down.count_near(ground, 0) >= 1)
+}
+
 spec fn Opposites.trusted(self, stuck: Int, tolerance: Int) -> Opposites {
   Opposites {
     a: if distance(@a, stuck) > tolerance { @a } else { @b },

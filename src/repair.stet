@@ -131,6 +131,20 @@ pub proof fn lone_photosites_vanish_from_edges(
   }
 
   claim shot.repaired(x, y) == edge.reading(x, y)
+
+  if (x, y) == stuck {
+    prove shot.runs_straight(x, y, edge.is_upright) by { cases edge.is_upright }
+    prove shot.ground(x, y) == edge.reading(x, y) by { ground_is_among_neighbours(shot, x, y) }
+  } else {
+    // Enough of its neighbours are healthy, and on its own side.
+    prove shot.neighbours(x, y).count_near(edge.reading(x, y), 0) >= 2
+    ground_is_among_neighbours(shot, x, y)
+  }
+}
+
+// A photosite only has a ground if its own colour runs straight past it.
+proof fn ground_is_among_neighbours(shot: Shot, x: Int, y: Int) {
+  claim if shot.ground(x, y) is some(ground) { shot.neighbours(x, y).runs_straight(ground) }
 }
 
 // No option changes what repair decides.
@@ -224,6 +238,12 @@ fn mended(calibration: Calibration, rows: Rows, x: Size, y: Size) -> Reading {
   }
 
   readings = rows.window(y)
+  prove every shot: Shot {
+    if shot.ground(x, y) is some(ground) { shot.neighbours(x, y).runs_straight(ground) }
+  } by {
+    ground_is_among_neighbours(shot, x, y)
+  }
+
   own = readings.here(x)
   if not is_extreme(calibration, own) { return own }
   site = Site { calibration, x, y, is_full: own >= calibration.white }
@@ -241,28 +261,53 @@ spec fn Site.is_in(self, shot: Shot, rows: Rows) -> Bool {
   is_given(shot, @calibration, rows) and @is_full == (shot.reading(@x, @y) >= @calibration.white)
 }
 
-// If all that's around this photosite is one flat colour, it can't be part of a line or a glint. So
-// it should read as that colour does, however little it differs.
+// If all that's around this photosite is one flat colour, or two that meet at an upright or level
+// edge, it can't be part of a line or a glint. So it should read as its own side does, whatever
+// it's like. A border hides too much to be sure of an edge.
 fn Site.ground(self, rows: Rows) -> Reading? {
   claim every shot: Shot {
     if @is_in(shot, rows) { result == shot.ground(@x, @y) }
   }
 
-  if @runs_straight(rows, 0, 1) and @runs_straight(rows, 1, 0) { @near(rows, 0, 2) } else { none }
+  (is_upright, is_level) = (@runs_straight(rows, true), @runs_straight(rows, false))
+  is_inside = reach <= @x < rows.frame.width - reach and reach <= @y < rows.frame.height - reach
+  if is_upright and (is_level or is_inside) { return @near(rows, 0, reach) }
+  if is_level and is_inside { @near(rows, reach, 0) } else { none }
 }
 
-// Apart from this photosite, the five by five around it don't change along a direction, which is
-// `i` across and `j` down.
-fn Site.runs_straight(self, rows: Rows, i: Int, j: Int) -> Bool {
-  proved require (i, j) == (0, 1) or (i, j) == (1, 0)
+// Apart from this photosite, the five by five around it don't change down their columns, or else
+// along their rows. And its own line is part of one side, unlike a dash.
+fn Site.runs_straight(self, rows: Rows, is_upright: Bool) -> Bool {
   claim every shot: Shot {
-    if @is_in(shot, rows) { result == shot.runs_straight(@x, @y, i == 0) }
+    if @is_in(shot, rows) { result == shot.runs_straight(@x, @y, is_upright) }
   }
 
-  [-2, -1, 0, 1, 2].all(side => {
-    line = arrays.map([-2, -1, 0, 1, 2], at => @near(rows, at * i + side * j, at * j + side * i))
-    line[0] == line[4] and line[1] == line[3] and (side == 0 or line[2] == line[4])
-  })
+  (first, last) = (@line(rows, is_upright, -2), @line(rows, is_upright, 2))
+  var own = @line(rows, is_upright, 0)
+  own[2] = own[0]
+  (own == first or own == last)
+    and is_even(first)
+    and is_even(last)
+    and is_even(@line(rows, is_upright, -1))
+    and is_even(@line(rows, is_upright, 1))
+}
+
+fn is_even(line: [Reading; 5]) -> Bool { line[0] == line[2] == line[4] and line[1] == line[3] }
+
+// One of those columns or rows.
+fn Site.line(self, rows: Rows, is_upright: Bool, side: Int) -> [Reading; 5] {
+  claim every shot: Shot {
+    if @is_in(shot, rows) {
+      every at in 0..5 { result[at] == shot.beside(@x, @y, is_upright, side, at - 2) }
+    }
+  }
+
+  var line: [Reading; 5] = [0; 5]
+  for at in 0..5 {
+    line[at] = if is_upright { @near(rows, side, at - 2) } else { @near(rows, at - 2, side) }
+  }
+
+  line
 }
 
 // The reading that's `i` across and `j` down. At a border, the other side stands in.
@@ -327,20 +372,20 @@ inline fn is_extreme(calibration: Calibration, reading: Reading) -> Bool {
   (reading >= calibration.white) | (reading <= calibration.black)
 }
 
-// The eight neighbours of the same colour are all one, and this photosite isn't. That's a quick
-// test for whether it may have a ground that it differs from.
+// Its own colour runs straight past this photosite, which differs from it. That's a quick test for
+// whether its ground could change it.
 inline fn may_be_lone(readings: Window, x: Size) -> Bool {
   require x < readings.width
+  claim every ground: Int {
+    if readings.neighbours(x).runs_straight(ground) { result or ground == readings.here(x) }
+  }
 
-  ground = readings.below(x)
-  (readings.here(x) != ground)
-    & (readings.above(x) == ground)
-    & (readings.here(x, -reach) == ground)
-    & (readings.here(x, reach) == ground)
-    & (readings.above(x, -reach) == ground)
-    & (readings.above(x, reach) == ground)
-    & (readings.below(x, -reach) == ground)
-    & (readings.below(x, reach) == ground)
+  (a, b, c) = (readings.above(x, -reach), readings.above(x), readings.above(x, reach))
+  (d, own, e) = (readings.here(x, -reach), readings.here(x), readings.here(x, reach))
+  (f, g, h) = (readings.below(x, -reach), readings.below(x), readings.below(x, reach))
+  is_upright = (a == d) & (d == f) & (c == e) & (e == h) & (b == g) & ((b == d) | (b == e))
+  is_level = (a == b) & (b == c) & (f == g) & (g == h) & (d == e) & ((d == b) | (d == g))
+  (is_upright & (own != b)) | (is_level & (own != d))
 }
 
 // If this is true, two neighbours read just the same as the photosite, as in a blown highlight.

@@ -5,12 +5,21 @@ import ./camera { Camera }
 import ./correction { Correction, Lamp, uncorrected, white_lamp }
 import ./develop { Method }
 import ./raw
-import ./sensor { Calibration, Frame, Reading }
+import ./sensor { Calibration, Frame, Reading, colour_at, is_odd }
 import ./tone
 
 // Readings that are all over the range, that are close enough to tie, that are only extremes, that
-// are nearly all full, or that are seldom extreme.
-pub type Texture = wild | faint | harsh | blown | speckled
+// are nearly all full, that are seldom extreme, or that are flat colours with a few stuck.
+pub type Texture = wild | faint | harsh | blown | speckled | patchy
+
+// White, yellow, orange, a deep shadow and black.
+const palette: [[Int; 3]; 5] = [
+  [2048, 4032, 2709],
+  [2048, 2950, 64],
+  [1680, 690, 79],
+  [70, 76, 65],
+  [64, 64, 64],
+]
 
 pub const usual = Calibration { black: 64, white: 4032, red: 512, green: 256, blue: 384 }
 
@@ -19,13 +28,24 @@ pub const darker = Correction { exposure: 40, lamp: Lamp { red: 130, green: 100,
 
 pub fn noise(frame: Frame, texture: Texture, seed: u32) -> List<Reading> {
   var rng = random.new(seed)
-  List.filled_by(frame.width * frame.height, _ => Reading(i16(match texture {
+  List.filled_by(frame.width * frame.height, at => Reading(i16(match texture {
     :wild => rng.below(4096)
     :faint => 60 + rng.below(40)
     :harsh => 4095 * rng.below(2)
     :blown => if rng.below(12) == 0 { rng.below(4096) } else { 4095 }
+    :patchy => if rng.below(40) == 0 {
+      4095 * rng.below(2)
+    } else {
+      patch(at % frame.width, at / frame.width, seed)
+    }
     :speckled => if rng.below(50) == 0 { 4095 * rng.below(2) } else { 1000 + rng.below(500) }
   })))
+}
+
+// The seed chooses the patches' colours, and whether they lean.
+fn patch(x: Int, y: Int, seed: u32) -> Int {
+  var rng = random.new(seed + 100 * ((x + y * (seed % 2)) / 7) + y / 9)
+  palette[rng.below(5)][Int(colour_at(is_odd(x), is_odd(y)))]
 }
 
 // What a healthy sensor reads of a scene.

@@ -82,26 +82,44 @@ pub spec fn Shot.near(self, x: Int, y: Int, i: Int, j: Int) -> Reading {
   @reading(next_of_colour(x, i, @frame.width), next_of_colour(y, j, @frame.height))
 }
 
-// Two photosites that are two apart in a column, or else in a row, always read the same. That's in
-// the five by five around one, which is left out.
-pub spec fn Shot.runs_straight(self, x: Int, y: Int, is_upright: Bool) -> Bool {
-  opaque
-  every side in -2..3 {
-    if is_upright {
-      @near(x, y, side, -2) == @near(x, y, side, 2)
-        and @near(x, y, side, -1) == @near(x, y, side, 1)
-        and (side == 0 or @near(x, y, side, 0) == @near(x, y, side, 2))
-    } else {
-      @near(x, y, -2, side) == @near(x, y, 2, side)
-        and @near(x, y, -1, side) == @near(x, y, 1, side)
-        and (side == 0 or @near(x, y, 0, side) == @near(x, y, 2, side))
-    }
-  }
+// The same, by how far it's to the side of an upright or a level line, and how far along it.
+pub spec fn Shot.beside(self, x: Int, y: Int, is_upright: Bool, side: Int, along: Int) -> Reading {
+  if is_upright { @near(x, y, side, along) } else { @near(x, y, along, side) }
 }
 
-// What a photosite has to read, if all that's around it is one flat colour.
+// Each colour is the same all along one line of the five by five around a photosite, leaving that
+// out.
+spec fn Shot.is_even(self, x: Int, y: Int, is_upright: Bool, side: Int) -> Bool {
+  @beside(x, y, is_upright, side, -2) == @beside(x, y, is_upright, side, 2)
+    and @beside(x, y, is_upright, side, -1) == @beside(x, y, is_upright, side, 1)
+    and (side == 0 or @beside(x, y, is_upright, side, 0) == @beside(x, y, is_upright, side, 2))
+}
+
+spec fn Shot.is_part_of(self, x: Int, y: Int, is_upright: Bool, side: Int) -> Bool {
+  @beside(x, y, is_upright, 0, 1) == @beside(x, y, is_upright, side, 1)
+    and @beside(x, y, is_upright, 0, 2) == @beside(x, y, is_upright, side, 2)
+}
+
+// All five lines are even, and the photosite's own is like the next but one on some side.
+pub spec fn Shot.runs_straight(self, x: Int, y: Int, is_upright: Bool) -> Bool {
+  opaque
+  @is_even(x, y, is_upright, -2)
+    and @is_even(x, y, is_upright, -1)
+    and @is_even(x, y, is_upright, 0)
+    and @is_even(x, y, is_upright, 1)
+    and @is_even(x, y, is_upright, 2)
+    and (@is_part_of(x, y, is_upright, -2) or @is_part_of(x, y, is_upright, 2))
+}
+
+// What a photosite has to read, if all that's around it is one flat colour. Two pixels or more from
+// the borders, there may also be an upright or level edge.
 pub spec fn Shot.ground(self, x: Int, y: Int) -> Reading? {
-  if @runs_straight(x, y, true) and @runs_straight(x, y, false) { @near(x, y, 0, 2) } else { none }
+  is_inside = @has(x - 2, y - 2) and @has(x + 2, y + 2)
+  if @runs_straight(x, y, true) and (is_inside or @runs_straight(x, y, false)) {
+    return @near(x, y, 0, 2)
+  }
+
+  if is_inside and @runs_straight(x, y, false) { @near(x, y, 2, 0) } else { none }
 }
 
 pub spec fn Shot.repaired(self, x: Int, y: Int) -> Int {

@@ -99,12 +99,38 @@ fn flat_ground(readings: Plane<Int>, x: Int, y: Int) -> Int? {
   if is_cramped or kinds.any(kind => kind.size > 1) { none } else { kinds[0][0] }
 }
 
+// The reading of this photosite's side, if it's two pixels from the borders, and the others that
+// near only change across an upright or level edge.
+fn edge_ground(shot: Shot, readings: Plane<Int>, x: Int, y: Int) -> Int? {
+  if not (shot.has(x - 2, y - 2) and shot.has(x + 2, y + 2)) { return none }
+  for is_upright in [true, false] {
+    // A photosite is known by how far it's across the edge, and how far along it.
+    var lines = Map<(Int, Int), Set<Int>>()
+    for at in 0..25 {
+      (i, j) = (at % 5 - 2, at / 5 - 2)
+      key = if is_upright { (i, j.abs() % 2) } else { (j, i.abs() % 2) }
+      if at != 12 {
+        lines.get_or_insert(key, Set()).add(readings.at(x + i, y + j))
+      }
+    }
+
+    is_on_a_side =
+      [-2, 2].any(side => [0, 1].all(odd => lines.get((side, odd)) == lines.get((0, odd))))
+    if is_on_a_side and lines.all((_, found) => found.size == 1) {
+      return if is_upright { readings.at(x, y - 2) } else { readings.at(x - 2, y) }
+    }
+  }
+
+  none
+}
+
 fn repaired(shot: Shot) -> Plane<Int> {
   readings = Plane { width: shot.width, height: shot.height, cells: shot.readings }
   readings.each_pixel((x, y) => {
     own = readings.at(x, y)
     if shot.black < own < shot.white { return own }
     if flat_ground(readings, x, y) is some(ground) { return ground }
+    if edge_ground(shot, readings, x, y) is some(ground) { return ground }
     pairs = [(1, 0), (0, 1), (1, 1), (1, -1)].map(((i, j)) => [1, -1].map(side => {
       readings.at(next_of_colour(x, side * i, shot.width), next_of_colour(y, side * j, shot.height))
     }))
