@@ -2,6 +2,7 @@
 import server/scenarios {
   CommandResult, check_all_or_nothing, read_file, read_file_bytes, run_command, write_file,
 }
+import sim
 import /test/whole_image
 import ./samples { Texture, noise, raw_file, tall_raw, usual }
 import ./sensor { Calibration, Frame }
@@ -684,5 +685,42 @@ test "a stuck photosite leaves no dot beside an overexposed edge between greys" 
     expect read_file_bytes("out.ppm") == edge
     expect run_command("develop edge.raw - --light 450,450,450 --crop 4,4,4,3")
       == CommandResult { stdout: "P6\n4 3\n255\n" + "((((((xxxxxx".repeat(3) }
+  })
+}
+
+// Runs a command on a.raw, which has `first`. Just before the command's `n`th file operation,
+// `second` is written over that in place. Returns what it printed, and then what out.ppm has.
+fn overwritten(command: Str, n: Int, first: [u8], second: [u8]) -> (CommandResult, List<u8>?) {
+  write_file("a.raw", first)
+  write_file("out.ppm", "old")
+  (result, _) = sim.pause_at_file_operation(
+    n,
+    1m,
+    () => run_command(command),
+    _ => {
+      scenarios.main_host().edit_disk(disk => { disk.files["a.raw"] = copy second })
+    },
+  )
+
+  (result, read_file_bytes("out.ppm"))
+}
+
+// It has three bands, and it takes more than one read to get a band.
+const large = raw.Header { frame: Frame { width: 84, height: 1100 }, calibration: usual }
+
+// No command here has as many file operations as this.
+const never_reached = 1000
+
+test "a shot that's overwritten as it's developed doesn't give a mix of two" with scenarios {
+  command = "develop a.raw out.ppm --method bilinear"
+  a = raw_file(large, noise(large.frame, :speckled, 1))
+  b = raw_file(large, noise(large.frame, :speckled, 2))
+  with_tool(() => {
+    wholes = [a, b].map(shot => overwritten(command, never_reached, shot, shot))
+    for n in 1..30 {
+      (result, picture) = overwritten(command, n, a, b)
+      is_whole = wholes.has((result, picture))
+      expect is_whole or (result.exit_code == 1 and picture == concat(["old"]))
+    }
   })
 }
