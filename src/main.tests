@@ -724,3 +724,59 @@ test "a shot that's overwritten as it's developed doesn't give a mix of two" wit
     }
   })
 }
+
+type Operation = Int where 1 <= it <= 30
+type Spread = Int where -14 <= it <= 14
+
+// Two shots may only differ in a few rows. Those can be near where the reads meet, or the bands.
+table Landmark | row: Int {
+  top          | 14
+  second_read  | 505
+  second_band  | 544
+  third_band   | 1085
+}
+
+// What the other program has got to: it may have only written some rows, or have emptied the file
+// first.
+type Progress = finished | overwriting(u16) | refilling(u16)
+
+test "whenever a raw file is overwritten, the answer is one whole shot's, or it's refused" (
+  n: Operation,
+  landmark: Landmark,
+  spread: Spread,
+  changed_rows: u16,
+  progress: Progress,
+) with scenarios {
+  set_time_limit(120s)
+  command = each(
+    "develop a.raw out.ppm --method bilinear",
+    "develop a.raw out.ppm --crop 0,530,8,30",
+    "measure scene.ppm a.raw",
+  )
+
+  var readings = noise(large.frame, :speckled, 1)
+  a = raw_file(large, readings)
+  from = 84 * (landmark.row + spread)
+  for at in from..min(from + 84 * (1 + Int(changed_rows)), readings.size) { readings[at] = 3000 }
+  b = raw_file(large, readings)
+  written = match progress {
+    :finished => copy b
+    :overwriting(rows) => {
+      end = raw.row_offset(84, rows % 1100)
+      b[..end] + a[end..]
+    }
+    :refilling(rows) => copy b[..raw.row_offset(84, rows % 1100)]
+  }
+
+  with_tool(() => {
+    write_file("scene.ppm", concat(["P6\n84 1100\n255\n", List.filled(3 * readings.size, u8(90))]))
+    (result, picture) = overwritten(command, n, a, written)
+    if result.exit_code == 1 {
+      expect result.stdout == "" and picture == concat(["old"])
+    } else {
+      expect [a, b].any(
+        shot => overwritten(command, never_reached, shot, shot) == (result, picture)
+      )
+    }
+  })
+}
