@@ -10,8 +10,8 @@ None.
    higher `--exposure`.
 3. Bright highlights clip. They never wrap round to dark. A flat patch that's blown in every colour comes
    out exactly neutral, whatever the options.
-4. A truncated or malformed raw file is refused, and never leaves me half a picture in a file. That
-   goes for damage outside a crop too.
+4. A finished picture, or a score, comes from one whole, well-formed raw file. Any other is refused, also
+   for damage outside a crop, and never leaves me half a picture in a file that I name as the output.
 5. Twenty megapixels develop in seconds, in memory that depends only on the width. That goes for
    `card`'s memory too.
 6. Fine scales show less false colour than they do with bilinear interpolation.
@@ -41,8 +41,10 @@ None.
 - A picture is 2 to 65,535 pixels wide and 2 to 4,294,967,295 high. It needs one whole tile of the
   mosaic, and the upper limits are the raw header's. So `shoot` and `measure` refuse a crop's PPM if it's
   one pixel wide or high.
-- If a file is refused while the output is a pipe, earlier rows may have gone out, but never the last of
-  the picture, or of the crop.
+- If a file is refused while the picture goes to standard output, a pipe or a device, earlier rows may have
+  gone out, but never the last of the picture, or of the crop.
+- If a raw file is overwritten while it's read, the answer is the old shot's or the new one's, or else it's
+  refused as damaged or truncated. A PPM has no checksums, so overwriting a scene isn't noticed.
 - An output that's the same file as an input is rejected, also if either is a redirected `-`. That can't
   see through a pipe, as in `cat a | darkroom shoot - a`.
 - An output counts as a raw file if it's an ordinary file, or a link to one, that begins with all eight

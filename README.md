@@ -188,8 +188,8 @@ take away more of its light than the header's gain adds, as `--exposure 50` does
 - The card is refused as blown if any of them is still full, even a stuck one that repair missed. Otherwise
   it's refused if a figure is out of range, and accepted if none is.
 
-**Raw files** (src/well_formed.stet). These suppose that nobody changes the file while it's read. If another
-shot is written over it in place, `develop` can give a mix of the two without a warning.
+**Raw files** (src/well_formed.stet). These suppose that nobody changes the file while it's read. What
+happens if someone does is only tested.
 - A header or a row is accepted if it's well formed, checksum included, and refused if it isn't. Its fields
   and readings are decoded exactly. No bytes can crash that, or the reading of a PPM header.
 - A good file is no longer well formed if it's cut short, lengthened, or has any one byte changed.
@@ -203,8 +203,8 @@ shot is written over it in place, `develop` can give a mix of the two without a 
   each curve climb.
 - Each read of the buffers of readings, of repaired rows and of light checks that the row is there, and
   each step of a strip checks that it's the next one. The proofs rest on those checks.
-- Each band checks that all of its own rows have passed, and a shared save checks that as many bands
-  were written as there are.
+- Each band checks that it read its rows in one run, and that all of its own have passed. A shared save
+  checks that as many bands were written as there are.
 
 ## What's only tested
 - That a good file gets a picture, and never trips one of those checks or another guard.
@@ -227,6 +227,9 @@ shot is written over it in place, `develop` can give a mix of the two without a 
   the cores share it. Standard output can get part of a picture, even if it's redirected to a file.
 - A single stuck photosite is repaired beside a slanting edge, if both sides are midtones in its colour. Thicker lines and discs survive repair,
   and so do marks of a white that only fills the green photosites.
+- If another shot is written over a raw file while it's read, `develop` and `measure` give one shot's
+  whole answer, or exit with 1 (test/overwritten.sh). Each row's checksum follows on from the last, and the
+  bands have to agree on those where they meet. So it's as sure as a CRC-32 is.
 - An output that's also an input is rejected, also through a link or a redirection (test/same_file.sh).
 - An output that's a raw file is left alone, also through a link, or if it only turns up while the
   picture is being made (test/raw_output.sh).

@@ -18,6 +18,14 @@ Refused is Shown {
 
 fn refusal(reader: io.Reader, reason: Str) -> Refused { Refused { name: reader.name, reason } }
 
+// A reader is only busy if its file has got shorter since it was opened.
+inline fn fill_raw(edit reader: io.Reader, size: Size) -> Int {
+  reader.fill(size) catch e {
+    if e.reason is :busy { fail refusal(reader, raw.Damage.truncated.message) }
+    fail e
+  }
+}
+
 pub type RawFile { reader: io.Reader, decoder: raw.Decoder, pub readonly rows_read: Size = 0 }
 
 // It has read this file's header and its first rows, and they're all good. If it has read the last
@@ -43,7 +51,7 @@ pub fn RawFile.open(path: Path?) -> RawFile {
   }
 
   var reader = io.reader_or_stdin(path)
-  _ = reader.fill(raw.header_size)
+  _ = fill_raw(edit reader, raw.header_size)
   decoder = raw.Decoder.start(reader.buffered()) catch e { fail refusal(reader, e.message) }
   reader.skip(raw.header_size)
   RawFile { reader, decoder }
@@ -75,7 +83,7 @@ pub fn RawFile.read_row(edit self, edit readings: [Reading]) {
 inline fn RawFile.pass_row(edit self, decode: fn(edit raw.Decoder, [u8]) fails raw.Damage) {
   frame = @decoder.header.frame
   size = raw.row_size(frame.width)
-  _ = @reader.fill(size)
+  _ = fill_raw(edit @reader, size)
   decode(edit @decoder, @reader.buffered()) catch e { fail refusal(@reader, e.message) }
   prove every contents: List<u8> {
     if io.holds(@reader.name, contents) and (old self).is_reading(contents) {
@@ -86,7 +94,7 @@ inline fn RawFile.pass_row(edit self, decode: fn(edit raw.Decoder, [u8]) fails r
   }
 
   @reader.skip(size)
-  if @rows_read == frame.height - 1 and @reader.fill(1) > 0 {
+  if @rows_read == frame.height - 1 and fill_raw(edit @reader, 1) > 0 {
     fail refusal(@reader, raw.Damage.trailing_bytes.message)
   }
 

@@ -170,7 +170,8 @@ fn develop_file(source: Path?, target: Path?, options: Develop) {
 }
 
 // Shares the picture among the cores. Returns false, and writes nothing, unless it's large enough
-// for that, the raw file can be read at any row and is good, and the output is an ordinary file.
+// for that, the raw file can be read at any row and stays one good shot, and the output is an
+// ordinary file.
 fn develop_stored(source: Path?, target: Path?, recipe: Recipe) -> Bool {
   (some(file), some(path)) = (StoredRaw.open(source), target) else return false
   frame = file.header().frame
@@ -231,7 +232,7 @@ fn measure_files(original: Path?, shot: Path?, options: Measure) {
 }
 
 // Shares the picture among the cores. Returns none unless both files can be read at any row, and
-// are good.
+// are good, and the raw file stays one shot.
 fn measure_stored(
   original: Path?,
   shot: Path?,
@@ -243,7 +244,7 @@ fn measure_stored(
   if picture.frame != file.header().frame { return none }
 
   scores = cores.map(bands.tapering(picture.frame, cores.count()), band => {
-    var rows = file.rows()
+    var rows = file.rows(band)
     score = measure.compare(
       file.header(),
       correction,
@@ -252,15 +253,18 @@ fn measure_stored(
       (y, edit readings) => rows.read(file, y, edit readings),
       (y, edit pixels) => picture.read_rows(y, edit pixels),
     )
-    rows.finish(band)
-    score
+    (score, rows.finish(file))
   }) catch raw.Damage(_) {
     return none
   }
 
-  var total = Score()
-  for score in scores { total.add(score) }
-  total
+  var total = Score(), chain = file.chain()
+  for (score, link) in scores {
+    total.add(score)
+    chain.add(link)
+  }
+
+  if chain.is_whole { total } else { none }
 }
 
 fn measure_streams(

@@ -713,8 +713,11 @@ const never_reached = 1000
 
 test "a shot that's overwritten as it's developed doesn't give a mix of two" with scenarios {
   command = "develop a.raw out.ppm --method bilinear"
-  a = raw_file(large, noise(large.frame, :speckled, 1))
-  b = raw_file(large, noise(large.frame, :speckled, 2))
+  (first, second) = (noise(large.frame, :speckled, 1), noise(large.frame, :speckled, 2))
+
+  // The first band ends at row 544, but its pixels depend on some rows below that.
+  same = 84 * each(0, 545)
+  (a, b) = (raw_file(large, first), raw_file(large, first[..same] + second[same..]))
   with_tool(() => {
     wholes = [a, b].map(shot => overwritten(command, never_reached, shot, shot))
     for n in 1..30 {

@@ -10,21 +10,27 @@ import ./bands
 import ./develop { Columns, Developer, Recipe }
 import ./output
 import ./ppm
-import ./stored { StoredRaw }
+import ./raw
+import ./stored { Chain, Link, StoredRaw }
 
 // More cores than this would only wait for the one that's writing.
 const most_workers = 8
 
 type Chore = write(Writer, pixels: List<u8>) | develop(band: Size, pixels: List<u8>) | leave
 
-// Bands are known by their numbers. `writer` is none while a core is using it.
+// A finished band, and how it joins the others in the raw file.
+type Developed { pixels: List<u8>, link: Link }
+
+// Bands are known by their numbers. `writer` is none while a core is using it, and `chain` has the
+// bands that have gone to it.
 type Board {
   count: Size,
   started: Size = 0,
   written: Size = 0,
-  finished: Map<Size, List<u8>> = Map(),
+  finished: Map<Size, Developed> = Map(),
   spare: List<List<u8>>,
   writer: Writer?,
+  chain: Chain,
   changed: tasks.Notify,
 }
 
@@ -38,11 +44,13 @@ fn Board.next_chore(edit self) -> Chore? {
   }
 
   claim if result is some(:write(_, pixels)) {
-    (old @finished).get(@written) == pixels and @writer is none
+    (old @finished).get(@written) is some(next) and next.pixels == pixels and @writer is none
   }
 
   if @finished.has(@written) and @take_writer() is some(writer) {
-    return :write(writer, @finished.swap_remove(@written) else panic("it was just found"))
+    next = @finished.swap_remove(@written) else panic("it was just found")
+    @chain.add(next.link)
+    return :write(writer, take next.pixels)
   }
 
   // Any core that's still busy comes back for the rest of the writing.
@@ -52,7 +60,9 @@ fn Board.next_chore(edit self) -> Chore? {
   :develop(@started - 1, pixels)
 }
 
-fn Board.add_developed(edit self, band: Size, take pixels: List<u8>) { @finished[band] = pixels }
+fn Board.add_developed(edit self, band: Size, take developed: Developed) {
+  @finished[band] = developed
+}
 
 fn Board.add_written(edit self, take writer: Writer, take pixels: List<u8>) {
   @writer = writer
@@ -68,7 +78,9 @@ fn Board.finish(edit self) -> Writer? {
   if @written == @count { @take_writer() } else { none }
 }
 
-locked port Chores = Board { next_chore, add_developed, add_written, finish }
+fn Board.is_one_shot(self) -> Bool { @chain.is_whole }
+
+locked port Chores = Board { next_chore, add_developed, add_written, finish, is_one_shot }
 
 // What's been written is sent on to the disk after every `bytes_per_sync`, so that the save's own
 // sync has little left to wait for.
@@ -80,9 +92,10 @@ pub fn develop(file: StoredRaw, recipe: Recipe, target: Path, bytes_per_sync: Si
   output.save_by_writer(target, (edit out) => {
     out.add(ppm.header(frame.width, frame.height))
     spare = List.filled(workers + 1, List<u8>())
-    with Chores = Board { count, spare, writer: out.take(), changed } {
+    with Chores = Board { count, spare, writer: out.take(), chain: file.chain(), changed } {
       cores.each(workers, _ => do_chores(file, recipe, bytes_per_sync, changed))
       out = Chores.finish() else panic("every band has been written")
+      if not Chores.is_one_shot() { fail raw.Damage.row_checksum }
     }
   })
 }
@@ -92,13 +105,12 @@ fn do_chores(file: StoredRaw, recipe: Recipe, bytes_per_sync: Size, changed: tas
   Recipe { correction, method, curve, has_wide_vectors } = recipe
   var developer =
     Developer(file.header(), Columns.all(frame), correction, [method], curve, has_wide_vectors)
-  var rows = file.rows()
   loop {
     match take changed.wait_for_item(() => Chores.next_chore()) {
       :ok(:develop(number, buffer)) => {
         band = bands.numbered(frame, number)
         size = (band.bottom - band.top) * ppm.row_size(frame.width)
-        var pixels = buffer
+        var pixels = buffer, rows = file.rows(band)
         pixels.truncate(size)
         pixels.grow_to(size, 0)
         developer.start_at(band.top)
@@ -108,8 +120,7 @@ fn do_chores(file: StoredRaw, recipe: Recipe, bytes_per_sync: Size, changed: tas
           edit pixels,
           (y, edit row) => rows.read(file, y, edit row),
         )
-        rows.finish(band)
-        Chores.add_developed(number, pixels)
+        Chores.add_developed(number, Developed { pixels, link: rows.finish(file) })
       }
       :ok(:write(writer, pixels)) =>
         Chores.add_written(write(writer, pixels, bytes_per_sync), pixels)

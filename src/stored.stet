@@ -7,8 +7,12 @@ import ./bands { Band }
 import ./input
 import ./ppm
 import ./raw
+import ./rolling
 import ./sensor { Frame, Reading }
-import ./well_formed { has_good_header, has_good_row, has_right_size, reading_at, row_of, start_of }
+import ./strip
+import ./well_formed {
+  has_good_header, has_good_row, has_right_size, long_at, reading_at, row_of, start_of,
+}
 
 // Rows of readings are read about this many bytes at a time.
 const chunk_size = 64 * 1024
@@ -26,15 +30,15 @@ pub fn is_file_or_missing(path: Path) -> Bool {
 }
 
 // The file had the right size when it was opened, so if it's too short now, someone is changing it.
-fn read_all_of(file: io.File, at: Size, edit bytes: [u8]) {
+fn reads_all(file: io.File, at: Size, edit bytes: [u8]) -> Bool {
   claim never uses files except [files.read]
   claim every contents: List<u8> {
-    if succeeds and io.holds(file.name, contents) and bytes.size > 0 {
+    if succeeds and result and io.holds(file.name, contents) and bytes.size > 0 {
       appears_at(contents, bytes, at)
     }
   }
 
-  if file.read_at(at, edit bytes) < bytes.size { fail file.error(:busy) }
+  file.read_at(at, edit bytes) == bytes.size
 }
 
 pub type StoredRaw { file: io.File, decoder: raw.Decoder }
@@ -64,14 +68,42 @@ pub fn StoredRaw.open(path: Path?) -> StoredRaw? {
 
 pub fn StoredRaw.header(self) -> raw.Header { @decoder.header }
 
-// One core's place in a raw file. `chunk` has the rows from `first` on, after the checksum before
-// them. `checked` is the latest run of rows that have all passed.
+// Developing a band reads up to this many rows beyond it: the halo, one for raising full
+// photosites, and those that repair looks at.
+const overlap = strip.halo + 1 + rolling.reach
+
+// The row where the band above `y` stops reading. The band below has read past there too.
+fn seam(frame: Frame, y: Size) -> Size {
+  if y == 0 { 0 } else { min(y + overlap, frame.height) }
+}
+
+// The checksums that a band's rows had at the seams of its top and its bottom.
+pub data Link { top: u32, bottom: u32 }
+
+// A checksum stands for all of the file before it. So if each band starts where the last left off,
+// they all read the same file, even if someone was writing another over it.
+pub type Chain { checksum: u32, pub readonly is_whole: Bool = true }
+
+pub fn StoredRaw.chain(self) -> Chain { Chain { checksum: @decoder.checksum } }
+
+// The bands have to be added in order.
+pub fn Chain.add(edit self, link: Link) {
+  claim @is_whole == (old @is_whole and link.top == old @checksum) and @checksum == link.bottom
+
+  @is_whole = @is_whole and link.top == @checksum
+  @checksum = link.bottom
+}
+
+// One band's place in a raw file. `chunk` has the rows from `first` on, after the checksum before
+// them. `checked` is the run of rows that have passed, which is none until it has read one.
 pub type RawRows {
+  band: Band,
   decoder: raw.Decoder,
   chunk: List<u8>,
   first: Size = 0,
   end: Size = 0,
-  checked: Band = Band { top: 0, bottom: 0 },
+  checked: Band? = none,
+  at_top: u32? = none,
 }
 
 spec fn RawRows.has_chunk_of(self, contents: [u8]) -> Bool {
@@ -82,22 +114,29 @@ spec fn RawRows.has_chunk_of(self, contents: [u8]) -> Bool {
 spec fn RawRows.is_reading(self, contents: [u8]) -> Bool {
   @decoder.header.is_at_start_of(contents)
     and @has_chunk_of(contents)
-    and every y in @checked.top..@checked.bottom { has_good_row(contents, y) }
+    and if @checked is some(run) {
+      @decoder.checksum == long_at(contents, start_of(contents, run.bottom) - 4)
+        and every y in run.top..run.bottom { has_good_row(contents, y) }
+    } else {
+      true
+    }
 }
 
-pub fn StoredRaw.rows(self) -> RawRows {
+pub fn StoredRaw.rows(self, band: Band) -> RawRows {
   claim every contents: List<u8> {
     if @is_for(contents) { result.is_reading(contents) }
   }
 
-  frame = @header().frame
-  row_size = raw.row_size(frame.width)
-  count = min(chunk_size.ceil_div(row_size), frame.height)
-  RawRows { decoder: @decoder, chunk: List.filled(raw.checksum_size + count * row_size, u8(0)) }
+  row_size = raw.row_size(@header().frame.width)
+  count = min(chunk_size.ceil_div(row_size), band.bottom - band.top + 2 * overlap)
+  chunk = List.filled(raw.checksum_size + count * row_size, u8(0))
+  RawRows { band, decoder: @decoder, chunk }
 }
 
+// Only the first row takes the checksum before it from the file. Each of the others has to be the
+// next, and to follow on from the last.
 pub fn RawRows.read(edit self, stored: StoredRaw, y: Size, edit readings: [Reading]) {
-  require y < stored.header().frame.height
+  require y < stored.header().frame.height, y == (@checked?.bottom else y)
   claim never uses files except [files.read]
   claim every contents: List<u8> {
     if succeeds
@@ -115,12 +154,16 @@ pub fn RawRows.read(edit self, stored: StoredRaw, y: Size, edit readings: [Readi
   if not (@first <= y < @end) {
     count = min((@chunk.size - raw.checksum_size) / row_size, frame.height - y)
     at = raw.row_offset(frame.width, u32(y)) - raw.checksum_size
-    read_all_of(stored.file, at, edit @chunk[..raw.checksum_size + count * row_size])
+    if not reads_all(stored.file, at, edit @chunk[..raw.checksum_size + count * row_size]) {
+      fail raw.Damage.truncated
+    }
+
     (@first, @end) = (y, y + count)
   }
 
   bytes = @chunk[(y - @first) * row_size..]
-  @decoder.resume([bytes[0], bytes[1], bytes[2], bytes[3]])
+  if @checked is none { @decoder.resume([bytes[0], bytes[1], bytes[2], bytes[3]]) }
+  if y == seam(frame, @band.top) { @at_top = @decoder.checksum }
   @decoder.read_row(bytes[raw.checksum_size..], edit readings)
   prove every contents: List<u8> {
     if io.holds(stored.file.name, contents)
@@ -128,24 +171,49 @@ pub fn RawRows.read(edit self, stored: StoredRaw, y: Size, edit readings: [Readi
         and (old self).is_reading(contents) {
       @has_chunk_of(contents)
         and bytes[4..4 + row_size] == row_of(contents, y)
-        and well_formed.long_at(bytes, 0)
-          == well_formed.long_at(contents, start_of(contents, y) - 4)
+        and long_at(bytes, 0) == long_at(contents, start_of(contents, y) - 4)
         and has_good_row(contents, y)
     }
   }
 
-  @checked = Band { top: if y == @checked.bottom { @checked.top } else { y }, bottom: y + 1 }
+  @checked = Band { top: @checked?.top else y, bottom: y + 1 }
 }
 
-// Each band has to call this when it's done. It trusts the checksum above its first row, which is
-// only safe if the band above has checked every row of its own.
-pub fn RawRows.finish(self, band: Band) {
-  require @checked.top <= band.top, band.bottom <= @checked.bottom
+// Each band has to call this when it's done, and it reads on to the seam below. The band has
+// trusted the checksum above its first row, which is only safe if its link is part of a whole
+// chain.
+pub fn RawRows.finish(edit self, stored: StoredRaw) -> Link {
+  claim never uses files except [files.read]
   claim every contents: List<u8> {
-    if @is_reading(contents) {
-      every y in band.top..band.bottom { has_good_row(contents, y) }
+    if succeeds
+        and io.holds(stored.file.name, contents)
+        and stored.is_for(contents)
+        and (old self).is_reading(contents) {
+      every y in @band.top..@band.bottom { has_good_row(contents, y) }
     }
   }
+
+  frame = stored.header().frame
+  end = seam(frame, @band.bottom)
+  var readings: List<Reading> = List.filled(frame.width, 0)
+  while @checked is some(run) and run.bottom < end {
+    invariant every contents: List<u8> {
+      if io.holds(stored.file.name, contents)
+          and stored.is_for(contents)
+          and (old self).is_reading(contents) {
+        @is_reading(contents)
+      }
+    }
+
+    @read(stored, run.bottom, edit readings)
+  }
+
+  if not (@checked is some(run) and run.top <= @band.top and @band.bottom <= run.bottom == end) {
+    panic("a band reads its own rows, and none past its seam")
+  }
+
+  // In a short last band, both seams are at the end of the file.
+  Link { top: @at_top else @decoder.checksum, bottom: @decoder.checksum }
 }
 
 // `start` is where the pixels start.
@@ -166,5 +234,7 @@ pub fn StoredPicture.open(path: Path?) -> StoredPicture? {
 
 // Fills `pixels`, from row `y` on.
 pub fn StoredPicture.read_rows(self, y: Size, edit pixels: [u8]) {
-  read_all_of(@file, @start + y * ppm.row_size(@frame.width), edit pixels)
+  if not reads_all(@file, @start + y * ppm.row_size(@frame.width), edit pixels) {
+    fail @file.error(:busy)
+  }
 }
