@@ -27,9 +27,11 @@ pub const warm_up = halo
 // A row of tiles is kept until it and the two below it have been through every stage.
 const depth = halo / 2 + 3
 
+// The dark lines of the three steps before `steps`. They're only found when they're needed.
+data Lines { rows: [Tiles; 3] = rims.blank, steps: Size = 0 }
+
 // The rows that the stages keep from one step to the next. `sites` has three steps' rows for both
-// directions, and each of `filters` has the last input to a pass of the filter. `lines` is only
-// brought up to date when it's needed, and has the three steps before `lined`.
+// directions, and each of `filters` has the last input to a pass of the filter.
 pub type Demosaic {
   pub readonly steps: Size = 0,
   densities: [Pair<Density>; depth],
@@ -37,8 +39,7 @@ pub type Demosaic {
   judge: Judge,
   votes: Pair<Vote>,
   filters: [Differences; median_passes],
-  lines: [Tiles; 3],
-  lined: Size = 0,
+  lines: Lines,
 }
 
 pub fn Demosaic.new() -> Demosaic {
@@ -48,16 +49,15 @@ pub fn Demosaic.new() -> Demosaic {
     judge: Judge(),
     votes: [strip.filled(Vote(0)); 2],
     filters: [Differences(); median_passes],
-    lines: rims.blank,
+    lines: Lines {},
   }
 }
 
-// The rows that only last for a step, which all strips share.
+// The rows that only last for a step, which all strips share. `ends` has the lows and the highs.
 pub type Scratch {
   votes: Pair<Vote>,
   passes: [Differences; 2],
-  lows: [Tiles; 3],
-  highs: [Tiles; 3],
+  ends: [[Tiles; 3]; 2],
   pub colours: [Colours; 2],
 }
 
@@ -65,8 +65,7 @@ pub fn Scratch.new() -> Scratch {
   Scratch {
     votes: [strip.filled(Vote(0)); 2],
     passes: [Differences(); 2],
-    lows: rims.blank,
-    highs: rims.blank,
+    ends: [rims.blank; 2],
     colours: [[strip.filled(Level(0)); 3]; 2],
   }
 }
@@ -103,20 +102,27 @@ spec fn Descent.has_input(self, differences: Differences, pass: Int, steps: Int)
   steps <= 5 + pass or @place.has_differences(differences, pass, @row(steps - 1) - 5 - pass)
 }
 
+spec fn Descent.has_lines(self, lines: Lines, steps: Int) -> Bool {
+  lines.steps <= steps and every step in max(lines.steps - 3, warm_up - 2)..lines.steps {
+    @place.has_lines(lines.rows[step % 3], @row(step - 3))
+  }
+}
+
 // Every buffer holds the rows of the shot's picture that the next step will read it for.
 pub spec fn Demosaic.is_on(self, descent: Descent) -> Bool {
   descent.has_densities(@densities, @steps)
     and descent.has_sites(@sites, @steps)
     and descent.has_judge(@judge, @steps)
     and descent.has_votes(@votes, @steps)
+    and descent.has_lines(@lines, @steps)
     and every pass in 0..median_passes { descent.has_input(@filters[pass], pass, @steps) }
 }
 
 // Forgets all of its rows.
 pub fn Demosaic.restart(edit self) {
-  claim @steps == 0
+  claim @steps == 0 and every descent: Descent { @is_on(descent) }
 
-  (@steps, @lined) = (0, 0)
+  (@steps, @lines.steps) = (0, 0)
 }
 
 // Takes the next two rows of the mosaic, of which the first is even. Once `step` has reached
@@ -161,16 +167,8 @@ pub fn Demosaic.advance(
   filter(edit @filters, step, edit scratch.passes)
   if step < warm_up { return }
 
-  rows = rows_at(@densities, step)
-  rims.hold(rows[1], rows[2], rows[3], edit scratch.passes[median_passes % 2])
-  compose(scratch.passes[median_passes % 2], step, @densities, edit scratch.colours)
-  rims.find_lows(rows, edit scratch.lows)
-  if not rims.has_dark(scratch.colours, scratch.lows) { return }
-
-  rims.find_highs(rows, edit scratch.highs)
-  add_lines(edit @lines, @lined, step, @densities)
-  @lined = step + 1
-  rims.lift(scratch.lows, scratch.highs, @lines, edit scratch.colours)
+  compose(edit scratch.passes[median_passes % 2], step, @densities, edit scratch.colours)
+  lift(edit @lines, step, @densities, edit scratch.ends, edit scratch.colours)
 }
 
 inline fn add_densities(
@@ -359,33 +357,36 @@ inline fn filter_once(
 }
 
 inline fn compose(
-  differences: Differences,
+  edit differences: Differences,
   step: Size,
   densities: [Pair<Density>; depth],
   edit out: [Colours; 2],
 ) {
   require step >= warm_up
   claim every descent: Descent {
-    if descent.has_input(differences, median_passes, step + 1)
+    if descent.has_input(old differences, median_passes, step + 1)
         and descent.has_densities(densities, step + 1) {
-      descent.place.has_directed(out, descent.row(step) - halo)
+      descent.place.has_composed(out, descent.row(step) - halo)
     }
   } by {
-    stages.compose(
-      descent.place,
-      descent.row(step) - halo,
-      differences,
-      densities[(step - halo / 2) % depth],
-      out,
-    )
+    (y, around) = (descent.row(step) - halo, rows_at(densities, step))
+    stages.hold(descent.place, y, around, old differences, differences)
+    stages.compose(descent.place, y, differences, around[2], out)
   }
 
-  differences.compose(densities[(step - halo / 2) % depth], edit out)
+  rows = rows_at(densities, step)
+  rims.hold(rows[1], rows[2], rows[3], edit differences)
+  differences.compose(rows[2], edit out)
 }
 
 // The rows of tiles around the one that a step finishes.
 inline fn rows_at(densities: [Pair<Density>; depth], step: Size) -> rims.Rows {
   require step >= warm_up
+  claim every descent: Descent {
+    if descent.has_densities(densities, step + 1) {
+      descent.place.has_rows(result, descent.row(step) - halo)
+    }
+  }
 
   middle = step - halo / 2
   [
@@ -397,17 +398,93 @@ inline fn rows_at(densities: [Pair<Density>; depth], step: Size) -> rims.Rows {
   ]
 }
 
-// A step's lines are those in the row of tiles below the one that it finishes.
-inline fn add_lines(
-  edit lines: [Tiles; 3],
-  lined: Size,
+inline fn lift(
+  edit lines: Lines,
   step: Size,
   densities: [Pair<Density>; depth],
+  edit ends: [[Tiles; 3]; 2],
+  edit pixels: [Colours; 2],
 ) {
   require step >= warm_up
-
-  for due in max(lined, step - 2)..step + 1 {
-    (above, here) = (densities[(due - 4) % depth], densities[(due - 3) % depth])
-    rims.find_lines(above, here, densities[(due - 2) % depth], edit lines[due % 3])
+  claim every descent: Descent {
+    if descent.has_lines(old lines, step)
+        and descent.has_densities(densities, step + 1)
+        and descent.place.has_composed(old pixels, descent.row(step) - halo) {
+      descent.has_lines(lines, step + 1)
+        and descent.place.has_directed(pixels, descent.row(step) - halo)
+    }
   }
+
+  rows = rows_at(densities, step)
+  rims.find_lows(rows, edit ends[0])
+  if not rims.has_dark(pixels, ends[0]) {
+    prove every descent: Descent {
+      if descent.has_densities(densities, step + 1)
+          and descent.place.has_composed(pixels, descent.row(step) - halo) {
+        descent.place.has_directed(pixels, descent.row(step) - halo)
+      }
+    } by {
+      stages.find_ends(descent.place, descent.row(step) - halo, false, rows, ends[0])
+      stages.skip_lift(descent.place, descent.row(step) - halo, ends[0], pixels)
+    }
+
+    return
+  }
+
+  rims.find_highs(rows, edit ends[1])
+  add_lines(edit lines, step, densities)
+  rims.lift(ends[0], ends[1], lines.rows, edit pixels)
+  prove every descent: Descent {
+    if descent.has_lines(lines, step + 1)
+        and descent.has_densities(densities, step + 1)
+        and descent.place.has_composed(old pixels, descent.row(step) - halo) {
+      descent.place.has_directed(pixels, descent.row(step) - halo)
+    }
+  } by {
+    y = descent.row(step) - halo
+    stages.find_ends(descent.place, y, false, rows, ends[0])
+    stages.find_ends(descent.place, y, true, rows, ends[1])
+    stages.lift(descent.place, y, ends[0], ends[1], lines.rows, step - 2, old pixels, pixels)
+  }
+}
+
+// Catches up with a step, whose lines are those in the row of tiles below the one that it finishes.
+inline fn add_lines(edit lines: Lines, step: Size, densities: [Pair<Density>; depth]) {
+  require step >= warm_up
+  claim lines.steps == step + 1
+  claim every descent: Descent {
+    if descent.has_lines(old lines, step) and descent.has_densities(densities, step + 1) {
+      descent.has_lines(lines, step + 1)
+    }
+  }
+
+  for due in max(lines.steps, step - 2)..step + 1 {
+    invariant every descent: Descent {
+      if descent.has_lines(old lines, step) and descent.has_densities(densities, step + 1) {
+        every done in step - 2..due {
+          descent.place.has_lines(lines.rows[done % 3], descent.row(done - 3))
+        }
+      }
+    }
+
+    (above, here) = (densities[(due - 4) % depth], densities[(due - 3) % depth])
+    below = densities[(due - 2) % depth]
+    rims.find_lines(above, here, below, edit lines.rows[due % 3])
+    prove every descent: Descent {
+      if descent.has_densities(densities, step + 1) {
+        descent.place.has_lines(lines.rows[due % 3], descent.row(due - 3))
+      }
+    } by {
+      stages.find_lines(
+        descent.place,
+        descent.row(due - 3),
+        above,
+        here,
+        below,
+        lines.rows[due % 3],
+      )
+    }
+  }
+
+  lines.steps = step + 1
 }

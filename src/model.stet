@@ -279,3 +279,80 @@ pub proof fn median_is_fifth_of_nine(square: [u16; 9]) {
   )
   claim square.count(value => value < found) <= 4 and square.count(value => value > found) <= 4
 }
+
+// Twice the light is about this much more density.
+const stop = 455
+
+// The difference at a red or blue photosite that saw `own`. `floor` is the lowest of the eight that
+// touch it.
+pub spec fn held(difference: Int, own: Int, floor: Int) -> Int {
+  opaque
+  green = neutral + own - difference
+  if floor - own > 3 * stop and 2 * (floor - green) > stop {
+    neutral + own - floor
+  } else {
+    difference
+  }
+}
+
+// Three densities: a pixel's red, green and blue, or else three photosites in a row.
+pub spec data Three { a: Int, b: Int, c: Int }
+
+pub spec fn Three.least(self) -> Int { min(min(@a, @b), @c) }
+
+pub spec fn Three.greatest(self) -> Int { max(max(@a, @b), @c) }
+
+pub spec fn Three.at(self, plane: Int) -> Int {
+  if plane == 0 { @a } else if plane == 1 { @b } else { @c }
+}
+
+// By how much three photosites are darker than six others.
+spec fn depth(line: Three, rest: Three, more: Three) -> Int {
+  min(rest.least(), more.least()) - line.greatest()
+}
+
+// By how much a line through the middle of a square is darker than all of the other six.
+pub spec fn line_depth(above: Three, here: Three, below: Three) -> Int {
+  opaque
+  left = Three { a: above.a, b: here.a, c: below.a }
+  middle = Three { a: above.b, b: here.b, c: below.b }
+  right = Three { a: above.c, b: here.c, c: below.c }
+  falling = depth(
+    Three { a: above.a, b: here.b, c: below.c },
+    Three { a: above.b, b: above.c, c: here.c },
+    Three { a: here.a, b: below.a, c: below.b },
+  )
+  rising = depth(
+    Three { a: below.a, b: here.b, c: above.c },
+    Three { a: here.a, b: above.a, c: above.b },
+    Three { a: below.b, b: below.c, c: here.c },
+  )
+  max(max(max(depth(here, above, below), depth(middle, left, right)), max(falling, rising)), 0)
+}
+
+// The highest of some densities, or else the lowest.
+pub spec fn end(is_high: Bool, a: Int, b: Int) -> Int {
+  if is_high { max(a, b) } else { min(a, b) }
+}
+
+pub spec fn end_of_five(is_high: Bool, a: Int, b: Int, c: Int, d: Int, e: Int) -> Int {
+  end(is_high, end(is_high, end(is_high, a, b), end(is_high, c, d)), e)
+}
+
+// `lows` has each colour's lowest photosite near a pixel.
+pub spec fn is_dark(pixel: Three, lows: Three) -> Bool {
+  4 * (lows.greatest() - pixel.greatest()) > stop
+}
+
+// `highs` has their highest, and `line` is the depth of the deepest line.
+pub spec fn lifted(plane: Int, pixel: Three, lows: Three, highs: Three, line: Int) -> Int {
+  opaque
+  (top, contrast) = (highs.greatest(), highs.greatest() - lows.least())
+  is_rim = 3 * (top - lows.greatest()) < contrast and 3 * (top - highs.least()) < contrast
+  is_line = 2 * line >= contrast or line >= 3 * stop
+  if is_dark(pixel, lows) and is_rim and not is_line {
+    max(pixel.at(plane), lows.at(plane))
+  } else {
+    pixel.at(plane)
+  }
+}

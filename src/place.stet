@@ -2,6 +2,7 @@
 import ./density { Density }
 import ./difference { Difference, Differences, Sites }
 import ./homogeneity { Judge, Vote }
+import ./rims { Tiles, tiles }
 import ./sensor { Colour, Light }
 import ./shot { Shot }
 import ./strip { Colours, Lane, Pair, Phase, Row, halo, lanes, phases }
@@ -111,6 +112,66 @@ pub spec fn Place.has_filtered(
 
 pub spec fn Place.has_differences(self, pair: Differences, passes: Int, y: Int) -> Bool {
   @has_filtered(pair.red, :red, passes, y) and @has_filtered(pair.blue, :blue, passes, y)
+}
+
+pub spec fn Place.has_held(self, pair: Differences, y: Int) -> Bool {
+  opaque
+  every row in 0..2 {
+    every phase in 0..phases {
+      every k in 0..lanes {
+        if @is_good(phase, k, halo) {
+          pair.red[row][phase][k] == @shot.held(:red, @x(phase, k), y + row)
+            and pair.blue[row][phase][k] == @shot.held(:blue, @x(phase, k), y + row)
+        }
+      }
+    }
+  }
+}
+
+pub spec fn Place.has_composed(self, pair: [Colours; 2], y: Int) -> Bool {
+  opaque
+  every row in 0..2 {
+    every plane in 0..3 {
+      every phase in 0..phases {
+        every k in 0..lanes {
+          if @is_good(phase, k, halo) {
+            pair[row][plane][phase][k] == @shot.composed(plane, @x(phase, k), y + row)
+          }
+        }
+      }
+    }
+  }
+}
+
+// The rows of tiles from two above row `y` to two below it.
+pub spec fn Place.has_rows(self, rows: rims.Rows, y: Int) -> Bool {
+  @has_densities(rows[0], y - 4)
+    and @has_densities(rows[1], y - 2)
+    and @has_densities(rows[2], y)
+    and @has_densities(rows[3], y + 2)
+    and @has_densities(rows[4], y + 4)
+}
+
+pub spec fn Place.has_ends(self, ends: [Tiles; 3], is_high: Bool, y: Int) -> Bool {
+  opaque
+  every plane in 0..3 {
+    every tile in 0..tiles {
+      every k in 0..lanes {
+        if @is_good(2 * tile, k, halo) {
+          ends[plane][tile][k] == @shot.end(is_high, plane, @x(2 * tile, k), y)
+        }
+      }
+    }
+  }
+}
+
+pub spec fn Place.has_lines(self, lines: Tiles, y: Int) -> Bool {
+  opaque
+  every tile in 0..tiles {
+    every k in 0..lanes {
+      if @is_good(2 * tile, k, halo) { lines[tile][k] == @shot.line_in_row(@x(2 * tile, k), y) }
+    }
+  }
 }
 
 pub spec fn Place.has_directed(self, pair: [Colours; 2], y: Int) -> Bool {

@@ -256,6 +256,8 @@ pub proof fn photosites_keep_their_light(pixel: Pixel, method: Method, curve: Cu
       and not pixel.dims(colour_of(pixel.x, pixel.y)) {
     code == 255
   }
+
+  lows_are_lowest(pixel.shot, pixel.x, pixel.y)
 }
 
 // Some photosites that are all full, or all dark, with this reading.
@@ -476,13 +478,33 @@ proof fn Patch.bounds_filtered(self, colour: Colour, passes: Int, x: Int, y: Int
   }
 }
 
+proof fn Patch.bounds_held(self, colour: Colour) {
+  require @is_even(), colour != :green
+  claim @allows(colour, @pixel.shot.held(colour, @pixel.x, @pixel.y))
+
+  @bounds_filtered(colour, 3, @pixel.x, @pixel.y)
+  prove @has_density(@pixel.x, @pixel.y) and @has_density(@pixel.x + 1, @pixel.y)
+}
+
+proof fn lows_are_lowest(shot: Shot, x: Int, y: Int) {
+  claim shot.end(false, Int(colour_of(x, y)), x - x.floor_mod(2), y - y.floor_mod(2))
+    <= shot.density(x, y)
+}
+
 proof fn Patch.bounds_picture(self, colour: Colour) {
   require @is_even()
   claim -7 * @slack
     <= @pixel.shot.directed(Int(colour), @pixel.x, @pixel.y) - @densities[Int(colour)]
     <= 7 * @slack
 
-  @bounds_filtered(:red, 3, @pixel.x, @pixel.y)
-  @bounds_filtered(:blue, 3, @pixel.x, @pixel.y)
-  prove @has_density(@pixel.x, @pixel.y)
+  (shot, x, y) = (@pixel.shot, @pixel.x, @pixel.y)
+  @bounds_held(:red)
+  @bounds_held(:blue)
+  prove @has_density(x, y)
+  prove -7 * @slack <= shot.composed(Int(colour), x, y) - @densities[Int(colour)] <= 7 * @slack
+
+  // Lifting never goes above the photosite of this colour in the pixel's own tile.
+  (i, j) = (x - x.floor_mod(2) + Int(colour == :blue), y - y.floor_mod(2) + Int(colour == :red))
+  prove @has_density(i, j)
+  lows_are_lowest(shot, i, j)
 }

@@ -8,7 +8,10 @@
 // readings that could be such a line.
 import ./density { Density }
 import ./difference { Difference, Differences, neutral }
-import ./strip { Colours, Lane, Lanes, Pair, Phase, Row, beside, lanes, phases, rotate }
+import ./model { Three }
+import ./strip {
+  Colours, Lane, Lanes, Offset, Pair, Phase, Row, beside, lanes, near, phases, rotate,
+}
 
 // Twice the light is about this much more density.
 const stop = 455
@@ -33,8 +36,23 @@ inline fn End.of_five(self, a: Density, b: Density, c: Density, d: Density, e: D
   @of(@of(@of(a, b), @of(c, d)), e)
 }
 
-// The tiles that are `offset` to the right of some. A row's ends are joined.
-inline fn tiles_beside(row: Tiles, tile: Tile, offset: strip.Offset) -> Lanes<Density> {
+// Where the tile is that's `offset` to the right of the one in lane `k`. A row's ends are joined.
+pub spec fn next_tile(tile: Tile, offset: Offset) -> Tile { (tile + offset).floor_mod(tiles) }
+
+pub spec fn next_lane(tile: Tile, k: Lane, offset: Offset) -> Lane {
+  if tile + offset < 0 {
+    return if k == 0 { lanes - 1 } else { k - 1 }
+  }
+
+  if tile + offset < tiles { k } else if k == lanes - 1 { 0 } else { k + 1 }
+}
+
+// The tiles that are `offset` to the right of some.
+inline fn tiles_beside(row: Tiles, tile: Tile, offset: Offset) -> Lanes<Density> {
+  claim every k in 0..lanes {
+    result[k] == row[next_tile(tile, offset)][next_lane(tile, k, offset)]
+  }
+
   other = tile + offset
   if other < 0 { return rotate(row[other + tiles], lanes - 1) }
   if other >= tiles { return rotate(row[other - tiles], 1) }
@@ -53,13 +71,71 @@ inline fn End.of_column(self, rows: Rows, row: Size, phase: Phase, k: Lane) -> D
   )
 }
 
+spec fn end_in_tile(is_high: Bool, pair: Pair<Density>, plane: Int, tile: Tile, k: Lane) -> Int {
+  (even, odd) = (2 * tile, 2 * tile + 1)
+  if plane == 0 { return pair[1][even][k] }
+  if plane == 1 { model.end(is_high, pair[0][even][k], pair[1][odd][k]) } else { pair[0][odd][k] }
+}
+
+pub spec fn end_in_column(is_high: Bool, rows: Rows, plane: Int, tile: Tile, k: Lane) -> Int {
+  opaque
+  model.end_of_five(
+    is_high,
+    end_in_tile(is_high, rows[0], plane, tile, k),
+    end_in_tile(is_high, rows[1], plane, tile, k),
+    end_in_tile(is_high, rows[2], plane, tile, k),
+    end_in_tile(is_high, rows[3], plane, tile, k),
+    end_in_tile(is_high, rows[4], plane, tile, k),
+  )
+}
+
+pub spec fn end_at(is_high: Bool, rows: Rows, plane: Int, tile: Tile, k: Lane) -> Int {
+  opaque
+  model.end_of_five(
+    is_high,
+    end_in_column(is_high, rows, plane, next_tile(tile, -2), next_lane(tile, k, -2)),
+    end_in_column(is_high, rows, plane, next_tile(tile, -1), next_lane(tile, k, -1)),
+    end_in_column(is_high, rows, plane, tile, k),
+    end_in_column(is_high, rows, plane, next_tile(tile, 1), next_lane(tile, k, 1)),
+    end_in_column(is_high, rows, plane, next_tile(tile, 2), next_lane(tile, k, 2)),
+  )
+}
+
+// The first `count` tiles of each lane are done, counting on from one plane to the next.
+pub spec fn are_ends(out: [Tiles; 3], is_high: Bool, rows: Rows, count: Int) -> Bool {
+  every plane in 0..3 {
+    every tile in 0..tiles {
+      every k in 0..lanes {
+        if tiles * plane + tile < count {
+          out[plane][tile][k] == end_at(is_high, rows, plane, tile, k)
+        }
+      }
+    }
+  }
+}
+
 // Gives each tile the lowest or the highest density of each colour, within two tiles of it.
 inline fn End.find(self, rows: Rows, edit out: [Tiles; 3]) {
+  claim are_ends(out, self == :highest, rows, 3 * tiles)
+
+  spec is_high = self == :highest
   for plane in 0..3 {
+    invariant are_ends(out, is_high, rows, tiles * plane)
+
     var columns: Tiles = [[0; lanes]; tiles]
     for tile in 0..tiles {
+      invariant every t in 0..tile {
+        every j in 0..lanes { columns[t][j] == end_in_column(is_high, rows, plane, t, j) }
+      }
+
       (even, odd) = (2 * tile, 2 * tile + 1)
       for k in 0..lanes {
+        invariant every t in 0..tile + 1 {
+          every j in 0..lanes {
+            if t < tile or j < k { columns[t][j] == end_in_column(is_high, rows, plane, t, j) }
+          }
+        }
+
         columns[tile][k] = match plane {
           0 => @of_column(rows, 1, even, k)
           1 => @of(@of_column(rows, 0, even, k), @of_column(rows, 1, odd, k))
@@ -69,18 +145,33 @@ inline fn End.find(self, rows: Rows, edit out: [Tiles; 3]) {
     }
 
     for tile in 0..tiles {
+      invariant are_ends(out, is_high, rows, tiles * plane + tile)
+
       (a, b) = (tiles_beside(columns, tile, -2), tiles_beside(columns, tile, -1))
       (d, e) = (tiles_beside(columns, tile, 1), tiles_beside(columns, tile, 2))
       for k in 0..lanes {
+        invariant are_ends(out, is_high, rows, tiles * plane + tile)
+        invariant every j in 0..k { out[plane][tile][j] == end_at(is_high, rows, plane, tile, j) }
+
         out[plane][tile][k] = @of_five(a[k], b[k], columns[tile][k], d[k], e[k])
       }
     }
   }
 }
 
-pub simd fn find_lows(rows: Rows, edit out: [Tiles; 3]) { End.lowest.find(rows, edit out) }
+pub simd fn find_lows(rows: Rows, edit out: [Tiles; 3]) {
+  claim are_ends(out, false, rows, 3 * tiles)
 
-pub simd fn find_highs(rows: Rows, edit out: [Tiles; 3]) { End.highest.find(rows, edit out) }
+  End.lowest.find(rows, edit out)
+}
+
+pub simd fn find_highs(rows: Rows, edit out: [Tiles; 3]) {
+  claim are_ends(out, true, rows, 3 * tiles)
+
+  End.highest.find(rows, edit out)
+}
+
+spec fn exact(three: [Density; 3]) -> Three { Three { a: three[0], b: three[1], c: three[2] } }
 
 inline fn least(three: [Density; 3]) -> Density { min(min(three[0], three[1]), three[2]) }
 
@@ -94,16 +185,46 @@ inline fn of_pixel(row: Colours, phase: Phase, k: Lane) -> [Density; 3] {
   [row[0][phase][k], row[1][phase][k], row[2][phase][k]]
 }
 
+pub spec fn tile_at(planes: [Tiles; 3], phase: Phase, k: Lane) -> Three {
+  exact(of_tile(planes, phase / 2, k))
+}
+
+pub spec fn pixel_at(row: Colours, phase: Phase, k: Lane) -> Three {
+  exact(of_pixel(row, phase, k))
+}
+
 // A pixel is clearly darker than all of the nearby photosites of some colour.
 inline fn is_dark(pixel: [Density; 3], lows: [Density; 3]) -> Bool {
+  claim result == model.is_dark(exact(pixel), exact(lows))
+
   greatest(pixel) < greatest(lows) - stop / 4
+}
+
+pub spec fn is_dark_at(pixels: [Colours; 2], lows: [Tiles; 3], phase: Phase, k: Lane) -> Bool {
+  opaque
+  model.is_dark(pixel_at(pixels[0], phase, k), tile_at(lows, phase, k))
+    or model.is_dark(pixel_at(pixels[1], phase, k), tile_at(lows, phase, k))
+}
+
+// Neither row has such a pixel in its first `count` phases.
+pub spec fn are_bright(pixels: [Colours; 2], lows: [Tiles; 3], count: Int) -> Bool {
+  every phase in 0..min(count, phases) {
+    every k in 0..lanes { not is_dark_at(pixels, lows, phase, k) }
+  }
 }
 
 // Most rows have no such pixel, and need no more work.
 pub simd fn has_dark(pixels: [Colours; 2], lows: [Tiles; 3]) -> Bool {
+  claim result or are_bright(pixels, lows, phases)
+
   var found = u32(0)
   for phase in 0..phases {
+    invariant found != 0 or are_bright(pixels, lows, phase)
+
     for k in 0..lanes {
+      invariant found != 0 or are_bright(pixels, lows, phase)
+      invariant found != 0 or every j in 0..k { not is_dark_at(pixels, lows, phase, j) }
+
       around = of_tile(lows, phase / 2, k)
       is_either = is_dark(of_pixel(pixels[0], phase, k), around)
         | is_dark(of_pixel(pixels[1], phase, k), around)
@@ -116,6 +237,8 @@ pub simd fn has_dark(pixels: [Colours; 2], lows: [Tiles; 3]) -> Bool {
 
 // How much darker a line through the middle of a square is than the square's other six photosites.
 inline fn line_depth(above: [Density; 3], here: [Density; 3], below: [Density; 3]) -> Density {
+  claim result == model.line_depth(exact(above), exact(here), exact(below))
+
   (across, down) = (min(here[0], here[2]), min(above[1], below[1]))
   (falling, rising) = (min(above[0], below[2]), min(below[0], above[2]))
   (sides, corners) = (min(across, down), min(falling, rising))
@@ -133,11 +256,33 @@ inline fn line_depth(above: [Density; 3], here: [Density; 3], below: [Density; 3
 // The photosites of one phase, and those that touch them in their row.
 data Threes { left: Lanes<Density>, middle: Lanes<Density>, right: Lanes<Density> }
 
+pub spec fn three_at(row: Row<Density>, phase: Phase, k: Lane) -> Three {
+  opaque
+  Three { a: near(row, phase, k, -1), b: row[phase][k], c: near(row, phase, k, 1) }
+}
+
 inline fn Threes.new(row: Row<Density>, phase: Phase) -> Threes {
+  claim every k in 0..lanes { exact(result.at(k)) == three_at(row, phase, k) }
+
   Threes { left: beside(row, phase, -1), middle: row[phase], right: beside(row, phase, 1) }
 }
 
 inline fn Threes.at(self, k: Lane) -> [Density; 3] { [@left[k], @middle[k], @right[k]] }
+
+pub spec fn line_in_column(
+  above: Pair<Density>,
+  here: Pair<Density>,
+  below: Pair<Density>,
+  phase: Phase,
+  k: Lane,
+) -> Int {
+  opaque
+  (upper, lower) = (three_at(here[0], phase, k), three_at(here[1], phase, k))
+  max(
+    model.line_depth(three_at(above[1], phase, k), upper, lower),
+    model.line_depth(upper, lower, three_at(below[0], phase, k)),
+  )
+}
 
 // The deeper of the lines through the two photosites of a column of a tile.
 inline fn lines_in(
@@ -146,14 +291,64 @@ inline fn lines_in(
   below: Pair<Density>,
   phase: Phase,
 ) -> Lanes<Density> {
+  claim every k in 0..lanes { result[k] == line_in_column(above, here, below, phase, k) }
+
   (a, b) = (Threes(above[1], phase), Threes(here[0], phase))
   (c, d) = (Threes(here[1], phase), Threes(below[0], phase))
   var depths: Lanes<Density> = [0; lanes]
   for k in 0..lanes {
+    invariant every j in 0..k { depths[j] == line_in_column(above, here, below, phase, j) }
+
     depths[k] = max(line_depth(a.at(k), b.at(k), c.at(k)), line_depth(b.at(k), c.at(k), d.at(k)))
   }
 
   depths
+}
+
+// The deepest line through the tile that's `offset` to the right of one.
+pub spec fn line_in_tile(
+  above: Pair<Density>,
+  here: Pair<Density>,
+  below: Pair<Density>,
+  tile: Tile,
+  k: Lane,
+  offset: Offset,
+) -> Int {
+  (phase, lane) = (2 * next_tile(tile, offset), next_lane(tile, k, offset))
+  max(
+    line_in_column(above, here, below, phase, lane),
+    line_in_column(above, here, below, phase + 1, lane),
+  )
+}
+
+pub spec fn line_at(
+  above: Pair<Density>,
+  here: Pair<Density>,
+  below: Pair<Density>,
+  tile: Tile,
+  k: Lane,
+) -> Int {
+  opaque
+  max(
+    max(
+      line_in_tile(above, here, below, tile, k, -1),
+      line_in_tile(above, here, below, tile, k, 0),
+    ),
+    line_in_tile(above, here, below, tile, k, 1),
+  )
+}
+
+// The first `count` tiles of each lane are done.
+pub spec fn are_lines(
+  out: Tiles,
+  above: Pair<Density>,
+  here: Pair<Density>,
+  below: Pair<Density>,
+  count: Int,
+) -> Bool {
+  every tile in 0..min(count, tiles) {
+    every k in 0..lanes { out[tile][k] == line_at(above, here, below, tile, k) }
+  }
 }
 
 // Gives each tile of the middle row the deepest line through it, or through a tile beside it.
@@ -163,16 +358,35 @@ pub simd fn find_lines(
   below: Pair<Density>,
   edit out: Tiles,
 ) {
+  claim are_lines(out, above, here, below, tiles)
+
   var own: Tiles = [[0; lanes]; tiles]
   for tile in 0..tiles {
+    invariant every t in 0..tile {
+      every j in 0..lanes { own[t][j] == line_in_tile(above, here, below, t, j, 0) }
+    }
+
     (even, odd) =
       (lines_in(above, here, below, 2 * tile), lines_in(above, here, below, 2 * tile + 1))
-    for k in 0..lanes { own[tile][k] = max(even[k], odd[k]) }
+    for k in 0..lanes {
+      invariant every t in 0..tile + 1 {
+        every j in 0..lanes {
+          if t < tile or j < k { own[t][j] == line_in_tile(above, here, below, t, j, 0) }
+        }
+      }
+
+      own[tile][k] = max(even[k], odd[k])
+    }
   }
 
   for tile in 0..tiles {
     (left, right) = (tiles_beside(own, tile, -1), tiles_beside(own, tile, 1))
-    for k in 0..lanes { out[tile][k] = greatest([left[k], own[tile][k], right[k]]) }
+    for k in 0..lanes {
+      invariant are_lines(out, above, here, below, tile)
+      invariant every j in 0..k { out[tile][j] == line_at(above, here, below, tile, j) }
+
+      out[tile][k] = greatest([left[k], own[tile][k], right[k]])
+    }
   }
 }
 
@@ -184,6 +398,70 @@ inline fn is_rim(lows: [Density; 3], highs: [Density; 3], line: Density) -> Bool
   (3 * (greatest(highs) - level) < contrast) & (2 * line < contrast) & (line < 3 * stop)
 }
 
+inline fn without_dot(
+  pixel: [Density; 3],
+  lows: [Density; 3],
+  highs: [Density; 3],
+  line: Density,
+) -> [Density; 3] {
+  claim every plane in 0..3 {
+    result[plane] == model.lifted(plane, exact(pixel), exact(lows), exact(highs), line)
+  }
+
+  is_dot = is_dark(pixel, lows) & is_rim(lows, highs, line)
+  var lifted = pixel
+  for plane in 0..3 {
+    lifted[plane] = if is_dot { max(pixel[plane], lows[plane]) } else { pixel[plane] }
+  }
+
+  lifted
+}
+
+pub spec fn lifted_at(
+  lows: [Tiles; 3],
+  highs: [Tiles; 3],
+  lines: [Tiles; 3],
+  row: Colours,
+  plane: Int,
+  phase: Phase,
+  k: Lane,
+) -> Int {
+  opaque
+  model.lifted(
+    plane,
+    pixel_at(row, phase, k),
+    tile_at(lows, phase, k),
+    tile_at(highs, phase, k),
+    tile_at(lines, phase, k).greatest(),
+  )
+}
+
+// The first `count` phases of both rows are done, counting on from the first row to the second. The
+// rest are as they were `before`.
+pub spec fn are_lifted(
+  out: [Colours; 2],
+  lows: [Tiles; 3],
+  highs: [Tiles; 3],
+  lines: [Tiles; 3],
+  before: [Colours; 2],
+  count: Int,
+) -> Bool {
+  every row in 0..2 {
+    every plane in 0..3 {
+      every phase in 0..phases {
+        every k in 0..lanes {
+          out[row][plane][phase][k]
+            == if phases * row + phase < count {
+              lifted_at(lows, highs, lines, before[row], plane, phase, k)
+            } else {
+              before[row][plane][phase][k]
+            }
+        }
+      }
+    }
+  }
+}
+
 // Lifts each colour of a rim's dark pixels to its lowest photosite. `lines` has those in this row
 // of tiles and in the two that touch it, in any order.
 pub simd fn lift(
@@ -192,21 +470,40 @@ pub simd fn lift(
   lines: [Tiles; 3],
   edit pixels: [Colours; 2],
 ) {
+  claim are_lifted(pixels, lows, highs, lines, old pixels, 2 * phases)
+
   for row in 0..2 {
+    invariant are_lifted(pixels, lows, highs, lines, old pixels, phases * row)
+
     for phase in 0..phases {
+      invariant are_lifted(pixels, lows, highs, lines, old pixels, phases * row + phase)
+
       var lifted: [Lanes<Density>; 3] = [[0; lanes]; 3]
       for k in 0..lanes {
-        (pixel, floor) = (of_pixel(pixels[row], phase, k), of_tile(lows, phase / 2, k))
-        is_dot = is_dark(pixel, floor)
-          & is_rim(floor, of_tile(highs, phase / 2, k), greatest(of_tile(lines, phase / 2, k)))
-        for plane in 0..3 {
-          lifted[plane][k] = if is_dot { max(pixel[plane], floor[plane]) } else { pixel[plane] }
+        invariant every plane in 0..3 {
+          every j in 0..k {
+            lifted[plane][j] == lifted_at(lows, highs, lines, (old pixels)[row], plane, phase, j)
+          }
         }
+
+        pixel = without_dot(
+          of_pixel(pixels[row], phase, k),
+          of_tile(lows, phase / 2, k),
+          of_tile(highs, phase / 2, k),
+          greatest(of_tile(lines, phase / 2, k)),
+        )
+        (lifted[0][k], lifted[1][k], lifted[2][k]) = (pixel[0], pixel[1], pixel[2])
       }
 
-      for plane in 0..3 { pixels[row][plane][phase] = lifted[plane] }
+      pixels[row][0][phase] = lifted[0]
+      pixels[row][1][phase] = lifted[1]
+      pixels[row][2][phase] = lifted[2]
     }
   }
+}
+
+pub spec fn held_among(difference: Int, above: Three, here: Three, below: Three) -> Int {
+  model.held(difference, here.b, min(min(above.least(), below.least()), min(here.a, here.c)))
 }
 
 // A red or blue photosite that's three stops below all eight that touch it is in a strong colour,
@@ -217,9 +514,87 @@ inline fn held(
   here: [Density; 3],
   below: [Density; 3],
 ) -> Difference {
+  claim result == held_among(difference, exact(above), exact(here), exact(below))
+
   floor = min(min(least(above), least(below)), min(here[0], here[2]))
   most = u16(neutral + here[1] - floor)
   if (here[1] + 3 * stop < floor) & (difference > most + stop / 2) { most } else { difference }
+}
+
+pub spec fn held_at(
+  before: Row<Difference>,
+  rows: [Row<Density>; 3],
+  phase: Phase,
+  k: Lane,
+) -> Int {
+  opaque
+  held_among(
+    before[phase][k],
+    three_at(rows[0], phase, k),
+    three_at(rows[1], phase, k),
+    three_at(rows[2], phase, k),
+  )
+}
+
+// Every other phase is done, from `first` up to `end`. The rest are as they were `before`.
+pub spec fn are_held(
+  out: Row<Difference>,
+  before: Row<Difference>,
+  rows: [Row<Density>; 3],
+  first: Int,
+  end: Int,
+) -> Bool {
+  every phase in 0..phases {
+    every k in 0..lanes {
+      out[phase][k]
+        == if phase % 2 == first and phase < end {
+          held_at(before, rows, phase, k)
+        } else {
+          before[phase][k]
+        }
+    }
+  }
+}
+
+// Holds up a row's own colour, whose photosites are in every other phase from `first`.
+inline fn hold_row(
+  above: Row<Density>,
+  here: Row<Density>,
+  below: Row<Density>,
+  first: Size,
+  edit row: Row<Difference>,
+) {
+  proved require first < 2
+  claim are_held(row, old row, [above, here, below], first, phases)
+
+  spec rows = [above, here, below]
+  for tile in 0..tiles {
+    invariant are_held(row, old row, rows, first, 2 * tile)
+
+    phase = 2 * tile + first
+    (a, b, c) = (Threes(above, phase), Threes(here, phase), Threes(below, phase))
+    var differences = copy row[phase]
+    for k in 0..lanes {
+      invariant every j in 0..k { differences[j] == held_at(old row, rows, phase, j) }
+
+      differences[k] = held(row[phase][k], a.at(k), b.at(k), c.at(k))
+    }
+
+    row[phase] = differences
+  }
+}
+
+pub spec fn has_held(
+  out: Differences,
+  before: Differences,
+  above: Pair<Density>,
+  here: Pair<Density>,
+  below: Pair<Density>,
+) -> Bool {
+  are_held(out.red[1], before.red[1], [here[0], here[1], below[0]], 0, phases)
+    and are_held(out.blue[0], before.blue[0], [above[1], here[0], here[1]], 1, phases)
+    and out.red[0] == before.red[0]
+    and out.blue[1] == before.blue[1]
 }
 
 // Holds up the red and blue photosites of the middle row of tiles, before they're composed. That
@@ -230,16 +605,8 @@ pub simd fn hold(
   below: Pair<Density>,
   edit differences: Differences,
 ) {
-  for tile in 0..tiles {
-    (even, odd) = (2 * tile, 2 * tile + 1)
-    (a, b, c) = (Threes(here[0], even), Threes(here[1], even), Threes(below[0], even))
-    for k in 0..lanes {
-      differences.red[1][even][k] = held(differences.red[1][even][k], a.at(k), b.at(k), c.at(k))
-    }
+  claim has_held(differences, old differences, above, here, below)
 
-    (d, e, f) = (Threes(above[1], odd), Threes(here[0], odd), Threes(here[1], odd))
-    for k in 0..lanes {
-      differences.blue[0][odd][k] = held(differences.blue[0][odd][k], d.at(k), e.at(k), f.at(k))
-    }
-  }
+  hold_row(here[0], here[1], below[0], 0, edit differences.red[1])
+  hold_row(above[1], here[0], here[1], 1, edit differences.blue[0])
 }

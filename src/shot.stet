@@ -4,7 +4,7 @@ import ./correction { Correction, uncorrected }
 import ./density { density_of }
 import ./develop { Method }
 import ./model {
-  Look, Neighbours, Opposites, Sides, Sorted, Tint, colour_of, contrast, sides_standing_out,
+  Look, Neighbours, Opposites, Sides, Sorted, Three, Tint, colour_of, contrast, sides_standing_out,
 }
 import ./sensor { Calibration, Colour, Frame, Light, Reading }
 import ./tone { Curve, code_of }
@@ -291,14 +291,111 @@ pub spec fn Shot.column(self, colour: Colour, passes: Int, x: Int, y: Int) -> So
   )
 }
 
-// A density of the directed method's picture. Plane 0 is red, 1 is green and 2 is blue.
+// A photosite's density, between those that touch it in its row.
+pub spec fn Shot.three(self, x: Int, y: Int) -> Three {
+  Three { a: @density(x - 1, y), b: @density(x, y), c: @density(x + 1, y) }
+}
+
+// Red's or blue's last difference, which is held up at its own photosites.
+pub spec fn Shot.held(self, colour: Colour, x: Int, y: Int) -> Int {
+  opaque
+  if colour_of(x, y) != colour { return @filtered(colour, 3, x, y) }
+  floor = min(
+    min(@three(x, y - 1).least(), @three(x, y + 1).least()),
+    min(@density(x - 1, y), @density(x + 1, y)),
+  )
+  model.held(@filtered(colour, 3, x, y), @density(x, y), floor)
+}
+
+// A density before rims are lifted. Plane 0 is red, 1 is green and 2 is blue.
+pub spec fn Shot.composed(self, plane: Int, x: Int, y: Int) -> Int {
+  opaque
+
+  claim 0 <= result <= 4095
+
+  tint = Tint { red: @held(:red, x, y), blue: @held(:blue, x, y) }
+  model.composed(plane, colour_of(x, y), @density(x, y), tint)
+}
+
+// Here and below, a tile of the mosaic is known by its top left photosite.
+spec fn Shot.end_in_tile(self, is_high: Bool, plane: Int, x: Int, y: Int) -> Int {
+  if plane == 0 { return @density(x, y + 1) }
+  if plane == 1 {
+    model.end(is_high, @density(x, y), @density(x + 1, y + 1))
+  } else {
+    @density(x + 1, y)
+  }
+}
+
+pub spec fn Shot.end_in_column(self, is_high: Bool, plane: Int, x: Int, y: Int) -> Int {
+  opaque
+
+  claim result <= 4095
+
+  model.end_of_five(
+    is_high,
+    @end_in_tile(is_high, plane, x, y - 4),
+    @end_in_tile(is_high, plane, x, y - 2),
+    @end_in_tile(is_high, plane, x, y),
+    @end_in_tile(is_high, plane, x, y + 2),
+    @end_in_tile(is_high, plane, x, y + 4),
+  )
+}
+
+// The highest or the lowest density of one colour, within two tiles of one.
+pub spec fn Shot.end(self, is_high: Bool, plane: Int, x: Int, y: Int) -> Int {
+  opaque
+
+  claim result <= 4095
+
+  model.end_of_five(
+    is_high,
+    @end_in_column(is_high, plane, x - 4, y),
+    @end_in_column(is_high, plane, x - 2, y),
+    @end_in_column(is_high, plane, x, y),
+    @end_in_column(is_high, plane, x + 2, y),
+    @end_in_column(is_high, plane, x + 4, y),
+  )
+}
+
+pub spec fn Shot.ends(self, is_high: Bool, x: Int, y: Int) -> Three {
+  Three { a: @end(is_high, 0, x, y), b: @end(is_high, 1, x, y), c: @end(is_high, 2, x, y) }
+}
+
+spec fn Shot.line_depth(self, x: Int, y: Int) -> Int {
+  model.line_depth(@three(x, y - 1), @three(x, y), @three(x, y + 1))
+}
+
+// The deeper of the lines through a photosite and through the one below it.
+pub spec fn Shot.line_in_column(self, x: Int, y: Int) -> Int {
+  opaque
+  max(@line_depth(x, y), @line_depth(x, y + 1))
+}
+
+pub spec fn Shot.line_in_tile(self, x: Int, y: Int) -> Int {
+  max(@line_in_column(x, y), @line_in_column(x + 1, y))
+}
+
+// The deepest line through a tile, or through one on either side of it.
+pub spec fn Shot.line_in_row(self, x: Int, y: Int) -> Int {
+  opaque
+  max(max(@line_in_tile(x - 2, y), @line_in_tile(x, y)), @line_in_tile(x + 2, y))
+}
+
+// A density of the directed method's picture.
 pub spec fn Shot.directed(self, plane: Int, x: Int, y: Int) -> Int {
   opaque
 
   claim 0 <= result <= 4095
 
-  tint = Tint { red: @filtered(:red, 3, x, y), blue: @filtered(:blue, 3, x, y) }
-  model.composed(plane, colour_of(x, y), @density(x, y), tint)
+  (left, top) = (x - x.floor_mod(2), y - y.floor_mod(2))
+  model.lifted(
+    plane,
+    Three { a: @composed(0, x, y), b: @composed(1, x, y), c: @composed(2, x, y) },
+    @ends(false, left, top),
+    @ends(true, left, top),
+    max(max(@line_in_row(left, top - 2), @line_in_row(left, top)), @line_in_row(left, top + 2)),
+  )
 }
 
 // A byte of the finished picture.

@@ -5,8 +5,9 @@ import ./difference { Difference, Differences, Sites, are_sites, spread_at }
 import ./homogeneity { Ballot, Direction, Judge, NextRow, Vote, column_total }
 import ./median { are_medians }
 import ./place { Place }
+import ./rims { Tile, Tiles, next_lane, next_tile, tiles }
 import ./sensor { Colour, Light }
-import ./strip { Colours, Lane, Offset, Pair, Phase, Row, around, lanes, near, phases }
+import ./strip { Colours, Lane, Offset, Pair, Phase, Row, around, halo, lanes, near, phases }
 
 pub proof fn convert(
   place: Place,
@@ -83,13 +84,13 @@ pub proof fn add_row(
   next: NextRow,
   after: Judge,
   votes: Row<Vote>,
-  tiles: Pair<Density>,
+  mosaic: Pair<Density>,
 ) {
   red_y = if next.is_red { y } else { y - 1 }
 
   require after.has_added(before, next, votes, phases), red_y.floor_mod(2) == 1
   require place.has_sites(next.above, red_y - 1), place.has_sites(next.below, red_y + 1)
-  require next.mosaic == tiles[y.floor_mod(2)], place.has_densities(tiles, y - y.floor_mod(2))
+  require next.mosaic == mosaic[y.floor_mod(2)], place.has_densities(mosaic, y - y.floor_mod(2))
 
   claim place.has_looks(after, y)
   claim if place.has_looks(before, y - 1) { place.has_contrasts(after, y) }
@@ -222,6 +223,31 @@ pub proof fn filter(
   }
 }
 
+proof fn three_at(place: Place, y: Int, pair: Pair<Density>, row: Size, phase: Phase, k: Lane) {
+  require row < 2, place.has_densities(pair, y), place.is_good(phase, k, 1)
+  claim rims.three_at(pair[row], phase, k) == place.shot.three(place.x(phase, k), y + row)
+}
+
+pub proof fn hold(place: Place, y: Int, rows: rims.Rows, before: Differences, out: Differences) {
+  require rims.has_held(out, before, rows[1], rows[2], rows[3]), y.floor_mod(2) == 0
+  require place.has_differences(before, 3, y), place.has_rows(rows, y)
+  claim place.has_held(out, y)
+
+  prove every phase in 0..phases {
+    every k in 0..lanes {
+      if place.is_good(phase, k, halo) {
+        out.red[1][phase][k] == place.shot.held(:red, place.x(phase, k), y + 1)
+          and out.blue[0][phase][k] == place.shot.held(:blue, place.x(phase, k), y)
+      }
+    }
+  } by {
+    three_at(place, y - 2, rows[1], 1, phase, k)
+    three_at(place, y, rows[2], 0, phase, k)
+    three_at(place, y, rows[2], 1, phase, k)
+    three_at(place, y + 2, rows[3], 0, phase, k)
+  }
+}
+
 pub proof fn compose(
   place: Place,
   y: Int,
@@ -230,6 +256,172 @@ pub proof fn compose(
   out: [Colours; 2],
 ) {
   require differences.compose_to(out, mosaic, 2 * phases), y.floor_mod(2) == 0
-  require place.has_differences(differences, 3, y), place.has_densities(mosaic, y)
+  require place.has_held(differences, y), place.has_densities(mosaic, y)
+  claim place.has_composed(out, y)
+}
+
+// Both phases of a tile that's near a good one are good enough for the first stages.
+proof fn tile_beside(place: Place, tile: Tile, k: Lane, offset: Offset) {
+  (phase, lane) = (2 * next_tile(tile, offset), next_lane(tile, k, offset))
+
+  require place.is_good(2 * tile, k, halo)
+
+  claim place.x(phase, lane) == place.x(2 * tile, k) + 2 * offset
+  claim place.is_good(phase, lane, 1) and place.is_good(phase + 1, lane, 1)
+}
+
+proof fn column_beside(
+  place: Place,
+  y: Int,
+  is_high: Bool,
+  rows: rims.Rows,
+  plane: Int,
+  tile: Tile,
+  k: Lane,
+  offset: Offset,
+) {
+  require place.has_rows(rows, y), place.is_good(2 * tile, k, halo)
+  claim rims.end_in_column(
+    is_high,
+    rows,
+    plane,
+    next_tile(tile, offset),
+    next_lane(tile, k, offset),
+  ) == place.shot.end_in_column(is_high, plane, place.x(2 * tile, k) + 2 * offset, y)
+
+  tile_beside(place, tile, k, offset)
+}
+
+pub proof fn find_ends(place: Place, y: Int, is_high: Bool, rows: rims.Rows, out: [Tiles; 3]) {
+  require rims.are_ends(out, is_high, rows, 3 * tiles), place.has_rows(rows, y)
+  claim place.has_ends(out, is_high, y)
+
+  prove every plane in 0..3 {
+    every tile in 0..tiles {
+      every k in 0..lanes {
+        if place.is_good(2 * tile, k, halo) {
+          rims.end_at(is_high, rows, plane, tile, k)
+            == place.shot.end(is_high, plane, place.x(2 * tile, k), y)
+        }
+      }
+    }
+  } by {
+    column_beside(place, y, is_high, rows, plane, tile, k, -2)
+    column_beside(place, y, is_high, rows, plane, tile, k, -1)
+    column_beside(place, y, is_high, rows, plane, tile, k, 0)
+    column_beside(place, y, is_high, rows, plane, tile, k, 1)
+    column_beside(place, y, is_high, rows, plane, tile, k, 2)
+  }
+}
+
+pub proof fn find_lines(
+  place: Place,
+  y: Int,
+  above: Pair<Density>,
+  here: Pair<Density>,
+  below: Pair<Density>,
+  out: Tiles,
+) {
+  require rims.are_lines(out, above, here, below, tiles)
+  require place.has_densities(above, y - 2),
+    place.has_densities(here, y),
+    place.has_densities(below, y + 2)
+  claim place.has_lines(out, y)
+
+  prove every phase in 0..phases {
+    every k in 0..lanes {
+      if place.is_good(phase, k, 1) {
+        rims.line_in_column(above, here, below, phase, k)
+          == place.shot.line_in_column(place.x(phase, k), y)
+      }
+    }
+  } by {
+    three_at(place, y - 2, above, 1, phase, k)
+    three_at(place, y, here, 0, phase, k)
+    three_at(place, y, here, 1, phase, k)
+    three_at(place, y + 2, below, 0, phase, k)
+  }
+
+  prove every tile in 0..tiles {
+    every k in 0..lanes {
+      if place.is_good(2 * tile, k, halo) {
+        rims.line_at(above, here, below, tile, k) == place.shot.line_in_row(place.x(2 * tile, k), y)
+      }
+    }
+  } by {
+    tile_beside(place, tile, k, -1)
+    tile_beside(place, tile, k, 0)
+    tile_beside(place, tile, k, 1)
+  }
+}
+
+// A good pixel's tile is good too, and starts at the even column.
+proof fn ends_at(place: Place, y: Int, is_high: Bool, ends: [Tiles; 3], phase: Phase, k: Lane) {
+  x = place.x(phase, k)
+
+  require place.has_ends(ends, is_high, y), place.is_good(phase, k, halo)
+
+  claim place.is_good(2 * (phase / 2), k, halo)
+    and place.x(2 * (phase / 2), k) == x - x.floor_mod(2)
+  claim rims.tile_at(ends, phase, k) == place.shot.ends(is_high, x - x.floor_mod(2), y)
+}
+
+// If no pixel is dark, there's nothing to lift.
+pub proof fn skip_lift(place: Place, y: Int, lows: [Tiles; 3], pixels: [Colours; 2]) {
+  require rims.are_bright(pixels, lows, phases), y.floor_mod(2) == 0
+  require place.has_composed(pixels, y), place.has_ends(lows, false, y)
+  claim place.has_directed(pixels, y)
+
+  prove every row in 0..2 {
+    every plane in 0..3 {
+      every phase in 0..phases {
+        every k in 0..lanes {
+          if place.is_good(phase, k, halo) {
+            pixels[row][plane][phase][k] == place.shot.directed(plane, place.x(phase, k), y + row)
+          }
+        }
+      }
+    }
+  } by {
+    ends_at(place, y, false, lows, phase, k)
+    prove not rims.is_dark_at(pixels, lows, phase, k)
+  }
+}
+
+// `lines` goes round from `first`, which has the row of tiles above.
+pub proof fn lift(
+  place: Place,
+  y: Int,
+  lows: [Tiles; 3],
+  highs: [Tiles; 3],
+  lines: [Tiles; 3],
+  first: Size,
+  before: [Colours; 2],
+  out: [Colours; 2],
+) {
+  require rims.are_lifted(out, lows, highs, lines, before, 2 * phases), y.floor_mod(2) == 0
+  require place.has_composed(before, y),
+    place.has_ends(lows, false, y),
+    place.has_ends(highs, true, y)
+  require place.has_lines(lines[first % 3], y - 2),
+    place.has_lines(lines[(first + 1) % 3], y),
+    place.has_lines(lines[(first + 2) % 3], y + 2)
   claim place.has_directed(out, y)
+
+  prove every row in 0..2 {
+    every plane in 0..3 {
+      every phase in 0..phases {
+        every k in 0..lanes {
+          if place.is_good(phase, k, halo) {
+            rims.lifted_at(lows, highs, lines, before[row], plane, phase, k)
+              == place.shot.directed(plane, place.x(phase, k), y + row)
+          }
+        }
+      }
+    }
+  } by {
+    ends_at(place, y, false, lows, phase, k)
+    ends_at(place, y, true, highs, phase, k)
+    cases first % 3
+  }
 }
