@@ -417,21 +417,24 @@ inline fn lift(
 
   rows = rows_at(densities, step)
   rims.find_lows(rows, edit ends[0])
-  if not rims.has_dark(pixels, ends[0]) {
+  has_dark = rims.has_dark(pixels, ends[0])
+  if has_dark { rims.find_highs(rows, edit ends[1]) }
+  if not (has_dark and rims.has_dots(pixels, ends[0], ends[1])) {
     prove every descent: Descent {
       if descent.has_densities(densities, step + 1)
           and descent.place.has_composed(pixels, descent.row(step) - halo) {
         descent.place.has_directed(pixels, descent.row(step) - halo)
       }
     } by {
-      stages.find_ends(descent.place, descent.row(step) - halo, false, rows, ends[0])
-      stages.skip_lift(descent.place, descent.row(step) - halo, ends[0], pixels)
+      y = descent.row(step) - halo
+      stages.find_ends(descent.place, y, false, rows, ends[0])
+      if has_dark { stages.find_ends(descent.place, y, true, rows, ends[1]) }
+      stages.skip_lift(descent.place, y, ends[0], ends[1], pixels)
     }
 
     return
   }
 
-  rims.find_highs(rows, edit ends[1])
   add_lines(edit lines, step, densities)
   rims.lift(ends[0], ends[1], lines.rows, edit pixels)
   prove every descent: Descent {

@@ -344,13 +344,17 @@ pub spec fn is_dark(pixel: Three, lows: Three) -> Bool {
   4 * (lows.greatest() - pixel.greatest()) > stop
 }
 
-// `highs` has their highest, and `line` is the depth of the deepest line.
+// `highs` has their highest.
+pub spec fn is_rim(lows: Three, highs: Three) -> Bool {
+  (top, contrast) = (highs.greatest(), highs.greatest() - lows.least())
+  3 * (top - lows.greatest()) < contrast and 3 * (top - highs.least()) < contrast
+}
+
+// `line` is the depth of the deepest line.
 pub spec fn lifted(plane: Int, pixel: Three, lows: Three, highs: Three, line: Int) -> Int {
   opaque
-  (top, contrast) = (highs.greatest(), highs.greatest() - lows.least())
-  is_rim = 3 * (top - lows.greatest()) < contrast and 3 * (top - highs.least()) < contrast
-  is_line = 2 * line >= contrast or line >= 3 * stop
-  if is_dark(pixel, lows) and is_rim and not is_line {
+  is_line = 2 * line >= highs.greatest() - lows.least() or line >= 3 * stop
+  if is_dark(pixel, lows) and is_rim(lows, highs) and not is_line {
     max(pixel.at(plane), lows.at(plane))
   } else {
     pixel.at(plane)

@@ -206,6 +206,13 @@ pub spec fn is_dark_at(pixels: [Colours; 2], lows: [Tiles; 3], phase: Phase, k: 
     or model.is_dark(pixel_at(pixels[1], phase, k), tile_at(lows, phase, k))
 }
 
+inline fn has_dark_at(pixels: [Colours; 2], lows: [Tiles; 3], phase: Phase, k: Lane) -> Bool {
+  claim result == is_dark_at(pixels, lows, phase, k)
+
+  around = of_tile(lows, phase / 2, k)
+  is_dark(of_pixel(pixels[0], phase, k), around) | is_dark(of_pixel(pixels[1], phase, k), around)
+}
+
 // Neither row has such a pixel in its first `count` phases.
 pub spec fn are_bright(pixels: [Colours; 2], lows: [Tiles; 3], count: Int) -> Bool {
   every phase in 0..min(count, phases) {
@@ -225,10 +232,59 @@ pub simd fn has_dark(pixels: [Colours; 2], lows: [Tiles; 3]) -> Bool {
       invariant found != 0 or are_bright(pixels, lows, phase)
       invariant found != 0 or every j in 0..k { not is_dark_at(pixels, lows, phase, j) }
 
-      around = of_tile(lows, phase / 2, k)
-      is_either = is_dark(of_pixel(pixels[0], phase, k), around)
-        | is_dark(of_pixel(pixels[1], phase, k), around)
-      found |= if is_either { u32(1) << k } else { 0 }
+      found |= if has_dark_at(pixels, lows, phase, k) { u32(1) << k } else { 0 }
+    }
+  }
+
+  found != 0
+}
+
+// One colour is bright throughout, and the others are somewhere, since white is near.
+inline fn is_rim(lows: [Density; 3], highs: [Density; 3]) -> Bool {
+  claim result == model.is_rim(exact(lows), exact(highs))
+
+  3 * (greatest(highs) - min(greatest(lows), least(highs))) < greatest(highs) - least(lows)
+}
+
+pub spec fn is_dot_at(
+  pixels: [Colours; 2],
+  lows: [Tiles; 3],
+  highs: [Tiles; 3],
+  phase: Phase,
+  k: Lane,
+) -> Bool {
+  opaque
+  is_dark_at(pixels, lows, phase, k)
+    and model.is_rim(tile_at(lows, phase, k), tile_at(highs, phase, k))
+}
+
+// Neither row has a dark pixel at a rim in its first `count` phases.
+pub spec fn are_clear(
+  pixels: [Colours; 2],
+  lows: [Tiles; 3],
+  highs: [Tiles; 3],
+  count: Int,
+) -> Bool {
+  every phase in 0..min(count, phases) {
+    every k in 0..lanes { not is_dot_at(pixels, lows, highs, phase, k) }
+  }
+}
+
+// Most dark pixels are only the shadow between two scales, and aren't at a rim.
+pub simd fn has_dots(pixels: [Colours; 2], lows: [Tiles; 3], highs: [Tiles; 3]) -> Bool {
+  claim result or are_clear(pixels, lows, highs, phases)
+
+  var found = u32(0)
+  for phase in 0..phases {
+    invariant found != 0 or are_clear(pixels, lows, highs, phase)
+
+    for k in 0..lanes {
+      invariant found != 0 or are_clear(pixels, lows, highs, phase)
+      invariant found != 0 or every j in 0..k { not is_dot_at(pixels, lows, highs, phase, j) }
+
+      is_dot = has_dark_at(pixels, lows, phase, k)
+        & is_rim(of_tile(lows, phase / 2, k), of_tile(highs, phase / 2, k))
+      found |= if is_dot { u32(1) << k } else { 0 }
     }
   }
 
@@ -390,12 +446,9 @@ pub simd fn find_lines(
   }
 }
 
-inline fn is_rim(lows: [Density; 3], highs: [Density; 3], line: Density) -> Bool {
-  contrast = greatest(highs) - least(lows)
-
-  // One colour is this bright throughout, and the others are somewhere, since white is near.
-  level = min(greatest(lows), least(highs))
-  (3 * (greatest(highs) - level) < contrast) & (2 * line < contrast) & (line < 3 * stop)
+// A line that's this deep may be a dark one.
+inline fn is_line(lows: [Density; 3], highs: [Density; 3], depth: Density) -> Bool {
+  (2 * depth >= greatest(highs) - least(lows)) | (depth >= 3 * stop)
 }
 
 inline fn without_dot(
@@ -408,13 +461,12 @@ inline fn without_dot(
     result[plane] == model.lifted(plane, exact(pixel), exact(lows), exact(highs), line)
   }
 
-  is_dot = is_dark(pixel, lows) & is_rim(lows, highs, line)
-  var lifted = pixel
-  for plane in 0..3 {
-    lifted[plane] = if is_dot { max(pixel[plane], lows[plane]) } else { pixel[plane] }
-  }
-
-  lifted
+  is_dot = is_dark(pixel, lows) & is_rim(lows, highs) & (not is_line(lows, highs, line))
+  [
+    if is_dot { max(pixel[0], lows[0]) } else { pixel[0] },
+    if is_dot { max(pixel[1], lows[1]) } else { pixel[1] },
+    if is_dot { max(pixel[2], lows[2]) } else { pixel[2] },
+  ]
 }
 
 pub spec fn lifted_at(

@@ -366,10 +366,20 @@ proof fn ends_at(place: Place, y: Int, is_high: Bool, ends: [Tiles; 3], phase: P
   claim rims.tile_at(ends, phase, k) == place.shot.ends(is_high, x - x.floor_mod(2), y)
 }
 
-// If no pixel is dark, there's nothing to lift.
-pub proof fn skip_lift(place: Place, y: Int, lows: [Tiles; 3], pixels: [Colours; 2]) {
-  require rims.are_bright(pixels, lows, phases), y.floor_mod(2) == 0
-  require place.has_composed(pixels, y), place.has_ends(lows, false, y)
+// If no pixel is dark, or none of those is at a rim, there's nothing to lift.
+pub proof fn skip_lift(
+  place: Place,
+  y: Int,
+  lows: [Tiles; 3],
+  highs: [Tiles; 3],
+  pixels: [Colours; 2],
+) {
+  is_bright = rims.are_bright(pixels, lows, phases)
+
+  require is_bright
+    or (rims.are_clear(pixels, lows, highs, phases) and place.has_ends(highs, true, y))
+  require place.has_composed(pixels, y), place.has_ends(lows, false, y), y.floor_mod(2) == 0
+
   claim place.has_directed(pixels, y)
 
   prove every row in 0..2 {
@@ -384,7 +394,12 @@ pub proof fn skip_lift(place: Place, y: Int, lows: [Tiles; 3], pixels: [Colours;
     }
   } by {
     ends_at(place, y, false, lows, phase, k)
-    prove not rims.is_dark_at(pixels, lows, phase, k)
+    if is_bright {
+      prove not rims.is_dark_at(pixels, lows, phase, k)
+    } else {
+      ends_at(place, y, true, highs, phase, k)
+      prove not rims.is_dot_at(pixels, lows, highs, phase, k)
+    }
   }
 }
 
