@@ -213,12 +213,21 @@ simd fn next_suspect(calibration: Calibration, readings: Window, from: Size) -> 
 
     for k in 0..block {
       invariant every j in 0..k {
-        has_bit32(changes, j) or is_cleared(calibration, readings, start + j)
+        has_bit32(changes, j)
+          or may_be_lone(readings, start + j)
+          or is_cleared(calibration, readings, start + j)
       }
 
-      may_change = (repaired(calibration, readings, start + k, 0) != own[k])
-        | (is_extreme(calibration, own[k]) & may_be_lone(readings, start + k))
-      changes |= if may_change { u32(1) << k } else { 0 }
+      changes |= if repaired(calibration, readings, start + k, 0) == own[k] {
+        0
+      } else {
+        u32(1) << k
+      }
+    }
+
+    changes |= lone_ones(readings, start, extremes & suspects)
+    prove every j in 0..block {
+      has_bit32(changes, j) or is_cleared(calibration, readings, start + j)
     }
 
     if changes == 0 { continue }
@@ -229,6 +238,36 @@ simd fn next_suspect(calibration: Calibration, readings: Window, from: Size) -> 
   }
 
   width
+}
+
+// Which of a block's `candidates` may be lone. Few even have two opposite neighbours that agree.
+inline fn lone_ones(readings: Window, start: Size, candidates: u32) -> u32 {
+  require start + block <= readings.width
+  claim every j in 0..block {
+    has_bit32(result, j) or not (has_bit32(candidates, j) and may_be_lone(readings, start + j))
+  }
+
+  var agreeing = u32(0), lone = u32(0)
+  for k in 0..block {
+    invariant every j in 0..k {
+      has_bit32(agreeing, j) or not may_be_lone(readings, start + j)
+    }
+
+    x = start + k
+    agrees = (readings.above(x) == readings.below(x))
+      | (readings.here(x, -reach) == readings.here(x, reach))
+    agreeing |= if agrees { u32(1) << k } else { 0 }
+  }
+
+  if agreeing & candidates == 0 { return 0 }
+
+  for k in 0..block {
+    invariant every j in 0..k { has_bit32(lone, j) or not may_be_lone(readings, start + j) }
+
+    lone |= if may_be_lone(readings, start + k) { u32(1) << k } else { 0 }
+  }
+
+  lone & candidates
 }
 
 fn mended(calibration: Calibration, rows: Rows, x: Size, y: Size) -> Reading {
