@@ -14,7 +14,7 @@ grow with the height. One core takes about 0.1 s and 4 MB, and `STET_CORES=1` as
 The last command develops the raw file both ways, and compares each picture with the scene:
 
     method          RMS error          PSNR  false colour
-    homogeneity          3.82      36.48 dB         4.67%
+    homogeneity          3.85      36.43 dB         4.67%
     bilinear             9.67      28.42 dB        15.63%
 
 RMS error is in 8-bit codes. False colour is the share of pixels whose red or blue, relative to their
@@ -58,7 +58,7 @@ the lamp and the exposure, for every shot of the batch:
 
     lamp=$(./darkroom card card.raw 20 20 60 60)    # --light 65,50,30
     ./darkroom develop dim.raw picture.ppm $lamp
-    ./darkroom measure scene.ppm dim.raw $lamp      # the RMS error is 3.87, and 27.43 without it
+    ./darkroom measure scene.ppm dim.raw $lamp      # the RMS error is 3.89, and 27.43 without it
 
 The default `--grey` is 116, an 18% card. `card` exits with 1 if the card is blown, or if a figure is out
 of range. The rectangle has to be at least 2 by 2, and inside the picture.
@@ -103,9 +103,9 @@ Much darker means by three stops, or by half of the contrast nearby. Such a line
 within two or three pixels of it is lifted. So these are the limits:
 - Within five pixels of something dark, only the worst dots go, so a rim can be a little uneven there.
   A pixel that touches a dark line can be as dark as the line.
-- A bright colour that gives such a row can keep a dot. That's a thin slanting stripe of green or purple,
-  the tip of red or blue where an edge runs into the picture's border, or a red or blue spot that's no
-  bigger than three by two.
+- A bright colour that gives such a row can keep a dot. That's a slanting stripe of green or purple that's
+  under three pixels wide, the tip of red or blue where it runs into the picture's border, or a red or
+  blue spot of six pixels or fewer.
 - A dark speck on white that has no such row, and is three pixels at most, can come out as a bright colour.
 
 ## Speed
@@ -167,17 +167,17 @@ take away more of its light than the header's gain adds, as `--exposure 50` does
 - The exposure and the lamp never change what it decides.
 - It only changes a photosite that reads as dark or full, and never to a reading beyond all of its eight
   neighbours of the same colour.
-- A lone stuck photosite in a flat patch leaves no trace, in any picture that's at least 4 by 4: it and
-  the photosites around it all come out with the patch's readings. *Lone* means that no other is stuck
-  within two pixels of any of those.
+- A lone stuck photosite in a flat patch leaves no trace, in any picture that's at least 4 by 4. It and
+  all those within two pixels come out with the patch's readings, if the patch is healthy for two more.
 - Nor does one beside an upright or level edge between any two flat colours, if it's two pixels or more
   from the borders.
-- Anywhere else, it leaves one alone if two of those neighbours read within 16 of it. So a dead photosite in
-  deep and uneven shadow stays, and can show if you brighten the picture.
-- If a stuck photosite differs from a flat patch by more than 32, it gets the patch's reading
-  even if one other nearby is stuck at the same reading, with one
-  exception: a photosite in the two outermost rows or columns, when the other is a neighbour of its colour
-  two further in. Larger clusters, and stuck photosites among detail, can be missed.
+- Unless everything within two pixels of it runs straight like that, it leaves a photosite alone if two of
+  its eight neighbours read within 16 of it. So a dead one in uneven deep shadow stays, and can show if you
+  brighten the picture.
+- If a stuck photosite differs from a flat patch by more than 32, it gets the patch's reading even if one
+  other nearby is stuck at the same reading. There's one exception: a photosite in the two outermost rows or
+  columns, when the other is a neighbour of its colour two further in. Larger clusters, and stuck
+  photosites among detail, can be missed.
 - It spares a mark whose photosites all have the same full or dark reading, if that's a rectangle of at
   least 2 by 2, or a one-pixel line in any direction apart from its ends. That's proved two pixels or more
   from the borders, where no colour of the ground is as white, or as black, as the mark with no options.
@@ -187,6 +187,11 @@ take away more of its light than the header's gain adds, as `--exposure 50` does
   of the grey's. It's rounded to the nearest, with halves up.
 - The card is refused as blown if any of them is still full, even a stuck one that repair missed. Otherwise
   it's refused if a figure is out of range, and accepted if none is.
+
+**Outputs** (src/output.stet)
+- Only `shoot` can save a file without first passing the check for a raw file. A file that the check opens
+  is taken for one just when it begins with the signature. That it opens every ordinary file, and then
+  refuses a raw one, is only tested.
 
 **Raw files** (src/well_formed.stet). These suppose that nobody changes the file while it's read. What
 happens if someone does is only tested.
@@ -225,8 +230,12 @@ happens if someone does is only tested.
   `scene`, `shoot` and the rows of a PPM file are only tested too.
 - A refused file exits with 1. An output file that you name is either finished or left as it was, also when
   the cores share it. Standard output can get part of a picture, even if it's redirected to a file.
-- A single stuck photosite is repaired beside a slanting edge, if both sides are midtones in its colour. Thicker lines and discs survive repair,
-  and so do marks of a white that only fills the green photosites.
+- A single stuck photosite is repaired beside a slanting edge, if both sides are midtones in its colour.
+  Thicker lines and small discs survive repair, and so do marks of a white that only fills the green
+  photosites. A single pixel that juts out from a larger disc reads just as a stuck one beside an edge does.
+- Where white meets yellow 255,220,0 in an edge, a spot or a stripe, every pixel's brightest colour is at
+  least 210, and with orange 232,108,16, at least 125. Other bright colours get 180, within the limits
+  above. Dark lines that are one pixel wide stay dark on white.
 - If another shot is written over a raw file while it's read, `develop` and `measure` give one shot's
   whole answer, or exit with 1 (test/overwritten.sh). Each row's checksum follows on from the last, and the
   bands have to agree on those where they meet. So it's as sure as a CRC-32 is.
@@ -235,7 +244,8 @@ happens if someone does is only tested.
   picture is being made (test/raw_output.sh).
 - At the default size, each species has under half of bilinear's error and false colour, also under a
   warm lamp that's undone.
-- Twenty megapixels develop in under ten seconds. From file to file, a crop of 500 by 500 takes under half
-  of their processor time (test/crop.sh, which needs GNU time for that).
+- 5,472 by 3,648 develops in under ten seconds. From file to file, a crop of 500 by 500 takes under half
+  of its processor time (test/crop.sh, which needs GNU time for that). A picture under 32 pixels wide is
+  much slower for its size.
 - No command takes 2 MB more for a picture that's 10 or 50 times as tall, with pipes or with shared
   files (test/memory.sh, which needs GNU time).

@@ -8,7 +8,7 @@
 //     votes                               4
 //     the chosen differences              5
 //     each pass of the median filter      6, 7 and 8
-//     the pixels, with their rims lifted  8
+//     the pixels, and their rims          8
 import ./density { Density }
 import ./difference { Differences, Sites }
 import ./homogeneity { Ballot, Judge, NextRow, Vote }

@@ -6,6 +6,9 @@
 //
 // A dark line that's one pixel wide can miss one colour's photosites too. So nothing is lifted near
 // readings that could be such a line.
+//
+// That all needs a bright neighbourhood. `hold` comes before it, and takes away the worst dots
+// from just the pixels that touch them.
 import ./density { Density }
 import ./difference { Difference, Differences, neutral }
 import ./model { Three }
@@ -649,8 +652,7 @@ pub spec fn has_held(
     and out.blue[1] == before.blue[1]
 }
 
-// Holds up the red and blue photosites of the middle row of tiles, before they're composed. That
-// takes away the worst dots, and looks just one pixel away, so it also works beside dark detail.
+// Holds up the red and blue photosites of the middle row of tiles, before they're composed.
 pub simd fn hold(
   above: Pair<Density>,
   here: Pair<Density>,
