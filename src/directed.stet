@@ -444,6 +444,7 @@ inline fn lift(
       descent.place.has_directed(pixels, descent.row(step) - halo)
     }
   } by {
+    // The lows and the highs are the shot's, and so is what's lifted with them.
     y = descent.row(step) - halo
     stages.find_ends(descent.place, y, false, rows, ends[0])
     stages.find_ends(descent.place, y, true, rows, ends[1])

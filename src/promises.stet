@@ -498,6 +498,8 @@ proof fn Patch.bounds_picture(self, colour: Colour) {
     <= 7 * @slack
 
   (shot, x, y) = (@pixel.shot, @pixel.x, @pixel.y)
+
+  // A pixel is composed of its own density and its two differences.
   @bounds_held(:red)
   @bounds_held(:blue)
   prove @has_density(x, y)

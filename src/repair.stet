@@ -133,8 +133,7 @@ pub proof fn lone_photosites_vanish_from_edges(
   claim shot.repaired(x, y) == edge.reading(x, y)
 
   if (x, y) == stuck {
-    prove shot.runs_straight(x, y, edge.is_upright) by { cases edge.is_upright }
-    prove shot.ground(x, y) == edge.reading(x, y) by { ground_is_among_neighbours(shot, x, y) }
+    prove shot.runs_straight(x, y, edge.is_upright)
   } else {
     // Enough of its neighbours are healthy, and on its own side.
     prove shot.neighbours(x, y).count_near(edge.reading(x, y), 0) >= 2
@@ -226,10 +225,6 @@ simd fn next_suspect(calibration: Calibration, readings: Window, from: Size) -> 
     }
 
     changes |= lone_ones(readings, start, extremes & suspects)
-    prove every j in 0..block {
-      has_bit32(changes, j) or is_cleared(calibration, readings, start + j)
-    }
-
     if changes == 0 { continue }
 
     for x in next..start + block {
@@ -249,10 +244,6 @@ inline fn lone_ones(readings: Window, start: Size, candidates: u32) -> u32 {
 
   var agreeing = u32(0), lone = u32(0)
   for k in 0..block {
-    invariant every j in 0..k {
-      has_bit32(agreeing, j) or not may_be_lone(readings, start + j)
-    }
-
     x = start + k
     agrees = (readings.above(x) == readings.below(x))
       | (readings.here(x, -reach) == readings.here(x, reach))

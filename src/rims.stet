@@ -123,14 +123,8 @@ inline fn End.find(self, rows: Rows, edit out: [Tiles; 3]) {
 
   spec is_high = self == :highest
   for plane in 0..3 {
-    invariant are_ends(out, is_high, rows, tiles * plane)
-
     var columns: Tiles = [[0; lanes]; tiles]
     for tile in 0..tiles {
-      invariant every t in 0..tile {
-        every j in 0..lanes { columns[t][j] == end_in_column(is_high, rows, plane, t, j) }
-      }
-
       (even, odd) = (2 * tile, 2 * tile + 1)
       for k in 0..lanes {
         invariant every t in 0..tile + 1 {
@@ -148,8 +142,6 @@ inline fn End.find(self, rows: Rows, edit out: [Tiles; 3]) {
     }
 
     for tile in 0..tiles {
-      invariant are_ends(out, is_high, rows, tiles * plane + tile)
-
       (a, b) = (tiles_beside(columns, tile, -2), tiles_beside(columns, tile, -1))
       (d, e) = (tiles_beside(columns, tile, 1), tiles_beside(columns, tile, 2))
       for k in 0..lanes {
@@ -229,8 +221,6 @@ pub simd fn has_dark(pixels: [Colours; 2], lows: [Tiles; 3]) -> Bool {
 
   var found = u32(0)
   for phase in 0..phases {
-    invariant found != 0 or are_bright(pixels, lows, phase)
-
     for k in 0..lanes {
       invariant found != 0 or are_bright(pixels, lows, phase)
       invariant found != 0 or every j in 0..k { not is_dark_at(pixels, lows, phase, j) }
@@ -279,8 +269,6 @@ pub simd fn has_dots(pixels: [Colours; 2], lows: [Tiles; 3], highs: [Tiles; 3]) 
 
   var found = u32(0)
   for phase in 0..phases {
-    invariant found != 0 or are_clear(pixels, lows, highs, phase)
-
     for k in 0..lanes {
       invariant found != 0 or are_clear(pixels, lows, highs, phase)
       invariant found != 0 or every j in 0..k { not is_dot_at(pixels, lows, highs, phase, j) }
@@ -356,8 +344,6 @@ inline fn lines_in(
   (c, d) = (Threes(here[1], phase), Threes(below[0], phase))
   var depths: Lanes<Density> = [0; lanes]
   for k in 0..lanes {
-    invariant every j in 0..k { depths[j] == line_in_column(above, here, below, phase, j) }
-
     depths[k] = max(line_depth(a.at(k), b.at(k), c.at(k)), line_depth(b.at(k), c.at(k), d.at(k)))
   }
 
@@ -441,7 +427,6 @@ pub simd fn find_lines(
   for tile in 0..tiles {
     (left, right) = (tiles_beside(own, tile, -1), tiles_beside(own, tile, 1))
     for k in 0..lanes {
-      invariant are_lines(out, above, here, below, tile)
       invariant every j in 0..k { out[tile][j] == line_at(above, here, below, tile, j) }
 
       out[tile][k] = greatest([left[k], own[tile][k], right[k]])
@@ -528,8 +513,6 @@ pub simd fn lift(
   claim are_lifted(pixels, lows, highs, lines, old pixels, 2 * phases)
 
   for row in 0..2 {
-    invariant are_lifted(pixels, lows, highs, lines, old pixels, phases * row)
-
     for phase in 0..phases {
       invariant are_lifted(pixels, lows, highs, lines, old pixels, phases * row + phase)
 

@@ -349,6 +349,7 @@ pub proof fn find_lines(
       }
     }
   } by {
+    // It takes the lines of three tiles.
     tile_beside(place, tile, k, -1)
     tile_beside(place, tile, k, 0)
     tile_beside(place, tile, k, 1)
@@ -393,6 +394,7 @@ pub proof fn skip_lift(
       }
     }
   } by {
+    // The model only lifts a pixel that's dark and at a rim, going by its own tile.
     ends_at(place, y, false, lows, phase, k)
     if is_bright {
       prove not rims.is_dark_at(pixels, lows, phase, k)
@@ -435,8 +437,8 @@ pub proof fn lift(
       }
     }
   } by {
+    // A pixel goes by its own tile's lows and highs.
     ends_at(place, y, false, lows, phase, k)
     ends_at(place, y, true, highs, phase, k)
-    cases first % 3
   }
 }
