@@ -783,3 +783,84 @@ test "whenever a raw file is overwritten, the answer is one whole shot's, or it'
     }
   })
 }
+
+// Grey and a dull yellow meet in a slanting edge. Each line after the header is a row.
+const rim_scene = "P6 # a scan\n8 8\n255\n"
+  + "ZN!ZN!ZN!ZN!ZN!ZN!ZN!ZN!"
+  + "ZZZZN!ZN!ZN!ZN!ZN!ZN!ZN!"
+  + "ZZZZZZZN!ZN!ZN!ZN!ZN!ZN!"
+  + "ZZZZZZZZZZN!ZN!ZN!ZN!ZN!"
+  + "ZZZZZZZZZZZZZN!ZN!ZN!ZN!"
+  + "ZZZZZZZZZZZZZZZZN!ZN!ZN!"
+  + "ZZZZZZZZZZZZZZZZZZZN!ZN!"
+  + "ZZZZZZZZZZZZZZZZZZZZZZN!"
+
+fn with_rim_shot(scene: fn()) {
+  with_tool(() => {
+    write_file("rim.ppm", rim_scene)
+    expect run_command("shoot rim.ppm rim.raw --stuck 0") == CommandResult {}
+    scene()
+  })
+}
+
+test "a small rim is lifted to just these pixels" with scenarios {
+  picture = "P6\n8 8\n255\n"
+    + "ZN/ZN!ZN*ZN!ZN#ZN!ZN!ZN!"
+    + "ZN/ZN/ZN+ZN&ZN#ZN!ZN!ZN!"
+    + "bZIxnZWN6ZN!ZN&UJ!ZN!ZN!"
+    + "ZWP]ZSZTCWN6ZN+ZN&ZN#ZN#"
+    + "[ZW_]Z]ZSvnZWN6ZN!ZN&ZN!"
+    + "ZZZZZZZXU]ZSZTCWN6ZN+ZN*"
+    + "ZZZZZZZZZ_]Z]ZSxnZZN/ZN!"
+    + "ZZZZZZZZZ[ZWZWPbZIZN/ZN/"
+  with_rim_shot(() => {
+    expect run_command("develop rim.raw -") == CommandResult { stdout: picture }
+  })
+}
+
+test "a crop takes the linear curve and a lamp" with scenarios {
+  options = "--method bilinear --curve linear --light 25,25,25 --crop 0,4,4,3"
+  with_rim_shot(() => {
+    expect run_command("develop rim.raw - {options}")
+      == CommandResult { stdout: "P6\n4 3\n255\nooooooooooaooooooooooooooooooooooooo" }
+  })
+}
+
+test "shoot doesn't write over its own scene" with scenarios {
+  with_rim_shot(() => {
+    expect run_command("shoot rim.ppm rim.ppm")
+      == CommandResult { exit_code: 2, stderr: "darkroom: the output would overwrite the input\n" }
+    expect read_file("rim.ppm") == rim_scene
+  })
+}
+
+test "measure gives each method its own score, and only against a scene of the same size"
+    with scenarios {
+  report = """
+    method          RMS error          PSNR  false colour
+    homogeneity          8.35      29.70 dB        26.56%
+    bilinear             7.24      30.94 dB        17.19%
+
+    """
+
+  with_rim_shot(() => {
+    expect run_command("measure rim.ppm rim.raw") == CommandResult { stdout: report }
+    write_file("small.ppm", flat_ppm(2, 2, [110; 3]))
+    expect run_command("measure small.ppm rim.raw")
+      == refused("small.ppm", "it isn't the same size as the raw file")
+  })
+}
+
+test "a card that's far brighter than its grey is out of range" with scenarios {
+  with_rim_shot(() => {
+    expect run_command("card rim.raw 0 4 2 2 --grey 1")
+      == refused("rim.raw", card.Problem.out_of_range.message)
+  })
+}
+
+test "a raw file that's only a signature prints nothing of a picture" with scenarios {
+  with_tool(() => {
+    write_file("cut.raw", "WINGRAW1")
+    expect run_command("develop cut.raw -") == refused("cut.raw", "it's truncated")
+  })
+}
