@@ -15,7 +15,8 @@ import ./tone { Curve, Toner }
 
 pub type Method = homogeneity | bilinear
 
-// `has_wide_vectors` chooses fitted arithmetic over tables. The picture is the same either way.
+// How to develop a picture. `has_wide_vectors` chooses fitted arithmetic over tables, and the
+// picture is the same either way.
 pub data Recipe { correction: Correction, method: Method, curve: Curve, has_wide_vectors: Bool }
 
 // The part of each row that's wanted.
@@ -28,12 +29,11 @@ fn Columns.first_strip(self) -> Size { @left / strip.width }
 // The strip after their last.
 fn Columns.end_strip(self) -> Size { (@left + @width).ceil_div(strip.width) }
 
-// `demosaics` has one for each strip that has any of the columns, if the directed method is wanted.
+// `demosaics` has one for each strip that has any of the columns, unless the recipe is bilinear.
 pub type Developer {
   pub readonly mosaic: Mosaic,
   pub readonly columns: Columns,
-  pub readonly curve: Curve,
-  has_wide_vectors: Bool,
+  pub readonly recipe: Recipe,
   demosaics: List<Demosaic>,
   scratch: Box<Scratch>,
   top: Size = 0,
@@ -54,12 +54,12 @@ spec fn descent(shot: Shot, number: Int, top: Int) -> Descent {
 // The header, the correction and each row that it has read, were the shot's.
 pub spec fn Developer.was_given(self, shot: Shot) -> Bool { @mosaic.was_given(shot) }
 
-// It has the same header, columns and curve as it had, and hasn't forgotten any row that it was
+// It has the same header, columns and recipe as it had, and hasn't forgotten any row that it was
 // given.
 spec fn Developer.continues(self, before: Developer) -> Bool {
   @mosaic.header == before.mosaic.header
     and @columns == before.columns
-    and @curve == before.curve
+    and @recipe == before.recipe
     and every shot: Shot {
       if @was_given(shot) { before.was_given(shot) }
     }
@@ -67,6 +67,11 @@ spec fn Developer.continues(self, before: Developer) -> Bool {
 
 // What has to be made of a shot.
 pub spec data Print { shot: Shot, method: Method, curve: Curve }
+
+// What its recipe makes of a shot.
+pub spec fn Developer.print(self, shot: Shot) -> Print {
+  Print { shot, method: @recipe.method, curve: @recipe.curve }
+}
 
 // `rgb` has one strip of row `y`.
 pub spec fn Print.is_in_strip(self, rgb: Rgb, number: Int, y: Int) -> Bool {
@@ -135,30 +140,26 @@ pub proof fn a_crop_is_part_of_the_picture(
   prove part.size == 3 * columns.width and line.size == 3 * frame.width
 }
 
-// `methods` has those that will be asked for.
-pub fn Developer.new(
-  header: raw.Header,
-  columns: Columns,
-  correction: Correction,
-  methods: [Method],
-  curve: Curve,
-  has_wide_vectors: Bool,
-) -> Developer {
+pub fn Developer.new(header: raw.Header, columns: Columns, recipe: Recipe) -> Developer {
   require columns.left + columns.width <= header.frame.width
-  claim result.columns == columns and result.curve == curve
+  claim result.columns == columns and result.recipe == recipe
   claim every shot: Shot {
     result.was_given(shot)
       == (shot.frame == header.frame
         and shot.calibration == header.calibration
-        and shot.correction == correction)
+        and shot.correction == recipe.correction)
   }
 
-  count = if methods.has(:homogeneity) { columns.end_strip() - columns.first_strip() } else { 0 }
+  count = if recipe.method == :homogeneity {
+    columns.end_strip() - columns.first_strip()
+  } else {
+    0
+  }
+
   Developer {
-    mosaic: Mosaic(header, correction),
+    mosaic: Mosaic(header, recipe.correction),
     columns,
-    curve,
-    has_wide_vectors,
+    recipe,
     demosaics: List.filled(count, Demosaic()),
     scratch: Box.of(Scratch()),
   }
@@ -197,7 +198,7 @@ pub fn Developer.prepare<E>(edit self, y: Size, end: Size, read: fn(Size, edit [
 fn Developer.advance(edit self, number: Size, step: Size) {
   claim @mosaic == old @mosaic
     and @columns == old @columns
-    and @curve == old @curve
+    and @recipe == old @recipe
     and @top == old @top
   claim every shot: Shot {
     if @was_given(shot) and step >= warm_up {
@@ -210,19 +211,20 @@ fn Developer.advance(edit self, number: Size, step: Size) {
     step,
     @mosaic.row(number, y),
     @mosaic.row(number, y + 1),
-    @has_wide_vectors,
+    @recipe.has_wide_vectors,
     edit @scratch,
   )
 }
 
 // Finishes rows `y` and `y + 1` of one strip. Each pair of a batch has to be asked for, in order.
+// Bilinear keeps nothing between rows, so it can be asked for as well as the recipe's own method.
 pub fn Developer.finish_pair(edit self, method: Method, number: Size, y: Size, edit out: [Rgb; 2]) {
   require y % 2 == 0, y >= @top
-  claim @mosaic == old @mosaic and @columns == old @columns and @curve == old @curve
+  claim @mosaic == old @mosaic and @columns == old @columns and @recipe == old @recipe
   claim every shot: Shot {
     if @was_given(shot) {
       every row in 0..2 {
-        Print { shot, method, curve: @curve }.is_in_strip(out[row], number, y + row)
+        Print { shot, method, curve: @recipe.curve }.is_in_strip(out[row], number, y + row)
       }
     }
   }
@@ -233,7 +235,7 @@ pub fn Developer.finish_pair(edit self, method: Method, number: Size, y: Size, e
   }
 
   scale: tone.Scale = if method == :bilinear { :light } else { :density }
-  toner = Toner { curve: @curve, scale, has_wide_vectors: @has_wide_vectors }
+  toner = Toner { curve: @recipe.curve, scale, has_wide_vectors: @recipe.has_wide_vectors }
   for row in 0..2 {
     invariant every done in 0..row {
       every plane in 0..3 {
@@ -247,12 +249,12 @@ pub fn Developer.finish_pair(edit self, method: Method, number: Size, y: Size, e
   prove every shot: Shot {
     every row in 0..2 {
       if @was_given(shot) {
-        Print { shot, method, curve: @curve }.is_in_strip(out[row], number, y + row)
+        Print { shot, method, curve: @recipe.curve }.is_in_strip(out[row], number, y + row)
       }
     }
   } by {
     tones_strip(
-      Print { shot, method, curve: @curve },
+      Print { shot, method, curve: @recipe.curve },
       number,
       y,
       toner,
@@ -289,7 +291,6 @@ proof fn tones_strip(
 // call ended.
 pub fn Developer.develop<E>(
   edit self,
-  method: Method,
   top: Size,
   edit pixels: [u8],
   read: fn(Size, edit [Reading]) fails E,
@@ -297,12 +298,7 @@ pub fn Developer.develop<E>(
   claim @continues(old self)
   claim every shot: Shot {
     if succeeds and @was_given(shot) {
-      Print { shot, method, curve: @curve }.is_in(
-        pixels,
-        @columns,
-        top,
-        pixels.size / (3 * @columns.width),
-      )
+      @print(shot).is_in(pixels, @columns, top, pixels.size / (3 * @columns.width))
     }
   }
 
@@ -311,28 +307,21 @@ pub fn Developer.develop<E>(
   for y in top..bottom by batch {
     invariant @continues(old self)
     invariant every shot: Shot {
-      if @was_given(shot) {
-        Print { shot, method, curve: @curve }.is_in(pixels, @columns, top, y - top)
-      }
+      if @was_given(shot) { @print(shot).is_in(pixels, @columns, top, y - top) }
     }
 
     end = min(y + batch, bottom)
     @prepare(y, end, read)
-    @write_batch(method, y, edit pixels[(y - top) * row_size..(end - top) * row_size])
+    @write_batch(y, edit pixels[(y - top) * row_size..(end - top) * row_size])
   }
 }
 
-fn Developer.write_batch(edit self, method: Method, top: Size, edit pixels: [u8]) {
+fn Developer.write_batch(edit self, top: Size, edit pixels: [u8]) {
   claim never allocates
-  claim @mosaic == old @mosaic and @columns == old @columns and @curve == old @curve
+  claim @mosaic == old @mosaic and @columns == old @columns and @recipe == old @recipe
   claim every shot: Shot {
     if @was_given(shot) {
-      Print { shot, method, curve: @curve }.is_in(
-        pixels,
-        @columns,
-        top,
-        pixels.size / (3 * @columns.width),
-      )
+      @print(shot).is_in(pixels, @columns, top, pixels.size / (3 * @columns.width))
     }
   }
 
@@ -340,25 +329,21 @@ fn Developer.write_batch(edit self, method: Method, top: Size, edit pixels: [u8]
   rows = pixels.size / row_size
   var pair: [Rgb; 2] = [[[[0; 64]; 4]; 3]; 2], spare = [u8(0); 3 * strip.span]
   for number in @columns.first_strip()..@columns.end_strip() {
-    invariant @mosaic == old @mosaic and @columns == old @columns and @curve == old @curve
+    invariant @mosaic == old @mosaic and @columns == old @columns and @recipe == old @recipe
     invariant every shot: Shot {
       if @was_given(shot) {
         every r in 0..rows {
-          Print { shot, method, curve: @curve }.is_in_line(
-            line_of(pixels, row_size, r),
-            top + r,
-            @columns.left,
-            strip.width * number,
-          )
+          @print(shot)
+            .is_in_line(line_of(pixels, row_size, r), top + r, @columns.left, strip.width * number)
         }
       }
     }
 
     for row in 0..rows {
-      invariant @mosaic == old @mosaic and @columns == old @columns and @curve == old @curve
+      invariant @mosaic == old @mosaic and @columns == old @columns and @recipe == old @recipe
       invariant every shot: Shot {
         if @was_given(shot) {
-          print = Print { shot, method, curve: @curve }
+          print = @print(shot)
           (row % 2 == 0 or print.is_in_strip(pair[1], number, top + row)) and every r in 0..rows {
             print.is_in_line(
               line_of(pixels, row_size, r),
@@ -370,7 +355,7 @@ fn Developer.write_batch(edit self, method: Method, top: Size, edit pixels: [u8]
         }
       }
 
-      if row % 2 == 0 { @finish_pair(method, number, top + row, edit pair) }
+      if row % 2 == 0 { @finish_pair(@recipe.method, number, top + row, edit pair) }
       spec before = pixels
       write_strip(
         pair[row % 2],

@@ -23,15 +23,10 @@ fn streamed(
   has_wide_vectors: Bool = true,
   correction: Correction = uncorrected,
 ) -> List<u8> {
-  var developer =
-    Developer(header, Columns.all(header.frame), correction, [method], curve, has_wide_vectors)
+  recipe = Recipe { correction, method, curve, has_wide_vectors }
+  var developer = Developer(header, Columns.all(header.frame), recipe)
   var pixels = List.filled(3 * readings.size, u8(0))
-  developer.develop(
-    method,
-    0,
-    edit pixels,
-    (y, edit row) => row.copy_from(readings.chunk(y, row.size)),
-  )
+  developer.develop(0, edit pixels, (y, edit row) => row.copy_from(readings.chunk(y, row.size)))
   pixels
 }
 
@@ -103,19 +98,14 @@ test "any columns match the whole image's, on either side of where strips meet" 
   readings = noise(header.frame, :wild, 5)
   method = each(Method.all)
   full = whole(header, readings, method, :natural)
+  recipe = Recipe { correction: uncorrected, method, curve: :natural, has_wide_vectors: false }
   edges = [0, 1, 239, 240, 241, 256, 480, 497, 734, 735]
   for i, left in edges {
     for right in edges[i + 1..] {
       width = right - left
-      var developer =
-        Developer(header, Columns { left, width }, uncorrected, [method], :natural, false)
+      var developer = Developer(header, Columns { left, width }, recipe)
       var pixels = List.filled(3 * width * 2, u8(0))
-      developer.develop(
-        method,
-        0,
-        edit pixels,
-        (y, edit row) => row.copy_from(readings.chunk(y, row.size)),
-      )
+      developer.develop(0, edit pixels, (y, edit row) => row.copy_from(readings.chunk(y, row.size)))
       expect pixels == whole_image.cropped(full, 735, left, 0, width, 2)
     }
   }

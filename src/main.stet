@@ -189,14 +189,7 @@ fn develop_stream(source: Path?, target: Path?, recipe: Recipe, crop: Rectangle?
   part = crop else Rectangle.all(frame)
   require_inside(part, frame)
   row_size = ppm.row_size(part.width)
-  var developer = Developer(
-    file.header(),
-    Columns { left: part.left, width: part.width },
-    recipe.correction,
-    [recipe.method],
-    recipe.curve,
-    recipe.has_wide_vectors,
-  )
+  var developer = Developer(file.header(), Columns { left: part.left, width: part.width }, recipe)
 
   // Rows are finished in pairs, so above an odd top, there's one that isn't written.
   (first, bottom) = (part.top - part.top % 2, part.top + part.height)
@@ -206,12 +199,7 @@ fn develop_stream(source: Path?, target: Path?, recipe: Recipe, crop: Rectangle?
     write(ppm.header(part.width, part.height))
     for top in first..bottom by mosaic.batch {
       pixels.truncate((bottom - top) * row_size)
-      developer.develop(
-        recipe.method,
-        top,
-        edit pixels,
-        (y, edit row) => file.read_row_at(y, edit row),
-      )
+      developer.develop(top, edit pixels, (y, edit row) => file.read_row_at(y, edit row))
 
       // The last rows wait for the rest of the file, so a refused one never fills a pipe's picture.
       if top + mosaic.batch >= bottom { file.check_rows(frame.height) }
@@ -225,20 +213,14 @@ fn measure_files(original: Path?, shot: Path?, options: Measure) {
   require_distinct(original, none)
   require_distinct(shot, none)
   correction = Correction { exposure: options.exposure, lamp: options.light }
-  has_wide_vectors = wants_wide_vectors()
-  score = measure_stored(original, shot, correction, has_wide_vectors)
-    else measure_streams(original, shot, correction, has_wide_vectors)
+  recipe = measure.recipe_for(correction, wants_wide_vectors())
+  score = measure_stored(original, shot, recipe) else measure_streams(original, shot, recipe)
   io.write_stdout(score.report())
 }
 
 // Shares the picture among the cores. Returns none unless both files can be read at any row, and
 // are good, and the raw file stays one shot.
-fn measure_stored(
-  original: Path?,
-  shot: Path?,
-  correction: Correction,
-  has_wide_vectors: Bool,
-) -> Score? {
+fn measure_stored(original: Path?, shot: Path?, recipe: Recipe) -> Score? {
   picture = try StoredPicture.open(original)
   file = try StoredRaw.open(shot)
   if picture.frame != file.header().frame { return none }
@@ -247,9 +229,8 @@ fn measure_stored(
     var rows = file.rows(band)
     score = measure.compare(
       file.header(),
-      correction,
+      recipe,
       band,
-      has_wide_vectors,
       (y, edit readings) => rows.read(file, y, edit readings),
       (y, edit pixels) => picture.read_rows(y, edit pixels),
     )
@@ -267,12 +248,7 @@ fn measure_stored(
   if chain.is_whole { total } else { none }
 }
 
-fn measure_streams(
-  original: Path?,
-  shot: Path?,
-  correction: Correction,
-  has_wide_vectors: Bool,
-) -> Score {
+fn measure_streams(original: Path?, shot: Path?, recipe: Recipe) -> Score {
   var picture = PictureFile.open(original), file = RawFile.open(shot)
   if picture.frame != file.header().frame {
     fail picture.refusal("it isn't the same size as the raw file")
@@ -281,9 +257,8 @@ fn measure_streams(
   header = file.header()
   measure.compare(
     header,
-    correction,
+    recipe,
     Band { top: 0, bottom: header.frame.height },
-    has_wide_vectors,
     (_, edit readings) => file.read_row(edit readings),
     (_, edit pixels) => picture.read_rows(edit pixels),
   ) catch Refused(refusal) {

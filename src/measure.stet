@@ -1,7 +1,7 @@
 // Measures the error of each method against the original scene, while the rows stream past.
 import ./bands { Band }
 import ./correction { Correction }
-import ./develop { Columns, Developer, Method }
+import ./develop { Columns, Developer, Method, Recipe }
 import ./logarithm { fraction_bits, log2 }
 import ./mosaic { batch }
 import ./ppm
@@ -118,22 +118,25 @@ pub fn Score.add(edit self, other: Score) {
   for method, tally in other.tallies { @tallies[method].add(tally) }
 }
 
+// A developer for homogeneity can give bilinear's pixels too, and the natural curve is the one that
+// a scene is encoded with.
+pub fn recipe_for(correction: Correction, has_wide_vectors: Bool) -> Recipe {
+  Recipe { correction, method: :homogeneity, curve: :natural, has_wide_vectors }
+}
+
 // Scores one band of rows. `read_raw` and `read_scene` have to write what their files have, from
 // the row whose number they're given. Each is asked for rows in order.
 pub fn compare<E>(
   header: raw.Header,
-  correction: Correction,
+  recipe: Recipe,
   band: Band,
-  has_wide_vectors: Bool,
   read_raw: fn(Size, edit [Reading]) fails E,
   read_scene: fn(Size, edit [u8]) fails E,
 ) -> Score fails E {
-  row_size = ppm.row_size(header.frame.width)
-  var score = Score()
+  require recipe.method == :homogeneity, recipe.curve == :natural
 
-  // The natural curve is the one that a scene is encoded with.
-  var developer =
-    Developer(header, Columns.all(header.frame), correction, Method.all, :natural, has_wide_vectors)
+  row_size = ppm.row_size(header.frame.width)
+  var score = Score(), developer = Developer(header, Columns.all(header.frame), recipe)
   developer.start_at(band.top)
 
   // The last strip reads past the end of its row.

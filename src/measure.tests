@@ -45,9 +45,8 @@ fn score_of(
     total.add(
       compare(
         header,
-        correction,
+        recipe_for(correction, true),
         Band { top, bottom: min(top + rows, height) },
-        true,
         (y, edit row) => row.copy_from(readings.chunk(y, width)),
         (y, edit pixels) => pixels.copy_from(scene[3 * width * y..3 * width * y + pixels.size]),
       )

@@ -102,9 +102,7 @@ pub fn develop(file: StoredRaw, recipe: Recipe, target: Path, bytes_per_sync: Si
 
 fn do_chores(file: StoredRaw, recipe: Recipe, bytes_per_sync: Size, changed: tasks.Notify) {
   frame = file.header().frame
-  Recipe { correction, method, curve, has_wide_vectors } = recipe
-  var developer =
-    Developer(file.header(), Columns.all(frame), correction, [method], curve, has_wide_vectors)
+  var developer = Developer(file.header(), Columns.all(frame), recipe)
   loop {
     match take changed.wait_for_item(() => Chores.next_chore()) {
       :ok(:develop(number, buffer)) => {
@@ -114,12 +112,7 @@ fn do_chores(file: StoredRaw, recipe: Recipe, bytes_per_sync: Size, changed: tas
         pixels.truncate(size)
         pixels.grow_to(size, 0)
         developer.start_at(band.top)
-        developer.develop(
-          method,
-          band.top,
-          edit pixels,
-          (y, edit row) => rows.read(file, y, edit row),
-        )
+        developer.develop(band.top, edit pixels, (y, edit row) => rows.read(file, y, edit row))
         Chores.add_developed(number, Developed { pixels, link: rows.finish(file) })
       }
       :ok(:write(writer, pixels)) =>
