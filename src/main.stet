@@ -1,28 +1,25 @@
 // The command line. A run exits with 1 if it refuses a file's contents, and with 2 for a wrong
 // argument or a file that can't be read or written.
 import cli
-import cores
 import error
 import file_changes { Writer }
 import io
 import settings
-import ./bands { Band }
+import ./banded
 import ./camera { Camera }
 import ./card { Grey, Patch }
 import ./correction { Correction, Lamp, Percent, white_lamp }
-import ./develop { Columns, Developer, Method, Recipe }
+import ./develop { Method, Recipe }
 import ./input { PictureFile, RawFile, Refused }
-import ./measure { Score }
-import ./mosaic
+import ./measure
 import ./output
 import ./ppm
 import ./raw
 import ./rectangle { Rectangle }
-import ./relay
 import ./repaired { RepairedRows }
 import ./scene { Scene }
 import ./sensor { Frame, Height, Reading, Width }
-import ./stored { StoredPicture, StoredRaw }
+import ./streamed
 import ./tone
 
 // Only `shoot` writes a file without making sure that it isn't a raw one.
@@ -108,14 +105,6 @@ fn require_distinct(source: Path?, target: Path?) {
   }
 }
 
-fn require_inside(part: Rectangle, frame: Frame) {
-  if not part.is_inside(frame) {
-    fail error.other(
-      "the rectangle isn't inside the picture, which is {frame.width} by {frame.height}"
-    )
-  }
-}
-
 fn paint_file(target: Path?, options: Paint) {
   frame = Frame { width: options.width, height: options.height }
   butterfly = Scene(frame, options.seed)
@@ -165,47 +154,8 @@ fn develop_file(source: Path?, target: Path?, options: Develop) {
     has_wide_vectors: wants_wide_vectors(),
   }
 
-  if options.crop is none and develop_stored(source, target, recipe) { return }
-  develop_stream(source, target, recipe, options.crop)
-}
-
-// Shares the picture among the cores. Returns false, and writes nothing, unless it's large enough
-// for that, the raw file can be read at any row and stays one good shot, and the output is an
-// ordinary file.
-fn develop_stored(source: Path?, target: Path?, recipe: Recipe) -> Bool {
-  (some(file), some(path)) = (StoredRaw.open(source), target) else return false
-  frame = file.header().frame
-  if frame.height <= bands.least_height(frame) or not stored.is_file_or_missing(path) {
-    return false
-  }
-
-  relay.develop(file, recipe, path) catch raw.Damage(_) { return false }
-  true
-}
-
-fn develop_stream(source: Path?, target: Path?, recipe: Recipe, crop: Rectangle?) {
-  var file = RawFile.open(source)
-  frame = file.header().frame
-  part = crop else Rectangle.all(frame)
-  require_inside(part, frame)
-  row_size = ppm.row_size(part.width)
-  var developer = Developer(file.header(), Columns { left: part.left, width: part.width }, recipe)
-
-  // Rows are finished in pairs, so above an odd top, there's one that isn't written.
-  (first, bottom) = (part.top - part.top % 2, part.top + part.height)
-  developer.start_at(first)
-  var pixels = List.filled(mosaic.batch * row_size, u8(0))
-  output.save_or_print(target, write => {
-    write(ppm.header(part.width, part.height))
-    for top in first..bottom by mosaic.batch {
-      pixels.truncate((bottom - top) * row_size)
-      developer.develop(top, edit pixels, (y, edit row) => file.read_row_at(y, edit row))
-
-      // The last rows wait for the rest of the file, so a refused one never fills a pipe's picture.
-      if top + mosaic.batch >= bottom { file.check_rows(frame.height) }
-      write(pixels[max(part.top - top, 0) * row_size..])
-    }
-  })
+  if options.crop is none and banded.develop(source, target, recipe) { return }
+  streamed.develop(source, target, recipe, options.crop)
 }
 
 fn measure_files(original: Path?, shot: Path?, options: Measure) {
@@ -214,66 +164,15 @@ fn measure_files(original: Path?, shot: Path?, options: Measure) {
   require_distinct(shot, none)
   correction = Correction { exposure: options.exposure, lamp: options.light }
   recipe = measure.recipe_for(correction, wants_wide_vectors())
-  score = measure_stored(original, shot, recipe) else measure_streams(original, shot, recipe)
+  score = banded.score(original, shot, recipe) else streamed.score(original, shot, recipe)
   io.write_stdout(score.report())
-}
-
-// Shares the picture among the cores. Returns none unless both files can be read at any row, and
-// are good, and the raw file stays one shot.
-fn measure_stored(original: Path?, shot: Path?, recipe: Recipe) -> Score? {
-  picture = try StoredPicture.open(original)
-  file = try StoredRaw.open(shot)
-  if picture.frame != file.header().frame { return none }
-
-  scores = cores.map(bands.tapering(picture.frame, cores.count()), band => {
-    var rows = file.rows(band)
-    score = measure.compare(
-      file.header(),
-      recipe,
-      band,
-      (y, edit readings) => rows.read(file, y, edit readings),
-      (y, edit pixels) => picture.read_rows(y, edit pixels),
-    )
-    (score, rows.finish(file))
-  }) catch raw.Damage(_) {
-    return none
-  }
-
-  var total = Score(), chain = file.chain()
-  for (score, link) in scores {
-    total.add(score)
-    chain.add(link)
-  }
-
-  if chain.is_whole { total } else { none }
-}
-
-fn measure_streams(original: Path?, shot: Path?, recipe: Recipe) -> Score {
-  var picture = PictureFile.open(original), file = RawFile.open(shot)
-  if picture.frame != file.header().frame {
-    fail picture.refusal("it isn't the same size as the raw file")
-  }
-
-  header = file.header()
-  measure.compare(
-    header,
-    recipe,
-    Band { top: 0, bottom: header.frame.height },
-    (_, edit readings) => file.read_row(edit readings),
-    (_, edit pixels) => picture.read_rows(edit pixels),
-  ) catch Refused(refusal) {
-    // The raw file is read a little ahead. If both files are bad, blame the one that goes bad
-    // first.
-    if refusal.name != picture.name() { picture.check_rows(file.rows_read) }
-    fail refusal
-  }
 }
 
 fn find_lamp(source: Path?, patch: Patch, grey: Grey) {
   require_distinct(source, none)
   var file = RawFile.open(source)
   frame = file.header().frame
-  require_inside(patch, frame)
+  patch.require_inside(frame)
 
   var rows = RepairedRows(file.header())
   found = card.survey(edit rows, patch, (y, edit row) => file.read_row_at(y, edit row))

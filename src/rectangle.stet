@@ -1,4 +1,5 @@
 // A part of a picture: a crop, or a grey card.
+import error
 import ./sensor { Frame }
 
 pub type Length = Size where it >= 1
@@ -12,6 +13,14 @@ pub fn Rectangle.all(frame: Frame) -> Rectangle {
 
 pub fn Rectangle.is_inside(self, frame: Frame) -> Bool {
   @left + @width <= frame.width and @top + @height <= frame.height
+}
+
+pub fn Rectangle.require_inside(self, frame: Frame) {
+  if not @is_inside(frame) {
+    fail error.other(
+      "the rectangle isn't inside the picture, which is {frame.width} by {frame.height}"
+    )
+  }
 }
 
 pub Rectangle is Shown {
