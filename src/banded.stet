@@ -4,9 +4,8 @@ import cores
 import ./bands
 import ./develop { Recipe }
 import ./measure { Score }
-import ./raw
 import ./relay
-import ./stored { StoredPicture, StoredRaw }
+import ./stored { ReadAgain, StoredPicture, StoredRaw }
 
 // Returns false unless the picture is large enough to share, the raw file can be read at any row
 // and stays one good shot, and the output is an ordinary file.
@@ -17,7 +16,7 @@ pub fn develop(source: Path?, target: Path?, recipe: Recipe) -> Bool {
     return false
   }
 
-  relay.develop(file, recipe, path) catch raw.Damage(_) { return false }
+  relay.develop(file, recipe, path) catch ReadAgain(_) { return false }
   true
 }
 
@@ -28,6 +27,10 @@ pub fn score(original: Path?, shot: Path?, recipe: Recipe) -> Score? {
   file = try StoredRaw.open(shot)
   if picture.frame != file.header().frame { return none }
 
+  add_up_bands(picture, file, recipe) catch ReadAgain(_) { return none }
+}
+
+fn add_up_bands(picture: StoredPicture, file: StoredRaw, recipe: Recipe) -> Score {
   parts = cores.map(bands.tapering(picture.frame, cores.count()), band => {
     var rows = file.rows(band)
     part = measure.compare(
@@ -38,9 +41,7 @@ pub fn score(original: Path?, shot: Path?, recipe: Recipe) -> Score? {
       (y, edit pixels) => picture.read_rows(y, edit pixels),
     )
     (part, rows.finish(file))
-  }) catch raw.Damage(_) {
-    return none
-  }
+  })
 
   var total = Score(), chain = file.chain()
   for (part, link) in parts {
@@ -48,5 +49,6 @@ pub fn score(original: Path?, shot: Path?, recipe: Recipe) -> Score? {
     chain.add(link)
   }
 
-  if chain.is_whole { total } else { none }
+  chain.require_whole()
+  total
 }

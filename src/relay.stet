@@ -10,7 +10,6 @@ import ./bands
 import ./develop { Columns, Developer, Recipe }
 import ./output
 import ./ppm
-import ./raw
 import ./stored { Chain, Link, StoredRaw }
 
 // More cores than this would only wait for the one that's writing.
@@ -78,10 +77,12 @@ fn Board.finish(edit self) -> Writer? {
   if @written == @count { @take_writer() } else { none }
 }
 
-fn Board.is_one_shot(self) -> Bool { @chain.is_whole }
+fn Board.joined(self) -> Chain { @chain }
 
-locked port Chores = Board { next_chore, add_developed, add_written, finish, is_one_shot }
+locked port Chores = Board { next_chore, add_developed, add_written, finish, joined }
 
+// It fails with `stored.ReadAgain`, and saves nothing, unless the bands read one good file.
+//
 // What's been written is sent on to the disk after every `bytes_per_sync`, so that the save's own
 // sync has little left to wait for.
 pub fn develop(file: StoredRaw, recipe: Recipe, target: Path, bytes_per_sync: Size = 4 << 20) {
@@ -95,7 +96,7 @@ pub fn develop(file: StoredRaw, recipe: Recipe, target: Path, bytes_per_sync: Si
     with Chores = Board { count, spare, writer: out.take(), chain: file.chain(), changed } {
       cores.each(workers, _ => do_chores(file, recipe, bytes_per_sync, changed))
       out = Chores.finish() else panic("every band has been written")
-      if not Chores.is_one_shot() { fail raw.Damage.row_checksum }
+      Chores.joined().require_whole()
     }
   })
 }

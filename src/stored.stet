@@ -77,12 +77,17 @@ fn seam(frame: Frame, y: Size) -> Size {
   if y == 0 { 0 } else { min(y + overlap, frame.height) }
 }
 
+// The bands didn't read one good file. A row was damaged or missing, or someone was writing another
+// shot over it. A band can't tell which, nor whether it met the first fault, so the file has to be
+// read again in order.
+pub data ReadAgain {}
+
 // The checksums that a band's rows had at the seams of its top and its bottom.
 pub data Link { top: u32, bottom: u32 }
 
 // A checksum stands for all of the file before it. So if each band starts where the last left off,
 // they all read the same file, even if someone was writing another over it.
-pub type Chain { checksum: u32, pub readonly is_whole: Bool = true }
+pub type Chain { checksum: u32, is_whole: Bool = true }
 
 pub fn StoredRaw.chain(self) -> Chain { Chain { checksum: @decoder.checksum } }
 
@@ -92,6 +97,13 @@ pub fn Chain.add(edit self, link: Link) {
 
   @is_whole = @is_whole and link.top == @checksum
   @checksum = link.bottom
+}
+
+// Nothing that the bands made can be used until they've all been added, and this has passed.
+pub fn Chain.require_whole(self) fails ReadAgain {
+  claim succeeds == @is_whole
+
+  if not @is_whole { fail ReadAgain {} }
 }
 
 // One band's place in a raw file. `chunk` has the rows from `first` on, after the checksum before
@@ -155,7 +167,7 @@ pub fn RawRows.read(edit self, stored: StoredRaw, y: Size, edit readings: [Readi
     count = min((@chunk.size - raw.checksum_size) / row_size, frame.height - y)
     at = raw.row_offset(frame.width, u32(y)) - raw.checksum_size
     if not reads_all(stored.file, at, edit @chunk[..raw.checksum_size + count * row_size]) {
-      fail raw.Damage.truncated
+      fail ReadAgain {}
     }
 
     (@first, @end) = (y, y + count)
@@ -164,7 +176,7 @@ pub fn RawRows.read(edit self, stored: StoredRaw, y: Size, edit readings: [Readi
   bytes = @chunk[(y - @first) * row_size..]
   if @checked is none { @decoder.resume([bytes[0], bytes[1], bytes[2], bytes[3]]) }
   if y == seam(frame, @band.top) { @at_top = @decoder.checksum }
-  @decoder.read_row(bytes[raw.checksum_size..], edit readings)
+  @decoder.read_row(bytes[raw.checksum_size..], edit readings) catch _ { fail ReadAgain {} }
   prove every contents: List<u8> {
     if io.holds(stored.file.name, contents)
         and stored.is_for(contents)
