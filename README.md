@@ -163,7 +163,7 @@ take away more of its light than the header's gain adds, as `--exposure 50` does
 - The exposure and the lamp are applied to within one level in 4,095, before light is clipped or a full
   photosite is raised. With those options left out, raising changes nothing.
 
-**Repair** (src/repair.stet, src/promises.stet)
+**Repair** (src/repair_promises.stet)
 - The exposure and the lamp never change what it decides.
 - It only changes a photosite that reads as dark or full, and never to a reading beyond all of its eight
   neighbours of the same colour.

@@ -1,11 +1,12 @@
-// What a collector can count on in any picture. These are about src/shot.stet's picture, which
-// `Developer.develop` is proved to give. A patch may be at a border, and anything may surround it.
+// What a collector can count on in flat patches and highlights. These are about src/shot.stet's
+// picture, which `Developer.develop` is proved to give. A patch may be at a border, and anything
+// may surround it.
 import ./balance
 import ./correction { uncorrected }
 import ./density { density_of }
 import ./develop { Method }
 import ./model { colour_of }
-import ./repair
+import ./repair_promises { detail_survives }
 import ./sensor { Colour, Level, Light, Reading }
 import ./shot { Shot, mirrored }
 import ./tone { Curve, code_of, curves_climb }
@@ -189,7 +190,7 @@ pub proof fn blown_patches_are_neutral(pixel: Pixel, method: Method, curve: Curv
     prove shot.neighbours(i, j).lowest() >= white
 
     // Repair never goes beyond the neighbours, which are all full.
-    repair.detail_survives(shot, i, j)
+    detail_survives(shot, i, j)
   }
 
   prove every x in pixel.x - 8..pixel.x + 9 {
@@ -258,100 +259,6 @@ pub proof fn photosites_keep_their_light(pixel: Pixel, method: Method, curve: Cu
   }
 
   lows_are_lowest(pixel.shot, pixel.x, pixel.y)
-}
-
-// Some photosites that are all full, or all dark, with this reading.
-pub spec data Mark { pixel: Pixel, reading: Reading }
-
-// A position is in the mark, or else it's ground, which may be anything that doesn't come out as
-// white as the mark, or as black, with no correction.
-spec fn Mark.is_drawn(self, x: Int, y: Int, is_covered: Bool) -> Bool {
-  shot = @pixel.shot
-  colour = colour_of(x, y)
-  (@reading >= shot.calibration.white or @reading <= shot.calibration.black)
-    and 0 <= x < shot.frame.width
-    and 0 <= y < shot.frame.height
-    and if is_covered {
-      shot.reading(x, y) == @reading
-    } else {
-      model.balanced(shot.calibration, uncorrected, colour, shot.reading(x, y))
-        != model.balanced(shot.calibration, uncorrected, colour, @reading)
-    }
-}
-
-// Repair spares a line that's one pixel thick, in any direction. From this pixel, it goes on to a
-// row above and one below, `before` and `after` to the side. A shallow line has columns for rows.
-pub proof fn thin_lines_survive(mark: Mark, is_steep: Bool, before: Int, after: Int) {
-  (shot, x, y) = (mark.pixel.shot, mark.pixel.x, mark.pixel.y)
-
-  require -1 <= before <= 1, -1 <= after <= 1, before * after <= 0
-  require every along in -1..2 {
-    every side in -2..3 {
-      is_covered = side == if along < 0 { before } else if along > 0 { after } else { 0 }
-      if is_steep {
-        mark.is_drawn(x + side, y + along, is_covered)
-      } else {
-        mark.is_drawn(x + along, y + side, is_covered)
-      }
-    }
-  }
-
-  claim shot.repaired(x, y) == mark.reading
-
-  // The line's pixels on both sides of this one stand out.
-  if is_steep {
-    mark.stands_out(before, -1)
-    mark.stands_out(after, 1)
-  } else {
-    mark.stands_out(-1, before)
-    mark.stands_out(1, after)
-  }
-
-  prove shot.backing(x, y) == 2
-}
-
-// It spares every pixel of a rectangle that's at least two by two. `right` and `bottom` are its
-// last column and row.
-pub proof fn glints_survive(mark: Mark, left: Int, top: Int, right: Int, bottom: Int) {
-  (shot, x, y) = (mark.pixel.shot, mark.pixel.x, mark.pixel.y)
-
-  require left <= x <= right, left < right, top <= y <= bottom, top < bottom
-  require every i in x - 2..x + 3 {
-    every j in y - 2..y + 3 {
-      mark.is_drawn(i, j, left <= i <= right and top <= j <= bottom)
-    }
-  }
-
-  claim shot.repaired(x, y) == mark.reading
-
-  // Each way, the rectangle either reaches a neighbour of this colour, or is thin enough to stand
-  // out.
-  (is_wide, is_tall) = (left <= x - 2 or x + 2 <= right, top <= y - 2 or y + 2 <= bottom)
-  if not is_tall {
-    mark.stands_out(if x < right { 1 } else { -1 }, 0)
-  }
-
-  if not is_wide {
-    mark.stands_out(0, if y < bottom { 1 } else { -1 })
-  }
-
-  prove shot.backing(x, y) >= Int(not is_wide) + Int(not is_tall)
-  prove shot.neighbours(x, y).count_near(mark.reading, 0) >= Int(is_wide) + Int(is_tall)
-}
-
-proof fn Mark.stands_out(self, i: Int, j: Int) {
-  (x, y) = (@pixel.x, @pixel.y)
-
-  require @is_drawn(x, y, true), @is_drawn(x + i, y + j, true)
-  require if i == 0 {
-    @is_drawn(x - 2, y + j, false) and @is_drawn(x + 2, y + j, false)
-  } else if j == 0 {
-    @is_drawn(x + i, y - 2, false) and @is_drawn(x + i, y + 2, false)
-  } else {
-    @is_drawn(x - i, y + j, false) and @is_drawn(x + i, y - j, false)
-  }
-
-  claim @pixel.shot.standing(x, y, i, j) == 2
 }
 
 // Nothing wraps round to dark in a highlight that's uneven, or only partly blown. If all the

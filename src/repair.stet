@@ -1,8 +1,7 @@
 // Finds stuck photosites, and replaces their readings.
 import arrays
 import ./balance
-import ./correction { Correction }
-import ./model { colour_of }
+import ./model
 import ./rolling { Rows, Window, reach }
 import ./sensor { Calibration, Reading, colour_at, full_scale, is_odd }
 import ./shot { Shot }
@@ -34,121 +33,9 @@ spec fn is_cleared(calibration: Calibration, readings: Window, x: Size) -> Bool 
     and not (is_extreme(calibration, own) and may_be_lone(readings, x))
 }
 
-// Repair never takes real detail for a stuck photosite, unless it's as dark or as bright as can be
-// and all but alone. Nor does it invent a reading that's beyond all of its neighbours'.
-pub proof fn detail_survives(shot: Shot, x: Int, y: Int) {
-  (own, around, mended) = (shot.reading(x, y), shot.neighbours(x, y), shot.repaired(x, y))
-
-  claim if shot.calibration.black < own < shot.calibration.white { mended == own }
-  claim if around.count_near(own, 16) >= 2 and shot.ground(x, y) is none { mended == own }
-  claim mended == own or around.lowest() <= mended <= around.highest()
-}
-
-// `other` is a neighbour of the same colour, and the opposite one is outside the picture. So it
-// stands in for another, and counts twice.
-spec fn counts_twice(shot: Shot, x: Int, y: Int, other: (Int, Int)) -> Bool {
-  (i, j) = (other.0 - x, other.1 - y)
-  (i == -2 or i == 0 or i == 2) and (j == -2 or j == 0 or j == 2) and not shot.has(x - i, y - j)
-}
-
-// A stuck photosite that stands out from a flat patch gets the patch's reading. That's so even if
-// one other photosite near it is stuck the same way, unless a border makes that one count twice.
-pub proof fn stuck_photosites_vanish(
-  shot: Shot,
-  x: Int,
-  y: Int,
-  patch: [Reading; 3],
-  other: (Int, Int),
-) {
-  (stuck, healthy) = (shot.reading(x, y), patch[Int(colour_of(x, y))])
-
-  require shot.has(x, y), shot.frame.width >= 4, shot.frame.height >= 4
-  require stuck <= shot.calibration.black or stuck >= shot.calibration.white,
-    (stuck - healthy).abs() > 32
-  require every i in x - 2..x + 3 {
-    every j in y - 2..y + 3 {
-      not shot.has(i, j)
-        or (i == x and j == y)
-        or shot.reading(i, j) == patch[Int(colour_of(i, j))]
-        or ((i, j) == other and shot.reading(i, j) == stuck and not counts_twice(shot, x, y, other))
-    }
-  }
-
-  claim shot.repaired(x, y) == healthy
-
-  // The other one is a like neighbour or else some backing, but it can't be both.
-  around = shot.neighbours(x, y)
-  prove around.count_near(stuck, 0) <= 1
-    and around.count_near(stuck, 0) + around.count_near(healthy, 0) == 8
-  prove around.count_near(stuck, 0) + shot.backing(x, y) <= 1
-}
-
-// However near a lone stuck photosite reads to a flat patch, it leaves no trace. Repair only looks
-// two pixels away, and every photosite that's so near comes out with the patch's reading.
-pub proof fn lone_photosites_vanish_from_patches(
-  shot: Shot,
-  stuck: (Int, Int),
-  patch: [Reading; 3],
-  x: Int,
-  y: Int,
-) {
-  reading = shot.reading(stuck.0, stuck.1)
-
-  require shot.has(x, y), shot.frame.width >= 4, shot.frame.height >= 4
-  require reading <= shot.calibration.black or reading >= shot.calibration.white
-  require every i in x - 2..x + 3 {
-    every j in y - 2..y + 3 {
-      not shot.has(i, j) or (i, j) == stuck or shot.reading(i, j) == patch[Int(colour_of(i, j))]
-    }
-  }
-
-  claim shot.repaired(x, y) == patch[Int(colour_of(x, y))]
-}
-
-// Two flat colours. The second starts at column `at`, or else at that row.
-pub spec data Edge { patches: [[Reading; 3]; 2], is_upright: Bool, at: Int }
-
-spec fn Edge.reading(self, x: Int, y: Int) -> Reading {
-  @patches[Int((if @is_upright { x } else { y }) >= @at)][Int(colour_of(x, y))]
-}
-
-// Nor does it beside such an edge, if it's two pixels or more from the borders.
-pub proof fn lone_photosites_vanish_from_edges(
-  shot: Shot,
-  stuck: (Int, Int),
-  edge: Edge,
-  x: Int,
-  y: Int,
-) {
-  reading = shot.reading(stuck.0, stuck.1)
-
-  require shot.has(x, y), shot.has(stuck.0 - 2, stuck.1 - 2), shot.has(stuck.0 + 2, stuck.1 + 2)
-  require reading <= shot.calibration.black or reading >= shot.calibration.white
-  require every i in x - 2..x + 3 {
-    every j in y - 2..y + 3 {
-      not shot.has(i, j) or (i, j) == stuck or shot.reading(i, j) == edge.reading(i, j)
-    }
-  }
-
-  claim shot.repaired(x, y) == edge.reading(x, y)
-
-  if (x, y) == stuck {
-    prove shot.runs_straight(x, y, edge.is_upright)
-  } else {
-    // Enough of its neighbours are healthy, and on its own side.
-    prove shot.neighbours(x, y).count_near(edge.reading(x, y), 0) >= 2
-    ground_is_among_neighbours(shot, x, y)
-  }
-}
-
 // A photosite only has a ground if its own colour runs straight past it.
-proof fn ground_is_among_neighbours(shot: Shot, x: Int, y: Int) {
+pub proof fn ground_is_among_neighbours(shot: Shot, x: Int, y: Int) {
   claim if shot.ground(x, y) is some(ground) { shot.neighbours(x, y).runs_straight(ground) }
-}
-
-// No option changes what repair decides.
-pub proof fn corrections_are_ignored(shot: Shot, correction: Correction, x: Int, y: Int) {
-  claim Shot { ..shot, correction }.repaired(x, y) == shot.repaired(x, y)
 }
 
 pub fn repair_row(calibration: Calibration, rows: Rows, y: Size, edit out: [Reading]) {
