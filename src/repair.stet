@@ -2,7 +2,7 @@
 import arrays
 import ./balance
 import ./model
-import ./rolling { Rows, Window, reach }
+import ./rolling { Offset, Rows, Window, inward, reach }
 import ./sensor { Calibration, Reading, colour_at, full_scale, is_odd }
 import ./shot { Shot }
 
@@ -212,7 +212,7 @@ fn Site.runs_straight(self, rows: Rows, is_upright: Bool) -> Bool {
 fn is_even(line: [Reading; 5]) -> Bool { line[0] == line[2] == line[4] and line[1] == line[3] }
 
 // One of those columns or rows.
-fn Site.line(self, rows: Rows, is_upright: Bool, side: Int) -> [Reading; 5] {
+fn Site.line(self, rows: Rows, is_upright: Bool, side: Offset) -> [Reading; 5] {
   claim every shot: Shot {
     if @is_in(shot, rows) {
       every at in 0..5 { result[at] == shot.beside(@x, @y, is_upright, side, at - 2) }
@@ -228,17 +228,13 @@ fn Site.line(self, rows: Rows, is_upright: Bool, side: Int) -> [Reading; 5] {
 }
 
 // The reading that's `i` across and `j` down. At a border, the other side stands in.
-fn Site.near(self, rows: Rows, i: Int, j: Int) -> Reading {
+fn Site.near(self, rows: Rows, i: Offset, j: Offset) -> Reading {
   claim every shot: Shot {
     if @is_in(shot, rows) { result == shot.near(@x, @y, i, j) }
   }
 
   rows.reading(inward(@x, i, rows.frame.width), inward(@y, j, rows.frame.height))
     else panic("it's inside the picture")
-}
-
-fn inward(at: Size, step: Int, size: Size) -> Int {
-  [at + step, at - step].first_where(other => 0 <= other < size) else at
 }
 
 // A line or a glint covers some of the photosites that touch this one too, so they stand out.

@@ -29,22 +29,22 @@ pub fn mirror(at: Int, size: Height) -> Size {
   min(phase, period - phase)
 }
 
-// Like `mirror`, but about the outermost tile of the mosaic:  2 3 | 0 1 2 3. That's for repair,
-// where pixel 1 mustn't be its own neighbour of the same colour.
-fn reflect(at: Int, size: Size) -> Size {
-  require size >= 2, -reach <= at < size + reach
+// Returns the position that's `step` from `at`. If that's beyond a border, the one that's as far on
+// the other side stands in. That's for repair, where `mirror` would make pixel 1 its own neighbour.
+pub fn inward(at: Size, step: Offset, size: Height) -> Size {
+  require at < size
+  claim result == next_of_colour(at, step, size)
   claim result < size
-  claim if 0 <= at < size { result == at }
-  claim (result - at) % 2 == 0
-  claim result == reflected(at, size)
+  claim if 0 <= at + step < size { result == at + step }
+  claim (result - at - step) % 2 == 0
 
-  if 0 <= at < size { return at }
-  inside = if at < 0 { at + 4 } else { at - 4 }
+  if 0 <= at + step < size { return at + step }
 
   // In a picture that's under four pixels across, there may be only one of this colour.
-  if 0 <= inside < size { inside } else { at.floor_mod(2) }
+  if 0 <= at - step < size { at - step } else { at }
 }
 
+// The pixel whose reading is at a position in a row with its borders:  2 3 | 0 1 2 3 4 | 1 2
 spec fn reflected(at: Int, size: Int) -> Int {
   if at < 0 {
     next_of_colour(at + 2, -2, size)
@@ -138,9 +138,10 @@ fn add_borders(edit row: [Reading], width: Width) {
     row[at] == (old row)[margin + reflected(at - margin, width)]
   }
 
-  for step in 0..reach {
-    row[margin - 1 - step] = row[margin + reflect(-1 - step, width)]
-    row[margin + width + step] = row[margin + reflect(width + step, width)]
+  for left in 0..reach {
+    right = width - 1 - left
+    row[margin + left - reach] = row[margin + inward(left, -reach, width)]
+    row[margin + right + reach] = row[margin + inward(right, reach, width)]
   }
 }
 
@@ -157,9 +158,9 @@ pub fn Rows.window(self, y: Size) -> Window {
 
   Window {
     width: @frame.width,
-    upper: @with_borders(y - reach),
+    upper: @with_borders(inward(y, -reach, @frame.height)),
     middle: @with_borders(y),
-    lower: @with_borders(y + reach),
+    lower: @with_borders(inward(y, reach, @frame.height)),
   }
 }
 
@@ -175,14 +176,13 @@ pub fn Rows.reading(self, x: Int, y: Int) -> Reading? {
   @with_borders(y)[margin + x]
 }
 
-fn Rows.with_borders(self, y: Int) -> [Reading] {
+fn Rows.with_borders(self, y: Size) -> [Reading] {
   claim every shot: Shot {
-    if @were_given(shot) { has_row(result, shot, reflected(y, @frame.height), reach) }
+    if @were_given(shot) { has_row(result, shot, y, reach) }
   }
 
-  source = reflect(y, @frame.height)
-  if not (@first <= source < @added) { panic("the row isn't in its buffer") }
-  @slots[source % depth]
+  if not (@first <= y < @added) { panic("the row isn't in its buffer") }
+  @slots[y % depth]
 }
 
 // Three rows, which can be read a little to the left or right of any pixel with no test for edges.

@@ -1,10 +1,19 @@
-test "both borders, worked by hand" {
+test "the mirror at both borders, worked by hand" {
   expect List.filled_by(9, i => mirror(i - 2, 5)) == [2, 1, 0, 1, 2, 3, 4, 3, 2]
-  expect List.filled_by(9, i => reflect(i - 2, 5)) == [2, 3, 0, 1, 2, 3, 4, 1, 2]
   expect List.filled_by(13, i => mirror(i - 5, 3)) == [1, 0, 1, 2, 1, 0, 1, 2, 1, 0, 1, 2, 1]
-  expect List.filled_by(7, i => reflect(i - 2, 3)) == [2, 1, 0, 1, 2, 1, 0]
   expect List.filled_by(6, i => mirror(i - 2, 2)) == [0, 1, 0, 1, 0, 1]
-  expect List.filled_by(6, i => reflect(i - 2, 2)) == [0, 1, 0, 1, 0, 1]
+}
+
+// What each pixel of a row has that far from it.
+fn stepped(step: Offset, size: Height) -> List<Size> {
+  List.filled_by(size, at => inward(at, step, size))
+}
+
+test "repair's stand-ins at both borders, worked by hand" {
+  expect stepped(-2, 5) == [2, 3, 0, 1, 2] and stepped(2, 5) == [2, 3, 4, 1, 2]
+  expect stepped(-1, 5) == [1, 0, 1, 2, 3] and stepped(1, 5) == [1, 2, 3, 4, 3]
+  expect stepped(-2, 3) == [2, 1, 0] and stepped(2, 3) == [2, 1, 0]
+  expect stepped(each(-2, 0, 2), 2) == [0, 1]
 }
 
 test "a window sees the whole picture through a buffer of five rows" {
