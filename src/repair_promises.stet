@@ -1,9 +1,9 @@
 // What a collector can count on from repair: which stuck photosites vanish, and which detail
 // survives. These are about src/shot.stet's readings, which `repair.repair_row` is proved to give.
 import ./correction { Correction, uncorrected }
+import ./lone { ground_is_among_neighbours }
 import ./model { colour_of }
 import ./promises { Pixel }
-import ./repair { ground_is_among_neighbours }
 import ./sensor { Reading }
 import ./shot { Shot }
 

@@ -49,3 +49,8 @@ pub fn Calibration.gain(self, colour: Colour) -> Gain {
     :blue => @blue
   }
 }
+
+// The photosite reads as dark or as full.
+pub inline fn Calibration.is_extreme(self, reading: Reading) -> Bool {
+  (reading >= @white) | (reading <= @black)
+}
