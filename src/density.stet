@@ -9,6 +9,9 @@ import ./strip { Row, lanes, phases }
 // It's in proportion to log(1 + light / toe).
 pub type Density = Level
 
+// Twice the light is about this much more density.
+pub const stop = 455
+
 const fine_bits = 16
 
 const densities: List<Density> = List.filled_by(full_scale + 1, light => {

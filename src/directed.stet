@@ -8,11 +8,12 @@
 //     votes                               4
 //     the chosen differences              5
 //     each pass of the median filter      6, 7 and 8
-//     the pixels, and their rims          8
+//     pits, the pixels, and their rims    8
 import ./density { Density }
 import ./difference { Differences, Sites }
 import ./homogeneity { Ballot, Judge, NextRow, Vote }
 import ./median
+import ./pits
 import ./place { Place }
 import ./rims { Tiles }
 import ./sensor { Level }
@@ -370,12 +371,12 @@ inline fn compose(
     }
   } by {
     (y, around) = (descent.row(step) - halo, rows_at(densities, step))
-    stages.hold(descent.place, y, around, old differences, differences)
+    stages.brighten_pits(descent.place, y, around, old differences, differences)
     stages.compose(descent.place, y, differences, around[2], out)
   }
 
   rows = rows_at(densities, step)
-  rims.hold(rows[1], rows[2], rows[3], edit differences)
+  pits.brighten(rows[1], rows[2], rows[3], edit differences)
   differences.compose(rows[2], edit out)
 }
 

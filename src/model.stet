@@ -285,7 +285,7 @@ const stop = 455
 
 // The difference at a red or blue photosite that saw `own`. `floor` is the lowest of the eight that
 // touch it.
-pub spec fn held(difference: Int, own: Int, floor: Int) -> Int {
+pub spec fn pit_difference(difference: Int, own: Int, floor: Int) -> Int {
   opaque
   green = neutral + own - difference
   if floor - own > 3 * stop and 2 * (floor - green) > stop {

@@ -114,14 +114,14 @@ pub spec fn Place.has_differences(self, pair: Differences, passes: Int, y: Int) 
   @has_filtered(pair.red, :red, passes, y) and @has_filtered(pair.blue, :blue, passes, y)
 }
 
-pub spec fn Place.has_held(self, pair: Differences, y: Int) -> Bool {
+pub spec fn Place.has_brightened(self, pair: Differences, y: Int) -> Bool {
   opaque
   every row in 0..2 {
     every phase in 0..phases {
       every k in 0..lanes {
         if @is_good(phase, k, halo) {
-          pair.red[row][phase][k] == @shot.held(:red, @x(phase, k), y + row)
-            and pair.blue[row][phase][k] == @shot.held(:blue, @x(phase, k), y + row)
+          pair.red[row][phase][k] == @shot.brightened(:red, @x(phase, k), y + row)
+            and pair.blue[row][phase][k] == @shot.brightened(:blue, @x(phase, k), y + row)
         }
       }
     }

@@ -385,9 +385,9 @@ proof fn Patch.bounds_filtered(self, colour: Colour, passes: Int, x: Int, y: Int
   }
 }
 
-proof fn Patch.bounds_held(self, colour: Colour) {
+proof fn Patch.bounds_brightened(self, colour: Colour) {
   require @is_even(), colour != :green
-  claim @allows(colour, @pixel.shot.held(colour, @pixel.x, @pixel.y))
+  claim @allows(colour, @pixel.shot.brightened(colour, @pixel.x, @pixel.y))
 
   @bounds_filtered(colour, 3, @pixel.x, @pixel.y)
   prove @has_density(@pixel.x, @pixel.y) and @has_density(@pixel.x + 1, @pixel.y)
@@ -407,8 +407,8 @@ proof fn Patch.bounds_picture(self, colour: Colour) {
   (shot, x, y) = (@pixel.shot, @pixel.x, @pixel.y)
 
   // A pixel is composed of its own density and its two differences.
-  @bounds_held(:red)
-  @bounds_held(:blue)
+  @bounds_brightened(:red)
+  @bounds_brightened(:blue)
   prove @has_density(x, y)
   prove -7 * @slack <= shot.composed(Int(colour), x, y) - @densities[Int(colour)] <= 7 * @slack
 

@@ -7,17 +7,11 @@
 // A dark line that's one pixel wide can miss one colour's photosites too. So nothing is lifted near
 // readings that could be such a line.
 //
-// That all needs a bright neighbourhood. `hold` comes before it, and takes away the worst dots
-// from just the pixels that touch them.
-import ./density { Density }
-import ./difference { Difference, Differences, neutral }
+// That all needs a bright neighbourhood. Elsewhere, src/pits.stet has taken away the worst dots.
+import ./density { Density, stop }
 import ./model { Three }
-import ./strip {
-  Colours, Lane, Lanes, Offset, Pair, Phase, Row, beside, lanes, near, phases, rotate,
-}
-
-// Twice the light is about this much more density.
-const stop = 455
+import ./strip { Colours, Lane, Lanes, Offset, Pair, Phase, lanes, phases, rotate }
+import ./threes { Threes, exact, greatest, least, three_at }
 
 // One value for each tile in a row of them. Tile `t` of a lane has phases `2 * t` and `2 * t + 1`.
 pub const tiles = phases / 2
@@ -166,12 +160,6 @@ pub simd fn find_highs(rows: Rows, edit out: [Tiles; 3]) {
   End.highest.find(rows, edit out)
 }
 
-spec fn exact(three: [Density; 3]) -> Three { Three { a: three[0], b: three[1], c: three[2] } }
-
-inline fn least(three: [Density; 3]) -> Density { min(min(three[0], three[1]), three[2]) }
-
-inline fn greatest(three: [Density; 3]) -> Density { max(max(three[0], three[1]), three[2]) }
-
 inline fn of_tile(planes: [Tiles; 3], tile: Tile, k: Lane) -> [Density; 3] {
   [planes[0][tile][k], planes[1][tile][k], planes[2][tile][k]]
 }
@@ -299,22 +287,6 @@ inline fn line_depth(above: [Density; 3], here: [Density; 3], below: [Density; 3
   )
   max(max(straight, slanting), 0)
 }
-
-// The photosites of one phase, and those that touch them in their row.
-data Threes { left: Lanes<Density>, middle: Lanes<Density>, right: Lanes<Density> }
-
-pub spec fn three_at(row: Row<Density>, phase: Phase, k: Lane) -> Three {
-  opaque
-  Three { a: near(row, phase, k, -1), b: row[phase][k], c: near(row, phase, k, 1) }
-}
-
-inline fn Threes.new(row: Row<Density>, phase: Phase) -> Threes {
-  claim every k in 0..lanes { exact(result.at(k)) == three_at(row, phase, k) }
-
-  Threes { left: beside(row, phase, -1), middle: row[phase], right: beside(row, phase, 1) }
-}
-
-inline fn Threes.at(self, k: Lane) -> [Density; 3] { [@left[k], @middle[k], @right[k]] }
 
 pub spec fn line_in_column(
   above: Pair<Density>,
@@ -538,112 +510,4 @@ pub simd fn lift(
       pixels[row][2][phase] = lifted[2]
     }
   }
-}
-
-pub spec fn held_among(difference: Int, above: Three, here: Three, below: Three) -> Int {
-  model.held(difference, here.b, min(min(above.least(), below.least()), min(here.a, here.c)))
-}
-
-// A red or blue photosite that's three stops below all eight that touch it is in a strong colour,
-// and not in a dark line. So its green isn't left far below the darkest of those.
-inline fn held(
-  difference: Difference,
-  above: [Density; 3],
-  here: [Density; 3],
-  below: [Density; 3],
-) -> Difference {
-  claim result == held_among(difference, exact(above), exact(here), exact(below))
-
-  floor = min(min(least(above), least(below)), min(here[0], here[2]))
-  most = u16(neutral + here[1] - floor)
-  if (here[1] + 3 * stop < floor) & (difference > most + stop / 2) { most } else { difference }
-}
-
-pub spec fn held_at(
-  before: Row<Difference>,
-  rows: [Row<Density>; 3],
-  phase: Phase,
-  k: Lane,
-) -> Int {
-  opaque
-  held_among(
-    before[phase][k],
-    three_at(rows[0], phase, k),
-    three_at(rows[1], phase, k),
-    three_at(rows[2], phase, k),
-  )
-}
-
-// Every other phase is done, from `first` up to `end`. The rest are as they were `before`.
-pub spec fn are_held(
-  out: Row<Difference>,
-  before: Row<Difference>,
-  rows: [Row<Density>; 3],
-  first: Int,
-  end: Int,
-) -> Bool {
-  every phase in 0..phases {
-    every k in 0..lanes {
-      out[phase][k]
-        == if phase % 2 == first and phase < end {
-          held_at(before, rows, phase, k)
-        } else {
-          before[phase][k]
-        }
-    }
-  }
-}
-
-// Holds up a row's own colour, whose photosites are in every other phase from `first`.
-inline fn hold_row(
-  above: Row<Density>,
-  here: Row<Density>,
-  below: Row<Density>,
-  first: Size,
-  edit row: Row<Difference>,
-) {
-  proved require first < 2
-  claim are_held(row, old row, [above, here, below], first, phases)
-
-  spec rows = [above, here, below]
-  for tile in 0..tiles {
-    invariant are_held(row, old row, rows, first, 2 * tile)
-
-    phase = 2 * tile + first
-    (a, b, c) = (Threes(above, phase), Threes(here, phase), Threes(below, phase))
-    var differences = copy row[phase]
-    for k in 0..lanes {
-      invariant every j in 0..k { differences[j] == held_at(old row, rows, phase, j) }
-
-      differences[k] = held(row[phase][k], a.at(k), b.at(k), c.at(k))
-    }
-
-    row[phase] = differences
-  }
-}
-
-pub spec fn has_held(
-  out: Differences,
-  before: Differences,
-  above: Pair<Density>,
-  here: Pair<Density>,
-  below: Pair<Density>,
-) -> Bool {
-  are_held(out.red[1], before.red[1], [here[0], here[1], below[0]], 0, phases)
-    and are_held(out.blue[0], before.blue[0], [above[1], here[0], here[1]], 1, phases)
-    and out.red[0] == before.red[0]
-    and out.blue[1] == before.blue[1]
-}
-
-// Holds up the red and blue photosites of the middle row of tiles, before they're composed.
-pub simd fn hold(
-  above: Pair<Density>,
-  here: Pair<Density>,
-  below: Pair<Density>,
-  edit differences: Differences,
-) {
-  claim has_held(differences, old differences, above, here, below)
-
-  hold_row(here[0], here[1], below[0], 0, edit differences.red[1])
-  hold_row(above[1], here[0], here[1], 1, edit differences.blue[0])
 }

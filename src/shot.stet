@@ -296,15 +296,15 @@ pub spec fn Shot.three(self, x: Int, y: Int) -> Three {
   Three { a: @density(x - 1, y), b: @density(x, y), c: @density(x + 1, y) }
 }
 
-// Red's or blue's last difference, which is held up at its own photosites.
-pub spec fn Shot.held(self, colour: Colour, x: Int, y: Int) -> Int {
+// Red's or blue's last difference, once any pit among its own photosites is brightened.
+pub spec fn Shot.brightened(self, colour: Colour, x: Int, y: Int) -> Int {
   opaque
   if colour_of(x, y) != colour { return @filtered(colour, 3, x, y) }
   floor = min(
     min(@three(x, y - 1).least(), @three(x, y + 1).least()),
     min(@density(x - 1, y), @density(x + 1, y)),
   )
-  model.held(@filtered(colour, 3, x, y), @density(x, y), floor)
+  model.pit_difference(@filtered(colour, 3, x, y), @density(x, y), floor)
 }
 
 // A density before rims are lifted. Plane 0 is red, 1 is green and 2 is blue.
@@ -313,7 +313,7 @@ pub spec fn Shot.composed(self, plane: Int, x: Int, y: Int) -> Int {
 
   claim 0 <= result <= 4095
 
-  tint = Tint { red: @held(:red, x, y), blue: @held(:blue, x, y) }
+  tint = Tint { red: @brightened(:red, x, y), blue: @brightened(:blue, x, y) }
   model.composed(plane, colour_of(x, y), @density(x, y), tint)
 }
 

@@ -4,10 +4,12 @@ import ./density { Density, density_of }
 import ./difference { Difference, Differences, Sites, are_sites, spread_at }
 import ./homogeneity { Ballot, Direction, Judge, NextRow, Vote, column_total }
 import ./median { are_medians }
+import ./pits
 import ./place { Place }
 import ./rims { Tile, Tiles, next_lane, next_tile, tiles }
 import ./sensor { Colour, Light }
 import ./strip { Colours, Lane, Offset, Pair, Phase, Row, around, halo, lanes, near, phases }
+import ./threes
 
 pub proof fn convert(
   place: Place,
@@ -225,19 +227,25 @@ pub proof fn filter(
 
 proof fn three_at(place: Place, y: Int, pair: Pair<Density>, row: Size, phase: Phase, k: Lane) {
   require row < 2, place.has_densities(pair, y), place.is_good(phase, k, 1)
-  claim rims.three_at(pair[row], phase, k) == place.shot.three(place.x(phase, k), y + row)
+  claim threes.three_at(pair[row], phase, k) == place.shot.three(place.x(phase, k), y + row)
 }
 
-pub proof fn hold(place: Place, y: Int, rows: rims.Rows, before: Differences, out: Differences) {
-  require rims.has_held(out, before, rows[1], rows[2], rows[3]), y.floor_mod(2) == 0
+pub proof fn brighten_pits(
+  place: Place,
+  y: Int,
+  rows: rims.Rows,
+  before: Differences,
+  out: Differences,
+) {
+  require pits.has_brightened(out, before, rows[1], rows[2], rows[3]), y.floor_mod(2) == 0
   require place.has_differences(before, 3, y), place.has_rows(rows, y)
-  claim place.has_held(out, y)
+  claim place.has_brightened(out, y)
 
   prove every phase in 0..phases {
     every k in 0..lanes {
       if place.is_good(phase, k, halo) {
-        out.red[1][phase][k] == place.shot.held(:red, place.x(phase, k), y + 1)
-          and out.blue[0][phase][k] == place.shot.held(:blue, place.x(phase, k), y)
+        out.red[1][phase][k] == place.shot.brightened(:red, place.x(phase, k), y + 1)
+          and out.blue[0][phase][k] == place.shot.brightened(:blue, place.x(phase, k), y)
       }
     }
   } by {
@@ -256,7 +264,7 @@ pub proof fn compose(
   out: [Colours; 2],
 ) {
   require differences.compose_to(out, mosaic, 2 * phases), y.floor_mod(2) == 0
-  require place.has_held(differences, y), place.has_densities(mosaic, y)
+  require place.has_brightened(differences, y), place.has_densities(mosaic, y)
   claim place.has_composed(out, y)
 }
 

@@ -305,7 +305,7 @@ fn median_filtered(differences: Differences) -> Differences {
 
 // A red or blue pixel whose photosite is three stops below all that touch it gets the darkest of
 // those as its green, if it had over half a stop less.
-fn held(mosaic: Plane<Int>, differences: Differences) -> Differences {
+fn with_pits_brightened(mosaic: Plane<Int>, differences: Differences) -> Differences {
   mosaic.each_pixel((x, y) => {
     var tint = differences.at(x, y)
     if colour_of(x, y) == green { return tint }
@@ -371,6 +371,6 @@ pub fn homogeneity_directed(shot: Shot) -> Picture {
   lights = balanced(shot)
   mosaic = lights.each_pixel((x, y) => density_of(lights.at(x, y)))
   filtered = median_filtered(median_filtered(median_filtered(chosen(mosaic))))
-  picture = composed(mosaic, held(mosaic, filtered))
+  picture = composed(mosaic, with_pits_brightened(mosaic, filtered))
   without_dots(mosaic, picture).cells.map(pixel => arrays.map(pixel, light_of))
 }
