@@ -9,16 +9,19 @@
 //     the chosen differences              5
 //     each pass of the median filter      6, 7 and 8
 //     pits, the pixels, and their rims    8
+import ./dark_lines
 import ./density { Density }
 import ./difference { Differences, Sites }
 import ./homogeneity { Ballot, Judge, NextRow, Vote }
 import ./median
+import ./nearby
 import ./pits
 import ./place { Place }
-import ./rims { Tiles }
+import ./rims
 import ./sensor { Level }
 import ./stages
 import ./strip { Colours, Pair, halo }
+import ./tiling { Tiles }
 
 const median_passes = 3
 
@@ -29,7 +32,7 @@ pub const warm_up = halo
 const depth = halo / 2 + 3
 
 // The dark lines of the three steps before `steps`. They're only found when they're needed.
-data Lines { rows: [Tiles; 3] = rims.blank, steps: Size = 0 }
+data Lines { rows: [Tiles; 3] = tiling.blank, steps: Size = 0 }
 
 // The rows that the stages keep from one step to the next. `sites` has three steps' rows for both
 // directions, and each of `filters` has the last input to a pass of the filter.
@@ -66,7 +69,7 @@ pub fn Scratch.new() -> Scratch {
   Scratch {
     votes: [strip.filled(Vote(0)); 2],
     passes: [Differences(); 2],
-    ends: [rims.blank; 2],
+    ends: [tiling.blank; 2],
     colours: [[strip.filled(Level(0)); 3]; 2],
   }
 }
@@ -381,7 +384,7 @@ inline fn compose(
 }
 
 // The rows of tiles around the one that a step finishes.
-inline fn rows_at(densities: [Pair<Density>; depth], step: Size) -> rims.Rows {
+inline fn rows_at(densities: [Pair<Density>; depth], step: Size) -> nearby.Rows {
   require step >= warm_up
   claim every descent: Descent {
     if descent.has_densities(densities, step + 1) {
@@ -417,9 +420,9 @@ inline fn lift(
   }
 
   rows = rows_at(densities, step)
-  rims.find_lows(rows, edit ends[0])
+  nearby.find_lows(rows, edit ends[0])
   has_dark = rims.has_dark(pixels, ends[0])
-  if has_dark { rims.find_highs(rows, edit ends[1]) }
+  if has_dark { nearby.find_highs(rows, edit ends[1]) }
   if not (has_dark and rims.has_dots(pixels, ends[0], ends[1])) {
     prove every descent: Descent {
       if descent.has_densities(densities, step + 1)
@@ -474,7 +477,7 @@ inline fn add_lines(edit lines: Lines, step: Size, densities: [Pair<Density>; de
 
     (above, here) = (densities[(due - 4) % depth], densities[(due - 3) % depth])
     below = densities[(due - 2) % depth]
-    rims.find_lines(above, here, below, edit lines.rows[due % 3])
+    dark_lines.find_lines(above, here, below, edit lines.rows[due % 3])
     prove every descent: Descent {
       if descent.has_densities(densities, step + 1) {
         descent.place.has_lines(lines.rows[due % 3], descent.row(due - 3))

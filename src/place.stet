@@ -2,10 +2,11 @@
 import ./density { Density }
 import ./difference { Difference, Differences, Sites }
 import ./homogeneity { Judge, Vote }
-import ./rims { Tiles, tiles }
+import ./nearby
 import ./sensor { Colour, Light }
 import ./shot { Shot }
 import ./strip { Colours, Lane, Pair, Phase, Row, halo, lanes, phases }
+import ./tiling { Tiles, tiles }
 
 // One strip of a shot.
 pub spec data Place { shot: Shot, number: Int }
@@ -144,7 +145,7 @@ pub spec fn Place.has_composed(self, pair: [Colours; 2], y: Int) -> Bool {
 }
 
 // The rows of tiles from two above row `y` to two below it.
-pub spec fn Place.has_rows(self, rows: rims.Rows, y: Int) -> Bool {
+pub spec fn Place.has_rows(self, rows: nearby.Rows, y: Int) -> Bool {
   @has_densities(rows[0], y - 4)
     and @has_densities(rows[1], y - 2)
     and @has_densities(rows[2], y)

@@ -10,155 +10,9 @@
 // That all needs a bright neighbourhood. Elsewhere, src/pits.stet has taken away the worst dots.
 import ./density { Density, stop }
 import ./model { Three }
-import ./strip { Colours, Lane, Lanes, Offset, Pair, Phase, lanes, phases, rotate }
-import ./threes { Threes, exact, greatest, least, three_at }
-
-// One value for each tile in a row of them. Tile `t` of a lane has phases `2 * t` and `2 * t + 1`.
-pub const tiles = phases / 2
-pub type Tile = Int where 0 <= it < tiles
-pub type Tiles = [Lanes<Density>; tiles]
-
-pub const blank: [Tiles; 3] = [[[0; lanes]; tiles]; 3]
-
-// A row of tiles, with two more above it and two below.
-pub type Rows = [read Pair<Density>; 5]
-
-pub type End = lowest | highest
-
-inline fn End.of(self, a: Density, b: Density) -> Density {
-  if self == :lowest { min(a, b) } else { max(a, b) }
-}
-
-inline fn End.of_five(self, a: Density, b: Density, c: Density, d: Density, e: Density) -> Density {
-  @of(@of(@of(a, b), @of(c, d)), e)
-}
-
-// Where the tile is that's `offset` to the right of the one in lane `k`. A row's ends are joined.
-pub spec fn next_tile(tile: Tile, offset: Offset) -> Tile { (tile + offset).floor_mod(tiles) }
-
-pub spec fn next_lane(tile: Tile, k: Lane, offset: Offset) -> Lane {
-  if tile + offset < 0 {
-    return if k == 0 { lanes - 1 } else { k - 1 }
-  }
-
-  if tile + offset < tiles { k } else if k == lanes - 1 { 0 } else { k + 1 }
-}
-
-// The tiles that are `offset` to the right of some.
-inline fn tiles_beside(row: Tiles, tile: Tile, offset: Offset) -> Lanes<Density> {
-  claim every k in 0..lanes {
-    result[k] == row[next_tile(tile, offset)][next_lane(tile, k, offset)]
-  }
-
-  other = tile + offset
-  if other < 0 { return rotate(row[other + tiles], lanes - 1) }
-  if other >= tiles { return rotate(row[other - tiles], 1) }
-  row[other]
-}
-
-inline fn End.of_column(self, rows: Rows, row: Size, phase: Phase, k: Lane) -> Density {
-  require row < 2
-
-  @of_five(
-    rows[0][row][phase][k],
-    rows[1][row][phase][k],
-    rows[2][row][phase][k],
-    rows[3][row][phase][k],
-    rows[4][row][phase][k],
-  )
-}
-
-spec fn end_in_tile(is_high: Bool, pair: Pair<Density>, plane: Int, tile: Tile, k: Lane) -> Int {
-  (even, odd) = (2 * tile, 2 * tile + 1)
-  if plane == 0 { return pair[1][even][k] }
-  if plane == 1 { model.end(is_high, pair[0][even][k], pair[1][odd][k]) } else { pair[0][odd][k] }
-}
-
-pub spec fn end_in_column(is_high: Bool, rows: Rows, plane: Int, tile: Tile, k: Lane) -> Int {
-  opaque
-  model.end_of_five(
-    is_high,
-    end_in_tile(is_high, rows[0], plane, tile, k),
-    end_in_tile(is_high, rows[1], plane, tile, k),
-    end_in_tile(is_high, rows[2], plane, tile, k),
-    end_in_tile(is_high, rows[3], plane, tile, k),
-    end_in_tile(is_high, rows[4], plane, tile, k),
-  )
-}
-
-pub spec fn end_at(is_high: Bool, rows: Rows, plane: Int, tile: Tile, k: Lane) -> Int {
-  opaque
-  model.end_of_five(
-    is_high,
-    end_in_column(is_high, rows, plane, next_tile(tile, -2), next_lane(tile, k, -2)),
-    end_in_column(is_high, rows, plane, next_tile(tile, -1), next_lane(tile, k, -1)),
-    end_in_column(is_high, rows, plane, tile, k),
-    end_in_column(is_high, rows, plane, next_tile(tile, 1), next_lane(tile, k, 1)),
-    end_in_column(is_high, rows, plane, next_tile(tile, 2), next_lane(tile, k, 2)),
-  )
-}
-
-// The first `count` tiles of each lane are done, counting on from one plane to the next.
-pub spec fn are_ends(out: [Tiles; 3], is_high: Bool, rows: Rows, count: Int) -> Bool {
-  every plane in 0..3 {
-    every tile in 0..tiles {
-      every k in 0..lanes {
-        if tiles * plane + tile < count {
-          out[plane][tile][k] == end_at(is_high, rows, plane, tile, k)
-        }
-      }
-    }
-  }
-}
-
-// Gives each tile the lowest or the highest density of each colour, within two tiles of it.
-inline fn End.find(self, rows: Rows, edit out: [Tiles; 3]) {
-  claim are_ends(out, self == :highest, rows, 3 * tiles)
-
-  spec is_high = self == :highest
-  for plane in 0..3 {
-    var columns: Tiles = [[0; lanes]; tiles]
-    for tile in 0..tiles {
-      (even, odd) = (2 * tile, 2 * tile + 1)
-      for k in 0..lanes {
-        invariant every t in 0..tile + 1 {
-          every j in 0..lanes {
-            if t < tile or j < k { columns[t][j] == end_in_column(is_high, rows, plane, t, j) }
-          }
-        }
-
-        columns[tile][k] = match plane {
-          0 => @of_column(rows, 1, even, k)
-          1 => @of(@of_column(rows, 0, even, k), @of_column(rows, 1, odd, k))
-          else => @of_column(rows, 0, odd, k)
-        }
-      }
-    }
-
-    for tile in 0..tiles {
-      (a, b) = (tiles_beside(columns, tile, -2), tiles_beside(columns, tile, -1))
-      (d, e) = (tiles_beside(columns, tile, 1), tiles_beside(columns, tile, 2))
-      for k in 0..lanes {
-        invariant are_ends(out, is_high, rows, tiles * plane + tile)
-        invariant every j in 0..k { out[plane][tile][j] == end_at(is_high, rows, plane, tile, j) }
-
-        out[plane][tile][k] = @of_five(a[k], b[k], columns[tile][k], d[k], e[k])
-      }
-    }
-  }
-}
-
-pub simd fn find_lows(rows: Rows, edit out: [Tiles; 3]) {
-  claim are_ends(out, false, rows, 3 * tiles)
-
-  End.lowest.find(rows, edit out)
-}
-
-pub simd fn find_highs(rows: Rows, edit out: [Tiles; 3]) {
-  claim are_ends(out, true, rows, 3 * tiles)
-
-  End.highest.find(rows, edit out)
-}
+import ./strip { Colours, Lane, Lanes, Phase, lanes, phases }
+import ./threes { exact, greatest, least }
+import ./tiling { Tile, Tiles }
 
 inline fn of_tile(planes: [Tiles; 3], tile: Tile, k: Lane) -> [Density; 3] {
   [planes[0][tile][k], planes[1][tile][k], planes[2][tile][k]]
@@ -268,142 +122,6 @@ pub simd fn has_dots(pixels: [Colours; 2], lows: [Tiles; 3], highs: [Tiles; 3]) 
   }
 
   found != 0
-}
-
-// How much darker a line through the middle of a square is than the square's other six photosites.
-inline fn line_depth(above: [Density; 3], here: [Density; 3], below: [Density; 3]) -> Density {
-  claim result == model.line_depth(exact(above), exact(here), exact(below))
-
-  (across, down) = (min(here[0], here[2]), min(above[1], below[1]))
-  (falling, rising) = (min(above[0], below[2]), min(below[0], above[2]))
-  (sides, corners) = (min(across, down), min(falling, rising))
-  straight = max(
-    min(down, corners) - greatest(here),
-    min(across, corners) - greatest([above[1], here[1], below[1]]),
-  )
-  slanting = max(
-    min(sides, rising) - greatest([above[0], here[1], below[2]]),
-    min(sides, falling) - greatest([below[0], here[1], above[2]]),
-  )
-  max(max(straight, slanting), 0)
-}
-
-pub spec fn line_in_column(
-  above: Pair<Density>,
-  here: Pair<Density>,
-  below: Pair<Density>,
-  phase: Phase,
-  k: Lane,
-) -> Int {
-  opaque
-  (upper, lower) = (three_at(here[0], phase, k), three_at(here[1], phase, k))
-  max(
-    model.line_depth(three_at(above[1], phase, k), upper, lower),
-    model.line_depth(upper, lower, three_at(below[0], phase, k)),
-  )
-}
-
-// The deeper of the lines through the two photosites of a column of a tile.
-inline fn lines_in(
-  above: Pair<Density>,
-  here: Pair<Density>,
-  below: Pair<Density>,
-  phase: Phase,
-) -> Lanes<Density> {
-  claim every k in 0..lanes { result[k] == line_in_column(above, here, below, phase, k) }
-
-  (a, b) = (Threes(above[1], phase), Threes(here[0], phase))
-  (c, d) = (Threes(here[1], phase), Threes(below[0], phase))
-  var depths: Lanes<Density> = [0; lanes]
-  for k in 0..lanes {
-    depths[k] = max(line_depth(a.at(k), b.at(k), c.at(k)), line_depth(b.at(k), c.at(k), d.at(k)))
-  }
-
-  depths
-}
-
-// The deepest line through the tile that's `offset` to the right of one.
-pub spec fn line_in_tile(
-  above: Pair<Density>,
-  here: Pair<Density>,
-  below: Pair<Density>,
-  tile: Tile,
-  k: Lane,
-  offset: Offset,
-) -> Int {
-  (phase, lane) = (2 * next_tile(tile, offset), next_lane(tile, k, offset))
-  max(
-    line_in_column(above, here, below, phase, lane),
-    line_in_column(above, here, below, phase + 1, lane),
-  )
-}
-
-pub spec fn line_at(
-  above: Pair<Density>,
-  here: Pair<Density>,
-  below: Pair<Density>,
-  tile: Tile,
-  k: Lane,
-) -> Int {
-  opaque
-  max(
-    max(
-      line_in_tile(above, here, below, tile, k, -1),
-      line_in_tile(above, here, below, tile, k, 0),
-    ),
-    line_in_tile(above, here, below, tile, k, 1),
-  )
-}
-
-// The first `count` tiles of each lane are done.
-pub spec fn are_lines(
-  out: Tiles,
-  above: Pair<Density>,
-  here: Pair<Density>,
-  below: Pair<Density>,
-  count: Int,
-) -> Bool {
-  every tile in 0..min(count, tiles) {
-    every k in 0..lanes { out[tile][k] == line_at(above, here, below, tile, k) }
-  }
-}
-
-// Gives each tile of the middle row the deepest line through it, or through a tile beside it.
-pub simd fn find_lines(
-  above: Pair<Density>,
-  here: Pair<Density>,
-  below: Pair<Density>,
-  edit out: Tiles,
-) {
-  claim are_lines(out, above, here, below, tiles)
-
-  var own: Tiles = [[0; lanes]; tiles]
-  for tile in 0..tiles {
-    invariant every t in 0..tile {
-      every j in 0..lanes { own[t][j] == line_in_tile(above, here, below, t, j, 0) }
-    }
-
-    (even, odd) =
-      (lines_in(above, here, below, 2 * tile), lines_in(above, here, below, 2 * tile + 1))
-    for k in 0..lanes {
-      invariant every t in 0..tile + 1 {
-        every j in 0..lanes {
-          if t < tile or j < k { own[t][j] == line_in_tile(above, here, below, t, j, 0) }
-        }
-      }
-
-      own[tile][k] = max(even[k], odd[k])
-    }
-  }
-
-  for tile in 0..tiles {
-    (left, right) = (tiles_beside(own, tile, -1), tiles_beside(own, tile, 1))
-    for k in 0..lanes {
-      invariant every j in 0..k { out[tile][j] == line_at(above, here, below, tile, j) }
-
-      out[tile][k] = greatest([left[k], own[tile][k], right[k]])
-    }
-  }
 }
 
 // A line that's this deep may be a dark one.

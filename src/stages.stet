@@ -1,15 +1,18 @@
 // A lemma for each stage of the directed method: given the right rows of a shot's picture, it makes
 // the right rows for the next stage.
+import ./dark_lines
 import ./density { Density, density_of }
 import ./difference { Difference, Differences, Sites, are_sites, spread_at }
 import ./homogeneity { Ballot, Direction, Judge, NextRow, Vote, column_total }
 import ./median { are_medians }
+import ./nearby
 import ./pits
 import ./place { Place }
-import ./rims { Tile, Tiles, next_lane, next_tile, tiles }
+import ./rims
 import ./sensor { Colour, Light }
 import ./strip { Colours, Lane, Offset, Pair, Phase, Row, around, halo, lanes, near, phases }
 import ./threes
+import ./tiling { Tile, Tiles, next_lane, next_tile, tiles }
 
 pub proof fn convert(
   place: Place,
@@ -233,7 +236,7 @@ proof fn three_at(place: Place, y: Int, pair: Pair<Density>, row: Size, phase: P
 pub proof fn brighten_pits(
   place: Place,
   y: Int,
-  rows: rims.Rows,
+  rows: nearby.Rows,
   before: Differences,
   out: Differences,
 ) {
@@ -282,14 +285,14 @@ proof fn column_beside(
   place: Place,
   y: Int,
   is_high: Bool,
-  rows: rims.Rows,
+  rows: nearby.Rows,
   plane: Int,
   tile: Tile,
   k: Lane,
   offset: Offset,
 ) {
   require place.has_rows(rows, y), place.is_good(2 * tile, k, halo)
-  claim rims.end_in_column(
+  claim nearby.end_in_column(
     is_high,
     rows,
     plane,
@@ -300,15 +303,15 @@ proof fn column_beside(
   tile_beside(place, tile, k, offset)
 }
 
-pub proof fn find_ends(place: Place, y: Int, is_high: Bool, rows: rims.Rows, out: [Tiles; 3]) {
-  require rims.are_ends(out, is_high, rows, 3 * tiles), place.has_rows(rows, y)
+pub proof fn find_ends(place: Place, y: Int, is_high: Bool, rows: nearby.Rows, out: [Tiles; 3]) {
+  require nearby.are_ends(out, is_high, rows, 3 * tiles), place.has_rows(rows, y)
   claim place.has_ends(out, is_high, y)
 
   prove every plane in 0..3 {
     every tile in 0..tiles {
       every k in 0..lanes {
         if place.is_good(2 * tile, k, halo) {
-          rims.end_at(is_high, rows, plane, tile, k)
+          nearby.end_at(is_high, rows, plane, tile, k)
             == place.shot.end(is_high, plane, place.x(2 * tile, k), y)
         }
       }
@@ -330,7 +333,7 @@ pub proof fn find_lines(
   below: Pair<Density>,
   out: Tiles,
 ) {
-  require rims.are_lines(out, above, here, below, tiles)
+  require dark_lines.are_lines(out, above, here, below, tiles)
   require place.has_densities(above, y - 2),
     place.has_densities(here, y),
     place.has_densities(below, y + 2)
@@ -339,7 +342,7 @@ pub proof fn find_lines(
   prove every phase in 0..phases {
     every k in 0..lanes {
       if place.is_good(phase, k, 1) {
-        rims.line_in_column(above, here, below, phase, k)
+        dark_lines.line_in_column(above, here, below, phase, k)
           == place.shot.line_in_column(place.x(phase, k), y)
       }
     }
@@ -353,7 +356,8 @@ pub proof fn find_lines(
   prove every tile in 0..tiles {
     every k in 0..lanes {
       if place.is_good(2 * tile, k, halo) {
-        rims.line_at(above, here, below, tile, k) == place.shot.line_in_row(place.x(2 * tile, k), y)
+        dark_lines.line_at(above, here, below, tile, k)
+          == place.shot.line_in_row(place.x(2 * tile, k), y)
       }
     }
   } by {
