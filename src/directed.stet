@@ -14,7 +14,7 @@ import ./density { Density }
 import ./difference { Differences, Sites }
 import ./homogeneity { Ballot, Judge, NextRow, Vote }
 import ./median
-import ./nearby
+import ./nearby { Ends }
 import ./pits
 import ./place { Place }
 import ./rims
@@ -57,11 +57,11 @@ pub fn Demosaic.new() -> Demosaic {
   }
 }
 
-// The rows that only last for a step, which all strips share. `ends` has the lows and the highs.
+// The rows that only last for a step, which all strips share.
 pub type Scratch {
   votes: Pair<Vote>,
   passes: [Differences; 2],
-  ends: [[Tiles; 3]; 2],
+  ends: Ends,
   pub colours: [Colours; 2],
 }
 
@@ -69,7 +69,7 @@ pub fn Scratch.new() -> Scratch {
   Scratch {
     votes: [strip.filled(Vote(0)); 2],
     passes: [Differences(); 2],
-    ends: [tiling.blank; 2],
+    ends: Ends {},
     colours: [[strip.filled(Level(0)); 3]; 2],
   }
 }
@@ -402,11 +402,42 @@ inline fn rows_at(densities: [Pair<Density>; depth], step: Size) -> nearby.Rows 
   ]
 }
 
+// If a step's pixels have no dots, they're finished. If they have, `ends` is ready to lift them.
+inline fn find_dots(
+  step: Size,
+  densities: [Pair<Density>; depth],
+  pixels: [Colours; 2],
+  edit ends: Ends,
+) -> Bool {
+  require step >= warm_up
+  claim every descent: Descent {
+    (place, y) = (descent.place, descent.row(step) - halo)
+    if descent.has_densities(densities, step + 1) and place.has_composed(pixels, y) {
+      if result {
+        place.has_ends(ends.lows, false, y) and place.has_ends(ends.highs, true, y)
+      } else {
+        place.has_directed(pixels, y)
+      }
+    }
+  } by {
+    stages.find_dots(
+      descent.place,
+      descent.row(step) - halo,
+      rows_at(densities, step),
+      pixels,
+      ends,
+      result,
+    )
+  }
+
+  rims.find_dots(rows_at(densities, step), pixels, edit ends)
+}
+
 inline fn lift(
   edit lines: Lines,
   step: Size,
   densities: [Pair<Density>; depth],
-  edit ends: [[Tiles; 3]; 2],
+  edit ends: Ends,
   edit pixels: [Colours; 2],
 ) {
   require step >= warm_up
@@ -419,28 +450,9 @@ inline fn lift(
     }
   }
 
-  rows = rows_at(densities, step)
-  nearby.find_lows(rows, edit ends[0])
-  has_dark = rims.has_dark(pixels, ends[0])
-  if has_dark { nearby.find_highs(rows, edit ends[1]) }
-  if not (has_dark and rims.has_dots(pixels, ends[0], ends[1])) {
-    prove every descent: Descent {
-      if descent.has_densities(densities, step + 1)
-          and descent.place.has_composed(pixels, descent.row(step) - halo) {
-        descent.place.has_directed(pixels, descent.row(step) - halo)
-      }
-    } by {
-      y = descent.row(step) - halo
-      stages.find_ends(descent.place, y, false, rows, ends[0])
-      if has_dark { stages.find_ends(descent.place, y, true, rows, ends[1]) }
-      stages.skip_lift(descent.place, y, ends[0], ends[1], pixels)
-    }
-
-    return
-  }
-
+  if not find_dots(step, densities, pixels, edit ends) { return }
   add_lines(edit lines, step, densities)
-  rims.lift(ends[0], ends[1], lines.rows, edit pixels)
+  rims.lift(ends, lines.rows, edit pixels)
   prove every descent: Descent {
     if descent.has_lines(lines, step + 1)
         and descent.has_densities(densities, step + 1)
@@ -448,11 +460,8 @@ inline fn lift(
       descent.place.has_directed(pixels, descent.row(step) - halo)
     }
   } by {
-    // The lows and the highs are the shot's, and so is what's lifted with them.
     y = descent.row(step) - halo
-    stages.find_ends(descent.place, y, false, rows, ends[0])
-    stages.find_ends(descent.place, y, true, rows, ends[1])
-    stages.lift(descent.place, y, ends[0], ends[1], lines.rows, step - 2, old pixels, pixels)
+    stages.lift(descent.place, y, ends, lines.rows, step - 2, old pixels, pixels)
   }
 }
 

@@ -2,12 +2,15 @@
 import ./density { Density }
 import ./model
 import ./strip { Lane, Pair, Phase, lanes }
-import ./tiling { Tile, Tiles, next_lane, next_tile, tiles, tiles_beside }
+import ./tiling { Tile, Tiles, blank, next_lane, next_tile, tiles, tiles_beside }
 
 // A row of tiles, with two more above it and two below.
 pub type Rows = [read Pair<Density>; 5]
 
-pub type End = lowest | highest
+// For each colour, the lowest and the highest density within two tiles of each in a row.
+pub data Ends { lows: [Tiles; 3] = blank, highs: [Tiles; 3] = blank }
+
+type End = lowest | highest
 
 inline fn End.of(self, a: Density, b: Density) -> Density {
   if self == :lowest { min(a, b) } else { max(a, b) }

@@ -8,11 +8,19 @@
 // readings that could be such a line.
 //
 // That all needs a bright neighbourhood. Elsewhere, src/pits.stet has taken away the worst dots.
+import masks { bitmask_x32 }
 import ./density { Density, stop }
 import ./model { Three }
+import ./nearby { Ends }
 import ./strip { Colours, Lane, Lanes, Phase, lanes, phases }
 import ./threes { exact, greatest, least }
-import ./tiling { Tile, Tiles }
+import ./tiling { Tile, Tiles, tiles }
+
+// A dot is darker than the nearby photosites by more than this.
+const dot_margin = stop / 4
+
+// A line that's this deep is a dark one, however much contrast there is around it.
+const sure_line_depth = 3 * stop
 
 inline fn of_tile(planes: [Tiles; 3], tile: Tile, k: Lane) -> [Density; 3] {
   [planes[0][tile][k], planes[1][tile][k], planes[2][tile][k]]
@@ -34,7 +42,7 @@ pub spec fn pixel_at(row: Colours, phase: Phase, k: Lane) -> Three {
 inline fn is_dark(pixel: [Density; 3], lows: [Density; 3]) -> Bool {
   claim result == model.is_dark(exact(pixel), exact(lows))
 
-  greatest(pixel) < greatest(lows) - stop / 4
+  greatest(pixel) < greatest(lows) - dot_margin
 }
 
 pub spec fn is_dark_at(pixels: [Colours; 2], lows: [Tiles; 3], phase: Phase, k: Lane) -> Bool {
@@ -50,30 +58,6 @@ inline fn has_dark_at(pixels: [Colours; 2], lows: [Tiles; 3], phase: Phase, k: L
   is_dark(of_pixel(pixels[0], phase, k), around) | is_dark(of_pixel(pixels[1], phase, k), around)
 }
 
-// Neither row has such a pixel in its first `count` phases.
-pub spec fn are_bright(pixels: [Colours; 2], lows: [Tiles; 3], count: Int) -> Bool {
-  every phase in 0..min(count, phases) {
-    every k in 0..lanes { not is_dark_at(pixels, lows, phase, k) }
-  }
-}
-
-// Most rows have no such pixel, and need no more work.
-pub simd fn has_dark(pixels: [Colours; 2], lows: [Tiles; 3]) -> Bool {
-  claim result or are_bright(pixels, lows, phases)
-
-  var found = u32(0)
-  for phase in 0..phases {
-    for k in 0..lanes {
-      invariant found != 0 or are_bright(pixels, lows, phase)
-      invariant found != 0 or every j in 0..k { not is_dark_at(pixels, lows, phase, j) }
-
-      found |= if has_dark_at(pixels, lows, phase, k) { u32(1) << k } else { 0 }
-    }
-  }
-
-  found != 0
-}
-
 // One colour is bright throughout, and the others are somewhere, since white is near.
 inline fn is_rim(lows: [Density; 3], highs: [Density; 3]) -> Bool {
   claim result == model.is_rim(exact(lows), exact(highs))
@@ -81,52 +65,91 @@ inline fn is_rim(lows: [Density; 3], highs: [Density; 3]) -> Bool {
   3 * (greatest(highs) - min(greatest(lows), least(highs))) < greatest(highs) - least(lows)
 }
 
-pub spec fn is_dot_at(
-  pixels: [Colours; 2],
-  lows: [Tiles; 3],
-  highs: [Tiles; 3],
-  phase: Phase,
-  k: Lane,
-) -> Bool {
+pub spec fn is_dot_at(pixels: [Colours; 2], ends: Ends, phase: Phase, k: Lane) -> Bool {
   opaque
-  is_dark_at(pixels, lows, phase, k)
-    and model.is_rim(tile_at(lows, phase, k), tile_at(highs, phase, k))
+  is_dark_at(pixels, ends.lows, phase, k)
+    and model.is_rim(tile_at(ends.lows, phase, k), tile_at(ends.highs, phase, k))
 }
 
-// Neither row has a dark pixel at a rim in its first `count` phases.
-pub spec fn are_clear(
-  pixels: [Colours; 2],
-  lows: [Tiles; 3],
-  highs: [Tiles; 3],
-  count: Int,
-) -> Bool {
-  every phase in 0..min(count, phases) {
-    every k in 0..lanes { not is_dot_at(pixels, lows, highs, phase, k) }
+inline fn has_dot_at(pixels: [Colours; 2], ends: Ends, phase: Phase, k: Lane) -> Bool {
+  claim result == is_dot_at(pixels, ends, phase, k)
+
+  has_dark_at(pixels, ends.lows, phase, k)
+    & is_rim(of_tile(ends.lows, phase / 2, k), of_tile(ends.highs, phase / 2, k))
+}
+
+// Whether a test passes for any column of a strip.
+inline fn is_anywhere(passes: pure fn(Phase, Lane) -> Bool) -> Bool {
+  claim result or every phase in 0..phases {
+    every k in 0..lanes { not passes(phase, k) }
   }
-}
-
-// Most dark pixels are only the shadow between two scales, and aren't at a rim.
-pub simd fn has_dots(pixels: [Colours; 2], lows: [Tiles; 3], highs: [Tiles; 3]) -> Bool {
-  claim result or are_clear(pixels, lows, highs, phases)
 
   var found = u32(0)
   for phase in 0..phases {
-    for k in 0..lanes {
-      invariant found != 0 or are_clear(pixels, lows, highs, phase)
-      invariant found != 0 or every j in 0..k { not is_dot_at(pixels, lows, highs, phase, j) }
-
-      is_dot = has_dark_at(pixels, lows, phase, k)
-        & is_rim(of_tile(lows, phase / 2, k), of_tile(highs, phase / 2, k))
-      found |= if is_dot { u32(1) << k } else { 0 }
+    invariant found != 0 or every done in 0..phase {
+      every k in 0..lanes { not passes(done, k) }
     }
+
+    found |= bitmask_x32(k => passes(phase, k))
   }
 
   found != 0
 }
 
+// Neither row has a dark pixel.
+pub spec fn are_bright(pixels: [Colours; 2], lows: [Tiles; 3]) -> Bool {
+  every phase in 0..phases {
+    every k in 0..lanes { not is_dark_at(pixels, lows, phase, k) }
+  }
+}
+
+simd fn has_dark(pixels: [Colours; 2], lows: [Tiles; 3]) -> Bool {
+  claim result or are_bright(pixels, lows)
+
+  is_anywhere((phase, k) => has_dark_at(pixels, lows, phase, k))
+}
+
+// Neither row has a dark pixel at a rim.
+pub spec fn are_clear(pixels: [Colours; 2], ends: Ends) -> Bool {
+  every phase in 0..phases {
+    every k in 0..lanes { not is_dot_at(pixels, ends, phase, k) }
+  }
+}
+
+simd fn has_dots(pixels: [Colours; 2], ends: Ends) -> Bool {
+  claim result or are_clear(pixels, ends)
+
+  is_anywhere((phase, k) => has_dot_at(pixels, ends, phase, k))
+}
+
+// The lows have been found. So have the highs, unless no pixel is dark.
+pub spec fn are_found(rows: nearby.Rows, pixels: [Colours; 2], ends: Ends, has_any: Bool) -> Bool {
+  has_highs = nearby.are_ends(ends.highs, true, rows, 3 * tiles)
+  nearby.are_ends(ends.lows, false, rows, 3 * tiles)
+    and if has_any {
+      has_highs
+    } else {
+      are_bright(pixels, ends.lows) or (has_highs and are_clear(pixels, ends))
+    }
+}
+
+// Whether the pixels of the middle row of tiles have anything to lift. It only finds as much of
+// `ends` as it takes to tell.
+pub inline fn find_dots(rows: nearby.Rows, pixels: [Colours; 2], edit ends: Ends) -> Bool {
+  claim are_found(rows, pixels, ends, result)
+
+  // Most rows have no dark pixel.
+  nearby.find_lows(rows, edit ends.lows)
+  if not has_dark(pixels, ends.lows) { return false }
+
+  // Most dark pixels are only the shadow between two scales, and aren't at a rim.
+  nearby.find_highs(rows, edit ends.highs)
+  has_dots(pixels, ends)
+}
+
 // A line that's this deep may be a dark one.
 inline fn is_line(lows: [Density; 3], highs: [Density; 3], depth: Density) -> Bool {
-  (2 * depth >= greatest(highs) - least(lows)) | (depth >= 3 * stop)
+  (2 * depth >= greatest(highs) - least(lows)) | (depth >= sure_line_depth)
 }
 
 inline fn without_dot(
@@ -148,8 +171,7 @@ inline fn without_dot(
 }
 
 pub spec fn lifted_at(
-  lows: [Tiles; 3],
-  highs: [Tiles; 3],
+  ends: Ends,
   lines: [Tiles; 3],
   row: Colours,
   plane: Int,
@@ -160,8 +182,8 @@ pub spec fn lifted_at(
   model.lifted(
     plane,
     pixel_at(row, phase, k),
-    tile_at(lows, phase, k),
-    tile_at(highs, phase, k),
+    tile_at(ends.lows, phase, k),
+    tile_at(ends.highs, phase, k),
     tile_at(lines, phase, k).greatest(),
   )
 }
@@ -170,8 +192,7 @@ pub spec fn lifted_at(
 // rest are as they were `before`.
 pub spec fn are_lifted(
   out: [Colours; 2],
-  lows: [Tiles; 3],
-  highs: [Tiles; 3],
+  ends: Ends,
   lines: [Tiles; 3],
   before: [Colours; 2],
   count: Int,
@@ -182,7 +203,7 @@ pub spec fn are_lifted(
         every k in 0..lanes {
           out[row][plane][phase][k]
             == if phases * row + phase < count {
-              lifted_at(lows, highs, lines, before[row], plane, phase, k)
+              lifted_at(ends, lines, before[row], plane, phase, k)
             } else {
               before[row][plane][phase][k]
             }
@@ -194,30 +215,25 @@ pub spec fn are_lifted(
 
 // Lifts each colour of a rim's dark pixels to its lowest photosite. `lines` has those in this row
 // of tiles and in the two that touch it, in any order.
-pub simd fn lift(
-  lows: [Tiles; 3],
-  highs: [Tiles; 3],
-  lines: [Tiles; 3],
-  edit pixels: [Colours; 2],
-) {
-  claim are_lifted(pixels, lows, highs, lines, old pixels, 2 * phases)
+pub simd fn lift(ends: Ends, lines: [Tiles; 3], edit pixels: [Colours; 2]) {
+  claim are_lifted(pixels, ends, lines, old pixels, 2 * phases)
 
   for row in 0..2 {
     for phase in 0..phases {
-      invariant are_lifted(pixels, lows, highs, lines, old pixels, phases * row + phase)
+      invariant are_lifted(pixels, ends, lines, old pixels, phases * row + phase)
 
       var lifted: [Lanes<Density>; 3] = [[0; lanes]; 3]
       for k in 0..lanes {
         invariant every plane in 0..3 {
           every j in 0..k {
-            lifted[plane][j] == lifted_at(lows, highs, lines, (old pixels)[row], plane, phase, j)
+            lifted[plane][j] == lifted_at(ends, lines, (old pixels)[row], plane, phase, j)
           }
         }
 
         pixel = without_dot(
           of_pixel(pixels[row], phase, k),
-          of_tile(lows, phase / 2, k),
-          of_tile(highs, phase / 2, k),
+          of_tile(ends.lows, phase / 2, k),
+          of_tile(ends.highs, phase / 2, k),
           greatest(of_tile(lines, phase / 2, k)),
         )
         (lifted[0][k], lifted[1][k], lifted[2][k]) = (pixel[0], pixel[1], pixel[2])

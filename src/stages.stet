@@ -5,7 +5,7 @@ import ./density { Density, density_of }
 import ./difference { Difference, Differences, Sites, are_sites, spread_at }
 import ./homogeneity { Ballot, Direction, Judge, NextRow, Vote, column_total }
 import ./median { are_medians }
-import ./nearby
+import ./nearby { Ends }
 import ./pits
 import ./place { Place }
 import ./rims
@@ -303,7 +303,7 @@ proof fn column_beside(
   tile_beside(place, tile, k, offset)
 }
 
-pub proof fn find_ends(place: Place, y: Int, is_high: Bool, rows: nearby.Rows, out: [Tiles; 3]) {
+proof fn find_ends(place: Place, y: Int, is_high: Bool, rows: nearby.Rows, out: [Tiles; 3]) {
   require nearby.are_ends(out, is_high, rows, 3 * tiles), place.has_rows(rows, y)
   claim place.has_ends(out, is_high, y)
 
@@ -380,18 +380,11 @@ proof fn ends_at(place: Place, y: Int, is_high: Bool, ends: [Tiles; 3], phase: P
 }
 
 // If no pixel is dark, or none of those is at a rim, there's nothing to lift.
-pub proof fn skip_lift(
-  place: Place,
-  y: Int,
-  lows: [Tiles; 3],
-  highs: [Tiles; 3],
-  pixels: [Colours; 2],
-) {
-  is_bright = rims.are_bright(pixels, lows, phases)
+proof fn skip_lift(place: Place, y: Int, ends: Ends, pixels: [Colours; 2]) {
+  is_bright = rims.are_bright(pixels, ends.lows)
 
-  require is_bright
-    or (rims.are_clear(pixels, lows, highs, phases) and place.has_ends(highs, true, y))
-  require place.has_composed(pixels, y), place.has_ends(lows, false, y), y.floor_mod(2) == 0
+  require is_bright or (rims.are_clear(pixels, ends) and place.has_ends(ends.highs, true, y))
+  require place.has_composed(pixels, y), place.has_ends(ends.lows, false, y), y.floor_mod(2) == 0
 
   claim place.has_directed(pixels, y)
 
@@ -407,31 +400,54 @@ pub proof fn skip_lift(
     }
   } by {
     // The model only lifts a pixel that's dark and at a rim, going by its own tile.
-    ends_at(place, y, false, lows, phase, k)
+    ends_at(place, y, false, ends.lows, phase, k)
     if is_bright {
-      prove not rims.is_dark_at(pixels, lows, phase, k)
+      prove not rims.is_dark_at(pixels, ends.lows, phase, k)
     } else {
-      ends_at(place, y, true, highs, phase, k)
-      prove not rims.is_dot_at(pixels, lows, highs, phase, k)
+      ends_at(place, y, true, ends.highs, phase, k)
+      prove not rims.is_dot_at(pixels, ends, phase, k)
     }
   }
+}
+
+pub proof fn find_dots(
+  place: Place,
+  y: Int,
+  rows: nearby.Rows,
+  pixels: [Colours; 2],
+  ends: Ends,
+  has_any: Bool,
+) {
+  require rims.are_found(rows, pixels, ends, has_any), y.floor_mod(2) == 0
+  require place.has_rows(rows, y), place.has_composed(pixels, y)
+  claim if has_any {
+    place.has_ends(ends.lows, false, y) and place.has_ends(ends.highs, true, y)
+  } else {
+    place.has_directed(pixels, y)
+  }
+
+  find_ends(place, y, false, rows, ends.lows)
+  if has_any or not rims.are_bright(pixels, ends.lows) {
+    find_ends(place, y, true, rows, ends.highs)
+  }
+
+  if not has_any { skip_lift(place, y, ends, pixels) }
 }
 
 // `lines` goes round from `first`, which has the row of tiles above.
 pub proof fn lift(
   place: Place,
   y: Int,
-  lows: [Tiles; 3],
-  highs: [Tiles; 3],
+  ends: Ends,
   lines: [Tiles; 3],
   first: Size,
   before: [Colours; 2],
   out: [Colours; 2],
 ) {
-  require rims.are_lifted(out, lows, highs, lines, before, 2 * phases), y.floor_mod(2) == 0
+  require rims.are_lifted(out, ends, lines, before, 2 * phases), y.floor_mod(2) == 0
   require place.has_composed(before, y),
-    place.has_ends(lows, false, y),
-    place.has_ends(highs, true, y)
+    place.has_ends(ends.lows, false, y),
+    place.has_ends(ends.highs, true, y)
   require place.has_lines(lines[first % 3], y - 2),
     place.has_lines(lines[(first + 1) % 3], y),
     place.has_lines(lines[(first + 2) % 3], y + 2)
@@ -442,7 +458,7 @@ pub proof fn lift(
       every phase in 0..phases {
         every k in 0..lanes {
           if place.is_good(phase, k, halo) {
-            rims.lifted_at(lows, highs, lines, before[row], plane, phase, k)
+            rims.lifted_at(ends, lines, before[row], plane, phase, k)
               == place.shot.directed(plane, place.x(phase, k), y + row)
           }
         }
@@ -450,7 +466,7 @@ pub proof fn lift(
     }
   } by {
     // A pixel goes by its own tile's lows and highs.
-    ends_at(place, y, false, lows, phase, k)
-    ends_at(place, y, true, highs, phase, k)
+    ends_at(place, y, false, ends.lows, phase, k)
+    ends_at(place, y, true, ends.highs, phase, k)
   }
 }
