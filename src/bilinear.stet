@@ -31,14 +31,24 @@ pub simd fn interpolate(mosaic: Mosaic, strip_number: Size, y: Size, edit out: [
     place = Place { shot, number: strip_number }
 
     // One for each row.
-    is_bilinear(place, y, Rows { is_red: false, above, here: blue_row, below: red_row }, out[0])
-    is_bilinear(place, y + 1, Rows { is_red: true, above: blue_row, here: red_row, below }, out[1])
+    is_bilinear(
+      place,
+      y,
+      LightRows { is_red: false, above, here: blue_row, below: red_row },
+      out[0],
+    )
+    is_bilinear(
+      place,
+      y + 1,
+      LightRows { is_red: true, above: blue_row, here: red_row, below },
+      out[1],
+    )
   }
 }
 
-spec data Rows { is_red: Bool, above: Row<Light>, here: Row<Light>, below: Row<Light> }
+spec data LightRows { is_red: Bool, above: Row<Light>, here: Row<Light>, below: Row<Light> }
 
-spec fn Rows.mean(self, plane: Int, phase: Phase, k: Lane) -> Int {
+spec fn LightRows.mean(self, plane: Int, phase: Phase, k: Lane) -> Int {
   opaque
   (left, right) = (near(@here, phase, k, -1), near(@here, phase, k, 1))
   (up, down) = (@above[phase][k], @below[phase][k])
@@ -61,7 +71,7 @@ spec fn Rows.mean(self, plane: Int, phase: Phase, k: Lane) -> Int {
 }
 
 // The first `count` phases of `out` are done.
-spec fn Rows.give(self, out: Colours, count: Int) -> Bool {
+spec fn LightRows.give(self, out: Colours, count: Int) -> Bool {
   every plane in 0..3 {
     every phase in 0..min(count, phases) {
       every k in 0..lanes { out[plane][phase][k] == @mean(plane, phase, k) }
@@ -69,7 +79,7 @@ spec fn Rows.give(self, out: Colours, count: Int) -> Bool {
   }
 }
 
-proof fn is_bilinear(place: Place, y: Int, rows: Rows, out: Colours) {
+proof fn is_bilinear(place: Place, y: Int, rows: LightRows, out: Colours) {
   require rows.give(out, phases), rows.is_red == (y.floor_mod(2) == 1)
   require place.has_lights(rows.above, y - 1),
     place.has_lights(rows.here, y),
@@ -98,7 +108,7 @@ inline fn interpolate_row(
   below: Row<Light>,
   edit out: Colours,
 ) {
-  spec rows = Rows { is_red: is_red_row, above, here, below }
+  spec rows = LightRows { is_red: is_red_row, above, here, below }
   claim rows.give(out, phases)
 
   var over = strip.filled(Sum(0))

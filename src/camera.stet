@@ -9,7 +9,8 @@ pub const calibration = Calibration { black: 64, white: 4032, red: 512, green: 2
 
 const million = 1_000_000
 
-pub type Percent = u32
+// The light that's let in, in percent. Unlike a correction, it has no range of its own.
+pub type Exposure = u32
 pub type PerMillion = Int where 0 <= it <= million
 
 // `responses` has the reading for each code of each colour.
@@ -17,7 +18,7 @@ pub type Camera { responses: [[Reading; 256]; 3], stuck: PerMillion, seed: u32 }
 
 // At an exposure of 100 under a white lamp, white in the picture just fills a green photosite. The
 // seed chooses which photosites are stuck.
-pub fn Camera.new(exposure: Percent, lamp: Lamp, stuck: PerMillion, seed: u32) -> Camera {
+pub fn Camera.new(exposure: Exposure, lamp: Lamp, stuck: PerMillion, seed: u32) -> Camera {
   var responses: [[Reading; 256]; 3] = [[0; 256]; 3]
   for colour in Colour.all {
     for code in 0..256 {
@@ -28,7 +29,7 @@ pub fn Camera.new(exposure: Percent, lamp: Lamp, stuck: PerMillion, seed: u32) -
   Camera { responses, stuck, seed }
 }
 
-fn response(colour: Colour, code: u8, exposure: Percent, lamp: Lamp) -> Reading {
+fn response(colour: Colour, code: u8, exposure: Exposure, lamp: Lamp) -> Reading {
   claim never panics
 
   range = i128(calibration.white - calibration.black)

@@ -15,8 +15,8 @@ test "each photosite sees only its own colour" {
 test "a longer exposure never reads lower" (
   colour: Colour,
   code: u8,
-  a: Percent,
-  b: Percent,
+  a: Exposure,
+  b: Exposure,
   lamp: Lamp,
 ) {
   expect response(colour, code, min(a, b), lamp)

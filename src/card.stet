@@ -12,7 +12,7 @@ import ./tone
 pub type Grey = u8 where 1 <= it <= 255
 
 // It's at least a tile in size, so it has every colour.
-pub type Patch = Rectangle where it.width >= 2 and it.height >= 2
+pub type CardArea = Rectangle where it.width >= 2 and it.height >= 2
 
 pub table Problem | message: Str {
   blown           | "the card is blown, so it needs a shorter exposure"
@@ -34,7 +34,7 @@ spec fn Tally.totals(self) -> Totals {
 
 // The card's repaired photosites of one colour, in the rows above `y` and to the left of `x` in
 // that row.
-spec fn totals_before(shot: Shot, card: Patch, colour: Colour, x: Int, y: Int) -> Totals {
+spec fn totals_before(shot: Shot, card: CardArea, colour: Colour, x: Int, y: Int) -> Totals {
   decreases (max(y - card.top, 0), max(x - card.left, 0))
 
   if x <= card.left {
@@ -55,7 +55,7 @@ spec fn totals_before(shot: Shot, card: Patch, colour: Colour, x: Int, y: Int) -
 // The card's photosites of each colour, after repair.
 pub type Survey { calibration: Calibration, tallies: [Tally; 3] = [Tally {}; 3] }
 
-spec fn Survey.has_reached(self, shot: Shot, card: Patch, x: Int, y: Int) -> Bool {
+spec fn Survey.has_reached(self, shot: Shot, card: CardArea, x: Int, y: Int) -> Bool {
   @calibration == shot.calibration and every colour: Colour {
     @tallies[Int(colour)].totals() == totals_before(shot, card, colour, x, y)
   }
@@ -65,7 +65,7 @@ spec fn Survey.has_reached(self, shot: Shot, card: Patch, x: Int, y: Int) -> Boo
 // order, but only for those in and near the card.
 pub fn survey<E>(
   edit rows: RepairedRows,
-  card: Patch,
+  card: CardArea,
   read: fn(Size, edit [Reading]) fails E,
 ) -> Survey fails E {
   require card.is_inside(rows.header.frame)
@@ -90,7 +90,7 @@ pub fn survey<E>(
   found
 }
 
-spec fn Survey.is_at_row(self, shot: Shot, card: Patch, y: Int, readings: [Reading]) -> Bool {
+spec fn Survey.is_at_row(self, shot: Shot, card: CardArea, y: Int, readings: [Reading]) -> Bool {
   card.is_inside(shot.frame)
     and y >= card.top
     and repaired.has_row(readings, shot, y)
@@ -98,7 +98,7 @@ spec fn Survey.is_at_row(self, shot: Shot, card: Patch, y: Int, readings: [Readi
 }
 
 // Takes row `y` with its halos.
-fn Survey.add_row(edit self, card: Patch, y: Size, readings: [Reading]) {
+fn Survey.add_row(edit self, card: CardArea, y: Size, readings: [Reading]) {
   claim every shot: Shot {
     if (old self).is_at_row(shot, card, y, readings) { @has_reached(shot, card, card.left, y + 1) }
   }

@@ -182,9 +182,9 @@ test "a stuck photosite vanishes from a flat patch, even at a border" {
 }
 
 // Most of these are at or near black or white, where a stuck photosite hardly stands out.
-type Level = low(Slant, Extent) | high(Slant, Extent) | other(Reading)
+type Shade = low(Slant, Extent) | high(Slant, Extent) | other(Reading)
 
-fn Level.reading(self) -> Reading {
+fn Shade.reading(self) -> Reading {
   match self {
     :low(offset, times) => i16(usual.black + offset * times)
     :high(offset, times) => i16(usual.white + offset * times)
@@ -197,13 +197,13 @@ type Roomy = Int where 4 <= it <= 40
 test "a lone stuck photosite leaves no trace on any flat colour" (
   width: Roomy,
   height: Roomy,
-  patch: [Level; 3],
+  patch: [Shade; 3],
   at: u16,
   correction: Correction?,
   method: Method,
 ) {
   header = raw.Header { frame: Frame { width, height }, calibration: usual }
-  healthy = flat(header.frame, arrays.map(patch, level => level.reading()))
+  healthy = flat(header.frame, arrays.map(patch, shade => shade.reading()))
   var readings = copy healthy
   readings[at % readings.size] = each(usual.black, usual.white)
   expect streamed(header, readings, method, correction: correction else uncorrected)
@@ -216,7 +216,7 @@ type Room = Int where 0 <= it <= 18
 // `room` is how many pixels there are to the left, right, top and bottom, besides the first two.
 test "a lone stuck photosite leaves no trace beside an upright or level edge between any colours" (
   room: [Room; 4],
-  patches: [[Level; 3]; 2],
+  patches: [[Shade; 3]; 2],
   edge: Near,
   is_upright: Bool,
   correction: Correction?,

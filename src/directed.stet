@@ -32,7 +32,7 @@ pub const warm_up = halo
 const depth = halo / 2 + 3
 
 // The dark lines of the three steps before `steps`. They're only found when they're needed.
-data Lines { rows: [Tiles; 3] = tiling.blank, steps: Size = 0 }
+data DarkLines { rows: [Tiles; 3] = tiling.blank, steps: Size = 0 }
 
 // The rows that the stages keep from one step to the next. `sites` has three steps' rows for both
 // directions, and each of `filters` has the last input to a pass of the filter.
@@ -43,7 +43,7 @@ pub type Demosaic {
   judge: Judge,
   votes: Pair<Vote>,
   filters: [Differences; median_passes],
-  lines: Lines,
+  lines: DarkLines,
 }
 
 pub fn Demosaic.new() -> Demosaic {
@@ -53,7 +53,7 @@ pub fn Demosaic.new() -> Demosaic {
     judge: Judge(),
     votes: [strip.filled(Vote(0)); 2],
     filters: [Differences(); median_passes],
-    lines: Lines {},
+    lines: DarkLines {},
   }
 }
 
@@ -106,7 +106,7 @@ spec fn Descent.has_input(self, differences: Differences, pass: Int, steps: Int)
   steps <= 5 + pass or @place.has_differences(differences, pass, @row(steps - 1) - 5 - pass)
 }
 
-spec fn Descent.has_lines(self, lines: Lines, steps: Int) -> Bool {
+spec fn Descent.has_lines(self, lines: DarkLines, steps: Int) -> Bool {
   lines.steps <= steps and every step in max(lines.steps - 3, warm_up - 2)..lines.steps {
     @place.has_lines(lines.rows[step % 3], @row(step - 3))
   }
@@ -384,7 +384,7 @@ inline fn compose(
 }
 
 // The rows of tiles around the one that a step finishes.
-inline fn rows_at(densities: [Pair<Density>; depth], step: Size) -> nearby.Rows {
+inline fn rows_at(densities: [Pair<Density>; depth], step: Size) -> nearby.TileRows {
   require step >= warm_up
   claim every descent: Descent {
     if descent.has_densities(densities, step + 1) {
@@ -434,7 +434,7 @@ inline fn find_dots(
 }
 
 inline fn lift(
-  edit lines: Lines,
+  edit lines: DarkLines,
   step: Size,
   densities: [Pair<Density>; depth],
   edit ends: Ends,
@@ -466,7 +466,7 @@ inline fn lift(
 }
 
 // Catches up with a step, whose lines are those in the row of tiles below the one that it finishes.
-inline fn add_lines(edit lines: Lines, step: Size, densities: [Pair<Density>; depth]) {
+inline fn add_lines(edit lines: DarkLines, step: Size, densities: [Pair<Density>; depth]) {
   require step >= warm_up
   claim lines.steps == step + 1
   claim every descent: Descent {

@@ -1,12 +1,12 @@
 // Repair's rule for a photosite that's alone. If all that's within two pixels of it is one flat
 // colour, or two that meet at an upright or level edge, it can't be part of a line or a glint. So
 // it should read as its own side does, which is its *ground*.
-import ./rolling { Offset, Rows, Window, inward, reach }
+import ./rolling { Offset, ReadingRows, Window, inward, reach }
 import ./sensor { Reading }
 import ./shot { Shot }
 
 // It's none unless the photosite is alone. A border hides too much to be sure of an edge.
-pub fn ground(rows: Rows, x: Size, y: Size) -> Reading? {
+pub fn ground(rows: ReadingRows, x: Size, y: Size) -> Reading? {
   claim every shot: Shot {
     if rows.were_given(shot) { result == shot.ground(x, y) }
   }
@@ -23,7 +23,7 @@ data Square { x: Size, y: Size }
 
 // Apart from the middle one, they don't change down their columns, or else along their rows. And
 // the middle line is part of one side, unlike a dash.
-fn Square.runs_straight(self, rows: Rows, is_upright: Bool) -> Bool {
+fn Square.runs_straight(self, rows: ReadingRows, is_upright: Bool) -> Bool {
   claim every shot: Shot {
     if rows.were_given(shot) { result == shot.runs_straight(@x, @y, is_upright) }
   }
@@ -41,7 +41,7 @@ fn Square.runs_straight(self, rows: Rows, is_upright: Bool) -> Bool {
 fn is_even(line: [Reading; 5]) -> Bool { line[0] == line[2] == line[4] and line[1] == line[3] }
 
 // One of those columns or rows.
-fn Square.line(self, rows: Rows, is_upright: Bool, side: Offset) -> [Reading; 5] {
+fn Square.line(self, rows: ReadingRows, is_upright: Bool, side: Offset) -> [Reading; 5] {
   claim every shot: Shot {
     if rows.were_given(shot) {
       every at in 0..5 { result[at] == shot.beside(@x, @y, is_upright, side, at - 2) }
@@ -57,7 +57,7 @@ fn Square.line(self, rows: Rows, is_upright: Bool, side: Offset) -> [Reading; 5]
 }
 
 // The reading that's `i` across and `j` down. At a border, the other side stands in.
-fn Square.near(self, rows: Rows, i: Offset, j: Offset) -> Reading {
+fn Square.near(self, rows: ReadingRows, i: Offset, j: Offset) -> Reading {
   claim every shot: Shot {
     if rows.were_given(shot) { result == shot.near(@x, @y, i, j) }
   }

@@ -7,7 +7,7 @@ import io
 import settings
 import ./banded
 import ./camera { Camera }
-import ./card { Grey, Patch }
+import ./card { CardArea, Grey }
 import ./correction { Correction, Lamp, Percent, white_lamp }
 import ./develop { Method, Recipe }
 import ./input { PictureFile, RawFile, Refused }
@@ -52,10 +52,10 @@ data Paint {
 }
 
 data Shoot {
-  exposure: camera.Percent = 100,  // the light that's let in. Above 100, highlights blow
-  light: Lamp = white_lamp,        // the lamp's strength in each colour, in percent
-  stuck: camera.PerMillion = 100,  // how many photosites in a million are stuck
-  seed: u32 = 1,                   // chooses the stuck photosites
+  exposure: camera.Exposure = 100,  // the light that's let in. Above 100, highlights blow
+  light: Lamp = white_lamp,         // the lamp's strength in each colour, in percent
+  stuck: camera.PerMillion = 100,   // how many photosites in a million are stuck
+  seed: u32 = 1,                    // chooses the stuck photosites
 }
 
 data Develop {
@@ -168,14 +168,14 @@ fn measure_files(original: Path?, shot: Path?, options: Measure) {
   io.write_stdout(score.report())
 }
 
-fn find_lamp(source: Path?, patch: Patch, grey: Grey) {
+fn find_lamp(source: Path?, area: CardArea, grey: Grey) {
   require_distinct(source, none)
   var file = RawFile.open(source)
   frame = file.header().frame
-  patch.require_inside(frame)
+  area.require_inside(frame)
 
   var rows = RepairedRows(file.header())
-  found = card.survey(edit rows, patch, (y, edit row) => file.read_row_at(y, edit row))
+  found = card.survey(edit rows, area, (y, edit row) => file.read_row_at(y, edit row))
 
   // Damage below the card comes ahead of anything that's wrong with the card.
   file.check_rows(frame.height)

@@ -76,9 +76,9 @@ inline fn Columns.rotated(self, count: u8) -> Columns {
 
 inline fn Columns.at(self, k: Lane) -> Column { (@lows[k], @middles[k], @highs[k]) }
 
-pub type Rows = [Row<Difference>; 3]
+pub type DifferenceRows = [Row<Difference>; 3]
 
-pub spec fn column(rows: Rows, phase: Phase, k: Lane, offset: Offset) -> Sorted {
+pub spec fn column(rows: DifferenceRows, phase: Phase, k: Lane, offset: Offset) -> Sorted {
   opaque
   model.sorted(
     near(rows[0], phase, k, offset),
@@ -88,17 +88,17 @@ pub spec fn column(rows: Rows, phase: Phase, k: Lane, offset: Offset) -> Sorted 
 }
 
 // The median of the square around a pixel of the middle row.
-pub spec fn median_at(rows: Rows, phase: Phase, k: Lane) -> Int {
+pub spec fn median_at(rows: DifferenceRows, phase: Phase, k: Lane) -> Int {
   opaque
   model.median(column(rows, phase, k, -1), column(rows, phase, k, 0), column(rows, phase, k, 1))
 }
 
-spec fn Columns.are(self, rows: Rows, phase: Phase, offset: Offset) -> Bool {
+spec fn Columns.are(self, rows: DifferenceRows, phase: Phase, offset: Offset) -> Bool {
   every k in 0..lanes { exact(@at(k)) == column(rows, phase, k, offset) }
 }
 
 // The first `count` phases of `out` are done.
-pub spec fn are_medians(out: Row<Difference>, rows: Rows, count: Int) -> Bool {
+pub spec fn are_medians(out: Row<Difference>, rows: DifferenceRows, count: Int) -> Bool {
   every phase in 0..min(count, phases) {
     every k in 0..lanes { out[phase][k] == median_at(rows, phase, k) }
   }

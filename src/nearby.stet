@@ -5,7 +5,7 @@ import ./strip { Lane, Pair, Phase, lanes }
 import ./tiling { Tile, Tiles, blank, next_lane, next_tile, tiles, tiles_beside }
 
 // A row of tiles, with two more above it and two below.
-pub type Rows = [read Pair<Density>; 5]
+pub type TileRows = [read Pair<Density>; 5]
 
 // For each colour, the lowest and the highest density within two tiles of each in a row.
 pub data Ends { lows: [Tiles; 3] = blank, highs: [Tiles; 3] = blank }
@@ -20,7 +20,7 @@ inline fn End.of_five(self, a: Density, b: Density, c: Density, d: Density, e: D
   @of(@of(@of(a, b), @of(c, d)), e)
 }
 
-inline fn End.of_column(self, rows: Rows, row: Size, phase: Phase, k: Lane) -> Density {
+inline fn End.of_column(self, rows: TileRows, row: Size, phase: Phase, k: Lane) -> Density {
   require row < 2
 
   @of_five(
@@ -38,7 +38,7 @@ spec fn end_in_tile(is_high: Bool, pair: Pair<Density>, plane: Int, tile: Tile, 
   if plane == 1 { model.end(is_high, pair[0][even][k], pair[1][odd][k]) } else { pair[0][odd][k] }
 }
 
-pub spec fn end_in_column(is_high: Bool, rows: Rows, plane: Int, tile: Tile, k: Lane) -> Int {
+pub spec fn end_in_column(is_high: Bool, rows: TileRows, plane: Int, tile: Tile, k: Lane) -> Int {
   opaque
   model.end_of_five(
     is_high,
@@ -50,7 +50,7 @@ pub spec fn end_in_column(is_high: Bool, rows: Rows, plane: Int, tile: Tile, k: 
   )
 }
 
-pub spec fn end_at(is_high: Bool, rows: Rows, plane: Int, tile: Tile, k: Lane) -> Int {
+pub spec fn end_at(is_high: Bool, rows: TileRows, plane: Int, tile: Tile, k: Lane) -> Int {
   opaque
   model.end_of_five(
     is_high,
@@ -63,7 +63,7 @@ pub spec fn end_at(is_high: Bool, rows: Rows, plane: Int, tile: Tile, k: Lane) -
 }
 
 // The first `count` tiles of each lane are done, counting on from one plane to the next.
-pub spec fn are_ends(out: [Tiles; 3], is_high: Bool, rows: Rows, count: Int) -> Bool {
+pub spec fn are_ends(out: [Tiles; 3], is_high: Bool, rows: TileRows, count: Int) -> Bool {
   every plane in 0..3 {
     every tile in 0..tiles {
       every k in 0..lanes {
@@ -76,7 +76,7 @@ pub spec fn are_ends(out: [Tiles; 3], is_high: Bool, rows: Rows, count: Int) -> 
 }
 
 // Gives each tile the lowest or the highest density of each colour, within two tiles of it.
-inline fn End.find(self, rows: Rows, edit out: [Tiles; 3]) {
+inline fn End.find(self, rows: TileRows, edit out: [Tiles; 3]) {
   claim are_ends(out, self == :highest, rows, 3 * tiles)
 
   spec is_high = self == :highest
@@ -112,13 +112,13 @@ inline fn End.find(self, rows: Rows, edit out: [Tiles; 3]) {
   }
 }
 
-pub simd fn find_lows(rows: Rows, edit out: [Tiles; 3]) {
+pub simd fn find_lows(rows: TileRows, edit out: [Tiles; 3]) {
   claim are_ends(out, false, rows, 3 * tiles)
 
   End.lowest.find(rows, edit out)
 }
 
-pub simd fn find_highs(rows: Rows, edit out: [Tiles; 3]) {
+pub simd fn find_highs(rows: TileRows, edit out: [Tiles; 3]) {
   claim are_ends(out, true, rows, 3 * tiles)
 
   End.highest.find(rows, edit out)

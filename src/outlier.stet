@@ -6,7 +6,7 @@ import arrays
 import ./balance
 import ./model
 import ./repair { is_given }
-import ./rolling { Rows, Window, reach }
+import ./rolling { ReadingRows, Window, reach }
 import ./sensor { Calibration, Reading, colour_at, full_scale, is_odd }
 import ./shot { Shot }
 
@@ -20,7 +20,13 @@ const contrast = 4
 pub type Backing = i16 where 0 <= it <= 2
 
 // `readings` is row `y`'s window.
-pub fn mended(calibration: Calibration, rows: Rows, readings: Window, x: Size, y: Size) -> Reading {
+pub fn mended(
+  calibration: Calibration,
+  rows: ReadingRows,
+  readings: Window,
+  x: Size,
+  y: Size,
+) -> Reading {
   require x < readings.width
   claim every shot: Shot {
     if is_given(shot, calibration, rows) and readings.shows(shot, y) {
@@ -51,10 +57,10 @@ pub inline fn judged(
   claim result == model.repaired(calibration, readings.here(x), readings.neighbours(x), backing)
 
   own = readings.here(x)
-  across = Pair { a: readings.here(x, -reach), b: readings.here(x, reach) }
-  down = Pair { a: readings.above(x), b: readings.below(x) }
-  falling = Pair { a: readings.above(x, -reach), b: readings.below(x, reach) }
-  rising = Pair { a: readings.below(x, -reach), b: readings.above(x, reach) }
+  across = NeighbourPair { a: readings.here(x, -reach), b: readings.here(x, reach) }
+  down = NeighbourPair { a: readings.above(x), b: readings.below(x) }
+  falling = NeighbourPair { a: readings.above(x, -reach), b: readings.below(x, reach) }
+  rising = NeighbourPair { a: readings.below(x, -reach), b: readings.above(x, reach) }
 
   // White scales often fill a single healthy photosite. So where the neighbours vary, the bright
   // ones count as like it from further away.
@@ -90,36 +96,39 @@ inline fn Suspect.is_like(self, other: Reading) -> Bool {
 }
 
 // The neighbours on opposite sides of a photosite.
-data Pair { a: Reading, b: Reading }
+data NeighbourPair { a: Reading, b: Reading }
 
-inline fn Pair.high(self) -> Reading { max(@a, @b) }
+inline fn NeighbourPair.high(self) -> Reading { max(@a, @b) }
 
-inline fn Pair.low(self) -> Reading { min(@a, @b) }
+inline fn NeighbourPair.low(self) -> Reading { min(@a, @b) }
 
-inline fn Pair.like(self, suspect: Suspect) -> i16 {
+inline fn NeighbourPair.like(self, suspect: Suspect) -> i16 {
   i16(suspect.is_like(@a)) + i16(suspect.is_like(@b))
 }
 
 // A neighbour that's like a stuck photosite may be stuck too, so the opposite one stands in.
-inline fn Pair.without(self, stuck: Suspect) -> Pair {
-  Pair { a: if stuck.is_like(@a) { @b } else { @a }, b: if stuck.is_like(@b) { @a } else { @b } }
+inline fn NeighbourPair.without(self, stuck: Suspect) -> NeighbourPair {
+  NeighbourPair {
+    a: if stuck.is_like(@a) { @b } else { @a },
+    b: if stuck.is_like(@b) { @a } else { @b },
+  }
 }
 
 // The pair that agrees best lies along any edge.
-inline fn Pair.or_closer(self, other: Pair) -> Pair {
+inline fn NeighbourPair.or_closer(self, other: NeighbourPair) -> NeighbourPair {
   if (other.a - other.b).abs() < (@a - @b).abs() { other } else { self }
 }
 
 // A photosite that's full, or else dark.
 data Site { calibration: Calibration, x: Size, y: Size, is_full: Bool }
 
-spec fn Site.is_in(self, shot: Shot, rows: Rows) -> Bool {
+spec fn Site.is_in(self, shot: Shot, rows: ReadingRows) -> Bool {
   is_given(shot, @calibration, rows) and @is_full == (shot.reading(@x, @y) >= @calibration.white)
 }
 
 // A line or a glint covers some of the photosites that touch this one too, so they stand out.
 // Beside an edge they also do, but no more than one of them does so on both of its sides.
-fn Site.backing(self, rows: Rows) -> Backing {
+fn Site.backing(self, rows: ReadingRows) -> Backing {
   claim every shot: Shot {
     if @is_in(shot, rows) { result == shot.backing(@x, @y) }
   }
@@ -131,7 +140,7 @@ fn Site.backing(self, rows: Rows) -> Backing {
 
 // Compares the photosite that's `i` across and `j` down with the next of its colour on each side of
 // the way there, and counts those that it stands out from.
-fn Site.standing(self, rows: Rows, i: Int, j: Int) -> Int {
+fn Site.standing(self, rows: ReadingRows, i: Int, j: Int) -> Int {
   claim every shot: Shot {
     if @is_in(shot, rows) { result == shot.standing(@x, @y, i, j) }
   }
@@ -151,7 +160,7 @@ fn Site.standing(self, rows: Rows, i: Int, j: Int) -> Int {
 }
 
 // How far the photosite that's `i` across and `j` down comes out from this one's white or black.
-fn Site.gap(self, rows: Rows, i: Int, j: Int) -> Int? {
+fn Site.gap(self, rows: ReadingRows, i: Int, j: Int) -> Int? {
   claim every shot: Shot {
     if is_given(shot, @calibration, rows) { result == shot.gap(@is_full, @x + i, @y + j) }
   }

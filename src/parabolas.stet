@@ -32,13 +32,13 @@ fn octaves_by(step: Size) -> Lanes<Octave> {
 }
 
 // A light's octave, its parabola, and how far along that it is, in 65,536ths.
-data Place { octave: Octave, piece: u16 where it < lanes, along: u16 }
+data OctavePoint { octave: Octave, piece: u16 where it < lanes, along: u16 }
 
-inline fn Place.new(light: Light) -> Place {
+inline fn OctavePoint.new(light: Light) -> OctavePoint {
   sum = u16(light) + toe
   octave = min(large_octaves[sum >> 8], small_octaves[min(sum >> 3, lanes - 1)])
   fraction = sum <<% octave
-  Place { octave, piece: fraction >> 11, along: fraction <<% 5 }
+  OctavePoint { octave, piece: fraction >> 11, along: fraction <<% 5 }
 }
 
 fn part_of(size: u16, along: u16) -> u16 {
@@ -56,13 +56,13 @@ pub type Parabolas {
   bends: Lanes<Bend> = [0; lanes],
 }
 
-inline fn Parabolas.density(self, at: Place) -> u16 {
+inline fn Parabolas.density(self, at: OctavePoint) -> u16 {
   curve = part_of(@rises[at.piece] - part_of(@bends[at.piece], at.along), at.along)
   fine = @octave_fines[at.octave] + @fines[at.piece] + curve
   @octave_wholes[at.octave] + @wholes[at.piece] + (fine >> fine_bits)
 }
 
-pub fn Parabolas.density_of(self, light: Light) -> u16 { @density(Place(light)) }
+pub fn Parabolas.density_of(self, light: Light) -> u16 { @density(OctavePoint(light)) }
 
 pub spec fn Parabolas.density_for(self, light: Light) -> Int {
   opaque
@@ -88,7 +88,7 @@ pub simd fn Parabolas.convert(self, row: Row<Light>, edit out: Row<Level>) {
     for k in 0..lanes {
       invariant every j in 0..k { densities[phase][j] == @density_for(row[phase][j]) }
 
-      densities[phase][k] = @density(Place(row[phase][k]))
+      densities[phase][k] = @density(OctavePoint(row[phase][k]))
     }
   }
 
@@ -112,9 +112,9 @@ pub fn Parabolas.fit(exact: fn(Int) -> Int, table: [Level]) -> Parabolas? {
     (fitted.octave_wholes[octave], fitted.octave_fines[octave]) = split(exact(1 << (16 - octave)))
   }
 
-  var points = List.filled(lanes, List<(Place, Level)>())
+  var points = List.filled(lanes, List<(OctavePoint, Level)>())
   for light, density in table {
-    at = Place(Light(i16(light)))
+    at = OctavePoint(Light(i16(light)))
     points[at.piece].push((at, density))
   }
 
@@ -142,7 +142,7 @@ fn Parabolas.nudge(
   piece: Size,
   start: Int,
   rise: Int,
-  points: [(Place, Level)],
+  points: [(OctavePoint, Level)],
 ) -> Bool {
   for higher in -4..=4 {
     for steeper in -4..=4 {

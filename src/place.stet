@@ -145,7 +145,7 @@ pub spec fn Place.has_composed(self, pair: [Colours; 2], y: Int) -> Bool {
 }
 
 // The rows of tiles from two above row `y` to two below it.
-pub spec fn Place.has_rows(self, rows: nearby.Rows, y: Int) -> Bool {
+pub spec fn Place.has_rows(self, rows: nearby.TileRows, y: Int) -> Bool {
   @has_densities(rows[0], y - 4)
     and @has_densities(rows[1], y - 2)
     and @has_densities(rows[2], y)

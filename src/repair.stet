@@ -11,16 +11,16 @@
 // src/suspects.stet only saves time. What the rules come to is in src/repair_promises.stet.
 import ./lone
 import ./outlier
-import ./rolling { Rows }
+import ./rolling { ReadingRows }
 import ./sensor { Calibration, Reading }
 import ./shot { Shot }
 import ./suspects { next_suspect }
 
-pub spec fn is_given(shot: Shot, calibration: Calibration, rows: Rows) -> Bool {
+pub spec fn is_given(shot: Shot, calibration: Calibration, rows: ReadingRows) -> Bool {
   shot.calibration == calibration and rows.were_given(shot)
 }
 
-pub fn repair_row(calibration: Calibration, rows: Rows, y: Size, edit out: [Reading]) {
+pub fn repair_row(calibration: Calibration, rows: ReadingRows, y: Size, edit out: [Reading]) {
   require out.size == rows.frame.width
   claim every shot: Shot {
     if is_given(shot, calibration, rows) {
@@ -45,7 +45,7 @@ pub fn repair_row(calibration: Calibration, rows: Rows, y: Size, edit out: [Read
 }
 
 // The rules at the top of this file, in order.
-fn mended(calibration: Calibration, rows: Rows, x: Size, y: Size) -> Reading {
+fn mended(calibration: Calibration, rows: ReadingRows, x: Size, y: Size) -> Reading {
   require x < rows.frame.width
   claim every shot: Shot {
     if is_given(shot, calibration, rows) { result == shot.repaired(x, y) }

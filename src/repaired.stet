@@ -1,7 +1,7 @@
 // The rolling buffer of repaired readings, which reads the sensor's rows as it needs them.
 import ./raw
 import ./repair
-import ./rolling { Rows, mirror }
+import ./rolling { ReadingRows, mirror }
 import ./sensor { Reading, Width }
 import ./shot { Shot, mirrored }
 import ./strip { halo }
@@ -12,7 +12,7 @@ const depth = 3
 // The rows from `first` up to `added`. Each has a halo on both sides, and fills its last strip.
 pub type RepairedRows {
   pub readonly header: raw.Header,
-  readings: Rows,
+  readings: ReadingRows,
   slots: [List<Reading>; depth],
   first: Size = 0,
   added: Size = 0,
@@ -42,7 +42,7 @@ pub fn RepairedRows.new(header: raw.Header) -> RepairedRows {
   claim result.header == header
 
   slot = List.filled(row_size(header.frame.width), Reading(0))
-  RepairedRows { header, readings: Rows(header.frame), slots: [slot; depth] }
+  RepairedRows { header, readings: ReadingRows(header.frame), slots: [slot; depth] }
 }
 
 // Starts again at row `y`.

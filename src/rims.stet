@@ -123,7 +123,12 @@ simd fn has_dots(pixels: [Colours; 2], ends: Ends) -> Bool {
 }
 
 // The lows have been found. So have the highs, unless no pixel is dark.
-pub spec fn are_found(rows: nearby.Rows, pixels: [Colours; 2], ends: Ends, has_any: Bool) -> Bool {
+pub spec fn are_found(
+  rows: nearby.TileRows,
+  pixels: [Colours; 2],
+  ends: Ends,
+  has_any: Bool,
+) -> Bool {
   has_highs = nearby.are_ends(ends.highs, true, rows, 3 * tiles)
   nearby.are_ends(ends.lows, false, rows, 3 * tiles)
     and if has_any {
@@ -135,7 +140,7 @@ pub spec fn are_found(rows: nearby.Rows, pixels: [Colours; 2], ends: Ends, has_a
 
 // Whether the pixels of the middle row of tiles have anything to lift. It only finds as much of
 // `ends` as it takes to tell.
-pub inline fn find_dots(rows: nearby.Rows, pixels: [Colours; 2], edit ends: Ends) -> Bool {
+pub inline fn find_dots(rows: nearby.TileRows, pixels: [Colours; 2], edit ends: Ends) -> Bool {
   claim are_found(rows, pixels, ends, result)
 
   // Most rows have no dark pixel.

@@ -76,7 +76,7 @@ spec fn has_row(slot: [Reading], shot: Shot, y: Int, border: Int) -> Bool {
 
 // The rows of readings from `first` up to `added`, each with a border on both sides. `given` has
 // every row that was ever added, for the proofs alone.
-pub type Rows {
+pub type ReadingRows {
   pub readonly frame: Frame,
   slots: [List<Reading>; depth],
   pub readonly first: Size = 0,
@@ -92,25 +92,25 @@ pub type Rows {
   }
 
 // Each row so far was the shot's.
-pub spec fn Rows.were_given(self, shot: Shot) -> Bool {
+pub spec fn ReadingRows.were_given(self, shot: Shot) -> Bool {
   shot.frame == @frame and every row in @given { row.is_from(shot) }
 }
 
-pub fn Rows.new(frame: Frame) -> Rows {
+pub fn ReadingRows.new(frame: Frame) -> ReadingRows {
   claim result.frame == frame and result.given.is_empty()
 
   slot = List.filled(margin + frame.width + reach, Reading(0))
-  Rows { frame, slots: [slot; depth] }
+  ReadingRows { frame, slots: [slot; depth] }
 }
 
 // Starts again, with the first row that row `y`'s window needs.
-pub fn Rows.start_at(edit self, y: Size) {
+pub fn ReadingRows.start_at(edit self, y: Size) {
   @first = max(y - reach, 0)
   @added = @first
 }
 
 // Asks `fill` to write the next row, in place of the oldest.
-pub fn Rows.add<E>(edit self, fill: fn(Size, edit [Reading]) fails E) fails E {
+pub fn ReadingRows.add<E>(edit self, fill: fn(Size, edit [Reading]) fails E) fails E {
   require @added < @frame.height
   claim if succeeds {
     @given.size == (old @given).size + 1 and @given[@given.size - 1].y == old @added
@@ -146,10 +146,10 @@ fn add_borders(edit row: [Reading], width: Width) {
 }
 
 // Whether there's all that row `y`'s window needs.
-pub fn Rows.is_ready(self, y: Size) -> Bool { @added >= min(y + reach + 1, @frame.height) }
+pub fn ReadingRows.is_ready(self, y: Size) -> Bool { @added >= min(y + reach + 1, @frame.height) }
 
 // Row `y`, with the nearest rows of the same colours above and below it.
-pub fn Rows.window(self, y: Size) -> Window {
+pub fn ReadingRows.window(self, y: Size) -> Window {
   require y < @frame.height
   claim result.width == @frame.width
   claim every shot: Shot {
@@ -165,7 +165,7 @@ pub fn Rows.window(self, y: Size) -> Window {
 }
 
 // It's none outside the picture.
-pub fn Rows.reading(self, x: Int, y: Int) -> Reading? {
+pub fn ReadingRows.reading(self, x: Int, y: Int) -> Reading? {
   claim every shot: Shot {
     if @were_given(shot) {
       result == if shot.has(x, y) { shot.reading(x, y) } else { none }
@@ -176,7 +176,7 @@ pub fn Rows.reading(self, x: Int, y: Int) -> Reading? {
   @with_borders(y)[margin + x]
 }
 
-fn Rows.with_borders(self, y: Size) -> [Reading] {
+fn ReadingRows.with_borders(self, y: Size) -> [Reading] {
   claim every shot: Shot {
     if @were_given(shot) { has_row(result, shot, y, reach) }
   }

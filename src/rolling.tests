@@ -18,7 +18,7 @@ test "repair's stand-ins at both borders, worked by hand" {
 
 test "a window sees the whole picture through a buffer of five rows" {
   frame = Frame { width: 3, height: each(4..12) }
-  var rows = Rows(frame), y = 0
+  var rows = ReadingRows(frame), y = 0
   for next in 0..frame.height {
     rows.add((asked, edit row) => {
       expect asked == next

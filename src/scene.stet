@@ -2,7 +2,7 @@
 import ./noise
 import ./paint { Paint, Share, cover, length, radian, ramp, rgb, whole }
 import ./sensor { Frame }
-import ./wing { Place, Species, Wing, span }
+import ./wing { Species, Wing, WingPoint, span }
 
 // Scales are measured in sixteenths of a pixel, and don't grow with the picture, so that a scene of
 // any size has detail that's near the limit of the sensor.
@@ -38,18 +38,18 @@ fn Scene.pixel(self, x: Size, y: Size) -> Paint {
 
   radius = length(across, along)
   bearing = paint.bearing(across.abs(), along)
-  place = Place { right: right.abs(), down, bearing, radius: radius * span / @reach }
+  point = WingPoint { right: right.abs(), down, bearing, radius: radius * span / @reach }
   for part in [wing.hindwing, wing.forewing] {
-    edge = part.edge(place)
-    if place.radius >= edge * 21 / 20 { continue }
+    edge = part.edge(point)
+    if point.radius >= edge * 21 / 20 { continue }
 
     // Each wing casts a little shadow on what's behind it.
-    colour = colour.lit(150 + 106 * ramp(place.radius, edge, edge * 21 / 20) / whole)
-    scales = @scales(part, place, edge, radius, across < 0)
-    colour = colour.under(scales, cover(place.radius, edge, @blur))
+    colour = colour.lit(150 + 106 * ramp(point.radius, edge, edge * 21 / 20) / whole)
+    scales = @scales(part, point, edge, radius, across < 0)
+    colour = colour.under(scales, cover(point.radius, edge, @blur))
   }
 
-  @with_body(colour, place, noise.clouds(@seed, across * 7, along * 2))
+  @with_body(colour, point, noise.clouds(@seed, across * 7, along * 2))
 }
 
 fn Scene.leaves(self, right: Int, down: Int) -> Paint {
@@ -59,14 +59,21 @@ fn Scene.leaves(self, right: Int, down: Int) -> Paint {
 }
 
 // Scales lie in staggered rings about the body, like roof tiles. `radius` is in subpixels.
-fn Scene.scales(self, part: Wing, place: Place, edge: Int, radius: Int, is_left: Bool) -> Paint {
+fn Scene.scales(
+  self,
+  part: Wing,
+  point: WingPoint,
+  edge: Int,
+  radius: Int,
+  is_left: Bool,
+) -> Paint {
   ring = radius / scale_length
-  around = place.bearing * (ring + 1) * scale_length / radian + ring * scale_width / 2
+  around = point.bearing * (ring + 1) * scale_length / radian + ring * scale_width / 2
   luck = noise.speckle(Int(@seed) + Int(is_left), ring, around / scale_width)
 
-  // Each scale takes its pigment from a slightly different place, which frays the markings.
+  // Each scale takes its pigment from a slightly different point, which frays the markings.
   stray = (luck % 16 - 8) * @blur / 4
-  source = Place { ..place, radius: max(place.radius + stray, 0), down: place.down + stray }
+  source = WingPoint { ..point, radius: max(point.radius + stray, 0), down: point.down + stray }
   pigment = part.pigment(@species, @seed, source, edge, @blur)
 
   // A scale is brightest along its middle, and toward its tip.
@@ -77,8 +84,8 @@ fn Scene.scales(self, part: Wing, place: Place, edge: Int, radius: Int, is_left:
   )
 }
 
-fn Scene.with_body(self, ground: Paint, place: Place, fur: Share) -> Paint {
-  (right, down) = (place.right, place.down)
+fn Scene.with_body(self, ground: Paint, point: WingPoint, fur: Share) -> Paint {
+  (right, down) = (point.right, point.down)
   if right > span / 4 { return ground }
 
   // An antenna curves outward from the head, and thickens to a club.

@@ -236,7 +236,7 @@ proof fn three_at(place: Place, y: Int, pair: Pair<Density>, row: Size, phase: P
 pub proof fn brighten_pits(
   place: Place,
   y: Int,
-  rows: nearby.Rows,
+  rows: nearby.TileRows,
   before: Differences,
   out: Differences,
 ) {
@@ -285,7 +285,7 @@ proof fn column_beside(
   place: Place,
   y: Int,
   is_high: Bool,
-  rows: nearby.Rows,
+  rows: nearby.TileRows,
   plane: Int,
   tile: Tile,
   k: Lane,
@@ -303,7 +303,7 @@ proof fn column_beside(
   tile_beside(place, tile, k, offset)
 }
 
-proof fn find_ends(place: Place, y: Int, is_high: Bool, rows: nearby.Rows, out: [Tiles; 3]) {
+proof fn find_ends(place: Place, y: Int, is_high: Bool, rows: nearby.TileRows, out: [Tiles; 3]) {
   require nearby.are_ends(out, is_high, rows, 3 * tiles), place.has_rows(rows, y)
   claim place.has_ends(out, is_high, y)
 
@@ -413,7 +413,7 @@ proof fn skip_lift(place: Place, y: Int, ends: Ends, pixels: [Colours; 2]) {
 pub proof fn find_dots(
   place: Place,
   y: Int,
-  rows: nearby.Rows,
+  rows: nearby.TileRows,
   pixels: [Colours; 2],
   ends: Ends,
   has_any: Bool,

@@ -33,21 +33,21 @@ pub const hindwing = Wing {
 }
 
 // A point on the right of the body, in both kinds of coordinates.
-pub data Place { right: Int, down: Int, bearing: Int, radius: Int }
+pub data WingPoint { right: Int, down: Int, bearing: Int, radius: Int }
 
 const vein_spacing = 9 * degree
 
-// How far a place is from the middle of the cell between two veins, as an angle. Veins bend back
+// How far a point is from the middle of the cell between two veins, as an angle. Veins bend back
 // as they leave the body.
-fn Place.off_middle(self) -> Int {
+fn WingPoint.off_middle(self) -> Int {
   ((@bearing - 7 * @radius).floor_mod(vein_spacing) - vein_spacing / 2).abs()
 }
 
-// The distance to the wing's edge, in the direction of a place. It's 0 if the wing doesn't go
+// The distance to the wing's edge, in the direction of a point. It's 0 if the wing doesn't go
 // there.
-pub fn Wing.edge(self, place: Place) -> Int {
+pub fn Wing.edge(self, point: WingPoint) -> Int {
   step = 10 * degree
-  along = place.bearing - @first
+  along = point.bearing - @first
   if not (0 <= along < 10 * step) { return 0 }
 
   // This is a Catmull-Rom spline through the outline.
@@ -56,42 +56,42 @@ pub fn Wing.edge(self, place: Place) -> Int {
   bend = 2 * a - 5 * b + 4 * c - d + (3 * (b - c) + d - a) * t / step
   smooth = b + (c - a + bend * t / step) * t / (2 * step)
 
-  near_vein = ramp(place.off_middle(), 0, vein_spacing / 2)
+  near_vein = ramp(point.off_middle(), 0, vein_spacing / 2)
   max(smooth - @scallop * near_vein * near_vein / (whole * whole), 0)
 }
 
-// The colour of the scales at a place. `edge` is the wing's edge there, and `blur` is a pixel.
+// The colour of the scales at a point. `edge` is the wing's edge there, and `blur` is a pixel.
 pub fn Wing.pigment(
   self,
   species: Species,
   seed: Int,
-  place: Place,
+  point: WingPoint,
   edge: Int,
   blur: Int,
 ) -> Paint {
   require edge > 0
 
-  streaks = noise.clouds(seed, place.bearing / 110, place.radius / 9) - whole / 2
-  depth = place.radius * 1000 / edge
+  streaks = noise.clouds(seed, point.bearing / 110, point.radius / 9) - whole / 2
+  depth = point.radius * 1000 / edge
   dark = rgb(species.border)
   var coat = rgb(species.root).under(rgb(species.field), ramp(depth + streaks / 2, 80, 400))
   coat = coat.under(rgb(species.flush), ramp(depth + streaks, 420, 800))
 
-  off_middle = place.off_middle() * place.radius / radian
-  off_vein = vein_spacing / 2 * place.radius / radian - off_middle
+  off_middle = point.off_middle() * point.radius / radian
+  off_vein = vein_spacing / 2 * point.radius / radian - off_middle
   vein_width = species.veins * (300 + depth) / 1000
   coat = coat.under(dark, cover(off_vein, vein_width, blur))
 
   // The border reaches in along the veins, and has two rows of dots.
   coat = coat.under(dark, ramp(depth + streaks / 8 - min(off_vein, 400) / 7, 750, 790))
   if depth > 800 and edge > span / 2 {
-    inside = edge - place.radius
+    inside = edge - point.radius
     large = cover(length(off_middle * 2 / 3, inside - edge / 9), 130, blur)
     small = cover(length(off_middle - 220, inside - edge / 22), 75, blur)
     coat = coat.under(rgb(species.dots), max(large, small))
   }
 
-  with_eyespot(coat, species, place.right - @eye.0, place.down - @eye.1, blur)
+  with_eyespot(coat, species, point.right - @eye.0, point.down - @eye.1, blur)
 }
 
 // `right` and `down` are measured from the middle of the eyespot.
