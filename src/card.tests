@@ -1,6 +1,6 @@
 import /test/whole_image
 import ./raw
-import ./samples { Texture, noise, plain_shot, usual }
+import ./samples { Texture, flat, noise, plain_shot, unit, usual }
 import ./sensor { Frame }
 
 fn lamp_of(header: raw.Header, readings: [Reading], card: Rectangle, grey: Grey) -> Lamp {
@@ -10,35 +10,28 @@ fn lamp_of(header: raw.Header, readings: [Reading], card: Rectangle, grey: Grey)
 
 const middle = Rectangle { left: 2, top: 2, width: 4, height: 2 }
 
-// In this picture, a photosite's light is its reading.
-const plain = raw.Header {
-  frame: Frame { width: 8, height: 6 },
-  calibration: Calibration { black: 0, white: 4095, red: 256, green: 256, blue: 256 },
-}
-
-fn flat(patch: [Reading; 3]) -> List<Reading> {
-  List.filled_by(48, i => patch[Int(colour_at(is_odd(i % 8), is_odd(i / 8)))])
-}
+const plain = raw.Header { frame: Frame { width: 8, height: 6 }, calibration: unit }
 
 test "each figure is rounded to the nearest, and a half goes up" {
   expect tone.light_of(128) == 903 and tone.light_of(7) == 8
-  expect lamp_of(plain, flat([903, 456, 457]), middle, 128)
+  expect lamp_of(plain, flat(plain.frame, [903, 456, 457]), middle, 128)
     == Lamp { red: 100, green: 50, blue: 51 }
 
   // These are 12.5, 37.5 and 62.5 percent.
-  expect lamp_of(plain, flat([1, 3, 5]), middle, 7) == Lamp { red: 13, green: 38, blue: 63 }
+  expect lamp_of(plain, flat(plain.frame, [1, 3, 5]), middle, 7)
+    == Lamp { red: 13, green: 38, blue: 63 }
 }
 
 test "the range is that of the rounded figures" {
-  expect lamp_of(plain, flat([86, 903, 903]), middle, 128).red == 10
-  expect lamp_of(plain, flat([233, 233, 2331]), middle, 64).blue == 1000
-  expect lamp_of(plain, flat([85, 903, 903]), middle, 128) fails :out_of_range
-  expect lamp_of(plain, flat([233, 233, 2332]), middle, 64) fails :out_of_range
+  expect lamp_of(plain, flat(plain.frame, [86, 903, 903]), middle, 128).red == 10
+  expect lamp_of(plain, flat(plain.frame, [233, 233, 2331]), middle, 64).blue == 1000
+  expect lamp_of(plain, flat(plain.frame, [85, 903, 903]), middle, 128) fails :out_of_range
+  expect lamp_of(plain, flat(plain.frame, [233, 233, 2332]), middle, 64) fails :out_of_range
 }
 
 test "light above white isn't clipped, and a reading below black is none" {
   header = raw.Header { ..plain, calibration: usual }
-  var readings = flat([4000, 2048, 1387])
+  var readings = flat(plain.frame, [4000, 2048, 1387])
 
   // Half of the blue photosites are in a dark stripe.
   for y in 0..3 { readings[16 * y + 3] = 0 }
@@ -46,13 +39,13 @@ test "light above white isn't clipped, and a reading below black is none" {
 }
 
 test "a stuck photosite is repaired first, and only a full one in the rectangle counts as blown" {
-  var readings = flat([903, 903, 903])
+  var readings = flat(plain.frame, [903, 903, 903])
   even = Lamp { red: 100, green: 100, blue: 100 }
   readings[each(0..48)] = each(0, 4095)
   expect lamp_of(plain, readings, middle, 128) == even
 
   x = each(0..8)
-  readings = flat([903, 903, 903])
+  readings = flat(plain.frame, [903, 903, 903])
   for y in 0..6 { readings[8 * y + x] = 4095 }
   if 2 <= x < 6 {
     expect lamp_of(plain, readings, middle, each(1, 128)) fails :blown

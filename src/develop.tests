@@ -1,19 +1,11 @@
 import arrays
 import /test/whole_image
 import ./correction { Lamp, uncorrected }
-import ./samples { Texture, darker, noise, shot_of, usual, whole }
+import ./samples { Texture, darker, flat, mosaic_of, noise, shot_of, unit, usual, whole }
 import ./sensor { Calibration, Frame, colour_at, is_odd }
 
 // Some sides are shorter than a stage's reach, and some are longer than the deepest buffer.
 type Side = Int where 2 <= it <= 24
-
-fn mosaic_of(frame: Frame, reading: fn(Int, Int) -> Reading) -> List<Reading> {
-  List.filled_by(frame.width * frame.height, i => reading(i % frame.width, i / frame.width))
-}
-
-fn flat(frame: Frame, patch: [Reading; 3]) -> List<Reading> {
-  mosaic_of(frame, (x, y) => patch[Int(colour_at(is_odd(x), is_odd(y)))])
-}
 
 fn streamed(
   header: raw.Header,
@@ -269,7 +261,7 @@ test "a blown line that's one pixel wide isn't taken for stuck photosites" {
 }
 
 test "a full photosite takes the light of one that touches it, but doesn't pass that on" {
-  header = raw.Header { frame: Frame { width: 10, height: 9 }, calibration: neutral }
+  header = raw.Header { frame: Frame { width: 10, height: 9 }, calibration: unit }
   correction = Correction { exposure: 20, lamp: Lamp { red: 20, green: 100, blue: 100 } }
 
   // Green and blue are full at a fifth of white. One red photosite is brighter, and the rest
@@ -374,14 +366,12 @@ test "a stuck photosite isn't taken for detail beside a straight edge between an
   expect 0 < streamed(header, readings, :bilinear)[3 * (12 * top + left) + own] < 255
 }
 
-const neutral = Calibration { black: 0, white: 4095, red: 256, green: 256, blue: 256 }
-
 fn is_grey(pixels: [u8]) -> Bool {
   pixels.chunks(3).all(pixel => pixel[0] == pixel[1] == pixel[2])
 }
 
 test "fine grey stripes stay grey in either direction, where bilinear makes a rainbow" {
-  header = raw.Header { frame: Frame { width: 14, height: 14 }, calibration: neutral }
+  header = raw.Header { frame: Frame { width: 14, height: 14 }, calibration: unit }
   is_upright = each(true, false)
   period = each(3, 4, 5)
   readings = mosaic_of(header.frame, (x, y) => {
@@ -393,7 +383,7 @@ test "fine grey stripes stay grey in either direction, where bilinear makes a ra
 }
 
 test "fine stripes of shading on a strong colour keep that colour" {
-  header = raw.Header { frame: Frame { width: 14, height: 14 }, calibration: neutral }
+  header = raw.Header { frame: Frame { width: 14, height: 14 }, calibration: unit }
   (lit, shaded) = (flat(header.frame, [3992, 792, 72]), flat(header.frame, [992, 192, 12]))
   readings =
     mosaic_of(header.frame, (x, y) => if x % 3 == 0 { lit[14 * y + x] } else { shaded[14 * y + x] })

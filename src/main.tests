@@ -4,31 +4,11 @@ import server/scenarios {
 }
 import sim
 import /test/whole_image
-import ./samples { Texture, noise, raw_file, tall_raw, usual }
-import ./sensor { Calibration, Frame }
-
-// A flat orange picture of 3 by 4 pixels.
-fn orange_raw() -> List<u8> {
-  calibration = Calibration { black: 0, white: 4095, red: 512, green: 256, blue: 256 }
-  var file = List<u8>()
-  var encoder =
-    raw.Encoder.start(raw.Header { frame: Frame { width: 3, height: 4 }, calibration }, edit file)
-  for _ in 0..2 {
-    encoder.add_row([903, 233, 903], edit file)
-    encoder.add_row([1077, 903, 1077], edit file)
-  }
-
-  file
+import ./samples {
+  Texture, damaged_tall_raws, flat_ppm, flipped_tall_raw, noise, orange_raw, painted_ppm, ppm_file,
+  raw_file, tall_raw, usual,
 }
-
-fn painted_ppm(width: Size, height: Size, pixel: fn(Int, Int) -> [u8; 3]) -> List<u8> {
-  pixels = List.filled_by(3 * width * height, i => pixel(i / 3 % width, i / 3 / width)[i % 3])
-  concat(["P6\n{width} {height}\n255\n", pixels])
-}
-
-fn flat_ppm(width: Size, height: Size, pixel: [u8]) -> List<u8> {
-  painted_ppm(width, height, (_, _) => [pixel[0], pixel[1], pixel[2]])
-}
+import ./sensor { Frame }
 
 fn with_tool(scene: fn()) {
   scenarios.run(main, autostart: false, () => {
@@ -273,8 +253,7 @@ test "measure gives the same report from bands as from a stream" with scenarios 
 }
 
 test "a damaged row is found in any band" with scenarios {
-  var damaged = tall_raw()
-  damaged[raw.row_offset(3, each(1, 542, 1201)) - 1] ^= 1
+  damaged = flipped_tall_raw(each(1, 542, 1201))
   with_tool(() => {
     write_file("bad.raw", damaged)
     write_file("out.ppm", "old")
@@ -390,15 +369,9 @@ test "a card that's blown or out of range is refused" with scenarios {
 }
 
 test "damage above, in or below a card comes ahead of its other faults" with scenarios {
-  whole = tall_raw()
-  var flipped = copy whole
-  flipped[raw.row_offset(3, each(1, 601, 1201)) - 1] ^= 1
+  damaged = damaged_tall_raws()
   with_tool(() => {
-    for (contents, reason) in [
-      (flipped, "one of its rows is damaged"),
-      (copy whole[..whole.size - 1], "it's truncated"),
-      (whole + [0], "there's more data after its last row"),
-    ] {
+    for (contents, reason) in damaged {
       write_file("bad.raw", contents)
       for rest in ["600 2 2", "600 2 2 --grey 1", "0 3 1201"] {
         expect run_command("card bad.raw 0 {rest}") == refused("bad.raw", reason)
@@ -409,9 +382,9 @@ test "damage above, in or below a card comes ahead of its other faults" with sce
 
 test "card finds its rows far down a file" with scenarios {
   top = each(0, 1, 2, 3, 600, 1199)
-  scene = List.filled_by(9 * 1201, i => u8(if top <= i / 9 < top + 2 { 116 } else { 200 }))
+  scene = painted_ppm(3, 1201, (_, y) => [if top <= y < top + 2 { 116 } else { 200 }; 3])
   with_tool(() => {
-    write_file("tall.ppm", concat(["P6\n3 1201\n255\n", scene]))
+    write_file("tall.ppm", scene)
     expect run_command("shoot tall.ppm tall.raw --stuck 0") == CommandResult {}
     expect run_command("card tall.raw 1 {top} 2 2")
       == CommandResult { stdout: "--light 100,100,100\n" }
@@ -474,7 +447,7 @@ test "a crop is that rectangle of the whole-image picture" (
       "develop - out.ppm --crop {left},{top},{width},{height} {options}",
       input: raw_file(header, readings),
     ) == CommandResult {}
-    expect read_file_bytes("out.ppm") == concat(["P6\n{width} {height}\n255\n", pixels])
+    expect read_file_bytes("out.ppm") == ppm_file(width, height, pixels)
   })
 }
 
@@ -518,19 +491,13 @@ test "no other command takes a crop" with scenarios {
 }
 
 test "damage above, in or below a crop is refused, and never gives the whole crop" with scenarios {
-  whole = tall_raw()
-  var flipped = copy whole
-  flipped[raw.row_offset(3, each(1, 601, 1201)) - 1] ^= 1
+  damaged = damaged_tall_raws()
 
   // These end inside a batch, at its end, and just after it.
   height = each(1, 7, 8)
   with_tool(() => {
     write_file("out.ppm", "old")
-    for (contents, reason) in [
-      (flipped, "one of its rows is damaged"),
-      (copy whole[..whole.size - 1], "it's truncated"),
-      (whole + [0], "there's more data after its last row"),
-    ] {
+    for (contents, reason) in damaged {
       write_file("bad.raw", contents)
       expect run_command("develop bad.raw out.ppm --crop 1,599,1,{height}")
         == refused("bad.raw", reason)
@@ -772,7 +739,7 @@ test "whenever a raw file is overwritten, the answer is one whole shot's, or it'
   }
 
   with_tool(() => {
-    write_file("scene.ppm", concat(["P6\n84 1100\n255\n", List.filled(3 * readings.size, u8(90))]))
+    write_file("scene.ppm", flat_ppm(84, 1100, [90; 3]))
     (result, picture) = overwritten(command, n, a, written)
     if result.exit_code == 1 {
       expect result.stdout == "" and picture == concat(["old"])

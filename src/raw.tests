@@ -1,16 +1,8 @@
-const sample_header = Header {
-  frame: Frame { width: 3, height: 2 },
-  calibration: Calibration { black: 64, white: 4032, red: 512, green: 256, blue: 384 },
-}
+import ./samples { raw_file, usual }
+
+const sample_header = Header { frame: Frame { width: 3, height: 2 }, calibration: usual }
 
 const sample_readings: List<Reading> = [0x123, 0x456, 0x789, 0xfff, 0, 0xabc]
-
-fn encode(header: Header, readings: [Reading]) -> List<u8> {
-  var file = List<u8>()
-  var encoder = Encoder.start(header, edit file)
-  for row in readings.chunks(header.frame.width) { encoder.add_row(row, edit file) }
-  file
-}
 
 fn decode(file: [u8]) -> (Header, List<Reading>) {
   var decoder = Decoder.start(file), readings = List<Reading>()
@@ -26,7 +18,7 @@ fn decode(file: [u8]) -> (Header, List<Reading>) {
 
 // Returns the sample's header with one field changed, and a checksum that's right for it.
 fn header_with(at: Size, value: u16) -> List<u8> {
-  var header = encode(sample_header, [])
+  var header = raw_file(sample_header, [])
   header.store_le16(at, value)
   header.store_le32(24, crc.crc32(0, header[..24]))
   header
@@ -36,7 +28,7 @@ test "the format, worked by hand" {
   header = concat(["WINGRAW1", [3, 0, 2, 0, 0, 0, 64, 0, 0xc0, 0x0f, 0, 2, 0, 1, 0x80, 1]])
   first: List<u8> = [0x23, 0x61, 0x45, 0x89, 0x07, 0]
   second: List<u8> = [0xff, 0x0f, 0, 0xbc, 0x0a, 0]
-  expect encode(sample_header, sample_readings) == concat([
+  expect raw_file(sample_header, sample_readings) == concat([
     header,
     crc.crc32(0, header).le_bytes(),
     first,
@@ -47,29 +39,29 @@ test "the format, worked by hand" {
 }
 
 test "any header reads back" (header: Header) {
-  expect Decoder.start(encode(header, [])).header == header
+  expect Decoder.start(raw_file(header, [])).header == header
 }
 
 test "rows of any width read back" (pairs: List<(Reading, Reading)>, calibration: Calibration) {
   if pairs.size < 2 { return }
   header = Header { frame: Frame { width: pairs.size, height: 2 }, calibration }
   readings: List<Reading> = pairs.map(pair => pair.0) + pairs.map(pair => pair.1)
-  expect decode(encode(header, readings)) == (header, readings)
+  expect decode(raw_file(header, readings)) == (header, readings)
 }
 
 test "rows read back wherever their last whole vector ends" {
   header = Header { ..sample_header, frame: Frame { width: each(30..110), height: 2 } }
   readings = List.filled_by(2 * header.frame.width, i => Reading(i16(i * 2531 % 4096)))
-  expect decode(encode(header, readings)) == (header, readings)
+  expect decode(raw_file(header, readings)) == (header, readings)
 }
 
 test "a file that's cut short anywhere is refused" {
-  file = encode(sample_header, sample_readings)
+  file = raw_file(sample_header, sample_readings)
   for size in 0..file.size { expect decode(file[..size]) fails :truncated }
 }
 
 test "a flipped bit anywhere is refused" {
-  file = encode(sample_header, sample_readings)
+  file = raw_file(sample_header, sample_readings)
   for bit in 0..8 * file.size {
     var damaged = copy file
     damaged[bit / 8] ^= u8(1) << (bit % 8)
@@ -82,7 +74,7 @@ test "a flipped bit anywhere is refused" {
 }
 
 test "rows that have changed places are refused" {
-  file = encode(sample_header, sample_readings)
+  file = raw_file(sample_header, sample_readings)
   expect decode(concat([file[..28], file[38..], file[28..38]])) fails :row_checksum
 }
 

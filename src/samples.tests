@@ -1,4 +1,4 @@
-// Readings for the tests to develop, and what the plain version makes of them.
+// Readings and files for the tests to develop, and what the plain version makes of them.
 import random
 import /test/whole_image
 import ./camera { Camera }
@@ -23,8 +23,19 @@ const palette: [[Int; 3]; 5] = [
 
 pub const usual = Calibration { black: 64, white: 4032, red: 512, green: 256, blue: 384 }
 
+// With this one, a photosite's light is its reading.
+pub const unit = Calibration { black: 0, white: 4095, red: 256, green: 256, blue: 256 }
+
 // It leaves a full photosite of each colour at a different level below white.
 pub const darker = Correction { exposure: 40, lamp: Lamp { red: 130, green: 100, blue: 70 } }
+
+pub fn mosaic_of(frame: Frame, reading: fn(Int, Int) -> Reading) -> List<Reading> {
+  List.filled_by(frame.width * frame.height, i => reading(i % frame.width, i / frame.width))
+}
+
+pub fn flat(frame: Frame, patch: [Reading; 3]) -> List<Reading> {
+  mosaic_of(frame, (x, y) => patch[Int(colour_at(is_odd(x), is_odd(y)))])
+}
 
 pub fn noise(frame: Frame, texture: Texture, seed: u32) -> List<Reading> {
   var rng = random.new(seed)
@@ -109,4 +120,42 @@ pub fn raw_file(header: raw.Header, readings: [Reading]) -> List<u8> {
 pub fn tall_raw(seed: u32 = 1) -> List<u8> {
   header = raw.Header { frame: Frame { width: 3, height: 1201 }, calibration: usual }
   raw_file(header, noise(header.frame, :wild, seed))
+}
+
+// That file, with a bit flipped in the checksum just before row `y`.
+pub fn flipped_tall_raw(y: u32) -> List<u8> {
+  var file = tall_raw()
+  file[raw.row_offset(3, y) - 1] ^= 1
+  file
+}
+
+// That file with a damaged row, a byte too short and a byte too long, and why each is refused. The
+// row is each of the first, the middle and the last.
+pub fn damaged_tall_raws() -> List<(List<u8>, Text)> {
+  good = tall_raw()
+  [
+    (flipped_tall_raw(each(1, 601, 1201)), "one of its rows is damaged"),
+    (copy good[..good.size - 1], "it's truncated"),
+    (good + [0], "there's more data after its last row"),
+  ]
+}
+
+// A flat orange picture of 3 by 4 pixels, which develops to 192, 128, 64.
+pub fn orange_raw() -> List<u8> {
+  frame = Frame { width: 3, height: 4 }
+  header = raw.Header { frame, calibration: Calibration { ..unit, red: 512 } }
+  raw_file(header, flat(frame, [1077, 903, 233]))
+}
+
+pub fn ppm_file(width: Size, height: Size, pixels: [u8]) -> List<u8> {
+  concat(["P6\n{width} {height}\n255\n", pixels])
+}
+
+pub fn painted_ppm(width: Size, height: Size, pixel: fn(Int, Int) -> [u8; 3]) -> List<u8> {
+  pixels = List.filled_by(3 * width * height, i => pixel(i / 3 % width, i / 3 / width)[i % 3])
+  ppm_file(width, height, pixels)
+}
+
+pub fn flat_ppm(width: Size, height: Size, pixel: [u8]) -> List<u8> {
+  painted_ppm(width, height, (_, _) => [pixel[0], pixel[1], pixel[2]])
 }
