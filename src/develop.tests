@@ -3,6 +3,7 @@ import /test/whole_image
 import ./correction { Lamp, uncorrected }
 import ./samples { Texture, darker, flat, mosaic_of, noise, shot_of, unit, usual, whole }
 import ./sensor { Calibration, Frame, colour_at, is_odd }
+import ./shapes { Extent, Shape, Slant }
 
 // Some sides are shorter than a stage's reach, and some are longer than the deepest buffer.
 type Side = Int where 2 <= it <= 24
@@ -290,23 +291,6 @@ test "a glint of three pixels by three has no hole in its middle" {
   expect streamed(ten_by_nine, readings)[3 * 44 + 1] == 255
 }
 
-type Slant = Int where -6 <= it <= 6
-type Extent = Int where 0 <= it <= 6
-
-// A line has any direction, and is at least a pixel thick. The others have at least four pixels.
-type Mark = line(Slant, Slant, Extent) | box(Extent, Extent) | disc(Extent, Bool, Bool)
-
-fn Mark.covers(self, x: Int, y: Int) -> Bool {
-  match self {
-    :line(a, b, extra) => 0 <= a * x + b * y < max(a.abs(), b.abs()) + 2 * extra
-    :box(wider, taller) => 0 <= x < 2 + wider and 0 <= y < 2 + taller
-    :disc(size, is_between_columns, is_between_rows) => {
-      (right, down) = (2 * x - Int(is_between_columns), 2 * y - Int(is_between_rows))
-      right * right + down * down <= 5 + size * size
-    }
-  }
-}
-
 // A white that just fills the green photosites doesn't fill the less sensitive ones.
 table Ink | patch: [Reading; 3] | code: u8 {
   blown   | [4095, 4095, 4095]  | 255
@@ -314,11 +298,12 @@ table Ink | patch: [Reading; 3] | code: u8 {
   black   | [64, 64, 64]        | 0
 }
 
+type Detail = Shape where it is not :edge(_, _, _)
 type Ground = Int where 70 <= it <= 1900
 type Middle = Int where 4 <= it <= 7
 
 test "a white or black mark of any shape isn't taken for stuck photosites" (
-  mark: Mark,
+  mark: Detail,
   ink: Ink,
   ground: [Ground; 3],
   left: Middle,
@@ -328,17 +313,22 @@ test "a white or black mark of any shape isn't taken for stuck photosites" (
   header = raw.Header { frame: Frame { width: 16, height: 16 }, calibration: usual }
   readings = mosaic_of(header.frame, (x, y) => {
     colour = Int(colour_at(is_odd(x), is_odd(y)))
-    if mark.covers(x - left, y - top) { ink.patch[colour] } else { i16(ground[colour]) }
+    if mark.covers(:fine, x - left, y - top) { ink.patch[colour] } else { i16(ground[colour]) }
   })
 
   // A line may lose its ends, which are at the borders. Where a border cuts a step of a line that's
   // under two pixels thick, what's left of the step juts out, and may be lost too.
-  margin = if mark is :line(a, b, extra) and 0 < 2 * extra < max(a.abs(), b.abs()) { 2 } else { 1 }
+  margin = if mark is :stripe(a, b, extra) and 0 < 2 * extra < max(a.abs(), b.abs()) {
+    2
+  } else {
+    1
+  }
+
   pixels = streamed(header, readings, method)
   for y in margin..16 - margin {
     for x in margin..16 - margin {
       own = pixels[3 * (16 * y + x) + Int(colour_at(is_odd(x), is_odd(y)))]
-      if mark.covers(x - left, y - top) { expect own == ink.code }
+      if mark.covers(:fine, x - left, y - top) { expect own == ink.code }
     }
   }
 }
@@ -409,27 +399,7 @@ fn brightest_codes(inside: [u8; 3], outside: [u8; 3], is_inside: fn(Int, Int) ->
   streamed(twenty_square, readings).chunks(3).map(rgb => max(max(rgb[0], rgb[1]), rgb[2]))
 }
 
-type Offset = Int where -70 <= it <= 70
 type Central = Int where 8 <= it <= 11
-
-// An edge has any angle and place. A spot and a stripe are at least two pixels wide.
-type Shape =
-  | edge(Slant, Slant, Offset)
-  | box(Extent, Extent)
-  | disc(Extent, Bool, Bool)
-  | stripe(Slant, Slant, Extent)
-
-fn Shape.covers(self, x: Int, y: Int) -> Bool {
-  match self {
-    :edge(a, b, offset) => a * x + b * y > offset
-    :box(wider, taller) => Mark.box(wider, taller).covers(x, y)
-    :disc(size, is_between_columns, is_between_rows) => {
-      (right, down) = (2 * x - Int(is_between_columns), 2 * y - Int(is_between_rows))
-      right * right + down * down <= max(4 * size * size, 8)
-    }
-    :stripe(a, b, extra) => 0 <= a * x + b * y < 2 * max(a.abs(), b.abs()) + 2 * extra
-  }
-}
 
 table Pigment | colour: [u8; 3] | least: u8 {
   yellow      | [255, 220, 0]   | 210
@@ -443,7 +413,7 @@ test "no pixel is dark where white meets yellow or orange, in any shape" (
 ) {
   pigment = each(Pigment.all)
   (inside, outside) = each((white, pigment.colour), (pigment.colour, white))
-  for code in brightest_codes(inside, outside, (x, y) => shape.covers(x - left, y - top)) {
+  for code in brightest_codes(inside, outside, (x, y) => shape.covers(:bold, x - left, y - top)) {
     expect code >= pigment.least
   }
 }
@@ -456,7 +426,7 @@ test "a vein that crosses a rim of white and yellow leaves no dark dots beside i
   top: Central,
 ) {
   in_vein = List.filled_by(400, at => {
-    Shape.stripe(across, down, 0).covers(at % 20 - left, at / 20 - top)
+    Shape.stripe(across, down, 0).covers(:bold, at % 20 - left, at / 20 - top)
   })
 
   readings = shot_of(twenty_square.frame, (x, y) => {
@@ -495,9 +465,9 @@ test "no pixel is dark where white meets any bright colour" (
   is_green_or_purple =
     inside[1] > max(inside[0], inside[2]) or inside[1] < min(inside[0], inside[2])
   is_sliver =
-    List.filled_by(400, at => shape.covers(at % 20 - left, at / 20 - top)).count(b => b) == 6
+    List.filled_by(400, at => shape.covers(:bold, at % 20 - left, at / 20 - top)).count(b => b) == 6
   if (is_thin and is_green_or_purple) or (is_sliver and tone.light_of(inside[1]) == 0) { return }
-  codes = brightest_codes(inside, outside, (x, y) => shape.covers(x - left, y - top))
+  codes = brightest_codes(inside, outside, (x, y) => shape.covers(:bold, x - left, y - top))
   for y in 5..15 {
     for x in 5..15 { expect codes[20 * y + x] >= 180 }
   }
@@ -518,7 +488,7 @@ test "a dark line that's one pixel wide stays dark on white, at any angle and le
   reach = each(max(1 + longer, if is_straight { 1 } else { 2 }), 20)
   covers = List.filled_by(400, at => {
     (x, y) = (at % 20 - left, at / 20 - top)
-    Mark.line(across, down, 0).covers(x, y) and max(x.abs(), y.abs()) <= reach
+    Shape.stripe(across, down, 0).covers(:fine, x, y) and max(x.abs(), y.abs()) <= reach
   })
 
   for at, code in brightest_codes(ink, white, (x, y) => covers[20 * y + x]) {
