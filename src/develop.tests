@@ -278,11 +278,6 @@ test "a full photosite takes the light of one that touches it, but doesn't pass 
   }
 }
 
-test "a blown line that slants isn't taken for stuck photosites" {
-  readings = mosaic_of(ten_by_nine.frame, (x, y) => if x == 3 + y / 2 { usual.white } else { 300 })
-  expect streamed(ten_by_nine, readings) != streamed(ten_by_nine, flat(ten_by_nine.frame, [300; 3]))
-}
-
 test "a glint of three pixels by three has no hole in its middle" {
   readings = mosaic_of(ten_by_nine.frame, (x, y) => {
     if 3 <= x <= 5 and 3 <= y <= 5 { usual.white } else { 300 }

@@ -267,7 +267,7 @@ test "a damaged row is found in any band" with scenarios {
 }
 
 // The lower part brings the checksum before it, so only the one row above the join can show it. The
-// bands meet at rows 544 and 1,088, and each also reads the ten rows beyond its own.
+// bands meet at rows 544 and 1,088, and each reads up to eleven rows beyond its own.
 test "two good files that are joined at any row near a band's edge are refused" with scenarios {
   join = raw.row_offset(3, each(533, 534, 535, 544, 545, 554, 555, 1078, 1088)) - raw.checksum_size
   with_tool(() => {

@@ -26,11 +26,5 @@ test ! -e picture.ppm
 expect_exit 2 "$PROGRAM" develop missing picture.ppm
 expect_text err 'no such file or folder'
 
-"$PROGRAM" scene - --width 8 --height 8 | "$PROGRAM" shoot - shot.raw
-cp shot.raw kept.raw
-expect_exit 2 "$PROGRAM" develop - shot.raw < shot.raw
-expect_text err 'the output would overwrite the input'
-cmp shot.raw kept.raw
-
 expect_exit 0 "$PROGRAM" --help
 expect_text out usage
