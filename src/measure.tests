@@ -71,11 +71,11 @@ fn expect_plain_score(
     == pictures.map(picture => plain_tally(scene, picture))
 }
 
-type Side = Int where 2 <= it <= 20
+type Span = Int where 2 <= it <= 20
 
 test "the score is that of the whole-image stages" (
-  width: Side,
-  height: Side,
+  width: Span,
+  height: Span,
   calibration: Calibration?,
   correction: Correction?,
   texture: Texture,

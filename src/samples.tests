@@ -1,9 +1,10 @@
-// Readings and files for the tests to develop, and what the plain version makes of them.
+// Readings and files for the tests to develop, and what the pipeline and the plain version make of
+// them.
 import random
 import /test/whole_image
 import ./camera { Camera }
 import ./correction { Correction, Lamp, uncorrected, white_lamp }
-import ./develop { Method }
+import ./develop { Columns, Developer, Method, Recipe }
 import ./raw
 import ./sensor { Calibration, Frame, Reading, colour_at, is_odd }
 import ./tone
@@ -11,6 +12,9 @@ import ./tone
 // Readings that are all over the range, that are close enough to tie, that are only extremes, that
 // are nearly all full, that are seldom extreme, or that are flat colours with a few stuck.
 pub type Texture = wild | faint | harsh | blown | speckled | patchy
+
+// Some sides are shorter than a stage's reach, and some are longer than the deepest buffer.
+pub type Side = Int where 2 <= it <= 24
 
 // White, yellow, orange, a deep shadow and black.
 const palette: [[Int; 3]; 5] = [
@@ -25,6 +29,8 @@ pub const usual = Calibration { black: 64, white: 4032, red: 512, green: 256, bl
 
 // With this one, a photosite's light is its reading.
 pub const unit = Calibration { black: 0, white: 4095, red: 256, green: 256, blue: 256 }
+
+pub const ten_by_nine = raw.Header { frame: Frame { width: 10, height: 9 }, calibration: usual }
 
 // It leaves a full photosite of each colour at a different level below white.
 pub const darker = Correction { exposure: 40, lamp: Lamp { red: 130, green: 100, blue: 70 } }
@@ -69,6 +75,26 @@ pub fn shot_of(frame: Frame, pixel: fn(Int, Int) -> [u8; 3]) -> List<Reading> {
   }
 
   readings
+}
+
+// What the pipeline makes of some readings.
+pub fn developed(
+  header: raw.Header,
+  readings: [Reading],
+  method: Method = :homogeneity,
+  curve: tone.Curve = :natural,
+  has_wide_vectors: Bool = true,
+  correction: Correction = uncorrected,
+) -> List<u8> {
+  recipe = Recipe { correction, method, curve, has_wide_vectors }
+  var developer = Developer(header, Columns.all(header.frame), recipe)
+  var pixels = List.filled(3 * readings.size, u8(0))
+  developer.develop(0, edit pixels, (y, edit row) => row.copy_from(readings.chunk(y, row.size)))
+  pixels
+}
+
+pub fn is_grey(pixels: [u8]) -> Bool {
+  pixels.chunks(3).all(pixel => pixel[0] == pixel[1] == pixel[2])
 }
 
 pub fn plain_shot(
