@@ -1,4 +1,8 @@
+import server/scenarios { CommandResult, read_file_bytes, run_command, write_file }
 import ./correction { white_lamp }
+import ./main { with_tool }
+import ./samples { flat_ppm }
+import ./raw
 
 fn expose(camera: Camera, y: Size, pixels: [u8]) -> List<Reading> {
   var readings: List<Reading> = List.filled(pixels.size / 3, 0)
@@ -48,4 +52,27 @@ test "about the right share of photosites are stuck, half of them each way" {
   readings = expose(Camera(100, white_lamp, 100_000, 1), 0, grey)
   extreme = each(calibration.black, calibration.white)
   expect 430 < readings.count(reading => reading == extreme) < 570
+}
+
+test "a flat colour comes back from the sensor" with scenarios {
+  with_tool(() => {
+    write_file("flat.ppm", flat_ppm(5, 3, [250, 120, 40]))
+    expect run_command("shoot flat.ppm flat.raw --stuck 0") == CommandResult {}
+    expect run_command("develop flat.raw out.ppm") == CommandResult {}
+    expect read_file_bytes("out.ppm") == flat_ppm(5, 3, [250, 120, 40])
+  })
+}
+
+test "a coloured lamp tints the shot, and leaves its header alone" with scenarios {
+  with_tool(() => {
+    write_file("white.ppm", flat_ppm(5, 3, [255, 255, 255]))
+    expect run_command("shoot white.ppm plain.raw --stuck 0") == CommandResult {}
+    expect run_command("shoot white.ppm warm.raw --stuck 0 --light 100,50,25") == CommandResult {}
+    expect run_command("develop warm.raw out.ppm --curve linear") == CommandResult {}
+    expect read_file_bytes("out.ppm") == flat_ppm(5, 3, [255, 127, 64])
+    [some(plain), some(warm)] =
+      [read_file_bytes("plain.raw"), read_file_bytes("warm.raw")] else panic("both were shot")
+    expect plain[..raw.header_size] == warm[..raw.header_size]
+    expect run_command("shoot white.ppm bad.raw --light 100,50").exit_code == 2
+  })
 }

@@ -1,6 +1,11 @@
+import server/scenarios { CommandResult, run_command, write_file }
 import /test/whole_image
+import ./main { exact_report, refused, with_rim_shot, with_tool }
 import ./raw
-import ./samples { Texture, flat, noise, plain_shot, unit, usual }
+import ./samples {
+  Texture, damaged_tall_raws, flat, flat_ppm, noise, orange_raw, painted_ppm, plain_shot, unit,
+  usual,
+}
 import ./sensor { Frame }
 
 fn lamp_of(header: raw.Header, readings: [Reading], card: Rectangle, grey: Grey) -> Lamp {
@@ -91,4 +96,88 @@ test "the lamp is that of the whole repaired image" (
     ) == Lamp { red: rgb[0], green: rgb[1], blue: rgb[2] }
     else => expect lamp_of(header, readings, card, grey) fails :out_of_range
   }
+}
+
+test "a card's line undoes the lamp and the exposure that it was shot with" with scenarios {
+  with_tool(() => {
+    write_file("card.ppm", flat_ppm(8, 8, [116, 116, 116]))
+    expect run_command(
+      "shoot card.ppm card.raw --exposure 50 --light 130,100,60 --stuck 30000 --seed 44"
+    ) == CommandResult {}
+    expect run_command("card card.raw 2 2 4 4") == CommandResult { stdout: "--light 65,50,30\n" }
+    expect run_command("measure card.ppm card.raw --light 65,50,30")
+      == CommandResult { stdout: exact_report }
+  })
+}
+
+test "card takes any rectangle that's inside the picture, and no other" with scenarios {
+  with_tool(() => {
+    for good in ["0 0 3 4", "0 0 2 2", "1 2 2 2"] {
+      expect run_command("card - {good} --grey 128", input: orange_raw())
+        == CommandResult { stdout: "--light 239,100,26\n" }
+    }
+
+    for outside in [
+      "2 0 2 2",
+      "0 3 2 2",
+      "0 0 4 4",
+      "0 0 3 5",
+      "4294967295 4294967295 65535 4294967295",
+    ] {
+      expect run_command("card orange.raw {outside}") == CommandResult {
+        exit_code: 2,
+        stderr: "darkroom: the rectangle isn't inside the picture, which is 3 by 4\n",
+      }
+    }
+
+    for wrong in [
+      "0 0 1 2", "0 0 2 1", "-1 0 2 2", "0 0 2", "0 0 2 2 --grey 0", "0 0 2 2 --grey 256",
+    ] {
+      result = run_command("card orange.raw {wrong}")
+      expect result.exit_code == 2 and result.stdout == ""
+    }
+  })
+}
+
+test "card finds its rows far down a file" with scenarios {
+  top = each(0, 1, 2, 3, 600, 1199)
+  scene = painted_ppm(3, 1201, (_, y) => [if top <= y < top + 2 { 116 } else { 200 }; 3])
+  with_tool(() => {
+    write_file("tall.ppm", scene)
+    expect run_command("shoot tall.ppm tall.raw --stuck 0") == CommandResult {}
+    expect run_command("card tall.raw 1 {top} 2 2")
+      == CommandResult { stdout: "--light 100,100,100\n" }
+  })
+}
+
+test "a card that's blown or out of range is refused" with scenarios {
+  with_tool(() => {
+    write_file("grey.ppm", flat_ppm(4, 4, [120, 120, 120]))
+    expect run_command("shoot grey.ppm grey.raw --exposure 600 --stuck 0") == CommandResult {}
+    expect run_command("card grey.raw 0 0 4 4 --grey {each(120, 1)}")
+      == refused("grey.raw", Problem.blown.message)
+    expect run_command("card orange.raw 0 0 2 2 --grey {each(1, 255)}")
+      == refused("orange.raw", Problem.out_of_range.message)
+    expect Problem.blown.message.contains("blown")
+      and Problem.out_of_range.message.contains("range")
+  })
+}
+
+test "a card that's far brighter than its grey is out of range" with scenarios {
+  with_rim_shot(() => {
+    expect run_command("card rim.raw 0 4 2 2 --grey 1")
+      == refused("rim.raw", Problem.out_of_range.message)
+  })
+}
+
+test "damage above, in or below a card comes ahead of its other faults" with scenarios {
+  damaged = damaged_tall_raws()
+  with_tool(() => {
+    for (contents, reason) in damaged {
+      write_file("bad.raw", contents)
+      for rest in ["600 2 2", "600 2 2 --grey 1", "0 3 1201"] {
+        expect run_command("card bad.raw 0 {rest}") == refused("bad.raw", reason)
+      }
+    }
+  })
 }

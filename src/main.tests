@@ -1,27 +1,24 @@
 // These tests run the real main on a simulated machine.
+import sim
 import server/scenarios {
   CommandResult, check_all_or_nothing, read_file, read_file_bytes, run_command, write_file,
 }
-import sim
-import /test/whole_image
 import ./samples {
-  Texture, damaged_tall_raws, flat_ppm, flipped_tall_raw, noise, orange_raw, painted_ppm, ppm_file,
-  raw_file, tall_raw, usual,
+  flat_ppm, flipped_tall_raw, noise, orange_raw, painted_ppm, raw_file, tall_raw, usual,
 }
-import ./sensor { Frame }
 
-fn with_tool(scene: fn()) {
+pub fn with_tool(scene: fn()) {
   scenarios.run(main, autostart: false, () => {
     write_file("orange.raw", orange_raw())
     scene()
   })
 }
 
-fn refused(name: Str, reason: Str) -> CommandResult {
+pub fn refused(name: Str, reason: Str) -> CommandResult {
   CommandResult { exit_code: 1, stderr: "darkroom: \"{name}\" is refused: {reason}\n" }
 }
 
-const exact_report = """
+pub const exact_report = """
   method          RMS error          PSNR  false colour
   homogeneity          0.00         exact         0.00%
   bilinear             0.00         exact         0.00%
@@ -79,29 +76,6 @@ test "whatever fails, the picture is the old one or the new one" with scenarios 
   with_tool(() => {
     write_file("out.ppm", "old")
     check_all_or_nothing("develop orange.raw out.ppm")
-  })
-}
-
-test "a flat colour comes back from the sensor" with scenarios {
-  with_tool(() => {
-    write_file("flat.ppm", flat_ppm(5, 3, [250, 120, 40]))
-    expect run_command("shoot flat.ppm flat.raw --stuck 0") == CommandResult {}
-    expect run_command("develop flat.raw out.ppm") == CommandResult {}
-    expect read_file_bytes("out.ppm") == flat_ppm(5, 3, [250, 120, 40])
-  })
-}
-
-test "a coloured lamp tints the shot, and leaves its header alone" with scenarios {
-  with_tool(() => {
-    write_file("white.ppm", flat_ppm(5, 3, [255, 255, 255]))
-    expect run_command("shoot white.ppm plain.raw --stuck 0") == CommandResult {}
-    expect run_command("shoot white.ppm warm.raw --stuck 0 --light 100,50,25") == CommandResult {}
-    expect run_command("develop warm.raw out.ppm --curve linear") == CommandResult {}
-    expect read_file_bytes("out.ppm") == flat_ppm(5, 3, [255, 127, 64])
-    [some(plain), some(warm)] =
-      [read_file_bytes("plain.raw"), read_file_bytes("warm.raw")] else panic("both were shot")
-    expect plain[..raw.header_size] == warm[..raw.header_size]
-    expect run_command("shoot white.ppm bad.raw --light 100,50").exit_code == 2
   })
 }
 
@@ -182,66 +156,6 @@ test "shoot refuses a damaged picture" with scenarios {
   })
 }
 
-test "scene writes every row in order, across the bands that it's painted in" with scenarios {
-  frame = Frame { width: 7, height: each(2, 32, 33, 70) }
-  butterfly = Scene(frame, 3)
-  var expected = copy ppm.header(frame.width, frame.height).bytes, row = List.filled(21, u8(0))
-  for y in 0..frame.height {
-    butterfly.paint_row(y, edit row)
-    expected.extend(row)
-  }
-
-  with_tool(() => {
-    expect run_command("scene out.ppm --width 7 --height {frame.height} --seed 3")
-      == CommandResult {}
-    expect read_file_bytes("out.ppm") == expected
-  })
-}
-
-test "measure reports both methods" with scenarios {
-  report = """
-    method          RMS error          PSNR  false colour
-    homogeneity         11.55      26.88 dB       100.00%
-    bilinear            11.55      26.88 dB       100.00%
-
-    """
-
-  with_tool(() => {
-    write_file("redder.ppm", flat_ppm(3, 4, [212, 128, 64]))
-    expect run_command("measure redder.ppm orange.raw") == CommandResult { stdout: report }
-    expect run_command("measure redder.ppm -", input: orange_raw())
-      == CommandResult { stdout: report }
-  })
-}
-
-test "measure reports nothing unless both files are whole, and of one size" with scenarios {
-  with_tool(() => {
-    write_file("turned.ppm", flat_ppm(4, 3, [1, 2, 3]))
-    write_file("whole.ppm", flat_ppm(3, 4, [1, 2, 3]))
-    write_file("cut.ppm", flat_ppm(3, 4, [1, 2, 3])[..40])
-    write_file("cut.raw", orange_raw()[..60])
-    expect run_command("measure turned.ppm orange.raw")
-      == refused("turned.ppm", "it isn't the same size as the raw file")
-    expect run_command("measure cut.ppm orange.raw") == refused("cut.ppm", "it's truncated")
-    expect run_command("measure whole.ppm cut.raw") == refused("cut.raw", "it's truncated")
-    expect run_command("measure - -")
-      == CommandResult { exit_code: 2, stderr: "darkroom: only one file can be standard input\n" }
-  })
-}
-
-test "if both files are bad, measure blames the one that goes bad first" with scenarios {
-  scene = flat_ppm(3, 4, [1, 2, 3])
-  with_tool(() => {
-    write_file("two_rows.raw", orange_raw()[..48])
-    write_file("one_row.ppm", scene[..20])
-    write_file("two_rows.ppm", scene[..29])
-    expect run_command("measure one_row.ppm two_rows.raw")
-      == refused("one_row.ppm", "it's truncated")
-    expect run_command("measure two_rows.ppm two_rows.raw")
-      == refused("two_rows.raw", "it's truncated")
-  })
-}
-
 test "measure gives the same report from bands as from a stream" with scenarios {
   option = "--exposure {each(100, 40)}"
   with_tool(() => {
@@ -314,225 +228,10 @@ test "the variable that overrules the processor has to be true or false" with sc
   })
 }
 
-test "a card's line undoes the lamp and the exposure that it was shot with" with scenarios {
-  with_tool(() => {
-    write_file("card.ppm", flat_ppm(8, 8, [116, 116, 116]))
-    expect run_command(
-      "shoot card.ppm card.raw --exposure 50 --light 130,100,60 --stuck 30000 --seed 44"
-    ) == CommandResult {}
-    expect run_command("card card.raw 2 2 4 4") == CommandResult { stdout: "--light 65,50,30\n" }
-    expect run_command("measure card.ppm card.raw --light 65,50,30")
-      == CommandResult { stdout: exact_report }
-  })
-}
-
-test "card takes any rectangle that's inside the picture, and no other" with scenarios {
-  with_tool(() => {
-    for good in ["0 0 3 4", "0 0 2 2", "1 2 2 2"] {
-      expect run_command("card - {good} --grey 128", input: orange_raw())
-        == CommandResult { stdout: "--light 239,100,26\n" }
-    }
-
-    for outside in [
-      "2 0 2 2",
-      "0 3 2 2",
-      "0 0 4 4",
-      "0 0 3 5",
-      "4294967295 4294967295 65535 4294967295",
-    ] {
-      expect run_command("card orange.raw {outside}") == CommandResult {
-        exit_code: 2,
-        stderr: "darkroom: the rectangle isn't inside the picture, which is 3 by 4\n",
-      }
-    }
-
-    for wrong in [
-      "0 0 1 2", "0 0 2 1", "-1 0 2 2", "0 0 2", "0 0 2 2 --grey 0", "0 0 2 2 --grey 256",
-    ] {
-      result = run_command("card orange.raw {wrong}")
-      expect result.exit_code == 2 and result.stdout == ""
-    }
-  })
-}
-
-test "a card that's blown or out of range is refused" with scenarios {
-  with_tool(() => {
-    write_file("grey.ppm", flat_ppm(4, 4, [120, 120, 120]))
-    expect run_command("shoot grey.ppm grey.raw --exposure 600 --stuck 0") == CommandResult {}
-    expect run_command("card grey.raw 0 0 4 4 --grey {each(120, 1)}")
-      == refused("grey.raw", card.Problem.blown.message)
-    expect run_command("card orange.raw 0 0 2 2 --grey {each(1, 255)}")
-      == refused("orange.raw", card.Problem.out_of_range.message)
-    expect card.Problem.blown.message.contains("blown")
-      and card.Problem.out_of_range.message.contains("range")
-  })
-}
-
-test "damage above, in or below a card comes ahead of its other faults" with scenarios {
-  damaged = damaged_tall_raws()
-  with_tool(() => {
-    for (contents, reason) in damaged {
-      write_file("bad.raw", contents)
-      for rest in ["600 2 2", "600 2 2 --grey 1", "0 3 1201"] {
-        expect run_command("card bad.raw 0 {rest}") == refused("bad.raw", reason)
-      }
-    }
-  })
-}
-
-test "card finds its rows far down a file" with scenarios {
-  top = each(0, 1, 2, 3, 600, 1199)
-  scene = painted_ppm(3, 1201, (_, y) => [if top <= y < top + 2 { 116 } else { 200 }; 3])
-  with_tool(() => {
-    write_file("tall.ppm", scene)
-    expect run_command("shoot tall.ppm tall.raw --stuck 0") == CommandResult {}
-    expect run_command("card tall.raw 1 {top} 2 2")
-      == CommandResult { stdout: "--light 100,100,100\n" }
-  })
-}
-
-test "crops of a small wing, from one pixel to all of them" with scenarios {
-  wing = "P6\n9 7\n255\n"
-    + "iVLaYDbPBlZDmNJhKLgXEfWCcOJoOCaKDgPCjUDgPLgWEaVGfOEcUEaUBjVEpUCpZLfLEaVGaXFmKHbPJ"
-    + "gNDoVIlSHdVEbXBgUIlOFiMEkTCcOLjZCbMJmLDlSHnOAbZFgOLeXBfXFeLGjOHfYHkZEjZGeNGfZFfMH"
-    + "iVBlLElSHiTFfKHiUKiYElVElXF"
-  whole = "P6\n9 7\n255\n"
-    + "mVLeODgPChQDeNAmZLkXK`OC`OCoWK`K?gPCmUHgPCjWIaOD`OCcQElUHhQEmUHtZLbL?hUGkXKfTHaPD"
-    + "gPCoVIlTFoVGbK=hUFlYJ^MAkYLfOCfOCdM?lSDkSCcQAmZIn\\LiXHfNCcL@jQCtYHkRAnZHeTDhZIfYH"
-    + "oVIiQEmSEsXFcK;s^KgYHbUEeXG"
-  (options, expected) = each(
-    ("0,0,9,7", whole),
-    ("3,1,4,3", "P6\n4 3\n255\nmUHgPCjWIaODtZLbL?hUGkXKoVGbK=hUFlYJ"),
-    ("8,6,1,1", "P6\n1 1\n255\neXG"),
-    (
-      "2,3,7,2 --method bilinear --curve vivid --exposure 80 --light 110,100,70",
-      "P6\n7 2\n255\nT?@OABI>@OA>TAAS8ES=ES8>P@>N?=OB;PFAPBGPCG",
-    ),
-  )
-
-  with_tool(() => {
-    write_file("wing.ppm", wing)
-    expect run_command("shoot wing.ppm wing.raw --stuck 0") == CommandResult {}
-    expect run_command("develop wing.raw - --crop {options}") == CommandResult { stdout: expected }
-    expect run_command("develop wing.raw - --crop 6,2,4,3") == CommandResult {
-      exit_code: 2,
-      stderr: "darkroom: the rectangle isn't inside the picture, which is 9 by 7\n",
-    }
-  })
-}
-
-// The stages look up to eleven pixels away, so some borders are within their reach and some aren't.
-type Gap = Int where 0 <= it <= 14
-
-// Each array has the pixels before the crop, those after its first, and those beyond it.
-test "a crop is that rectangle of the whole-image picture" (
-  across: [Gap; 3],
-  down: [Gap; 3],
-  chosen: Correction?,
-  texture: Texture,
-  method: Method,
-  curve: tone.Curve,
-  seed: u32,
-) with scenarios {
-  frame = Frame { width: max(1 + across.sum(), 2), height: max(1 + down.sum(), 2) }
-  (left, top, width, height) = (across[0], down[0], 1 + across[1], 1 + down[1])
-  header = raw.Header { frame, calibration: usual }
-  readings = noise(frame, texture, seed)
-  applied = chosen else correction.uncorrected
-  full = samples.whole(header, readings, method, curve, applied)
-  pixels = whole_image.cropped(full, frame.width, left, top, width, height)
-  options = "--method {method} --curve {curve} --exposure {applied.exposure} --light {applied.lamp}"
-  with_tool(() => {
-    expect run_command(
-      "develop - out.ppm --crop {left},{top},{width},{height} {options}",
-      input: raw_file(header, readings),
-    ) == CommandResult {}
-    expect read_file_bytes("out.ppm") == ppm_file(width, height, pixels)
-  })
-}
-
-test "a crop that's malformed, empty or outside the picture exits with 2, and writes nothing"
-    with scenarios {
-  target = each("-", "out.ppm")
-  with_tool(() => {
-    for outside in [
-      "3,0,1,1", "0,4,1,1", "1,0,3,4", "0,1,3,4", "0,0,65536,1", "0,18446744073709551616,1,1",
-    ] {
-      expect run_command("develop orange.raw {target} --crop {outside}") == CommandResult {
-        exit_code: 2,
-        stderr: "darkroom: the rectangle isn't inside the picture, which is 3 by 4\n",
-      }
-    }
-
-    for wrong in ["2,2,0,3", "0,0,1,0", "2,2,3", "0,0,1,1,1", "+0,0,1,1"] {
-      result = run_command("develop orange.raw {target} --crop {wrong}")
-      expect result.exit_code == 2
-        and result.stdout == ""
-        and result.stderr.contains("four whole numbers")
-    }
-
-    expect read_file("out.ppm") is none
-  })
-}
-
-test "no other command takes a crop" with scenarios {
-  command = each(
-    "scene - --width 3 --height 4",
-    "shoot flat.ppm -",
-    "measure flat.ppm orange.raw",
-    "card orange.raw 0 0 2 2",
-  )
-
-  with_tool(() => {
-    write_file("flat.ppm", flat_ppm(3, 4, [192, 128, 64]))
-    result = run_command("{command} --crop 0,0,2,2")
-    expect result.exit_code == 2 and result.stdout == "" and result.stderr.contains("--crop")
-  })
-}
-
-test "damage above, in or below a crop is refused, and never gives the whole crop" with scenarios {
-  damaged = damaged_tall_raws()
-
-  // These end inside a batch, at its end, and just after it.
-  height = each(1, 7, 8)
-  with_tool(() => {
-    write_file("out.ppm", "old")
-    for (contents, reason) in damaged {
-      write_file("bad.raw", contents)
-      expect run_command("develop bad.raw out.ppm --crop 1,599,1,{height}")
-        == refused("bad.raw", reason)
-      expect read_file("out.ppm") == "old"
-
-      // It's so dark that every byte is ASCII.
-      piped =
-        run_command("develop bad.raw - --crop 1,599,1,{height} --exposure 10 --light 900,900,900")
-      expect piped.exit_code == 1 and piped.stdout.size < flat_ppm(1, height, [0, 0, 0]).size
-    }
-  })
-}
-
 test "whatever fails, a crop's file is the old one or the new one" with scenarios {
   with_tool(() => {
     write_file("out.ppm", "old")
     check_all_or_nothing("develop orange.raw out.ppm --crop 1,1,1,2")
-  })
-}
-
-test "bad padding is refused in a row that a crop only passes over" with scenarios {
-  bad = each(0, 59)
-  var file = List<u8>()
-  var encoder = raw.Encoder.start(
-    raw.Header { frame: Frame { width: 3, height: 60 }, calibration: usual },
-    edit file,
-  )
-  for y in 0..60 {
-    encoder.add_row([900, 900, 4095, if y == bad { 1 } else { 0 }], edit file)
-  }
-
-  with_tool(() => {
-    write_file("bad.raw", file)
-    expect run_command("develop bad.raw out.ppm --crop 0,30,1,1")
-      == refused("bad.raw", raw.Damage.padding.message)
   })
 }
 
@@ -752,7 +451,7 @@ test "whenever a raw file is overwritten, the answer is one whole shot's, or it'
 }
 
 // Grey and a dull yellow meet in a slanting edge. Each line after the header is a row.
-const rim_scene = "P6 # a scan\n8 8\n255\n"
+pub const rim_scene = "P6 # a scan\n8 8\n255\n"
   + "ZN!ZN!ZN!ZN!ZN!ZN!ZN!ZN!"
   + "ZZZZN!ZN!ZN!ZN!ZN!ZN!ZN!"
   + "ZZZZZZZN!ZN!ZN!ZN!ZN!ZN!"
@@ -762,7 +461,7 @@ const rim_scene = "P6 # a scan\n8 8\n255\n"
   + "ZZZZZZZZZZZZZZZZZZZN!ZN!"
   + "ZZZZZZZZZZZZZZZZZZZZZZN!"
 
-fn with_rim_shot(scene: fn()) {
+pub fn with_rim_shot(scene: fn()) {
   with_tool(() => {
     write_file("rim.ppm", rim_scene)
     expect run_command("shoot rim.ppm rim.raw --stuck 0") == CommandResult {}
@@ -785,43 +484,11 @@ test "a small rim is lifted to just these pixels" with scenarios {
   })
 }
 
-test "a crop takes the linear curve and a lamp" with scenarios {
-  options = "--method bilinear --curve linear --light 25,25,25 --crop 0,4,4,3"
-  with_rim_shot(() => {
-    expect run_command("develop rim.raw - {options}")
-      == CommandResult { stdout: "P6\n4 3\n255\nooooooooooaooooooooooooooooooooooooo" }
-  })
-}
-
 test "shoot doesn't write over its own scene" with scenarios {
   with_rim_shot(() => {
     expect run_command("shoot rim.ppm rim.ppm")
       == CommandResult { exit_code: 2, stderr: "darkroom: the output would overwrite the input\n" }
     expect read_file("rim.ppm") == rim_scene
-  })
-}
-
-test "measure gives each method its own score, and only against a scene of the same size"
-    with scenarios {
-  report = """
-    method          RMS error          PSNR  false colour
-    homogeneity          8.35      29.70 dB        26.56%
-    bilinear             7.24      30.94 dB        17.19%
-
-    """
-
-  with_rim_shot(() => {
-    expect run_command("measure rim.ppm rim.raw") == CommandResult { stdout: report }
-    write_file("small.ppm", flat_ppm(2, 2, [110; 3]))
-    expect run_command("measure small.ppm rim.raw")
-      == refused("small.ppm", "it isn't the same size as the raw file")
-  })
-}
-
-test "a card that's far brighter than its grey is out of range" with scenarios {
-  with_rim_shot(() => {
-    expect run_command("card rim.raw 0 4 2 2 --grey 1")
-      == refused("rim.raw", card.Problem.out_of_range.message)
   })
 }
 

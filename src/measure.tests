@@ -1,7 +1,9 @@
 import random
+import server/scenarios { CommandResult, run_command, write_file }
 import ./camera { Camera }
 import ./correction { uncorrected, white_lamp }
-import ./samples { Texture, darker, noise, usual, whole }
+import ./main { refused, with_rim_shot, with_tool }
+import ./samples { Texture, darker, developed, flat_ppm, noise, orange_raw, usual, whole }
 import ./scene { Scene }
 import ./sensor { Calibration, Frame }
 
@@ -135,4 +137,65 @@ test "on every species, homogeneity has less error and false colour than bilinea
   expect directed.pixels == 9600 and plain.pixels == 9600
   expect directed.squared_error < plain.squared_error
   expect directed.false_coloured < plain.false_coloured
+}
+
+test "measure reports both methods" with scenarios {
+  report = """
+    method          RMS error          PSNR  false colour
+    homogeneity         11.55      26.88 dB       100.00%
+    bilinear            11.55      26.88 dB       100.00%
+
+    """
+
+  with_tool(() => {
+    write_file("redder.ppm", flat_ppm(3, 4, [212, 128, 64]))
+    expect run_command("measure redder.ppm orange.raw") == CommandResult { stdout: report }
+    expect run_command("measure redder.ppm -", input: orange_raw())
+      == CommandResult { stdout: report }
+  })
+}
+
+test "measure gives each method its own score, and only against a scene of the same size"
+    with scenarios {
+  report = """
+    method          RMS error          PSNR  false colour
+    homogeneity          8.35      29.70 dB        26.56%
+    bilinear             7.24      30.94 dB        17.19%
+
+    """
+
+  with_rim_shot(() => {
+    expect run_command("measure rim.ppm rim.raw") == CommandResult { stdout: report }
+    write_file("small.ppm", flat_ppm(2, 2, [110; 3]))
+    expect run_command("measure small.ppm rim.raw")
+      == refused("small.ppm", "it isn't the same size as the raw file")
+  })
+}
+
+test "measure reports nothing unless both files are whole, and of one size" with scenarios {
+  with_tool(() => {
+    write_file("turned.ppm", flat_ppm(4, 3, [1, 2, 3]))
+    write_file("whole.ppm", flat_ppm(3, 4, [1, 2, 3]))
+    write_file("cut.ppm", flat_ppm(3, 4, [1, 2, 3])[..40])
+    write_file("cut.raw", orange_raw()[..60])
+    expect run_command("measure turned.ppm orange.raw")
+      == refused("turned.ppm", "it isn't the same size as the raw file")
+    expect run_command("measure cut.ppm orange.raw") == refused("cut.ppm", "it's truncated")
+    expect run_command("measure whole.ppm cut.raw") == refused("cut.raw", "it's truncated")
+    expect run_command("measure - -")
+      == CommandResult { exit_code: 2, stderr: "darkroom: only one file can be standard input\n" }
+  })
+}
+
+test "if both files are bad, measure blames the one that goes bad first" with scenarios {
+  scene = flat_ppm(3, 4, [1, 2, 3])
+  with_tool(() => {
+    write_file("two_rows.raw", orange_raw()[..48])
+    write_file("one_row.ppm", scene[..20])
+    write_file("two_rows.ppm", scene[..29])
+    expect run_command("measure one_row.ppm two_rows.raw")
+      == refused("one_row.ppm", "it's truncated")
+    expect run_command("measure two_rows.ppm two_rows.raw")
+      == refused("two_rows.raw", "it's truncated")
+  })
 }

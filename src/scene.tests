@@ -1,3 +1,7 @@
+import server/scenarios { CommandResult, read_file_bytes, run_command }
+import ./main { with_tool }
+import ./ppm
+
 fn row_of(scene: Scene, y: Size) -> List<u8> {
   var pixels = List.filled(3 * scene.frame.width, u8(0))
   scene.paint_row(y, edit pixels)
@@ -36,4 +40,20 @@ test "the scales are only a few pixels wide, however large the picture" {
 test "the seed changes a scene of the same species" {
   frame = Frame { width: 60, height: 40 }
   expect row_of(Scene(frame, 1), 15) != row_of(Scene(frame, 6), 15)
+}
+
+test "scene writes every row in order, across the bands that it's painted in" with scenarios {
+  frame = Frame { width: 7, height: each(2, 32, 33, 70) }
+  butterfly = Scene(frame, 3)
+  var expected = copy ppm.header(frame.width, frame.height).bytes, row = List.filled(21, u8(0))
+  for y in 0..frame.height {
+    butterfly.paint_row(y, edit row)
+    expected.extend(row)
+  }
+
+  with_tool(() => {
+    expect run_command("scene out.ppm --width 7 --height {frame.height} --seed 3")
+      == CommandResult {}
+    expect read_file_bytes("out.ppm") == expected
+  })
 }
