@@ -1,9 +1,11 @@
 // First that stuck photosites vanish, and then that real detail survives.
 import arrays
+import server/scenarios { CommandResult, read_file_bytes, run_command, write_file }
 import ./correction { Correction, uncorrected }
 import ./develop { Method }
+import ./main { with_tool }
 import ./raw
-import ./samples { darker, developed, flat, mosaic_of, ten_by_nine, usual }
+import ./samples { darker, developed, flat, flat_ppm, mosaic_of, painted_ppm, ten_by_nine, usual }
 import ./sensor { Frame, colour_at, is_odd }
 import ./shapes { Extent, Shape, Slant }
 
@@ -117,6 +119,46 @@ test "two neighbouring stuck photosites vanish, without blurring the edge that t
   var readings = copy healthy
   for at in [44, each(45, 46, 64, 66)] { readings[at] = usual.white }
   expect developed(ten_by_nine, readings) == developed(ten_by_nine, healthy)
+}
+
+test "a dead photosite leaves no dot on flat orange, or in a brightened shadow" with scenarios {
+  with_tool(() => {
+    write_file("orange.ppm", flat_ppm(300, 90, [232, 108, 16]))
+    expect run_command("shoot orange.ppm orange.raw") == CommandResult {}
+    expect run_command("develop orange.raw out.ppm --crop 227,82,1,1") == CommandResult {}
+    expect read_file_bytes("out.ppm") == flat_ppm(1, 1, [232, 108, 15])
+
+    write_file("rust.ppm", flat_ppm(8, 8, [120, 60, 40]))
+    expect run_command("shoot rust.ppm rust.raw --exposure 20 --stuck 15000 --seed 174")
+      == CommandResult {}
+    expect run_command("develop rust.raw out.ppm --exposure 500") == CommandResult {}
+    expect read_file_bytes("out.ppm") == flat_ppm(8, 8, [120, 60, 39])
+  })
+}
+
+test "a stuck photosite leaves no dot beside the edge between brown and cream" with scenarios {
+  (brown, cream): ([u8; 3], [u8; 3]) = ([25, 20, 15], [240, 235, 220])
+  (seed, at, expected) = each((889, "28,18", brown), (1993, "31,8", cream))
+  with_tool(() => {
+    write_file("edge.ppm", painted_ppm(60, 60, (x, _) => if x < 30 { brown } else { cream }))
+    expect run_command("shoot edge.ppm edge.raw --seed {seed}") == CommandResult {}
+    expect run_command("develop edge.raw out.ppm --crop {at},1,1") == CommandResult {}
+    expect read_file_bytes("out.ppm") == flat_ppm(1, 1, expected)
+  })
+}
+
+test "a stuck photosite leaves no dot beside an overexposed edge between greys" with scenarios {
+  edge = painted_ppm(12, 8, (x, _) => [if x < 6 { 40 } else { 120 }; 3])
+  with_tool(() => {
+    write_file("edge.ppm", edge)
+    expect run_command(
+      "shoot edge.ppm edge.raw --exposure 450 --stuck 10000 --seed {each(51, 178)}"
+    ) == CommandResult {}
+    expect run_command("develop edge.raw out.ppm --light 450,450,450") == CommandResult {}
+    expect read_file_bytes("out.ppm") == edge
+    expect run_command("develop edge.raw - --light 450,450,450 --crop 4,4,4,3")
+      == CommandResult { stdout: "P6\n4 3\n255\n" + "((((((xxxxxx".repeat(3) }
+  })
 }
 
 test "a blown line that's one pixel wide isn't taken for stuck photosites" {

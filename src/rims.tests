@@ -1,7 +1,9 @@
 // There are no dark dots where white meets a bright colour, and yet thin dark lines stay dark.
 // src/pits.stet does its part in these too.
+import server/scenarios { CommandResult, read_file_bytes, run_command, write_file }
+import ./main { with_rim_shot, with_tool }
 import ./raw
-import ./samples { developed, shot_of, usual }
+import ./samples { developed, flat_ppm, painted_ppm, shot_of, usual }
 import ./sensor { Frame }
 import ./shapes { Extent, Shape, Slant }
 import ./tone
@@ -123,4 +125,28 @@ test "thin dark lines stay dark where they cross or turn a corner" {
   for at, code in brightest_codes([25, 20, 15], white, (x, y) => covers[20 * y + x]) {
     if covers[at] { expect code <= 60 }
   }
+}
+
+test "the yellow beside a slanting white edge has no stitching" with scenarios {
+  with_tool(() => {
+    write_file("s.ppm", painted_ppm(60, 60, (x, y) => if x < y { [255; 3] } else { [255, 220, 0] }))
+    expect run_command("shoot s.ppm s.raw --stuck 0") == CommandResult {}
+    expect run_command("develop s.raw out.ppm --crop 31,30,1,1") == CommandResult {}
+    expect read_file_bytes("out.ppm") == flat_ppm(1, 1, [255, 220, 0])
+  })
+}
+
+test "a small rim is lifted to just these pixels" with scenarios {
+  picture = "P6\n8 8\n255\n"
+    + "ZN/ZN!ZN*ZN!ZN#ZN!ZN!ZN!"
+    + "ZN/ZN/ZN+ZN&ZN#ZN!ZN!ZN!"
+    + "bZIxnZWN6ZN!ZN&UJ!ZN!ZN!"
+    + "ZWP]ZSZTCWN6ZN+ZN&ZN#ZN#"
+    + "[ZW_]Z]ZSvnZWN6ZN!ZN&ZN!"
+    + "ZZZZZZZXU]ZSZTCWN6ZN+ZN*"
+    + "ZZZZZZZZZ_]Z]ZSxnZZN/ZN!"
+    + "ZZZZZZZZZ[ZWZWPbZIZN/ZN/"
+  with_rim_shot(() => {
+    expect run_command("develop rim.raw -") == CommandResult { stdout: picture }
+  })
 }
