@@ -64,21 +64,35 @@ fn Way.options(self) -> exec.Start {
   exec.Start { settings: [exec.EnvVar { name: "DARKROOM_WIDE_VECTORS", value }] }
 }
 
+data Crop { left: Int, top: Int, width: Int, height: Int }
+
+fn random_crop(shot: Shot, edit rng: random.Rng) -> Crop {
+  (left, top) = (rng.below(shot.width), rng.below(shot.height))
+  (width, height) = (1 + rng.below(shot.width - left), 1 + rng.below(shot.height - top))
+  Crop { left, top, width, height }
+}
+
+// The file for a crop of a finished picture, or else for all of it.
+fn expected_ppm(shot: Shot, full: [u8], crop: Crop?) -> List<u8> {
+  part = crop else Crop { left: 0, top: 0, width: shot.width, height: shot.height }
+  Crop { left, top, width, height } = part
+  pixels = whole_image.cropped(full, shot.width, left, top, width, height)
+  concat(["P6\n{width} {height}\n255\n", pixels])
+}
+
 fn develop_command(
   program: system.Setting,
   shot: Shot,
   method: Method,
   curve: Curve,
-  crop: Str? = none,
+  crop: Crop?,
 ) -> Command {
   (how, tone) = (exec.any_argument(method.name), exec.any_argument(curve.name))
   lamp = exec.any_argument("{shot.lamp[0]},{shot.lamp[1]},{shot.lamp[2]}")
-  if crop is some(text) {
-    part = exec.any_argument(text)
-    return "{program} develop shot.raw out.ppm --method {how} --curve {tone} --exposure {shot.exposure} --light {lamp} --crop {part}"
-  }
 
-  "{program} develop shot.raw out.ppm --method {how} --curve {tone} --exposure {shot.exposure} --light {lamp}"
+  // With no crop, the option is left out.
+  part = exec.any_argument(crop.map(c => "{c.left},{c.top},{c.width},{c.height}"))
+  "{program} develop shot.raw out.ppm --method {how} --curve {tone} --exposure {shot.exposure} --light {lamp} --crop={part}"
 }
 
 // Some dim every colour, some dim one, and some dim none. The last two are the extremes.
@@ -98,7 +112,7 @@ fn compare_both(program: system.Setting, turn: Size) {
   compare(program, Shot { ..shot, exposure, lamp })
 }
 
-// Develops shot.raw in every way that there is.
+// Develops a random rectangle of shot.raw, and then all of it, in every way that there is.
 fn compare(program: system.Setting, shot: Shot) {
   size = "{shot.width} {shot.height}"
   for method in Method.all {
@@ -107,15 +121,16 @@ fn compare(program: system.Setting, shot: Shot) {
       :bilinear => whole_image.bilinear(shot)
     }
 
-    compare_crops(program, shot, method, picture)
+    var rng = random.new(u32(shot.width + shot.exposure + Int(method)))
     for curve in Curve.all {
-      expected = concat(["P6\n{size}\n255\n", whole_image.toned(picture, curve)])
+      full = whole_image.toned(picture, curve)
       for way in Way.all {
-        _ = run(develop_command(program, shot, method, curve), way.options())
-        if io.read("out.ppm") != expected {
-          fail error.other(
-            "at {size}, the {curve} {method} picture differs with the {way}, at {shot.exposure}%"
-          )
+        for crop in [some(random_crop(shot, edit rng)), none] {
+          command = develop_command(program, shot, method, curve, crop)
+          _ = run(command, way.options())
+          if io.read("out.ppm") != expected_ppm(shot, full, crop) {
+            fail error.other("at {size}, with the {way}, this differs: {command.words().join(" ")}")
+          }
         }
       }
     }
@@ -123,31 +138,6 @@ fn compare(program: system.Setting, shot: Shot) {
 
   reports = Way.all.map(way => run("{program} measure out.ppm shot.raw", way.options()))
   if reports[0] != reports[1] { fail error.other("at {size}, the reports differ") }
-}
-
-// Tries a random rectangle with each curve, in each way.
-fn compare_crops(
-  program: system.Setting,
-  shot: Shot,
-  method: Method,
-  picture: whole_image.Picture,
-) {
-  var rng = random.new(u32(shot.width + shot.exposure + Int(method)))
-  for curve in Curve.all {
-    full = whole_image.toned(picture, curve)
-    for way in Way.all {
-      (left, top) = (rng.below(shot.width), rng.below(shot.height))
-      (width, height) = (1 + rng.below(shot.width - left), 1 + rng.below(shot.height - top))
-      crop = "{left},{top},{width},{height}"
-      _ = run(develop_command(program, shot, method, curve, crop), way.options())
-      pixels = whole_image.cropped(full, shot.width, left, top, width, height)
-      if io.read("out.ppm") != concat(["P6\n{width} {height}\n255\n", pixels]) {
-        fail error.other(
-          "at {shot.width} {shot.height}, the {curve} {method} crop {crop} differs with the {way}"
-        )
-      }
-    }
-  }
 }
 
 fn main() {
