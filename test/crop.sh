@@ -2,11 +2,7 @@
 # Compares crops by the built program, $PROGRAM, with its whole picture of twenty megapixels, and
 # checks that a small one takes under half of the processor time.
 set -eu
-
-fail() {
-  echo "$1"
-  exit 1
-}
+. "$(dirname "$0")/helpers.sh"
 
 "$PROGRAM" scene - --width 5472 --height 3648 | "$PROGRAM" shoot - shot.raw --exposure 200
 
@@ -34,10 +30,7 @@ sent=$({ cat shot.raw; echo; } | "$PROGRAM" develop - - --crop 0,0,500,500 2> er
 grep -q 'more data after its last row' err || fail "extra bytes weren't refused: $(cat err)"
 [ "$sent" -lt $((15 + 3 * 500 * 500)) ] || fail "a refused file gave a whole crop"
 
-if ! env time -f %U -o spent true; then
-  echo "its timings need GNU time" > "$SKIP_FILE"
-  exit 0
-fi
+skip_without_gnu_time "its timings need GNU time"
 
 # Prints the seconds of processor time that ten runs take.
 seconds() {

@@ -1,11 +1,7 @@
 #!/bin/sh
 # Runs the built program, $PROGRAM, on twenty megapixels, and on the widest and on a very tall picture.
 set -eu
-
-fail() {
-  echo "$1"
-  exit 1
-}
+. "$(dirname "$0")/helpers.sh"
 
 # 20 megapixels take a fraction of a second, so this limit only catches a gross slowdown.
 "$PROGRAM" scene scene.ppm --width 5472 --height 3656

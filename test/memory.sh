@@ -2,11 +2,9 @@
 # Checks that the built program, $PROGRAM, takes no more memory for a tall picture than for a short
 # one of the same width, whether it streams or the cores share its files.
 set -eu
+. "$(dirname "$0")/helpers.sh"
 
-if ! env time -f %M -o peak true; then
-  echo "it needs GNU time" > "$SKIP_FILE"
-  exit 0
-fi
+skip_without_gnu_time "it needs GNU time"
 
 # Each core has its own rows, so both pictures have to keep the same number of them busy.
 export STET_CORES=4

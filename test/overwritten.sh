@@ -2,6 +2,7 @@
 # Keeps writing two shots over a raw file in turn, while the built program, $PROGRAM, develops and
 # measures it. Each run has to give one shot's whole answer, or else exit with 1 and write nothing.
 set -eu
+. "$(dirname "$0")/helpers.sh"
 
 for shot in a b; do
   [ $shot = a ] && seed=1 || seed=2
@@ -42,4 +43,4 @@ done
 
 : > finished
 wait
-[ "$mixes" = 0 ] || { echo "$mixes runs of 80 gave something else"; exit 1; }
+[ "$mixes" = 0 ] || fail "$mixes runs of 80 gave something else"

@@ -2,17 +2,12 @@
 # Checks that the built program, $PROGRAM, never saves a picture over a raw file, however that's
 # named, and that looking at an output doesn't get in the way of those that aren't ordinary files.
 set -eu
+. "$(dirname "$0")/helpers.sh"
 
 "$PROGRAM" scene scene.ppm --width 8 --height 1200
 "$PROGRAM" shoot scene.ppm shot.raw
 "$PROGRAM" shoot scene.ppm good --exposure 50
 head -c 8 good > cut
-
-failures=0
-fail() {
-  echo "$1"
-  failures=$((failures + 1))
-}
 
 for old in good cut; do
   for command in 'scene @' 'develop shot.raw @' 'develop - @ < shot.raw' \
@@ -41,5 +36,3 @@ timeout 60 cmp -s pipe picture.ppm &
 
 ln -s new.ppm dangling
 "$PROGRAM" develop shot.raw dangling && cmp -s new.ppm picture.ppm || fail "a link wasn't followed"
-
-[ "$failures" = 0 ]

@@ -2,15 +2,10 @@
 # Checks that no command of the built program, $PROGRAM, writes to a file that it's reading, however
 # the two are reached, and that it still works in each of those ways if they're different files.
 set -eu
+. "$(dirname "$0")/helpers.sh"
 
 "$PROGRAM" scene scene.ppm --width 8 --height 8
 "$PROGRAM" shoot scene.ppm shot.raw
-
-failures=0
-fail() {
-  echo "$1"
-  failures=$((failures + 1))
-}
 
 # Makes the file `in` as a copy of the given one, and an empty file `out`, each with two links.
 set_up() {
@@ -54,5 +49,3 @@ done
 # A device such as a terminal can be both streams, since what's written to it isn't what's read.
 "$PROGRAM" develop - - < /dev/null > /dev/null 2> err || true
 grep -q "it's truncated" err || fail "a device wasn't read: $(cat err)"
-
-[ "$failures" = 0 ]
