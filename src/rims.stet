@@ -85,13 +85,7 @@ inline fn is_anywhere(passes: pure fn(Phase, Lane) -> Bool) -> Bool {
   }
 
   var found = u32(0)
-  for phase in 0..phases {
-    invariant found != 0 or every done in 0..phase {
-      every k in 0..lanes { not passes(done, k) }
-    }
-
-    found |= bitmask_x32(k => passes(phase, k))
-  }
+  for phase in 0..phases { found |= bitmask_x32(k => passes(phase, k)) }
 
   found != 0
 }

@@ -426,6 +426,7 @@ pub proof fn find_dots(
     place.has_directed(pixels, y)
   }
 
+  // Whichever ends were found are the shot's.
   find_ends(place, y, false, rows, ends.lows)
   if has_any or not rims.are_bright(pixels, ends.lows) {
     find_ends(place, y, true, rows, ends.highs)
